@@ -1,0 +1,3 @@
+# moods
+
+A Stet package that factors a table of books and readers' tags into a few additive themes.
