@@ -1,0 +1,24 @@
+test tidy {
+  "cozy"              => "cozy"
+  "  Made   me\tCRY " => "made me cry"
+  "#made-me-cry!!"    => "made me cry"
+  "made_me_cry…"      => "made me cry"
+  "slow\u{2013}burn"  => "slow burn"
+  "“Couldn’t stop”"   => "couldn't stop"
+  "ＣＯＺＹ"          => "cozy"
+  "co\u{200b}zy"      => "cozy"
+  "CAFE\u{301}"       => "café"
+  "C#"                => "c#"
+  "c++"               => "c++"
+  "4.5 stars"         => "4.5 stars"
+  "😭"                => "😭"
+  "👩\u{200d}🚀"      => "👩\u{200d}🚀"
+  ""                  => ""
+  " #-?! "            => ""
+}
+
+test "a tag that's been tidied is left alone" (tag: Text) { expect tidy(tidy(tag)) == tidy(tag) }
+
+test "capitals, a hash sign and exclamation marks make no difference" (tag: Text) {
+  expect tidy(" #{tag.upper_ascii()} !!") == tidy(" {tag} ")
+}
