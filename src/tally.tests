@@ -1,0 +1,71 @@
+// Lists the table as (book, tag, members).
+fn listed(counts: Counts) -> List<(Text, Text, Int)> {
+  counts.cells.map(cell => (counts.books[cell.book], counts.tags[cell.tag], cell.members))
+}
+
+test "one member's repeated tag counts once, however it's spelled" {
+  var tally = Tally()
+  expect tally.add("ann", "Emma", "made me cry") == :counted
+  expect tally.add("ann", "Emma", "made me cry") == :repeated
+  expect tally.add("ann", "Emma", "#Made-Me-Cry!") == :repeated
+  expect tally.add("bo", "Emma", "made_me_cry") == :counted
+  expect tally.add("ann", "Dune", "made me cry") == :counted
+  expect tally.add("ann", "Dune", " ?! ") == :blank
+  expect tally.size() == 3
+  expect listed(count(tally, 1)) == [("Dune", "made me cry", 1), ("Emma", "made me cry", 2)]
+}
+
+test "a spoiler is left out, whether it's marked before or after it's used" {
+  var tally = Tally()
+  tally.mark_spoiler("The Dog Dies")
+  for tag in ["the-dog-dies", "twin did it", "SPOILER: a dream", "(spoilers)", "cozy"] {
+    tally.add("ann", "Emma", tag)
+  }
+
+  tally.mark_spoiler("#twin_did_it")
+  expect count(tally, 1).tags == ["cozy"]
+}
+
+// There are few of each, so that the steps often meet.
+type Few = Int where 0 <= it < 3
+type Word = Int where 0 <= it < 4
+type Step = add(Few, Few, Word, Few) | mark(Word, Few)
+
+const words: List<Text> = ["slow burn", "cozy", "dark", "big spoiler"]
+
+fn typed(word: Word, style: Few) -> Text {
+  match style {
+    0 => words[word]
+    1 => words[word].upper_ascii()
+    else => "#{words[word].replace(" ", "-")}!"
+  }
+}
+
+test "the counts agree with a plain list" (steps: List<Step>, min_books: Few) {
+  var tally = Tally(), given = List<(Int, Int, Int)>(), hidden: List<Int> = [3]
+  for step in steps {
+    match step {
+      :add(member, book, word, style) => {
+        outcome = tally.add("member {member}", "book {book}", typed(word, style))
+        expect outcome == if given.has((member, book, word)) { :repeated } else { :counted }
+        given.push((member, book, word))
+      }
+      :mark(word, style) => {
+        tally.mark_spoiler(typed(word, style))
+        hidden.push(word)
+      }
+    }
+  }
+
+  var expected = List<(Text, Text, Int)>()
+  for word in 0..4 {
+    books = [0, 1, 2].filter(book => given.any(each => each.1 == book and each.2 == word))
+    if hidden.has(word) or books.size < min_books { continue }
+    for book in books {
+      members = [0, 1, 2].count(member => given.has((member, book, word)))
+      expected.push(("book {book}", words[word], members))
+    }
+  }
+
+  expect listed(count(tally, min_books)) == expected.sorted()
+}
