@@ -1,0 +1,80 @@
+import random
+import ./plain
+import ./sparse { Cell }
+
+fn random_table(edit rng: random.Rng, rows: Size, columns: Size, density: F64) -> Sparse {
+  var table = Sparse(columns)
+  for _ in 0..rows {
+    var cells = List<Cell>()
+    for column in 0..columns {
+      if rng.chance(density) {
+        cells.push(Cell { column: u32(column), value: F32(rng.float()) })
+      }
+    }
+
+    table.push_row(cells)
+  }
+
+  table
+}
+
+// About a third of the weights are zero.
+fn random_factor(edit rng: random.Rng, rows: Size, themes: Size) -> Factor {
+  var made = Factor.zeros(rows, themes)
+  for row in 0..rows {
+    for theme in 0..themes {
+      if rng.chance(0.7) { made.at(row, theme) = F32(0.1 + rng.float()) }
+    }
+  }
+
+  made
+}
+
+fn expect_plain_result(take target: Factor, table: Sparse, fixed: Factor) {
+  before = plain.of_factor(target)
+  (dense, dense_fixed) = (plain.of_sparse(table), plain.of_factor(fixed))
+  gain = update(edit target, table, fixed)
+  after = plain.of_factor(target)
+  plain.expect_close(after, plain.updated(before, dense, dense_fixed), before)
+
+  error_before = plain.squared_error(before, dense, dense_fixed)
+  fall = error_before - plain.squared_error(after, dense, dense_fixed)
+  expect (gain - fall).abs() <= 1e-4 * error_before
+}
+
+type Side = Int where 0 <= it <= 40
+type Themes = Int where 1 <= it <= 35
+
+test "an update matches the plain version" (seed: u32, rows: Side, columns: Side, themes: Themes) {
+  var rng = random.new(seed)
+  density = rng.float()
+  table = random_table(edit rng, rows, columns, density)
+  fixed = random_factor(edit rng, columns, themes)
+  expect_plain_result(random_factor(edit rng, rows, themes), table, fixed)
+}
+
+test "an update matches at the edges of blocks, groups, parts and runs" {
+  (rows, columns) = each((15, 9), (16, 9), (17, 9), (64, 9), (65, 9), (130, 9), (2, 256), (2, 257))
+  themes = each(1, 4, 5, 15, 16, 17, 32, 33)
+  var rng = random.new(1)
+  table = random_table(edit rng, rows, columns, 1.0)
+  fixed = random_factor(edit rng, columns, themes)
+  expect_plain_result(random_factor(edit rng, rows, themes), table, fixed)
+}
+
+// Equal terms all round the same way, which is the worst case for a long sum.
+test "an update matches for a tag that's on 100,000 books" {
+  books = 100_000
+  var table = Sparse(books), fixed = Factor.zeros(books, 1)
+  table.push_row(List.filled_by(books, book => Cell { column: u32(book), value: 0.1 }))
+  for book in 0..books { fixed.at(book, 0) = 0.7 }
+  expect_plain_result(Factor.zeros(1, 1), table, fixed)
+}
+
+test "transposing swaps rows and columns" (seed: u32, rows: Side, columns: Side) {
+  var rng = random.new(seed)
+  table = random_table(edit rng, rows, columns, 0.3)
+  dense = plain.of_sparse(table)
+  swapped = List.filled_by(columns, column => dense.map(row => row[column]))
+  expect plain.of_sparse(table.transposed()) == swapped
+}
