@@ -1,0 +1,47 @@
+import /bench/community { Shape }
+import ./plain
+import ./tally { Counts, Tally }
+import ./weighting { weigh }
+
+const shape = Shape { books: 60, themes: 4, tags_per_theme: 8, taggings_per_book: 30 }
+
+fn made_up_counts(seed: Int) -> Counts {
+  var tags = Tally()
+  community.tag_books(shape, seed, (member, book, tag) => { tags.add(member, book, tag) })
+  tally.count(tags, 2)
+}
+
+test "each update of a search matches the plain version" (seed: u32) {
+  by_book = weigh(made_up_counts(seed))
+  by_tag = by_book.transposed()
+  (dense_by_book, dense_by_tag) = (plain.of_sparse(by_book), plain.of_sparse(by_tag))
+  var rng = random.new(seed)
+  var tags = first_guess(by_book, 6, edit rng), books = Factor.zeros(shape.books, 6)
+  for _ in 0..8 {
+    (old_books, old_tags) = (plain.of_factor(books), plain.of_factor(tags))
+    _ = update(edit books, by_book, tags)
+    new_books = plain.of_factor(books)
+    plain.expect_close(new_books, plain.updated(old_books, dense_by_book, old_tags), old_books)
+    _ = update(edit tags, by_tag, books)
+    new_tags = plain.of_factor(tags)
+    plain.expect_close(new_tags, plain.updated(old_tags, dense_by_tag, new_books), old_tags)
+  }
+}
+
+test "the fit that's reported is the real one" (seed: u32) {
+  table = weigh(made_up_counts(seed))
+  found = factorize(table, Options { themes: 4, seed })
+  (books, tags) = (plain.of_factor(found.books), plain.of_factor(found.tags))
+  left = plain.squared_error(books, plain.of_sparse(table), tags) / F64(shape.books)
+  expect found.fit.explained.is_near(1.0 - left, 1e-4)
+}
+
+test "a search says whether it settled, and more tries never fit worse" {
+  table = weigh(made_up_counts(1))
+  cut_short = factorize(table, Options { max_rounds: 2, tries: 1 }).fit
+  expect cut_short.rounds == 2 and not cut_short.has_settled
+
+  once = factorize(table, Options { tries: 1 }).fit
+  expect once.has_settled and once.explained > cut_short.explained
+  expect factorize(table, Options { tries: 4 }).fit.explained >= once.explained
+}
