@@ -5,7 +5,7 @@ import random
 pub data Shape { books: Int, themes: Int, tags_per_theme: Int, taggings_per_book: Int }
 
 // The theme that most of a book's tags come from. Later themes have fewer books.
-pub fn main_theme(shape: Shape, book: Int) -> Int {
+fn main_theme(shape: Shape, book: Int) -> Int {
   place = F64(book) / F64(shape.books)
   (F64(shape.themes) * place * (1.0 + place) / 2.0).floor().to_int() else panic("it's under themes")
 }

@@ -9,6 +9,10 @@ pub type Shares { pub readonly percents: List<Int> }
 
 pub Shares is Equal
 
+pub Shares is Shown {
+  fn text(self) -> Text { "{@percents}" }
+}
+
 // Shares out 100 in proportion to the weights, one for each theme. Returns none if a weight is
 // negative, or if none is positive.
 pub fn Shares.of(weights: [Int]) -> Shares? {

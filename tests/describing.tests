@@ -1,0 +1,60 @@
+import moods { Moods, Options }
+import ./shelf { Tagging, shelve, small_shelf, tally_of }
+
+fn small_moods() -> Moods { Moods.find(small_shelf(), Options { themes: 3 }) }
+
+test "a theme has its leading tags and books" {
+  themes = small_moods().themes(tag_count: 3, book_count: 2)
+  expect themes.map(theme => theme.name) == ["cozy & tea", "gloom & grief", "adventure & maps"]
+  expect themes[0].tags.map(weighted => weighted.tag) == ["cozy", "tea", "cats"]
+  expect themes[0].tags.sum(weighted => weighted.weight).is_near(1.0, 1e-3)
+  expect themes[1].books.map(profile => profile.book).sorted() == ["Ashes", "Winter"]
+  expect small_moods().themes(0, 0).all(theme => theme.tags.is_empty() and theme.books.is_empty())
+}
+
+test "a book is described by its themes, largest first" {
+  found = small_moods()
+  expect found.describe("Teapot") == "100% cozy & tea"
+  [0, gloom, adventure] = (found.shares("Voyage")?.percents else []) else panic("it isn't cozy")
+  expect found.describe("Voyage") == "{adventure}% adventure & maps, {gloom}% gloom & grief"
+  expect found.describe("Unread") fails :no_profile("Unread")
+}
+
+test "a book is offered the tags that books like it have" {
+  found = small_moods()
+  expect found.suggest_tags("Kittens").map(weighted => weighted.tag) == ["tea"]
+  expect found.suggest_tags("Elegy", 1).map(weighted => weighted.tag) == ["rain"]
+  expect found.suggest_tags("Teapot").is_empty()
+  expect found.suggest_tags("Unread") fails :no_profile("Unread")
+}
+
+test "suggestions are new to the book, and likeliest first" (taggings: List<Tagging>) {
+  if taggings.is_empty() { return }
+  found = Moods.find(tally_of(taggings), Options { themes: 2, min_books: 1 })
+  for profile in found.profiles() {
+    suggested = found.suggest_tags(profile.book, 6)
+    expect suggested.map(weighted => -weighted.weight).is_sorted()
+    for given in taggings.filter(each => "book {each.book}" == profile.book) {
+      expect suggested.all(weighted => weighted.tag != "tag {given.tag}")
+    }
+  }
+}
+
+test "a spoiler is never shown, even if it's the most popular tag" {
+  var tally = small_shelf()
+  for book in ["Ashes", "Winter", "Wreck"] {
+    shelve(edit tally, book, "dog-dies Dog_Dies DOG-DIES! #dog-dies spoiler:twins ".repeat(9))
+  }
+
+  // Until it's marked, it does show, so this test would see it.
+  expect Moods.find(tally, Options { themes: 3 }).describe("Ashes").contains("dog dies")
+
+  tally.mark_spoiler("dog dies")
+  found = Moods.find(tally, Options { themes: 3 })
+  var shown = "{found.themes(99, 99)} {found.tags}"
+  for profile in found.profiles() {
+    shown += "{found.describe(profile.book)} {found.suggest_tags(profile.book, 99)}"
+  }
+
+  expect shown.contains("gloom") and not shown.contains("dog") and not shown.contains("twins")
+}

@@ -1,0 +1,45 @@
+// Communities for the tests to share.
+
+import moods { Tally }
+import /bench/community { Shape }
+
+// Has a different member give the book each tag, so a tag that's listed twice counts twice.
+pub fn shelve(edit tally: Tally, book: Str, tags: Str) {
+  for member, tag in tags.words().list() { tally.add("member {member}", book, tag) }
+}
+
+// Three plain themes, and some books that mix them.
+pub fn small_shelf() -> Tally {
+  var tally = Tally()
+  shelve(edit tally, "Teapot", "cozy cozy cozy tea tea cats")
+  shelve(edit tally, "Scones", "cozy cozy tea cats")
+  shelve(edit tally, "Kittens", "cozy cozy cats")
+  shelve(edit tally, "Quilts", "cozy cozy tea")
+  shelve(edit tally, "Parlor", "cozy cozy cozy cozy tea tea cats")
+  shelve(edit tally, "Ashes", "gloom gloom gloom grief grief rain")
+  shelve(edit tally, "Winter", "gloom gloom grief rain")
+  shelve(edit tally, "Elegy", "gloom gloom grief")
+  shelve(edit tally, "Pirates", "adventure adventure adventure ships ships maps")
+  shelve(edit tally, "Summit", "adventure adventure maps")
+  shelve(edit tally, "Wreck", "gloom gloom gloom grief grief rain adventure ships")
+  shelve(edit tally, "Voyage", "gloom grief adventure adventure ships maps")
+  tally
+}
+
+pub fn made_up(shape: Shape, seed: Int) -> Tally {
+  var tally = Tally()
+  community.tag_books(shape, seed, (member, book, tag) => { tally.add(member, book, tag) })
+  tally
+}
+
+pub type Few = Int where 0 <= it < 6
+pub data Tagging { member: Few, book: Few, tag: Few }
+
+pub fn tally_of(taggings: [Tagging]) -> Tally {
+  var tally = Tally()
+  for each in taggings {
+    tally.add("member {each.member}", "book {each.book}", "tag {each.tag}")
+  }
+
+  tally
+}
