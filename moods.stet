@@ -20,3 +20,4 @@ pub type Shares = shares.Shares
 pub type Profile = model.Profile
 pub type Theme = model.Theme
 pub type WeightedTag = model.WeightedTag
+pub type Request = model.Request

@@ -1,21 +1,24 @@
 // The themes that were found in a tally, and each book's shares of them.
 
-part describing
+part browsing, describing
 
 import parallel
 import ./factor { Factor }
 import ./factoring { Factoring, Fit, Options }
 import ./shares { Shares, from_floats }
+import ./spelling { tidy }
 import ./tally { Counts, Tally, count, is_spoiler }
 import ./weighting { weigh }
 
-pub type Problem = too_few_tags | no_profile(Text)
+pub type Problem = too_few_tags | no_profile(Text) | unknown_tag(Text) | empty_blend
 
 pub Problem is Shown {
   fn text(self) -> Text {
     match self {
       :too_few_tags => "apart from spoilers, no tag is on as many books as min_books asks"
       :no_profile(book) => "the book \"{book}\" has no tags that belong to a theme"
+      :unknown_tag(tag) => "no theme has the tag \"{tag}\""
+      :empty_blend => "a blend needs at least one part of some tag"
     }
   }
 }

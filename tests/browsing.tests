@@ -1,0 +1,81 @@
+import moods { Moods, Options, Profile, Request, Shares }
+import /bench/community { Shape }
+import ./shelf { Few, made_up, shelve, small_shelf }
+
+fn small_moods() -> Moods { Moods.find(small_shelf(), Options { themes: 3 }) }
+
+fn titles(profiles: [Profile]) -> List<Text> { profiles.map(profile => profile.book) }
+
+test "this book, with less gloom and more adventure" {
+  found = small_moods()
+  request = Request { like: "Ashes", less: ["Gloom"], more: ["#adventure"] }
+  expect titles(found.browse(request)) == ["Wreck", "Voyage", "Pirates", "Summit"]
+  expect titles(found.browse(Request { ..request, step: 100, count: 1 })) == ["Pirates"]
+  expect titles(found.browse(Request { ..request, like: "Wreck" }))
+    == ["Voyage", "Pirates", "Summit"]
+}
+
+test "with no wishes, the answers are the most alike, and the more tagged wins a tie" {
+  answers = small_moods().browse(Request { like: "Scones", count: 4 })
+  expect titles(answers) == ["Parlor", "Teapot", "Kittens", "Quilts"]
+}
+
+test "less of what a book lacks means none of it" {
+  answers = small_moods().browse(Request { like: "Summit", less: ["cozy"], count: 99 })
+  expect titles(answers).sorted() == ["Ashes", "Elegy", "Pirates", "Voyage", "Winter", "Wreck"]
+}
+
+test "a request that no book meets has no answers" {
+  found = small_moods()
+  expect found.browse(Request { like: "Pirates", more: ["adventure"] }).is_empty()
+  expect found.browse(Request { like: "Wreck", more: ["gloom"], less: ["gloom"] }).is_empty()
+}
+
+test "unknown books and tags are refused, and a spoiler looks like any unknown tag" {
+  var tally = small_shelf()
+  for book in ["Ashes", "Winter"] { shelve(edit tally, book, "twist") }
+  tally.mark_spoiler("twist")
+  found = Moods.find(tally, Options { themes: 3 })
+  expect found.browse(Request { like: "Unread" }) fails :no_profile("Unread")
+
+  tag = each("twist", "aardvark", "zebra", "")
+  expect found.browse(Request { like: "Ashes", more: [tag] }) fails :unknown_tag(tag)
+  expect found.browse(Request { like: "Ashes", less: [tag] }) fails :unknown_tag(tag)
+  expect found.blend([(tag, 1)]) fails :unknown_tag(tag)
+}
+
+test "books can be browsed by a mixture of tags or of themes" {
+  found = small_moods()
+  mixture = found.blend([("gloom", 2), ("maps", 1)])
+  expect titles(found.nearest(mixture, 2)) == ["Wreck", "Ashes"]
+  expect found.blend([("cats", 3), ("rain", 1)]).percents == [75, 25, 0]
+  expect found.blend([("cats", 0)]) fails :empty_blend
+
+  sliders = Shares.of([0, 1, 2]) else panic("the weights are positive")
+  expect titles(found.nearest(sliders, 1)) == ["Voyage"]
+}
+
+fn amount(book: Shares, tag: Shares) -> Int {
+  List.filled_by(book.percents.size, theme => book.percents[theme] * tag.percents[theme]).sum()
+}
+
+test "the answers are all the books that go the right way, nearest first" (seed: u32, book: Few) {
+  shape = Shape { books: 40, themes: 4, tags_per_theme: 4, taggings_per_book: 30 }
+  found = Moods.find(made_up(shape, seed), Options { themes: 4, tries: 1 })
+  (wanted, unwanted) = (found.themes()[1].tags[0].tag, found.themes()[0].tags[0].tag)
+  (more, less) = (found.tag_shares(wanted), found.tag_shares(unwanted))
+  like = "book {book}"
+  start = found.shares(like) else panic("every book has tags from a theme")
+
+  right_way = found.profiles().filter(each => {
+    has_less = amount(each.shares, less) < amount(start, less) or amount(each.shares, less) == 0
+    has_less and amount(each.shares, more) > amount(start, more)
+  })
+
+  expected = right_way.sorted_by(each => [0, 1, 2, 3].sum(theme => {
+    aim = 100 * start.percents[theme] + 30 * (more.percents[theme] - less.percents[theme])
+    (100 * each.shares.percents[theme] - max(aim, 0)).pow(2)
+  }))
+
+  expect found.browse(Request { like, more: [wanted], less: [unwanted], count: 99 }) == expected
+}
