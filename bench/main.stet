@@ -1,0 +1,70 @@
+// Times each call on a made-up community, and fails if the answers are wrong.
+// Its arguments are the numbers of books and themes, which are 100,000 and 16 by default.
+
+import moods { Moods, Options, Request, Tally }
+import /src/factoring
+import /src/tally { count }
+import /src/update { update }
+import /src/weighting { weigh }
+import ./community { Shape }
+
+type WrongAnswer = themes_not_recovered | books_not_profiled
+
+fn main() -> u8 {
+  shape = match Env.args().map(arg => arg.to_int()) {
+    [] => shape_of(100_000, 16)
+    [some(books), some(themes)] if books >= 1 and themes >= 2 => shape_of(books, themes)
+    else => {
+      Log.line("usage: bench [BOOKS THEMES]")
+      return 2
+    }
+  }
+
+  var tally = Tally()
+  timed("making up and adding the tags", () => {
+    community.tag_books(shape, 1, (member, book, tag) => { tally.add(member, book, tag) })
+  })
+
+  options = Options { themes: shape.themes }
+  found = timed("finding the themes", () => Moods.find(tally, options))
+  Console.print("  {tally.size()} taggings of {shape.books} books with {found.tags.size} tags")
+  Console.print("  {found.fit}")
+
+  time_updates(tally, shape.themes)
+
+  themes = timed("listing the themes", () => found.themes())
+  request = Request { like: "book 0", more: [themes[1].tags[0].tag], less: [themes[0].tags[0].tag] }
+  _ = timed("browsing", () => found.browse(request))
+  _ = timed("finding the nearest", () => found.nearest(themes[0].books[0].shares))
+  _ = timed("suggesting tags", () => found.suggest_tags("book 0"))
+
+  origins = Set.of(themes.map(theme => copy theme.tags[0].tag.cut_text(" tag").0))
+  if origins.size != shape.themes { fail WrongAnswer.themes_not_recovered }
+  if found.profiles().size != shape.books { fail WrongAnswer.books_not_profiled }
+  0
+}
+
+// Times the hot loop alone, through the package's private modules.
+fn time_updates(tags: Tally, themes: Int) {
+  by_book = weigh(count(tags, 2))
+  by_tag = by_book.transposed()
+  var found = factoring.factorize(by_book, Options { themes, tries: 1, max_rounds: 5 })
+  timed("100 updates of the books", () => {
+    for _ in 0..100 { _ = update(edit found.books, by_book, found.tags) }
+  })
+
+  timed("100 updates of the tags", () => {
+    for _ in 0..100 { _ = update(edit found.tags, by_tag, found.books) }
+  })
+}
+
+fn shape_of(books: Int, themes: Int) -> Shape {
+  Shape { books, themes, tags_per_theme: 500, taggings_per_book: 50 }
+}
+
+fn timed<T: Owned, E>(label: Str, work: fn() -> T fails E) -> T fails E {
+  start = Clock.monotonic()
+  answer = work()
+  Console.print("{label}: {((Clock.monotonic() - start).float_seconds() * 1e3).to_fixed(1)} ms")
+  answer
+}
