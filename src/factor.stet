@@ -1,7 +1,7 @@
 // A dense matrix with a column for each theme, and the vector code that multiplies by it.
 
 import parallel
-import ./sparse { Cell }
+import ./sparse { Cell, Sparse }
 
 // This many F32s fill a cache line, and one, two or four vectors, depending on the processor.
 pub const lanes = 16
@@ -32,25 +32,46 @@ pub inline fn Factor.at(self, row: Int, theme: Size) -> edit F32 {
 // A long sum in F32 drifts, so sums are taken in runs of this many terms, which are then added up.
 const run_size = 256
 
-// Returns one block of the product of a sparse row and this matrix.
-pub inline fn Factor.weighted_sum(self, cells: [Cell], block: Size) -> Lanes {
+// Fills `products` with rows of `table` times this matrix, starting at `first_row`.
+pub simd fn Factor.multiply(self, table: Sparse, first_row: Size, edit products: [Lanes]) {
+  for row in 0..products.size / @width {
+    cells = table.row(first_row + row)
+    for block in 0..@width {
+      // A literal width takes a multiplication out of the loop, for up to 16 themes.
+      products[row * @width + block] = if @width == 1 {
+        weighted_sum(@blocks, 1, 0, cells)
+      } else {
+        weighted_sum(@blocks, @width, block, cells)
+      }
+    }
+  }
+}
+
+// With several sums, each multiply-add needn't wait for the one before.
+const chains = 4
+
+// Adds up `blocks[cell.column * width + block]`, each scaled by its cell's value.
+inline fn weighted_sum(blocks: [Lanes], width: Size, block: Size, cells: [Cell]) -> Lanes {
   var total = [F32(0); lanes], start: Size = 0
   while start < cells.size {
     run = cells[start..min(start + run_size, cells.size)]
+    var sums = [[F32(0); lanes]; chains], at: Size = 0
+    while at + chains <= run.size {
+      for i in 0..chains {
+        add_scaled(edit sums[i], blocks[Int(run[at + i].column) * width + block], run[at + i].value)
+      }
 
-    // With two sums, each multiply-add needn't wait for the one before.
-    var even = [F32(0); lanes], odd = [F32(0); lanes], at: Size = 0
-    while at + 2 <= run.size {
-      add_scaled(edit even, @blocks[Int(run[at].column) * @width + block], run[at].value)
-      add_scaled(edit odd, @blocks[Int(run[at + 1].column) * @width + block], run[at + 1].value)
-      at += 2
+      at += chains
     }
 
-    if at < run.size {
-      add_scaled(edit even, @blocks[Int(run[at].column) * @width + block], run[at].value)
+    for cell in run[at..] {
+      add_scaled(edit sums[0], blocks[Int(cell.column) * width + block], cell.value)
     }
 
-    for k in 0..lanes { total[k] += even[k] + odd[k] }
+    for k in 0..lanes {
+      total[k] += (sums[0][k] + sums[1][k]) + (sums[2][k] + sums[3][k])
+    }
+
     start += run.size
   }
 

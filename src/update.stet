@@ -33,7 +33,7 @@ pub fn update(edit target: Factor, table: Sparse, fixed: Factor) -> F64 {
 
 // Within a row each theme waits for the one before, but rows are independent. So they're taken 16
 // at a time, and turned on their side to put one row in each lane.
-simd fn update_rows(
+fn update_rows(
   edit rows: [Lanes],
   first_row: Size,
   table: Sparse,
@@ -41,41 +41,50 @@ simd fn update_rows(
   gram: [F32],
 ) -> F64 {
   width = fixed.width
-  var products = List.filled(width * lanes, [F32(0); lanes])
-  var weights = List.filled(width * lanes, [F32(0); lanes])
+  group_size = lanes * width
+  var products = List.filled(group_size, [F32(0); lanes])
+  var turned_products = copy products, turned_weights = copy products
   var gain = 0.0
-  for start in 0..rows.size / width by lanes {
-    count = min(lanes, rows.size / width - start)
-    for block in 0..width {
-      edit product_tile = products.chunk(block, lanes)
-      edit weight_tile = weights.chunk(block, lanes)
-      for lane in 0..count {
-        product = fixed.weighted_sum(table.row(first_row + start + lane), block)
-        row = rows[(start + lane) * width + block]
-        for k in 0..lanes {
-          product_tile[k][lane] = product[k]
-          weight_tile[k][lane] = row[k]
-        }
-      }
-    }
+  for group in 0..rows.size.ceil_div(group_size) {
+    edit weights = rows.chunk_up_to(group, group_size)
+    fixed.multiply(table, first_row + group * lanes, edit products[..weights.size])
+    turn(products[..weights.size], width, edit turned_products)
+    turn(weights, width, edit turned_weights)
 
     // The last group's spare lanes hold leftovers, which are worked on and then ignored.
-    gains = sweep(edit weights[..fixed.theme_count], products, gram)
-    for lane in 0..count { gain += F64(gains[lane]) }
-    for block in 0..width {
-      weight_tile = weights.chunk(block, lanes)
-      for lane in 0..count {
-        edit row = rows[(start + lane) * width + block]
-        for k in 0..lanes { row[k] = weight_tile[k][lane] }
-      }
-    }
+    gains = sweep(edit turned_weights[..fixed.theme_count], turned_products, gram)
+    for lane in 0..weights.size / width { gain += F64(gains[lane]) }
+    turn_back(turned_weights, width, edit weights)
   }
 
   gain
 }
 
+// Copies up to 16 rows, each of `width` blocks, so that `turned[theme][row]` is that row's theme.
+fn turn(rows: [Lanes], width: Size, edit turned: [Lanes]) {
+  require width >= 1, rows.size <= lanes * width
+
+  for block in 0..width {
+    edit tile = turned.chunk(block, lanes)
+    for row in 0..rows.size / width {
+      for k, value in rows[row * width + block] { tile[k][row] = value }
+    }
+  }
+}
+
+fn turn_back(turned: [Lanes], width: Size, edit rows: [Lanes]) {
+  require width >= 1, rows.size <= lanes * width
+
+  for block in 0..width {
+    tile = turned.chunk(block, lanes)
+    for row in 0..rows.size / width {
+      for k, edit value in rows[row * width + block] { value = tile[k][row] }
+    }
+  }
+}
+
 // Sets each theme's weight in turn, and returns how much each lane's squared error fell.
-inline fn sweep(edit weights: [Lanes], products: [Lanes], gram: [F32]) -> Lanes {
+simd fn sweep(edit weights: [Lanes], products: [Lanes], gram: [F32]) -> Lanes {
   var gains = [F32(0); lanes]
   for theme in 0..weights.size {
     overlaps = gram.chunk(theme, weights.size)
