@@ -12,43 +12,84 @@ pub data Request {
   count: Size = 5,
 }
 
-// Returns up to `request.count` other books, the nearest to what was asked for first. Each has more
-// of every tag in `more`, and less of every tag in `less`, or none at all.
+// Returns up to `request.count` other books, the nearest to what was asked for first. Each has
+// noticeably more of every tag in `more`. Of every tag in `less`, it has noticeably less, or else
+// hardly any and no more than the first book.
 pub fn Moods.browse(self, request: Request) -> List<Profile> fails Problem {
+  claim if succeeds {
+    every answer in result { answer.book != @book(request.like).profile.book }
+  }
+
+  claim if succeeds {
+    every answer in result {
+      every tag in request.more {
+        if @tag_shares(tag) returns wanted {
+          amount(answer.shares, wanted) > amount(@book(request.like).profile.shares, wanted)
+        }
+      }
+    }
+  }
+
+  claim if succeeds {
+    every answer in result {
+      every tag in request.less {
+        if @tag_shares(tag) returns unwanted {
+          is_less(
+            amount(answer.shares, unwanted),
+            amount(@book(request.like).profile.shares, unwanted),
+          )
+        }
+      }
+    }
+  }
+
   start = @book(request.like).profile
   more = request.more.map(tag => @tag_shares(tag))
   less = request.less.map(tag => @tag_shares(tag))
-  @vary(start, more, less, request.step, request.count)
-}
-
-fn Moods.vary(
-  self,
-  start: Profile,
-  more: [Shares],
-  less: [Shares],
-  step: Int,
-  count: Size,
-) -> List<Profile> {
-  claim every answer in result { is_answer(answer, start, more, less) }
 
   var target = start.shares.percents.map(percent => 100 * percent)
   for theme, edit aim in target {
     shift = more.sum(tag => tag.percents[theme]) - less.sum(tag => tag.percents[theme])
-    aim = max(aim + step * shift, 0)
+    aim = max(aim + request.step * shift, 0)
   }
 
-  @closest(target, count, profile => is_answer(profile, start, more, less))
-}
-
-// The nearest book to the target may still be gloomier than the start, so each one is tested.
-fn is_answer(found: Profile, start: Profile, more: [Shares], less: [Shares]) -> Bool {
-  found.book != start.book
-    and more.all(tag => level(found.shares, tag) > level(start.shares, tag))
-    and less.all(tag => level(found.shares, tag) < max(level(start.shares, tag), 1))
+  // The nearest book to the target may still be gloomier than the start, so each one is tested.
+  @closest(target, request.count, found => {
+    found.book != start.book
+      and more.all(tag => has_more(found.shares, start.shares, tag))
+      and less.all(tag => has_less(found.shares, start.shares, tag))
+  })
 }
 
 // How much of a tag a book has, going by their shares of the themes, from 0 to 10,000.
+spec fn amount(book: Shares, tag: Shares) -> Int {
+  range_list(0, book.percents.size)
+    .sum(theme => book.percents[theme] * (tag.percents.get(theme) else 0))
+}
+
+// A book that had at most 3% of the greatest amount may stay as it was.
+spec fn is_less(found: Int, start: Int) -> Bool { found < start or found == start <= 300 }
+
+// The least change in a level that counts. Most tags have a trace in several themes, so without it,
+// any book that's a little more of a mystery would be "more cozy".
+const noticeable = 300
+
+fn has_more(found: Shares, start: Shares, tag: Shares) -> Bool {
+  claim if result { amount(found, tag) > amount(start, tag) }
+
+  level(found, tag) >= level(start, tag) + noticeable
+}
+
+fn has_less(found: Shares, start: Shares, tag: Shares) -> Bool {
+  claim if result { is_less(amount(found, tag), amount(start, tag)) }
+
+  before = level(start, tag)
+  level(found, tag) <= max(before - noticeable, min(before, noticeable))
+}
+
 fn level(book: Shares, tag: Shares) -> Int {
+  claim result == amount(book, tag)
+
   var total = 0
   for theme, percent in book.percents { total += percent * tag.percents[theme] }
   total

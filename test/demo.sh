@@ -9,3 +9,9 @@ status=0
 message=$(tmp/test-demo Emma more "the dog dies" 2>&1) || status=$?
 test "$status" = 1
 test "$message" = 'error: no theme has the tag "the dog dies"'
+
+# "Cozy" has a trace in the mystery theme, which mustn't make a hard-boiled novel count as cozier.
+answers=$(tmp/test-demo "Gone Girl" less dark more cozy | tail -n 3 | cut -d: -f1)
+test "$answers" = "  The Murder at the Vicarage
+  The Thursday Murder Club
+  Cranford"

@@ -68,8 +68,9 @@ test "the answers are all the books that go the right way, nearest first" (seed:
   start = found.shares(like) else panic("every book has tags from a theme")
 
   right_way = found.profiles().filter(each => {
-    has_less = amount(each.shares, less) < amount(start, less) or amount(each.shares, less) == 0
-    has_less and amount(each.shares, more) > amount(start, more)
+    fall = amount(start, less) - amount(each.shares, less)
+    has_less = fall >= 300 or (fall >= 0 and amount(each.shares, less) <= 300)
+    has_less and amount(each.shares, more) - amount(start, more) >= 300
   })
 
   expected = right_way.sorted_by(each => [0, 1, 2, 3].sum(theme => {
