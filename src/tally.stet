@@ -31,6 +31,14 @@ pub type Tally {
 }
   claim every typed, id in @typed_tags { @tags.ids.get(tidy(typed)) == id }
 
+  // Nothing is forgotten, so a repeat is still a repeat however much is added in between.
+  claim every pub method {
+    every member: Text, book: Text, tag: Text {
+      if (old self).has_vote(member, book, tag) { @has_vote(member, book, tag) }
+    }
+  }
+  claim every pub method { @marked_spoilers.has_all(old @marked_spoilers) }
+
 pub fn Tally.new() -> Tally { Tally {} }
 
 // What became of a tag that was added. A blank one has nothing but spaces and punctuation.
@@ -76,13 +84,16 @@ pub fn Tally.size(self) -> Size { @votes.size }
 // Makes a tag a spoiler, in every spelling and on every book, whether or not it's been used yet.
 // Themes that were found earlier don't change, so find them again.
 pub fn Tally.mark_spoiler(edit self, tag: Str) {
-  claim @marked_spoilers.has(tidy(tag)) and @marked_spoilers.has_all(old @marked_spoilers)
+  claim is_spoiler(self, tidy(tag))
 
   @marked_spoilers.add(tidy(tag))
 }
 
 // Takes a tidy spelling. "Spoiler free" counts too, since hiding too much does little harm.
 pub fn is_spoiler(tally: Tally, tag: Str) -> Bool {
+  claim if tally.marked_spoilers.has(tag) { result }
+  claim if tag.contains("spoiler") { result }
+
   tally.marked_spoilers.has(tag) or tag.contains("spoiler")
 }
 
