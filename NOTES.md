@@ -9,5 +9,15 @@
 2. If I give a book the same tag again, however I spell it, it still counts once.
 3. I'm never shown a spoiler tag, in a theme, a book's description or a suggestion.
 4. Each fast update gives what the plain version gives, within tolerance.
-5. When I ask for a book with less gloom and more adventure, every answer is another book that has less gloom and more adventure.
+5. When I ask for a book with less gloom and more adventure, every answer is another book that has more adventure, and less gloom unless mine had hardly any. It never has more gloom.
 6. I'm never told to add a tag that the book already has.
+
+## Other rules that a user would notice
+- Tags are compared and shown in a tidy spelling: lower case, with hyphens and underscores as spaces, and without a leading # or punctuation at the ends. Synonyms and plurals aren't merged. Members and books are compared exactly.
+- "Spoiler free" is hidden too, since it has "spoiler" in it.
+- Spoilers are removed before factoring, so they don't shape the themes. Asking for one fails just as asking for an unknown tag does.
+- Themes are numbered largest first, and named by their two leading tags. There may be fewer than were asked for, and their numbers can change when they're found again.
+- In rounding, spare points go to the themes that lost the most, and then to the larger theme.
+- "More" and "less" go by a book's themes, so an answer needn't carry the tag itself. The change has to be at least 3% of the most that a book could have. A book with 3% or less of an unwanted tag also passes, if that's no more than the starting book has.
+- A request that no book meets, or that contradicts itself, has no answers.
+- Of two books that are equally near, the more tagged comes first, and then the earlier by name.

@@ -1,3 +1,81 @@
 # moods
 
-A Stet package that factors a table of books and readers' tags into a few additive themes.
+A Stet package that finds a few themes in the untidy tags that readers give to books. By nonnegative matrix factoring, it describes each book as a mixture of themes, and each theme as a mixture of tags. It then suggests missing tags, and answers requests such as "this book, with less gloom and more adventure". It reads no files and uses no ports.
+
+Add it to your program with `stet add PATH/TO/THIS/FOLDER club/moods`.
+
+```stet
+import club/moods { Moods, Options, Request, Tally }
+
+fn main() {
+  var tally = Tally()
+  for (member, book, tag) in [
+    ("ann", "The Road", "gloom"), ("bo", "The Road", "Made me cry!"),
+    ("ann", "Old Yeller", "made-me-cry"), ("bo", "Old Yeller", "#gloom"),
+    ("bo", "Old Yeller", "the dog dies"),
+    ("ann", "The Terror", "gloom"), ("bo", "The Terror", "adventure"),
+    ("ann", "Kidnapped", "adventure"), ("bo", "Kidnapped", "sea"),
+    ("ann", "Treasure Island", "Adventure"), ("bo", "Treasure Island", "sea"),
+  ] {
+    tally.add(member, book, tag)
+  }
+
+  tally.mark_spoiler("the dog dies")
+  found = Moods.find(tally, Options { themes: 2 })
+  request = Request { like: "The Road", less: ["gloom"], more: ["adventure"], count: 1 }
+  for answer in found.browse(request) {
+    Console.print("{answer.book}: {found.describe(answer.book)}")
+  }
+}
+```
+
+That prints:
+
+    The Terror: 50% sea & adventure, 50% made me cry & gloom
+
+| Call | What it does |
+|-|-|
+| `tally.add(member, book, tag)` | Records a tag, and says whether it was `:counted`, `:repeated` or `:blank`. |
+| `tally.mark_spoiler(tag)` | Hides a tag on every book. Tags with "spoiler" in them are always hidden. |
+| `Moods.find(tally, options)` | Finds the themes, 8 by default. The result is a snapshot, so **find them again after you mark a spoiler** or add tags. |
+| `found.themes(tag_count, book_count)` | Lists each theme's leading tags and books. |
+| `found.shares(book)`, `found.profiles()` | Gives one book's or every book's whole percent of each theme. |
+| `found.describe(book)` | Puts those shares into words. |
+| `found.suggest_tags(book, count)` | Lists likely tags that the book lacks. |
+| `found.browse(request)` | Finds books like one book, with more or less of some tags. |
+| `found.nearest(mixture, count)` | Finds books near a mixture of tags, `found.blend([("cozy", 2), ("mystery", 1)])`, or of themes, `Shares.of([60, 40])`. |
+
+A book has no profile if none of its tags belongs to a theme. By default, a tag has to be on two books to be used. The options are in src/factoring.stet.
+
+## The demo
+
+demo/ finds five themes in 30 well-known books, with made-up readers.
+
+    stet build demo/main.stet -o tmp/demo
+    tmp/demo
+    tmp/demo "Gone Girl" less dark more cozy
+
+## How it works, and how fast
+
+Counts are weighted so that bestsellers and tags like "to read" don't take over (src/weighting.stet). The table stays sparse, and is factored by hierarchical alternating least squares (src/update.stet). The matrix products and updates run 16 floats at a time, on every core.
+
+bench/main.stet times 5 million taggings of 100,000 books with 8,000 tags, in 16 themes. On a shared four-core Xeon, adding them takes 2 to 3 s, finding the themes 1 to 2 s, one update 2 to 4 ms, and a request about 5 ms. Ten times as many took 46 s to add and 22 s to factor, in 4 GB.
+
+The search finds a good fit, and not always the best. With dozens of themes, two may merge, and `Options.tries` makes that less likely.
+
+## What's proved
+
+These hold for every call that returns.
+- Shares are never negative and total exactly 100, for every profiled book. `Shares.of` rounds each by less than one point.
+- Once a member has given a book a tag, adding any tag with the same tidy spelling records nothing more, whatever was added in between. Tidying, and adding up the records into the table, are only tested.
+- A tag that was a spoiler when the themes were found is never among `found.tags`, a theme's leading tags or the suggestions. That theme names and `describe` have no spoilers is only tested.
+- No answer from `browse` is the starting book. Going by the shares, each has more of every tag in `more`. It has less of every tag in `less`, or the same if the starting book had hardly any. Looking up the starting book, which themes a tag belongs to, and that the answers are the nearest ones with none missed, are only tested.
+
+## What's only tested
+
+- Each update matches a plain F64 version (src/plain.tests) within 1/10,000 of the row's largest weight, on random tables and through the rounds of real searches.
+- The themes that a made-up community was built from are found again.
+- Repeats, spoilers, the order of the tags and the number of cores don't change the fit.
+- A book is never offered a tag that it has.
+
+Indexes and sums are checked at run time, as is that a mixture given to `nearest` has a share for each theme. The package isn't proved free of panics.
