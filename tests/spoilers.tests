@@ -1,4 +1,6 @@
 import moods { Moods, Options, Tally }
+import unicode
+import /src/tally { count }
 import ./shelf { shelve }
 
 // Two of the three gloomy books also have `tag`, so it's shown everywhere unless it's hidden.
@@ -48,4 +50,45 @@ test "a mark with no letters or digits hides only its own tidy spelling" {
 
   other = each("💀💀", "💀 ending")
   expect five_books(other, marked_after: ["💀"]).tags.has(other)
+}
+
+// No two have the same letters and digits, though some differ only by a digit or an accent.
+const phrases: List<Text> = [
+  "the dog dies", "the dog lives", "dies in book 2", "dies in book 3", "il est tué", "il est tue",
+  "пёс умирает", "犬が死ぬ", "मरता", "मरती", "يموت ٢", "يموت ٣", "二〇", "二", "ㅋㅠ",
+]
+
+// Spaces, punctuation and emoji, including emoji that have a joiner or a combining mark in them.
+const fillers: List<Text> =
+  " |\t|\u{3000}|\u{200c}|-|_|.|/|#|%|'|´|(|)|[|]|«|¡|。|+|😭|❤️|👍🏽|👩\u{200d}🚀|🇫🇷|#️⃣".split('|')
+    .map(filler => copy filler)
+
+type Phrase = Int where 0 <= it < phrases.size
+data Insertion { place: u8, filler: Int where 0 <= it < fillers.size }
+
+// Types fillers before, between and after the characters of a phrase.
+fn cluttered(phrase: Str, insertions: [Insertion]) -> Text {
+  var pieces = unicode.graphemes(phrase).map(piece => copy piece)
+  for each in insertions {
+    pieces.insert(Int(each.place) % (pieces.size + 1), fillers[each.filler])
+  }
+
+  pieces.join("")
+}
+
+test "a mark hides its own phrase and no other, whatever is typed in or around either" (
+  marked: Phrase,
+  in_mark: List<Insertion>,
+  in_tags: List<Insertion>,
+) {
+  var tally = Tally()
+  for phrase in phrases { tally.add("ann", phrase, cluttered(phrase, in_tags)) }
+  tally.mark_spoiler(cluttered(phrases[marked], in_mark))
+
+  // Each book is named after its only tag, and is left out with it.
+  expect count(tally, 1).books == phrases.filter(phrase => phrase != phrases[marked]).sorted()
+}
+
+test "\"spoiler\" is hidden, whatever is typed in or around it" (insertions: List<Insertion>) {
+  expect_hidden(five_books(cluttered("big SPOILERS", insertions)))
 }
