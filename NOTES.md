@@ -1,20 +1,21 @@
 # Notes
 
 ## Open questions
-- **What makes a tag a spoiler?** SPEC.md doesn't say. Here it's a tag that the importing program marks, or one with "spoiler" in its text. A mark hides the tag on every book. A member's "spoiler: the dog dies" doesn't hide a plain "the dog dies", or anyone could hide "cozy" from everybody.
 - **How close is "within tolerance"?** Here, each number of an update is within 1/10,000 of the plain version's, measured against the largest number in its row before or after the update.
 
 ## Rules that must always hold
 1. A book's theme shares are never negative, and total exactly 100.
 2. If I give a book the same tag again, however I spell it, it still counts once.
-3. I'm never shown a spoiler tag, in a theme, a book's description or a suggestion.
+3. I'm never shown a spoiler tag, whatever spaces, punctuation or emoji were typed in or around it: not in a theme's name or tags, a book's description or a suggestion.
 4. Each fast update gives what the plain version gives, within tolerance.
 5. When I ask for a book with less gloom and more adventure, every answer is another book that has more adventure, and less gloom unless mine had hardly any. It never has more gloom.
 6. I'm never told to add a tag that the book already has.
 
 ## Other rules that a user would notice
 - Tags are compared and shown in a tidy spelling: lower case, with hyphens and underscores as spaces, and without a leading # or punctuation at the ends. Synonyms and plurals aren't merged. Members and books are compared exactly.
-- "Spoiler free" is hidden too, since it has "spoiler" in it.
+- "Spoiler free" and "wasp oiler" are hidden too, since their letters have "spoiler" in them.
+- A member's "spoiler: the dog dies" doesn't hide a plain "the dog dies", or anyone could hide "cozy" from everybody.
+- In matching spoilers, a digit is anything that Unicode calls a number, such as 〇. An accent or other mark counts only on a letter or digit.
 - Spoilers are removed before factoring, so they don't shape the themes. Asking for one fails just as asking for an unknown tag does.
 - Themes are numbered largest first, and named by their two leading tags. There may be fewer than were asked for, and their numbers can change when they're found again.
 - In rounding, spare points go to the themes that lost the most, and then to the larger theme.

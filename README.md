@@ -36,7 +36,7 @@ That prints:
 | Call | What it does |
 |-|-|
 | `tally.add(member, book, tag)` | Records a tag, and says whether it was `:counted`, `:repeated` or `:blank`. |
-| `tally.mark_spoiler(tag)` | Hides a tag on every book. Tags with "spoiler" in them are always hidden. |
+| `tally.mark_spoiler(tag)` | Hides a tag on every book, as Spoilers below says. |
 | `Moods.find(tally, options)` | Finds the themes, 8 by default. The result is a snapshot, so **find them again after you mark a spoiler** or add tags. |
 | `found.themes(tag_count, book_count)` | Lists each theme's leading tags and books. |
 | `found.shares(book)`, `found.profiles()` | Gives one book's or every book's whole percent of each theme. |
@@ -46,6 +46,12 @@ That prints:
 | `found.nearest(mixture, count)` | Finds books near a mixture of tags, `found.blend([("cozy", 2), ("mystery", 1)])`, or of themes, `Shares.of([60, 40])`. |
 
 A book has no profile if none of its tags belongs to a theme. By default, a tag has to be on two books to be used. The options are in src/factoring.stet.
+
+## Spoilers
+
+A tag is a spoiler if the letters and digits of its tidy spelling, in any script and with their accents, are the same as a marked tag's, or have "spoiler" in them. So marking "the dog dies" also hides "#TheDogDies" and "the dog dies 😭". A marked tag with no letters or digits, such as "💀", hides only that tidy spelling. The rule merges no tags: "slow burn" and "slowburn" are still two.
+
+**Other words for the same thing, such as "dog dies", need their own mark.**
 
 ## The demo
 

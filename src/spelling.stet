@@ -22,6 +22,22 @@ pub fn tidy(tag: Str) -> Text {
   unicode.trim_where(tidied, c => c == ' ' or is_decoration(c))
 }
 
+// Returns just the letters and digits of a tidy spelling, with their accents and other marks.
+pub fn letters_and_digits(tidied: Str) -> Text {
+  var kept = "", is_kept = false
+  for c in tidied.chars {
+    if is_joiner(c) { continue }
+
+    // A combining mark (M) goes with what it's on, which may be an emoji.
+    kind = unicode.category(c).label[0]
+    if kind != 'M' { is_kept = kind is 'L' | 'N' }
+    if is_kept { kept.push_char(c) }
+  }
+
+  // Korean letters that were typed apart may now make a syllable.
+  unicode.nfc(kept)
+}
+
 // Drops differences of case and appearance, and characters that can't be seen.
 fn fold(tag: Str) -> Text {
   var visible = ""

@@ -22,3 +22,12 @@ test "a tag that's been tidied is left alone" (tag: Text) { expect tidy(tidy(tag
 test "capitals, a hash sign and exclamation marks make no difference" (tag: Text) {
   expect tidy(" #{tag.upper_ascii()} !!") == tidy(" {tag} ")
 }
+
+test letters_and_digits {
+  "book #2 (the end) 😭" => "book2theend"
+  "tué"                  => "tué"
+  "नहीं"                  => "नहीं"
+  "र\u{200d}\u{94d}य"    => "र\u{94d}य"
+  "end *\u{20e3}"        => "end"
+  "👩\u{200d}🚀"         => ""
+}

@@ -1,6 +1,6 @@
 // Collects the tags that members give to books, and counts them.
 
-import ./spelling { tidy }
+import ./spelling { letters_and_digits, tidy }
 
 // Numbers names from 0, in the order that they're first seen.
 type Names { ids: Map<Text, u32> = Map() }
@@ -27,6 +27,7 @@ pub type Tally {
   // The id of each tag as it was typed, which saves tidying it again.
   typed_tags: Map<Text, u32> = Map(),
   votes: Set<Vote> = Set(),
+  // The `spoiler_key` of each marked tag.
   marked_spoilers: Set<Text> = Set(),
 }
   claim every typed, id in @typed_tags { @tags.ids.get(tidy(typed)) == id }
@@ -81,20 +82,34 @@ spec fn Tally.has_vote(self, member: Str, book: Str, tidied: Str) -> Bool {
 // The number of tags that have been counted, over all members and books.
 pub fn Tally.size(self) -> Size { @votes.size }
 
-// Makes a tag a spoiler, in every spelling and on every book, whether or not it's been used yet.
-// Themes that were found earlier don't change, so find them again.
+// Makes a spoiler of a tag, and of any with the same letters and digits, on every book, whether or
+// not it's been used yet. Themes that were found earlier don't change, so find them again.
 pub fn Tally.mark_spoiler(edit self, tag: Str) {
   claim is_spoiler(self, tidy(tag))
+  claim every other: Text {
+    if letters_and_digits(other) == letters_and_digits(tidy(tag)) {
+      letters_and_digits(other).is_empty() or is_spoiler(self, other)
+    }
+  }
 
-  @marked_spoilers.add(tidy(tag))
+  @marked_spoilers.add(spoiler_key(tidy(tag)))
 }
 
 // Takes a tidy spelling. "Spoiler free" counts too, since hiding too much does little harm.
 pub fn is_spoiler(tally: Tally, tag: Str) -> Bool {
-  claim if tally.marked_spoilers.has(tag) { result }
+  claim if tally.marked_spoilers.has(spoiler_key(tag)) { result }
   claim if tag.contains("spoiler") { result }
+  claim if letters_and_digits(tag).contains("spoiler") { result }
 
-  tally.marked_spoilers.has(tag) or tag.contains("spoiler")
+  key = spoiler_key(tag)
+  tally.marked_spoilers.has(key) or key.contains("spoiler") or tag.contains("spoiler")
+}
+
+// What a mark and a tag are compared by. One with no letters or digits stands for itself, or else
+// marking one emoji would hide them all.
+fn spoiler_key(tidied: Str) -> Text {
+  letters = letters_and_digits(tidied)
+  if letters.is_empty() { tidied } else { letters }
 }
 
 // How many members gave a tag to a book. Those two are positions in the lists of a Counts.
