@@ -92,3 +92,21 @@ test "a mark hides its own phrase and no other, whatever is typed in or around e
 test "\"spoiler\" is hidden, whatever is typed in or around it" (insertions: List<Insertion>) {
   expect_hidden(five_books(cluttered("big SPOILERS", insertions)))
 }
+
+test "no space, punctuation or emoji in Unicode uncovers a spoiler" {
+  var tally = Tally()
+  tally.mark_spoiler("the dog dies")
+  ranges = unicode.property_ranges(each("White_Space", "P", "Emoji")) else panic("it's a property")
+  for range in ranges.chunks(2) {
+    for code in range[0]..=range[1] {
+      c = Char.of(u32(code)) else panic("it's a character")
+
+      // Digits are listed as emoji for the sake of their keycaps.
+      filler = if c.is_digit() { "{c}\u{fe0f}\u{20e3}" } else { "{c}" }
+      tally.add("ann", "Sounder", "{filler}the dog{filler}dies {filler}")
+      tally.add("ann", "Sounder", "spoi{filler}ler")
+    }
+  }
+
+  expect count(tally, 1).tags == []
+}
