@@ -1,6 +1,7 @@
 # Notes
 
 ## Open questions
+- **Is "the dog dies™" a spoiler when "the dog dies" is marked?** A few emoji (™, ℹ️, Ⓜ️, keycaps, and Japanese signs such as ㊙️) tidy into letters or digits, so the letters of the tidy spelling say no, and rule 3 says yes. Here it's hidden: a tag is also left out if a member typed it in a way that's a spoiler without those emoji. In a mark, they only count as letters and digits.
 - **How close is "within tolerance"?** Here, each number of an update is within 1/10,000 of the plain version's, measured against the largest number in its row before or after the update.
 
 ## Rules that must always hold

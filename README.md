@@ -49,7 +49,7 @@ A book has no profile if none of its tags belongs to a theme. By default, a tag 
 
 ## Spoilers
 
-A tag is a spoiler if the letters and digits of its tidy spelling, in any script and with their accents, are the same as a marked tag's, or have "spoiler" in them. So marking "the dog dies" also hides "#TheDogDies" and "the dog dies 😭". A marked tag with no letters or digits, such as "💀", hides only that tidy spelling. The rule merges no tags: "slow burn" and "slowburn" are still two.
+A tag is a spoiler if the letters and digits of its tidy spelling, in any script and with their accents, are the same as a marked tag's, or have "spoiler" in them. So marking "the dog dies" also hides "#TheDogDies" and "the dog dies 😭". A marked tag with no letters or digits, such as "💀", hides only that tidy spelling. A tag typed with emoji that tidy into letters or digits, such as ™, is also hidden if it would be a spoiler without them. The rule merges no tags: "slow burn" and "slowburn" are still two.
 
 **Other words for the same thing, such as "dog dies", need their own mark.**
 

@@ -38,6 +38,19 @@ pub fn letters_and_digits(tidied: Str) -> Text {
   unicode.nfc(kept)
 }
 
+// Drops the few emoji that would be letters or digits once they're tidied, as ™ would be "tm".
+// Returns none if there aren't any.
+pub fn without_lettered_emoji(typed: Str) -> Text? {
+  if typed.is_ascii() or not typed.char_list().any(is_in_lettered_emoji) { return none }
+  unicode.graphemes(typed).filter(seen => not seen.char_list().any(is_in_lettered_emoji)).join("")
+}
+
+// U+20E3 makes a keycap of the digit before it.
+fn is_in_lettered_emoji(c: Char) -> Bool {
+  c is '\u{20e3}' | '™' | 'ℹ' | 'Ⓜ' | '㊗' | '㊙' | '🈁' | '🈂' | '🈚' | '🈯' | '🈲'..='🈺' | '🉐'
+    | '🉑'
+}
+
 // Drops differences of case and appearance, and characters that can't be seen.
 fn fold(tag: Str) -> Text {
   var visible = ""

@@ -1,6 +1,6 @@
 // Collects the tags that members give to books, and counts them.
 
-import ./spelling { letters_and_digits, tidy }
+import ./spelling { letters_and_digits, tidy, without_lettered_emoji }
 
 // Numbers names from 0, in the order that they're first seen.
 type Names { ids: Map<Text, u32> = Map() }
@@ -112,6 +112,13 @@ fn spoiler_key(tidied: Str) -> Text {
   if letters.is_empty() { tidied } else { letters }
 }
 
+// Says whether a typed tag is a spoiler with emoji that tidy into more letters, as "the dog dies™"
+// is.
+fn is_disguised_spoiler(tally: Tally, typed: Str) -> Bool {
+  letters = letters_and_digits(tidy(without_lettered_emoji(typed) else return false))
+  not letters.is_empty() and is_spoiler(tally, letters)
+}
+
 // How many members gave a tag to a book. Those two are positions in the lists of a Counts.
 pub data Count { book: u32, tag: u32, members: Int }
 
@@ -126,10 +133,13 @@ pub fn count(tally: Tally, min_books: Int) -> Counts {
   var cells = count_votes(tally.votes), books_by_tag = List.filled(tally.tags.ids.size, 0)
   for cell in cells { books_by_tag[cell.tag] += 1 }
 
-  common = tally.tags.ids.filter_map((tag, id) => if books_by_tag[id] >= min_books {
-    copy tag
-  } else {
-    none
+  var disguised = Set<u32>()
+  for typed, id in tally.typed_tags {
+    if books_by_tag[id] >= min_books and is_disguised_spoiler(tally, typed) { disguised.add(id) }
+  }
+
+  common = tally.tags.ids.filter_map((tag, id) => {
+    if books_by_tag[id] >= min_books and not disguised.has(id) { copy tag } else { none }
   })
 
   tags = common.sorted().filter(tag => not is_spoiler(tally, tag))

@@ -110,3 +110,10 @@ test "no space, punctuation or emoji in Unicode uncovers a spoiler" {
 
   expect count(tally, 1).tags == []
 }
+
+test "an emoji that tidies into letters is read both with them and without" {
+  expect_hidden(five_books("the dog dies™", marked_after: ["the dog dies"]))
+  expect_hidden(five_books("Ⓜ️om dies", marked_after: ["mom dies"]))
+  expect five_books("Angst™", marked_after: ["the dog dies"]).tags.has("angsttm")
+  expect five_books("💀™", marked_after: ["💀", ""]).tags.has("💀tm")
+}
