@@ -69,3 +69,31 @@ test "the counts agree with a plain list" (steps: List<Step>, min_books: Few) {
 
   expect listed(count(tally, min_books)) == expected.sorted()
 }
+
+test "a tag in brackets or quotes is a repeat, and punctuation alone is blank" {
+  var tally = Tally()
+  tally.add("ann", "Emma", "cozy")
+  for tag in ["(cozy)", "[cozy]", "«cozy»", "¡cozy!", "cozy。", "(cozy", "((Cozy))!"] {
+    expect tally.add("ann", "Emma", tag) == :repeated
+  }
+
+  for tag in ["()", "/", ":)"] { expect tally.add("ann", "Emma", tag) == :blank }
+}
+
+test "punctuation that carries meaning is kept" {
+  var tally = Tally()
+  tags: List<Text> = [
+    "c",
+    "c#",
+    "c++",
+    "100%",
+    "(re)read",
+    "romance (slow burn)",
+    "slow burn",
+    "slowburn",
+  ]
+  for tag in tags { expect tally.add("ann", "Emma", tag) == :counted }
+  expect count(tally, 1).tags == tags.sorted()
+  expect tally.add("ann", "Emma", "(C#)") == :repeated
+  expect tally.add("ann", "Emma", "[Romance (slow-burn)]!") == :repeated
+}
