@@ -1,3 +1,5 @@
+import unicode
+
 // Lists the table as (book, tag, members).
 fn listed(counts: Counts) -> List<(Text, Text, Int)> {
   counts.cells.map(cell => (counts.books[cell.book], counts.tags[cell.tag], cell.members))
@@ -96,4 +98,62 @@ test "punctuation that carries meaning is kept" {
   expect count(tally, 1).tags == tags.sorted()
   expect tally.add("ann", "Emma", "(C#)") == :repeated
   expect tally.add("ann", "Emma", "[Romance (slow-burn)]!") == :repeated
+}
+
+// Each is a tidy spelling, and most have something at an end that has to stay.
+const shown_tags: List<Text> = [
+  "cozy", "c#", "c++", "100%", "(re)read", "[re]read (twice)", "books ([c#])", "~5 stars", "😭",
+  "猫",
+]
+
+fn all_punctuation() -> List<Char> {
+  var all = List<Char>()
+  ranges = unicode.category_ranges("P") else panic("it's a category")
+  for range in ranges.chunks(2) {
+    for code in range[0]..=range[1] { all.push(Char.of(u32(code)) else panic("it's a character")) }
+  }
+
+  all
+}
+
+test "a tag counts once, whichever of Unicode's punctuation marks is around it" {
+  var tally = Tally()
+  for tag in shown_tags {
+    expect tally.add("ann", "Emma", tag) == :counted
+    for mark in all_punctuation() {
+      // Straight after the tag, these two would be part of it.
+      gap = if unicode.nfkc("{mark}") is "#" | "%" { " " } else { "" }
+      expect tally.add("ann", "Emma", "{mark}{tag}{gap}{mark}") == :repeated
+    }
+  }
+
+  expect count(tally, 1).tags == shown_tags.sorted()
+}
+
+// Spells out a text from a few characters, so that they often meet.
+fn spelled(alphabet: Str, choices: [u8]) -> Text {
+  chars = alphabet.char_list()
+  choices.map(choice => "{chars[Int(choice) % chars.size]}").join("")
+}
+
+test "a tag counts once inside any run of brackets and quotes" (before: List<u8>, after: List<u8>) {
+  alphabet = "()[]（）「」«»\"' .!-"
+  var tally = Tally()
+  for tag in shown_tags {
+    tally.add("ann", "Emma", "{spelled(alphabet, before)}{tag}{spelled(alphabet, after)}")
+    expect tally.add("ann", "Emma", tag) == :repeated
+  }
+}
+
+test "a tag that's shown is the same tag when it's typed back" (drawn: List<List<u8>>) {
+  var tally = Tally()
+  for choices in drawn {
+    tally.add("ann", "Emma", spelled("aß()[]#% !-’（＃⑴´‾\u{301}\u{200b}\u{200d}😭", choices))
+  }
+
+  for tag in count(tally, 1).tags {
+    var again = Tally()
+    again.add("ann", "Emma", tag)
+    expect count(again, 1).tags == [tag]
+  }
 }
