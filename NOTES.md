@@ -2,18 +2,22 @@
 
 ## Open questions
 - **Is "the dog dies™" a spoiler when "the dog dies" is marked?** A few emoji (™, ℹ️, Ⓜ️, keycaps, and Japanese signs such as ㊙️) tidy into letters or digits, so the letters of the tidy spelling say no, and rule 3 says yes. Here it's hidden: a tag is also left out if a member typed it in a way that's a spoiler without those emoji. In a mark, they only count as letters and digits.
+- **Is "(1) fun)" a repeat of "1) fun"?** Rule 2 says so, but a bracket whose partner is in the body stays. Both can't always hold, since "(a) (b)" is also "a) (b" in brackets. Here a closing bracket's partner is the nearest open one of its kind, so that's "(1) fun", another tag. This only affects a tag with an unmatched bracket that's put in the same kind of brackets.
 - **How close is "within tolerance"?** Here, each number of an update is within 1/10,000 of the plain version's, measured against the largest number in its row before or after the update.
 
 ## Rules that must always hold
 1. A book's theme shares are never negative, and total exactly 100.
-2. If I give a book the same tag again, however I spell it, it still counts once.
+2. If I give a book the same tag again, however I spell it, and even in brackets or quotes, it still counts once.
 3. I'm never shown a spoiler tag, whatever spaces, punctuation or emoji were typed in or around it: not in a theme's name or tags, a book's description or a suggestion.
 4. Each fast update gives what the plain version gives, within tolerance.
 5. When I ask for a book with less gloom and more adventure, every answer is another book that has more adventure, and less gloom unless mine had hardly any. It never has more gloom.
 6. I'm never told to add a tag that the book already has.
+7. Any tag that I'm shown, typed back just as it's shown, is that same tag.
 
 ## Other rules that a user would notice
-- Tags are compared and shown in a tidy spelling: lower case, with hyphens and underscores as spaces, and without a leading # or punctuation at the ends. Synonyms and plurals aren't merged. Members and books are compared exactly.
+- Tags are compared and shown in a tidy spelling: lower case, with hyphens and underscores as spaces, and without punctuation at the ends. Synonyms and plurals aren't merged. Members and books are compared exactly.
+- A tag's body runs from its first to its last character that's neither a space nor what Unicode calls punctuation. All that's outside it goes, except for one # or % straight after it ("c#"), and a round or square bracket whose partner is inside it ("(re)read"). A tag with no body is blank.
+- Symbols aren't punctuation, and stay. They include +, ~, <, > and `, as well as emoji, so "~cozy~" and "\<cozy>" aren't "cozy".
 - "Spoiler free" and "wasp oiler" are hidden too, since their letters have "spoiler" in them.
 - A member's "spoiler: the dog dies" doesn't hide a plain "the dog dies", or anyone could hide "cozy" from everybody.
 - In matching spoilers, a digit is anything that Unicode calls a number, such as 〇. An accent or other mark counts only on a letter or digit.

@@ -74,7 +74,7 @@ The search finds a good fit, and not always the best. With dozens of themes, two
 These hold for every call that returns.
 - Shares are never negative and total exactly 100, for every profiled book. `Shares.of` rounds each by less than one point.
 - Once a member has given a book a tag, adding any tag with the same tidy spelling records nothing more, whatever was added in between. Tidying, and adding up the records into the table, are only tested.
-- A tag that was a spoiler when the themes were found is never among `found.tags`, a theme's leading tags or the suggestions. That theme names and `describe` have no spoilers is only tested.
+- A tag that was marked when the themes were found, or has a marked tag's letters and digits, or has "spoiler" in its own, is never among `found.tags`, a theme's leading tags or the suggestions. Picking out the letters and digits, the rule for emoji such as ™, and that theme names and `describe` have no spoilers, are only tested.
 - No answer from `browse` is the starting book. Going by the shares, each has more of every tag in `more`. It has less of every tag in `less`, or the same if the starting book had hardly any. Looking up the starting book, which themes a tag belongs to, and that the answers are the nearest ones with none missed, are only tested.
 
 ## What's only tested
@@ -82,6 +82,8 @@ These hold for every call that returns.
 - Each update matches a plain F64 version (src/plain.tests) within 1/10,000 of the row's largest weight, on random tables and through the rounds of real searches.
 - The themes that a made-up community was built from are found again.
 - Repeats, spoilers, the order of the tags and the number of cores don't change the fit.
+- A spoiler stays hidden with any of Unicode's spaces, punctuation or emoji in or around it, and a mark hides no other words.
+- A tag counts once inside any of Unicode's punctuation, and a tag that's shown is the same tag when it's typed back.
 - A book is never offered a tag that it has.
 
 Indexes and sums are checked at run time, as is that a mixture given to `nearest` has a share for each theme. The package isn't proved free of panics.

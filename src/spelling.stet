@@ -9,17 +9,59 @@ pub fn tidy(tag: Str) -> Text {
   folded = if tag.is_ascii() { tag.lower_ascii() } else { fold(tag) }
 
   var tidied = "", is_after_gap = false
-  for c in folded.chars {
+  for c in trim_ends(folded).chars {
     if is_gap(c) {
       is_after_gap = true
-    } else if not (tidied.is_empty() and (c == '#' or is_decoration(c))) {
-      if is_after_gap and not tidied.is_empty() { tidied.push(' ') }
+    } else {
+      if is_after_gap { tidied.push(' ') }
       tidied.push_char(if c is '‘' | '’' { '\'' } else { c })
       is_after_gap = false
     }
   }
 
-  unicode.trim_where(tidied, c => c == ' ' or is_decoration(c))
+  tidied
+}
+
+// Drops all that's outside the body, except for a # or % straight after it, as in "c#", and
+// brackets whose partners are inside it, as in "(re)read".
+fn trim_ends(tag: Str) -> Text {
+  (before, body, after) = split_at_body(tag)
+  if body.size == tag.size { return tag }
+
+  start = before.size
+  end = start + body.size
+  var is_kept = List.filled_by(tag.size, at => start <= at < end)
+  if after.get(0) is some('#' | '%') { is_kept[end] = true }
+  for (open, close) in partners(tag, '(', ')') + partners(tag, '[', ']') {
+    if start <= open < end { is_kept[close] = true }
+    if start <= close < end { is_kept[open] = true }
+  }
+
+  var trimmed = ""
+  for (at, c) in unicode.char_indices(tag) {
+    if is_kept[at] { trimmed.push_char(c) }
+  }
+
+  trimmed
+}
+
+// Returns what's before a tag's body, the body, and what's after it. The body runs from the first
+// to the last character that's neither punctuation nor a space.
+fn split_at_body(tag: Str) -> (Str, Str, Str) {
+  (before, rest) = unicode.split_prefix_where(tag, is_gap_or_punctuation)
+  (body, after) = unicode.split_suffix_where(rest, is_gap_or_punctuation)
+  (before, body, after)
+}
+
+// Pairs the position of each closing bracket with that of the nearest one that's still open.
+fn partners(tag: Str, opening: u8, closing: u8) -> List<(Int, Int)> {
+  var pairs = List<(Int, Int)>(), unclosed = List<Int>()
+  for at, byte in tag.bytes {
+    if byte == opening { unclosed.push(at) }
+    if byte == closing and unclosed.pop() is some(open) { pairs.push((open, at)) }
+  }
+
+  pairs
 }
 
 // Returns just the letters and digits of a tidy spelling, with their accents and other marks.
@@ -58,7 +100,18 @@ fn fold(tag: Str) -> Text {
     if is_joiner(c) or not unicode.is_default_ignorable(c) { visible.push_char(c) }
   }
 
-  unicode.nfkc(unicode.fold_full(unicode.nfkc(visible)))
+  (before, body, after) = split_at_body(visible)
+  fold_end(before) + unicode.nfkc(unicode.fold_full(unicode.nfkc(body))) + fold_end(after)
+}
+
+// Some punctuation, such as ‾, folds to a combining mark, which mustn't become part of the body.
+fn fold_end(outside: Str) -> Text {
+  var folded = ""
+  for c in unicode.nfkc(outside).chars {
+    if is_gap_or_punctuation(c) { folded.push_char(c) }
+  }
+
+  folded
 }
 
 // Joiners are invisible, but Persian words and many emoji are misspelled without them.
@@ -68,7 +121,4 @@ fn is_gap(c: Char) -> Bool {
   c.is_space() or unicode.category(c) is :dash_punctuation | :connector_punctuation | :control
 }
 
-// Says whether `c` means nothing at either end of a tag.
-fn is_decoration(c: Char) -> Bool {
-  c is '.' | ',' | '!' | '?' | ':' | ';' | '*' | '~' | '"' | '\'' | '‘' | '’' | '“' | '”'
-}
+fn is_gap_or_punctuation(c: Char) -> Bool { is_gap(c) or unicode.category(c).label[0] == 'P' }
