@@ -39,6 +39,11 @@ pub type Tally {
     }
   }
   claim every pub method { @marked_spoilers.has_all(old @marked_spoilers) }
+  claim every pub method {
+    every tag: Text {
+      if is_spoiler(old self, tag) { is_spoiler(self, tag) }
+    }
+  }
 
 pub fn Tally.new() -> Tally { Tally {} }
 
