@@ -101,7 +101,7 @@ pub fn Moods.tag_shares(self, tag: Str) -> Shares fails Problem {
   tidied = tidy(tag)
   place = @tags.partition_point(known => known < tidied)
   if @tags.get(place) != tidied { fail :unknown_tag(tag) }
-  from_floats(@mixtures.map(mixture => mixture[place])) else fail :unknown_tag(tag)
+  from_floats(@mixtures.weights_of(place)) else fail :unknown_tag(tag)
 }
 
 // Mixes tags by their parts, such as two of "cozy" to one of "mystery", for `nearest` to search by.

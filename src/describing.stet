@@ -19,9 +19,9 @@ pub fn Moods.themes(self, tag_count: Size = 5, book_count: Size = 5) -> List<The
   }
 
   var themes = List<Theme>()
-  for theme, mixture in @mixtures {
-    tags = heaviest(@tags, mixture, tag_count)
-    themes.push(Theme { name: @names[theme], tags, books: @leading_books(theme, book_count) })
+  for theme, name in @names {
+    tags = leading_tags(@tags, @mixtures, theme, tag_count)
+    themes.push(Theme { name, tags, books: @leading_books(theme, book_count) })
   }
 
   themes
@@ -48,35 +48,31 @@ pub fn Moods.suggest_tags(self, book: Str, count: Size = 5) -> List<WeightedTag>
   }
 
   found = @book(book)
-  var weights = List.filled(@tags.size, 0.0)
-  for theme, percent in found.profile.shares.percents {
-    share = F64(percent) / 100.0
-    for tag, weight in @mixtures[theme] { weights[tag] += share * weight }
-  }
-
-  for tag in found.tags { weights[tag] = 0.0 }
-  heaviest(@tags, weights, count)
+  percents = found.profile.shares.percents.map(percent => u8(percent))
+  spelled_out(@tags, @mixtures.heaviest(percents, found.tags, count))
 }
 
-fn theme_name(tags: [Text], mixture: [F64]) -> Text {
-  heaviest(tags, mixture, 2).map(weighted => weighted.tag).join(" & ")
+fn theme_name(tags: [Text], mixtures: Mixtures, theme: Int) -> Text {
+  leading_tags(tags, mixtures, theme, 2).map(weighted => weighted.tag).join(" & ")
 }
 
-fn heaviest(tags: [Text], weights: [F64], count: Size) -> List<WeightedTag> {
+fn leading_tags(tags: [Text], mixtures: Mixtures, theme: Int, count: Size) -> List<WeightedTag> {
   claim every weighted in result { tags.has(weighted.tag) }
 
-  leading(weights, count).map(tag => WeightedTag { tag: tags[tag], weight: weights[tag] })
+  var percents = List.filled(mixtures.theme_count, u8(0))
+  percents[theme] = 100
+  spelled_out(tags, mixtures.heaviest(percents, [], count))
+}
+
+fn spelled_out(tags: [Text], entries: [Entry]) -> List<WeightedTag> {
+  claim every weighted in result { tags.has(weighted.tag) }
+
+  entries.map(entry => WeightedTag { tag: tags[entry.place], weight: entry.score })
 }
 
 // Returns the positions of up to `count` positive weights, largest first. The earlier wins a tie.
 fn leading(weights: [F64], count: Size) -> List<Int> {
-  var places = List<Int>()
-  for place, weight in weights {
-    if weight > 0.0 { places.push(place) }
-  }
-
-  // Positive floats are in the same order as their bits.
-  places.sort_by_int(place => -Int(weights[place].bits()))
-  places.truncate(count)
-  places
+  var best = Shortlist(count, 0.0)
+  for place, score in weights { best.offer(Entry { score, place }) }
+  best.best_first().map(entry => entry.place)
 }

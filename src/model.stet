@@ -5,7 +5,9 @@ part browsing, describing
 import parallel
 import ./factor { Factor }
 import ./factoring { Factoring, Fit, Options }
+import ./mixtures { Mixtures }
 import ./shares { Shares, from_floats }
+import ./shortlist { Entry, Shortlist }
 import ./spelling { tidy }
 import ./tally { Counts, Tally, count, is_spoiler }
 import ./weighting { weigh }
@@ -38,8 +40,8 @@ pub type Moods {
   // Every tag that was factored, in order. All tags that are shown come from here.
   pub readonly tags: List<Text>,
   pub readonly fit: Fit,
-  // For each theme, the weight of each tag. A theme's weights total 1.
-  mixtures: List<List<F64>>,
+  // A theme's weights total 1.
+  mixtures: Mixtures,
   names: List<Text>,
   // The most tagged books come first, so that they win ties.
   books: List<Book>,
@@ -59,18 +61,18 @@ pub fn Moods.find(tally: Tally, options: Options = Options {}) -> Moods fails Pr
   found = factoring.factorize(weigh(counts), options)
   totals = column_totals(found.tags)
   themes = themes_in_use(found.books, totals)
-  mixtures = themes.map(theme => {
-    List.filled_by(counts.tags.size, tag => F64(found.tags.at(tag, theme)) / totals[theme])
+  mixtures = Mixtures(counts.tags.size, themes.size, (tag, theme) => {
+    F64(found.tags.at(tag, themes[theme])) / totals[themes[theme]]
   })
 
-  names = mixtures.map(mixture => theme_name(counts.tags, mixture))
+  names = List.filled_by(themes.size, theme => theme_name(counts.tags, mixtures, theme))
   books = profile_books(counts, found.books, totals, themes)
   var places = Map<Text, Int>()
   for place, book in books { places[book.profile.book] = place }
   Moods { tags: counts.tags, fit: found.fit, mixtures, names, books, places }
 }
 
-pub fn Moods.theme_count(self) -> Size { @mixtures.size }
+pub fn Moods.theme_count(self) -> Size { @mixtures.theme_count }
 
 // Returns none for a book that wasn't tagged, or whose tags belong to no theme.
 pub fn Moods.shares(self, book: Str) -> Shares? { @books[try @places.get(book)].profile.shares }

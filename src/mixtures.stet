@@ -1,0 +1,96 @@
+// Each theme's mixture of tags, laid out so that the heaviest tags are found without reading the
+// rest.
+
+import masks
+import parallel
+import ./shortlist { Entry, Shortlist }
+
+const block_size = 16
+
+type Block = [F64; block_size]
+
+// A tag's peak is its greatest weight in any theme, and the tags are ranked by it, highest first.
+pub type Mixtures {
+  pub readonly theme_count: Size,
+  ranked_tags: List<u32>,
+  ranks: List<u32>,
+  // For each 16 ranks, the highest peak, and a block of weights for each theme.
+  peaks: List<F64>,
+  blocks: List<Block>,
+}
+
+// `weight` takes a tag and a theme, and mustn't be negative.
+pub fn Mixtures.new(
+  tag_count: Size,
+  theme_count: Size,
+  weight: pure fn(Int, Int) -> F64,
+) -> Mixtures {
+  tag_peaks = parallel.filled_by(tag_count, tag => {
+    var peak = 0.0
+    for theme in 0..theme_count { peak = max(peak, weight(tag, theme)) }
+    peak
+  })
+
+  // Positive floats are in the same order as their bits.
+  var ranked_tags = List.filled_by(tag_count, tag => u32(tag))
+  var ranks = List.filled(tag_count, u32(0))
+  ranked_tags.sort_by_int(tag => -Int(tag_peaks[tag].bits()))
+  for rank, tag in ranked_tags { ranks[tag] = u32(rank) }
+
+  peaks = ranked_tags.chunks(block_size).map(tags => tag_peaks[tags[0]])
+  blocks = parallel.filled_by(peaks.size * theme_count, at => {
+    var block = [0.0; block_size]
+    for k, tag in ranked_tags.chunk_up_to(at / theme_count, block_size) {
+      block[k] = weight(tag, at % theme_count)
+    }
+
+    block
+  })
+
+  Mixtures { theme_count, ranked_tags, ranks, peaks, blocks }
+}
+
+// Returns a tag's weight in each theme.
+pub fn Mixtures.weights_of(self, tag: Int) -> List<F64> {
+  rank = Int(@ranks[tag])
+  @blocks.chunk(rank / block_size, @theme_count).map(block => block[rank % block_size])
+}
+
+// Rounding can take a sum of 100 shares of a weight past that weight, but by far less than this.
+const rounding_margin = 1.000001
+
+// Mixes the themes by `percents`, which total 100. Returns up to `count` tags that then have some
+// weight, the heaviest and then the earliest first. `excluded` must be in order.
+pub simd fn Mixtures.heaviest(self, percents: [u8], excluded: [u32], count: Size) -> List<Entry> {
+  var shares = List<(Int, F64)>()
+  shares.reserve(percents.size)
+  for theme, percent in percents {
+    if percent > 0 { shares.push((theme, F64(percent) / 100.0)) }
+  }
+
+  var best = Shortlist(count, 0.0)
+  for number, peak in @peaks {
+    if peak * rounding_margin < best.bar.score { break }
+    blocks = @blocks.chunk(number, @theme_count)
+    var sums = [0.0; block_size]
+    for (theme, share) in shares {
+      block = blocks[theme]
+      for k in 0..block_size { sums[k] += share * block[k] }
+    }
+
+    bar = best.bar.score
+    var likely = u64(masks.bitmask_x16(k => (sums[k] >= bar) & (sums[k] > 0.0)))
+    while likely != 0 {
+      k = masks.first_set_bit(likely)
+      likely = masks.clear_first_set_bit(likely)
+      tag = @ranked_tags[number * block_size + k]
+      entry = Entry { score: sums[k], place: tag }
+      if best.admits(entry)
+          and excluded.get(excluded.partition_point(other => other < tag)) != tag {
+        best.offer(entry)
+      }
+    }
+  }
+
+  best.best_first()
+}
