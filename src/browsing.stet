@@ -54,11 +54,28 @@ pub fn Moods.browse(self, request: Request) -> List<Profile> fails Problem {
   }
 
   // The nearest book to the target may still be gloomier than the start, so each one is tested.
-  @closest(target, request.count, found => {
-    found.book != start.book
-      and more.all(tag => has_more(found.shares, start.shares, tag))
-      and less.all(tag => has_less(found.shares, start.shares, tag))
+  conditions = more.map(tag => Condition {
+    weights: tag.percents,
+    least: least_wanted(start.shares, tag),
   })
+    + less.map(tag => Condition {
+      weights: tag.percents.map(percent => -percent),
+      least: -most_allowed(start.shares, tag),
+    })
+
+  // One of these may be the book that the request starts from.
+  places = @tree.nearest(target, conditions, min(request.count, @books.size) + 1)
+  var answers = places.map(place => @books[place].profile)
+  answers.retain(found => found.book != start.book)
+  answers.truncate(request.count)
+  if not answers.all(found => {
+    more.all(tag => has_more(found.shares, start.shares, tag))
+      and less.all(tag => has_less(found.shares, start.shares, tag))
+  }) {
+    panic("the tree only gives books that meet the conditions")
+  }
+
+  answers
 }
 
 // How much of a tag a book has, going by their shares of the themes, from 0 to 10,000.
@@ -77,14 +94,20 @@ const noticeable = 300
 fn has_more(found: Shares, start: Shares, tag: Shares) -> Bool {
   claim if result { amount(found, tag) > amount(start, tag) }
 
-  level(found, tag) >= level(start, tag) + noticeable
+  level(found, tag) >= least_wanted(start, tag)
 }
+
+fn least_wanted(start: Shares, tag: Shares) -> Int { level(start, tag) + noticeable }
 
 fn has_less(found: Shares, start: Shares, tag: Shares) -> Bool {
   claim if result { is_less(amount(found, tag), amount(start, tag)) }
 
+  level(found, tag) <= most_allowed(start, tag)
+}
+
+fn most_allowed(start: Shares, tag: Shares) -> Int {
   before = level(start, tag)
-  level(found, tag) <= max(before - noticeable, min(before, noticeable))
+  max(before - noticeable, min(before, noticeable))
 }
 
 fn level(book: Shares, tag: Shares) -> Int {
@@ -118,35 +141,6 @@ pub fn Moods.blend(self, parts: [(Str, u32)]) -> Shares fails Problem {
 pub fn Moods.nearest(self, mixture: Shares, count: Size = 5) -> List<Profile> {
   require mixture.percents.size == @theme_count()
 
-  @closest(mixture.percents.map(percent => 100 * percent), count, _ => true)
-}
-
-// `target` is in hundredths of a point. Of two books that are as close, the more tagged is first.
-fn Moods.closest(
-  self,
-  target: [Int],
-  count: Size,
-  accepts: pure fn(Profile) -> Bool,
-) -> List<Profile> {
-  claim every found in result { accepts(found) }
-
-  var ranked = List<(Int, Int)>()
-  for place, book in @books {
-    if accepts(book.profile) {
-      ranked.push((squared_distance(book.profile.shares, target), place))
-    }
-  }
-
-  ranked.sort_by_int(entry => entry.0)
-  ranked.first_items(count).map(entry => @books[entry.1].profile)
-}
-
-fn squared_distance(shares: Shares, target: [Int]) -> Int {
-  var total = 0
-  for theme, percent in shares.percents {
-    gap = 100 * percent - target[theme]
-    total += gap * gap
-  }
-
-  total
+  target = mixture.percents.map(percent => 100 * percent)
+  @tree.nearest(target, [], count).map(place => @books[place].profile)
 }

@@ -6,6 +6,7 @@ import parallel
 import ./factor { Factor }
 import ./factoring { Factoring, Fit, Options }
 import ./mixtures { Mixtures }
+import ./nearby { Condition, Tree }
 import ./shares { Shares, from_floats }
 import ./shortlist { Entry, Shortlist }
 import ./spelling { tidy }
@@ -46,6 +47,7 @@ pub type Moods {
   // The most tagged books come first, so that they win ties.
   books: List<Book>,
   places: Map<Text, Int>,
+  tree: Tree,
 }
 
 // Finds the themes, which are numbered from 0, largest first. Spoilers are taken out beforehand, so
@@ -69,7 +71,9 @@ pub fn Moods.find(tally: Tally, options: Options = Options {}) -> Moods fails Pr
   books = profile_books(counts, found.books, totals, themes)
   var places = Map<Text, Int>()
   for place, book in books { places[book.profile.book] = place }
-  Moods { tags: counts.tags, fit: found.fit, mixtures, names, books, places }
+  percents = books.flat_map(book => book.profile.shares.percents.map(percent => u8(percent)))
+  tree = Tree(percents, books.size, themes.size)
+  Moods { tags: counts.tags, fit: found.fit, mixtures, names, books, places, tree }
 }
 
 pub fn Moods.theme_count(self) -> Size { @mixtures.theme_count }
