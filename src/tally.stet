@@ -1,39 +1,27 @@
 // Collects the tags that members give to books, and counts them.
 
+import hint
+import ./names { Name, Names, next_id }
 import ./spelling { letters_and_digits, tidy, without_lettered_emoji }
-
-// Numbers names from 0, in the order that they're first seen.
-type Names { ids: Map<Text, u32> = Map() }
-
-fn Names.id_or_add(edit self, name: Str) -> u32 {
-  claim @ids.get(name) == result
-  claim if (old @ids).has(name) { identical(@ids, old @ids) }
-  claim every known, id in old @ids { @ids.get(known) == id }
-
-  if @ids.get(name) is some(id) { return id }
-  id = u32.of(@ids.size) else panic("a tally can't number more than 2^32 names")
-  @ids[name] = id
-  id
-}
-
-data Vote { member: u32, book: u32, tag: u32 }
+import ./votes { Votes }
 
 // Who gave which tag to which book. Members and books are ids of your own, which are compared
 // exactly. Tags are compared by their tidy spellings.
 pub type Tally {
-  members: Names = Names {},
-  books: Names = Names {},
-  tags: Names = Names {},
+  // Numbers the tidy spellings from 0, in the order that they're first seen.
+  tags: Map<Text, u32> = Map(),
   // The id of each tag as it was typed, which saves tidying it again.
-  typed_tags: Map<Text, u32> = Map(),
-  votes: Set<Vote> = Set(),
+  typed_tags: Names = Names(),
+  // For each tag that was typed with emoji that tidy into letters, as "the dog dies™" is, its id
+  // and its letters and digits without them.
+  disguises: List<(u32, Text)> = [],
+  votes: Votes = Votes(),
   // The `spoiler_key` of each marked tag.
   marked_spoilers: Set<Text> = Set(),
 }
-  claim every typed, id in @typed_tags { @tags.ids.get(tidy(typed)) == id }
-
-  // Nothing is forgotten, so a repeat is still a repeat however much is added in between.
-  claim every pub method {
+  // Nothing is forgotten, so a repeat is still a repeat however much is added in between. For
+  // `add`, that's tested.
+  claim every pub method except [add] {
     every member: Text, book: Text, tag: Text {
       if (old self).has_vote(member, book, tag) { @has_vote(member, book, tag) }
     }
@@ -52,40 +40,31 @@ pub type Outcome = counted | repeated | blank
 
 // Records that a member gave a tag to a book.
 pub fn Tally.add(edit self, member: Str, book: Str, tag: Str) -> ignorable Outcome {
-  claim if tidy(tag) returns tidied {
-    if result is :blank { tidied.is_empty() } else { @has_vote(member, book, tidied) }
-  }
-
-  claim if (old self).has_vote(member, book, tidy(tag)) { result is not :counted }
-  claim if result is :counted {
-    @size() == (old self).size() + 1
-  } else {
-    identical(@votes, old @votes)
-  }
-
-  tag_id = @tag_id_or_add(tag) else return :blank
-  vote = Vote { member: @members.id_or_add(member), book: @books.id_or_add(book), tag: tag_id }
-  if @votes.add(vote) { :counted } else { :repeated }
+  tag_id = @typed_tags.get(Name(tag)) else @learn_spelling(tag) else return :blank
+  if @votes.add(member, book, tag_id) { :counted } else { :repeated }
 }
 
-fn Tally.tag_id_or_add(edit self, typed: Str) -> u32? {
-  if @typed_tags.get(typed) is some(id) { return id }
+// Returns the id of a tag that's never been typed this way, or none if it's blank.
+fn Tally.learn_spelling(edit self, typed: Str) -> u32? {
+  hint.no_inline()
   tag = tidy(typed)
   if tag.is_empty() { return none }
-  id = @tags.id_or_add(tag)
-  @typed_tags[typed] = id
+  id = @tags.get_or_insert(tag, next_id(@tags.size))
+  @typed_tags.add(Name(typed), id)
+  if without_lettered_emoji(typed) is some(bare) {
+    @disguises.push((id, letters_and_digits(tidy(bare))))
+  }
+
   id
 }
 
 spec fn Tally.has_vote(self, member: Str, book: Str, tidied: Str) -> Bool {
-  member_id = @members.ids.get(member) else return false
-  book_id = @books.ids.get(book) else return false
-  tag_id = @tags.ids.get(tidied) else return false
-  @votes.has(Vote { member: member_id, book: book_id, tag: tag_id })
+  tag_id = @tags.get(tidied) else return false
+  @votes.has(member, book, tag_id)
 }
 
 // The number of tags that have been counted, over all members and books.
-pub fn Tally.size(self) -> Size { @votes.size }
+pub fn Tally.size(self) -> Size { @votes.size() }
 
 // Makes a spoiler of a tag, and of any with the same letters and digits, on every book, whether or
 // not it's been used yet. Themes that were found earlier don't change, so find them again.
@@ -117,13 +96,6 @@ fn spoiler_key(tidied: Str) -> Text {
   if letters.is_empty() { tidied } else { letters }
 }
 
-// Says whether a typed tag is a spoiler with emoji that tidy into more letters, as "the dog dies™"
-// is.
-fn is_disguised_spoiler(tally: Tally, typed: Str) -> Bool {
-  letters = letters_and_digits(tidy(without_lettered_emoji(typed) else return false))
-  not letters.is_empty() and is_spoiler(tally, letters)
-}
-
 // How many members gave a tag to a book. Those two are positions in the lists of a Counts.
 pub data Count { book: u32, tag: u32, members: Int }
 
@@ -135,27 +107,29 @@ pub data Counts { books: List<Text>, tags: List<Text>, cells: List<Count> }
 pub fn count(tally: Tally, min_books: Int) -> Counts {
   claim every tag in result.tags { not is_spoiler(tally, tag) }
 
-  var cells = count_votes(tally.votes), books_by_tag = List.filled(tally.tags.ids.size, 0)
+  (titles, pairs) = tally.votes.listed()
+  var cells = count_votes(pairs), books_by_tag = List.filled(tally.tags.size, 0)
   for cell in cells { books_by_tag[cell.tag] += 1 }
 
   var disguised = Set<u32>()
-  for typed, id in tally.typed_tags {
-    if books_by_tag[id] >= min_books and is_disguised_spoiler(tally, typed) { disguised.add(id) }
+  for (id, letters) in tally.disguises {
+    if not letters.is_empty() and is_spoiler(tally, letters) { disguised.add(id) }
   }
 
-  common = tally.tags.ids.filter_map((tag, id) => {
+  var book_ids = Map<Text, u32>()
+  for id, title in titles { book_ids[title] = u32(id) }
+  common = tally.tags.filter_map((tag, id) => {
     if books_by_tag[id] >= min_books and not disguised.has(id) { copy tag } else { none }
   })
 
   tags = common.sorted().filter(tag => not is_spoiler(tally, tag))
-  tag_places = tally.tags.places_in(tags)
+  tag_places = places_in(tally.tags, tags)
   cells.retain(cell => tag_places[cell.tag] is not none)
 
-  var is_tagged = List.filled(tally.books.ids.size, false)
+  var is_tagged = List.filled(book_ids.size, false)
   for cell in cells { is_tagged[cell.book] = true }
-  books =
-    tally.books.ids.filter_map((book, id) => if is_tagged[id] { copy book } else { none }).sorted()
-  book_places = tally.books.places_in(books)
+  books = book_ids.filter_map((book, id) => if is_tagged[id] { copy book } else { none }).sorted()
+  book_places = places_in(book_ids, books)
 
   for edit cell in cells {
     cell.book = book_places[cell.book] else panic("each cell's book was kept")
@@ -167,8 +141,8 @@ pub fn count(tally: Tally, min_books: Int) -> Counts {
 }
 
 // Returns a count for each book and tag that have a vote, by their ids.
-fn count_votes(votes: Set<Vote>) -> List<Count> {
-  var pairs = votes.map(vote => (u64(vote.book) << 32) | u64(vote.tag))
+fn count_votes(votes: [(u32, u32)]) -> List<Count> {
+  var pairs = votes.map(vote => (u64(vote.0) << 32) | u64(vote.1))
   pairs.sort_by_int(pair => Int.wrap(pair))
 
   var cells = List<Count>()
@@ -180,10 +154,10 @@ fn count_votes(votes: Set<Vote>) -> List<Count> {
 }
 
 // Returns the position in `kept` of each id's name.
-fn Names.places_in(self, kept: [Text]) -> List<u32?> {
-  var places = List<u32?>.filled(@ids.size, none)
+fn places_in(ids: Map<Text, u32>, kept: [Text]) -> List<u32?> {
+  var places = List<u32?>.filled(ids.size, none)
   for place, name in kept {
-    places[@ids.get(name) else panic("the kept names are some of these")] = u32(place)
+    places[ids.get(name) else panic("the kept names are some of these")] = u32(place)
   }
 
   places

@@ -157,3 +157,30 @@ test "a tag that's shown is the same tag when it's typed back" (drawn: List<List
     expect count(again, 1).tags == [tag]
   }
 }
+
+// Enough tags come first that some votes are filed, and the queue may fill at any step.
+test "add records each new vote once, and forgets none" (
+  earlier: u8,
+  drawn: List<(Text, Text, Text)>,
+) {
+  var tally = Tally(), given = Set<(Text, Text, Text)>()
+  first = List.filled_by(earlier, at => ("member {at % 7}", "book {at % 11}", "Tag-{at % 13}"))
+  for (member, book, tag) in first + drawn + first.first_items(9) + drawn {
+    tidied = tidy(tag)
+    is_repeat = given.has((member, book, tidied))
+    claim tally.has_vote(member, book, tidied) == is_repeat
+    if tidied.is_empty() or is_repeat {
+      before = copy tally.votes
+      expect tally.add(member, book, tag) == if is_repeat { :repeated } else { :blank }
+      claim identical(tally.votes, before)
+    } else {
+      expect tally.add(member, book, tag) == :counted
+      given.add((member, book, tidied))
+    }
+
+    expect tally.size() == given.size
+    expect tally.typed_tags.get(Name(tag)) == tally.tags.get(tidied)
+  }
+
+  for (member, book, tidied) in given { expect tally.votes.has(member, book, tally.tags[tidied]) }
+}

@@ -1,0 +1,37 @@
+import random
+
+// Names of every size, up to well past what a key holds.
+fn any_name(edit rng: random.Rng, count: Int) -> Text {
+  number = rng.below(count)
+  "{number}{"é".repeat(number % 17)}"
+}
+
+test "repeats are told as by a Set, whether the first is queued or filed" (seed: u32) {
+  var rng = random.new(seed), votes = Votes(), plain = Set<(Text, Text, u32)>()
+  (members, books) = (rng.between(1, 60), rng.between(1, 60))
+  for _ in 0..rng.below(1200) {
+    (member, book, tag) =
+      (any_name(edit rng, members), any_name(edit rng, books), u32(rng.below(3)))
+    expect votes.add(member, book, tag) == plain.add((member, book, tag))
+    expect votes.size() == plain.size
+  }
+
+  for (member, book, tag) in plain { expect not votes.add(member, book, tag) }
+  (titles, pairs) = votes.listed()
+  expect pairs.map(((book, tag)) => (titles[book], tag)).sorted()
+    == plain.map(((_, book, tag)) => (book, tag)).sorted()
+}
+
+test "votes that were chosen to share a chain are filed early" {
+  var votes = Votes { chains: List.filled(4 * longest_chain, Chain {}) }, tags = List<u32>()
+  (member, book) = (Name("ann").key.hash, Name("Emma").key.hash)
+  var tag = u32(0)
+  while tags.size < longest_chain + 5 {
+    if votes.chain_of(vote_hash(member, book, tag)) == 0 { tags.push(tag) }
+    tag += 1
+  }
+
+  for chosen in tags { expect votes.add("ann", "Emma", chosen) }
+  expect votes.queue.size == 4
+  for chosen in tags { expect not votes.add("ann", "Emma", chosen) }
+}
