@@ -6,8 +6,32 @@ import unicode
 // "made me cry". It's empty if the tag has nothing but spaces and punctuation.
 pub fn tidy(tag: Str) -> Text {
   // Most tags are ASCII, and have no need of Unicode's tables.
-  folded = if tag.is_ascii() { tag.lower_ascii() } else { fold(tag) }
+  if tag.is_ascii() { tidy_ascii(tag) } else { tidy_folded(fold(tag)) }
+}
 
+const ascii_gaps = ascii_set_where(byte => is_gap(Char(byte)))
+const ascii_ends = ascii_set_where(byte => is_gap_or_punctuation(Char(byte)))
+const brackets = ascii_set("()[]")
+
+fn tidy_ascii(tag: Str) -> Text {
+  rest = tag.trim_start_chars(ascii_ends)
+  body = rest.trim_end_chars(ascii_ends)
+  if body.bytes.find_in(brackets) is not none { return tidy_folded(tag.lower_ascii()) }
+
+  kept = rest.bytes[..body.size + Int(rest.get(body.size) is some('#' | '%'))]
+  var tidied = List.filled(kept.size, u8(0)), size = 0, is_after_gap = false
+  for byte in kept {
+    is_in_gap = ascii_gaps.has(byte)
+    tidied[size] = if is_in_gap { ' ' } else { byte.lower_ascii() }
+    size += Int(not (is_in_gap & is_after_gap))
+    is_after_gap = is_in_gap
+  }
+
+  tidied.truncate(size)
+  tidied.into_text() else panic("it's ASCII")
+}
+
+fn tidy_folded(folded: Str) -> Text {
   var tidied = "", is_after_gap = false
   for c in trim_ends(folded).chars {
     if is_gap(c) {
@@ -66,6 +90,12 @@ fn partners(tag: Str, opening: u8, closing: u8) -> List<(Int, Int)> {
 
 // Returns just the letters and digits of a tidy spelling, with their accents and other marks.
 pub fn letters_and_digits(tidied: Str) -> Text {
+  if not tidied.is_ascii() { return unicode_letters_and_digits(tidied) }
+  tidied.bytes.filter(byte => byte.is_letter() or byte.is_digit()).into_text()
+    else panic("it's ASCII")
+}
+
+fn unicode_letters_and_digits(tidied: Str) -> Text {
   var kept = "", is_kept = false
   for c in tidied.chars {
     if is_joiner(c) { continue }

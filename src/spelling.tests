@@ -42,3 +42,20 @@ test letters_and_digits {
   "end *\u{20e3}"        => "end"
   "👩\u{200d}🚀"         => ""
 }
+
+fn expect_same_as_unicode(tag: Str) {
+  expect tidy(tag) == tidy_folded(tag.lower_ascii())
+  expect letters_and_digits(tag) == unicode_letters_and_digits(tag)
+}
+
+test "the quick paths agree with Unicode's on every ASCII character" {
+  for code in 0..128 {
+    c = Char(u8(code))
+    for tag in ["{c}", "{c}A{c}{c}b{c}{c}", "a {c}", "(a{c}b)"] { expect_same_as_unicode(tag) }
+  }
+}
+
+test "the quick paths agree with Unicode's on any ASCII tag" (drawn: List<u8>) {
+  expect_same_as_unicode(Text.from_latin1(drawn.map(byte => byte % 128)))
+  expect_same_as_unicode(Text.from_latin1(drawn.map(byte => "aZ1 -_\t#%!+'([])"[byte % 16])))
+}
