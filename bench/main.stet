@@ -46,7 +46,7 @@ fn main() -> u8 {
 
 // Times the hot loop alone, through the package's private modules.
 fn time_updates(tags: Tally, themes: Int) {
-  by_book = weigh(count(tags, 2))
+  by_book = weigh(count(tags, 2).members)
   by_tag = by_book.transposed()
   var found = factoring.factorize(by_book, Options { themes, tries: 1, max_rounds: 5 })
   timed("100 updates of the books", () => {

@@ -33,7 +33,7 @@ pub inline fn Factor.at(self, row: Int, theme: Size) -> edit F32 {
 const run_size = 256
 
 // Fills `products` with rows of `table` times this matrix, starting at `first_row`.
-pub simd fn Factor.multiply(self, table: Sparse, first_row: Size, edit products: [Lanes]) {
+pub simd fn Factor.multiply(self, table: Sparse<F32>, first_row: Size, edit products: [Lanes]) {
   for row in 0..products.size / @width {
     cells = table.row(first_row + row)
     for block in 0..@width {
@@ -51,7 +51,7 @@ pub simd fn Factor.multiply(self, table: Sparse, first_row: Size, edit products:
 const chains = 4
 
 // Adds up `blocks[cell.column * width + block]`, each scaled by its cell's value.
-inline fn weighted_sum(blocks: [Lanes], width: Size, block: Size, cells: [Cell]) -> Lanes {
+inline fn weighted_sum(blocks: [Lanes], width: Size, block: Size, cells: [Cell<F32>]) -> Lanes {
   var total = [F32(0); lanes], start: Size = 0
   while start < cells.size {
     run = cells[start..min(start + run_size, cells.size)]

@@ -33,7 +33,7 @@ pub data Fit {
 pub data Factoring { books: Factor, tags: Factor, fit: Fit }
 
 // The table's rows must have a length of 1.
-pub fn factorize(by_book: Sparse, options: Options) -> Factoring {
+pub fn factorize(by_book: Sparse<F32>, options: Options) -> Factoring {
   require by_book.row_count() >= 1, by_book.column_count >= 1
 
   by_tag = by_book.transposed()
@@ -47,7 +47,12 @@ pub fn factorize(by_book: Sparse, options: Options) -> Factoring {
   best
 }
 
-fn search(by_book: Sparse, by_tag: Sparse, options: Options, edit rng: random.Rng) -> Factoring {
+fn search(
+  by_book: Sparse<F32>,
+  by_tag: Sparse<F32>,
+  options: Options,
+  edit rng: random.Rng,
+) -> Factoring {
   theme_count = min(options.themes, min(by_book.row_count(), by_tag.row_count()))
   var books = Factor.zeros(by_book.row_count(), theme_count)
   var tags = first_guess(by_book, theme_count, edit rng)
@@ -70,7 +75,7 @@ const same_book: F32 = 0.9999
 
 // Starts each theme as the tags of one book. As in k-means++, a book is likelier to be picked the
 // less it's like those picked so far.
-fn first_guess(by_book: Sparse, theme_count: Size, edit rng: random.Rng) -> Factor {
+fn first_guess(by_book: Sparse<F32>, theme_count: Size, edit rng: random.Rng) -> Factor {
   var tags = Factor.zeros(by_book.column_count, theme_count)
   var distances = List.filled(by_book.row_count(), 1.0)
   for theme in 0..theme_count {

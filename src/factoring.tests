@@ -1,14 +1,14 @@
 import /bench/community { Shape }
 import ./plain
-import ./tally { Counts, Tally }
+import ./tally { Tally }
 import ./weighting { weigh }
 
 const shape = Shape { books: 60, themes: 4, tags_per_theme: 8, taggings_per_book: 30 }
 
-fn made_up_counts(seed: Int) -> Counts {
+fn made_up_counts(seed: Int) -> Sparse<u32> {
   var tags = Tally()
   community.tag_books(shape, seed, (member, book, tag) => { tags.add(member, book, tag) })
-  tally.count(tags, 2)
+  tally.count(tags, 2).members
 }
 
 test "each update of a search matches the plain version" (seed: u32) {

@@ -58,9 +58,9 @@ pub fn Moods.find(tally: Tally, options: Options = Options {}) -> Moods fails Pr
   }
 
   counts = count(tally, options.min_books)
-  if counts.cells.is_empty() { fail :too_few_tags }
+  if counts.books.is_empty() { fail :too_few_tags }
 
-  found = factoring.factorize(weigh(counts), options)
+  found = factoring.factorize(weigh(counts.members), options)
   totals = column_totals(found.tags)
   themes = themes_in_use(found.books, totals)
   mixtures = Mixtures(counts.tags.size, themes.size, (tag, theme) => {
@@ -125,16 +125,16 @@ fn themes_in_use(books: Factor, totals: [F64]) -> List<Size> {
 }
 
 fn profile_books(counts: Counts, books: Factor, totals: [F64], themes: [Size]) -> List<Book> {
-  var rows = counts.cells.chunks_by(cell => cell.book).list()
-  rows.sort_by_int(row => -row.sum(cell => cell.members))
+  var rows = List.filled_by(counts.books.size, row => row)
+  rows.sort_by_int(row => -counts.members.row(row).sum(cell => Int(cell.value)))
   var profiled = parallel.map(rows, row => {
-    weights = theme_weights(books, row[0].book, totals)
+    weights = theme_weights(books, row, totals)
     strength = weights.sum()
     if strength < least_strength { return none }
     shares = from_floats(themes.map(theme => weights[theme]))
       else panic("a book's largest theme is in use")
-    profile = Profile { book: counts.books[row[0].book], shares }
-    some(Book { profile, strength, tags: row.map(cell => cell.tag) })
+    profile = Profile { book: counts.books[row], shares }
+    some(Book { profile, strength, tags: counts.members.row(row).map(cell => cell.column) })
   })
 
   var kept = List<Book>()

@@ -12,7 +12,7 @@ pub fn of_factor(factor: Factor) -> Matrix {
   })
 }
 
-pub fn of_sparse(table: Sparse) -> Matrix {
+pub fn of_sparse(table: Sparse<F32>) -> Matrix {
   var rows = List.filled(table.row_count(), List.filled(table.column_count, 0.0))
   for row in 0..rows.size {
     for cell in table.row(row) { rows[row][cell.column] = F64(cell.value) }

@@ -1,7 +1,9 @@
 // Collects the tags that members give to books, and counts them.
 
 import hint
+import ./counting { Totals }
 import ./names { Name, Names, next_id }
+import ./sparse { Sparse }
 import ./spelling { letters_and_digits, tidy, without_lettered_emoji }
 import ./votes { Votes }
 
@@ -96,69 +98,40 @@ fn spoiler_key(tidied: Str) -> Text {
   if letters.is_empty() { tidied } else { letters }
 }
 
-// How many members gave a tag to a book. Those two are positions in the lists of a Counts.
-pub data Count { book: u32, tag: u32, members: Int }
-
-// The table of books and tags. All three lists are sorted, so nothing that's worked out from them
-// depends on the order in which the tags were added.
-pub data Counts { books: List<Text>, tags: List<Text>, cells: List<Count> }
+// How many members gave each tag to each book, with a row for each book. Both lists are sorted, so
+// nothing that's worked out from this depends on the order in which the tags were added.
+pub data Counts { books: List<Text>, tags: List<Text>, members: Sparse<u32> }
 
 // Leaves out spoilers, tags that are on fewer than `min_books` books, and books with no other tags.
 pub fn count(tally: Tally, min_books: Int) -> Counts {
   claim every tag in result.tags { not is_spoiler(tally, tag) }
-
-  (titles, pairs) = tally.votes.listed()
-  var cells = count_votes(pairs), books_by_tag = List.filled(tally.tags.size, 0)
-  for cell in cells { books_by_tag[cell.tag] += 1 }
 
   var disguised = Set<u32>()
   for (id, letters) in tally.disguises {
     if not letters.is_empty() and is_spoiler(tally, letters) { disguised.add(id) }
   }
 
-  var book_ids = Map<Text, u32>()
-  for id, title in titles { book_ids[title] = u32(id) }
-  common = tally.tags.filter_map((tag, id) => {
-    if books_by_tag[id] >= min_books and not disguised.has(id) { copy tag } else { none }
-  })
+  undisguised = tally.tags.filter_map((tag, id) => if disguised.has(id) { none } else { copy tag })
+  visible = undisguised.sorted().filter(tag => not is_spoiler(tally, tag))
+  columns = tally.places_in(visible)
+  totals = Totals(tally.votes, columns, visible.size)
 
-  tags = common.sorted().filter(tag => not is_spoiler(tally, tag))
-  tag_places = places_in(tally.tags, tags)
-  cells.retain(cell => tag_places[cell.tag] is not none)
-
-  var is_tagged = List.filled(book_ids.size, false)
-  for cell in cells { is_tagged[cell.book] = true }
-  books = book_ids.filter_map((book, id) => if is_tagged[id] { copy book } else { none }).sorted()
-  book_places = places_in(book_ids, books)
-
-  for edit cell in cells {
-    cell.book = book_places[cell.book] else panic("each cell's book was kept")
-    cell.tag = tag_places[cell.tag] else panic("each cell's tag was kept")
+  books_by_column = totals.books_by_column()
+  var tags = List<Text>(), places = List<u32?>.filled(visible.size, none)
+  for column, tag in visible {
+    if books_by_column[column] >= min_books {
+      places[column] = u32(tags.size)
+      tags.push(tag)
+    }
   }
 
-  cells.sort_by_int(cell => Int(cell.book) * tags.size + cell.tag)
-  Counts { books, tags, cells }
+  (books, members) = totals.sorted(places, tags.size)
+  Counts { books, tags, members }
 }
 
-// Returns a count for each book and tag that have a vote, by their ids.
-fn count_votes(votes: [(u32, u32)]) -> List<Count> {
-  var pairs = votes.map(vote => (u64(vote.0) << 32) | u64(vote.1))
-  pairs.sort_by_int(pair => Int.wrap(pair))
-
-  var cells = List<Count>()
-  for run in pairs.chunks_by(pair => pair) {
-    cells.push(Count { book: u32(run[0] >> 32), tag: u32.wrap(run[0]), members: run.size })
-  }
-
-  cells
-}
-
-// Returns the position in `kept` of each id's name.
-fn places_in(ids: Map<Text, u32>, kept: [Text]) -> List<u32?> {
-  var places = List<u32?>.filled(ids.size, none)
-  for place, name in kept {
-    places[ids.get(name) else panic("the kept names are some of these")] = u32(place)
-  }
-
+// Returns the position in `kept` of each id's tag.
+fn Tally.places_in(self, kept: [Text]) -> List<u32?> {
+  var places = List<u32?>.filled(@tags.size, none)
+  for place, tag in kept { places[@tags[tag]] = u32(place) }
   places
 }

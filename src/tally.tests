@@ -2,7 +2,12 @@ import unicode
 
 // Lists the table as (book, tag, members).
 fn listed(counts: Counts) -> List<(Text, Text, Int)> {
-  counts.cells.map(cell => (counts.books[cell.book], counts.tags[cell.tag], cell.members))
+  var cells = List<(Text, Text, Int)>()
+  for row, book in counts.books {
+    for cell in counts.members.row(row) { cells.push((book, counts.tags[cell.column], cell.value)) }
+  }
+
+  cells
 }
 
 test "one member's repeated tag counts once, however it's spelled" {

@@ -15,7 +15,7 @@ const least_weight: F32 = 1e-9
 const rows_per_part = 4 * lanes
 
 // Updates every row of `target`, and returns how much the squared error fell.
-pub fn update(edit target: Factor, table: Sparse, fixed: Factor) -> F64 {
+pub fn update(edit target: Factor, table: Sparse<F32>, fixed: Factor) -> F64 {
   require target.row_count == table.row_count(), fixed.row_count == table.column_count
   require target.theme_count == fixed.theme_count
 
@@ -36,7 +36,7 @@ pub fn update(edit target: Factor, table: Sparse, fixed: Factor) -> F64 {
 fn update_rows(
   edit rows: [Lanes],
   first_row: Size,
-  table: Sparse,
+  table: Sparse<F32>,
   fixed: Factor,
   gram: [F32],
 ) -> F64 {

@@ -2,10 +2,10 @@ import random
 import ./plain
 import ./sparse { Cell }
 
-fn random_table(edit rng: random.Rng, rows: Size, columns: Size, density: F64) -> Sparse {
-  var table = Sparse(columns)
+fn random_table(edit rng: random.Rng, rows: Size, columns: Size, density: F64) -> Sparse<F32> {
+  var table = Sparse<F32>(columns)
   for _ in 0..rows {
-    var cells = List<Cell>()
+    var cells = List<Cell<F32>>()
     for column in 0..columns {
       if rng.chance(density) {
         cells.push(Cell { column: u32(column), value: F32(rng.float()) })
@@ -30,7 +30,7 @@ fn random_factor(edit rng: random.Rng, rows: Size, themes: Size) -> Factor {
   made
 }
 
-fn expect_plain_result(take target: Factor, table: Sparse, fixed: Factor) {
+fn expect_plain_result(take target: Factor, table: Sparse<F32>, fixed: Factor) {
   before = plain.of_factor(target)
   (dense, dense_fixed) = (plain.of_sparse(table), plain.of_factor(fixed))
   gain = update(edit target, table, fixed)
@@ -65,7 +65,7 @@ test "an update matches at the edges of blocks, groups, parts and runs" {
 // Equal terms all round the same way, which is the worst case for a long sum.
 test "an update matches for a tag that's on 100,000 books" {
   books = 100_000
-  var table = Sparse(books), fixed = Factor.zeros(books, 1)
+  var table = Sparse<F32>(books), fixed = Factor.zeros(books, 1)
   table.push_row(List.filled_by(books, book => Cell { column: u32(book), value: 0.1 }))
   for book in 0..books { fixed.at(book, 0) = 0.7 }
   expect_plain_result(Factor.zeros(1, 1), table, fixed)

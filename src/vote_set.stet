@@ -23,9 +23,11 @@ inline fn unpacked(packed: u64) -> Vote {
   Vote {
     member: u32(packed % (1 << member_bits)) - 1,
     tag: u32((packed >> member_bits) % (1 << tag_bits)),
-    book: u32(packed >> (tag_bits + member_bits)),
+    book: book_of(packed),
   }
 }
+
+inline fn book_of(packed: u64) -> u32 { u32(packed >> (tag_bits + member_bits)) }
 
 const bucket_size = 16
 
@@ -228,11 +230,14 @@ inline fn each_packed(buckets: [Bucket], is_wanted: fn(u64) -> Bool, visit: fn([
   }
 }
 
-pub inline fn VoteSet.each(self, visit: fn(Vote)) {
-  for vote in @others { visit(vote) }
+pub inline fn VoteSet.each(self, wants_book: fn(u32) -> Bool, visit: fn(Vote)) {
+  for vote in @others {
+    if wants_book(vote.book) { visit(vote) }
+  }
+
   each_packed(
     @buckets,
-    packed => packed != 0,
+    packed => (packed != 0) & wants_book(book_of(packed)),
     run => {
       for packed in run { visit(unpacked(packed)) }
     },

@@ -39,7 +39,7 @@ test "it agrees with a Set, for any ids and however many hashes collide" {
   }
 
   var listed = List<Vote>()
-  votes.each(vote => listed.push(vote))
+  votes.each(_ => true, vote => listed.push(vote))
   expect votes.size == plain.size and listed.size == plain.size and Set.of(listed) == plain
   expect votes.others.any(vote => vote.packed() != 0) == (kept_bits == 0)
 }

@@ -108,16 +108,31 @@ fn Votes.file(edit self) {
   @queued_names = LongNames()
 }
 
-// Returns the books' names by id, and every vote's book and tag.
-pub fn Votes.listed(self) -> (List<Text>, List<(u32, u32)>) {
-  var titles = @books.spelled(), unfiled = Map<Text, u32>(), pairs = List<(u32, u32)>()
-  @filed.each(vote => pairs.push((vote.book, vote.tag)))
+// Every vote's book and tag, whether it's filed or queued.
+pub type Ballots { votes: read Votes, unfiled_titles: List<Text>, queued_books: List<u32> }
+
+pub fn Votes.ballots(self) -> Ballots {
+  var unfiled = Map<Text, u32>(), queued_books = List<u32>()
   for queued in @queue {
     name = @queued_names.name_of(queued.book)
-    book = @books.ids.get(name)
-      else unfiled.get_or_insert(name.spelled(), next_id(titles.size + unfiled.size))
-    pairs.push((book, queued.tag))
+    queued_books.push(
+      @books.ids.get(name)
+        else unfiled.get_or_insert(name.spelled(), next_id(@books.hashes.size + unfiled.size))
+    )
   }
 
-  (titles + unfiled.keys(), pairs)
+  Ballots { votes: self, unfiled_titles: unfiled.keys(), queued_books }
+}
+
+pub fn Ballots.book_count(self) -> Size { @votes.books.hashes.size + @unfiled_titles.size }
+
+// Lists the books by id.
+pub fn Ballots.titles(self) -> List<Text> { @votes.books.spelled() + @unfiled_titles }
+
+// Gives `visit` the book and tag of each vote for which `book % part_count` is `part`.
+pub inline fn Ballots.each(self, part: Int, part_count: u32, visit: fn(u32, u32)) {
+  @votes.filed.each(book => book % part_count == part, vote => visit(vote.book, vote.tag))
+  for at, book in @queued_books {
+    if book % part_count == part { visit(book, @votes.queue[at].tag) }
+  }
 }

@@ -17,7 +17,13 @@ test "repeats are told as by a Set, whether the first is queued or filed" (seed:
   }
 
   for (member, book, tag) in plain { expect not votes.add(member, book, tag) }
-  (titles, pairs) = votes.listed()
+  ballots = votes.ballots()
+  titles = ballots.titles()
+  var pairs = List<(u32, u32)>()
+  for part in 0..3 {
+    ballots.each(part, 3, (book, tag) => pairs.push((book, tag)))
+  }
+
   expect pairs.map(((book, tag)) => (titles[book], tag)).sorted()
     == plain.map(((_, book, tag)) => (book, tag)).sorted()
 }

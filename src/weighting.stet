@@ -2,32 +2,27 @@
 // describe a few bestsellers, and "to read" would lead them all.
 
 import ./sparse { Cell, Sparse }
-import ./tally { Counts }
 
 // Returns a row for each book and a column for each tag. Each row has a length of 1, so every book
 // has the same say in the themes.
-pub fn weigh(counts: Counts) -> Sparse {
-  var books_by_tag = List.filled(counts.tags.size, 0)
-  for count in counts.cells { books_by_tag[count.tag] += 1 }
-  rarities = books_by_tag.map(books => rarity(books, counts.books.size))
+pub fn weigh(members: Sparse<u32>) -> Sparse<F32> {
+  rarities = members.column_sizes().map(books => rarity(books, members.row_count()))
+  small_dampings = List.filled_by(64, count => damped(u32(count)))
 
-  var table = Sparse(counts.tags.size), row = List<Cell>()
-  for book in counts.cells.chunks_by(count => count.book) {
-    row.clear()
+  Sparse.filled_by(members.column_count, members.row_sizes(), F32(0), (book, edit row) => {
     var squares = 0.0
-    for count in book {
-      weight = F64(1 + count.members).ln() * rarities[count.tag]
+    for at, count in members.row(book) {
+      weight = (small_dampings.get(count.value) else damped(count.value)) * rarities[count.column]
       squares += weight * weight
-      row.push(Cell { column: count.tag, value: F32(weight) })
+      row[at] = Cell { column: count.column, value: F32(weight) }
     }
 
     length = F32(squares.sqrt())
     for edit cell in row { cell.value /= length }
-    table.push_row(row)
-  }
-
-  table
+  })
 }
+
+fn damped(members: u32) -> F64 { F64(1 + Int(members)).ln() }
 
 // BM25's inverse document frequency. It's always positive, but tiny for a tag that's on every book.
 fn rarity(books_with_tag: Int, books: Int) -> F64 {
