@@ -3,8 +3,9 @@
 
 import moods { Moods, Options, Request, Tally }
 import /src/factoring
+import /src/multiplying { Plan }
 import /src/tally { count }
-import /src/update { update }
+import /src/update { Updater }
 import /src/weighting { weigh }
 import ./community { Shape }
 
@@ -46,15 +47,15 @@ fn main() -> u8 {
 
 // Times the hot loop alone, through the package's private modules.
 fn time_updates(tags: Tally, themes: Int) {
-  by_book = weigh(count(tags, 2).members)
-  by_tag = by_book.transposed()
-  var found = factoring.factorize(by_book, Options { themes, tries: 1, max_rounds: 5 })
-  timed("100 updates of the books", () => {
-    for _ in 0..100 { _ = update(edit found.books, by_book, found.tags) }
-  })
-
-  timed("100 updates of the tags", () => {
-    for _ in 0..100 { _ = update(edit found.tags, by_tag, found.books) }
+  table = weigh(count(tags, 2).members)
+  (by_book, by_tag) = (Plan(table.transposed()), Plan(table))
+  var found = factoring.factorize(table, Options { themes, tries: 1, max_rounds: 5 })
+  var updater = Updater(found.tags)
+  timed("100 updates of the books and of the tags", () => {
+    for _ in 0..100 {
+      _ = updater.update(edit found.books, by_book, found.tags)
+      _ = updater.update(edit found.tags, by_tag, found.books)
+    }
   })
 }
 

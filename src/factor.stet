@@ -1,10 +1,9 @@
-// A dense matrix with a column for each theme, and the vector code that multiplies by it.
+// A dense matrix with a column for each theme.
 
 import parallel
-import ./sparse { Cell, Sparse }
 
-// This many F32s fill a cache line, and one, two or four vectors, depending on the processor.
-pub const lanes = 16
+// This many F32s fill a vector of 32 bytes.
+pub const lanes = 8
 
 pub type Lanes = [F32; lanes]
 
@@ -29,103 +28,89 @@ pub inline fn Factor.at(self, row: Int, theme: Size) -> edit F32 {
   @blocks[row * @width + theme / lanes][theme % lanes]
 }
 
+pub inline fn add_scaled<n>(edit sum: [F32; n], row: [F32; n], scale: F32) {
+  for k in 0..n { sum[k] = row[k].mul_add(scale, sum[k]) }
+}
+
 // A long sum in F32 drifts, so sums are taken in runs of this many terms, which are then added up.
-const run_size = 256
+pub const run_size = 256
 
-// Fills `products` with rows of `table` times this matrix, starting at `first_row`.
-pub simd fn Factor.multiply(self, table: Sparse<F32>, first_row: Size, edit products: [Lanes]) {
-  for row in 0..products.size / @width {
-    cells = table.row(first_row + row)
-    for block in 0..@width {
-      // A literal width takes a multiplication out of the loop, for up to 16 themes.
-      products[row * @width + block] = if @width == 1 {
-        weighted_sum(@blocks, 1, 0, cells)
-      } else {
-        weighted_sum(@blocks, @width, block, cells)
-      }
-    }
-  }
+// Returns the dot product of each pair of columns, as a square matrix, row by row.
+pub fn Factor.gram(self) -> List<F32> {
+  runs = parallel.filled_by(@row_count.ceil_div(run_size), run => {
+    gram_tiles(@blocks.chunk_up_to(run, run_size * @width), @width)
+  })
+
+  total_gram(runs, @theme_count)
 }
 
-// With several sums, each multiply-add needn't wait for the one before.
-const chains = 4
+// The dot products of one block's columns with another's.
+pub type Tile = [Lanes; lanes]
 
-// Adds up `blocks[cell.column * width + block]`, each scaled by its cell's value.
-inline fn weighted_sum(blocks: [Lanes], width: Size, block: Size, cells: [Cell<F32>]) -> Lanes {
-  var total = [F32(0); lanes], start: Size = 0
-  while start < cells.size {
-    run = cells[start..min(start + run_size, cells.size)]
-    var sums = [[F32(0); lanes]; chains], at: Size = 0
-    while at + chains <= run.size {
-      for i in 0..chains {
-        add_scaled(edit sums[i], blocks[Int(run[at + i].column) * width + block], run[at + i].value)
-      }
-
-      at += chains
+// Returns a run of rows' tiles for each block, with itself and with each later one.
+pub simd fn gram_tiles(rows: [Lanes], width: Size) -> List<Tile> {
+  var tiles = List<Tile>()
+  tiles.reserve_exact(width * (width + 1) / 2)
+  for first in 0..width {
+    for second in first..width {
+      tiles.push(tile_of(rows[first..rows.size - (second - first)], rows[second..], width))
     }
-
-    for cell in run[at..] {
-      add_scaled(edit sums[0], blocks[Int(cell.column) * width + block], cell.value)
-    }
-
-    for k in 0..lanes {
-      total[k] += (sums[0][k] + sums[1][k]) + (sums[2][k] + sums[3][k])
-    }
-
-    start += run.size
   }
 
-  total
+  tiles
 }
 
-pub inline fn add_scaled(edit sum: Lanes, row: Lanes, scale: F32) {
-  for k in 0..lanes { sum[k] = row[k].mul_add(scale, sum[k]) }
+inline fn tile_of(firsts: [Lanes], seconds: [Lanes], width: Size) -> Tile {
+  var sums = [[F32(0); lanes]; lanes], at: Size = 0
+  while at < seconds.size {
+    block = seconds[at]
+    for i in 0..lanes { add_scaled(edit sums[i], block, firsts[at][i]) }
+    at += width
+  }
+
+  // Returning `sums` itself would keep it in memory through the loop.
+  var tile = [[F32(0); lanes]; lanes]
+  for i in 0..lanes { tile[i] = sums[i] }
+  tile
 }
 
 // It's fixed, so that the sums don't depend on the number of cores.
 const gram_parts = 16
 
-// Returns the dot product of each pair of columns, as a square matrix, row by row.
-pub fn Factor.gram(self) -> List<F64> {
-  parallel.fold(
-    @row_count.ceil_div(run_size),
+// Adds up each run's tiles into a Gram matrix.
+pub fn total_gram(runs: [List<Tile>], theme_count: Size) -> List<F32> {
+  width = theme_count.ceil_div(lanes)
+  totals = parallel.fold(
+    runs.size,
     gram_parts,
-    List.filled(@theme_count * @theme_count, 0.0),
-    (edit gram, run) => {
-      add_gram(edit gram, @blocks.chunk_up_to(run, run_size * @width), @width, @theme_count)
-    },
-    (edit gram, take part) => {
-      for at, value in part { gram[at] += value }
+    List.filled(width * (width + 1) / 2, [0.0; lanes * lanes]),
+    (edit sums, run) => add_tiles(edit sums, runs[run]),
+    (edit sums, take part) => {
+      for at, edit sum in sums {
+        for k in 0..lanes * lanes { sum[k] += part[at][k] }
+      }
     },
   )
+
+  var gram = List.filled(theme_count * theme_count, F32(0))
+  for i in 0..theme_count {
+    first = i / lanes
+    for j in i..theme_count {
+      tile = first * width - first * (first + 1) / 2 + j / lanes
+      total = F32(totals[tile][(i % lanes) * lanes + j % lanes])
+      gram[i * theme_count + j] = total
+      gram[j * theme_count + i] = total
+    }
+  }
+
+  gram
 }
 
-// The sums for this many themes stay in registers at once.
-const gram_band = 4
-
-simd fn add_gram(edit gram: [F64], rows: [Lanes], width: Size, theme_count: Size) {
-  require width >= 1
-
-  for band in 0..theme_count.ceil_div(gram_band) {
-    first = band * gram_band
-    first_lane = (band % (lanes / gram_band)) * gram_band
-    for block in 0..width {
-      var sums = [[F32(0); lanes]; gram_band]
-      for row in 0..rows.size / width {
-        for i in 0..gram_band {
-          scale = rows[row * width + first / lanes][first_lane + i]
-          add_scaled(edit sums[i], rows[row * width + block], scale)
-        }
-      }
-
-      for i in 0..gram_band {
-        if first + i < theme_count {
-          sum = sums[i]
-          for k in 0..min(lanes, theme_count - block * lanes) {
-            gram[(first + i) * theme_count + block * lanes + k] += F64(sum[k])
-          }
-        }
-      }
+simd fn add_tiles(edit sums: [[F64; lanes * lanes]], tiles: [Tile]) {
+  for at, edit sum in sums {
+    for i in 0..lanes {
+      block = tiles[at][i]
+      for k in 0..lanes { sum[i * lanes + k] += F64(block[k]) }
     }
   }
 }

@@ -1,9 +1,11 @@
 // Factors a table by updating its books and its tags in turn.
 
+import parallel
 import random
 import ./factor { Factor }
+import ./multiplying { Plan }
 import ./sparse { Sparse }
-import ./update { update }
+import ./update { Updater }
 
 pub data Options {
   // The most themes to find. There are fewer if the tags don't support so many.
@@ -33,40 +35,55 @@ pub data Fit {
 pub data Factoring { books: Factor, tags: Factor, fit: Fit }
 
 // The table's rows must have a length of 1.
-pub fn factorize(by_book: Sparse<F32>, options: Options) -> Factoring {
-  require by_book.row_count() >= 1, by_book.column_count >= 1
+pub fn factorize(take table: Sparse<F32>, options: Options) -> Factoring {
+  require table.row_count() >= 1, table.column_count >= 1
 
-  by_tag = by_book.transposed()
-  var rng = random.new(options.seed)
-  var best = search(by_book, by_tag, options, edit rng)
-  for _ in 1..options.tries {
-    found = search(by_book, by_tag, options, edit rng)
+  theme_count = min(options.themes, min(table.row_count(), table.column_count))
+  (by_book, by_tag, guesses) = prepare(table, theme_count, options)
+  var best = search(by_book, by_tag, guessed_tags(guesses[0], theme_count), options)
+  for guess in guesses[1..] {
+    found = search(by_book, by_tag, guessed_tags(guess, theme_count), options)
     if found.fit.explained > best.fit.explained { best = found }
   }
 
   best
 }
 
-fn search(
-  by_book: Sparse<F32>,
-  by_tag: Sparse<F32>,
+// Returns the plans to multiply by book and by tag, and each try's first guess. The table is freed
+// before the searches start.
+fn prepare(
+  take table: Sparse<F32>,
+  theme_count: Size,
   options: Options,
-  edit rng: random.Rng,
-) -> Factoring {
-  theme_count = min(options.themes, min(by_book.row_count(), by_tag.row_count()))
-  var books = Factor.zeros(by_book.row_count(), theme_count)
-  var tags = first_guess(by_book, theme_count, edit rng)
+) -> (Plan, Plan, List<Sparse<F32>>) {
+  var rng = random.new(options.seed)
+  guesses = List.filled_by(options.tries, _ => first_guess(table, theme_count, edit rng))
+  (by_book, by_tag) = parallel.both_complete(() => Plan(table.transposed()), () => Plan(table))
+  (by_book, by_tag, guesses)
+}
+
+fn guessed_tags(guess: Sparse<F32>, theme_count: Size) -> Factor {
+  var tags = Factor.zeros(guess.column_count, theme_count)
+  for theme in 0..guess.row_count() {
+    for cell in guess.row(theme) { tags.at(cell.column, theme) = cell.value }
+  }
+
+  tags
+}
+
+fn search(by_book: Plan, by_tag: Plan, take tags: Factor, options: Options) -> Factoring {
+  var books = Factor.zeros(by_book.row_count, tags.theme_count), updater = Updater(tags)
 
   // The books start at zero and explain nothing, so the gains add up to all that's explained.
   var explained = 0.0, rounds = 0, has_settled = false
   while rounds < options.max_rounds and not has_settled {
-    gain = update(edit books, by_book, tags) + update(edit tags, by_tag, books)
+    gain = updater.update(edit books, by_book, tags) + updater.update(edit tags, by_tag, books)
     explained += gain
     has_settled = gain <= options.min_gain * explained
     rounds += 1
   }
 
-  fit = Fit { rounds, has_settled, explained: explained / F64(by_book.row_count()) }
+  fit = Fit { rounds, has_settled, explained: explained / F64(by_book.row_count) }
   Factoring { books, tags, fit }
 }
 
@@ -75,16 +92,14 @@ const same_book: F32 = 0.9999
 
 // Starts each theme as the tags of one book. As in k-means++, a book is likelier to be picked the
 // less it's like those picked so far.
-fn first_guess(by_book: Sparse<F32>, theme_count: Size, edit rng: random.Rng) -> Factor {
-  var tags = Factor.zeros(by_book.column_count, theme_count)
+fn first_guess(by_book: Sparse<F32>, theme_count: Size, edit rng: random.Rng) -> Sparse<F32> {
+  var guess = Sparse<F32>(by_book.column_count)
   var distances = List.filled(by_book.row_count(), 1.0)
-  for theme in 0..theme_count {
+  for _ in 0..theme_count {
     picked = rng.weighted(distances) else break
+    guess.push_row(by_book.row(picked))
     var values = List.filled(by_book.column_count, F32(0))
-    for cell in by_book.row(picked) {
-      tags.at(cell.column, theme) = cell.value
-      values[cell.column] = cell.value
-    }
+    for cell in by_book.row(picked) { values[cell.column] = cell.value }
 
     for book, edit distance in distances {
       var likeness = F32(0)
@@ -93,5 +108,5 @@ fn first_guess(by_book: Sparse<F32>, theme_count: Size, edit rng: random.Rng) ->
     }
   }
 
-  tags
+  guess
 }

@@ -16,13 +16,15 @@ test "each update of a search matches the plain version" (seed: u32) {
   by_tag = by_book.transposed()
   (dense_by_book, dense_by_tag) = (plain.of_sparse(by_book), plain.of_sparse(by_tag))
   var rng = random.new(seed)
-  var tags = first_guess(by_book, 6, edit rng), books = Factor.zeros(shape.books, 6)
+  var tags = guessed_tags(first_guess(by_book, 6, edit rng), 6)
+  var books = Factor.zeros(shape.books, 6)
+  var updater = Updater(tags)
   for _ in 0..8 {
     (old_books, old_tags) = (plain.of_factor(books), plain.of_factor(tags))
-    _ = update(edit books, by_book, tags)
+    _ = updater.update(edit books, Plan(by_tag), tags)
     new_books = plain.of_factor(books)
     plain.expect_close(new_books, plain.updated(old_books, dense_by_book, old_tags), old_books)
-    _ = update(edit tags, by_tag, books)
+    _ = updater.update(edit tags, Plan(by_book), books)
     new_tags = plain.of_factor(tags)
     plain.expect_close(new_tags, plain.updated(old_tags, dense_by_tag, new_books), old_tags)
   }

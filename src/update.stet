@@ -5,87 +5,148 @@
 // the least squared error. So the error never rises, and weights that aren't needed become zero.
 
 import parallel
-import ./factor { Factor, Lanes, add_scaled, lanes }
-import ./sparse { Sparse }
+import ./factor { Factor, Lanes, Tile, add_scaled, gram_tiles, lanes, run_size, total_gram }
+import ./multiplying { Plan, band_size, prefetch_all }
 
 // A smaller weight becomes zero. Otherwise it could dwindle to a subnormal float, which is slow.
 const least_weight: F32 = 1e-9
 
-// The rows that a thread takes at a time. It's small because a popular tag's row is long.
-const rows_per_part = 4 * lanes
+const bands_per_run = run_size / band_size
+
+// What one update leaves for the next, whose `fixed` must be this one's `target`.
+pub type Updater { gram: List<F32>, long_products: List<Lanes> = [] }
+
+// Takes the first update's `fixed`.
+pub fn Updater.new(fixed: Factor) -> Updater { Updater { gram: fixed.gram() } }
 
 // Updates every row of `target`, and returns how much the squared error fell.
-pub fn update(edit target: Factor, table: Sparse<F32>, fixed: Factor) -> F64 {
-  require target.row_count == table.row_count(), fixed.row_count == table.column_count
+pub fn Updater.update(edit self, edit target: Factor, table: Plan, fixed: Factor) -> F64 {
+  require target.row_count == table.row_count, fixed.row_count == table.column_count
   require target.theme_count == fixed.theme_count
 
-  gram = fixed.gram().map(value => F32(value))
-  part_size = rows_per_part * target.width
-  var gains = List.filled(target.row_count.ceil_div(rows_per_part), 0.0)
+  table.long_products(fixed, edit @long_products)
+  width = fixed.width
+  (run_count, blocks_per_run) = (target.row_count.ceil_div(run_size), run_size * width)
+  var gains = List.filled(run_count * bands_per_run, 0.0)
+  var tiles = List.filled(run_count, List<Tile>())
   edit blocks = target.blocks[..]
-  parallel.each_index(gains.size, part => {
-    edit rows = blocks.chunk_up_to(part, part_size)
-    gains[part] = update_rows(edit rows, part * rows_per_part, table, fixed, gram)
+  parallel.each_index(run_count, run => {
+    edit rows = blocks.chunk_up_to(run, blocks_per_run)
+    edit run_gains = gains.chunk(run, bands_per_run)
+    @update_run(edit rows, run, table, fixed, edit run_gains)
+
+    // The next update needs these, and the rows are still in the cache.
+    tiles[run] = gram_tiles(rows, width)
   })
 
+  @gram = total_gram(tiles, target.theme_count)
   gains.sum()
 }
 
-// Within a row each theme waits for the one before, but rows are independent. So they're taken 16
-// at a time, and turned on their side to put one row in each lane.
-fn update_rows(
+// Within a row each theme waits for the one before, but rows are independent. So a band of rows is
+// turned on its side, which gives each theme a Strip with one row in each lane.
+const wide = 16
+const vectors = band_size / wide
+
+type Strip = [[F32; wide]; vectors]
+
+fn Updater.update_run(
+  self,
   edit rows: [Lanes],
-  first_row: Size,
-  table: Sparse<F32>,
+  run: Int,
+  table: Plan,
   fixed: Factor,
-  gram: [F32],
-) -> F64 {
+  edit gains: [F64],
+) {
   width = fixed.width
-  group_size = lanes * width
-  var products = List.filled(group_size, [F32(0); lanes])
-  var turned_products = copy products, turned_weights = copy products
-  var gain = 0.0
-  for group in 0..rows.size.ceil_div(group_size) {
-    edit weights = rows.chunk_up_to(group, group_size)
-    fixed.multiply(table, first_row + group * lanes, edit products[..weights.size])
-    turn(products[..weights.size], width, edit turned_products)
-    turn(weights, width, edit turned_weights)
+  var products = List.filled(band_size * width, [F32(0); lanes])
+  var turned_products = List.filled(lanes * width, [[F32(0); wide]; vectors])
+  var turned_weights = List.filled(lanes * width, [[F32(0); wide]; vectors])
+  for band in 0..rows.size.ceil_div(products.size) {
+    edit weights = rows.chunk_up_to(band, products.size)
+    prefetch_all(weights)
+    table.band_products(run * bands_per_run + band, fixed, @long_products, edit products)
+    turn(products, width, edit turned_products)
 
-    // The last group's spare lanes hold leftovers, which are worked on and then ignored.
-    gains = sweep(edit turned_weights[..fixed.theme_count], turned_products, gram)
-    for lane in 0..weights.size / width { gain += F64(gains[lane]) }
-    turn_back(turned_weights, width, edit weights)
+    // The last band may be short. It's padded with leftovers, which are worked on and then ignored.
+    is_short = weights.size < products.size
+    if is_short { products[..weights.size].copy_from(weights) }
+    turn(if is_short { products[..] } else { weights }, width, edit turned_weights)
+    falls = sweep(edit turned_weights[..fixed.theme_count], turned_products, @gram)
+    if is_short {
+      turn_back(turned_weights, width, edit products)
+      weights.copy_from(products[..weights.size])
+    } else {
+      turn_back(turned_weights, width, edit weights)
+    }
+
+    var gain = 0.0
+    for row in 0..weights.size / width { gain += F64(falls[row / wide][row % wide]) }
+    gains[band] = gain
   }
-
-  gain
 }
 
-// Copies up to 16 rows, each of `width` blocks, so that `turned[theme][row]` is that row's theme.
-fn turn(rows: [Lanes], width: Size, edit turned: [Lanes]) {
-  require width >= 1, rows.size <= lanes * width
+// Copies a band of rows, each of `width` blocks, into a Strip for each theme.
+simd fn turn(rows: [Lanes], width: Size, edit turned: [Strip]) {
+  for vector in 0..vectors {
+    some_rows = rows.chunk(vector, wide * width)
+    for block in 0..width {
+      var pairs = [[F32(0); wide]; lanes]
+      for i in 0..lanes {
+        (low, high) = (some_rows[i * width + block], some_rows[(i + lanes) * width + block])
+        for k in 0..wide {
+          pairs[i][k] = if k < lanes { low[k % lanes] } else { high[k % lanes] }
+        }
+      }
 
-  for block in 0..width {
-    edit tile = turned.chunk(block, lanes)
-    for row in 0..rows.size / width {
-      for k, value in rows[row * width + block] { tile[k][row] = value }
+      transpose_halves(edit pairs)
+      edit strips = turned.chunk(block, lanes)
+      for i in 0..lanes { strips[i][vector] = pairs[i] }
     }
   }
 }
 
-fn turn_back(turned: [Lanes], width: Size, edit rows: [Lanes]) {
-  require width >= 1, rows.size <= lanes * width
-
-  for block in 0..width {
-    tile = turned.chunk(block, lanes)
-    for row in 0..rows.size / width {
-      for k, edit value in rows[row * width + block] { value = tile[k][row] }
+simd fn turn_back(turned: [Strip], width: Size, edit rows: [Lanes]) {
+  for vector in 0..vectors {
+    edit some_rows = rows.chunk(vector, wide * width)
+    for block in 0..width {
+      var pairs = [[F32(0); wide]; lanes]
+      strips = turned.chunk(block, lanes)
+      for i in 0..lanes { pairs[i] = strips[i][vector] }
+      transpose_halves(edit pairs)
+      for i in 0..lanes {
+        var low = [F32(0); lanes], high = [F32(0); lanes]
+        for k in 0..lanes { low[k] = pairs[i][k] }
+        for k in 0..lanes { high[k] = pairs[i][lanes + k] }
+        some_rows[i * width + block] = low
+        some_rows[(i + lanes) * width + block] = high
+      }
     }
   }
+}
+
+// Transposes two 8 by 8 squares that lie side by side. Three perfect shuffles do that.
+inline fn transpose_halves(edit rows: [[F32; wide]; lanes]) {
+  rows = shuffled(shuffled(shuffled(rows)))
+}
+
+inline fn shuffled(rows: [[F32; wide]; lanes]) -> [[F32; wide]; lanes] {
+  var mixed = [[F32(0); wide]; lanes]
+  for i in 0..4 {
+    (a, b) = (rows[i], rows[i + 4])
+    for k in 0..wide {
+      from = (k / 8) * 8 + (k % 8) / 2
+      mixed[2 * i][k] = if k % 2 == 0 { a[from] } else { b[from] }
+      mixed[2 * i + 1][k] = if k % 2 == 0 { a[from + 4] } else { b[from + 4] }
+    }
+  }
+
+  mixed
 }
 
 // Sets each theme's weight in turn, and returns how much each lane's squared error fell.
-simd fn sweep(edit weights: [Lanes], products: [Lanes], gram: [F32]) -> Lanes {
-  var gains = [F32(0); lanes]
+simd fn sweep(edit weights: [Strip], products: [Strip], gram: [F32]) -> Strip {
+  var gains = [[F32(0); wide]; vectors]
   for theme in 0..weights.size {
     overlaps = gram.chunk(theme, weights.size)
     square = overlaps[theme]
@@ -93,20 +154,23 @@ simd fn sweep(edit weights: [Lanes], products: [Lanes], gram: [F32]) -> Lanes {
     // Nothing in `fixed` has this theme, so no weight is better than another.
     if square == 0.0 { continue }
 
-    before = weights[theme]
-    weights[theme] = [F32(0); lanes]
-    var others = [F32(0); lanes]
-    for other in 0..weights.size { add_scaled(edit others, weights[other], overlaps[other]) }
-
-    product = products[theme]
-    var after = [F32(0); lanes]
-    for k in 0..lanes {
-      best = (product[k] - others[k]) / square
-      after[k] = if best >= least_weight { best } else { 0.0 }
-      gains[k] += square * (before[k] - after[k]) * (before[k] + after[k] - 2.0 * best)
+    old_weights = replace(edit weights[theme], [[F32(0); wide]; vectors])
+    var others = [[F32(0); wide]; vectors]
+    for other, overlap in overlaps {
+      for i in 0..vectors { add_scaled(edit others[i], weights[other][i], overlap) }
     }
 
-    weights[theme] = after
+    for i in 0..vectors {
+      (before, product) = (old_weights[i], products[theme][i])
+      var after = [F32(0); wide]
+      for k in 0..wide {
+        best = (product[k] - others[i][k]) / square
+        after[k] = if best >= least_weight { best } else { 0.0 }
+        gains[i][k] += square * (before[k] - after[k]) * (before[k] + after[k] - 2.0 * best)
+      }
+
+      weights[theme][i] = after
+    }
   }
 
   gains

@@ -1,6 +1,6 @@
 import random
 import ./plain
-import ./sparse { Cell }
+import ./sparse { Cell, Sparse }
 
 fn random_table(edit rng: random.Rng, rows: Size, columns: Size, density: F64) -> Sparse<F32> {
   var table = Sparse<F32>(columns)
@@ -33,7 +33,8 @@ fn random_factor(edit rng: random.Rng, rows: Size, themes: Size) -> Factor {
 fn expect_plain_result(take target: Factor, table: Sparse<F32>, fixed: Factor) {
   before = plain.of_factor(target)
   (dense, dense_fixed) = (plain.of_sparse(table), plain.of_factor(fixed))
-  gain = update(edit target, table, fixed)
+  var updater = Updater(fixed)
+  gain = updater.update(edit target, Plan(table.transposed()), fixed)
   after = plain.of_factor(target)
   plain.expect_close(after, plain.updated(before, dense, dense_fixed), before)
 
