@@ -56,9 +56,20 @@ fn prepare(
   theme_count: Size,
   options: Options,
 ) -> (Plan, Plan, List<Sparse<F32>>) {
-  var rng = random.new(options.seed)
-  guesses = List.filled_by(options.tries, _ => first_guess(table, theme_count, edit rng))
-  (by_book, by_tag) = parallel.both_complete(() => Plan(table.transposed()), () => Plan(table))
+  ((by_book, guesses), by_tag) = parallel.both_complete(
+    () => {
+      transposed = table.transposed()
+      parallel.both_complete(
+        () => Plan(transposed),
+        () => {
+          var rng = random.new(options.seed)
+          List.filled_by(options.tries, _ => first_guess(table, transposed, theme_count, edit rng))
+        },
+      )
+    },
+    () => Plan(table),
+  )
+
   (by_book, by_tag, guesses)
 }
 
@@ -92,21 +103,35 @@ const same_book: F32 = 0.9999
 
 // Starts each theme as the tags of one book. As in k-means++, a book is likelier to be picked the
 // less it's like those picked so far.
-fn first_guess(by_book: Sparse<F32>, theme_count: Size, edit rng: random.Rng) -> Sparse<F32> {
+fn first_guess(
+  by_book: Sparse<F32>,
+  by_tag: Sparse<F32>,
+  theme_count: Size,
+  edit rng: random.Rng,
+) -> Sparse<F32> {
   var guess = Sparse<F32>(by_book.column_count)
   var distances = List.filled(by_book.row_count(), 1.0)
+  var likenesses = List.filled(by_book.row_count(), F32(0))
   for _ in 0..theme_count {
-    picked = rng.weighted(distances) else break
-    guess.push_row(by_book.row(picked))
-    var values = List.filled(by_book.column_count, F32(0))
-    for cell in by_book.row(picked) { values[cell.column] = cell.value }
-
-    for book, edit distance in distances {
-      var likeness = F32(0)
-      for cell in by_book.row(book) { likeness += cell.value * values[cell.column] }
-      distance = if likeness > same_book { 0.0 } else { min(distance, 1.0 - F64(likeness)) }
+    picked = by_book.row(rng.weighted(distances) else break)
+    guess.push_row(picked)
+    likenesses.fill(0.0)
+    for tag in picked {
+      for book in by_tag.row(tag.column) { likenesses[book.column] += book.value * tag.value }
     }
+
+    bring_nearer(edit distances, likenesses)
   }
 
   guess
+}
+
+simd fn bring_nearer(edit distances: [F64], likenesses: [F32]) {
+  require distances.size == likenesses.size
+
+  for book in 0..distances.size {
+    likeness = F64(likenesses[book])
+    distance = if likeness > F64(same_book) { 0.0 } else { 1.0 - likeness }
+    distances[book] = if distance < distances[book] { distance } else { distances[book] }
+  }
 }

@@ -16,7 +16,7 @@ test "each update of a search matches the plain version" (seed: u32) {
   by_tag = by_book.transposed()
   (dense_by_book, dense_by_tag) = (plain.of_sparse(by_book), plain.of_sparse(by_tag))
   var rng = random.new(seed)
-  var tags = guessed_tags(first_guess(by_book, 6, edit rng), 6)
+  var tags = guessed_tags(first_guess(by_book, by_tag, 6, edit rng), 6)
   var books = Factor.zeros(shape.books, 6)
   var updater = Updater(tags)
   for _ in 0..8 {
@@ -46,4 +46,22 @@ test "a search says whether it settled, and more tries never fit worse" {
   once = factorize(table, Options { tries: 1 }).fit
   expect once.has_settled and once.explained > cut_short.explained
   expect factorize(table, Options { tries: 4 }).fit.explained >= once.explained
+}
+
+test "the first guess picks the books that comparing them all would" (seed: u32) {
+  table = weigh(made_up_counts(seed))
+  var rng = random.new(seed)
+  var plain_rng = random.new(seed)
+  var distances = List.filled(shape.books, 1.0)
+  guess = first_guess(table, table.transposed(), 6, edit rng)
+  dense = plain.of_sparse(table)
+  for theme in 0..6 {
+    picked = plain_rng.weighted(distances) else panic("the books differ")
+    expect guess.row(theme) == table.row(picked)
+    for book, edit distance in distances {
+      var likeness = F32(0)
+      for tag, value in dense[book] { likeness += F32(value) * F32(dense[picked][tag]) }
+      distance = if likeness > 0.9999 { 0.0 } else { min(distance, 1.0 - F64(likeness)) }
+    }
+  }
 }
