@@ -17,14 +17,14 @@ pub data Request {
 // hardly any and no more than the first book.
 pub fn Moods.browse(self, request: Request) -> List<Profile> fails Problem {
   claim if succeeds {
-    every answer in result { answer.book != @book(request.like).profile.book }
+    every answer in result { answer.book != @profile(request.like).book }
   }
 
   claim if succeeds {
     every answer in result {
       every tag in request.more {
         if @tag_shares(tag) returns wanted {
-          amount(answer.shares, wanted) > amount(@book(request.like).profile.shares, wanted)
+          amount(answer.shares, wanted) > amount(@profile(request.like).shares, wanted)
         }
       }
     }
@@ -34,16 +34,13 @@ pub fn Moods.browse(self, request: Request) -> List<Profile> fails Problem {
     every answer in result {
       every tag in request.less {
         if @tag_shares(tag) returns unwanted {
-          is_less(
-            amount(answer.shares, unwanted),
-            amount(@book(request.like).profile.shares, unwanted),
-          )
+          is_less(amount(answer.shares, unwanted), amount(@profile(request.like).shares, unwanted))
         }
       }
     }
   }
 
-  start = @book(request.like).profile
+  start = @profile(request.like)
   more = request.more.map(tag => @tag_shares(tag))
   less = request.less.map(tag => @tag_shares(tag))
 
@@ -64,8 +61,8 @@ pub fn Moods.browse(self, request: Request) -> List<Profile> fails Problem {
     })
 
   // One of these may be the book that the request starts from.
-  places = @tree.nearest(target, conditions, min(request.count, @books.size) + 1)
-  var answers = places.map(place => @books[place].profile)
+  places = @tree.nearest(target, conditions, min(request.count, @shelf.titles.size) + 1)
+  var answers = places.map(place => @profile_at(place))
   answers.retain(found => found.book != start.book)
   answers.truncate(request.count)
   if not answers.all(found => {
@@ -142,5 +139,5 @@ pub fn Moods.nearest(self, mixture: Shares, count: Size = 5) -> List<Profile> {
   require mixture.percents.size == @theme_count()
 
   target = mixture.percents.map(percent => 100 * percent)
-  @tree.nearest(target, [], count).map(place => @books[place].profile)
+  @tree.nearest(target, [], count).map(place => @profile_at(place))
 }

@@ -18,10 +18,11 @@ pub fn Moods.themes(self, tag_count: Size = 5, book_count: Size = 5) -> List<The
     every weighted in theme.tags { @tags.has(weighted.tag) }
   }
 
+  books = parallel.filled_by(@theme_count(), theme => @leading_books(theme, book_count))
   var themes = List<Theme>()
-  for theme, name in @names {
+  for theme, name in @theme_names {
     tags = leading_tags(@tags, @mixtures, theme, tag_count)
-    themes.push(Theme { name, tags, books: @leading_books(theme, book_count) })
+    themes.push(Theme { name, tags, books: books[theme] })
   }
 
   themes
@@ -29,15 +30,51 @@ pub fn Moods.themes(self, tag_count: Size = 5, book_count: Size = 5) -> List<The
 
 // Going by share alone would favor a book with one stray tag over one with all of the theme's.
 fn Moods.leading_books(self, theme: Int, count: Size) -> List<Profile> {
-  weights = @books.map(book => book.strength * F64(book.profile.shares.percents[theme]))
-  leading(weights, count).map(place => @books[place].profile)
+  var best = Shortlist(count, 0.0)
+  for place, strength in @shelf.strengths {
+    best.offer(Entry { score: strength * F64(@percents_at(place)[theme]), place })
+  }
+
+  best.best_first().map(entry => @profile_at(entry.place))
 }
 
 // Describes a book, as in "70% gloom & grief, 30% adventure & ships".
 pub fn Moods.describe(self, book: Str) -> Text fails Problem {
-  percents = @book(book).profile.shares.percents
-  themes = leading(percents.map(percent => F64(percent)), percents.size)
-  themes.map(theme => "{percents[theme]}% {@names[theme]}").join(", ")
+  percents = @percents_at(@place_of(book))
+  if not totals_100(percents) { panic("stored percents total 100") }
+
+  themes = largest_first(percents)
+  var words = ""
+  words.reserve(themes.sum(theme => @theme_names[theme].size + "100% , ".size))
+  for theme in themes {
+    if not words.is_empty() { words.add(", ") }
+    words.add("{percents[theme]}% {@theme_names[theme]}")
+  }
+
+  words
+}
+
+// Lists the themes that have a share, the largest and then the earliest first.
+simd fn largest_first(percents: [u8]) -> List<Int> {
+  var keys = List.filled(percents.size.round_up(8) + 8, Int.max_value()), count = 0
+  for theme, percent in percents {
+    keys[count] = ((100 - Int(percent)) << 32) | theme
+    count += Int(percent > 0)
+  }
+
+  // Counting the smaller keys takes no branch, where a sort would mispredict several.
+  var themes = List.filled(count, 0)
+  for key in keys[..count] {
+    var rank = 0
+    for block in 0..count.ceil_div(8) {
+      others = keys.chunk(block, 8)
+      for k in 0..8 { rank += Int(others[k] < key) }
+    }
+
+    themes[rank] = key % (1 << 32)
+  }
+
+  themes
 }
 
 // Returns up to `count` tags that the book's themes call for but no member has given it, the
@@ -47,9 +84,9 @@ pub fn Moods.suggest_tags(self, book: Str, count: Size = 5) -> List<WeightedTag>
     every suggested in result { @tags.has(suggested.tag) }
   }
 
-  found = @book(book)
-  percents = found.profile.shares.percents.map(percent => u8(percent))
-  spelled_out(@tags, @mixtures.heaviest(percents, found.tags, count))
+  place = @place_of(book)
+  (start, end) = @shelf.tag_ranges[place]
+  spelled_out(@tags, @mixtures.heaviest(@percents_at(place), @given[start..end], count))
 }
 
 fn theme_name(tags: [Text], mixtures: Mixtures, theme: Int) -> Text {
@@ -68,11 +105,4 @@ fn spelled_out(tags: [Text], entries: [Entry]) -> List<WeightedTag> {
   claim every weighted in result { tags.has(weighted.tag) }
 
   entries.map(entry => WeightedTag { tag: tags[entry.place], weight: entry.score })
-}
-
-// Returns the positions of up to `count` positive weights, largest first. The earlier wins a tie.
-fn leading(weights: [F64], count: Size) -> List<Int> {
-  var best = Shortlist(count, 0.0)
-  for place, score in weights { best.offer(Entry { score, place }) }
-  best.best_first().map(entry => entry.place)
 }

@@ -28,6 +28,13 @@ pub inline fn Factor.at(self, row: Int, theme: Size) -> edit F32 {
   @blocks[row * @width + theme / lanes][theme % lanes]
 }
 
+pub inline fn Factor.row(self, row: Int) -> [Lanes] { @blocks.chunk(row, @width) }
+
+// Two blocks fill a cache line.
+pub inline fn prefetch_all(blocks: [Lanes]) {
+  for line in 0..blocks.size.ceil_div(2) { blocks[2 * line].prefetch(0) }
+}
+
 pub inline fn add_scaled<n>(edit sum: [F32; n], row: [F32; n], scale: F32) {
   for k in 0..n { sum[k] = row[k].mul_add(scale, sum[k]) }
 }

@@ -3,12 +3,14 @@
 part browsing, describing
 
 import parallel
-import ./factor { Factor }
+import ./factor { Factor, Lanes, lanes, prefetch_all }
 import ./factoring { Factoring, Fit, Options }
 import ./mixtures { Mixtures }
+import ./names { Name, Names }
 import ./nearby { Condition, Tree }
-import ./shares { Shares, from_floats }
+import ./shares { Shares, from_floats, from_percents, round_into, totals_100 }
 import ./shortlist { Entry, Shortlist }
+import ./sparse { Sparse, starts_of }
 import ./spelling { tidy }
 import ./tally { Counts, Tally, count, is_spoiler }
 import ./weighting { weigh }
@@ -28,12 +30,14 @@ pub Problem is Shown {
 
 pub data Profile { book: Text, shares: Shares }
 
-type Book {
-  profile: Profile,
-  // How much tag weight the themes give this book. It's low if they hardly account for its tags.
-  strength: F64,
-  // The positions in `Moods.tags` of the tags that it has, in order.
-  tags: List<u32>,
+// The books that have profiles. The most tagged come first, so that they win ties.
+type Shelf {
+  titles: List<Text>,
+  places: Names,
+  // How much tag weight the themes give each book. It's low if they hardly account for its tags.
+  strengths: List<F64>,
+  // Where each book's tags are in `Moods.given`.
+  tag_ranges: List<(Size, Size)>,
 }
 
 // It never changes, and holds nothing about members.
@@ -43,10 +47,12 @@ pub type Moods {
   pub readonly fit: Fit,
   // A theme's weights total 1.
   mixtures: Mixtures,
-  names: List<Text>,
-  // The most tagged books come first, so that they win ties.
-  books: List<Book>,
-  places: Map<Text, Int>,
+  theme_names: List<Text>,
+  shelf: Shelf,
+  // The positions in `tags` of the tags that each book has, in order.
+  given: List<u32>,
+  // A row of shares for each book on the shelf.
+  percents: List<u8>,
   tree: Tree,
 }
 
@@ -57,36 +63,73 @@ pub fn Moods.find(tally: Tally, options: Options = Options {}) -> Moods fails Pr
     every tag in result.tags { not is_spoiler(tally, tag) }
   }
 
-  counts = count(tally, options.min_books)
-  if counts.books.is_empty() { fail :too_few_tags }
+  Counts { books: titles, tags, members } = take count(tally, options.min_books)
+  if titles.is_empty() { fail :too_few_tags }
 
-  found = factoring.factorize(weigh(counts.members), options)
+  by_taggings = most_tagged_first(members)
+  given = members.cells.map(cell => cell.column)
+  given_starts = starts_of(members.row_sizes())
+  found = factoring.factorize(weigh(members), options)
   totals = column_totals(found.tags)
-  themes = themes_in_use(found.books, totals)
-  mixtures = Mixtures(counts.tags.size, themes.size, (tag, theme) => {
+  (themes, strengths) = themes_in_use(found.books, totals)
+  mixtures = Mixtures(tags.size, themes.size, (tag, theme) => {
     F64(found.tags.at(tag, themes[theme])) / totals[themes[theme]]
   })
 
-  names = List.filled_by(themes.size, theme => theme_name(counts.tags, mixtures, theme))
-  books = profile_books(counts, found.books, totals, themes)
-  var places = Map<Text, Int>()
-  for place, book in books { places[book.profile.book] = place }
-  percents = books.flat_map(book => book.profile.shares.percents.map(percent => u8(percent)))
-  tree = Tree(percents, books.size, themes.size)
-  Moods { tags: counts.tags, fit: found.fit, mixtures, names, books, places, tree }
+  theme_names = List.filled_by(themes.size, theme => theme_name(tags, mixtures, theme))
+  rows = by_taggings.filter(row => strengths[row] >= least_strength)
+  ((percents, tree), shelf) = parallel.both_complete(
+    () => {
+      rounded = round_books(found.books, rows, totals, themes)
+      grouped = Tree(rounded, rows.size, themes.size)
+      (rounded, grouped)
+    },
+    () => {
+      shelved = rows.map(row => titles[row])
+      places = Names.of(shelved)
+      Shelf {
+        titles: shelved,
+        places,
+        strengths: rows.map(row => strengths[row]),
+        tag_ranges: rows.map(row => (given_starts[row], given_starts[row + 1])),
+      }
+    },
+  )
+
+  Moods { tags, fit: found.fit, mixtures, theme_names, shelf, given, percents, tree }
 }
 
 pub fn Moods.theme_count(self) -> Size { @mixtures.theme_count }
 
 // Returns none for a book that wasn't tagged, or whose tags belong to no theme.
-pub fn Moods.shares(self, book: Str) -> Shares? { @books[try @places.get(book)].profile.shares }
+pub fn Moods.shares(self, book: Str) -> Shares? {
+  from_percents(@percents_at(try @shelf.places.get(Name(book))))
+}
 
 // Returns every book that has shares, the most tagged first.
-pub fn Moods.profiles(self) -> List<Profile> { @books.map(book => book.profile) }
+pub fn Moods.profiles(self) -> List<Profile> {
+  List.filled_by(@shelf.titles.size, place => @profile_at(place))
+}
 
-fn Moods.book(self, book: Str) -> read Book fails Problem {
-  place = @places.get(book) else fail :no_profile(book)
-  @books[place]
+fn Moods.place_of(self, book: Str) -> Int fails Problem {
+  @shelf.places.get(Name(book)) else fail :no_profile(book)
+}
+
+inline fn Moods.percents_at(self, place: Int) -> [u8] { @percents.chunk(place, @theme_count()) }
+
+fn Moods.profile_at(self, place: Int) -> Profile {
+  Profile { book: @shelf.titles[place], shares: from_percents(@percents_at(place)) }
+}
+
+fn Moods.profile(self, book: Str) -> Profile fails Problem { @profile_at(@place_of(book)) }
+
+fn most_tagged_first(members: Sparse<u32>) -> List<u32> {
+  var rows = parallel.filled_by(members.row_count(), row => {
+    (u32(row), members.row(row).sum(cell => Int(cell.value)))
+  })
+
+  rows.sort_by_int(((_, taggings)) => -taggings)
+  rows.map(((row, _)) => row)
 }
 
 fn column_totals(factor: Factor) -> List<F64> {
@@ -102,45 +145,72 @@ fn column_totals(factor: Factor) -> List<F64> {
 // the search hadn't yet rounded away, and scaling that up to 100 would invent a profile.
 const least_strength = 1e-3
 
-// Returns the tag weight that each theme gives a book. `totals` has the weight of each theme.
-fn theme_weights(books: Factor, book: Int, totals: [F64]) -> List<F64> {
-  List.filled_by(totals.size, theme => F64(books.at(book, theme)) * totals[theme])
+// Returns the tag weight that a theme gives a book. `totals` has the weight of each theme.
+inline fn theme_weight(book: [Lanes], theme: Size, totals: [F64]) -> F64 {
+  F64(book[theme / lanes][theme % lanes]) * totals[theme]
 }
 
-// Lists the themes, largest first, without any that are a negligible part of every book.
-fn themes_in_use(books: Factor, totals: [F64]) -> List<Size> {
-  var sizes = List.filled(totals.size, 0.0)
-  for book in 0..books.row_count {
-    weights = theme_weights(books, book, totals)
-    strength = weights.sum()
+// Lists the themes, largest first, without any that are a negligible part of every book. It also
+// returns each book's strength.
+fn themes_in_use(books: Factor, totals: [F64]) -> (List<Size>, List<F64>) {
+  extents = parallel.filled_by(books.row_count, row => {
+    book = books.row(row)
+    var strength = 0.0, largest = 0.0
+    for theme in 0..totals.size {
+      weight = theme_weight(book, theme, totals)
+      strength += weight
+      largest = max(largest, weight)
+    }
+
+    (strength, largest)
+  })
+
+  sizes = theme_sizes(books, totals, extents)
+  themes = List.filled_by(totals.size, theme => Size(theme))
+  in_use = themes.filter(theme => sizes[theme] > 0.0).sorted_by(theme => -sizes[theme])
+  (in_use, extents.map(((strength, _)) => strength))
+}
+
+// Adds up each theme's part of the books. `extents` has each book's strength and largest weight.
+simd fn theme_sizes(books: Factor, totals: [F64], extents: [(F64, F64)]) -> List<F64> {
+  var padded_totals = List.filled(books.width, [0.0; lanes])
+  var sizes = List.filled(books.width, [0.0; lanes])
+  for theme, total in totals { padded_totals[theme / lanes][theme % lanes] = total }
+  for row, (strength, largest) in extents {
     if strength < least_strength { continue }
-    largest = weights.max() else panic("there's at least one theme")
-    for theme, weight in weights {
-      if weight >= largest / 100.0 { sizes[theme] += weight / strength }
+    least = largest / 100.0
+    for at, block in books.row(row) {
+      scales = padded_totals[at]
+      var sums = sizes[at]
+      for k in 0..lanes {
+        weight = F64(block[k]) * scales[k]
+        sums[k] += if weight >= least { weight / strength } else { 0.0 }
+      }
+
+      sizes[at] = sums
     }
   }
 
-  themes = List.filled_by(totals.size, theme => Size(theme))
-  themes.filter(theme => sizes[theme] > 0.0).sorted_by(theme => -sizes[theme])
+  List.filled_by(totals.size, theme => sizes[theme / lanes][theme % lanes])
 }
 
-fn profile_books(counts: Counts, books: Factor, totals: [F64], themes: [Size]) -> List<Book> {
-  var rows = List.filled_by(counts.books.size, row => row)
-  rows.sort_by_int(row => -counts.members.row(row).sum(cell => Int(cell.value)))
-  var profiled = parallel.map(rows, row => {
-    weights = theme_weights(books, row, totals)
-    strength = weights.sum()
-    if strength < least_strength { return none }
-    shares = from_floats(themes.map(theme => weights[theme]))
-      else panic("a book's largest theme is in use")
-    profile = Profile { book: counts.books[row], shares }
-    some(Book { profile, strength, tags: counts.members.row(row).map(cell => cell.column) })
+const books_per_part = 1024
+
+// Returns the percents of `themes`, for each of `rows`. A book's largest theme is always in use.
+fn round_books(books: Factor, rows: [u32], totals: [F64], themes: [Size]) -> List<u8> {
+  var percents = List.filled(rows.size * themes.size, u8(0))
+  part_size = books_per_part * themes.size
+  parallel.each_index(rows.size.ceil_div(books_per_part), part => {
+    edit rounded = percents.chunk_up_to(part, part_size)
+    var weights = List.filled(themes.size, 0.0), scratch = List.filled(themes.size, 0)
+    some_rows = rows.chunk_up_to(part, books_per_part)
+    for at, row in some_rows {
+      if some_rows.get(at + 4) is some(later) { prefetch_all(books.row(later)) }
+      book = books.row(row)
+      for rank, theme in themes { weights[rank] = theme_weight(book, theme, totals) }
+      round_into(weights, edit scratch, edit rounded.chunk(at, themes.size))
+    }
   })
 
-  var kept = List<Book>()
-  for book in take profiled {
-    if take book is some(found) { kept.push(found) }
-  }
-
-  kept
+  percents
 }

@@ -5,7 +5,7 @@
 // column. The order of the terms within each sum doesn't depend on the groups.
 
 import parallel
-import ./factor { Factor, Lanes, add_scaled, lanes, run_size }
+import ./factor { Factor, Lanes, add_scaled, lanes, prefetch_all, run_size }
 import ./sparse { Sparse, starts_of }
 
 // Each run of a row's cells has this many sums, so that a multiply-add needn't wait for the one
@@ -275,9 +275,4 @@ inline fn multiply_steps(steps: [Step], blocks: [Lanes], width: Size, edit produ
       products[run * width + block] = total
     }
   }
-}
-
-// Two blocks fill a cache line.
-pub inline fn prefetch_all(blocks: [Lanes]) {
-  for line in 0..blocks.size.ceil_div(2) { blocks[2 * line].prefetch(0) }
 }

@@ -116,6 +116,17 @@ pub type Names {
 
 pub fn Names.new() -> Names { Names {} }
 
+// Gives each text its position. They must all differ.
+pub fn Names.of(texts: [Text]) -> Names {
+  var names = Names { slots: List.filled(texts.size * 3 / 2 + 8, Slot {}) }
+  for at, text in texts {
+    if texts.get(at + lookups_ahead) is some(later) { names.prefetch(Name(later).key) }
+    names.add(Name(text), u32(at))
+  }
+
+  names
+}
+
 inline fn Names.home_of(self, key: Key) -> Int { home(u64(key.hash) << 32, @slots.size) }
 
 pub inline fn Names.prefetch(self, key: Key) {

@@ -45,3 +45,48 @@ pub fn from_floats(weights: [F64]) -> Shares? {
     (weight / largest * full_scale).round().to_int() else panic("it's at most full_scale")
   }))
 }
+
+// Writes the percents that `from_floats` would give, for rounding many books. The largest weight
+// must be positive. `scratch` is overwritten.
+pub simd fn round_into(weights: [F64], edit scratch: [Int], edit percents: [u8]) {
+  require scratch.size == weights.size, percents.size == weights.size
+
+  var largest = 0.0, whole = 0, spare = 100
+  for weight in weights {
+    largest = if weight > largest { weight } else { largest }
+  }
+
+  for theme, weight in weights {
+    scratch[theme] = (weight / largest * full_scale).round().to_int(0, 1_000_000_000)
+      else panic("weights are finite, and not negative")
+    whole += scratch[theme]
+  }
+
+  for theme, edit left in scratch {
+    percent = 100 * left / whole
+    left = 100 * left - percent * whole
+    percents[theme] = u8(percent)
+    spare -= percent
+  }
+
+  // The spare points go to the themes that lost the most, and then to the earlier.
+  if spare == 0 { return }
+  for theme, lost in scratch {
+    if lost == 0 { continue }
+    var ahead = 0
+    for other, other_lost in scratch {
+      ahead += Int((other_lost > lost) | ((other_lost == lost) & (other < theme)))
+    }
+
+    percents[theme] += u8(ahead < spare)
+  }
+}
+
+pub fn totals_100(percents: [u8]) -> Bool { percents.sum(percent => Int(percent)) == 100 }
+
+// Takes percents that were stored by `round_into`.
+pub fn from_percents(stored: [u8]) -> Shares {
+  percents = stored.map(percent => Int(percent))
+  if percents.sum() != 100 { panic("stored percents total 100") }
+  Shares { percents }
+}

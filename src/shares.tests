@@ -21,3 +21,16 @@ test "floats of any size are shared out alike" {
   expect from_floats([3.0 * scale, 0.0, scale])?.percents == [75, 0, 25]
   expect from_floats([0.0, 0.0]) is none
 }
+
+test "the quick rounding agrees with the proved one, ties and all" (
+  drawn: List<u16>,
+  levels: u16,
+  copies: u8,
+) {
+  some_weights =
+    drawn.map(weight => F64(Int(weight) % (Int(levels) + 1)).powi(3) / 7.0) + [1.0 / 7.0]
+  weights = some_weights.repeat(1 + copies / some_weights.size)
+  var scratch = List.filled(weights.size, 0), percents = List.filled(weights.size, u8(0))
+  round_into(weights, edit scratch, edit percents)
+  expect from_percents(percents) == from_floats(weights)
+}

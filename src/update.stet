@@ -5,8 +5,10 @@
 // the least squared error. So the error never rises, and weights that aren't needed become zero.
 
 import parallel
-import ./factor { Factor, Lanes, Tile, add_scaled, gram_tiles, lanes, run_size, total_gram }
-import ./multiplying { Plan, band_size, prefetch_all }
+import ./factor {
+  Factor, Lanes, Tile, add_scaled, gram_tiles, lanes, prefetch_all, run_size, total_gram,
+}
+import ./multiplying { Plan, band_size }
 
 // A smaller weight becomes zero. Otherwise it could dwindle to a subnormal float, which is slow.
 const least_weight: F32 = 1e-9

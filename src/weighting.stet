@@ -5,7 +5,7 @@ import ./sparse { Cell, Sparse }
 
 // Returns a row for each book and a column for each tag. Each row has a length of 1, so every book
 // has the same say in the themes.
-pub fn weigh(members: Sparse<u32>) -> Sparse<F32> {
+pub fn weigh(take members: Sparse<u32>) -> Sparse<F32> {
   rarities = members.column_sizes().map(books => rarity(books, members.row_count()))
   small_dampings = List.filled_by(64, count => damped(u32(count)))
 
