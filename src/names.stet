@@ -8,8 +8,8 @@ const long = longest_short + 1
 const vacant = longest_short + 2
 
 // A short name's bytes, in pieces that may overlap. For a long name, `size` is `long`, `first` is a
-// hash, and `second` is its position in a LongNames. The pieces aren't an array, since that would
-// be written one at a time and read as a vector, which stalls the processor.
+// hash, and `second..third` is its range in a LongNames. The pieces aren't an array, since that
+// would be written one at a time and read as a vector, which stalls the processor.
 pub type Key { first: u64, second: u64, third: u64, size: u32, pub readonly hash: u32 }
 
 inline fn Key.new(first: u64, second: u64, third: u64, size: u32) -> Key {
@@ -22,8 +22,8 @@ inline fn Key.new(first: u64, second: u64, third: u64, size: u32) -> Key {
   Key { first, second, third, size, hash: u32.wrap(hash) }
 }
 
-// A name that's ready to look up. Only a long one needs its `text`.
-pub type Name { pub readonly key: Key, text: Str }
+// A name that's ready to look up. Only a long one needs its `bytes`.
+pub type Name { pub readonly key: Key, bytes: [u8] }
 
 pub inline fn Name.new(text: Str) -> Name {
   bytes = text.bytes
@@ -38,7 +38,7 @@ pub inline fn Name.new(text: Str) -> Name {
     Key(long_hash(bytes), 0, 0, long)
   }
 
-  Name { key, text }
+  Name { key, bytes }
 }
 
 fn long_hash(bytes: [u8]) -> u64 {
@@ -55,7 +55,7 @@ fn long_hash(bytes: [u8]) -> u64 {
 
 pub fn Name.spelled(self) -> Text {
   size = Int(@key.size)
-  if size > longest_short { return @text }
+  if size > longest_short { return as_text(@bytes) }
 
   var bytes = [u8(0); longest_short]
   bytes.store_le64(0, @key.first)
@@ -66,34 +66,35 @@ pub fn Name.spelled(self) -> Text {
     bytes.store_le32(size - 4, u32(@key.first >> 32))
   }
 
-  bytes[..size].utf8() else panic("a key is made from text")
+  as_text(bytes[..size])
 }
 
-// Holds the text of names that don't fit in their keys.
-pub type LongNames { text: Text = "", starts: List<Size> = [0] }
+fn as_text(bytes: [u8]) -> Text { bytes.utf8() else panic("a name is made from text") }
+
+// Holds the bytes of names that don't fit in their keys.
+pub type LongNames { bytes: List<u8> = [] }
 
 pub fn LongNames.new() -> LongNames { LongNames {} }
 
+pub fn LongNames.clear(edit self) { @bytes.clear() }
+
 // Returns a key from which `name_of` gives the name back.
 pub inline fn LongNames.keep(edit self, name: Name) -> Key {
-  if name.key.size == long { Key { ..name.key, second: @push(name.text) } } else { name.key }
-}
-
-fn LongNames.push(edit self, text: Str) -> u64 {
-  @text.add(text)
-  @starts.push(@text.size)
-  u64(@starts.size - 2)
+  if name.key.size != long { return name.key }
+  start = @bytes.size
+  @bytes.extend(name.bytes)
+  Key { ..name.key, second: u64(start), third: u64(@bytes.size) }
 }
 
 pub inline fn LongNames.name_of(self, key: Key) -> Name {
-  Name { key, text: if key.size == long { @text_at(Int(key.second)) } else { "" } }
+  Name { key, bytes: if key.size == long { @bytes_of(key) } else { @bytes[..0] } }
 }
 
-fn LongNames.text_at(self, position: Int) -> Str { @text[@starts[position]..@starts[position + 1]] }
+inline fn LongNames.bytes_of(self, key: Key) -> [u8] { @bytes[Int(key.second)..Int(key.third)] }
 
 pub inline fn LongNames.matches(self, key: Key, name: Name) -> Bool {
   if key.first != name.key.first or key.size != name.key.size { return false }
-  if key.size == long { return @text_at(Int(key.second)) == name.text }
+  if key.size == long { return @bytes_of(key) == name.bytes }
   key.second == name.key.second and key.third == name.key.third
 }
 
@@ -138,11 +139,11 @@ pub inline fn Names.get(self, name: Name) -> u32? {
   var at = @home_of(name.key)
   for _ in 0..most_probes {
     if @long_names.matches(@slots[at].key(), name) { return @slots[at].id }
-    if @slots[at].size == vacant { break }
+    if @slots[at].size == vacant { return none }
     at = if at + 1 == @slots.size { 0 } else { at + 1 }
   }
 
-  if @crowded_out.is_empty() { none } else { @crowded_out.get(name.spelled()) }
+  @crowded_out.get(name.spelled())
 }
 
 // The name must be new.
@@ -152,6 +153,10 @@ pub fn Names.add(edit self, name: Name, id: u32) {
     larger = List.filled(@slots.size * 3 / 2, Slot {})
     for slot in replace(edit @slots, larger) {
       if slot.size != vacant { @place(slot.key(), slot.id) }
+    }
+
+    for text, its_id in replace(edit @crowded_out, Map()) {
+      @place(@long_names.keep(Name(text)), its_id)
     }
   }
 

@@ -27,18 +27,29 @@ test "a batch of names is numbered as by a Map" (batches: List<List<Text>>) {
 }
 
 test "names that were chosen to collide are still told apart" {
-  var names = Names()
-  texts = List.filled_by(3 * most_probes, id => "a name that is too long for its key: {id}")
-  for id, text in texts {
-    name = Name { key: Key(7, 0, 0, long), text }
-    expect names.get(name) is none
-    names.add(name, u32(id))
+  var texts = List<Text>(), number = 0
+  while texts.size < 2 * most_probes {
+    text = "{number}{"x".repeat(number % 2 * longest_short)}"
+    if Name(text).key.hash < 1 << 27 { texts.push(text) }
+    number += 1
   }
 
-  expect not names.crowded_out.is_empty()
-  for id, text in texts {
-    expect names.get(Name { key: Key(7, 0, 0, long), text }) == u32(id)
+  var numbering = Numbering()
+  for _ in 0..2 {
+    for id, text in texts { expect numbering.id_or_add(Name(text)) == id }
   }
 
-  expect Numbering { ids: names, hashes: List.filled(texts.size, u32(7)) }.spelled() == texts
+  expect not numbering.ids.crowded_out.is_empty()
+  expect numbering.spelled() == texts
+}
+
+test "long names with the same hash are told apart" {
+  var texts = LongNames()
+  name = Name("The Hitchhiker's Guide to the Galaxy")
+  key = texts.keep(name)
+  expect texts.matches(key, name)
+  expect not texts.matches(key, Name {
+    ..name,
+    bytes: "The Hitchhiker's Guide to the Gulags".bytes,
+  })
 }

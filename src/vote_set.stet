@@ -146,6 +146,11 @@ const votes_ahead = 24
 
 // Puts votes in their section, and returns any that it can't hold.
 fn place_all(edit buckets: [Bucket], edit sizes: [u8], votes: [(Vote, u64)]) -> List<Vote> {
+  // One cache line of sizes serves several votes, unless the table is vast.
+  if sizes.size < 64 * votes.size {
+    for at in 0..sizes.size by 64 { sizes.prefetch(at) }
+  }
+
   var left_out = List<Vote>()
   for turn, (vote, hash) in votes {
     if votes.get(turn + votes_ahead) is some((_, later)) {
@@ -217,9 +222,10 @@ const buckets_per_run = 32
 // Passes the slots that are wanted to `visit`, a run at a time. Collecting them takes no branch.
 inline fn each_packed(buckets: [Bucket], is_wanted: fn(u64) -> Bool, visit: fn([u64])) {
   var run = [u64(0); buckets_per_run * bucket_size]
-  for some_buckets in buckets.chunks(buckets_per_run) {
+  for number in 0..buckets.size.ceil_div(buckets_per_run) {
     var count = 0
-    for bucket in some_buckets {
+    for at, bucket in buckets.chunk_up_to(number, buckets_per_run) {
+      buckets.prefetch((number + 1) * buckets_per_run + at)
       for packed in bucket {
         run[count] = packed
         count += Int(is_wanted(packed))

@@ -105,7 +105,7 @@ fn Votes.file(edit self) {
 
   @chains = List.filled(min(1 << @queue.size.bit_width(), longest_queue), Chain {})
   @queue.clear()
-  @queued_names = LongNames()
+  @queued_names.clear()
 }
 
 // Every vote's book and tag, whether it's filed or queued.
