@@ -50,15 +50,9 @@ pub fn Moods.browse(self, request: Request) -> List<Profile> fails Problem {
     aim = max(aim + request.step * shift, 0)
   }
 
-  // The nearest book to the target may still be gloomier than the start, so each one is tested.
-  conditions = more.map(tag => Condition {
-    weights: tag.percents,
-    least: least_wanted(start.shares, tag),
-  })
-    + less.map(tag => Condition {
-      weights: tag.percents.map(percent => -percent),
-      least: -most_allowed(start.shares, tag),
-    })
+  // The nearest book to the target may still be gloomier than the start, so each must meet these.
+  conditions =
+    more.map(tag => wanting(start.shares, tag)) + less.map(tag => avoiding(start.shares, tag))
 
   // One of these may be the book that the request starts from.
   places = @tree.nearest(target, conditions, min(request.count, @shelf.titles.size) + 1)
@@ -96,6 +90,10 @@ fn has_more(found: Shares, start: Shares, tag: Shares) -> Bool {
 
 fn least_wanted(start: Shares, tag: Shares) -> Int { level(start, tag) + noticeable }
 
+fn wanting(start: Shares, tag: Shares) -> Condition {
+  Condition { weights: tag.percents, least: least_wanted(start, tag) }
+}
+
 fn has_less(found: Shares, start: Shares, tag: Shares) -> Bool {
   claim if result { is_less(amount(found, tag), amount(start, tag)) }
 
@@ -105,6 +103,10 @@ fn has_less(found: Shares, start: Shares, tag: Shares) -> Bool {
 fn most_allowed(start: Shares, tag: Shares) -> Int {
   before = level(start, tag)
   max(before - noticeable, min(before, noticeable))
+}
+
+fn avoiding(start: Shares, tag: Shares) -> Condition {
+  Condition { weights: tag.percents.map(percent => -percent), least: -most_allowed(start, tag) }
 }
 
 fn level(book: Shares, tag: Shares) -> Int {

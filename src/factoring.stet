@@ -114,7 +114,7 @@ fn first_guess(
   var likenesses = List.filled(by_book.row_count(), F32(0))
   for _ in 0..theme_count {
     picked = by_book.row(rng.weighted(distances) else break)
-    guess.push_row(picked)
+    guess.push_row(picked)  // allow(slow-guard): it's one row for each theme
     likenesses.fill(0.0)
     for tag in picked {
       for book in by_tag.row(tag.column) { likenesses[book.column] += book.value * tag.value }

@@ -25,9 +25,11 @@ const shortest_long = 64
 pub const band_size = 64
 
 // A group of long rows has at most this many rows, so that the sums in use stay in the cache. It
-// also has at most this fraction of their runs, so that there's a group for each core.
+// also has at most this fraction of their cells, so that there's a group for each core.
 const most_long_rows = 1024
 const fewest_long_groups = 8
+
+// A Step's `sum` can't number the chains of any more.
 const most_runs = (1 << 16) / chains
 
 // A long row's runs are consecutive, counting through all of the long groups.

@@ -42,6 +42,8 @@ fn group(edit places: [u32], percents: [u8], theme_count: Size) -> Group {
 
   var earliest = [u32(0); fan_out]
   for k in 0..bounds.size - 1 { earliest[k] = places[bounds[k]] }
+
+  // allow(may-not-terminate): `split` leaves books on both sides, so each part is smaller
   var parts = parallel.map_parts(
     edit places,
     bounds,

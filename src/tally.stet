@@ -1,6 +1,5 @@
 // Collects the tags that members give to books, and counts them.
 
-import hint
 import ./counting { Totals }
 import ./names { Name, Names, next_id }
 import ./sparse { Sparse }
@@ -42,13 +41,14 @@ pub type Outcome = counted | repeated | blank
 
 // Records that a member gave a tag to a book.
 pub fn Tally.add(edit self, member: Str, book: Str, tag: Str) -> ignorable Outcome {
+  claim if result is :blank { tidy(tag).is_empty() }
+
   tag_id = @typed_tags.get(Name(tag)) else @learn_spelling(tag) else return :blank
   if @votes.add(member, book, tag_id) { :counted } else { :repeated }
 }
 
 // Returns the id of a tag that's never been typed this way, or none if it's blank.
 fn Tally.learn_spelling(edit self, typed: Str) -> u32? {
-  hint.no_inline()
   tag = tidy(typed)
   if tag.is_empty() { return none }
   id = @tags.get_or_insert(tag, next_id(@tags.size))

@@ -4,7 +4,6 @@
 // from their hashes that most votes are new, and those just join a queue, which is filed in one
 // batch.
 
-import hint
 import parallel
 import ./hashing { golden, joined, mix }
 import ./names { Key, LongNames, Name, Numbering, next_id }
@@ -64,7 +63,6 @@ pub inline fn Votes.add(edit self, member: Str, book: Str, tag: u32) -> Bool {
 }
 
 pub fn Votes.has(self, member: Str, book: Str, tag: u32) -> Bool {
-  hint.no_inline()
   member_name = Name(member)
   book_name = Name(book)
   hash = vote_hash(member_name.key.hash, book_name.key.hash, tag)
@@ -90,7 +88,6 @@ pub fn Votes.has(self, member: Str, book: Str, tag: u32) -> Bool {
 }
 
 fn Votes.file(edit self) {
-  hint.no_inline()
   members = @members.ids_or_add(@queue.size, @queued_names, at => @queue[at].member)
   books = @books.ids_or_add(@queue.size, @queued_names, at => @queue[at].book)
   votes = parallel.filled_by(@queue.size, at => {
