@@ -26,8 +26,8 @@ pub const band_size = 64
 
 // A group of long rows has at most this many rows, so that the sums in use stay in the cache. It
 // also has at most this fraction of their cells, so that there's a group for each core.
-const most_long_rows = 1024
-const fewest_long_groups = 8
+const most_long_rows = 256
+const fewest_long_groups = 16
 
 // A Step's `sum` can't number the chains of any more.
 const most_runs = (1 << 16) / chains
@@ -255,6 +255,7 @@ inline fn multiply_steps(steps: [Step], blocks: [Lanes], width: Size, edit produ
       prefetch_all(blocks[later_start..later_start + width])
     }
 
+    steps.prefetch(at + 4 * steps_ahead)
     start += Int(step.stride) * width
     row = blocks[start..start + width]
     edit sum = sums.chunk(step.sum, width)
