@@ -63,23 +63,44 @@ demo/ finds five themes in 30 well-known books, with made-up readers.
 
 ## How it works, and how fast
 
-Counts are weighted so that bestsellers and tags like "to read" don't take over (src/weighting.stet). The table stays sparse, and is factored by hierarchical alternating least squares (src/update.stet). The matrix products and updates run 16 floats at a time, on every core.
+Counts are weighted so that bestsellers and tags like "to read" don't take over (src/weighting.stet). The table stays sparse, and is factored by hierarchical alternating least squares (src/update.stet). The matrix products and updates run 8 or 16 floats at a time, on every core. `add` files its votes in batches, also on every core, so the odd call takes milliseconds (src/votes.stet). Requests search a tree of the books (src/nearby.stet).
 
-bench/main.stet times 5 million taggings of 100,000 books with 8,000 tags, in 16 themes. On a shared four-core Xeon, adding them takes 2 to 3 s, finding the themes 1 to 2 s, one update 2 to 4 ms, and a request about 5 ms. Ten times as many took 46 s to add and 22 s to factor, in 4 GB.
+bench/day.stet times a large community's day: 10 million taggings by 300,000 members, on 200,000 books with 50,000 tags.
+
+    stet build bench/make_day.stet -o tmp/make_day && tmp/make_day 1 30 > tmp/day.tsv
+    stet build bench/day.stet -o tmp/day && tmp/day 1 < tmp/day.tsv
+
+On four shared cores of an AMD EPYC, it takes about 3 s and 300 MB, half of which is the tally.
+
+| Part | Time |
+|-|-|
+| Reading and adding the taggings | 1.3 to 2 s |
+| Finding 24 themes | 1.1 s |
+| Listing the themes | 1.5 ms |
+| Describing a book | 0.6 µs |
+| A `browse` request | 17 µs |
+| A `nearest` request | 5 µs |
+| Suggesting tags | 2 µs |
+
+Adding takes nearly twice as long if the names and tags are all over 24 bytes. It also slows down past 8 million members, 2 million books or a million tags.
+
+bench/main.stet times 5 million taggings that are spread evenly, and checks that their true themes are found.
 
 The search finds a good fit, and not always the best. With dozens of themes, two may merge, and `Options.tries` makes that less likely.
 
 ## What's proved
 
 These hold for every call that returns.
-- Shares are never negative and total exactly 100, for every profiled book. `Shares.of` rounds each by less than one point.
-- Once a member has given a book a tag, adding any tag with the same tidy spelling records nothing more, whatever was added in between. Tidying, and adding up the records into the table, are only tested.
+- Shares are never negative and total exactly 100, for every profiled book. That total is checked on every call that reads a book's shares or describes it. `Shares.of` totals 100 with no check, and rounds each by less than one point. That books are rounded the same way is only tested.
+- `add` only calls a tag blank if its tidy spelling is empty.
 - A tag that was marked when the themes were found, or has a marked tag's letters and digits, or has "spoiler" in its own, is never among `found.tags`, a theme's leading tags or the suggestions. Picking out the letters and digits, the rule for emoji such as ™, and that theme names and `describe` have no spoilers, are only tested.
-- No answer from `browse` is the starting book. Going by the shares, each has more of every tag in `more`. It has less of every tag in `less`, or the same if the starting book had hardly any. Looking up the starting book, which themes a tag belongs to, and that the answers are the nearest ones with none missed, are only tested.
+- No answer from `browse` is the starting book. Going by the shares, each has more of every tag in `more`. It has less of every tag in `less`, or the same if the starting book had hardly any. More and less are checked on every call. Looking up the starting book, which themes a tag belongs to, and that the answers are the nearest ones with none missed, are only tested.
 
 ## What's only tested
 
+- Once a member has given a book a tag, adding any tag with the same tidy spelling records nothing more, whatever was added in between. The records add up to the right table.
 - Each update matches a plain F64 version (src/plain.tests) within 1/10,000 of the row's largest weight, on random tables and through the rounds of real searches.
+- Searches and suggestions agree with plain versions that try every book or tag, and the day's answers are the same as before the package was tuned (test/day.sh).
 - The themes that a made-up community was built from are found again.
 - Repeats, spoilers, the order of the tags and the number of cores don't change the fit.
 - A spoiler stays hidden with any of Unicode's spaces, punctuation or emoji in or around it, and a mark hides no other words.
