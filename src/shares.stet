@@ -1,5 +1,7 @@
 // Rounds a mixture of themes to whole percents.
 
+part proofs/shares
+
 type Points = Decimal(0)
 
 // A mixture, with a whole percent for each theme.
@@ -49,32 +51,95 @@ pub fn from_floats(weights: [F64]) -> Shares? {
 // Writes the percents that `from_floats` would give, for rounding many books. The largest weight
 // must be positive. `scratch` is overwritten.
 pub simd fn round_into(weights: [F64], edit scratch: [Int], edit percents: [u8]) {
-  require scratch.size == weights.size, percents.size == weights.size
+  require scratch.size == weights.size, percents.size == weights.size, weights.size >= 1
 
-  var largest = 0.0, whole = 0, spare = 100
+  claim percents.sum() == 100
+  claim is_rounding_of(percents, weights)
+
+  largest = largest_of(weights)
+  for theme, weight in weights {
+    scratch[theme] = scaled(weight, largest) else panic("weights are finite, and not negative")
+  }
+
+  prove scratch == weights.map(weight => scaled(weight, largest) else 0)
+  split_into(edit scratch, edit percents)
+}
+
+// Each percent is less than one point from its exact value, going by nine digits of the weights.
+pub spec fn is_rounding_of(percents: [u8], weights: [F64]) -> Bool {
+  is_fair(percents, weights.map(weight => scaled(weight, largest_of(weights)) else 0))
+}
+
+inline fn largest_of(weights: [F64]) -> F64 {
+  claim never panics
+  claim terminates
+  claim not weights.any(weight => weight > result)
+  claim result == 0.0 or weights.has(result)
+
+  var largest = 0.0
   for weight in weights {
     largest = if weight > largest { weight } else { largest }
   }
 
-  for theme, weight in weights {
-    scratch[theme] = (weight / largest * full_scale).round().to_int(0, 1_000_000_000)
-      else panic("weights are finite, and not negative")
-    whole += scratch[theme]
-  }
+  largest
+}
 
-  for theme, edit left in scratch {
-    percent = 100 * left / whole
-    left = 100 * left - percent * whole
+inline fn scaled(weight: F64, largest: F64) -> Int? {
+  claim if result is some(part) { (F64(part) - weight / largest * 1e9).abs() <= 0.501 }
+
+  (weight / largest * full_scale).round().to_int(0, 1_000_000_000)
+}
+
+// Each percent is less than one point from its weight's part of 100.
+spec fn is_fair(percents: [u8], weights: [Int]) -> Bool {
+  whole = weights.sum()
+  percents.size == weights.size
+    and every at, weight in weights { -whole < percents[at] * whole - 100 * weight < whole }
+}
+
+// Shares out 100 by the weights in `parts`, and leaves there what each lost in rounding down.
+inline fn split_into(edit parts: [Int], edit percents: [u8]) {
+  require percents.size == parts.size
+  proved require parts.all(part => part >= 0) and parts.size >= 1
+
+  claim percents.sum() == 100
+  claim is_fair(percents, old parts)
+
+  spec weights = parts
+  whole = parts.sum()
+  var spare = 100
+  for theme in 0..parts.size {
+    invariant every at in theme..parts.size { parts[at] == weights[at] }
+    invariant every at in 0..theme {
+      0 <= parts[at] < whole and percents[at] * whole + parts[at] == 100 * weights[at]
+    }
+
+    invariant spare == 100 - percents[..theme].sum()
+    invariant (100 - spare) * whole + parts[..theme].sum() == 100 * weights[..theme].sum()
+
+    percent = 100 * parts[theme] / whole
+    parts[theme] = 100 * parts[theme] - percent * whole
     percents[theme] = u8(percent)
     spare -= percent
   }
 
   // The spare points go to the themes that lost the most, and then to the earlier.
   if spare == 0 { return }
-  for theme, lost in scratch {
+  spec floors = percents
+  proof spare_points_are_all_given(parts, whole, spare)
+  for theme, lost in parts {
+    invariant every at in theme..parts.size { percents[at] == floors[at] }
+    invariant every at in 0..theme {
+      percents[at] == floors[at] or (percents[at] == floors[at] + 1 and parts[at] > 0)
+    }
+
+    invariant percents.sum() == floors.sum() + ranked_within(parts, theme, 0, spare)
+
     if lost == 0 { continue }
     var ahead = 0
-    for other, other_lost in scratch {
+    for other, other_lost in parts {
+      invariant ahead == ahead_of(parts, theme, other)
+
       ahead += Int((other_lost > lost) | ((other_lost == lost) & (other < theme)))
     }
 
