@@ -12,4 +12,9 @@ pub inline fn mix(first: u64, second: u64) -> u64 {
 }
 
 // Picks one of `size` places by a hash's high bits, so hashes stay in order as a table grows.
-pub inline fn home(hash: u64, size: Size) -> Int { Int(hash.mul_high(u64(size))) }
+pub inline fn home(hash: u64, size: Size) -> Int {
+  claim never panics
+  claim 0 <= result < max(size, 1)
+
+  Int(hash.mul_high(u64(size)))
+}

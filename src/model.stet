@@ -5,8 +5,9 @@ part browsing, describing
 import parallel
 import ./factor { Factor, Lanes, lanes, prefetch_all }
 import ./factoring { Factoring, Fit, Options }
+import ./keys { Name }
 import ./mixtures { Mixtures }
-import ./names { Name, Names }
+import ./names { Names }
 import ./nearby { Condition, Tree }
 import ./shares { Shares, from_floats, from_percents, round_into, totals_100 }
 import ./shortlist { Entry, Shortlist }

@@ -1,107 +1,30 @@
 // A hash table of names. A name of up to 24 bytes is kept in its slot, so that looking it up waits
 // for memory only once.
 
-import ./hashing { golden, home, joined, mix }
+part proofs/names
 
-const longest_short = 24
-const long = longest_short + 1
-const vacant = longest_short + 2
+import ./hashing { home }
+import ./keys { Key, LongNames, Name, are_pieces_of, hash_of_name }
 
-// A short name's bytes, in pieces that may overlap. For a long name, `size` is `long`, `first` is a
-// hash, and `second..third` is its range in a LongNames. The pieces aren't an array, since that
-// would be written one at a time and read as a vector, which stalls the processor.
-pub type Key { first: u64, second: u64, third: u64, size: u32, pub readonly hash: u32 }
-
-inline fn Key.new(first: u64, second: u64, third: u64, size: u32) -> Key {
-  hash = if size == long {
-    first
-  } else {
-    mix(first, (second +% u64(size)) *% golden +% third.rotate_left(32))
-  }
-
-  Key { first, second, third, size, hash: u32.wrap(hash) }
-}
-
-// A name that's ready to look up. Only a long one needs its `bytes`.
-pub type Name { pub readonly key: Key, bytes: [u8] }
-
-pub inline fn Name.new(text: Str) -> Name {
-  bytes = text.bytes
-  size = bytes.size
-  key = if size < 4 {
-    Key(bytes.load_le64_padded(), 0, 0, u32(size))
-  } else if size < 8 {
-    Key(joined(bytes.load_le32(0), bytes.load_le32(size - 4)), 0, 0, u32(size))
-  } else if size <= longest_short {
-    Key(bytes.load_le64(0), bytes.load_le64(size / 2 - 4), bytes.load_le64(size - 8), u32(size))
-  } else {
-    Key(long_hash(bytes), 0, 0, long)
-  }
-
-  Name { key, bytes }
-}
-
-fn long_hash(bytes: [u8]) -> u64 {
-  require bytes.size >= 16
-
-  var hash = u64(bytes.size), at: Size = 0
-  while at + 16 < bytes.size {
-    hash = mix(bytes.load_le64(at), bytes.load_le64(at + 8) ^ hash)
-    at += 16
-  }
-
-  mix(bytes.load_le64(bytes.size - 16), bytes.load_le64(bytes.size - 8) ^ hash)
-}
-
-pub fn Name.spelled(self) -> Text {
-  size = Int(@key.size)
-  if size > longest_short { return as_text(@bytes) }
-
-  var bytes = [u8(0); longest_short]
-  bytes.store_le64(0, @key.first)
-  if size >= 8 {
-    bytes.store_le64(size / 2 - 4, @key.second)
-    bytes.store_le64(size - 8, @key.third)
-  } else if size >= 4 {
-    bytes.store_le32(size - 4, u32(@key.first >> 32))
-  }
-
-  as_text(bytes[..size])
-}
-
-fn as_text(bytes: [u8]) -> Text { bytes.utf8() else panic("a name is made from text") }
-
-// Holds the bytes of names that don't fit in their keys.
-pub type LongNames { bytes: List<u8> = [] }
-
-pub fn LongNames.new() -> LongNames { LongNames {} }
-
-pub fn LongNames.clear(edit self) { @bytes.clear() }
-
-// Returns a key from which `name_of` gives the name back.
-pub inline fn LongNames.keep(edit self, name: Name) -> Key {
-  if name.key.size != long { return name.key }
-  start = @bytes.size
-  @bytes.extend(name.bytes)
-  Key { ..name.key, second: u64(start), third: u64(@bytes.size) }
-}
-
-pub inline fn LongNames.name_of(self, key: Key) -> Name {
-  Name { key, bytes: if key.size == long { @bytes_of(key) } else { @bytes[..0] } }
-}
-
-inline fn LongNames.bytes_of(self, key: Key) -> [u8] { @bytes[Int(key.second)..Int(key.third)] }
-
-pub inline fn LongNames.matches(self, key: Key, name: Name) -> Bool {
-  if key.first != name.key.first or key.size != name.key.size { return false }
-  if key.size == long { return @bytes_of(key) == name.bytes }
-  key.second == name.key.second and key.third == name.key.third
-}
+// No key has this size.
+const vacant = 255
 
 // A Key with an id in place of its hash, so that two fit in a cache line.
-type Slot { first: u64 = 0, second: u64 = 0, third: u64 = 0, size: u32 = vacant, id: u32 = 0 }
+type Slot {
+  first: u64 = 0,
+  second: u64 = 0,
+  third: u64 = 0,
+  size: u32 = vacant,
+  id: u32 = 0,
+  text: ProofOnly<Text> = proof_only(""),
+}
+  claim @size == vacant or are_pieces_of(@text, @first, @second, @third, @size)
 
-inline fn Slot.key(self) -> Key { Key(@first, @second, @third, @size) }
+inline fn Slot.key(self) -> Key {
+  proved require @size != vacant
+
+  Key(@first, @second, @third, @size, @text)
+}
 
 // The hash is the same in every run, so a member could choose names that collide. Those that find
 // no room in this many slots go in a Map, which is safe from that.
@@ -111,16 +34,50 @@ const most_probes = 128
 pub type Names {
   size: Size = 0,
   slots: List<Slot> = List.filled(8, Slot {}),
-  long_names: LongNames = LongNames {},
+  long_names: LongNames = LongNames(),
   crowded_out: Map<Text, u32> = Map(),
 }
+  claim @slots.size >= 1
+  claim every slot in @slots {
+    slot.size == vacant or @long_names.has_range(slot.text, slot.second, slot.third)
+  }
+  // A search for a name that's here doesn't stop short of it.
+  claim every at, slot in @slots { slot.size == vacant or is_reached(@slots, slot.text, at) }
+  claim every text, _ in @crowded_out { is_blocked(@slots, text, most_probes) }
 
-pub fn Names.new() -> Names { Names {} }
+pub spec fn Names.gives(self, text: Text, id: u32) -> Bool {
+  opaque
+
+  @crowded_out.get(text) == id or any slot in @slots { slot.is_for(text) and slot.id == id }
+}
+
+pub spec fn Names.has(self, text: Text) -> Bool {
+  opaque
+
+  @crowded_out.has(text) or any slot in @slots { slot.is_for(text) }
+}
+
+pub fn Names.new() -> Names {
+  claim every text: Text { not result.has(text) }
+  claim every text: Text, id: u32 { not result.gives(text, id) }
+
+  Names {}
+}
 
 // Gives each text its position. They must all differ.
 pub fn Names.of(texts: [Text]) -> Names {
+  claim every text in texts { result.has(text) }
+  claim every text: Text, id: u32 {
+    if result.gives(text, id) { texts.get(id) == text }
+  }
+
   var names = Names { slots: List.filled(texts.size * 3 / 2 + 8, Slot {}) }
   for at, text in texts {
+    invariant every earlier in texts[..at] { names.has(earlier) }
+    invariant every other: Text, id: u32 {
+      if names.gives(other, id) { texts.get(id) == other }
+    }
+
     if texts.get(at + lookups_ahead) is some(later) { names.prefetch(Name(later).key) }
     names.add(Name(text), u32(at))
   }
@@ -128,18 +85,26 @@ pub fn Names.of(texts: [Text]) -> Names {
   names
 }
 
-inline fn Names.home_of(self, key: Key) -> Int { home(u64(key.hash) << 32, @slots.size) }
+inline fn home_of(hash: u32, size: Size) -> Int { home(u64(hash) << 32, size) }
 
 pub inline fn Names.prefetch(self, key: Key) {
-  @slots.prefetch(@home_of(key))
-  @slots.prefetch(@home_of(key) + 1)
+  @slots.prefetch(home_of(key.hash, @slots.size))
+  @slots.prefetch(home_of(key.hash, @slots.size) + 1)
 }
 
 pub inline fn Names.get(self, name: Name) -> u32? {
-  var at = @home_of(name.key)
-  for _ in 0..most_probes {
-    if @long_names.matches(@slots[at].key(), name) { return @slots[at].id }
+  claim never panics
+  claim (result is not none) == @has(name.key.text)
+  claim if result is some(id) { @gives(name.key.text, id) }
+
+  spec text = name.key.text
+  var at = home_of(name.key.hash, @slots.size)
+  for step in 0..most_probes {
+    invariant at == probed(text, @slots.size, step)
+    invariant every k in 0..step { not @slots[probed(text, @slots.size, k)].is_for(text) }
+
     if @slots[at].size == vacant { return none }
+    if @long_names.matches(@slots[at].key(), name) { return @slots[at].id }
     at = if at + 1 == @slots.size { 0 } else { at + 1 }
   }
 
@@ -148,87 +113,196 @@ pub inline fn Names.get(self, name: Name) -> u32? {
 
 // The name must be new.
 pub fn Names.add(edit self, name: Name, id: u32) {
-  @size += 1
-  if 4 * @size > 3 * @slots.size {
-    larger = List.filled(@slots.size * 3 / 2, Slot {})
-    for slot in replace(edit @slots, larger) {
-      if slot.size != vacant { @place(slot.key(), slot.id) }
-    }
+  claim @is_after_adding(old self, name.key.text, id)
 
-    for text, its_id in replace(edit @crowded_out, Map()) {
-      @place(@long_names.keep(Name(text)), its_id)
+  @size += 1
+  if 4 * @size > 3 * @slots.size { @grow() }
+  @keep_and_place(name, id)
+}
+
+pub spec fn Names.is_after_adding(self, before: Names, added: Text, its_id: u32) -> Bool {
+  (every text: Text { @has(text) == (before.has(text) or text == added) })
+    and every text: Text, id: u32 {
+      if @gives(text, id) { before.gives(text, id) or (text == added and id == its_id) }
     }
+}
+
+fn Names.grow(edit self) {
+  claim every text: Text { @has(text) == (old self).has(text) }
+  claim every text: Text, id: u32 {
+    if @gives(text, id) { (old self).gives(text, id) }
   }
 
-  @place(@long_names.keep(name), id)
+  spec before = self
+  larger = List.filled(@slots.size * 3 / 2, Slot {})
+  slots = replace(edit @slots, larger)
+  crowded_out = replace(edit @crowded_out, Map())
+  for at, slot in slots {
+    invariant identical(@long_names, before.long_names)
+    invariant every done in slots[..at] { done.size == vacant or @has(done.text) }
+    invariant every text: Text {
+      if @has(text) { before.has(text) }
+    }
+
+    invariant every text: Text, id: u32 {
+      if @gives(text, id) { before.gives(text, id) }
+    }
+
+    if slot.size != vacant { @place(slot.key(), slot.id) }
+  }
+
+  for crowded, its_id in crowded_out {
+    invariant every text: Text {
+      if before.has(text) { @has(text) or _rest.has(text) }
+    }
+
+    invariant every text: Text {
+      if @has(text) { before.has(text) }
+    }
+
+    invariant every text: Text, id: u32 {
+      if @gives(text, id) { before.gives(text, id) }
+    }
+
+    @keep_and_place(Name(crowded), its_id)
+  }
+}
+
+inline fn Names.keep_and_place(edit self, name: Name, id: u32) {
+  claim @is_after_adding(old self, name.key.text, id)
+
+  key = @long_names.keep(name)
+  @place(key, id)
 }
 
 inline fn Names.place(edit self, key: Key, id: u32) {
-  var at = @home_of(key)
-  for _ in 0..most_probes {
-    if @slots[at].size == vacant {
-      @slots[at] = Slot {
-        first: key.first,
-        second: key.second,
-        third: key.third,
-        size: key.size,
-        id,
-      }
+  proved require @long_names.has(key)
+  claim @is_after_adding(old self, key.text, id)
+  claim identical(@long_names, old @long_names)
 
-      return
+  if @vacancy_for(key) is some(at) {
+    spec before = @slots
+    @slots[at] = Slot {
+      first: key.first,
+      second: key.second,
+      third: key.third,
+      size: key.size,
+      id,
+      text: key.text,
     }
 
+    proof filling_hides_nothing(before, @slots)
+  } else {
+    @crowded_out[@long_names.name_of(key).spelled()] = id
+  }
+}
+
+inline fn Names.vacancy_for(self, key: Key) -> Int? {
+  claim if result is some(at) {
+    0 <= at < @slots.size and @slots[at].size == vacant and is_reached(@slots, key.text, at)
+  } else {
+    is_blocked(@slots, key.text, most_probes)
+  }
+
+  var at = home_of(key.hash, @slots.size)
+  for step in 0..most_probes {
+    invariant at == probed(key.text, @slots.size, step) and is_blocked(@slots, key.text, step)
+
+    if @slots[at].size == vacant { return at }
     at = if at + 1 == @slots.size { 0 } else { at + 1 }
   }
 
-  @crowded_out[@long_names.name_of(key).spelled()] = id
+  none
 }
 
 // Numbers names from 0, in the order that they're first seen, and keeps each one's hash by its id.
-pub type Numbering { pub readonly ids: Names = Names {}, pub readonly hashes: List<u32> = [] }
+pub type Numbering {
+  pub readonly ids: Names = Names(),
+  pub readonly hashes: List<u32> = [],
+  pub readonly texts: ProofOnly<List<Text>> = proof_only([]),
+}
+  claim @hashes.size == @texts.size
+  claim every id, text in @texts { @ids.has(text) and @hashes[id] == hash_of_name(text) }
+  claim every text: Text, id: u32 {
+    if @ids.gives(text, id) { @texts.get(id) == text }
+  }
+  // No name has two ids.
+  claim are_distinct(@texts)
 
-pub fn Numbering.new() -> Numbering { Numbering {} }
+pub spec fn are_distinct(texts: [Text]) -> Bool {
+  every later in 0..texts.size {
+    every earlier in 0..later { texts[earlier] != texts[later] }
+  }
+}
+
+pub fn Numbering.new() -> Numbering {
+  claim result.texts.is_empty()
+
+  Numbering {}
+}
 
 pub fn next_id(count: Int) -> u32 {
   u32.of(count) else panic("a tally can't number more than 2^32 names")
 }
 
 fn Numbering.id_or_add(edit self, name: Name) -> u32 {
+  claim @texts.get(result) == name.key.text
+  claim @texts
+    == if (old @texts).has(name.key.text) { old @texts } else { old @texts + [name.key.text] }
+
   if @ids.get(name) is some(id) { return id }
   id = next_id(@hashes.size)
   @ids.add(name, id)
   @hashes.push(name.key.hash)
+  @texts = proof_only(@texts + [name.key.text])
   id
 }
 
 const lookups_per_part = 2048
 const lookups_ahead = 24
 
-// Returns the id of each of `count` keys, whose long names are in `texts`.
+// Returns the id of each of `count` keys, whose long names are in `long_names`.
 pub inline fn Numbering.ids_or_add(
   edit self,
   count: Size,
-  texts: LongNames,
+  long_names: LongNames,
   key_at: pure fn(Int) -> Key,
 ) -> List<u32> {
+  proved require every at in 0..count { long_names.has(key_at(at)) }
+  claim result.size == count and every at in 0..count { @texts.get(result[at]) == key_at(at).text }
+  claim (old @texts).is_prefix_of(@texts)
+
   // Most names are known, and those can be looked up on every core.
+  spec known = @texts
   unknown = u32.max_value()
-  var ids = List.filled(count, u32(0))
+  var ids = List.filled(count, unknown)
   ids.parallel_chunks(lookups_per_part, (start, edit part) => {
+    invariant every at, id in ids { id == unknown or known.get(id) == key_at(at).text }
+
     for at in 0..part.size {
+      invariant every k, id in part { id == unknown or known.get(id) == key_at(start + k).text }
+
       if at + lookups_ahead < part.size { @ids.prefetch(key_at(start + at + lookups_ahead)) }
-      part[at] = @ids.get(texts.name_of(key_at(start + at))) else unknown
+      part[at] = @ids.get(long_names.name_of(key_at(start + at))) else unknown
     }
   })
 
   var missing = List<(Int, Key)>()
   for at, id in ids {
+    invariant every (k, key) in missing { 0 <= k < count and identical(key, key_at(k)) }
+    invariant every k in 0..at { ids[k] != unknown or missing.any(each => each.0 == k) }
+
     if id == unknown { missing.push((at, key_at(at))) }
   }
 
   for turn, (at, key) in missing {
+    invariant ids.size == count and known.is_prefix_of(@texts)
+    invariant every k, id in ids {
+      @texts.get(id) == key_at(k).text or any later in turn..missing.size { missing[later].0 == k }
+    }
+
     if missing.get(turn + lookups_ahead) is some((_, later)) { @ids.prefetch(later) }
-    ids[at] = @id_or_add(texts.name_of(key))
+    ids[at] = @id_or_add(long_names.name_of(key))
   }
 
   ids
@@ -236,13 +310,28 @@ pub inline fn Numbering.ids_or_add(
 
 // Lists the names by id.
 pub fn Numbering.spelled(self) -> List<Text> {
+  claim result == @texts
+
   var names = List<Text>.filled(@hashes.size, "")
-  for slot in @ids.slots {
+  for at, slot in @ids.slots {
+    invariant names.size == @texts.size
+    invariant every id, text in @texts {
+      names[id] == text or not any done in @ids.slots[..at] { done.is_for(text) }
+    }
+
     if slot.size != vacant {
+      prove @ids.gives(slot.text, slot.id)
       names[slot.id] = @ids.long_names.name_of(slot.key()).spelled()
     }
   }
 
-  for name, id in @ids.crowded_out { names[id] = name }
+  for name, its_id in @ids.crowded_out {
+    invariant names.size == @texts.size
+    invariant every id, text in @texts { names[id] == text or _rest.has(text) }
+
+    prove @ids.gives(name, its_id)
+    names[its_id] = name
+  }
+
   names
 }

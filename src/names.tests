@@ -1,3 +1,5 @@
+import ./keys { longest_short }
+
 test "a name is told from any that differs by a byte or by its size" {
   var texts = List<Text>()
   for size in 0..=50 {
@@ -41,15 +43,4 @@ test "names that were chosen to collide are still told apart" {
 
   expect not numbering.ids.crowded_out.is_empty()
   expect numbering.spelled() == texts
-}
-
-test "long names with the same hash are told apart" {
-  var texts = LongNames()
-  name = Name("The Hitchhiker's Guide to the Galaxy")
-  key = texts.keep(name)
-  expect texts.matches(key, name)
-  expect not texts.matches(key, Name {
-    ..name,
-    bytes: "The Hitchhiker's Guide to the Gulags".bytes,
-  })
 }

@@ -1,7 +1,8 @@
 // Collects the tags that members give to books, and counts them.
 
 import ./counting { Totals }
-import ./names { Name, Names, next_id }
+import ./keys { Name }
+import ./names { Names, next_id }
 import ./sparse { Sparse }
 import ./spelling { letters_and_digits, tidy, without_lettered_emoji }
 import ./votes { Votes }

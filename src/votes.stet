@@ -6,7 +6,8 @@
 
 import parallel
 import ./hashing { golden, joined, mix }
-import ./names { Key, LongNames, Name, Numbering, next_id }
+import ./keys { Key, LongNames, Name }
+import ./names { Numbering, next_id }
 import ./vote_set { Vote, VoteSet }
 
 // The queued votes whose hashes share some bits. `latest` is a position in the queue, if `size`
@@ -30,6 +31,9 @@ pub type Votes {
   // Its size is a power of two, and is also the most votes that are queued.
   chains: List<Chain> = List.filled(shortest_queue, Chain {}),
 }
+  claim every queued in @queue {
+    @queued_names.has(queued.member) and @queued_names.has(queued.book)
+  }
 
 pub fn Votes.new() -> Votes { Votes {} }
 
