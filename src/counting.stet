@@ -3,7 +3,7 @@
 import parallel
 import sorted/numbers
 import ./sparse { Cell, Sparse, starts_of }
-import ./votes { Votes }
+import ./votes { Votes, batch_count }
 
 // The books are dealt out to this many parts, each of which reads all of the votes.
 const part_count = 4
@@ -18,14 +18,18 @@ pub fn Totals.new(votes: Votes, columns: [u32?], column_count: Size) -> Totals {
     () => ballots.titles(),
     () => parallel.filled_by(part_count, part => {
       var sizes = List<Size>.filled(ballots.book_count().ceil_div(part_count), 0)
-      ballots.each(part, part_count, (book, _) => { sizes[book / part_count] += 1 })
+      for batch in 0..batch_count {
+        for (book, _) in ballots.batch(batch, part, part_count) { sizes[book / part_count] += 1 }
+      }
 
       starts = starts_of(sizes)
       var next = copy starts, tags = List.filled(starts[sizes.size], u32(0))
-      ballots.each(part, part_count, (book, tag) => {
-        tags[next[book / part_count]] = tag
-        next[book / part_count] += 1
-      })
+      for batch in 0..batch_count {
+        for (book, tag) in ballots.batch(batch, part, part_count) {
+          tags[next[book / part_count]] = tag
+          next[book / part_count] += 1
+        }
+      }
 
       count_rows(tags, starts, columns, column_count)
     }),

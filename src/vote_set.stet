@@ -3,116 +3,117 @@
 
 import masks
 import parallel
-import ./hashing { home }
-
-pub data Vote { member: u32, book: u32, tag: u32 }
-
-// A vote is packed into 64 bits if its ids fit in these.
-const member_bits = 23
-const book_bits = 21
-const tag_bits = 20
-
-// Returns 0, which also stands for an empty slot, if the vote doesn't fit.
-inline fn Vote.packed(self) -> u64 {
-  member = u64(@member) + 1
-  if ((member >> member_bits) | (@book >> book_bits) | (@tag >> tag_bits)) != 0 { return 0 }
-  (u64(@book) << (tag_bits + member_bits)) | (u64(@tag) << member_bits) | member
-}
-
-inline fn unpacked(packed: u64) -> Vote {
-  Vote {
-    member: u32(packed % (1 << member_bits)) - 1,
-    tag: u32((packed >> member_bits) % (1 << tag_bits)),
-    book: book_of(packed),
-  }
-}
-
-inline fn book_of(packed: u64) -> u32 { u32(packed >> (tag_bits + member_bits)) }
-
-const bucket_size = 16
-
-// It fills from the front, and then spills into the next.
-type Bucket = [u64; bucket_size]
+import ./section { Section, Vote, all_differ, may_have, section_bits, set_bits }
 
 // The table grows when its buckets would hold more than this on average.
 const fullest = 14
-const most_probes = 128
 
-// A hash picks a word of the filter and a bucket by its high bits, so each core can be given its
-// own sections of both.
-const section_count = 16
+// A hash picks a section by its high bits, so each core can be given its own.
+pub const section_count = 1 << section_bits
+
+inline fn section_of(hash: u64) -> Int { Int(hash >> (64 - section_bits)) }
 
 pub type VoteSet {
   pub readonly size: Size = 0,
+  pub readonly sections: List<Section> = List.filled(section_count, Section()),
+  // Each section has this many buckets, and this many words of the filter.
+  section_size: Size = 1,
   filter: List<u64> = List.filled(section_count, u64(0)),
-  buckets: List<Bucket> = List.filled(section_count, [u64(0); bucket_size]),
-  bucket_sizes: List<u8> = List.filled(section_count, u8(0)),
-  // The votes that can't be packed, or that found no room within `most_probes` buckets.
-  others: Set<Vote> = Set(),
+  // Each vote that's been added, with its hash.
+  pub readonly added: ProofOnly<List<(Vote, u64)>> = proof_only([]),
+}
+  claim @sections.size == section_count and @size == @added.size and all_differ(@added)
+  claim every number, section in @sections { is_section_of(@added, number, section) }
+  claim @section_size >= 1 and @filter.size == section_count * @section_size
+  claim every (_, hash) in @added { is_noted(@filter, @section_size, hash) }
+
+spec fn is_noted(filter: [u64], section_size: Int, hash: u64) -> Bool {
+  opaque
+
+  section_size >= 1
+    and filter.size == section_count * section_size
+    and may_have(words_of(filter, section_size, section_of(hash)), hash)
 }
 
-pub fn VoteSet.new() -> VoteSet { VoteSet {} }
+spec fn words_of(filter: [u64], section_size: Int, number: Int) -> [u64] {
+  require 0 <= number < section_count, filter.size == section_count * section_size
+
+  filter[number * section_size..(number + 1) * section_size]
+}
+
+spec fn is_section_of(added: [(Vote, u64)], number: Int, section: Section) -> Bool {
+  (every vote, hash in section.hashes { section_of(hash) == number and added.has((vote, hash)) })
+    and every (vote, hash) in added {
+      section_of(hash) != number or section.hashes.get(vote) == hash
+    }
+}
+
+pub fn VoteSet.new() -> VoteSet {
+  claim result.added.is_empty()
+
+  VoteSet {}
+}
+
+pub spec fn VoteSet.has_noted(self, hash: u64) -> Bool { is_noted(@filter, @section_size, hash) }
 
 // Notes the hash of a vote that's going to be added. Returns false only if no vote with that hash
 // has been added, or noted since the last batch.
 pub inline fn VoteSet.note(edit self, hash: u64) -> Bool {
-  set_bits(edit @filter[home(hash, @filter.size)], hash)
-}
+  claim @has_noted(hash) and @added == old @added
+  claim every other: u64 {
+    if (old self).has_noted(other) { @has_noted(other) }
+  }
 
-inline fn set_bits(edit word: u64, hash: u64) -> ignorable Bool {
-  var bits = u64(0)
-  for k in 0..3 { bits |= u64(1) << Int((hash >> (6 * k)) % 64) }
-  were_set = (word & bits) == bits
-  word |= bits
+  claim result or not (old self).has_noted(hash)
+  claim result or every (_, other) in @added { other != hash }
+
+  spec before = @filter
+  were_set = set_bits(edit @filter.chunk(section_of(hash), @section_size), hash)
+  prove every number in 0..section_count {
+    number == section_of(hash)
+      or words_of(@filter, @section_size, number) == words_of(before, @section_size, number)
+  }
+
+  prove every other: u64 {
+    if is_noted(before, @section_size, other) { is_noted(@filter, @section_size, other) }
+  }
+
   were_set
 }
 
-inline fn home_in_section(hash: u64, section_size: Size) -> Int {
-  home(hash *% section_count, section_size)
-}
+pub inline fn VoteSet.prefetch(self, hash: u64) { @sections[section_of(hash)].prefetch(hash) }
 
-pub inline fn VoteSet.prefetch(self, hash: u64) {
-  @buckets.prefetch(home(hash, @buckets.size))
-  @buckets.prefetch(home(hash, @buckets.size) + 1)
-}
-
-pub simd fn VoteSet.has(self, vote: Vote, hash: u64) -> Bool {
-  packed = vote.packed()
-  if packed == 0 { return @others.has(vote) }
-
-  buckets = @buckets.chunk(home(hash, section_count), @buckets.size / section_count)
-  var at = home_in_section(hash, buckets.size)
-  for _ in 0..most_probes {
-    bucket = buckets[at]
-    if masks.bitmask_x16(k => bucket[k] == packed) != 0 { return true }
-    if bucket[bucket_size - 1] == 0 { break }
-    at = if at + 1 == buckets.size { 0 } else { at + 1 }
+pub fn VoteSet.has(self, vote: Vote, hash: u64) -> Bool {
+  claim if @added.has((vote, hash)) { result }
+  claim if result {
+    any (other, _) in @added { other == vote }
   }
 
-  not @others.is_empty() and @others.has(vote)
+  section = @sections[section_of(hash)]
+  prove if section.hashes.get(vote) is some(its_hash) { @added.has((vote, its_hash)) }
+  section.has(vote, hash)
 }
 
 // Takes each vote with its hash, which must have been noted. They must all be new and different.
 pub fn VoteSet.add_all(edit self, votes: [(Vote, u64)], hash_of: pure fn(Vote) -> u64) {
-  @size += votes.size
-  if @size > fullest * @buckets.size {
-    @grow(hash_of)
-    for (_, hash) in votes { _ = @note(hash) }
+  proved require all_differ(@added + votes)
+  proved require every (_, hash) in votes { @has_noted(hash) }
+  proved require every (vote, hash) in @added { hash_of(vote) == hash }
+  claim @added == old @added + votes
+
+  size = @size + votes.size
+  if size > fullest * @filter.size {
+    @grow(size, hash_of)
+    for at, (_, hash) in votes {
+      invariant @added == old @added and every (_, done) in votes[..at] { @has_noted(done) }
+
+      _ = @note(hash)
+    }
   }
 
-  sections = parallel.map(votes, ((_, hash)) => u8(home(hash, section_count)))
-  section_size = @buckets.size / section_count
-  var left_out = List.filled(section_count, List<Vote>())
-  edit all_buckets = @buckets[..]
-  edit all_sizes = @bucket_sizes[..]
-  parallel.each_index(section_count, section => {
-    edit buckets = all_buckets.chunk(section, section_size)
-    edit sizes = all_sizes.chunk(section, section_size)
-    chosen = positions_of(u8(section), sections).map(at => votes[at])
-    left_out[section] = place_all(edit buckets, edit sizes, chosen)
-  })
-
-  @others.extend(left_out.flatten())
+  add_by_section(edit @sections, votes, @added)
+  @size = size
+  @added = proof_only(@added + votes)
 
   // The batch has pushed the filter out of the cache, and it's quickest to read it back in order.
   if @filter.size <= largest_cached_filter {
@@ -120,15 +121,131 @@ pub fn VoteSet.add_all(edit self, votes: [(Vote, u64)], hash_of: pure fn(Vote) -
   }
 }
 
+// Moves to a table with room for half as many again as `size`.
+fn VoteSet.grow(edit self, size: Size, hash_of: pure fn(Vote) -> u64) {
+  require size >= 1
+  proved require every (vote, hash) in @added { hash_of(vote) == hash }
+  claim @added == old @added
+
+  spec (before, added) = (@sections, @added)
+  prove every section in before {
+    every vote, hash in section.hashes { hash_of(vote) == hash }
+  }
+
+  section_size = (size * 3 / 2).ceil_div(fullest * section_count)
+  var filter = List.filled(section_count * section_size, u64(0))
+  edit sections = @sections[..]
+  parallel.each_index(section_count, number => {
+    invariant every each in 0..section_count {
+      identical(sections[each].hashes, before[each].hashes)
+    }
+
+    invariant every done in 0..number {
+      every _, hash in before[done].hashes { may_have(words_of(filter, section_size, done), hash) }
+    }
+
+    sections[number].resize(edit filter.chunk(number, section_size), hash_of)
+  })
+
+  prove every (vote, hash) in added { before[section_of(hash)].hashes.get(vote) == hash }
+  (@section_size, @filter) = (section_size, filter)
+}
+
+fn add_by_section(
+  edit sections: [Section],
+  votes: [(Vote, u64)],
+  added: ProofOnly<List<(Vote, u64)>>,
+) {
+  proved require sections.size == section_count and all_differ(added + votes)
+  proved require every number, section in sections { is_section_of(added, number, section) }
+  claim every number, section in sections { is_section_of(added + votes, number, section) }
+
+  spec before = sections
+  prove all_differ(votes) by { differing_parts(added, votes) }
+  prove every section in before {
+    every (vote, _) in votes { not section.hashes.has(vote) }
+  } by {
+    differing_parts(added, votes)
+  }
+
+  numbers = parallel.map(votes, ((_, hash)) => u8(section_of(hash)))
+  parallel.each_index(section_count, number => {
+    invariant every done in 0..number { is_section_of(added + votes, done, sections[done]) }
+    invariant every left in number..section_count { identical(sections[left], before[left]) }
+
+    add_to_section(edit sections[number], number, votes, numbers, added)
+  })
+}
+
+fn add_to_section(
+  edit section: Section,
+  number: Int,
+  votes: [(Vote, u64)],
+  numbers: [u8],
+  added: ProofOnly<List<(Vote, u64)>>,
+) {
+  proved require numbers == votes.map(((_, hash)) => u8(section_of(hash))) and all_differ(votes)
+  proved require is_section_of(added, number, section)
+  proved require every (vote, _) in votes { not section.hashes.has(vote) }
+  claim is_section_of(added + votes, number, section)
+
+  chosen = in_section(number, votes, numbers)
+  section.add_all(chosen)
+  prove every (vote, hash) in votes { section_of(hash) != number or chosen.has((vote, hash)) }
+  prove every (vote, hash) in chosen { section.hashes.get(vote) == hash }
+  prove every vote, hash in section.hashes {
+    section_of(hash) == number and (added.has((vote, hash)) or votes.has((vote, hash)))
+  }
+
+  prove every (vote, hash) in votes {
+    section_of(hash) != number or section.hashes.get(vote) == hash
+  }
+
+  prove every (vote, hash) in added {
+    section_of(hash) != number or section.hashes.get(vote) == hash
+  }
+}
+
+proof fn differing_parts(first: [(Vote, u64)], second: [(Vote, u64)]) {
+  require all_differ(first + second)
+  claim all_differ(second)
+  claim every (vote, _) in first {
+    every (other, _) in second { vote != other }
+  }
+
+  prove every at in 0..second.size { (first + second)[first.size + at] == second[at] }
+  prove every at in 0..first.size { (first + second)[at] == first[at] }
+}
+
 // This many words are 8 MB, and more wouldn't stay in the cache.
 const largest_cached_filter = 1 << 20
 
+// Picks out one section's votes. `numbers` has each vote's section.
+fn in_section(number: Int, votes: [(Vote, u64)], numbers: [u8]) -> List<(Vote, u64)> {
+  proved require numbers == votes.map(((_, hash)) => u8(section_of(hash))) and all_differ(votes)
+  claim all_differ(result)
+  claim every vote: Vote, hash: u64 {
+    result.has((vote, hash)) == (section_of(hash) == number and votes.has((vote, hash)))
+  }
+
+  positions_of(u8(number), numbers).map(at => votes[at])
+}
+
 simd fn positions_of(wanted: u8, bytes: [u8]) -> List<Int> {
+  claim lists_positions(result, wanted, bytes, bytes.size)
+
   var positions = List<Int>(), at: Size = 0
   while at + 64 <= bytes.size {
+    invariant at <= bytes.size and lists_positions(positions, wanted, bytes, at)
+
     var found = masks.bitmask_x64(k => bytes[at + k] == wanted)
+    spec var done = 0
     while found != 0 {
+      invariant 0 <= done <= 64 and lists_positions(positions, wanted, bytes, at + done)
+      invariant every k in 0..64 { has_bit(found, k) == (k >= done and bytes[at + k] == wanted) }
+
       positions.push(at + masks.first_set_bit(found))
+      spec done = masks.first_set_bit(found) + 1
       found = masks.clear_first_set_bit(found)
     }
 
@@ -136,116 +253,19 @@ simd fn positions_of(wanted: u8, bytes: [u8]) -> List<Int> {
   }
 
   for last in at..bytes.size {
+    invariant lists_positions(positions, wanted, bytes, last)
+
     if bytes[last] == wanted { positions.push(last) }
   }
 
   positions
 }
 
-const votes_ahead = 24
-
-// Puts votes in their section, and returns any that it can't hold.
-fn place_all(edit buckets: [Bucket], edit sizes: [u8], votes: [(Vote, u64)]) -> List<Vote> {
-  // One cache line of sizes serves several votes, unless the table is vast.
-  if sizes.size < 64 * votes.size {
-    for at in 0..sizes.size by 64 { sizes.prefetch(at) }
-  }
-
-  var left_out = List<Vote>()
-  for turn, (vote, hash) in votes {
-    if votes.get(turn + votes_ahead) is some((_, later)) {
-      ahead = home_in_section(later, buckets.size)
-      buckets[ahead].prefetch(sizes[ahead])
+// Whether `positions` has each place before `end` where the byte is, in order.
+spec fn lists_positions(positions: [Int], wanted: u8, bytes: [u8], end: Int) -> Bool {
+  (every at in positions { at < end and bytes.get(at) == wanted })
+    and (every at in 0..end { bytes.get(at) != wanted or positions.has(at) })
+    and every later in 0..positions.size {
+      every earlier in 0..later { positions[earlier] < positions[later] }
     }
-
-    if not place(edit buckets, edit sizes, vote.packed(), hash) { left_out.push(vote) }
-  }
-
-  left_out
-}
-
-inline fn place(edit buckets: [Bucket], edit sizes: [u8], packed: u64, hash: u64) -> Bool {
-  if packed == 0 { return false }
-  var at = home_in_section(hash, buckets.size)
-  for _ in 0..most_probes {
-    size = sizes[at]
-    if size < bucket_size {
-      buckets[at][size] = packed
-      sizes[at] = size + 1
-      return true
-    }
-
-    at = if at + 1 == buckets.size { 0 } else { at + 1 }
-  }
-
-  false
-}
-
-// Moves to a table with room for half as many votes again.
-fn VoteSet.grow(edit self, hash_of: pure fn(Vote) -> u64) {
-  section_size = (@size * 3 / 2).ceil_div(fullest * section_count)
-  count = section_size * section_count
-  smaller = replace(edit @buckets, List.filled(count, [u64(0); bucket_size]))
-  @bucket_sizes = List.filled(count, u8(0))
-  @filter = List.filled(count, u64(0))
-
-  var left_out = List.filled(section_count, List<Vote>())
-  edit all_buckets = @buckets[..]
-  edit all_sizes = @bucket_sizes[..]
-  edit all_words = @filter[..]
-  parallel.each_index(section_count, section => {
-    edit buckets = all_buckets.chunk(section, section_size)
-    edit sizes = all_sizes.chunk(section, section_size)
-    edit words = all_words.chunk(section, section_size)
-    edit unplaced = left_out[section]
-    each_packed(
-      smaller.chunk(section, smaller.size / section_count),
-      packed => packed != 0,
-      run => {
-        for at, hash in run.map(packed => hash_of(unpacked(packed))) {
-          set_bits(edit words[home_in_section(hash, words.size)], hash)
-          if not place(edit buckets, edit sizes, run[at], hash) { unplaced.push(unpacked(run[at])) }
-        }
-      },
-    )
-  })
-
-  for vote in @others {
-    set_bits(edit @filter[home(hash_of(vote), @filter.size)], hash_of(vote))
-  }
-
-  @others.extend(left_out.flatten())
-}
-
-const buckets_per_run = 32
-
-// Passes the slots that are wanted to `visit`, a run at a time. Collecting them takes no branch.
-inline fn each_packed(buckets: [Bucket], is_wanted: fn(u64) -> Bool, visit: fn([u64])) {
-  var run = [u64(0); buckets_per_run * bucket_size]
-  for number in 0..buckets.size.ceil_div(buckets_per_run) {
-    var count = 0
-    for at, bucket in buckets.chunk_up_to(number, buckets_per_run) {
-      buckets.prefetch((number + 1) * buckets_per_run + at)
-      for packed in bucket {
-        run[count] = packed
-        count += Int(is_wanted(packed))
-      }
-    }
-
-    visit(run[..count])
-  }
-}
-
-pub inline fn VoteSet.each(self, wants_book: fn(u32) -> Bool, visit: fn(Vote)) {
-  for vote in @others {
-    if wants_book(vote.book) { visit(vote) }
-  }
-
-  each_packed(
-    @buckets,
-    packed => (packed != 0) & wants_book(book_of(packed)),
-    run => {
-      for packed in run { visit(unpacked(packed)) }
-    },
-  )
 }

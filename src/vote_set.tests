@@ -1,5 +1,6 @@
 import random
 import ./hashing { golden, joined, mix }
+import ./section { book_bits, member_bits, tag_bits }
 
 fn hash_of(vote: Vote, kept_bits: u64) -> u64 {
   mix(joined(vote.member, vote.book), u64(vote.tag) *% golden) & kept_bits
@@ -38,8 +39,8 @@ test "it agrees with a Set, for any ids and however many hashes collide" {
     plain.add_all(batch)
   }
 
-  var listed = List<Vote>()
-  votes.each(_ => true, vote => listed.push(vote))
+  listed = votes.sections.flat_map(section => section.votes_for(_ => true))
   expect votes.size == plain.size and listed.size == plain.size and Set.of(listed) == plain
-  expect votes.others.any(vote => vote.packed() != 0) == (kept_bits == 0)
+  is_crowded = votes.sections.any(section => section.others.any(vote => vote.packed() != 0))
+  expect is_crowded == (kept_bits == 0)
 }

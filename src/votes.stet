@@ -4,11 +4,14 @@
 // from their hashes that most votes are new, and those just join a queue, which is filed in one
 // batch.
 
+part proofs/votes
+
 import parallel
 import ./hashing { golden, joined, mix }
-import ./keys { Key, LongNames, Name }
+import ./keys { Key, LongNames, Name, hash_of_name }
 import ./names { Numbering, next_id }
-import ./vote_set { Vote, VoteSet }
+import ./section { Vote, all_differ }
+import ./vote_set { VoteSet, section_count }
 
 // The queued votes whose hashes share some bits. `latest` is a position in the queue, if `size`
 // isn't 0.
@@ -22,6 +25,9 @@ const longest_queue = 1 << 15
 // Only names that were chosen to collide make a chain this long, and then the queue is filed early.
 const longest_chain = 256
 
+// A vote as a member gave it.
+pub data Given { member: Text, book: Text, tag: u32 }
+
 pub type Votes {
   members: Numbering = Numbering(),
   books: Numbering = Numbering(),
@@ -30,43 +36,94 @@ pub type Votes {
   queued_names: LongNames = LongNames(),
   // Its size is a power of two, and is also the most votes that are queued.
   chains: List<Chain> = List.filled(shortest_queue, Chain {}),
+  // Every vote that's been counted. The filed ones come first, and then the queue.
+  pub readonly given: ProofOnly<List<Given>> = proof_only([]),
 }
-  claim every queued in @queue {
-    @queued_names.has(queued.member) and @queued_names.has(queued.book)
+  // No vote is counted twice.
+  claim has_no_repeats(@given)
+  claim @given.size == @filed.added.size + @queue.size
+  claim every at, (vote, hash) in @filed.added {
+    is_filed_as(@given[at], vote, @members.texts, @books.texts) and hash == hash_of_vote(@given[at])
   }
+  claim every at, queued in @queue {
+    queued.given() == @given[@filed.added.size + at]
+      and @queued_names.has(queued.member)
+      and @queued_names.has(queued.book)
+      and @filed.has_noted(hash_of_vote(queued.given()))
+  }
+  claim are_chained(@queue, @chains)
 
-pub fn Votes.new() -> Votes { Votes {} }
+pub fn Votes.new() -> Votes {
+  claim result.given.is_empty()
 
-pub fn Votes.size(self) -> Size { @filed.size + @queue.size }
+  Votes {}
+}
+
+pub fn Votes.size(self) -> Size {
+  claim result == @given.size
+
+  @filed.size + @queue.size
+}
 
 inline fn vote_hash(member_hash: u32, book_hash: u32, tag: u32) -> u64 {
   mix(joined(member_hash, book_hash), u64(tag) *% golden)
 }
 
-inline fn Votes.chain_of(self, hash: u64) -> Int { Int(hash >> 32) & (@chains.size - 1) }
+inline fn chain_of(hash: u64, chain_count: Size) -> Int { Int(hash >> 32) & (chain_count - 1) }
 
 // Returns false if the vote is a repeat.
 pub inline fn Votes.add(edit self, member: Str, book: Str, tag: u32) -> Bool {
+  spec vote = Given { member, book, tag }
+
+  claim result == not (old @given).has(vote)
+  claim @given == if result { old @given + [vote] } else { old @given }
+
   member_name = Name(member)
   book_name = Name(book)
   hash = vote_hash(member_name.key.hash, book_name.key.hash, tag)
-  if @filed.note(hash) and @has(member, book, tag) { return false }
+  prove hash == hash_of_vote(vote)
+  if @note(hash) and @has(member, book, tag) { return false }
 
-  chain = @chain_of(hash)
+  chain_size = @enqueue(member_name, book_name, tag, hash)
+  if @queue.size == @chains.size or chain_size > longest_chain { @file() }
+  true
+}
+
+inline fn Votes.note(edit self, hash: u64) -> Bool {
+  claim @given == old @given and @filed.has_noted(hash)
+  claim result or every vote in @given { hash_of_vote(vote) != hash }
+
+  @filed.note(hash)
+}
+
+// Returns the size of the chain that the vote joined.
+inline fn Votes.enqueue(edit self, member: Name, book: Name, tag: u32, hash: u64) -> Int {
+  spec vote = Given { member: member.key.text, book: book.key.text, tag }
+
+  proved require hash == hash_of_vote(vote) and @filed.has_noted(hash) and not @given.has(vote)
+  claim @given == old @given + [vote]
+
+  spec (queue, chains) = (@queue, @chains)
+  chain = chain_of(hash, @chains.size)
   earlier = @chains[chain]
   @chains[chain] = Chain { latest: u16(@queue.size), size: earlier.size + 1 }
   @queue.push(Queued {
-    member: @queued_names.keep(member_name),
-    book: @queued_names.keep(book_name),
+    member: @queued_names.keep(member),
+    book: @queued_names.keep(book),
     tag,
     earlier,
   })
 
-  if @queue.size == @chains.size or earlier.size == longest_chain { @file() }
-  true
+  @given = proof_only(@given + [vote])
+  proof queueing_keeps_chains(queue, chains, @queue, @chains)
+  Int(earlier.size) + 1
 }
 
 pub fn Votes.has(self, member: Str, book: Str, tag: u32) -> Bool {
+  spec vote = Given { member, book, tag }
+
+  claim result == @given.has(vote)
+
   member_name = Name(member)
   book_name = Name(book)
   hash = vote_hash(member_name.key.hash, book_name.key.hash, tag)
@@ -74,24 +131,63 @@ pub fn Votes.has(self, member: Str, book: Str, tag: u32) -> Bool {
   @members.ids.prefetch(member_name.key)
   @books.ids.prefetch(book_name.key)
 
-  var chain = @chains[@chain_of(hash)]
-  for _ in 0..chain.size {
+  prove hash == hash_of_vote(vote)
+  @has_queued(member_name, book_name, tag, hash) or @has_filed(member_name, book_name, tag, hash)
+}
+
+inline fn Votes.has_queued(self, member: Name, book: Name, tag: u32, hash: u64) -> Bool {
+  spec vote = Given { member: member.key.text, book: book.key.text, tag }
+
+  proved require hash == hash_of_vote(vote)
+  claim result == any at in @filed.added.size..@given.size { @given[at] == vote }
+
+  var chain = @chains[chain_of(hash, @chains.size)]
+  while chain.size > 0 {
+    invariant every at, queued in @queue {
+      queued.given() != vote or is_on_chain(@queue, chain, at)
+    }
+
+    invariant chain.size == 0 or chain.latest < @queue.size
+    decreases if chain.size == 0 { 0 } else { Int(chain.latest) + 1 }
+
     queued = @queue[chain.latest]
     if queued.tag == tag
-        and @queued_names.matches(queued.member, member_name)
-        and @queued_names.matches(queued.book, book_name) {
+        and @queued_names.matches(queued.member, member)
+        and @queued_names.matches(queued.book, book) {
       return true
     }
 
     chain = queued.earlier
   }
 
-  member_id = @members.ids.get(member_name) else return false
-  book_id = @books.ids.get(book_name) else return false
-  @filed.has(Vote { member: member_id, book: book_id, tag }, hash)
+  prove every at in @filed.added.size..@given.size {
+    @queue[at - @filed.added.size].given() == @given[at]
+  }
+
+  false
+}
+
+inline fn Votes.has_filed(self, member: Name, book: Name, tag: u32, hash: u64) -> Bool {
+  spec vote = Given { member: member.key.text, book: book.key.text, tag }
+
+  proved require hash == hash_of_vote(vote)
+  claim result == any at in 0..@filed.added.size { @given[at] == vote }
+
+  prove every at in 0..@filed.added.size {
+    is_filed_as(@given[at], @filed.added[at].0, @members.texts, @books.texts)
+  }
+
+  member_id = @members.ids.get(member) else return false
+  book_id = @books.ids.get(book) else return false
+  filed = Vote { member: member_id, book: book_id, tag }
+  prove every at in 0..@filed.added.size { @given[at] != vote or @filed.added[at] == (filed, hash) }
+  @filed.has(filed, hash)
 }
 
 fn Votes.file(edit self) {
+  claim @given == old @given
+
+  spec (earlier, known_members, known_books) = (@filed.added, @members.texts, @books.texts)
   members = @members.ids_or_add(@queue.size, @queued_names, at => @queue[at].member)
   books = @books.ids_or_add(@queue.size, @queued_names, at => @queue[at].book)
   votes = parallel.filled_by(@queue.size, at => {
@@ -100,6 +196,20 @@ fn Votes.file(edit self) {
     (vote, vote_hash(queued.member.hash, queued.book.hash, queued.tag))
   })
 
+  prove every at, (vote, hash) in earlier {
+    is_filed_as(@given[at], vote, @members.texts, @books.texts) and hash == hash_of_vote(@given[at])
+  }
+
+  prove every at, (vote, hash) in votes {
+    is_filed_as(@queue[at].given(), vote, @members.texts, @books.texts)
+      and hash == hash_of_vote(@queue[at].given())
+  }
+
+  prove every at, (vote, hash) in earlier + votes {
+    is_filed_as(@given[at], vote, @members.texts, @books.texts) and hash == hash_of_vote(@given[at])
+  }
+
+  prove all_differ(earlier + votes)
   @filed.add_all(votes, vote => {
     vote_hash(@members.hashes[vote.member], @books.hashes[vote.book], vote.tag)
   })
@@ -110,19 +220,18 @@ fn Votes.file(edit self) {
 }
 
 // Every vote's book and tag, whether it's filed or queued.
-pub type Ballots { votes: read Votes, unfiled_titles: List<Text>, queued_books: List<u32> }
+pub type Ballots { votes: read Votes, unfiled_titles: List<Text>, queued: List<(u32, u32)> }
 
 pub fn Votes.ballots(self) -> Ballots {
-  var unfiled = Map<Text, u32>(), queued_books = List<u32>()
-  for queued in @queue {
-    name = @queued_names.name_of(queued.book)
-    queued_books.push(
-      @books.ids.get(name)
-        else unfiled.get_or_insert(name.spelled(), next_id(@books.hashes.size + unfiled.size))
-    )
+  var unfiled = Map<Text, u32>(), queued = List<(u32, u32)>()
+  for vote in @queue {
+    name = @queued_names.name_of(vote.book)
+    book = @books.ids.get(name)
+      else unfiled.get_or_insert(name.spelled(), next_id(@books.hashes.size + unfiled.size))
+    queued.push((book, vote.tag))
   }
 
-  Ballots { votes: self, unfiled_titles: unfiled.keys(), queued_books }
+  Ballots { votes: self, unfiled_titles: unfiled.keys(), queued }
 }
 
 pub fn Ballots.book_count(self) -> Size { @votes.books.hashes.size + @unfiled_titles.size }
@@ -130,10 +239,15 @@ pub fn Ballots.book_count(self) -> Size { @votes.books.hashes.size + @unfiled_ti
 // Lists the books by id.
 pub fn Ballots.titles(self) -> List<Text> { @votes.books.spelled() + @unfiled_titles }
 
-// Gives `visit` the book and tag of each vote for which `book % part_count` is `part`.
-pub inline fn Ballots.each(self, part: Int, part_count: u32, visit: fn(u32, u32)) {
-  @votes.filed.each(book => book % part_count == part, vote => visit(vote.book, vote.tag))
-  for at, book in @queued_books {
-    if book % part_count == part { visit(book, @votes.queue[at].tag) }
+// The votes are read a batch at a time: each section of those that are filed, and then the queue.
+pub const batch_count = section_count + 1
+
+// Returns the book and tag of each vote in a batch for which `book % part_count` is `part`.
+pub inline fn Ballots.batch(self, number: Int, part: Int, part_count: u32) -> List<(u32, u32)> {
+  if number == section_count {
+    return @queued.filter(((book, _)) => book % part_count == part)
   }
+
+  votes = @votes.filed.sections[number].votes_for(book => book % part_count == part)
+  votes.map(vote => (vote.book, vote.tag))
 }

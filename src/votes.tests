@@ -21,7 +21,7 @@ test "repeats are told as by a Set, whether the first is queued or filed" (seed:
   titles = ballots.titles()
   var pairs = List<(u32, u32)>()
   for part in 0..3 {
-    ballots.each(part, 3, (book, tag) => pairs.push((book, tag)))
+    for batch in 0..batch_count { pairs.extend(ballots.batch(batch, part, 3)) }
   }
 
   expect pairs.map(((book, tag)) => (titles[book], tag)).sorted()
@@ -33,7 +33,7 @@ test "votes that were chosen to share a chain are filed early" {
   (member, book) = (Name("ann").key.hash, Name("Emma").key.hash)
   var tag = u32(0)
   while tags.size < longest_chain + 5 {
-    if votes.chain_of(vote_hash(member, book, tag)) == 0 { tags.push(tag) }
+    if chain_of(vote_hash(member, book, tag), votes.chains.size) == 0 { tags.push(tag) }
     tag += 1
   }
 
