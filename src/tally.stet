@@ -5,7 +5,7 @@ import ./keys { Name }
 import ./names { Names, next_id }
 import ./sparse { Sparse }
 import ./spelling { letters_and_digits, tidy, without_lettered_emoji }
-import ./votes { Votes }
+import ./votes { Given, Votes }
 
 // Who gave which tag to which book. Members and books are ids of your own, which are compared
 // exactly. Tags are compared by their tidy spellings.
@@ -21,9 +21,13 @@ pub type Tally {
   // The `spoiler_key` of each marked tag.
   marked_spoilers: Set<Text> = Set(),
 }
-  // Nothing is forgotten, so a repeat is still a repeat however much is added in between. For
-  // `add`, that's tested.
-  claim every pub method except [add] {
+  claim every id, entry in @tags.entry_list() { entry.value == id and not entry.key.is_empty() }
+  claim every vote in @votes.given { vote.tag < @tags.size }
+  claim every typed: Text, id: u32 {
+    if @typed_tags.gives(typed, id) { @tags.get(tidy(typed)) == id }
+  }
+  // Nothing is forgotten, so a repeat is still a repeat however much is added in between.
+  claim every pub method {
     every member: Text, book: Text, tag: Text {
       if (old self).has_vote(member, book, tag) { @has_vote(member, book, tag) }
     }
@@ -35,14 +39,34 @@ pub type Tally {
     }
   }
 
-pub fn Tally.new() -> Tally { Tally {} }
+pub fn Tally.new() -> Tally {
+  claim result.votes.given.is_empty()
+  claim every member: Text, book: Text, tag: Text { not result.has_vote(member, book, tag) }
+
+  Tally {}
+}
 
 // What became of a tag that was added. A blank one has nothing but spaces and punctuation.
 pub type Outcome = counted | repeated | blank
 
 // Records that a member gave a tag to a book.
 pub fn Tally.add(edit self, member: Str, book: Str, tag: Str) -> ignorable Outcome {
-  claim if result is :blank { tidy(tag).is_empty() }
+  spec tidied = tidy(tag)
+
+  // A tag that isn't blank is counted the first time that a member gives it to a book, and never
+  // again, however it's spelled.
+  claim (result is :blank) == tidied.is_empty()
+  claim (result is :repeated) == (old self).has_vote(member, book, tidied)
+  claim result is :blank or @has_vote(member, book, tidied)
+  claim @votes.given.size == old @votes.given.size + Int(result is :counted)
+
+  // No other vote is made up.
+  claim every who: Text, title: Text, other: Text {
+    if @has_vote(who, title, other) {
+      (old self).has_vote(who, title, other)
+        or (who == member and title == book and other == tidied)
+    }
+  }
 
   tag_id = @typed_tags.get(Name(tag)) else @learn_spelling(tag) else return :blank
   if @votes.add(member, book, tag_id) { :counted } else { :repeated }
@@ -50,6 +74,12 @@ pub fn Tally.add(edit self, member: Str, book: Str, tag: Str) -> ignorable Outco
 
 // Returns the id of a tag that's never been typed this way, or none if it's blank.
 fn Tally.learn_spelling(edit self, typed: Str) -> u32? {
+  claim result == @tags.get(tidy(typed)) and (result is none) == tidy(typed).is_empty()
+  claim @votes.given == old @votes.given and identical(@marked_spoilers, old @marked_spoilers)
+  claim every member: Text, book: Text, other: Text {
+    @has_vote(member, book, other) == (old self).has_vote(member, book, other)
+  }
+
   tag = tidy(typed)
   if tag.is_empty() { return none }
   id = @tags.get_or_insert(tag, next_id(@tags.size))
@@ -61,13 +91,17 @@ fn Tally.learn_spelling(edit self, typed: Str) -> u32? {
   id
 }
 
-spec fn Tally.has_vote(self, member: Str, book: Str, tidied: Str) -> Bool {
+spec fn Tally.has_vote(self, member: Text, book: Text, tidied: Text) -> Bool {
   tag_id = @tags.get(tidied) else return false
-  @votes.has(member, book, tag_id)
+  @votes.given.has(Given { member, book, tag: tag_id })
 }
 
 // The number of tags that have been counted, over all members and books.
-pub fn Tally.size(self) -> Size { @votes.size() }
+pub fn Tally.size(self) -> Size {
+  claim result == @votes.given.size
+
+  @votes.size()
+}
 
 // Makes a spoiler of a tag, and of any with the same letters and digits, on every book, whether or
 // not it's been used yet. Themes that were found earlier don't change, so find them again.

@@ -173,7 +173,7 @@ test "add records each new vote once, and forgets none" (
   for (member, book, tag) in first + drawn + first.first_items(9) + drawn {
     tidied = tidy(tag)
     is_repeat = given.has((member, book, tidied))
-    claim tally.has_vote(member, book, tidied) == is_repeat
+    expect (tally.tags.get(tidied) is some(id) and tally.votes.has(member, book, id)) == is_repeat
     if tidied.is_empty() or is_repeat {
       before = copy tally.votes
       expect tally.add(member, book, tag) == if is_repeat { :repeated } else { :blank }
