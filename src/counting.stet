@@ -1,66 +1,259 @@
 // Adds up votes into a table of books and tags.
 
+part proofs/counting
+
 import parallel
 import sorted/numbers
-import ./sparse { Cell, Sparse, starts_of }
-import ./votes { Votes, batch_count }
+import ./names { are_distinct }
+import ./sparse { Cell, Sparse, never_fall, starts_of }
+import ./votes { Ballots, Given, Votes, batch_count, batches_hold_each_vote_once, in_part }
 
 // The books are dealt out to this many parts, each of which reads all of the votes.
 const part_count = 4
 
+// How many members a row has for a column.
+pub spec fn members_in(row: [Cell<u32>], column: Int) -> Int {
+  row.sum(cell => if cell.column == column { Int(cell.value) } else { 0 })
+}
+
+// Whether a row's columns are in order, with none twice, and no cell is 0.
+pub spec fn is_tidy_row(row: [Cell<u32>], column_count: Int) -> Bool {
+  every at, cell in row {
+    cell.value > 0
+      and cell.column < column_count
+      and every earlier in 0..at { row[earlier].column < cell.column }
+  }
+}
+
+// How many of the votes are for a book, and have a tag that goes in `column`.
+pub spec fn votes_for(given: [Given], book: Text, columns: [u32?], column: Int) -> Int {
+  given.count(vote => vote.book == book and goes_in(vote.tag, columns, column))
+}
+
+pub spec fn goes_in(tag: u32, columns: [u32?], column: Int) -> Bool {
+  columns.get(tag) is some(some(found)) and found == column
+}
+
 // How many members gave each tag to each book. Books are in the order of their ids.
-pub type Totals { pub readonly titles: List<Text>, parts: List<Sparse<u32>> }
+pub type Totals {
+  pub readonly titles: List<Text>,
+  pub readonly column_count: Size,
+  parts: List<Sparse<u32>>,
+}
+  claim are_distinct(@titles) and @parts.size == part_count
+  claim every part in @parts {
+    part.row_count() == @titles.size.ceil_div(part_count)
+      and every row in 0..part.row_count() { is_tidy_row(part.row(row), @column_count) }
+  }
 
 // `columns` has the column for each tag's id, or none to leave the tag out.
 pub fn Totals.new(votes: Votes, columns: [u32?], column_count: Size) -> Totals {
+  claim result.column_count == column_count
+  claim every vote in votes.given { result.titles.has(vote.book) }
+  claim every book, title in result.titles {
+    every column in 0..column_count {
+      members_in(result.row(book), column) == votes_for(votes.given, title, columns, column)
+    }
+  }
+
   ballots = votes.ballots()
   (titles, parts) = parallel.both_complete(
     () => ballots.titles(),
-    () => parallel.filled_by(part_count, part => {
-      var sizes = List<Size>.filled(ballots.book_count().ceil_div(part_count), 0)
-      for batch in 0..batch_count {
-        for (book, _) in ballots.batch(batch, part, part_count) { sizes[book / part_count] += 1 }
-      }
-
-      starts = starts_of(sizes)
-      var next = copy starts, tags = List.filled(starts[sizes.size], u32(0))
-      for batch in 0..batch_count {
-        for (book, tag) in ballots.batch(batch, part, part_count) {
-          tags[next[book / part_count]] = tag
-          next[book / part_count] += 1
-        }
-      }
-
-      count_rows(tags, starts, columns, column_count)
-    }),
+    () => parallel.filled_by(part_count, part => count_part(ballots, part, columns, column_count)),
   )
 
-  Totals { titles, parts }
+  prove every at, vote in votes.given { titles.get(ballots.pairs()[at].0) == vote.book }
+  prove every book, title in titles {
+    is_counted(
+      parts[book % part_count].row(book / part_count),
+      votes.given,
+      title,
+      columns,
+      column_count,
+    )
+  }
+
+  Totals { titles, column_count, parts }
+}
+
+// Returns a row for each book whose id leaves `part` when it's divided by `part_count`.
+fn count_part(ballots: Ballots, part: Int, columns: [u32?], column_count: Size) -> Sparse<u32> {
+  require 0 <= part < part_count
+  claim result.row_count() == ballots.books().size.ceil_div(part_count)
+  claim every row in 0..result.row_count() { is_tidy_row(result.row(row), column_count) }
+  claim every book, title in ballots.books() {
+    book % part_count != part
+      or is_counted(result.row(book / part_count), ballots.given(), title, columns, column_count)
+  }
+
+  (tags, starts) = tags_by_book(ballots, part)
+  rows = count_rows(tags, starts, columns, column_count)
+  prove every book, title in ballots.books() {
+    every column in 0..column_count {
+      book % part_count != part
+        or members_in(rows.row(book / part_count), column)
+          == votes_for(ballots.given(), title, columns, column)
+    }
+  } by {
+    run_has_the_books_votes(ballots, book, columns, column)
+  }
+
+  rows
+}
+
+// Returns a run of tags for each of a part's books, with one for each vote, and where each starts.
+fn tags_by_book(ballots: Ballots, part: Int) -> (List<u32>, List<Size>) {
+  spec all = read_by(ballots, part, batch_count)
+
+  claim result.1.size == ballots.books().size.ceil_div(part_count) + 1
+  claim never_fall(result.1) and result.1[result.1.size - 1] == result.0.size
+  claim every row in 0..result.1.size - 1 {
+    result.0[result.1[row]..result.1[row + 1]] == run_of(all, row)
+  }
+
+  var sizes = List<Size>.filled(ballots.book_count().ceil_div(part_count), 0)
+  for number in 0..batch_count {
+    invariant sizes.size == ballots.books().size.ceil_div(part_count)
+    invariant every row, size in sizes { size == run_of(read_by(ballots, part, number), row).size }
+
+    batch = ballots.batch(number, part, part_count)
+    proof reading_on(ballots, part, number)
+    add_sizes(edit sizes, batch, proof_only(read_by(ballots, part, number)))
+  }
+
+  starts = starts_of(sizes)
+  var next = copy starts[..sizes.size], tags = List.filled(starts[sizes.size], u32(0))
+  for number in 0..batch_count {
+    invariant are_placed(read_by(ballots, part, number), tags, starts, next)
+
+    batch = ballots.batch(number, part, part_count)
+    proof reading_on(ballots, part, number)
+    prove every row in 0..sizes.size {
+      run_of(read_by(ballots, part, number + 1), row).size <= starts[row + 1] - starts[row]
+    } by {
+      runs_only_grow(ballots, part, row, number + 1, batch_count)
+    }
+
+    place_tags(
+      edit tags,
+      edit next,
+      batch,
+      proof_only(starts),
+      proof_only(read_by(ballots, part, number)),
+    )
+  }
+
+  (tags, starts)
+}
+
+fn add_sizes(edit sizes: [Size], batch: [(u32, u32)], earlier: ProofOnly<List<(u32, u32)>>) {
+  proved require every row, size in sizes { size == run_of(earlier, row).size }
+  claim every row, size in sizes { size == run_of(earlier + batch, row).size }
+
+  for at, (book, _) in batch {
+    invariant every row, size in sizes { size == run_of(earlier + batch[..at], row).size }
+
+    proof one_more_vote(earlier, batch, at)
+    sizes[book / part_count] += 1
+  }
+}
+
+fn place_tags(
+  edit tags: [u32],
+  edit next: [Size],
+  batch: [(u32, u32)],
+  starts: ProofOnly<List<Size>>,
+  earlier: ProofOnly<List<(u32, u32)>>,
+) {
+  proved require are_placed(earlier, tags, starts, next)
+  proved require every row in 0..next.size {
+    run_of(earlier + batch, row).size <= starts[row + 1] - starts[row]
+  }
+
+  claim are_placed(earlier + batch, tags, starts, next)
+
+  for at, (book, tag) in batch {
+    invariant are_placed(earlier + batch[..at], tags, starts, next)
+
+    proof one_more_vote(earlier, batch, at)
+    row = book / part_count
+    tags[next[row]] = tag
+    next[row] += 1
+    prove next[row] <= starts[row + 1]
+  }
 }
 
 // Each book has a run of `tags`, with one for each of its votes.
 fn count_rows(tags: [u32], starts: [Size], columns: [u32?], column_count: Size) -> Sparse<u32> {
+  proved require starts.size >= 1 and never_fall(starts) and starts[starts.size - 1] == tags.size
+  claim result.row_count() == starts.size - 1
+  claim every book in 0..starts.size - 1 {
+    is_count_of(result.row(book), tags[starts[book]..starts[book + 1]], columns, column_count)
+  }
+
   var rows = Sparse<u32>(column_count), members = List.filled(column_count, u32(0))
   var used = List.filled(column_count + 1, u32(0)), row = List<Cell<u32>>()
   for book in 0..starts.size - 1 {
-    var used_count = 0
-    for tag in tags[starts[book]..starts[book + 1]] {
-      column = columns[tag] else continue
-      used[used_count] = column
-      used_count += Int(members[column] == 0)
-      members[column] += 1
+    invariant members.size == column_count and members.all(count => count == 0)
+    invariant rows.row_count() == book and every done in 0..book {
+      is_count_of(rows.row(done), tags[starts[done]..starts[done + 1]], columns, column_count)
     }
 
-    numbers.sort_u32s(edit used[..used_count])
-    row.clear()
-    for column in used[..used_count] {
-      row.push(Cell { column, value: replace(edit members[column], 0) })
-    }
-
+    run = tags[starts[book]..starts[book + 1]]
+    used_count = count_run(run, columns, edit members, edit used)
+    take_row(edit members, edit used[..used_count], edit row)
+    prove is_count_of(row, run, columns, column_count)
     rows.push_row(row)
   }
 
   rows
+}
+
+// Counts a run's tags by column. Lists in `used` the columns that have any, and returns how many.
+inline fn count_run(run: [u32], columns: [u32?], edit members: [u32], edit used: [u32]) -> Int {
+  proved require members.all(count => count == 0)
+  claim every column, count in members { count == run.count(tag => goes_in(tag, columns, column)) }
+  claim 0 <= result <= used.size and lists_used(used[..result], members)
+
+  var used_count = 0
+  for at, tag in run {
+    invariant every column, count in members {
+      count == run[..at].count(each => goes_in(each, columns, column))
+    }
+
+    invariant 0 <= used_count <= used.size and lists_used(used[..used_count], members)
+
+    column = columns[tag] else continue
+    spec listed = used[..used_count]
+    used[used_count] = column
+    used_count += Int(members[column] == 0)
+    prove used[..used_count] == if members[column] == 0 { listed + [column] } else { listed }
+    members[column] += 1
+  }
+
+  used_count
+}
+
+// Moves the counts of the columns in `used` to `row`.
+inline fn take_row(edit members: [u32], edit used: [u32], edit row: List<Cell<u32>>) {
+  proved require lists_used(used, members)
+  claim members.all(count => count == 0) and is_tidy_row(row, members.size)
+  claim every column, count in old members { members_in(row, column) == count }
+
+  spec (counts, unsorted) = (members, used)
+  numbers.sort_u32s(edit used)
+  proof sorting_keeps_used(unsorted, used, counts)
+  row.clear()
+  for at, column in used {
+    invariant row.size == at
+      and every k, cell in row { cell.column == used[k] and cell.value == counts[used[k]] }
+    invariant every each, count in members {
+      count == (if at > 0 and each <= used[at - 1] { 0 } else { counts[each] })
+        and count + members_in(row, each) == counts[each]
+    }
+
+    row.push(Cell { column, value: replace(edit members[column], 0) })
+  }
 }
 
 pub fn Totals.books_by_column(self) -> List<Int> {
@@ -68,30 +261,103 @@ pub fn Totals.books_by_column(self) -> List<Int> {
   List.filled_by(sizes[0].size, column => sizes.sum(part => Int(part[column])))
 }
 
-fn Totals.row(self, book: Int) -> [Cell<u32>] { @parts[book % part_count].row(book / part_count) }
+pub fn Totals.row(self, book: Int) -> [Cell<u32>] {
+  require 0 <= book < @titles.size
+  claim never panics
+  claim is_tidy_row(result, @column_count)
 
-// Moves each column to its place in `places`, which must keep their order, or leaves it out.
+  @parts[book % part_count].row(book / part_count)
+}
+
+// Keeps the columns in `kept`, which must be in order.
 // Returns the titles that still have tags, in order, and their rows.
-pub fn Totals.sorted(self, places: [u32?], column_count: Size) -> (List<Text>, Sparse<u32>) {
-  sizes = parallel.filled_by(@titles.size, book => {
-    Size(@row(book).count(cell => places[cell.column] is not none))
-  })
+pub fn Totals.sorted(self, kept: [u32]) -> (List<Text>, Sparse<u32>) {
+  proved require rise_within(kept, @column_count)
+  claim are_distinct(result.0)
+  claim result.1.row_count() == result.0.size and result.1.column_count == kept.size
+  claim every row, title in result.0 {
+    any book, known in @titles {
+      known == title and is_narrowed(result.1.row(row), @row(book), kept)
+    }
+  }
+
+  claim every book, title in @titles {
+    result.0.has(title) or every column in kept { members_in(@row(book), column) == 0 }
+  }
+
+  places = places_of(kept, @column_count)
+  columns: ProofOnly<List<u32>> = proof_only(kept)
+  sizes = parallel.filled_by(@titles.size, book => Size(narrowed(@row(book), places, columns).size))
+  books = @by_title(sizes)
+  table = Sparse.filled_by(
+    kept.size,
+    books.map(book => sizes[book]),
+    u32(0),
+    row => narrowed(@row(books[row]), places, columns),
+  )
+
+  titles = books.map(book => @titles[book])
+  prove every row, book in books { is_narrowed(table.row(row), @row(book), kept) }
+  prove every book in 0..@titles.size { sizes[book] > 0 or is_narrowed([], @row(book), kept) }
+  prove every book, title in @titles { sizes[book] == 0 or titles.has(title) }
+  (titles, table)
+}
+
+// Lists the books whose size isn't 0.
+fn Totals.by_title(self, sizes: [Size]) -> List<Int> {
+  claim every book in result { 0 <= book < sizes.size }
+  claim every book, size in sizes { size == 0 or result.has(book) }
+  claim result.all_distinct(book => book)
 
   var books = List.filled_by(sizes.size, book => book).filter(book => sizes[book] > 0)
   books.sort_by(book => @titles[book][..])
-  table = Sparse.filled_by(
-    column_count,
-    books.map(book => sizes[book]),
-    u32(0),
-    (row, edit cells) => {
-      var at = 0
-      for cell in @row(books[row]) {
-        column = places[cell.column] else continue
-        cells[at] = Cell { column, value: cell.value }
-        at += 1
-      }
-    },
-  )
+  books
+}
 
-  (books.map(book => @titles[book]), table)
+pub spec fn rise_within(columns: [u32], column_count: Int) -> Bool {
+  every at, column in columns {
+    column < column_count and every earlier in 0..at { columns[earlier] < column }
+  }
+}
+
+fn places_of(kept: [u32], column_count: Size) -> List<u32?> {
+  proved require rise_within(kept, column_count)
+  claim result.size == column_count and are_places_of(result, kept)
+
+  var places = List<u32?>.filled(column_count, none)
+  for place, column in kept {
+    invariant places.size == column_count and are_places_of(places, kept[..place])
+
+    places[column] = u32(place)
+  }
+
+  places
+}
+
+// Moves each of a row's columns to its place, or leaves it out.
+fn narrowed(row: [Cell<u32>], places: [u32?], kept: ProofOnly<List<u32>>) -> List<Cell<u32>> {
+  spec is_in_order =
+    is_tidy_row(row, places.size) and rise_within(kept, places.size) and are_places_of(places, kept)
+
+  claim if is_in_order { is_narrowed(result, row, kept) }
+
+  var cells = List<Cell<u32>>()
+  cells.reserve(row.size)
+  for at, cell in row {
+    invariant if is_in_order {
+      is_narrowed(cells, row[..at], kept)
+        and every moved in cells { at > 0 and kept[moved.column] <= row[at - 1].column }
+    }
+
+    column = places[cell.column] else continue
+    cells.push(Cell { column, value: cell.value })
+  }
+
+  cells
+}
+
+// Whether `cells` has just the columns of `row` that are in `kept`, each at its position there.
+pub spec fn is_narrowed(cells: [Cell<u32>], row: [Cell<u32>], kept: [u32]) -> Bool {
+  is_tidy_row(cells, kept.size)
+    and every place, column in kept { members_in(cells, place) == members_in(row, column) }
 }

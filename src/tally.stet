@@ -1,8 +1,8 @@
 // Collects the tags that members give to books, and counts them.
 
-import ./counting { Totals }
+import ./counting { Totals, goes_in, is_narrowed, is_tidy_row, members_in, rise_within, votes_for }
 import ./keys { Name }
-import ./names { Names, next_id }
+import ./names { Names, are_distinct, next_id }
 import ./sparse { Sparse }
 import ./spelling { letters_and_digits, tidy, without_lettered_emoji }
 import ./votes { Given, Votes }
@@ -137,36 +137,104 @@ fn spoiler_key(tidied: Str) -> Text {
 // nothing that's worked out from this depends on the order in which the tags were added.
 pub data Counts { books: List<Text>, tags: List<Text>, members: Sparse<u32> }
 
+// How many members gave a book a tag. None is in `given` twice.
+pub spec fn voters(tally: Tally, book: Text, tidied: Text) -> Int {
+  tally.votes.given.count(vote => vote.book == book and tally.tags.get(tidied) == vote.tag)
+}
+
 // Leaves out spoilers, tags that are on fewer than `min_books` books, and books with no other tags.
 pub fn count(tally: Tally, min_books: Int) -> Counts {
   claim every tag in result.tags { not is_spoiler(tally, tag) }
+  claim are_distinct(result.books) and are_in_order(result.tags)
+  claim result.members.row_count() == result.books.size
+  claim result.members.column_count == result.tags.size
+
+  // Each number is how many members gave that tag to that book, and no book with one is left out.
+  claim every row, book in result.books {
+    is_tidy_row(result.members.row(row), result.tags.size) and every column, tag in result.tags {
+      members_in(result.members.row(row), column) == voters(tally, book, tag)
+    }
+  }
+
+  claim every book: Text {
+    result.books.has(book) or every tag in result.tags { voters(tally, book, tag) == 0 }
+  }
+
+  visible = visible_tags(tally)
+  totals = totals_of(tally, visible)
+  kept = widespread(totals, min_books)
+  (books, members) = totals.sorted(kept)
+  tags = kept.map(column => visible[column])
+  Counts { books, tags, members }
+}
+
+pub spec fn are_in_order(tags: [Text]) -> Bool {
+  every later in 0..tags.size {
+    every earlier in 0..later { tags[earlier] < tags[later] }
+  }
+}
+
+fn visible_tags(tally: Tally) -> List<Text> {
+  claim every tag in result { tally.tags.has(tag) and not is_spoiler(tally, tag) }
+  claim are_in_order(result)
 
   var disguised = Set<u32>()
   for (id, letters) in tally.disguises {
     if not letters.is_empty() and is_spoiler(tally, letters) { disguised.add(id) }
   }
 
-  undisguised = tally.tags.filter_map((tag, id) => if disguised.has(id) { none } else { copy tag })
-  visible = undisguised.sorted().filter(tag => not is_spoiler(tally, tag))
-  columns = tally.places_in(visible)
-  totals = Totals(tally.votes, columns, visible.size)
+  sorted = tally.tags.keys().sorted()
+  prove are_in_order(sorted)
+  sorted.filter(tag => not disguised.has(tally.tags[tag]) and not is_spoiler(tally, tag))
+}
 
-  books_by_column = totals.books_by_column()
-  var tags = List<Text>(), places = List<u32?>.filled(visible.size, none)
-  for column, tag in visible {
-    if books_by_column[column] >= min_books {
-      places[column] = u32(tags.size)
-      tags.push(tag)
+// Adds up the votes, with a column for each of `tags`.
+fn totals_of(tally: Tally, tags: [Text]) -> Totals {
+  proved require are_in_order(tags) and every tag in tags { tally.tags.has(tag) }
+  claim result.column_count == tags.size
+  claim every book: Text {
+    result.titles.has(book) or every tag in tags { voters(tally, book, tag) == 0 }
+  }
+
+  claim every book, title in result.titles {
+    every column, tag in tags {
+      members_in(result.row(book), column) == voters(tally, title, tag)
     }
   }
 
-  (books, members) = totals.sorted(places, tags.size)
-  Counts { books, tags, members }
+  var columns = List<u32?>.filled(tally.tags.size, none)
+  for column, tag in tags {
+    invariant columns.size == tally.tags.size
+    invariant every done in 0..column { goes_in(tally.tags[tags[done]], columns, done) }
+    invariant every id, found in columns {
+      if found is some(done) { done < column and tally.tags[tags[done]] == id }
+    }
+
+    columns[tally.tags[tag]] = u32(column)
+  }
+
+  totals = Totals(tally.votes, columns, tags.size)
+  prove every title in totals.titles {
+    every column, tag in tags {
+      votes_for(tally.votes.given, title, columns, column) == voters(tally, title, tag)
+    }
+  } by {
+    count_same(
+      tally.votes.given,
+      vote => vote.book == title and goes_in(vote.tag, columns, column),
+      vote => vote.book == title and tally.tags.get(tag) == vote.tag,
+    )
+  }
+
+  totals
 }
 
-// Returns the position in `kept` of each id's tag.
-fn Tally.places_in(self, kept: [Text]) -> List<u32?> {
-  var places = List<u32?>.filled(@tags.size, none)
-  for place, tag in kept { places[@tags[tag]] = u32(place) }
-  places
+// Lists the columns that at least `min_books` books have.
+fn widespread(totals: Totals, min_books: Int) -> List<u32> {
+  claim rise_within(result, totals.column_count)
+
+  books = totals.books_by_column()
+  List
+    .filled_by(totals.column_count, column => u32(column))
+    .filter(column => books[column] >= min_books)
 }

@@ -269,3 +269,48 @@ spec fn lists_positions(positions: [Int], wanted: u8, bytes: [u8], end: Int) -> 
       every earlier in 0..later { positions[earlier] < positions[later] }
     }
 }
+
+// The votes in the first `count` sections.
+pub spec fn VoteSet.votes_before(self, count: Int) -> [Vote] {
+  require 0 <= count <= section_count
+
+  if count == 0 { [] } else { @votes_before(count - 1) + @sections[count - 1].votes() }
+}
+
+pub proof fn sections_hold_each_vote_once(set: VoteSet) {
+  claim is_permutation(set.votes_before(section_count), set.added.map(each => each.0))
+
+  prove every vote: Vote {
+    set.votes_before(section_count).count_of(vote) == set.added.map(each => each.0).count_of(vote)
+  } by {
+    differing_votes_count_once(set.added, vote)
+    if set.added.first_where(each => each.0 == vote) is some((_, hash)) {
+      prove every number in 0..section_count {
+        set.sections[number].hashes.has(vote) == (number == section_of(hash))
+      }
+
+      only_section_counts(set, vote, section_of(hash), section_count)
+    } else {
+      prove every number in 0..section_count { not set.sections[number].hashes.has(vote) }
+      only_section_counts(set, vote, section_count, section_count)
+    }
+  }
+}
+
+proof fn differing_votes_count_once(votes: [(Vote, u64)], vote: Vote) {
+  require all_differ(votes)
+  claim votes.map(each => each.0).count_of(vote) == Int(votes.any(each => each.0 == vote))
+
+  if votes.size > 0 { differing_votes_count_once(votes[..votes.size - 1], vote) }
+}
+
+proof fn only_section_counts(set: VoteSet, vote: Vote, only: Int, count: Int) {
+  require 0 <= count <= section_count, only >= 0
+  require every number in 0..section_count {
+    set.sections[number].hashes.has(vote) == (number == only)
+  }
+
+  claim set.votes_before(count).count_of(vote) == Int(only < count)
+
+  if count > 0 { only_section_counts(set, vote, only, count - 1) }
+}

@@ -9,9 +9,9 @@ part proofs/votes
 import parallel
 import ./hashing { golden, joined, mix }
 import ./keys { Key, LongNames, Name, hash_of_name }
-import ./names { Numbering, next_id }
+import ./names { Numbering, are_distinct, next_id }
 import ./section { Vote, all_differ }
-import ./vote_set { VoteSet, section_count }
+import ./vote_set { VoteSet, section_count, sections_hold_each_vote_once }
 
 // The queued votes whose hashes share some bits. `latest` is a position in the queue, if `size`
 // isn't 0.
@@ -221,33 +221,114 @@ fn Votes.file(edit self) {
 
 // Every vote's book and tag, whether it's filed or queued.
 pub type Ballots { votes: read Votes, unfiled_titles: List<Text>, queued: List<(u32, u32)> }
+  claim are_distinct(@votes.books.texts + @unfiled_titles)
+  claim @queued.size == @votes.queue.size
+  claim every at, (book, tag) in @queued {
+    (@votes.books.texts + @unfiled_titles).get(book) == @votes.queue[at].book.text
+      and tag == @votes.queue[at].tag
+  }
+
+pub spec fn Ballots.given(self) -> [Given] { @votes.given }
+
+pub spec fn Ballots.books(self) -> [Text] { @votes.books.texts + @unfiled_titles }
 
 pub fn Votes.ballots(self) -> Ballots {
+  claim result.given() == @given
+
+  spec known = @books.texts
   var unfiled = Map<Text, u32>(), queued = List<(u32, u32)>()
-  for vote in @queue {
+  for at, vote in @queue {
+    invariant every k, entry in unfiled.entry_list() {
+      entry.value == known.size + k and not known.has(entry.key)
+    }
+
+    invariant queued.size == at
+    invariant every k, (book, tag) in queued {
+      tag == @queue[k].tag
+        and (known.get(book) == @queue[k].book.text or unfiled.get(@queue[k].book.text) == book)
+    }
+
     name = @queued_names.name_of(vote.book)
     book = @books.ids.get(name)
       else unfiled.get_or_insert(name.spelled(), next_id(@books.hashes.size + unfiled.size))
     queued.push((book, vote.tag))
   }
 
-  Ballots { votes: self, unfiled_titles: unfiled.keys(), queued }
+  unfiled_titles = unfiled.keys()
+  prove are_distinct(unfiled_titles) and every title in unfiled_titles { not known.has(title) }
+  prove every title, book in unfiled { (known + unfiled_titles).get(book) == title }
+  Ballots { votes: self, unfiled_titles, queued }
 }
 
-pub fn Ballots.book_count(self) -> Size { @votes.books.hashes.size + @unfiled_titles.size }
+pub fn Ballots.book_count(self) -> Size {
+  claim result == @books().size
+
+  @votes.books.hashes.size + @unfiled_titles.size
+}
 
 // Lists the books by id.
-pub fn Ballots.titles(self) -> List<Text> { @votes.books.spelled() + @unfiled_titles }
+pub fn Ballots.titles(self) -> List<Text> {
+  claim result == @books() and are_distinct(result)
+
+  @votes.books.spelled() + @unfiled_titles
+}
 
 // The votes are read a batch at a time: each section of those that are filed, and then the queue.
 pub const batch_count = section_count + 1
 
 // Returns the book and tag of each vote in a batch for which `book % part_count` is `part`.
-pub inline fn Ballots.batch(self, number: Int, part: Int, part_count: u32) -> List<(u32, u32)> {
-  if number == section_count {
-    return @queued.filter(((book, _)) => book % part_count == part)
+pub fn Ballots.batch(self, number: Int, part: Int, part_count: u32) -> List<(u32, u32)> {
+  require 0 <= number < batch_count, part_count >= 1
+  claim result == in_part(@whole_batch(number), part, part_count)
+
+  if number == section_count { return @queued.filter(each => each.0 % part_count == part) }
+
+  section = @votes.filed.sections[number]
+  proof pairing_keeps_parts(section.votes(), part, part_count)
+  section.votes_for(book => book % part_count == part).map(vote => (vote.book, vote.tag))
+}
+
+pub spec fn in_part(pairs: [(u32, u32)], part: Int, part_count: Int) -> [(u32, u32)] {
+  require part_count >= 1
+
+  pairs.filter(each => each.0 % part_count == part)
+}
+
+pub spec fn Ballots.whole_batch(self, number: Int) -> [(u32, u32)] {
+  opaque
+
+  require 0 <= number < batch_count
+
+  if number == section_count { @queued } else { paired(@votes.filed.sections[number].votes()) }
+}
+
+pub spec fn Ballots.batches_before(self, count: Int) -> [(u32, u32)] {
+  require 0 <= count <= batch_count
+
+  if count == 0 { [] } else { @batches_before(count - 1) + @whole_batch(count - 1) }
+}
+
+// The book and tag of each vote, in the order that they were given.
+pub spec fn Ballots.pairs(self) -> [(u32, u32)] {
+  opaque
+
+  claim result.size == @given().size
+  claim every at, (book, tag) in result {
+    @books().get(book) == @given()[at].book and tag == @given()[at].tag
   }
 
-  votes = @votes.filed.sections[number].votes_for(book => book % part_count == part)
-  votes.map(vote => (vote.book, vote.tag))
+  paired(@votes.filed.added.map(each => each.0)) + @queued
+}
+
+pub proof fn batches_hold_each_vote_once(ballots: Ballots) {
+  claim is_permutation(ballots.batches_before(batch_count), ballots.pairs())
+
+  filed = ballots.votes.filed
+  sections_hold_each_vote_once(filed)
+  batches_are_sections(ballots, section_count)
+  permutation_map(
+    filed.votes_before(section_count),
+    filed.added.map(each => each.0),
+    vote => (vote.book, vote.tag),
+  )
 }

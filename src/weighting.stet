@@ -9,16 +9,18 @@ pub fn weigh(take members: Sparse<u32>) -> Sparse<F32> {
   rarities = members.column_sizes().map(books => rarity(books, members.row_count()))
   small_dampings = List.filled_by(64, count => damped(u32(count)))
 
-  Sparse.filled_by(members.column_count, members.row_sizes(), F32(0), (book, edit row) => {
-    var squares = 0.0
-    for at, count in members.row(book) {
+  Sparse.filled_by(members.column_count, members.row_sizes(), F32(0), book => {
+    var row = List<Cell<F32>>(), squares = 0.0
+    row.reserve(members.row(book).size)
+    for count in members.row(book) {
       weight = (small_dampings.get(count.value) else damped(count.value)) * rarities[count.column]
       squares += weight * weight
-      row[at] = Cell { column: count.column, value: F32(weight) }
+      row.push(Cell { column: count.column, value: F32(weight) })
     }
 
     length = F32(squares.sqrt())
     for edit cell in row { cell.value /= length }
+    row
   })
 }
 
