@@ -41,8 +41,6 @@ fn Moods.leading_books(self, theme: Int, count: Size) -> List<Profile> {
 // Describes a book, as in "70% gloom & grief, 30% adventure & ships".
 pub fn Moods.describe(self, book: Str) -> Text fails Problem {
   percents = @percents_at(@place_of(book))
-  if not totals_100(percents) { panic("stored percents total 100") }
-
   themes = largest_first(percents)
   var words = ""
   words.reserve(themes.sum(theme => @theme_names[theme].size + "100% , ".size))

@@ -25,6 +25,8 @@ pub fn Mixtures.new(
   theme_count: Size,
   weight: pure fn(Int, Int) -> F64,
 ) -> Mixtures {
+  claim result.theme_count == theme_count
+
   tag_peaks = parallel.filled_by(tag_count, tag => {
     var peak = 0.0
     for theme in 0..theme_count { peak = max(peak, weight(tag, theme)) }

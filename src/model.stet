@@ -9,7 +9,9 @@ import ./keys { Name }
 import ./mixtures { Mixtures }
 import ./names { Names }
 import ./nearby { Condition, Tree }
-import ./shares { Shares, from_floats, from_percents, round_into, totals_100 }
+import ./shares {
+  Shares, from_floats, from_percents, is_rounding_of, round_into, row_of, rows_total_100,
+}
 import ./shortlist { Entry, Shortlist }
 import ./sparse { Sparse, starts_of }
 import ./spelling { tidy }
@@ -40,6 +42,24 @@ type Shelf {
   // Where each book's tags are in `Moods.given`.
   tag_ranges: List<(Size, Size)>,
 }
+  claim every title in @titles { @places.has(title) }
+  claim every title: Text, place: u32 {
+    if @places.gives(title, place) { @titles.get(place) == title }
+  }
+
+// Shelves some rows of the table of books.
+fn Shelf.new(rows: [u32], titles: [Text], strengths: [F64], given_starts: [Size]) -> Shelf {
+  claim result.titles == rows.map(row => titles[row])
+
+  shelved = rows.map(row => titles[row])
+  places = Names.of(shelved)
+  Shelf {
+    titles: shelved,
+    places,
+    strengths: rows.map(row => strengths[row]),
+    tag_ranges: rows.map(row => (given_starts[row], given_starts[row + 1])),
+  }
+}
 
 // It never changes, and holds nothing about members.
 pub type Moods {
@@ -56,6 +76,8 @@ pub type Moods {
   percents: List<u8>,
   tree: Tree,
 }
+  // Every profiled book's shares total exactly 100.
+  claim rows_total_100(@percents, @shelf.titles.size, @mixtures.theme_count)
 
 // Finds the themes, which are numbered from 0, largest first. Spoilers are taken out beforehand, so
 // they can't even be guessed from which books are grouped together.
@@ -85,16 +107,7 @@ pub fn Moods.find(tally: Tally, options: Options = Options {}) -> Moods fails Pr
       grouped = Tree(rounded, rows.size, themes.size)
       (rounded, grouped)
     },
-    () => {
-      shelved = rows.map(row => titles[row])
-      places = Names.of(shelved)
-      Shelf {
-        titles: shelved,
-        places,
-        strengths: rows.map(row => strengths[row]),
-        tag_ranges: rows.map(row => (given_starts[row], given_starts[row + 1])),
-      }
-    },
+    () => Shelf(rows, titles, strengths, given_starts),
   )
 
   Moods { tags, fit: found.fit, mixtures, theme_names, shelf, given, percents, tree }
@@ -104,21 +117,53 @@ pub fn Moods.theme_count(self) -> Size { @mixtures.theme_count }
 
 // Returns none for a book that wasn't tagged, or whose tags belong to no theme.
 pub fn Moods.shares(self, book: Str) -> Shares? {
+  claim never panics
+  claim (result is not none) == @shelf.titles.has(book)
+  claim if result is some(shares) { @is_profile(Profile { book, shares }) }
+
   from_percents(@percents_at(try @shelf.places.get(Name(book))))
 }
 
 // Returns every book that has shares, the most tagged first.
 pub fn Moods.profiles(self) -> List<Profile> {
+  claim never panics
+  claim result.map(profile => profile.book) == @shelf.titles
+  claim every profile in result { @is_profile(profile) }
+
   List.filled_by(@shelf.titles.size, place => @profile_at(place))
 }
 
+// Whether it's a book on the shelf, with the shares that were stored for it.
+spec fn Moods.is_profile(self, profile: Profile) -> Bool {
+  any place, title in @shelf.titles { title == profile.book and @has_shares(place, profile.shares) }
+}
+
+spec fn Moods.has_shares(self, place: Int, shares: Shares) -> Bool {
+  shares.percents == row_of(@percents, place, @theme_count()).map(percent => Int(percent))
+}
+
 fn Moods.place_of(self, book: Str) -> Int fails Problem {
+  claim never panics
+  claim succeeds == @shelf.titles.has(book)
+  claim if succeeds { @shelf.titles.get(result) == book }
+
   @shelf.places.get(Name(book)) else fail :no_profile(book)
 }
 
-inline fn Moods.percents_at(self, place: Int) -> [u8] { @percents.chunk(place, @theme_count()) }
+inline fn Moods.percents_at(self, place: Int) -> [u8] {
+  require 0 <= place < @shelf.titles.size
+  claim never panics
+  claim result == row_of(@percents, place, @theme_count())
+  claim result.sum() == 100 and result.size == @theme_count()
+
+  @percents.chunk(place, @theme_count())
+}
 
 fn Moods.profile_at(self, place: Int) -> Profile {
+  require 0 <= place < @shelf.titles.size
+  claim never panics
+  claim result.book == @shelf.titles[place] and @has_shares(place, result.shares)
+
   Profile { book: @shelf.titles[place], shares: from_percents(@percents_at(place)) }
 }
 
@@ -199,19 +244,61 @@ const books_per_part = 1024
 
 // Returns the percents of `themes`, for each of `rows`. A book's largest theme is always in use.
 fn round_books(books: Factor, rows: [u32], totals: [F64], themes: [Size]) -> List<u8> {
+  claim rows_total_100(result, rows.size, themes.size)
+  claim every at, row in rows {
+    is_rounded(row_of(result, at, themes.size), books, row, totals, themes)
+  }
+
   var percents = List.filled(rows.size * themes.size, u8(0))
   part_size = books_per_part * themes.size
   parallel.each_index(rows.size.ceil_div(books_per_part), part => {
-    edit rounded = percents.chunk_up_to(part, part_size)
-    var weights = List.filled(themes.size, 0.0), scratch = List.filled(themes.size, 0)
-    some_rows = rows.chunk_up_to(part, books_per_part)
-    for at, row in some_rows {
-      if some_rows.get(at + 4) is some(later) { prefetch_all(books.row(later)) }
-      book = books.row(row)
-      for rank, theme in themes { weights[rank] = theme_weight(book, theme, totals) }
-      round_into(weights, edit scratch, edit rounded.chunk(at, themes.size))
+    invariant every at in 0..min(part * books_per_part, rows.size) {
+      is_rounded(row_of(percents, at, themes.size), books, rows[at], totals, themes)
     }
+
+    some_rows = rows.chunk_up_to(part, books_per_part)
+    round_part(books, some_rows, totals, themes, edit percents.chunk_up_to(part, part_size))
   })
 
   percents
+}
+
+fn round_part(books: Factor, rows: [u32], totals: [F64], themes: [Size], edit percents: [u8]) {
+  claim every at, row in rows {
+    is_rounded(row_of(percents, at, themes.size), books, row, totals, themes)
+  }
+
+  var weights = List.filled(themes.size, 0.0), scratch = List.filled(themes.size, 0)
+  for at, row in rows {
+    invariant weights.size == themes.size
+    invariant every done in 0..at {
+      is_rounded(row_of(percents, done, themes.size), books, rows[done], totals, themes)
+    }
+
+    if rows.get(at + 4) is some(later) { prefetch_all(books.row(later)) }
+    book = books.row(row)
+    for rank, theme in themes { weights[rank] = theme_weight(book, theme, totals) }
+    prove identical(weights, weights_of(books, row, totals, themes))
+    round_into(weights, edit scratch, edit percents.chunk(at, themes.size))
+  }
+}
+
+spec fn weights_of(books: Factor, row: u32, totals: [F64], themes: [Size]) -> [F64] {
+  themes.map(theme => stored_weight(books, row, theme) * (totals.get(theme) else 0.0))
+}
+
+spec fn stored_weight(books: Factor, row: u32, theme: Size) -> F64 {
+  block = books.blocks.get(row * books.width + theme / lanes) else return 0.0
+  F64(block[theme % lanes])
+}
+
+// Whether the percents total 100, and each is within a point of the book's weight for its theme.
+spec fn is_rounded(percents: [u8], books: Factor, row: u32, totals: [F64], themes: [Size]) -> Bool {
+  opaque
+
+  claim if result { percents.sum() == 100 }
+
+  themes.size <= Size.max_items()
+    and percents.sum() == 100
+    and is_rounding_of(percents, weights_of(books, row, totals, themes))
 }

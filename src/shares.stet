@@ -147,11 +147,22 @@ inline fn split_into(edit parts: [Int], edit percents: [u8]) {
   }
 }
 
-pub fn totals_100(percents: [u8]) -> Bool { percents.sum(percent => Int(percent)) == 100 }
-
 // Takes percents that were stored by `round_into`.
 pub fn from_percents(stored: [u8]) -> Shares {
-  percents = stored.map(percent => Int(percent))
-  if percents.sum() != 100 { panic("stored percents total 100") }
-  Shares { percents }
+  proved require stored.sum() == 100
+  claim never panics
+  claim result.percents == stored.map(percent => Int(percent))
+
+  Shares { percents: stored.map(percent => Int(percent)) }
+}
+
+// One book's percents, in a table that has a row for each book.
+pub spec fn row_of(percents: [u8], place: Int, theme_count: Int) -> [u8] {
+  (start, end) = (place * theme_count, (place + 1) * theme_count)
+  if 0 <= start <= end <= percents.size { percents[start..end] } else { [] }
+}
+
+pub spec fn rows_total_100(percents: [u8], book_count: Int, theme_count: Int) -> Bool {
+  percents.size == book_count * theme_count
+    and every place in 0..book_count { row_of(percents, place, theme_count).sum() == 100 }
 }
