@@ -78,13 +78,18 @@ simd fn largest_first(percents: [u8]) -> List<Int> {
 // Returns up to `count` tags that the book's themes call for but no member has given it, the
 // likeliest first.
 pub fn Moods.suggest_tags(self, book: Str, count: Size = 5) -> List<WeightedTag> fails Problem {
+  claim succeeds == @shelf.titles.has(book)
   claim if succeeds {
-    every suggested in result { @tags.has(suggested.tag) }
+    every suggested in result {
+      @tags.has(suggested.tag) and not @has_tag(book, suggested.tag)
+    }
   }
 
   place = @place_of(book)
   (start, end) = @shelf.tag_ranges[place]
-  spelled_out(@tags, @mixtures.heaviest(@percents_at(place), @given[start..end], count))
+  likeliest = @mixtures.heaviest(@percents_at(place), @shelf.given[start..end], count)
+  prove every entry in likeliest { not @shelf.has_tag(place, entry.place) }
+  spelled_out(@tags, likeliest)
 }
 
 fn theme_name(tags: [Text], mixtures: Mixtures, theme: Int) -> Text {
@@ -101,6 +106,8 @@ fn leading_tags(tags: [Text], mixtures: Mixtures, theme: Int, count: Size) -> Li
 
 fn spelled_out(tags: [Text], entries: [Entry]) -> List<WeightedTag> {
   claim every weighted in result { tags.has(weighted.tag) }
+  claim result.size == entries.size
+    and every at, weighted in result { tags.get(entries[at].place) == weighted.tag }
 
   entries.map(entry => WeightedTag { tag: tags[entry.place], weight: entry.score })
 }

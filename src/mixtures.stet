@@ -64,6 +64,10 @@ const rounding_margin = 1.000001
 // Mixes the themes by `percents`, which total 100. Returns up to `count` tags that then have some
 // weight, the heaviest and then the earliest first. `excluded` must be in order.
 pub simd fn Mixtures.heaviest(self, percents: [u8], excluded: [u32], count: Size) -> List<Entry> {
+  proved require excluded.is_sorted()
+  claim result.size <= count
+  claim every entry in result { is_allowed(entry, excluded) }
+
   var shares = List<(Int, F64)>()
   shares.reserve(percents.size)
   for theme, percent in percents {
@@ -72,6 +76,8 @@ pub simd fn Mixtures.heaviest(self, percents: [u8], excluded: [u32], count: Size
 
   var best = Shortlist(count, 0.0)
   for number, peak in @peaks {
+    invariant best.capacity == count and best.kept().all(each => is_allowed(each, excluded))
+
     if peak * rounding_margin < best.bar.score { break }
     blocks = @blocks.chunk(number, @theme_count)
     var sums = [0.0; block_size]
@@ -83,16 +89,26 @@ pub simd fn Mixtures.heaviest(self, percents: [u8], excluded: [u32], count: Size
     bar = best.bar.score
     var likely = u64(masks.bitmask_x16(k => (sums[k] >= bar) & (sums[k] > 0.0)))
     while likely != 0 {
+      invariant best.capacity == count and best.kept().all(each => is_allowed(each, excluded))
+
       k = masks.first_set_bit(likely)
       likely = masks.clear_first_set_bit(likely)
       tag = @ranked_tags[number * block_size + k]
       entry = Entry { score: sums[k], place: tag }
-      if best.admits(entry)
-          and excluded.get(excluded.partition_point(other => other < tag)) != tag {
-        best.offer(entry)
-      }
+      if best.admits(entry) and not is_among(tag, excluded) { best.offer(entry) }
     }
   }
 
   best.best_first()
+}
+
+spec fn is_allowed(entry: Entry, excluded: [u32]) -> Bool {
+  every tag in excluded { tag != entry.place }
+}
+
+inline fn is_among(tag: u32, sorted: [u32]) -> Bool {
+  proved require sorted.is_sorted()
+  claim result == sorted.has(tag)
+
+  sorted.get(sorted.partition_point(other => other < tag)) == tag
 }

@@ -1,21 +1,22 @@
 // The themes that were found in a tally, and each book's shares of them.
 
-part browsing, describing
+part browsing, describing, proofs/model
 
 import parallel
+import ./counting { is_tidy_row, members_in }
 import ./factor { Factor, Lanes, lanes, prefetch_all }
 import ./factoring { Factoring, Fit, Options }
 import ./keys { Name }
 import ./mixtures { Mixtures }
-import ./names { Names }
+import ./names { Names, are_distinct }
 import ./nearby { Condition, Tree }
 import ./shares {
   Shares, from_floats, from_percents, is_rounding_of, round_into, row_of, rows_total_100,
 }
 import ./shortlist { Entry, Shortlist }
-import ./sparse { Sparse, starts_of }
+import ./sparse { Sparse }
 import ./spelling { tidy }
-import ./tally { Counts, Tally, count, is_spoiler }
+import ./tally { Counts, Tally, are_in_order, count, is_spoiler, voters }
 import ./weighting { weigh }
 
 pub type Problem = too_few_tags | no_profile(Text) | unknown_tag(Text) | empty_blend
@@ -39,17 +40,43 @@ type Shelf {
   places: Names,
   // How much tag weight the themes give each book. It's low if they hardly account for its tags.
   strengths: List<F64>,
-  // Where each book's tags are in `Moods.given`.
+  // The positions in `Moods.tags` of the tags that each book has, in order.
+  given: List<u32>,
+  // Where each book's tags are in `given`.
   tag_ranges: List<(Size, Size)>,
 }
+  claim are_distinct(@titles) and @tag_ranges.size == @titles.size
+  claim every (start, end) in @tag_ranges {
+    start <= end <= @given.size and @given[start..end].is_sorted()
+  }
   claim every title in @titles { @places.has(title) }
   claim every title: Text, place: u32 {
     if @places.gives(title, place) { @titles.get(place) == title }
   }
 
+spec fn Shelf.has_tag(self, place: Int, tag: Int) -> Bool {
+  (start, end) = @tag_ranges.get(place) else return false
+  any at in start..end { @given[at] == tag }
+}
+
 // Shelves some rows of the table of books.
-fn Shelf.new(rows: [u32], titles: [Text], strengths: [F64], given_starts: [Size]) -> Shelf {
-  claim result.titles == rows.map(row => titles[row])
+fn Shelf.new(
+  rows: [u32],
+  titles: [Text],
+  strengths: [F64],
+  take given: List<u32>,
+  starts: [Size],
+) -> Shelf {
+  proved require are_distinct(titles) and rows.all_distinct(row => row)
+  proved require starts.size == titles.size + 1 and every row in 0..titles.size {
+    starts[row] <= starts[row + 1] <= given.size and given[starts[row]..starts[row + 1]].is_sorted()
+  }
+
+  claim result.titles.size == rows.size and result.given == old given
+  claim every place, row in rows {
+    titles.get(row) == result.titles[place]
+      and result.tag_ranges[place] == (starts[row], starts[row + 1])
+  }
 
   shelved = rows.map(row => titles[row])
   places = Names.of(shelved)
@@ -57,7 +84,8 @@ fn Shelf.new(rows: [u32], titles: [Text], strengths: [F64], given_starts: [Size]
     titles: shelved,
     places,
     strengths: rows.map(row => strengths[row]),
-    tag_ranges: rows.map(row => (given_starts[row], given_starts[row + 1])),
+    given,
+    tag_ranges: rows.map(row => (starts[row], starts[row + 1])),
   }
 }
 
@@ -70,12 +98,11 @@ pub type Moods {
   mixtures: Mixtures,
   theme_names: List<Text>,
   shelf: Shelf,
-  // The positions in `tags` of the tags that each book has, in order.
-  given: List<u32>,
   // A row of shares for each book on the shelf.
   percents: List<u8>,
   tree: Tree,
 }
+  claim are_in_order(@tags)
   // Every profiled book's shares total exactly 100.
   claim rows_total_100(@percents, @shelf.titles.size, @mixtures.theme_count)
 
@@ -86,12 +113,21 @@ pub fn Moods.find(tally: Tally, options: Options = Options {}) -> Moods fails Pr
     every tag in result.tags { not is_spoiler(tally, tag) }
   }
 
+  // It knows each tag that a member has given to a profiled book.
+  claim if succeeds {
+    every book in result.shelf.titles {
+      every tag in result.tags { voters(tally, book, tag) == 0 or result.has_tag(book, tag) }
+    }
+  }
+
   Counts { books: titles, tags, members } = take count(tally, options.min_books)
   if titles.is_empty() { fail :too_few_tags }
 
   by_taggings = most_tagged_first(members)
   given = members.cells.map(cell => cell.column)
-  given_starts = starts_of(members.row_sizes())
+  given_starts = copy members.starts
+  proof rows_list_given_tags(members)
+  spec table = members
   found = factoring.factorize(weigh(members), options)
   totals = column_totals(found.tags)
   (themes, strengths) = themes_in_use(found.books, totals)
@@ -107,10 +143,25 @@ pub fn Moods.find(tally: Tally, options: Options = Options {}) -> Moods fails Pr
       grouped = Tree(rounded, rows.size, themes.size)
       (rounded, grouped)
     },
-    () => Shelf(rows, titles, strengths, given_starts),
+    () => Shelf(rows, titles, strengths, given, given_starts),
   )
 
-  Moods { tags, fit: found.fit, mixtures, theme_names, shelf, given, percents, tree }
+  prove every place, book in shelf.titles {
+    every column, tag in tags {
+      voters(tally, book, tag) == 0 or shelf.has_tag(place, column)
+    }
+  } by {
+    prove members_in(table.row(rows[place]), column) == voters(tally, book, tag)
+    counted_tag_is_listed(table, rows[place], column)
+  }
+
+  Moods { tags, fit: found.fit, mixtures, theme_names, shelf, percents, tree }
+}
+
+pub spec fn Moods.has_tag(self, book: Text, tag: Text) -> Bool {
+  any place, title in @shelf.titles {
+    title == book and any column, known in @tags { known == tag and @shelf.has_tag(place, column) }
+  }
 }
 
 pub fn Moods.theme_count(self) -> Size { @mixtures.theme_count }
@@ -170,11 +221,16 @@ fn Moods.profile_at(self, place: Int) -> Profile {
 fn Moods.profile(self, book: Str) -> Profile fails Problem { @profile_at(@place_of(book)) }
 
 fn most_tagged_first(members: Sparse<u32>) -> List<u32> {
+  claim result.all_distinct(row => row)
+
   var rows = parallel.filled_by(members.row_count(), row => {
     (u32(row), members.row(row).sum(cell => Int(cell.value)))
   })
 
+  prove every at, each in rows { each.0 == at }
+  spec unsorted = rows
   rows.sort_by_int(((_, taggings)) => -taggings)
+  proof permutation_distinct(rows, unsorted, each => each.0)
   rows.map(((row, _)) => row)
 }
 
