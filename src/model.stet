@@ -1,6 +1,6 @@
 // The themes that were found in a tally, and each book's shares of them.
 
-part browsing, describing, proofs/model
+part browsing, describing, proofs/describing, proofs/model
 
 import parallel
 import ./counting { is_tidy_row, members_in }
@@ -103,6 +103,8 @@ pub type Moods {
   tree: Tree,
 }
   claim are_in_order(@tags)
+  claim @theme_names.size == @mixtures.theme_count
+  claim every name in @theme_names { is_name_from(name, @tags) }
   // Every profiled book's shares total exactly 100.
   claim rows_total_100(@percents, @shelf.titles.size, @mixtures.theme_count)
 
