@@ -1,42 +1,46 @@
 // Rules that take more than one call: what a reader can be shown, given what members have tagged.
 
 import ./src/factoring { Options }
-import ./src/model { Moods, is_name_from }
+import ./src/model { Moods, Theme, WeightedTag, is_name_from }
 import ./src/tally { Tally, is_spoiler, voters }
 
 // I'm never told to add a spoiler, or a tag that some member had already given the book.
-pub proof fn suggestions_are_new(tally: Tally, options: Options, book: Text, count: Size) {
-  claim if Moods.find(tally, options) returns found {
-    if found.suggest_tags(book, count) returns suggestions {
-      every each in suggestions {
-        voters(tally, book, each.tag) == 0 and not is_spoiler(tally, each.tag)
-      }
+pub fn suggested(tally: Tally, options: Options, book: Str, count: Size) -> List<WeightedTag> {
+  claim if succeeds {
+    every each in result {
+      voters(tally, book, each.tag) == 0 and not is_spoiler(tally, each.tag)
     }
   }
+
+  Moods.find(tally, options).suggest_tags(book, count)
 }
 
 // A theme's name and its leading tags are made only of tags that aren't spoilers.
-pub proof fn themes_have_no_spoilers(tally: Tally, options: Options, tags: Size, books: Size) {
-  claim if Moods.find(tally, options) returns found {
-    if found.themes(tags, books) returns themes {
-      every theme in themes {
-        is_name_from(theme.name, shown(tally, found.tags))
-          and every each in theme.tags { not is_spoiler(tally, each.tag) }
-      }
+pub fn listed(tally: Tally, options: Options, tags: Size, books: Size) -> (Moods, List<Theme>) {
+  claim if succeeds {
+    every theme in result.1 {
+      is_name_from(theme.name, harmless(tally, result.0.tags))
+        and every each in theme.tags { not is_spoiler(tally, each.tag) }
     }
   }
+
+  found = Moods.find(tally, options)
+  themes = found.themes(tags, books)
+  (found, themes)
 }
 
 // A description has nothing but the book's shares and the themes' names, which have no spoilers.
-pub proof fn descriptions_have_no_spoilers(tally: Tally, options: Options, book: Text) {
-  claim if Moods.find(tally, options) returns found {
-    if found.describe(book) returns words {
-      found.is_description(words, book)
-        and every name in found.names() { is_name_from(name, shown(tally, found.tags)) }
-    }
+pub fn described(tally: Tally, options: Options, book: Str) -> (Moods, Text) {
+  claim if succeeds {
+    result.0.is_description(result.1, book)
+      and every name in result.0.names() { is_name_from(name, harmless(tally, result.0.tags)) }
   }
+
+  found = Moods.find(tally, options)
+  words = found.describe(book)
+  (found, words)
 }
 
-spec fn shown(tally: Tally, tags: [Text]) -> [Text] {
+spec fn harmless(tally: Tally, tags: [Text]) -> [Text] {
   tags.filter(tag => not is_spoiler(tally, tag))
 }

@@ -55,7 +55,7 @@ pub fn Moods.browse(self, request: Request) -> List<Profile> fails Problem {
     more.map(tag => wanting(start.shares, tag)) + less.map(tag => avoiding(start.shares, tag))
 
   // One of these may be the book that the request starts from.
-  places = @tree.nearest(target, conditions, min(request.count, @shelf.titles.size) + 1)
+  places = nearby.nearest(@tree, target, conditions, min(request.count, @shelf.titles.size) + 1)
   var answers = places.map(place => @profile_at(place))
   answers.retain(found => found.book != start.book)
   answers.truncate(request.count)
@@ -141,5 +141,5 @@ pub fn Moods.nearest(self, mixture: Shares, count: Size = 5) -> List<Profile> {
   require mixture.percents.size == @theme_count()
 
   target = mixture.percents.map(percent => 100 * percent)
-  @tree.nearest(target, [], count).map(place => @profile_at(place))
+  nearby.nearest(@tree, target, [], count).map(place => @profile_at(place))
 }

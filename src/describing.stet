@@ -37,6 +37,7 @@ pub fn Moods.themes(self, tag_count: Size = 5, book_count: Size = 5) -> List<The
 fn Moods.leading_books(self, theme: Int, count: Size) -> List<Profile> {
   claim every profile in result { @is_profile(profile) }
 
+  if count == 0 { return [] }
   var best = Shortlist(count, 0.0)
   for place, strength in @shelf.strengths {
     best.offer(Entry { score: strength * F64(@percents_at(place)[theme]), place })
@@ -206,7 +207,7 @@ fn leading_tags(tags: [Text], mixtures: Mixtures, theme: Int, count: Size) -> Li
   spelled_out(tags, mixtures.heaviest(percents, [], count))
 }
 
-fn spelled_out(tags: [Text], entries: [Entry]) -> List<WeightedTag> {
+fn spelled_out(tags: [Text], entries: [Entry<F64>]) -> List<WeightedTag> {
   claim every weighted in result { tags.has(weighted.tag) }
   claim result.size == entries.size
     and every at, weighted in result { tags.get(entries[at].place) == weighted.tag }

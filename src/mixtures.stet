@@ -63,11 +63,17 @@ const rounding_margin = 1.000001
 
 // Mixes the themes by `percents`, which total 100. Returns up to `count` tags that then have some
 // weight, the heaviest and then the earliest first. `excluded` must be in order.
-pub simd fn Mixtures.heaviest(self, percents: [u8], excluded: [u32], count: Size) -> List<Entry> {
+pub simd fn Mixtures.heaviest(
+  self,
+  percents: [u8],
+  excluded: [u32],
+  count: Size,
+) -> List<Entry<F64>> {
   proved require excluded.is_sorted()
   claim result.size <= count
   claim every entry in result { is_allowed(entry, excluded) }
 
+  if count == 0 { return [] }
   var shares = List<(Int, F64)>()
   shares.reserve(percents.size)
   for theme, percent in percents {
@@ -102,7 +108,7 @@ pub simd fn Mixtures.heaviest(self, percents: [u8], excluded: [u32], count: Size
   best.best_first()
 }
 
-spec fn is_allowed(entry: Entry, excluded: [u32]) -> Bool {
+spec fn is_allowed(entry: Entry<F64>, excluded: [u32]) -> Bool {
   every tag in excluded { tag != entry.place }
 }
 

@@ -6,7 +6,7 @@ fn plain_heaviest(
   percents: [u8],
   excluded: [u32],
   count: Size,
-) -> List<Entry> {
+) -> List<Entry<F64>> {
   var entries = List.filled_by(themes[0].size, place => Entry { score: 0.0, place })
   for theme, percent in percents {
     for tag, weight in themes[theme] { entries[tag].score += F64(percent) / 100.0 * weight }

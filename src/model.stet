@@ -3,13 +3,14 @@
 part browsing, describing, proofs/describing, proofs/model
 
 import parallel
+import ./conditions { Condition }
 import ./counting { is_tidy_row, members_in }
 import ./factor { Factor, Lanes, lanes, prefetch_all }
 import ./factoring { Factoring, Fit, Options }
 import ./keys { Name }
 import ./mixtures { Mixtures }
 import ./names { Names, are_distinct }
-import ./nearby { Condition, Tree }
+import ./nearby { is_nearer }
 import ./shares {
   Shares, from_floats, from_percents, is_rounding_of, round_into, row_of, rows_total_100,
 }
@@ -17,6 +18,7 @@ import ./shortlist { Entry, Shortlist }
 import ./sparse { Sparse }
 import ./spelling { tidy }
 import ./tally { Counts, Tally, are_in_order, count, is_spoiler, voters }
+import ./tree { Tree, is_table_of }
 import ./weighting { weigh }
 
 pub type Problem = too_few_tags | no_profile(Text) | unknown_tag(Text) | empty_blend
@@ -107,6 +109,9 @@ pub type Moods {
   claim every name in @theme_names { is_name_from(name, @tags) }
   // Every profiled book's shares total exactly 100.
   claim rows_total_100(@percents, @shelf.titles.size, @mixtures.theme_count)
+  claim is_table_of(@tree.table(), @percents, @mixtures.theme_count)
+  claim @tree.table().rows.size == @shelf.titles.size == @tree.places().size
+  claim every at, place in @tree.places() { place == at }
 
 // Finds the themes, which are numbered from 0, largest first. Spoilers are taken out beforehand, so
 // they can't even be guessed from which books are grouped together.

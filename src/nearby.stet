@@ -1,272 +1,456 @@
-// Finds the books nearest to a mixture of themes, without looking at most of them. Books that are
-// alike are grouped in a tree, and a group is skipped if its range of percents rules it out.
+// Finds the books nearest to a mixture of themes, without looking at most of them. A group of books
+// is skipped if its range of percents rules it out.
+
+part proofs/nearby
 
 import masks
-import parallel
-import ./shortlist { Entry, Shortlist }
+import ./conditions {
+  Condition, Test, at_least, book_tests, both, follow_from, is_within, lane, lane_meets_all,
+  meets_all, passes, passing_books, passing_groups, with_implied,
+}
+import ./shortlist { Entry, Shortlist, is_worse, places_differ }
+import ./tree { Branch, Column, Leaf, Table, Tree, fan_out, is_in_lane, is_in_ranges }
 
-const fan_out = 16
-const leaf_size = 64
+// Up to this, a score fits in an Int. Each tag in a request adds at most 10,000.
+const farthest_aim = 1 << 54
 
-// One theme's percent, for each of 16 books or groups.
-type Column = [u8; fan_out]
-
-pub type Tree = leaf(Leaf) | branch(Branch)
-
-// It has a column for each theme, for each 16 of its books.
-type Leaf { places: List<u32>, columns: List<Column> }
-
-// It has each child's least and greatest percent of each theme, and its earliest place.
-type Branch { ranges: List<(Column, Column)>, earliest: [u32; fan_out], children: List<Tree> }
-
-// `percents` has a row for each book, which totals 100. A book's place is the number of its row.
-pub fn Tree.new(percents: [u8], book_count: Size, theme_count: Size) -> Tree {
-  var places = List.filled_by(book_count, place => u32(place))
-  group(edit places, percents, theme_count).tree
+// The squared distance from a book to a target, in hundredths of a point, over `count` themes.
+pub spec fn distance(percents: [u8], target: [Int], count: Int) -> Int {
+  if count <= 0 { return 0 }
+  gap = 100 * (percents.get(count - 1) else 0) - (target.get(count - 1) else 0)
+  distance(percents, target, count - 1) + gap * gap
 }
 
-type Group { tree: Tree, lows: List<u8>, highs: List<u8> }
+// Whether the book at one place is nearer than that at another, or as near and earlier.
+pub spec fn is_nearer(table: Table, target: [Int], place: Int, other: Int) -> Bool {
+  opaque
 
-// The places must be in order.
-fn group(edit places: [u32], percents: [u8], theme_count: Size) -> Group {
-  if places.size <= leaf_size { return leaf_of(places, percents, theme_count) }
-
-  var bounds: List<Int> = [0, places.size]
-  while bounds.size <= fan_out {
-    sizes = List.filled_by(bounds.size - 1, part => bounds[part + 1] - bounds[part])
-    part = sizes.find_max_by(size => size) else panic("there's at least one part")
-    if sizes[part] <= leaf_size { break }
-    (start, end) = (bounds[part], bounds[part + 1])
-    bounds.insert(part + 1, start + split(edit places[start..end], percents, theme_count))
-  }
-
-  var earliest = [u32(0); fan_out]
-  for k in 0..bounds.size - 1 { earliest[k] = places[bounds[k]] }
-
-  // allow(may-not-terminate): `split` leaves books on both sides, so each part is smaller
-  var parts = parallel.map_parts(
-    edit places,
-    bounds,
-    (_, edit part) => group(edit part, percents, theme_count),
-  )
-
-  var ranges = List.filled(theme_count, ([u8(0); fan_out], [u8(0); fan_out]))
-  var children = List<Tree>()
-  var lows = List.filled(theme_count, u8(100)), highs = List.filled(theme_count, u8(0))
-  for k, part in take parts {
-    for theme, edit range in ranges {
-      (range.0[k], range.1[k]) = (part.lows[theme], part.highs[theme])
-      lows[theme] = min(lows[theme], part.lows[theme])
-      highs[theme] = max(highs[theme], part.highs[theme])
-    }
-
-    children.push(part.tree)
-  }
-
-  Group { tree: :branch(Branch { ranges, earliest, children }), lows, highs }
-}
-
-fn leaf_of(places: [u32], percents: [u8], theme_count: Size) -> Group {
-  var columns = List.filled(places.size.ceil_div(fan_out) * theme_count, [u8(0); fan_out])
-  var lows = List.filled(theme_count, u8(100)), highs = List.filled(theme_count, u8(0))
-  for at, place in places {
-    edit block = columns.chunk(at / fan_out, theme_count)
-    for theme, percent in percents.chunk(place, theme_count) {
-      block[theme][at % fan_out] = percent
-      lows[theme] = min(lows[theme], percent)
-      highs[theme] = max(highs[theme], percent)
-    }
-  }
-
-  Group { tree: :leaf(Leaf { places, columns }), lows, highs }
-}
-
-const sample_size = 32
-
-// Finds the theme that varies most, and moves the books with no more than its mean to the front.
-// Both sides stay in order. Returns how many are in front, which is never none or all.
-simd fn split(edit places: [u32], percents: [u8], theme_count: Size) -> Int {
-  var sums = List.filled(theme_count, u32(0)), squares = List.filled(theme_count, u32(0))
-  for sample in 0..sample_size {
-    for theme, percent in percents.chunk(places[sample * places.size / sample_size], theme_count) {
-      sums[theme] += percent
-      squares[theme] += u32(percent) * percent
-    }
-  }
-
-  var widest = 0, spread = 0
-  for theme, sum in sums {
-    variance = sample_size * Int(squares[theme]) - Int(sum) * sum
-    if variance > spread { (widest, spread) = (theme, variance) }
-  }
-
-  if spread == 0 { return places.size / 2 }
-
-  // Each place is written to both sides, since a branch couldn't be predicted.
-  mean = sums[widest] / sample_size
-  var above = List.filled(places.size, u32(0)), below_count = 0
-  for at in 0..places.size {
-    place = places[at]
-    places[below_count] = place
-    above[at - below_count] = place
-    below_count += Int(percents[Int(place) * theme_count + widest] <= mean)
-  }
-
-  places[below_count..].copy_from(above[..places.size - below_count])
-  below_count
-}
-
-// A book meets it if its percents, each times its theme's weight, total at least `least`.
-pub data Condition { weights: List<Int>, least: Int }
-
-// Scores in F32 only pick out candidates, and are off by at most `slack`.
-type Search { aims: List<Aim>, tests: List<Test>, group_tests: List<Test>, slack: F32 }
-
-// A book's score is the sum of `percent * (doubled - 100 * percent)`, which rises as its squared
-// distance falls. A theme's term is greatest at the `ideal` percent.
-type Aim { doubled: Int, rounded: F32, ideal: u8 }
-
-// A Condition, with just the themes that have a weight. Its totals are too small to be rounded.
-type Test { weights: List<(Int, F32)>, least: F32 }
-
-// Percents total 100, so taking `shift` from every weight leaves the same books passing. It does
-// change which groups are ruled out, since their ranges don't total 100.
-fn Test.new(condition: Condition, shift: Int) -> Test {
-  var weights = List<(Int, F32)>()
-  weights.reserve(condition.weights.size)
-  for theme, weight in condition.weights {
-    if weight != shift { weights.push((theme, F32(weight - shift))) }
-  }
-
-  Test { weights, least: F32(condition.least - 100 * shift) }
-}
-
-fn median(weights: [Int]) -> Int { weights.sorted()[weights.size / 2] }
-
-// Conditions are added up this many at a time, which keeps a Test's totals small.
-const most_summed = 16
-
-// Returns more tests that follow from the conditions. Without them, a request that no book meets,
-// as for more of a tag and less of another in the same theme, would look at most of the books.
-fn implied_tests(conditions: [Condition]) -> List<Test> {
-  sums = conditions.chunks(most_summed).filter(batch => batch.size > 1).map(batch => Condition {
-    weights: List.filled_by(batch[0].weights.size, theme => batch.sum(each => each.weights[theme])),
-    least: batch.sum(each => each.least),
-  })
-
-  sums.map(each => Test(each, median(each.weights)))
-    + (sums + conditions).map(each => Test(each, each.weights.max() else panic("there's a theme")))
+  if not (0 <= place < table.rows.size and 0 <= other < table.rows.size) { return false }
+  near = distance(table.rows[place], target, target.size)
+  far = distance(table.rows[other], target, target.size)
+  near < far or (near == far and place < other)
 }
 
 // Returns the places of up to `count` books that meet the conditions, the nearest and then the
 // earliest first. `target` has hundredths of a point for each theme, and none is negative.
-pub fn Tree.nearest(self, target: [Int], conditions: [Condition], count: Size) -> List<Int> {
-  aims = target.map(aim => Aim {
-    doubled: 2 * aim,
-    rounded: F32(2 * aim),
-    ideal: u8(min((aim + 50) / 100, 100)),
-  })
+pub fn nearest(tree: Tree, target: [Int], conditions: [Condition], count: Size) -> List<Int> {
+  spec table = tree.table()
 
-  tests = conditions.map(each => Test(each, median(each.weights)))
-  group_tests = tests + implied_tests(conditions)
+  require target.all(aim => 0 <= aim <= farthest_aim),
+    conditions.all(each => each.weights.size == target.size)
+  proved require target.size == table.theme_count
+  claim result.size <= count
+  claim every place in result {
+    0 <= place < table.rows.size and meets_all(table.rows[place], conditions)
+  }
 
-  // Whole numbers up to 2^24 are exact, so ties can be told unless the target is enormous.
-  largest = 200 * target.sum() + 1_000_000
-  slack = if largest <= 1 << 24 { 0 } else { (target.size + 4) * (largest >> 22) }
+  claim every later in 0..result.size {
+    every earlier in 0..later { is_nearer(table, target, result[earlier], result[later]) }
+  }
 
-  var best = Shortlist(count, -F64.infinity())
-  Search { aims, tests, group_tests, slack: F32(slack) }.visit(self, edit best)
-  best.best_first().map(entry => entry.place)
+  // A book that meets the conditions is only left out if there are enough that are nearer.
+  claim every place in tree.places() {
+    if meets_all(table.rows[place], conditions) and not result.has(Int(place)) {
+      result.size == count and every found in result { is_nearer(table, target, found, place) }
+    }
+  }
+
+  if count == 0 { return [] }
+  tests = book_tests(conditions, target.size)
+  group_tests = with_implied(tests, conditions, target.size)
+  search = Search { aims: Aims(target), conditions, tests, group_tests }
+  var best = Shortlist(count, Int.min_value())
+  search.visit(tree, edit best)
+
+  spec (kept, bar) = (best.kept(), best.bar)
+  prove every place in tree.places() {
+    if meets_all(table.rows[place], conditions) {
+      kept.has(entry_at(table, target, place))
+        or (kept.size == count and not is_worse(bar, entry_at(table, target, place)))
+    }
+  } by {
+    scores_are_bounded(table.rows[place], target, target.size)
+  }
+
+  prove every each in kept { not is_worse(each, bar) }
+  entries = best.best_first()
+  proof permutation_has_same_items(entries, kept)
+  proof permutation_distinct(entries, kept, each => each.place)
+  proof scores_go_by_distance(table, target)
+  entries.map(entry => entry.place)
 }
 
-fn Search.visit(self, tree: Tree, edit best: Shortlist) {
+// A book's score is the sum of `percent * (2 * aim - 100 * percent)`, which rises as its squared
+// distance falls. Candidates are picked out by rough scores in i32, which count in units of `scale`
+// and are never too low. They're exact unless the target is enormous or has hundreds of themes.
+type Aims { target: List<Int>, rough: List<Aim>, scale: Int, square_weight: i32 }
+  claim @scale >= 1 and 0 <= @square_weight and @scale * @square_weight <= 100
+  claim @rough.size == @target.size and reach(@rough, @square_weight) <= i32.max_value()
+  claim every theme, aim in @target {
+    0 <= aim <= farthest_aim
+      and @rough[theme].ideal == min((aim + 50) / 100, 255)
+      and @scale * @rough[theme].doubled >= 2 * aim
+      and @rough[theme].doubled >= 0
+  }
+
+// A theme's term is greatest at the `ideal` percent.
+type Aim { doubled: i32, ideal: u8 }
+
+fn Aims.new(target: [Int]) -> Aims {
+  require target.all(aim => 0 <= aim <= farthest_aim)
+  claim result.target == target
+
+  // This leaves room for rounding up, and for any percent that a byte can hold.
+  scale = 1 + (510 * target.sum() + 100 * 255 * 255 * target.size) / 2_000_000_000
+  square_weight = i32(100 / scale)
+  var rough = List<Aim>(), most = 0
+  rough.reserve(target.size)
+  for theme, aim in target {
+    invariant rough.size == theme and most == reach(rough, square_weight)
+    invariant every done, each in rough {
+      each.ideal == min((target[done] + 50) / 100, 255)
+        and scale * each.doubled >= 2 * target[done]
+        and each.doubled >= 0
+    }
+
+    doubled = i32((2 * aim).ceil_div(scale))
+    rough.push(Aim { doubled, ideal: u8(min((aim + 50) / 100, 255)) })
+    most += 255 * (Int(doubled) + 255 * square_weight)
+  }
+
+  if most > i32.max_value() { panic("there are fewer than 500,000 themes") }
+  Aims { target, rough, scale, square_weight }
+}
+
+// The least rough score that a book with this score can have.
+inline fn Aims.least_for(self, score: Int) -> i32 {
+  claim every rough: i32 {
+    if @scale * rough >= score { rough >= result }
+  }
+
+  least = if @scale == 1 { score } else { score.floor_div(@scale) }
+  i32(least.clamp(i32.min_value(), i32.max_value()))
+}
+
+// The sums are proved not to wrap, and a guard on each would keep them out of vectors.
+inline fn Aims.add_scores(self, edit sums: [i32; fan_out], percents: Column, theme: Int) {
+  require 0 <= theme < @rough.size
+  proved require every k in 0..fan_out {
+    is_within(sums[k], reach(@rough[..theme], @square_weight))
+  }
+
+  claim every k in 0..fan_out {
+    is_within(sums[k], reach(@rough[..theme + 1], @square_weight))
+      and @scale * sums[k] >= @scale * (old sums)[k] + term(percents[k], @target[theme])
+  }
+
+  spec before = sums
+  proof reach_grows(@rough, @square_weight, theme)
+  (doubled, square_weight) = (@rough[theme].doubled, @square_weight)
+  for k in 0..fan_out {
+    invariant every left in k..fan_out { sums[left] == before[left] }
+    invariant every done in 0..k {
+      is_within(sums[done], reach(@rough[..theme + 1], square_weight))
+        and @scale * sums[done] >= @scale * before[done] + term(percents[done], @target[theme])
+    }
+
+    proof rough_term_is_enough(percents[k], @target[theme], doubled, square_weight, @scale, sums[k])
+    sums[k] = sums[k] +% rough_term(percents[k], doubled, square_weight)
+  }
+}
+
+inline fn rough_term(percent: u8, doubled: i32, square_weight: i32) -> i32 {
+  spec most = 255 * (Int(doubled) + 255 * square_weight)
+
+  proved require doubled >= 0 and square_weight >= 0 and most <= i32.max_value()
+  claim result == Int(percent) * (doubled - Int(square_weight) * percent)
+    and is_within(result, most)
+
+  prove 0 <= Int(square_weight) * percent <= 255 * square_weight
+  prove is_within(Int(percent) * (doubled - Int(square_weight) * percent), most)
+  i32(percent) *% (doubled -% square_weight *% i32(percent))
+}
+
+// Returns rough scores for 16 books.
+inline fn Aims.of_books(self, columns: [Column]) -> [i32; fan_out] {
+  require columns.size == @rough.size
+  claim every k in 0..fan_out {
+    @scale * result[k] >= score(lane(columns, k), @target, @target.size)
+  }
+
+  var sums = [i32(0); fan_out]
+  for theme, column in columns {
+    invariant every k in 0..fan_out {
+      is_within(sums[k], reach(@rough[..theme], @square_weight))
+        and @scale * sums[k] >= score(lane(columns, k), @target, theme)
+    }
+
+    @add_scores(edit sums, column, theme)
+  }
+
+  sums
+}
+
+// Returns the best rough score that a book in each of 16 groups could have.
+inline fn Aims.of_groups(self, ranges: [(Column, Column)]) -> [i32; fan_out] {
+  require ranges.size == @rough.size
+  claim every k in 0..fan_out {
+    every percents: List<u8> {
+      if is_in_ranges(percents, ranges, k) {
+        @scale * result[k] >= score(percents, @target, @target.size)
+      }
+    }
+  }
+
+  var sums = [i32(0); fan_out]
+  for theme, (lows, highs) in ranges {
+    invariant every k in 0..fan_out { is_within(sums[k], reach(@rough[..theme], @square_weight)) }
+    invariant every k in 0..fan_out {
+      every percents: List<u8> {
+        if is_in_ranges(percents, ranges, k) { @scale * sums[k] >= score(percents, @target, theme) }
+      }
+    }
+
+    ideal = @rough[theme].ideal
+    var closest = [u8(0); fan_out]
+    for k in 0..fan_out { closest[k] = min(max(ideal, lows[k]), highs[k]) }
+    prove every k in 0..fan_out {
+      every percent: u8 {
+        if lows[k] <= percent <= highs[k] {
+          term(percent, @target[theme]) <= term(closest[k], @target[theme])
+        }
+      }
+    } by {
+      closest_scores_best(percent, closest[k], ideal, @target[theme])
+    }
+
+    @add_scores(edit sums, closest, theme)
+  }
+
+  sums
+}
+
+inline fn Aims.exact(self, columns: [Column], k: Int) -> Int {
+  require columns.size == @target.size, 0 <= k < fan_out
+  claim result == score(lane(columns, k), @target, @target.size)
+
+  var total = 0
+  for theme, aim in @target {
+    invariant total == score(lane(columns, k), @target, theme)
+
+    percent = Int(columns[theme][k])
+    total += percent * (2 * aim - 100 * percent)
+  }
+
+  total
+}
+
+type Search { aims: Aims, conditions: [Condition], tests: List<Test>, group_tests: List<Test> }
+  claim follow_from(@tests, @conditions, @aims.target.size)
+  claim follow_from(@group_tests, @conditions, @aims.target.size)
+
+fn Search.visit(self, tree: Tree, edit best: Shortlist<Int>) {
+  proved require @can_visit(tree.places(), tree.table(), best)
+  claim @has_visited(tree.places(), tree.table(), old best, best)
+
   match tree {
     :leaf(leaf) => @offer(leaf, edit best)
-    :branch(branch) => {
-      var scores = [F32(0); fan_out]
-      var left = @promising(branch, F32(best.bar.score), edit scores)
-      while left != 0 {
-        var next = masks.first_set_bit(left), others = masks.clear_first_set_bit(left)
-        while others != 0 {
-          other = masks.first_set_bit(others)
-          if scores[other] > scores[next] { next = other }
-          others = masks.clear_first_set_bit(others)
-        }
+    :branch(branch) => @visit_children(branch, edit best)
+  }
+}
 
-        if F64(scores[next]) < best.bar.score { return }
-        left ^= u64(1) << next
-        if best.admits(Entry { score: F64(scores[next]), place: branch.earliest[next] }) {
-          @visit(branch.children[next], edit best)
-        }
+// Visits the most promising first, so that the bar soon rules the others out.
+fn Search.visit_children(self, branch: Branch, edit best: Shortlist<Int>) {
+  proved require @can_visit(branch.places, branch.table, best)
+  claim @has_visited(branch.places, branch.table, old best, best)
+
+  spec (start, table) = (best, branch.table)
+  var scores = [i32(0); fan_out]
+  var left = @promising(branch, best, edit scores)
+  while left != 0 {
+    invariant @has_only_added(branch.places, table, start, best)
+    invariant every k in 0..64 {
+      if has_bit(left, k) { k < branch.children.size }
+    }
+
+    invariant every k, child in branch.children {
+      if has_bit(left, k) {
+        has_none_of(best, child.places())
+      } else {
+        @has_weighed_all(child.places(), table, best)
       }
+    }
+
+    next = highest(left, scores)
+    bound = Entry { score: @aims.scale * scores[next], place: branch.earliest[next] }
+    if bound.score < best.bar.score {
+      prove every k, child in branch.children { @has_weighed_all(child.places(), table, best) } by {
+        if has_bit(left, k) { scaling_keeps_order(scores[k], scores[next], @aims.scale) }
+      }
+
+      return
+    }
+
+    left = without(left, next)
+    if best.admits(bound) {
+      spec before = best
+      @visit(branch.children[next], edit best)
+      proof visit_leaves_others(self, branch, next, start, before, best)
     }
   }
 }
 
-// Works out the best score that a book in each child could have. Returns a bit for each child that
-// could reach `bar`, and could pass each test.
-simd fn Search.promising(self, branch: Branch, bar: F32, edit scores: [F32; fan_out]) -> u64 {
-  var sums = [@slack; fan_out]
-  for theme, aim in @aims {
-    (lows, highs) = branch.ranges[theme]
-    var closest = [u8(0); fan_out]
-    for k in 0..fan_out { closest[k] = min(max(aim.ideal, lows[k]), highs[k]) }
-    add_scores(edit sums, closest, aim)
+// Returns the lane in `among` with the highest score, or the first of several.
+inline fn highest(among: u64, scores: [i32; fan_out]) -> Int {
+  proved require among != 0 and every k in 0..64 {
+    if has_bit(among, k) { k < fan_out }
   }
 
-  scores = sums
-  u64(masks.bitmask_x16(k => sums[k] >= bar))
-    & passing(@group_tests, branch.children.size, (theme, weight) => {
-      if weight > 0.0 { branch.ranges[theme].1 } else { branch.ranges[theme].0 }
-    })
+  claim 0 <= result < fan_out and has_bit(among, result)
+  claim every k in 0..fan_out {
+    if has_bit(among, k) { scores[k] <= scores[result] }
+  }
+
+  var best = masks.first_set_bit(among), others = masks.clear_first_set_bit(among)
+  while others != 0 {
+    invariant 0 <= best < fan_out and has_bit(among, best)
+    invariant every k in 0..64 {
+      if has_bit(others, k) {
+        has_bit(among, k)
+      } else {
+        not has_bit(among, k) or scores[k] <= scores[best]
+      }
+    }
+
+    other = masks.first_set_bit(others)
+    if scores[other] > scores[best] { best = other }
+    others = masks.clear_first_set_bit(others)
+  }
+
+  best
 }
 
-simd fn Search.offer(self, leaf: Leaf, edit best: Shortlist) {
+inline fn without(bits: u64, bit: Int) -> u64 {
+  require 0 <= bit < 64
+  claim every k in 0..64 { has_bit(result, k) == (has_bit(bits, k) and k != bit) }
+
+  bits & ~(u64(1) << bit)
+}
+
+// Works out the best rough score that a book in each child could have. Returns a bit for each child
+// that could reach the bar, and could pass each test.
+simd fn Search.promising(
+  self,
+  branch: Branch,
+  best: Shortlist<Int>,
+  edit scores: [i32; fan_out],
+) -> u64 {
+  spec table = branch.table
+  spec target = @aims.target
+
+  proved require table.theme_count == target.size
+  claim every k in 0..64 {
+    if has_bit(result, k) { k < branch.children.size }
+  }
+
+  claim every k, child in branch.children {
+    (has_bit(result, k) or @has_weighed_all(child.places(), table, best))
+      and every place in child.places() {
+        entry_at(table, target, place).score <= @aims.scale * scores[k]
+      }
+  }
+
+  scores = @aims.of_groups(branch.ranges)
+  reaching = at_least(scores, @aims.least_for(best.bar.score))
+  passing = passing_groups(@group_tests, branch.children.size, branch.ranges)
+  prove every k, child in branch.children {
+    every place in child.places() {
+      entry_at(table, target, place).score <= @aims.scale * scores[k]
+        and (@has_weighed(place, table, best) or (has_bit(reaching, k) and has_bit(passing, k)))
+    }
+  } by {
+    percents = table.rows[place]
+    scores_are_bounded(percents, target, target.size)
+    prove is_in_ranges(percents, branch.ranges, k)
+    prove score(percents, target, target.size) <= @aims.scale * scores[k]
+    prove if meets_all(percents, @conditions) { @group_tests.all(each => passes(percents, each)) }
+  }
+
+  both(reaching, passing)
+}
+
+simd fn Search.offer(self, leaf: Leaf, edit best: Shortlist<Int>) {
+  proved require @can_visit(leaf.places, leaf.table, best)
+  claim @has_visited(leaf.places, leaf.table, old best, best)
+
+  spec (start, table) = (best, leaf.table)
   for number in 0..leaf.places.size.ceil_div(fan_out) {
+    spec done = leaf.places[..min(number * fan_out, leaf.places.size)]
+
+    invariant @has_visited(done, table, start, best)
+
     places = leaf.places.chunk_up_to(number, fan_out)
-    columns = leaf.columns.chunk(number, @aims.size)
-    var left = passing(@tests, places.size, (theme, _) => columns[theme])
-    if left == 0 { continue }
+    columns = leaf.columns.chunk(number, @aims.target.size)
+    prove every k, place in places { lane(columns, k) == table.rows[place] } by {
+      prove is_in_lane(leaf.columns, number * fan_out + k, table.rows[place])
+    }
 
-    var sums = [@slack; fan_out]
-    for theme, aim in @aims { add_scores(edit sums, columns[theme], aim) }
-    bar = F32(best.bar.score)
-    left &= masks.bitmask_x16(k => sums[k] >= bar)
-    while left != 0 {
-      k = masks.first_set_bit(left)
-      var score = 0
-      for theme, aim in @aims {
-        percent = Int(columns[theme][k])
-        score += percent * (aim.doubled - 100 * percent)
+    spec before = best
+    @offer_block(places, columns, leaf.table, edit best)
+    proof visits_add_up(self, done, places, table, start, before, best)
+    prove done + places == leaf.places[..min((number + 1) * fan_out, leaf.places.size)]
+  }
+}
+
+inline fn Search.offer_block(
+  self,
+  places: [u32],
+  columns: [Column],
+  table: ProofOnly<Table>,
+  edit best: Shortlist<Int>,
+) {
+  require places.size <= fan_out, columns.size == @aims.target.size
+  proved require @can_visit(places, table, best) and places.all_distinct(place => place)
+  proved require every k, place in places { table.rows.get(place) == lane(columns, k) }
+  claim @has_visited(places, table, old best, best)
+
+  spec start = best
+  var left = passing_books(@tests, places.size, columns)
+  prove every k, place in places {
+    has_bit(left, k) or not meets_all(table.rows[place], @conditions)
+  } by {
+    percents = table.rows[place]
+    prove if meets_all(percents, @conditions) { @tests.all(each => passes(percents, each)) }
+  }
+
+  if left == 0 { return }
+
+  reaching = at_least(@aims.of_books(columns), @aims.least_for(best.bar.score))
+  prove every k, place in places {
+    has_bit(reaching, k) or not best.admits(entry_at(table, @aims.target, place))
+  } by {
+    scores_are_bounded(table.rows[place], @aims.target, @aims.target.size)
+  }
+
+  left = both(left, reaching)
+  while left != 0 {
+    invariant @has_only_added(places, table, start, best)
+    invariant every k in 0..64 {
+      if has_bit(left, k) { k < places.size }
+    }
+
+    invariant every k, place in places {
+      if has_bit(left, k) {
+        best.kept().all(each => each.place != place)
+      } else {
+        @has_weighed(place, table, best)
       }
-
-      best.offer(Entry { score: F64(score), place: places[k] })
-      left = masks.clear_first_set_bit(left)
-    }
-  }
-}
-
-inline fn add_scores(edit sums: [F32; fan_out], percents: Column, aim: Aim) {
-  for k in 0..fan_out {
-    percent = F32(percents[k])
-    sums[k] += percent * (aim.rounded - 100.0 * percent)
-  }
-}
-
-// Returns a bit for each of the first `count` lanes that passes every test. `column` is given a
-// theme and its weight.
-inline fn passing(tests: [Test], count: Int, column: fn(Int, F32) -> Column) -> u64 {
-  var passed = (u64(1) << count) - 1
-  for each in tests {
-    var totals = [F32(0); fan_out]
-    for (theme, weight) in each.weights {
-      percents = column(theme, weight)
-      for k in 0..fan_out { totals[k] += weight * F32(percents[k]) }
     }
 
-    least = each.least
-    passed &= masks.bitmask_x16(k => totals[k] >= least)
+    k = masks.first_set_bit(left)
+    left = masks.clear_first_set_bit(left)
+    entry = Entry { score: @aims.exact(columns, k), place: places[k] }
+    prove entry == entry_at(table, @aims.target, places[k])
+    if best.admits(entry) and lane_meets_all(columns, k, @conditions) { best.offer(entry) }
   }
-
-  passed
 }

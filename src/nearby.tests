@@ -35,7 +35,7 @@ test "the nearest books are the plain version's, ties and all" (seed: u32) {
   step = steps[rng.below(4)]
   size = [0, 1, 16, 17, 64, 65, 300, 1200][rng.below(8)]
   books = List.filled_by(size, _ => any_percents(edit rng, themes, step))
-  tree = Tree(books.flatten(), size, themes)
+  grouped = Tree(books.flatten(), size, themes)
 
   scale = [0, 50, 100, 100, 137, 1_000_000][rng.below(6)]
   target = any_percents(edit rng, themes, steps[rng.below(4)]).map(percent => scale * percent)
@@ -47,6 +47,6 @@ test "the nearest books are the plain version's, ties and all" (seed: u32) {
 
   all = plain_nearest(books, target, conditions, size)
   for count in [0, 1, 5, size + 1] {
-    expect tree.nearest(target, conditions, count) == all.first_items(count)
+    expect nearest(grouped, target, conditions, count) == all.first_items(count)
   }
 }

@@ -1,65 +1,77 @@
 // Keeps the best few of many candidates, without sorting them all.
 
-pub data Entry { score: F64, place: Int }
+pub data Entry<Score: Ordered + Plain> { score: Score, place: Int }
 
 // The higher score wins, and then the earlier place.
-pub inline fn is_worse(a: Entry, b: Entry) -> Bool {
+pub inline fn is_worse<Score: Ordered + Plain>(a: Entry<Score>, b: Entry<Score>) -> Bool {
   a.score < b.score or (a.score == b.score and a.place > b.place)
 }
 
-pub type Shortlist {
+// It's false of a NaN.
+spec fn is_number<Score: Ordered + Plain>(score: Score) -> Bool { score == score }
+
+pub type Shortlist<Score: Ordered + Plain> {
   pub readonly capacity: Size,
-  entries: Heap<Entry>,
+  entries: Heap<Entry<Score>>,
   // What a candidate has to beat.
-  pub readonly bar: Entry,
+  pub readonly bar: Entry<Score>,
+  pub readonly floor: Score,
 }
   claim @entries.size <= @capacity and is_heap(@entries.items(), is_worse)
-  claim not @bar.score.is_nan()
-  claim every entry in @entries.items() { not entry.score.is_nan() and not is_worse(entry, @bar) }
-  claim @capacity > 0 or @bar.score == F64.infinity()
-  claim @capacity == 0 or @entries.size < @capacity or identical(@bar, @entries.items()[0])
+  claim is_number(@bar.score) and is_number(@floor)
+  claim every entry in @entries.items() { is_number(entry.score) and not is_worse(entry, @bar) }
+  claim if @entries.size < @capacity {
+    @bar.score == @floor and @bar.place == -1
+  } else {
+    @capacity >= 1 and identical(@bar, @entries.items()[0])
+  }
 
-pub spec fn Shortlist.kept(self) -> [Entry] { @entries.items() }
+pub spec fn Shortlist.kept(self) -> [Entry<Score>] { @entries.items() }
 
 // Only scores above `floor` get in.
-pub fn Shortlist.new(capacity: Size, floor: F64) -> Shortlist {
-  require not floor.is_nan()
-  claim result.kept().is_empty() and result.capacity == capacity
-  claim capacity == 0 or result.bar.score == floor
+pub fn Shortlist.new(capacity: Size, floor: Score) -> Shortlist<Score> {
+  require capacity >= 1, floor == floor
+  claim result.kept().is_empty() and result.capacity == capacity and result.floor == floor
 
-  score = if capacity == 0 { F64.infinity() } else { floor }
-  Shortlist { capacity, entries: Heap(), bar: Entry { score, place: -1 } }
+  Shortlist { capacity, entries: Heap(), bar: Entry { score: floor, place: -1 }, floor }
 }
 
-pub inline fn Shortlist.admits(self, entry: Entry) -> Bool { is_worse(@bar, entry) }
+pub inline fn Shortlist.admits(self, entry: Entry<Score>) -> Bool { is_worse(@bar, entry) }
 
 // Whether an entry is on the list, or has no chance of it.
-pub spec fn Shortlist.has_weighed(self, entry: Entry) -> Bool {
-  not @admits(entry) or @kept().any(each => each.score == entry.score and each.place == entry.place)
+pub spec fn Shortlist.has_weighed(self, entry: Entry<Score>) -> Bool {
+  not @admits(entry) or @kept().has(entry)
 }
 
-// Whether `entry` is all that can have got in since `before`, and only the worst has dropped out.
-pub spec fn Shortlist.is_after_offer(self, before: Shortlist, entry: Entry) -> Bool {
+// Whether all that was weighed before still is, and the bar is no lower.
+pub spec fn Shortlist.follows(self, before: Shortlist<Score>) -> Bool {
   @capacity == before.capacity
-    and @has_weighed(entry)
+    and @floor == before.floor
     and not is_worse(@bar, before.bar)
-    and (@kept().size == @capacity or identical(@bar, before.bar))
-    and (every each in before.kept() { @has_weighed(each) })
+    and every each in before.kept() { @has_weighed(each) }
+}
+
+// Whether `entry` is all that can have got in since `before`.
+pub spec fn Shortlist.is_after_offer(self, before: Shortlist<Score>, entry: Entry<Score>) -> Bool {
+  @follows(before)
+    and @has_weighed(entry)
     and (every each in @kept() {
       identical(each, entry) or before.kept().any(other => identical(other, each))
     })
     and (places_differ(@kept()) or not places_differ(before.kept() + [entry]))
 }
 
-pub spec fn places_differ(entries: [Entry]) -> Bool { entries.all_distinct(each => each.place) }
+pub spec fn places_differ<Score: Ordered + Plain>(entries: [Entry<Score>]) -> Bool {
+  entries.all_distinct(each => each.place)
+}
 
-pub inline fn Shortlist.offer(edit self, entry: Entry) {
+pub inline fn Shortlist.offer(edit self, entry: Entry<Score>) {
   claim @is_after_offer(old self, entry)
 
   if @admits(entry) { @add(entry) }
 }
 
-fn Shortlist.add(edit self, entry: Entry) {
+fn Shortlist.add(edit self, entry: Entry<Score>) {
   proved require @admits(entry)
   claim @is_after_offer(old self, entry)
 
@@ -74,26 +86,20 @@ fn Shortlist.add(edit self, entry: Entry) {
     proof permutation_has_same_items(@entries.items(), before.with_item_at(0, entry))
   }
 
-  proof first_is_worst(@entries.items())
+  spec heap = @entries.items()
+  prove every at in 0..heap.size { not is_worse(heap[at], heap[0]) } by { first_is_worst(heap, at) }
   if @entries.size == @capacity and @entries.peek() is some(worst) { @bar = worst }
 }
 
-proof fn first_is_worst(heap: [Entry]) {
-  require is_heap(heap, is_worse), every entry in heap { not entry.score.is_nan() }
-  claim every at in 0..heap.size { not is_worse(heap[at], heap[0]) }
-
-  prove every at in 0..heap.size { not is_worse(heap[at], heap[0]) } by { is_below_first(heap, at) }
-}
-
-proof fn is_below_first(heap: [Entry], at: Int) {
-  require is_heap(heap, is_worse), every entry in heap { not entry.score.is_nan() }
+proof fn first_is_worst<Score: Ordered + Plain>(heap: [Entry<Score>], at: Int) {
+  require is_heap(heap, is_worse), every entry in heap { is_number(entry.score) }
   require 0 <= at < heap.size
   claim not is_worse(heap[at], heap[0])
 
-  if at > 0 { is_below_first(heap, (at - 1) / 2) }
+  if at > 0 { first_is_worst(heap, (at - 1) / 2) }
 }
 
-pub fn Shortlist.best_first(take self) -> List<Entry> {
+pub fn Shortlist.best_first(take self) -> List<Entry<Score>> {
   claim is_permutation(result, (old self).kept())
   claim every later in 0..result.size {
     every earlier in 0..later { not is_worse(result[earlier], result[later]) }
@@ -106,8 +112,8 @@ pub fn Shortlist.best_first(take self) -> List<Entry> {
 
 test "a shortlist is the start of a stable sort" (scores: List<u8>, capacity: u8) {
   entries = List.filled_by(scores.size, place => Entry { score: F64(scores[place] % 8), place })
-  var shortlist = Shortlist(capacity % 8, 0.0)
+  var shortlist = Shortlist(1 + capacity % 8, 0.0)
   for entry in reverse entries { shortlist.offer(entry) }
   sorted = entries.filter(entry => entry.score > 0.0).sorted_by(entry => -entry.score)
-  expect shortlist.best_first() == sorted.first_items(capacity % 8)
+  expect shortlist.best_first() == sorted.first_items(1 + capacity % 8)
 }
