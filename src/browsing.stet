@@ -17,14 +17,15 @@ pub data Request {
 // hardly any and no more than the first book.
 pub fn Moods.browse(self, request: Request) -> List<Profile> fails Problem {
   claim if succeeds {
-    every answer in result { answer.book != @profile(request.like).book }
+    every answer in result { answer.book != request.like }
   }
 
   claim if succeeds {
     every answer in result {
       every tag in request.more {
         if @tag_shares(tag) returns wanted {
-          amount(answer.shares, wanted) > amount(@profile(request.like).shares, wanted)
+          amount(answer.shares.percents, wanted)
+            > amount(@profile(request.like).shares.percents, wanted)
         }
       }
     }
@@ -34,45 +35,240 @@ pub fn Moods.browse(self, request: Request) -> List<Profile> fails Problem {
     every answer in result {
       every tag in request.less {
         if @tag_shares(tag) returns unwanted {
-          is_less(amount(answer.shares, unwanted), amount(@profile(request.like).shares, unwanted))
+          is_less(
+            amount(answer.shares.percents, unwanted),
+            amount(@profile(request.like).shares.percents, unwanted),
+          )
         }
       }
     }
   }
 
-  start = @profile(request.like)
-  more = request.more.map(tag => @tag_shares(tag))
-  less = request.less.map(tag => @tag_shares(tag))
+  // If it knows the book and the tags, it gives the nearest books that go the right way.
+  claim if @wish_of(request) returns wish { succeeds and @are_answers(result, wish, request.count) }
 
-  var target = start.shares.percents.map(percent => 100 * percent)
-  for theme, edit aim in target {
-    shift = more.sum(tag => tag.percents[theme]) - less.sum(tag => tag.percents[theme])
-    aim = max(aim + request.step * shift, 0)
+  wish = @wish_of(request)
+  @answer(wish, request.count)
+}
+
+// A request whose book and tags have been looked up.
+type Wish {
+  place: Int,
+  start: Shares,
+  more: List<Shares>,
+  less: List<Shares>,
+  step: Int where 0 <= it <= 100,
+}
+
+fn Moods.wish_of(self, request: Request) -> Wish fails Problem {
+  claim if succeeds {
+    @is_wish(result)
+      and @shelf.titles[result.place] == request.like
+      and result.step == request.step
+      and @are_shares_of(result.more, request.more)
+      and @are_shares_of(result.less, request.less)
+  }
+
+  claim fails
+    == not (@shelf.titles.has(request.like)
+      and @knows_all(request.more)
+      and @knows_all(request.less))
+
+  place = @place_of(request.like)
+  Wish {
+    place,
+    start: @profile_at(place).shares,
+    more: @shares_of(request.more),
+    less: @shares_of(request.less),
+    step: request.step,
+  }
+}
+
+fn Moods.shares_of(self, tags: [Text]) -> List<Shares> fails Problem {
+  claim succeeds == @knows_all(tags)
+  claim if succeeds {
+    @are_shares_of(result, tags) and result.all(tag => @has_each_theme(tag))
+  }
+
+  var found = List<Shares>()
+  for at, tag in tags {
+    invariant @knows_all(tags[..at]) and @are_shares_of(found, tags[..at])
+    invariant found.all(each => @has_each_theme(each))
+
+    found.push(@tag_shares(tag))
+  }
+
+  found
+}
+
+spec fn Moods.knows_all(self, tags: [Text]) -> Bool {
+  every tag in tags { @knows(tidy(tag)) }
+}
+
+spec fn Moods.are_shares_of(self, shares: [Shares], tags: [Text]) -> Bool {
+  shares.size == tags.size and every at, tag in tags {
+    if @tag_shares(tag) returns its_shares { shares[at] == its_shares }
+  }
+}
+
+spec fn Moods.has_each_theme(self, shares: Shares) -> Bool {
+  shares.percents.size == @theme_count()
+}
+
+spec fn Moods.is_wish(self, wish: Wish) -> Bool {
+  0 <= wish.place < @shelf.titles.size
+    and @has_shares(wish.place, wish.start)
+    and wish.more.all(tag => @has_each_theme(tag))
+    and wish.less.all(tag => @has_each_theme(tag))
+}
+
+// Whether a book has noticeably more of each tag that's wanted, and of each that isn't, noticeably
+// less, or else hardly any and no more.
+spec fn Wish.is_met_by(self, book: [Int]) -> Bool {
+  (every tag in @more { amount(book, tag) >= amount(@start.percents, tag) + 300 })
+    and every tag in @less {
+      amount(book, tag) <= amount(@start.percents, tag) - 300
+        or amount(book, tag) <= min(amount(@start.percents, tag), 300)
+    }
+}
+
+// The starting book's shares, in hundredths of a point, once each tag has moved them a step.
+spec fn Wish.ideal(self) -> [Int] {
+  range_list(0, @start.percents.size).map(theme => {
+    max(100 * @start.percents[theme] + @step * (pull(@more, theme) - pull(@less, theme)), 0)
+  })
+}
+
+spec fn pull(tags: [Shares], theme: Int) -> Int { tags.sum(tag => tag.percents.get(theme) else 0) }
+
+// Whether these are the `count` other books that meet a wish and are nearest to its ideal, in
+// order, or all of them if there are fewer.
+spec fn Moods.are_answers(self, answers: [Profile], wish: Wish, count: Int) -> Bool {
+  any places: List<Int> {
+    @are_at(answers, places) and @are_nearest(places, wish.ideal(), @fitting(wish), count)
+  }
+}
+
+// Whether each book on the shelf would do.
+spec fn Moods.fitting(self, wish: Wish) -> [Bool] {
+  range_list(0, @shelf.titles.size)
+    .map(place => place != wish.place and wish.is_met_by(@percents_of(place)))
+}
+
+spec fn Moods.are_at(self, profiles: [Profile], places: [Int]) -> Bool {
+  profiles.size == places.size and every at, profile in profiles {
+    @shelf.titles.get(places[at]) == profile.book and @has_shares(places[at], profile.shares)
+  }
+}
+
+spec fn Moods.are_nearest(self, places: [Int], target: [Int], fitting: [Bool], count: Int) -> Bool {
+  table = @tree.table()
+  places.size <= count
+    and (every at, place in places {
+      fitting.get(place) == true
+        and every earlier in 0..at { is_nearer(table, target, places[earlier], place) }
+    })
+    and every other, fits in fitting {
+      not fits
+        or places.has(other)
+        or (places.size == count
+          and every place in places { is_nearer(table, target, place, other) })
+    }
+}
+
+fn Moods.answer(self, wish: Wish, count: Size) -> List<Profile> {
+  proved require @is_wish(wish)
+  claim @are_answers(result, wish, count)
+  claim every answer in result {
+    answer.book != @shelf.titles[wish.place] and wish.is_met_by(answer.shares.percents)
   }
 
   // The nearest book to the target may still be gloomier than the start, so each must meet these.
-  conditions =
-    more.map(tag => wanting(start.shares, tag)) + less.map(tag => avoiding(start.shares, tag))
-
-  // One of these may be the book that the request starts from.
-  places = nearby.nearest(@tree, target, conditions, min(request.count, @shelf.titles.size) + 1)
-  var answers = places.map(place => @profile_at(place))
-  answers.retain(found => found.book != start.book)
-  answers.truncate(request.count)
-  if not answers.all(found => {
-    more.all(tag => has_more(found.shares, start.shares, tag))
-      and less.all(tag => has_less(found.shares, start.shares, tag))
-  }) {
-    panic("the tree only gives books that meet the conditions")
+  conditions = wish.conditions()
+  target = wish.target()
+  spec meeting = @meeting(conditions)
+  prove every place, fits in @fitting(wish) {
+    fits == (meeting[place] and place != wish.place)
+  } by {
+    conditions_say_the_wish(wish, conditions, @tree.table().rows[place])
   }
 
-  answers
+  // One of these may be the book that the request starts from.
+  most = min(count, @shelf.titles.size) + 1
+  places = @nearest_places(target, conditions, most)
+  others = without_place(places, wish.place, count)
+  proof leaving_one_out(
+    self,
+    places,
+    target,
+    meeting,
+    most,
+    wish.place,
+    others,
+    @fitting(wish),
+    count,
+  )
+  @profiles_at(others)
+}
+
+fn without_place(places: [Int], unwanted: Int, count: Size) -> List<Int> {
+  claim result == first_others(places, unwanted, count)
+
+  var others = copy places
+  if places.find(unwanted) is some(at) { others.remove(at) }
+  others.truncate(count)
+  others
+}
+
+fn Moods.nearest_places(self, target: [Int], conditions: [Condition], count: Size) -> List<Int> {
+  proved require target.size == @theme_count()
+  claim @are_nearest(result, target, @meeting(conditions), count)
+
+  places = nearby.nearest(@tree, target, conditions, count)
+  prove every place in 0..@shelf.titles.size { @tree.places()[place] == place }
+  places
+}
+
+fn Moods.profiles_at(self, places: [Int]) -> List<Profile> {
+  claim @are_at(result, places)
+
+  places.map(place => @profile_at(place))
+}
+
+fn Wish.target(self) -> List<Int> {
+  claim result == @ideal()
+
+  List.filled_by(@start.percents.size, theme => {
+    max(
+      100 * @start.percents[theme]
+        + @step * (total_share(@more, theme) - total_share(@less, theme)),
+      0,
+    )
+  })
+}
+
+fn total_share(tags: [Shares], theme: Int) -> Int {
+  claim result == pull(tags, theme)
+
+  var total = 0
+  for at, tag in tags {
+    invariant total == pull(tags[..at], theme)
+
+    total += tag.percents[theme]
+  }
+
+  total
+}
+
+fn Wish.conditions(self) -> List<Condition> {
+  claim are_conditions_of(result, self)
+
+  @more.map(tag => wanting(@start, tag)) + @less.map(tag => avoiding(@start, tag))
 }
 
 // How much of a tag a book has, going by their shares of the themes, from 0 to 10,000.
-spec fn amount(book: Shares, tag: Shares) -> Int {
-  range_list(0, book.percents.size)
-    .sum(theme => book.percents[theme] * (tag.percents.get(theme) else 0))
+spec fn amount(book: [Int], tag: Shares) -> Int {
+  range_list(0, book.size).sum(theme => book[theme] * (tag.percents.get(theme) else 0))
 }
 
 // A book that had at most 3% of the greatest amount may stay as it was.
@@ -82,35 +278,22 @@ spec fn is_less(found: Int, start: Int) -> Bool { found < start or found == star
 // any book that's a little more of a mystery would be "more cozy".
 const noticeable = 300
 
-fn has_more(found: Shares, start: Shares, tag: Shares) -> Bool {
-  claim if result { amount(found, tag) > amount(start, tag) }
-
-  level(found, tag) >= least_wanted(start, tag)
-}
-
-fn least_wanted(start: Shares, tag: Shares) -> Int { level(start, tag) + noticeable }
-
 fn wanting(start: Shares, tag: Shares) -> Condition {
-  Condition { weights: tag.percents, least: least_wanted(start, tag) }
-}
+  claim is_wanting(result, start, tag)
 
-fn has_less(found: Shares, start: Shares, tag: Shares) -> Bool {
-  claim if result { is_less(amount(found, tag), amount(start, tag)) }
-
-  level(found, tag) <= most_allowed(start, tag)
-}
-
-fn most_allowed(start: Shares, tag: Shares) -> Int {
-  before = level(start, tag)
-  max(before - noticeable, min(before, noticeable))
+  Condition { weights: tag.percents, least: level(start, tag) + noticeable }
 }
 
 fn avoiding(start: Shares, tag: Shares) -> Condition {
-  Condition { weights: tag.percents.map(percent => -percent), least: -most_allowed(start, tag) }
+  claim is_avoiding(result, start, tag)
+
+  before = level(start, tag)
+  most = max(before - noticeable, min(before, noticeable))
+  Condition { weights: tag.percents.map(percent => -percent), least: -most }
 }
 
 fn level(book: Shares, tag: Shares) -> Int {
-  claim result == amount(book, tag)
+  claim result == amount(book.percents, tag)
 
   var total = 0
   for theme, percent in book.percents { total += percent * tag.percents[theme] }
@@ -120,10 +303,18 @@ fn level(book: Shares, tag: Shares) -> Int {
 // Returns how a tag is divided among the themes. A spoiler fails just as a tag that nobody used
 // does.
 pub fn Moods.tag_shares(self, tag: Str) -> Shares fails Problem {
+  claim succeeds == @knows(tidy(tag))
+  claim if succeeds { @has_each_theme(result) }
+
   tidied = tidy(tag)
   place = @tags.partition_point(known => known < tidied)
   if @tags.get(place) != tidied { fail :unknown_tag(tag) }
   from_floats(@mixtures.weights_of(place)) else fail :unknown_tag(tag)
+}
+
+// Whether a tidy spelling was factored, and has some weight in a theme.
+spec fn Moods.knows(self, tidied: Text) -> Bool {
+  any place, tag in @tags { tag == tidied and @mixtures.has_weight(place) }
 }
 
 // Mixes tags by their parts, such as two of "cozy" to one of "mystery", for `nearest` to search by.
@@ -140,6 +331,11 @@ pub fn Moods.blend(self, parts: [(Str, u32)]) -> Shares fails Problem {
 pub fn Moods.nearest(self, mixture: Shares, count: Size = 5) -> List<Profile> {
   require mixture.percents.size == @theme_count()
 
-  target = mixture.percents.map(percent => 100 * percent)
-  nearby.nearest(@tree, target, [], count).map(place => @profile_at(place))
+  spec target = mixture.percents.map(percent => 100 * percent)
+
+  claim any places: List<Int> {
+    @are_at(result, places) and @are_nearest(places, target, @meeting([]), count)
+  }
+
+  @profiles_at(@nearest_places(mixture.percents.map(percent => 100 * percent), [], count))
 }

@@ -54,8 +54,19 @@ pub fn Mixtures.new(
 
 // Returns a tag's weight in each theme.
 pub fn Mixtures.weights_of(self, tag: Int) -> List<F64> {
+  claim result.size == @theme_count
+  claim result.any(weight => weight > 0.0) == @has_weight(tag)
+
   rank = Int(@ranks[tag])
   @blocks.chunk(rank / block_size, @theme_count).map(block => block[rank % block_size])
+}
+
+pub spec fn Mixtures.has_weight(self, tag: Int) -> Bool {
+  rank = @ranks.get(tag) else return false
+  any theme in 0..@theme_count {
+    @blocks.get(rank / block_size * @theme_count + theme) is some(block)
+      and block[rank % block_size] > 0.0
+  }
 }
 
 // Rounding can take a sum of 100 shares of a weight past that weight, but by far less than this.

@@ -1,9 +1,9 @@
 // The themes that were found in a tally, and each book's shares of them.
 
-part browsing, describing, proofs/describing, proofs/model
+part browsing, describing, proofs/browsing, proofs/describing, proofs/model
 
 import parallel
-import ./conditions { Condition }
+import ./conditions { Condition, meets_all, weighted }
 import ./counting { is_tidy_row, members_in }
 import ./factor { Factor, Lanes, lanes, prefetch_all }
 import ./factoring { Factoring, Fit, Options }
@@ -197,7 +197,11 @@ spec fn Moods.is_profile(self, profile: Profile) -> Bool {
 }
 
 spec fn Moods.has_shares(self, place: Int, shares: Shares) -> Bool {
-  shares.percents == row_of(@percents, place, @theme_count()).map(percent => Int(percent))
+  shares.percents == @percents_of(place)
+}
+
+spec fn Moods.percents_of(self, place: Int) -> [Int] {
+  row_of(@percents, place, @theme_count()).map(percent => Int(percent))
 }
 
 fn Moods.place_of(self, book: Str) -> Int fails Problem {

@@ -40,12 +40,13 @@ pub fn from_floats(weights: [F64]) -> Shares? {
   require weights.all(weight => weight.is_finite() and weight >= 0.0)
 
   claim if result is some(shares) { shares.percents.size == weights.size }
+  claim (result is not none) == weights.any(weight => weight > 0.0)
 
   largest = try weights.max()
   if largest == 0.0 { return none }
-  Shares.of(weights.map(weight => {
-    (weight / largest * full_scale).round().to_int() else panic("it's at most full_scale")
-  }))
+  parts = weights.map(weight => scaled(weight, largest) else panic("it's at most full_scale"))
+  prove any at, weight in weights { weight == largest and parts[at] > 0 }
+  Shares.of(parts)
 }
 
 // Writes the percents that `from_floats` would give, for rounding many books. The largest weight
@@ -86,7 +87,9 @@ inline fn largest_of(weights: [F64]) -> F64 {
 
 inline fn scaled(weight: F64, largest: F64) -> Int? {
   claim if result is some(part) { (F64(part) - weight / largest * 1e9).abs() <= 0.501 }
+  claim if weight == largest and largest > 0.0 and largest.is_finite() { result == 1_000_000_000 }
 
+  prove if weight == largest and largest > 0.0 and largest.is_finite() { weight / largest == 1.0 }
   (weight / largest * full_scale).round().to_int(0, 1_000_000_000)
 }
 

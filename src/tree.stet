@@ -106,7 +106,13 @@ pub fn Tree.new(percents: [u8], book_count: Size, theme_count: Size) -> Tree {
 
   spec rows = range_list(0, book_count).map(place => row_of(percents, place, theme_count))
   places = List.filled_by(book_count, place => u32(place))
-  group(places, percents, theme_count, proof_only(Table { rows, theme_count })).tree
+  table: ProofOnly<Table> = proof_only(Table { rows, theme_count })
+
+  // Only this level is shared among cores, since the prover can't follow a recursion in a closure.
+  parts = divide(places, percents, theme_count)
+  groups = parallel.map(parts, part => group(part, percents, theme_count, table))
+  prove every k, each in groups { each.is_of(parts[k], table) }
+  branch_of(groups, theme_count, proof_only(parts), proof_only(places), table).tree
 }
 
 type Group { tree: Tree, lows: List<u8>, highs: List<u8>, earliest: u32 }
@@ -131,10 +137,14 @@ fn group(places: [u32], percents: [u8], theme_count: Size, table: ProofOnly<Tabl
 
   if places.size <= leaf_size { return leaf_of(places, percents, theme_count, table) }
   parts = divide(places, percents, theme_count)
+  var groups = List<Group>()
+  for at, part in parts {
+    invariant groups.size == at and every k, each in groups { each.is_of(parts[k], table) }
 
-  // allow(may-not-terminate): `split` leaves books on both sides, so each part is smaller
-  groups = parallel.map(parts, part => group(part, percents, theme_count, table))
-  prove every k, each in groups { each.is_of(parts[k], table) }
+    // allow(may-not-terminate): `split` leaves books on both sides, so each part is smaller
+    groups.push(group(part, percents, theme_count, table))
+  }
+
   branch_of(groups, theme_count, proof_only(parts), proof_only(places), table)
 }
 
