@@ -5,7 +5,7 @@ import random
 import ./factor { Factor }
 import ./multiplying { Plan }
 import ./sparse { Sparse }
-import ./update { Updater }
+import ./update { Updater, are_weights, is_weight }
 
 pub data Options {
   // The most themes to find. There are fewer if the tags don't support so many.
@@ -34,14 +34,28 @@ pub data Fit {
 // The table is roughly `books` times the transpose of `tags`.
 pub data Factoring { books: Factor, tags: Factor, fit: Fit }
 
+spec fn Factoring.has_weights(self) -> Bool {
+  are_weights(@books.blocks) and are_weights(@tags.blocks)
+}
+
+spec fn has_weights(table: Sparse<F32>) -> Bool {
+  every cell in table.cells { is_weight(cell.value) }
+}
+
 // The table's rows must have a length of 1.
 pub fn factorize(take table: Sparse<F32>, options: Options) -> Factoring {
   require table.row_count() >= 1, table.column_count >= 1
 
+  // If the table's numbers are finite and not negative, so are those of both factors.
+  claim if has_weights(old table) { result.has_weights() }
+
+  spec had_weights = has_weights(table)
   theme_count = min(options.themes, min(table.row_count(), table.column_count))
   (by_book, by_tag, guesses) = prepare(table, theme_count, options)
   var best = search(by_book, by_tag, guessed_tags(guesses[0], theme_count), options)
   for guess in guesses[1..] {
+    invariant if had_weights { best.has_weights() }
+
     found = search(by_book, by_tag, guessed_tags(guess, theme_count), options)
     if found.fit.explained > best.fit.explained { best = found }
   }
@@ -56,15 +70,16 @@ fn prepare(
   theme_count: Size,
   options: Options,
 ) -> (Plan, Plan, List<Sparse<F32>>) {
+  claim if has_weights(old table) {
+    every guess in result.2 { has_weights(guess) }
+  }
+
   ((by_book, guesses), by_tag) = parallel.both_complete(
     () => {
       transposed = table.transposed()
       parallel.both_complete(
         () => Plan(transposed),
-        () => {
-          var rng = random.new(options.seed)
-          List.filled_by(options.tries, _ => first_guess(table, transposed, theme_count, edit rng))
-        },
+        () => first_guesses(table, transposed, theme_count, options),
       )
     },
     () => Plan(table),
@@ -73,21 +88,56 @@ fn prepare(
   (by_book, by_tag, guesses)
 }
 
+fn first_guesses(
+  by_book: Sparse<F32>,
+  by_tag: Sparse<F32>,
+  theme_count: Size,
+  options: Options,
+) -> List<Sparse<F32>> {
+  claim if has_weights(by_book) {
+    every guess in result { has_weights(guess) }
+  }
+
+  var rng = random.new(options.seed), guesses = List<Sparse<F32>>()
+  for _ in 0..options.tries {
+    invariant if has_weights(by_book) {
+      every guess in guesses { has_weights(guess) }
+    }
+
+    guesses.push(first_guess(by_book, by_tag, theme_count, edit rng))
+  }
+
+  guesses
+}
+
 fn guessed_tags(guess: Sparse<F32>, theme_count: Size) -> Factor {
+  claim if has_weights(guess) { are_weights(result.blocks) }
+
   var tags = Factor.zeros(guess.column_count, theme_count)
   for theme in 0..guess.row_count() {
-    for cell in guess.row(theme) { tags.at(cell.column, theme) = cell.value }
+    invariant if has_weights(guess) { are_weights(tags.blocks) }
+
+    for cell in guess.row(theme) {
+      invariant if has_weights(guess) { are_weights(tags.blocks) }
+
+      tags.at(cell.column, theme) = cell.value
+    }
   }
 
   tags
 }
 
 fn search(by_book: Plan, by_tag: Plan, take tags: Factor, options: Options) -> Factoring {
+  claim if are_weights(old tags.blocks) { result.has_weights() }
+
+  spec had_weights = are_weights(tags.blocks)
   var books = Factor.zeros(by_book.row_count, tags.theme_count), updater = Updater(tags)
 
   // The books start at zero and explain nothing, so the gains add up to all that's explained.
   var explained = 0.0, rounds = 0, has_settled = false
   while rounds < options.max_rounds and not has_settled {
+    invariant if had_weights { are_weights(books.blocks) and are_weights(tags.blocks) }
+
     gain = updater.update(edit books, by_book, tags) + updater.update(edit tags, by_tag, books)
     explained += gain
     has_settled = gain <= options.min_gain * explained
@@ -109,10 +159,14 @@ fn first_guess(
   theme_count: Size,
   edit rng: random.Rng,
 ) -> Sparse<F32> {
+  claim if has_weights(by_book) { has_weights(result) }
+
   var guess = Sparse<F32>(by_book.column_count)
   var distances = List.filled(by_book.row_count(), 1.0)
   var likenesses = List.filled(by_book.row_count(), F32(0))
   for _ in 0..theme_count {
+    invariant if has_weights(by_book) { has_weights(guess) }
+
     picked = by_book.row(rng.weighted(distances) else break)
     guess.push_row(picked)  // allow(slow-guard): it's one row for each theme
     likenesses.fill(0.0)

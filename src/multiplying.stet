@@ -5,8 +5,8 @@
 // column. The order of the terms within each sum doesn't depend on the groups.
 
 import parallel
-import ./factor { Factor, Lanes, add_scaled, lanes, prefetch_all, run_size }
-import ./sparse { Sparse, starts_of }
+import ./factor { Factor, Lanes, add_scaled, lanes, prefetch_all, run_size, widest }
+import ./sparse { Sparse, never_fall, starts_of }
 
 // Each run of a row's cells has this many sums, so that a multiply-add needn't wait for the one
 // before. The cells take turns, and any that are left over go to the first.
@@ -44,6 +44,63 @@ pub type Plan {
   // They're in order, and each band's start at its entry of `long_starts`.
   long_rows: List<LongRow>,
   long_starts: List<Size>,
+  // Where each long group's runs start, and then where the last one's end.
+  run_starts: List<Size>,
+}
+  claim @bands.size == @row_count.ceil_div(band_size) and @long_starts.size == @bands.size + 1
+  claim never_fall(@long_starts) and @long_starts[@bands.size] == @long_rows.size
+  claim every band in @bands { band.run_count == band_size }
+  claim @run_starts.size == @long_groups.size + 1
+    and @run_starts[0] == 0
+    and never_fall(@run_starts)
+  claim every at, group in @long_groups { @run_starts[at + 1] == @run_starts[at] + group.run_count }
+  claim @run_starts[@long_groups.size] <= u32.max_value()
+  claim every each in @long_rows { each.is_within(@run_starts[@long_groups.size]) }
+  claim every group in @bands + @long_groups { stays_in_range(group, @steps, @column_count) }
+
+spec fn stays_in_range(group: Group, steps: [Step], column_count: Int) -> Bool {
+  group.start <= group.end <= steps.size
+    and are_in_range(steps[group.start..group.end], column_count, group.run_count)
+}
+
+// Whether each step reads a row that the factor has, and adds it to a sum that there is.
+spec fn are_in_range(steps: [Step], column_count: Int, run_count: Int) -> Bool {
+  every at, step in steps {
+    step.sum < chains * run_count and travel(steps, at + 1) < column_count
+  }
+}
+
+// The column that the first `count` steps get to.
+spec fn travel(steps: [Step], count: Int) -> Int {
+  claim result >= 0
+
+  step = steps.get(count - 1) else return 0
+  travel(steps, count - 1) + step.stride
+}
+
+fn LongRow.is_within(self, run_count: Size) -> Bool {
+  @row >= 0 and 0 <= @first_run <= run_count and 0 <= @run_count <= run_count - @first_run
+}
+
+pub spec fn Plan.long_run_count(self) -> Int { @run_starts[@long_groups.size] }
+
+// A plan is made once and used in every round, so its layout is checked when it's made.
+fn check_range(group: Group, steps: [Step], column_count: Size) -> Bool {
+  claim if result { stays_in_range(group, steps, column_count) }
+
+  own = steps[group.start..group.end]
+  var column = 0
+  for at, step in own {
+    invariant column == travel(own, at)
+    invariant every done in 0..at {
+      own[done].sum < chains * group.run_count and travel(own, done + 1) < column_count
+    }
+
+    column += step.stride
+    if column >= column_count or step.sum >= chains * group.run_count { return false }
+  }
+
+  true
 }
 
 // A group that's being filled.
@@ -54,6 +111,8 @@ type Cursor { draft: u32, run: u16, turn: u16 = 0, cells_left: Size }
 
 // It takes the table's transpose, which has the cells in order of column.
 pub fn Plan.new(by_column: Sparse<F32>) -> Plan {
+  claim result.row_count == by_column.column_count and result.column_count == by_column.row_count()
+
   sizes = by_column.column_sizes()
   band_count = sizes.size.ceil_div(band_size)
   var drafts = List.filled(band_count, Draft { run_count: band_size }), cursors = List<Cursor>()
@@ -74,14 +133,28 @@ pub fn Plan.new(by_column: Sparse<F32>) -> Plan {
     run_count: drafts[at].run_count,
   })
 
+  (bands, long_groups) = (groups[..band_count], groups[band_count..])
+  run_starts = starts_of(long_groups.map(group => Size(group.run_count)))
+  long_starts = starts_of(long_counts)
+  run_count = run_starts[long_groups.size]
+  if not (groups.all(group => check_range(group, steps, by_column.row_count()))
+      and bands.all(band => band.run_count == band_size)
+      and long_starts.size == band_count + 1
+      and long_starts[band_count] == long_rows.size
+      and run_count <= u32.max_value()
+      and long_rows.all(each => each.is_within(run_count))) {
+    panic("a plan's steps and runs are all in range")
+  }
+
   Plan {
     row_count: sizes.size,
     column_count: by_column.row_count(),
     steps,
-    bands: groups[..band_count],
-    long_groups: groups[band_count..],
+    bands,
+    long_groups,
     long_rows,
-    long_starts: starts_of(long_counts),
+    long_starts,
+    run_starts,
   }
 }
 
@@ -181,9 +254,22 @@ inline fn Cursor.next_sum(edit self) -> u16 {
 
 // Works out the product of each run of each long row, for `band_products` to add up.
 pub fn Plan.long_products(self, fixed: Factor, edit products: List<Lanes>) {
-  var bounds: List<Int> = [0]
-  for at, group in @long_groups { bounds.push(bounds[at] + group.run_count * fixed.width) }
+  require fixed.row_count == @column_count, fixed.width <= widest
+  claim never panics
+  claim products.size >= @long_run_count() * fixed.width
+
+  bounds = @run_starts.map(start => Int(start) * fixed.width)
   products.grow_to(bounds[@long_groups.size], [F32(0); lanes])
+  prove every at, group in @long_groups {
+    0 <= bounds[at] <= bounds[at + 1] <= products.size
+      and bounds[at + 1] - bounds[at] == group.run_count * fixed.width
+      and stays_in_range(group, @steps, @column_count)
+  } by {
+    scaling_keeps_order(@run_starts[at], @run_starts[at + 1], fixed.width)
+    scaling_keeps_order(@run_starts[at + 1], @long_run_count(), fixed.width)
+    prove (@bands + @long_groups)[@bands.size + at] == group
+  }
+
   parallel.parts(
     edit products,
     bounds,
@@ -192,6 +278,11 @@ pub fn Plan.long_products(self, fixed: Factor, edit products: List<Lanes>) {
 }
 
 inline fn LongRow.runs(self, long_products: [Lanes], width: Size) -> [Lanes] {
+  proved require @first_run >= 0 and @run_count >= 0 and width >= 1
+  proved require (@first_run + @run_count) * width <= long_products.size
+  claim never panics
+  claim result.size == @run_count * width
+
   long_products[@first_run * width..(@first_run + @run_count) * width]
 }
 
@@ -207,7 +298,19 @@ pub simd fn Plan.band_products(
   long_products: [Lanes],
   edit products: [Lanes],
 ) {
+  require 0 <= band < @row_count.ceil_div(band_size), fixed.row_count == @column_count
+  require fixed.width <= widest, products.size == band_size * fixed.width
+  proved require long_products.size >= @long_run_count() * fixed.width
+  claim never panics
+
   width = fixed.width
+  prove every each in @long_rows {
+    (each.first_run + each.run_count) * width <= long_products.size
+  } by {
+    scaling_keeps_order(each.first_run + each.run_count, @long_run_count(), width)
+  }
+
+  prove (@bands + @long_groups)[band] == @bands[band]
   for each in @long_rows_in(band) { prefetch_all(each.runs(long_products, width)) }
 
   @multiply(@bands[band], fixed, edit products)
@@ -227,6 +330,10 @@ pub simd fn Plan.band_products(
 
 // Fills `products` with a row for each of a group's runs.
 simd fn Plan.multiply(self, group: Group, fixed: Factor, edit products: [Lanes]) {
+  proved require stays_in_range(group, @steps, fixed.row_count)
+  proved require products.size == group.run_count * fixed.width
+  claim never panics
+
   steps = @steps[group.start..group.end]
 
   // A literal width unrolls the inner loops, for up to 32 themes.
@@ -242,14 +349,31 @@ simd fn Plan.multiply(self, group: Group, fixed: Factor, edit products: [Lanes])
 const steps_ahead = 128
 
 inline fn multiply_steps(steps: [Step], blocks: [Lanes], width: Size, edit products: [Lanes]) {
+  proved require width >= 1 and products.size % width == 0 and blocks.size % width == 0
+  proved require are_in_range(steps, blocks.size / width, products.size / width)
+  claim never panics
+
+  prove every at, step in steps {
+    (travel(steps, at + 1) + 1) * width <= blocks.size
+      and (step.sum + 1) * width <= chains * products.size
+  } by {
+    scaling_keeps_order(travel(steps, at + 1), blocks.size / width, width)
+    scaling_keeps_order(step.sum, chains * (products.size / width), width)
+  }
+
   var start = 0, later_start = 0
-  for step in steps.first_items(steps_ahead) {
+  for at, step in steps.first_items(steps_ahead) {
+    invariant later_start == travel(steps, at) * width
+
     later_start += Int(step.stride) * width
     prefetch_all(blocks[later_start..later_start + width])
   }
 
   var sums = List.filled(chains * products.size, [F32(0); lanes])
   for at, step in steps {
+    invariant sums.size == chains * products.size and start == travel(steps, at) * width
+    invariant later_start == travel(steps, min(at + steps_ahead, steps.size)) * width
+
     if steps.get(at + steps_ahead) is some(later) {
       later_start += Int(later.stride) * width
       prefetch_all(blocks[later_start..later_start + width])

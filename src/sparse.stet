@@ -20,7 +20,7 @@ pub spec fn never_fall(starts: [Size]) -> Bool {
 
 // Makes a matrix with no rows.
 pub fn Sparse.new(column_count: Size) -> Sparse<T> {
-  claim result.row_count() == 0 and result.column_count == column_count
+  claim result.row_count() == 0 and result.cells.is_empty() and result.column_count == column_count
 
   Sparse { column_count, starts: [0], cells: [] }
 }
@@ -32,7 +32,7 @@ pub fn Sparse.push_row(edit self, row: [Cell<T>]) {
 
   claim @row_count() == rows + 1 and identical(@row(rows), row)
   claim every earlier in 0..rows { identical(@row(earlier), (old self).row(earlier)) }
-  claim @column_count == old @column_count
+  claim @column_count == old @column_count and identical(@cells, old @cells + row)
 
   @cells.extend(row)
   @starts.push(@cells.size)

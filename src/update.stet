@@ -6,26 +6,65 @@
 
 import parallel
 import ./factor {
-  Factor, Lanes, Tile, add_scaled, gram_tiles, lanes, prefetch_all, run_size, total_gram,
+  Factor, Lanes, Tile, add_scaled, gram_tiles, lanes, prefetch_all, run_size, tiles_before,
+  total_gram, widest,
 }
 import ./multiplying { Plan, band_size }
 
 // A smaller weight becomes zero. Otherwise it could dwindle to a subnormal float, which is slow.
 const least_weight: F32 = 1e-9
 
+// No weight gets past a billion, since the table's are at most 1 and the other factor's are 0 or
+// over `least_weight`. That can't be proved through the rounding, so a far higher cap stands in.
+const greatest_weight: F32 = 1e15
+
+pub spec fn is_weight(number: F32) -> Bool { 0.0 <= number <= greatest_weight }
+
+// Whether every number is finite, and none is negative.
+pub spec fn are_weights(blocks: [Lanes]) -> Bool {
+  every block in blocks {
+    every k in 0..lanes { is_weight(block[k]) }
+  }
+}
+
+spec fn are_wide_weights(rows: [[F32; wide]]) -> Bool {
+  every row in rows {
+    every k in 0..wide { is_weight(row[k]) }
+  }
+}
+
+spec fn are_turned_weights(strips: [Strip]) -> Bool {
+  every strip in strips { are_wide_weights(strip) }
+}
+
 const bands_per_run = run_size / band_size
 
 // What one update leaves for the next, whose `fixed` must be this one's `target`.
-pub type Updater { gram: List<F32>, long_products: List<Lanes> = [] }
+pub type Updater {
+  pub readonly theme_count: Size,
+  gram: List<F32>,
+  long_products: List<Lanes> = [],
+}
+  claim @gram.size == @theme_count * @theme_count
 
 // Takes the first update's `fixed`.
-pub fn Updater.new(fixed: Factor) -> Updater { Updater { gram: fixed.gram() } }
+pub fn Updater.new(fixed: Factor) -> Updater {
+  claim result.theme_count == fixed.theme_count
+
+  Updater { theme_count: fixed.theme_count, gram: fixed.gram() }
+}
 
 // Updates every row of `target`, and returns how much the squared error fell.
 pub fn Updater.update(edit self, edit target: Factor, table: Plan, fixed: Factor) -> F64 {
   require target.row_count == table.row_count, fixed.row_count == table.column_count
-  require target.theme_count == fixed.theme_count
+  require target.theme_count == @theme_count, fixed.theme_count == @theme_count
 
+  // Every index is in range, and the weights stay finite and not negative.
+  claim never panics
+  claim if are_weights(old target.blocks) { are_weights(target.blocks) }
+
+  spec were_weights = are_weights(target.blocks)
+  prove @theme_count <= widest * lanes
   table.long_products(fixed, edit @long_products)
   width = fixed.width
   (run_count, blocks_per_run) = (target.row_count.ceil_div(run_size), run_size * width)
@@ -33,6 +72,10 @@ pub fn Updater.update(edit self, edit target: Factor, table: Plan, fixed: Factor
   var tiles = List.filled(run_count, List<Tile>())
   edit blocks = target.blocks[..]
   parallel.each_index(run_count, run => {
+    invariant if were_weights { are_weights(blocks) }
+    invariant every done in 0..run { tiles[done].size == tiles_before(width, width) }
+
+    proof run_has_rows(run, target.row_count, width)
     edit rows = blocks.chunk_up_to(run, blocks_per_run)
     edit run_gains = gains.chunk(run, bands_per_run)
     @update_run(edit rows, run, table, fixed, edit run_gains)
@@ -43,6 +86,17 @@ pub fn Updater.update(edit self, edit target: Factor, table: Plan, fixed: Factor
 
   @gram = total_gram(tiles, target.theme_count)
   gains.sum()
+}
+
+proof fn run_has_rows(run: Int, row_count: Int, width: Int) {
+  require run >= 0, run * run_size < row_count, width >= 1
+
+  spec (start, size) = (run * (run_size * width), row_count * width)
+  claim start + width <= size
+  claim min(run_size * width, size - start) == min(run_size, row_count - run * run_size) * width
+
+  scaling_keeps_order(run * run_size, row_count, width)
+  scaling_keeps_order(run_size, row_count - run * run_size, width)
 }
 
 // Within a row each theme waits for the one before, but rows are independent. So a band of rows is
@@ -60,19 +114,39 @@ fn Updater.update_run(
   fixed: Factor,
   edit gains: [F64],
 ) {
+  spec row_count = min(run_size, table.row_count - run * run_size)
+
+  require fixed.theme_count == @theme_count, fixed.row_count == table.column_count
+  require fixed.width <= widest, gains.size == bands_per_run
+  proved require run >= 0 and row_count >= 1 and rows.size == row_count * fixed.width
+  proved require @long_products.size >= table.long_run_count() * fixed.width
+  claim never panics
+  claim if are_weights(old rows) { are_weights(rows) }
+
+  spec were_weights = are_weights(rows)
   width = fixed.width
   var products = List.filled(band_size * width, [F32(0); lanes])
   var turned_products = List.filled(lanes * width, [[F32(0); wide]; vectors])
   var turned_weights = List.filled(lanes * width, [[F32(0); wide]; vectors])
-  for band in 0..rows.size.ceil_div(products.size) {
+  for band in 0..(rows.size / width).ceil_div(band_size) {
+    invariant products.size == band_size * width
+    invariant turned_products.size == lanes * width and turned_weights.size == lanes * width
+    invariant if were_weights { are_weights(rows) and are_turned_weights(turned_weights) }
+
+    prove rows.size / width == row_count
+    proof scaling_keeps_order(band * band_size, row_count, width)
     edit weights = rows.chunk_up_to(band, products.size)
     prefetch_all(weights)
     table.band_products(run * bands_per_run + band, fixed, @long_products, edit products)
     turn(products, width, edit turned_products)
 
-    // The last band may be short. It's padded with leftovers, which are worked on and then ignored.
+    // The last band may be short. It's padded with zeros, which are worked on and then ignored.
     is_short = weights.size < products.size
-    if is_short { products[..weights.size].copy_from(weights) }
+    if is_short {
+      products.fill([F32(0); lanes])
+      products[..weights.size].copy_from(weights)
+    }
+
     turn(if is_short { products[..] } else { weights }, width, edit turned_weights)
     falls = sweep(edit turned_weights[..fixed.theme_count], turned_products, @gram)
     if is_short {
@@ -90,11 +164,23 @@ fn Updater.update_run(
 
 // Copies a band of rows, each of `width` blocks, into a Strip for each theme.
 simd fn turn(rows: [Lanes], width: Size, edit turned: [Strip]) {
+  spec were_weights = are_weights(rows) and are_turned_weights(old turned)
+
+  require rows.size == band_size * width, turned.size == lanes * width
+  claim never panics
+  claim if were_weights { are_turned_weights(turned) }
+
   for vector in 0..vectors {
+    invariant if were_weights { are_turned_weights(turned) }
+
     some_rows = rows.chunk(vector, wide * width)
     for block in 0..width {
+      invariant if were_weights { are_turned_weights(turned) }
+
       var pairs = [[F32(0); wide]; lanes]
       for i in 0..lanes {
+        invariant if were_weights { are_wide_weights(pairs) }
+
         (low, high) = (some_rows[i * width + block], some_rows[(i + lanes) * width + block])
         for k in 0..wide {
           pairs[i][k] = if k < lanes { low[k % lanes] } else { high[k % lanes] }
@@ -109,14 +195,26 @@ simd fn turn(rows: [Lanes], width: Size, edit turned: [Strip]) {
 }
 
 simd fn turn_back(turned: [Strip], width: Size, edit rows: [Lanes]) {
+  spec were_weights = are_weights(old rows) and are_turned_weights(turned)
+
+  require rows.size == band_size * width, turned.size == lanes * width
+  claim never panics
+  claim if were_weights { are_weights(rows) }
+
   for vector in 0..vectors {
+    invariant if were_weights { are_weights(rows) }
+
     edit some_rows = rows.chunk(vector, wide * width)
     for block in 0..width {
+      invariant if were_weights { are_weights(some_rows) }
+
       var pairs = [[F32(0); wide]; lanes]
       strips = turned.chunk(block, lanes)
       for i in 0..lanes { pairs[i] = strips[i][vector] }
       transpose_halves(edit pairs)
       for i in 0..lanes {
+        invariant if were_weights { are_weights(some_rows) }
+
         var low = [F32(0); lanes], high = [F32(0); lanes]
         for k in 0..lanes { low[k] = pairs[i][k] }
         for k in 0..lanes { high[k] = pairs[i][lanes + k] }
@@ -133,10 +231,17 @@ inline fn transpose_halves(edit rows: [[F32; wide]; lanes]) {
 }
 
 inline fn shuffled(rows: [[F32; wide]; lanes]) -> [[F32; wide]; lanes] {
+  claim never panics
+  claim if are_wide_weights(rows) { are_wide_weights(result) }
+
   var mixed = [[F32(0); wide]; lanes]
   for i in 0..4 {
+    invariant if are_wide_weights(rows) { are_wide_weights(mixed) }
+
     (a, b) = (rows[i], rows[i + 4])
     for k in 0..wide {
+      invariant if are_wide_weights(rows) { are_wide_weights(mixed) }
+
       from = (k / 8) * 8 + (k % 8) / 2
       mixed[2 * i][k] = if k % 2 == 0 { a[from] } else { b[from] }
       mixed[2 * i + 1][k] = if k % 2 == 0 { a[from + 4] } else { b[from + 4] }
@@ -148,8 +253,16 @@ inline fn shuffled(rows: [[F32; wide]; lanes]) -> [[F32; wide]; lanes] {
 
 // Sets each theme's weight in turn, and returns how much each lane's squared error fell.
 simd fn sweep(edit weights: [Strip], products: [Strip], gram: [F32]) -> Strip {
+  spec were_weights = are_turned_weights(old weights)
+
+  require products.size >= weights.size, gram.size == weights.size * weights.size
+  claim never panics
+  claim if were_weights { are_turned_weights(weights) }
+
   var gains = [[F32(0); wide]; vectors]
   for theme in 0..weights.size {
+    invariant if were_weights { are_turned_weights(weights) }
+
     overlaps = gram.chunk(theme, weights.size)
     square = overlaps[theme]
 
@@ -163,11 +276,16 @@ simd fn sweep(edit weights: [Strip], products: [Strip], gram: [F32]) -> Strip {
     }
 
     for i in 0..vectors {
+      invariant if were_weights { are_turned_weights(weights) }
+
       (before, product) = (old_weights[i], products[theme][i])
       var after = [F32(0); wide]
       for k in 0..wide {
+        invariant every each in 0..wide { is_weight(after[each]) }
+
         best = (product[k] - others[i][k]) / square
-        after[k] = if best >= least_weight { best } else { 0.0 }
+        capped = if best > greatest_weight { greatest_weight } else { best }
+        after[k] = if capped >= least_weight { capped } else { 0.0 }
         gains[i][k] += square * (before[k] - after[k]) * (before[k] + after[k] - 2.0 * best)
       }
 
