@@ -79,3 +79,34 @@ test "transposing swaps rows and columns" (seed: u32, rows: Side, columns: Side)
   swapped = List.filled_by(columns, column => dense.map(row => row[column]))
   expect plain.of_sparse(table.transposed()) == swapped
 }
+
+// The second update takes its Gram matrix from the first one's runs.
+test "two updates in turn match, over several runs of rows and more runs than parts" {
+  (rows, columns, themes) = each((600, 30, 24), (17 * run_size + 1, 4, 3))
+  var rng = random.new(1)
+  table = random_table(edit rng, rows, columns, 0.5)
+  flipped = table.transposed()
+  var books = random_factor(edit rng, rows, themes), tags = random_factor(edit rng, columns, themes)
+  (old_books, old_tags) = (plain.of_factor(books), plain.of_factor(tags))
+
+  var updater = Updater(tags)
+  _ = updater.update(edit books, Plan(flipped), tags)
+  _ = updater.update(edit tags, Plan(table), books)
+  new_books = plain.of_factor(books)
+  plain.expect_close(
+    new_books,
+    plain.updated(old_books, plain.of_sparse(table), old_tags),
+    old_books,
+  )
+  expected = plain.updated(old_tags, plain.of_sparse(flipped), new_books)
+  plain.expect_close(plain.of_factor(tags), expected, old_tags)
+}
+
+test "the faintest theme makes the largest weight, which is far below the cap" {
+  var table = Sparse<F32>(1), fixed = Factor.zeros(1, 1), target = Factor.zeros(1, 1)
+  table.push_row([Cell { column: 0, value: 1.0 }])
+  fixed.at(0, 0) = least_weight
+  var updater = Updater(fixed)
+  _ = updater.update(edit target, Plan(table.transposed()), fixed)
+  expect F64(target.at(0, 0)).is_near(1e9, 1e3) and 1000.0 * target.at(0, 0) < greatest_weight
+}
