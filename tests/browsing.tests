@@ -80,3 +80,15 @@ test "the answers are all the books that go the right way, nearest first" (seed:
 
   expect found.browse(Request { like, more: [wanted], less: [unwanted], count: 99 }) == expected
 }
+
+test "a request may name a tag thousands of times, and ask for any number of books" {
+  found = small_moods()
+  request = Request {
+    like: "Ashes",
+    more: List<Text>.filled(5000, "adventure"),
+    count: Size.max_items(),
+  }
+
+  expect titles(found.browse(request)) == ["Pirates", "Summit", "Voyage", "Wreck"]
+  expect found.browse(Request { ..request, count: 0 }).is_empty()
+}
