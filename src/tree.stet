@@ -99,6 +99,7 @@ pub spec fn is_table_of(table: Table, percents: [u8], theme_count: Int) -> Bool 
 
 // `percents` has a row for each book, which totals 100. A book's place is the number of its row.
 pub fn Tree.new(percents: [u8], book_count: Size, theme_count: Size) -> Tree {
+  require percents.size == book_count * theme_count
   proved require every place in 0..book_count { row_of(percents, place, theme_count).sum() == 100 }
   claim is_table_of(result.table(), percents, theme_count)
     and result.table().rows.size == book_count
