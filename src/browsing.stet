@@ -91,12 +91,7 @@ fn Moods.shares_of(self, tags: [Text]) -> List<Shares> fails Problem {
   }
 
   var found = List<Shares>()
-  for at, tag in tags {
-    invariant @knows_all(tags[..at]) and @are_shares_of(found, tags[..at])
-    invariant found.all(each => @has_each_theme(each))
-
-    found.push(@tag_shares(tag))
-  }
+  for tag in tags { found.push(@tag_shares(tag)) }
 
   found
 }
@@ -224,9 +219,7 @@ fn Moods.nearest_places(self, target: [Int], conditions: [Condition], count: Siz
   proved require target.size == @theme_count()
   claim @are_nearest(result, target, @meeting(conditions), count)
 
-  places = nearby.nearest(@tree, target, conditions, count)
-  prove every place in 0..@shelf.titles.size { @tree.places()[place] == place }
-  places
+  nearby.nearest(@tree, target, conditions, count)
 }
 
 fn Moods.profiles_at(self, places: [Int]) -> List<Profile> {
@@ -251,11 +244,7 @@ fn total_share(tags: [Shares], theme: Int) -> Int {
   claim result == pull(tags, theme)
 
   var total = 0
-  for at, tag in tags {
-    invariant total == pull(tags[..at], theme)
-
-    total += tag.percents[theme]
-  }
+  for tag in tags { total += tag.percents[theme] }
 
   total
 }

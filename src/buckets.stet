@@ -39,7 +39,6 @@ pub fn Buckets.new(count: Size) -> Buckets {
   claim result.numbers().is_empty()
 
   buckets = List.filled(count, [u64(0); bucket_size])
-  prove every done in 0..=count { numbers_in(buckets[..done]).is_empty() }
   Buckets { buckets, sizes: List.filled(count, u8(0)) }
 }
 
@@ -75,7 +74,6 @@ pub simd fn Buckets.has(self, number: u64, hash: u64) -> Bool {
 
     bucket = @buckets[at]
     found = masks.bitmask_x16(k => bucket[k] == number)
-    prove (found != 0) == bucket.has(number)
     if found != 0 { return true }
     if bucket[bucket_size - 1] == 0 { return false }
     at = if at + 1 == @buckets.size { 0 } else { at + 1 }
@@ -100,7 +98,6 @@ pub inline fn Buckets.place(edit self, number: u64, hash: u64) -> Bool {
   spec before = @buckets
   var at = home(hash, @buckets.size)
   for step in 0..most_probes {
-    invariant identical(self, old self)
     invariant at == probed(hash, @buckets.size, step) and is_blocked(@buckets, hash, step)
 
     size = @sizes[at]
@@ -108,8 +105,6 @@ pub inline fn Buckets.place(edit self, number: u64, hash: u64) -> Bool {
       @buckets[at][size] = number
       @sizes[at] = size + 1
       proof filling_adds_one(before, at, size, number, @buckets)
-      proof filling_hides_nothing(before, at, size, number, @buckets)
-      prove is_blocked(@buckets, hash, step) and @buckets[at].has(number)
       return true
     }
 

@@ -90,11 +90,7 @@ pub fn book_tests(conditions: [Condition], theme_count: Size) -> List<Test> {
   claim follow_from(result, conditions, theme_count)
 
   var tests = List<Test>()
-  for each in conditions {
-    invariant follow_from(tests, conditions, theme_count)
-
-    add_test(edit tests, each, median(each.weights))
-  }
+  for each in conditions { add_test(edit tests, each, median(each.weights)) }
 
   tests
 }
@@ -114,19 +110,12 @@ pub fn with_implied(
   claim follow_from(result, conditions, theme_count)
 
   for first in 0..conditions.size - 1 by most_summed {
-    invariant follow_from(tests, conditions, theme_count)
-
     sum = summed(conditions, first, min(first + most_summed, conditions.size), theme_count)
     add_test(edit tests, sum, median(sum.weights))
-    prove follow_from(tests, conditions, theme_count)
     add_test(edit tests, sum, greatest(sum.weights))
   }
 
-  for each in conditions {
-    invariant follow_from(tests, conditions, theme_count)
-
-    add_test(edit tests, each, greatest(each.weights))
-  }
+  for each in conditions { add_test(edit tests, each, greatest(each.weights)) }
 
   tests
 }
@@ -142,11 +131,6 @@ fn summed(conditions: [Condition], first: Int, end: Int, theme_count: Size) -> C
 
   var sum = copy conditions[first]
   for each in conditions[first + 1..end] {
-    invariant sum.weights.size == theme_count
-    invariant every percents: List<u8> {
-      if meets_all(percents, conditions) { meets(percents, sum) }
-    }
-
     weights = List.filled_by(theme_count, theme => sum.weights[theme] + each.weights[theme])
     prove every percents: List<u8> {
       weighted(percents, weights, percents.size)
@@ -276,8 +260,6 @@ proof fn extent_grows(weights: [(Size, i32)], at: Int) {
   claim extent(weights[..at + 1])
     == extent(weights[..at]) + max(Int(weights[at].1), -Int(weights[at].1))
   claim 0 <= extent(weights[..at]) and extent(weights[..at + 1]) <= extent(weights)
-
-  prove weights == weights[..at + 1] + weights[at + 1..]
 }
 
 // The sums are proved not to wrap, and a guard on each would keep them out of vectors.
@@ -295,17 +277,7 @@ inline fn add_weighted(
     totals[k] == (old totals)[k] + Int(weight) * percents[k] and is_within(totals[k], reach + step)
   }
 
-  spec before = totals
-  for k in 0..fan_out {
-    invariant every left in k..fan_out { totals[left] == before[left] }
-    invariant every done in 0..k {
-      totals[done] == before[done] + Int(weight) * percents[done]
-        and is_within(totals[done], reach + step)
-    }
-
-    prove is_within(Int(weight) * percents[k], step)
-    totals[k] = totals[k] +% weight *% i32(percents[k])
-  }
+  for k in 0..fan_out { totals[k] = totals[k] +% weight *% i32(percents[k]) }
 }
 
 inline fn first_bits(count: Int) -> u64 {
@@ -332,9 +304,7 @@ pub inline fn lane_meets_all(columns: [Column], k: Int, conditions: [Condition])
   require 0 <= k < fan_out
   claim result == meets_all(lane(columns, k), conditions)
 
-  for at, each in conditions {
-    invariant meets_all(lane(columns, k), conditions[..at])
-
+  for each in conditions {
     var sum = 0
     for theme, column in columns {
       invariant sum == weighted(lane(columns, k), each.weights, theme)

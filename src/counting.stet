@@ -62,17 +62,6 @@ pub fn Totals.new(votes: Votes, columns: [u32?], column_count: Size) -> Totals {
     () => parallel.filled_by(part_count, part => count_part(ballots, part, columns, column_count)),
   )
 
-  prove every at, vote in votes.given { titles.get(ballots.pairs()[at].0) == vote.book }
-  prove every book, title in titles {
-    is_counted(
-      parts[book % part_count].row(book / part_count),
-      votes.given,
-      title,
-      columns,
-      column_count,
-    )
-  }
-
   Totals { titles, column_count, parts }
 }
 
@@ -113,7 +102,6 @@ fn tags_by_book(ballots: Ballots, part: Int) -> (List<u32>, List<Size>) {
 
   var sizes = List<Size>.filled(ballots.book_count().ceil_div(part_count), 0)
   for number in 0..batch_count {
-    invariant sizes.size == ballots.books().size.ceil_div(part_count)
     invariant every row, size in sizes { size == run_of(read_by(ballots, part, number), row).size }
 
     batch = ballots.batch(number, part, part_count)
@@ -127,7 +115,6 @@ fn tags_by_book(ballots: Ballots, part: Int) -> (List<u32>, List<Size>) {
     invariant are_placed(read_by(ballots, part, number), tags, starts, next)
 
     batch = ballots.batch(number, part, part_count)
-    proof reading_on(ballots, part, number)
     prove every row in 0..sizes.size {
       run_of(read_by(ballots, part, number + 1), row).size <= starts[row + 1] - starts[row]
     } by {
@@ -153,7 +140,6 @@ fn add_sizes(edit sizes: [Size], batch: [(u32, u32)], earlier: ProofOnly<List<(u
   for at, (book, _) in batch {
     invariant every row, size in sizes { size == run_of(earlier + batch[..at], row).size }
 
-    proof one_more_vote(earlier, batch, at)
     sizes[book / part_count] += 1
   }
 }
@@ -179,7 +165,6 @@ fn place_tags(
     row = book / part_count
     tags[next[row]] = tag
     next[row] += 1
-    prove next[row] <= starts[row + 1]
   }
 }
 
@@ -194,7 +179,6 @@ fn count_rows(tags: [u32], starts: [Size], columns: [u32?], column_count: Size) 
   var rows = Sparse<u32>(column_count), members = List.filled(column_count, u32(0))
   var used = List.filled(column_count + 1, u32(0)), row = List<Cell<u32>>()
   for book in 0..starts.size - 1 {
-    invariant members.size == column_count and members.all(count => count == 0)
     invariant rows.row_count() == book and every done in 0..book {
       is_count_of(rows.row(done), tags[starts[done]..starts[done + 1]], columns, column_count)
     }
@@ -202,7 +186,6 @@ fn count_rows(tags: [u32], starts: [Size], columns: [u32?], column_count: Size) 
     run = tags[starts[book]..starts[book + 1]]
     used_count = count_run(run, columns, edit members, edit used)
     take_row(edit members, edit used[..used_count], edit row)
-    prove is_count_of(row, run, columns, column_count)
     rows.push_row(row)
   }
 
@@ -216,18 +199,10 @@ inline fn count_run(run: [u32], columns: [u32?], edit members: [u32], edit used:
   claim 0 <= result <= used.size and lists_used(used[..result], members)
 
   var used_count = 0
-  for at, tag in run {
-    invariant every column, count in members {
-      count == run[..at].count(each => goes_in(each, columns, column))
-    }
-
-    invariant 0 <= used_count <= used.size and lists_used(used[..used_count], members)
-
+  for tag in run {
     column = columns[tag] else continue
-    spec listed = used[..used_count]
     used[used_count] = column
     used_count += Int(members[column] == 0)
-    prove used[..used_count] == if members[column] == 0 { listed + [column] } else { listed }
     members[column] += 1
   }
 
@@ -297,9 +272,6 @@ pub fn Totals.sorted(self, kept: [u32]) -> (List<Text>, Sparse<u32>) {
   )
 
   titles = books.map(book => @titles[book])
-  prove every row, book in books { is_narrowed(table.row(row), @row(book), kept) }
-  prove every book in 0..@titles.size { sizes[book] > 0 or is_narrowed([], @row(book), kept) }
-  prove every book, title in @titles { sizes[book] == 0 or titles.has(title) }
   (titles, table)
 }
 
@@ -325,11 +297,7 @@ fn places_of(kept: [u32], column_count: Size) -> List<u32?> {
   claim result.size == column_count and are_places_of(result, kept)
 
   var places = List<u32?>.filled(column_count, none)
-  for place, column in kept {
-    invariant places.size == column_count and are_places_of(places, kept[..place])
-
-    places[column] = u32(place)
-  }
+  for place, column in kept { places[column] = u32(place) }
 
   places
 }

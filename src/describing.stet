@@ -104,7 +104,6 @@ simd fn largest_first(percents: [u8]) -> List<Int> {
 
   var keys = List.filled(percents.size.round_up(8) + 8, Int.max_value()), count = 0
   for theme, percent in percents {
-    invariant keys.size == percents.size.round_up(8) + 8 and 0 <= count <= theme
     invariant count == percents[..theme].count(each => each > 0)
     invariant every at, key in keys {
       if at < count {
@@ -114,27 +113,18 @@ simd fn largest_first(percents: [u8]) -> List<Int> {
       }
     }
 
-    invariant keys[..count].all_distinct(key => key)
     invariant every done in 0..theme {
       percents[done] == 0 or any at in 0..count { keys[at] % theme_limit == done }
     }
 
     keys[count] = (100 - Int(percent)) * theme_limit + theme
-    prove keys[count] % theme_limit == theme
     count += Int(percent > 0)
   }
 
   var themes = List.filled(count, 0)
   for at, key in keys[..count] {
-    invariant themes.size == count
     invariant every done in keys[..at] {
       themes.get(rank_of(done, keys[..count])) == done % theme_limit
-    }
-
-    prove every done in keys[..at] {
-      rank_of(done, keys[..count]) != rank_of(key, keys[..count])
-    } by {
-      ranks_differ(done, key, keys[..count])
     }
 
     themes[smaller_keys(key, keys, count)] = key % theme_limit
@@ -146,6 +136,8 @@ simd fn largest_first(percents: [u8]) -> List<Int> {
 // A key has its theme in the bits below this.
 const theme_limit = 1 << 32
 
+spec fn rank_of(key: Int, keys: [Int]) -> Int { keys.count(other => other < key) }
+
 // Counting the smaller keys takes no branch, where a sort would mispredict several.
 inline fn smaller_keys(key: Int, keys: [Int], count: Int) -> Int {
   proved require 0 <= count <= keys.size and every other in keys[count..] { other >= key }
@@ -153,8 +145,6 @@ inline fn smaller_keys(key: Int, keys: [Int], count: Int) -> Int {
 
   var rank = 0
   for block in 0..count.ceil_div(8) {
-    invariant 8 * block <= keys.size and rank == rank_of(key, keys[..8 * block])
-
     others = keys.chunk(block, 8)
     for k in 0..8 {
       invariant rank == rank_of(key, keys[..8 * block + k])
@@ -179,7 +169,6 @@ pub fn Moods.suggest_tags(self, book: Str, count: Size = 5) -> List<WeightedTag>
   place = @place_of(book)
   (start, end) = @shelf.tag_ranges[place]
   likeliest = @mixtures.heaviest(@percents_at(place), @shelf.given[start..end], count)
-  prove every entry in likeliest { not @shelf.has_tag(place, entry.place) }
   spelled_out(@tags, likeliest)
 }
 
@@ -187,7 +176,6 @@ fn theme_name(tags: [Text], mixtures: Mixtures, theme: Int) -> Text {
   claim is_name_from(result, tags)
 
   leading = leading_tags(tags, mixtures, theme, 2).map(weighted => weighted.tag)
-  prove leading.size <= 2 and every tag in leading { tags.has(tag) }
   leading.join(" & ")
 }
 

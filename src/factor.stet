@@ -72,9 +72,6 @@ pub simd fn gram_tiles(rows: [Lanes], width: Size) -> List<Tile> {
   var tiles = List<Tile>()
   tiles.reserve_exact(tiles_before(width, width))
   for first in 0..width {
-    invariant tiles.size == tiles_before(first, width)
-
-    proof tiles_of_a_block(first, width)
     for second in first..width {
       invariant tiles.size == tiles_before(first, width) + second - first
 
@@ -94,16 +91,7 @@ pub inline fn tiles_before(first: Size, width: Size) -> Size {
   claim never panics
   claim 2 * result == first * (2 * width + 1 - first)
 
-  prove (first * (2 * width + 1 - first)) % 2 == 0 by { cases first % 2 == 0 }
   first * (2 * width + 1 - first) / 2
-}
-
-proof fn tiles_of_a_block(first: Size, width: Size) {
-  require first < width <= widest
-  claim tiles_before(first + 1, width) == tiles_before(first, width) + width - first
-  claim tiles_before(first + 1, width) <= tiles_before(width, width)
-
-  prove (width - first - 1) * (width - first) >= 0
 }
 
 inline fn tile_of(firsts: [Lanes], seconds: [Lanes], width: Size) -> Tile {
@@ -136,10 +124,7 @@ pub fn total_gram(runs: [List<Tile>], theme_count: Size) -> List<F32> {
   totals = add_runs(runs, tiles_before(width, width))
   var gram = List.filled(theme_count * theme_count, F32(0))
   for i in 0..theme_count {
-    invariant gram.size == theme_count * theme_count
-
     first = i / lanes
-    proof tiles_of_a_block(first, width)
     for j in i..theme_count {
       tile = tiles_before(first, width) + j / lanes - first
       total = F32(totals[tile][(i % lanes) * lanes + j % lanes])

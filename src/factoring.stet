@@ -49,13 +49,10 @@ pub fn factorize(take table: Sparse<F32>, options: Options) -> Factoring {
   // If the table's numbers are finite and not negative, so are those of both factors.
   claim if has_weights(old table) { result.has_weights() }
 
-  spec had_weights = has_weights(table)
   theme_count = min(options.themes, min(table.row_count(), table.column_count))
   (by_book, by_tag, guesses) = prepare(table, theme_count, options)
   var best = search(by_book, by_tag, guessed_tags(guesses[0], theme_count), options)
   for guess in guesses[1..] {
-    invariant if had_weights { best.has_weights() }
-
     found = search(by_book, by_tag, guessed_tags(guess, theme_count), options)
     if found.fit.explained > best.fit.explained { best = found }
   }
@@ -100,10 +97,6 @@ fn first_guesses(
 
   var rng = random.new(options.seed), guesses = List<Sparse<F32>>()
   for _ in 0..options.tries {
-    invariant if has_weights(by_book) {
-      every guess in guesses { has_weights(guess) }
-    }
-
     guesses.push(first_guess(by_book, by_tag, theme_count, edit rng))
   }
 
@@ -117,11 +110,7 @@ fn guessed_tags(guess: Sparse<F32>, theme_count: Size) -> Factor {
   for theme in 0..guess.row_count() {
     invariant if has_weights(guess) { are_weights(tags.blocks) }
 
-    for cell in guess.row(theme) {
-      invariant if has_weights(guess) { are_weights(tags.blocks) }
-
-      tags.at(cell.column, theme) = cell.value
-    }
+    for cell in guess.row(theme) { tags.at(cell.column, theme) = cell.value }
   }
 
   tags
@@ -130,14 +119,11 @@ fn guessed_tags(guess: Sparse<F32>, theme_count: Size) -> Factor {
 fn search(by_book: Plan, by_tag: Plan, take tags: Factor, options: Options) -> Factoring {
   claim if are_weights(old tags.blocks) { result.has_weights() }
 
-  spec had_weights = are_weights(tags.blocks)
   var books = Factor.zeros(by_book.row_count, tags.theme_count), updater = Updater(tags)
 
   // The books start at zero and explain nothing, so the gains add up to all that's explained.
   var explained = 0.0, rounds = 0, has_settled = false
   while rounds < options.max_rounds and not has_settled {
-    invariant if had_weights { are_weights(books.blocks) and are_weights(tags.blocks) }
-
     gain = updater.update(edit books, by_book, tags) + updater.update(edit tags, by_tag, books)
     explained += gain
     has_settled = gain <= options.min_gain * explained
@@ -165,8 +151,6 @@ fn first_guess(
   var distances = List.filled(by_book.row_count(), 1.0)
   var likenesses = List.filled(by_book.row_count(), F32(0))
   for _ in 0..theme_count {
-    invariant if has_weights(by_book) { has_weights(guess) }
-
     picked = by_book.row(rng.weighted(distances) else break)
     guess.push_row(picked)  // allow(slow-guard): it's one row for each theme
     likenesses.fill(0.0)

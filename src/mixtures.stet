@@ -106,8 +106,6 @@ pub simd fn Mixtures.heaviest(
     bar = best.bar.score
     var likely = u64(masks.bitmask_x16(k => (sums[k] >= bar) & (sums[k] > 0.0)))
     while likely != 0 {
-      invariant best.capacity == count and best.kept().all(each => is_allowed(each, excluded))
-
       k = masks.first_set_bit(likely)
       likely = masks.clear_first_set_bit(likely)
       tag = @ranked_tags[number * block_size + k]

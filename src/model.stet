@@ -1,6 +1,6 @@
 // The themes that were found in a tally, and each book's shares of them.
 
-part browsing, describing, proofs/browsing, proofs/describing, proofs/model
+part browsing, describing, proofs/browsing
 
 import parallel
 import ./conditions { Condition, meets_all, weighted }
@@ -133,7 +133,6 @@ pub fn Moods.find(tally: Tally, options: Options = Options {}) -> Moods fails Pr
   by_taggings = most_tagged_first(members)
   given = members.cells.map(cell => cell.column)
   given_starts = copy members.starts
-  proof rows_list_given_tags(members)
   spec table = members
   found = factoring.factorize(weigh(members), options)
   totals = column_totals(found.tags)
@@ -158,11 +157,16 @@ pub fn Moods.find(tally: Tally, options: Options = Options {}) -> Moods fails Pr
       voters(tally, book, tag) == 0 or shelf.has_tag(place, column)
     }
   } by {
-    prove members_in(table.row(rows[place]), column) == voters(tally, book, tag)
     counted_tag_is_listed(table, rows[place], column)
   }
 
   Moods { tags, fit: found.fit, mixtures, theme_names, shelf, percents, tree }
+}
+
+proof fn counted_tag_is_listed(members: Sparse<u32>, row: Int, column: Int) {
+  require 0 <= row < members.row_count()
+  claim members_in(members.row(row), column) == 0
+    or any at in members.starts[row]..members.starts[row + 1] { members.cells[at].column == column }
 }
 
 pub spec fn Moods.has_tag(self, book: Text, tag: Text) -> Bool {
@@ -238,10 +242,7 @@ fn most_tagged_first(members: Sparse<u32>) -> List<u32> {
     (u32(row), members.row(row).sum(cell => Int(cell.value)))
   })
 
-  prove every at, each in rows { each.0 == at }
-  spec unsorted = rows
   rows.sort_by_int(((_, taggings)) => -taggings)
-  proof permutation_distinct(rows, unsorted, each => each.0)
   rows.map(((row, _)) => row)
 }
 

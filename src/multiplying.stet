@@ -90,12 +90,7 @@ fn check_range(group: Group, steps: [Step], column_count: Size) -> Bool {
 
   own = steps[group.start..group.end]
   var column = 0
-  for at, step in own {
-    invariant column == travel(own, at)
-    invariant every done in 0..at {
-      own[done].sum < chains * group.run_count and travel(own, done + 1) < column_count
-    }
-
+  for step in own {
     column += step.stride
     if column >= column_count or step.sum >= chains * group.run_count { return false }
   }
@@ -260,15 +255,6 @@ pub fn Plan.long_products(self, fixed: Factor, edit products: List<Lanes>) {
 
   bounds = @run_starts.map(start => Int(start) * fixed.width)
   products.grow_to(bounds[@long_groups.size], [F32(0); lanes])
-  prove every at, group in @long_groups {
-    0 <= bounds[at] <= bounds[at + 1] <= products.size
-      and bounds[at + 1] - bounds[at] == group.run_count * fixed.width
-      and stays_in_range(group, @steps, @column_count)
-  } by {
-    scaling_keeps_order(@run_starts[at], @run_starts[at + 1], fixed.width)
-    scaling_keeps_order(@run_starts[at + 1], @long_run_count(), fixed.width)
-    prove (@bands + @long_groups)[@bands.size + at] == group
-  }
 
   parallel.parts(
     edit products,
@@ -306,11 +292,8 @@ pub simd fn Plan.band_products(
   width = fixed.width
   prove every each in @long_rows {
     (each.first_run + each.run_count) * width <= long_products.size
-  } by {
-    scaling_keeps_order(each.first_run + each.run_count, @long_run_count(), width)
   }
 
-  prove (@bands + @long_groups)[band] == @bands[band]
   for each in @long_rows_in(band) { prefetch_all(each.runs(long_products, width)) }
 
   @multiply(@bands[band], fixed, edit products)
@@ -356,9 +339,6 @@ inline fn multiply_steps(steps: [Step], blocks: [Lanes], width: Size, edit produ
   prove every at, step in steps {
     (travel(steps, at + 1) + 1) * width <= blocks.size
       and (step.sum + 1) * width <= chains * products.size
-  } by {
-    scaling_keeps_order(travel(steps, at + 1), blocks.size / width, width)
-    scaling_keeps_order(step.sum, chains * (products.size / width), width)
   }
 
   var start = 0, later_start = 0

@@ -73,11 +73,6 @@ pub fn Names.of(texts: [Text]) -> Names {
 
   var names = Names { slots: List.filled(texts.size * 3 / 2 + 8, Slot {}) }
   for at, text in texts {
-    invariant every earlier in texts[..at] { names.has(earlier) }
-    invariant every other: Text, id: u32 {
-      if names.gives(other, id) { texts.get(id) == other }
-    }
-
     if texts.get(at + lookups_ahead) is some(later) { names.prefetch(Name(later).key) }
     names.add(Name(text), u32(at))
   }
@@ -181,7 +176,6 @@ inline fn Names.place(edit self, key: Key, id: u32) {
   claim identical(@long_names, old @long_names)
 
   if @vacancy_for(key) is some(at) {
-    spec before = @slots
     @slots[at] = Slot {
       first: key.first,
       second: key.second,
@@ -190,8 +184,6 @@ inline fn Names.place(edit self, key: Key, id: u32) {
       id,
       text: key.text,
     }
-
-    proof filling_hides_nothing(before, @slots)
   } else {
     @crowded_out[@long_names.name_of(key).spelled()] = id
   }
@@ -326,7 +318,6 @@ pub fn Numbering.spelled(self) -> List<Text> {
   }
 
   for name, its_id in @ids.crowded_out {
-    invariant names.size == @texts.size
     invariant every id, text in @texts { names[id] == text or _rest.has(text) }
 
     prove @ids.gives(name, its_id)

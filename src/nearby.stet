@@ -9,7 +9,7 @@ import ./conditions {
   meets_all, passes, passing_books, passing_groups, with_implied,
 }
 import ./shortlist { Entry, Shortlist, is_worse, places_differ }
-import ./tree { Branch, Column, Leaf, Table, Tree, fan_out, is_in_lane, is_in_ranges }
+import ./tree { Branch, Column, Leaf, Table, Tree, fan_out, is_in_ranges }
 
 // Up to this, a score fits in an Int. Each tag in a request adds at most 10,000.
 const farthest_aim = 1 << 54
@@ -107,11 +107,6 @@ fn Aims.new(target: [Int]) -> Aims {
   rough.reserve(target.size)
   for theme, aim in target {
     invariant rough.size == theme and most == reach(rough, square_weight)
-    invariant every done, each in rough {
-      each.ideal == min((target[done] + 50) / 100, 255)
-        and scale * each.doubled >= 2 * target[done]
-        and each.doubled >= 0
-    }
 
     doubled = i32((2 * aim).ceil_div(scale))
     rough.push(Aim { doubled, ideal: u8(min((aim + 50) / 100, 255)) })
@@ -166,8 +161,6 @@ inline fn rough_term(percent: u8, doubled: i32, square_weight: i32) -> i32 {
   claim result == Int(percent) * (doubled - Int(square_weight) * percent)
     and is_within(result, most)
 
-  prove 0 <= Int(square_weight) * percent <= 255 * square_weight
-  prove is_within(Int(percent) * (doubled - Int(square_weight) * percent), most)
   i32(percent) *% (doubled -% square_weight *% i32(percent))
 }
 
@@ -179,14 +172,7 @@ inline fn Aims.of_books(self, columns: [Column]) -> [i32; fan_out] {
   }
 
   var sums = [i32(0); fan_out]
-  for theme, column in columns {
-    invariant every k in 0..fan_out {
-      is_within(sums[k], reach(@rough[..theme], @square_weight))
-        and @scale * sums[k] >= score(lane(columns, k), @target, theme)
-    }
-
-    @add_scores(edit sums, column, theme)
-  }
+  for theme, column in columns { @add_scores(edit sums, column, theme) }
 
   sums
 }
@@ -204,7 +190,6 @@ inline fn Aims.of_groups(self, ranges: [(Column, Column)]) -> [i32; fan_out] {
 
   var sums = [i32(0); fan_out]
   for theme, (lows, highs) in ranges {
-    invariant every k in 0..fan_out { is_within(sums[k], reach(@rough[..theme], @square_weight)) }
     invariant every k in 0..fan_out {
       every percents: List<u8> {
         if is_in_ranges(percents, ranges, k) { @scale * sums[k] >= score(percents, @target, theme) }
@@ -220,8 +205,6 @@ inline fn Aims.of_groups(self, ranges: [(Column, Column)]) -> [i32; fan_out] {
           term(percent, @target[theme]) <= term(closest[k], @target[theme])
         }
       }
-    } by {
-      closest_scores_best(percent, closest[k], ideal, @target[theme])
     }
 
     @add_scores(edit sums, closest, theme)
@@ -236,8 +219,6 @@ inline fn Aims.exact(self, columns: [Column], k: Int) -> Int {
 
   var total = 0
   for theme, aim in @target {
-    invariant total == score(lane(columns, k), @target, theme)
-
     percent = Int(columns[theme][k])
     total += percent * (2 * aim - 100 * percent)
   }
@@ -313,7 +294,6 @@ inline fn highest(among: u64, scores: [i32; fan_out]) -> Int {
 
   var best = masks.first_set_bit(among), others = masks.clear_first_set_bit(among)
   while others != 0 {
-    invariant 0 <= best < fan_out and has_bit(among, best)
     invariant every k in 0..64 {
       if has_bit(others, k) {
         has_bit(among, k)
@@ -371,9 +351,6 @@ simd fn Search.promising(
   } by {
     percents = table.rows[place]
     scores_are_bounded(percents, target, target.size)
-    prove is_in_ranges(percents, branch.ranges, k)
-    prove score(percents, target, target.size) <= @aims.scale * scores[k]
-    prove if meets_all(percents, @conditions) { @group_tests.all(each => passes(percents, each)) }
   }
 
   both(reaching, passing)
@@ -387,18 +364,12 @@ simd fn Search.offer(self, leaf: Leaf, edit best: Shortlist<Int>) {
   for number in 0..leaf.places.size.ceil_div(fan_out) {
     spec done = leaf.places[..min(number * fan_out, leaf.places.size)]
 
-    invariant @has_visited(done, table, start, best)
-
     places = leaf.places.chunk_up_to(number, fan_out)
     columns = leaf.columns.chunk(number, @aims.target.size)
-    prove every k, place in places { lane(columns, k) == table.rows[place] } by {
-      prove is_in_lane(leaf.columns, number * fan_out + k, table.rows[place])
-    }
 
     spec before = best
     @offer_block(places, columns, leaf.table, edit best)
     proof visits_add_up(self, done, places, table, start, before, best)
-    prove done + places == leaf.places[..min((number + 1) * fan_out, leaf.places.size)]
   }
 }
 

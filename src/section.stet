@@ -152,15 +152,8 @@ pub fn Section.add_all(edit self, votes: [(Vote, u64)]) {
     (@hashes.get(vote) == hash) == ((old @hashes).get(vote) == hash or votes.has((vote, hash)))
   }
 
-  spec before = self
   @packed.prefetch_sizes(votes.size)
   for turn, (vote, hash) in votes {
-    invariant every (later, _) in votes[turn..] { not @hashes.has(later) }
-    invariant every other: Vote, its_hash: u64 {
-      (@hashes.get(other) == its_hash)
-        == (before.hashes.get(other) == its_hash or votes[..turn].has((other, its_hash)))
-    }
-
     if votes.get(turn + votes_ahead) is some((_, later)) {
       @packed.prefetch_vacancy(rest_of(later))
     }
@@ -198,7 +191,6 @@ pub fn Section.resize(edit self, edit filter: [u64], hash_of: pure fn(Vote) -> u
     invariant every _, hash in @hashes { may_have(filter, hash) }
 
     prove moving[at] == unpacked(number) and moving.count_of(moving[at]) >= 1
-    prove not moving[..at].has(moving[at])
     set_bits(edit filter, hashes[at])
     @add(unpacked(number), hashes[at])
   }

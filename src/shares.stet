@@ -45,7 +45,6 @@ pub fn from_floats(weights: [F64]) -> Shares? {
   largest = try weights.max()
   if largest == 0.0 { return none }
   parts = weights.map(weight => scaled(weight, largest) else panic("it's at most full_scale"))
-  prove any at, weight in weights { weight == largest and parts[at] > 0 }
   Shares.of(parts)
 }
 
@@ -112,12 +111,13 @@ inline fn split_into(edit parts: [Int], edit percents: [u8]) {
   whole = parts.sum()
   var spare = 100
   for theme in 0..parts.size {
-    invariant every at in theme..parts.size { parts[at] == weights[at] }
     invariant every at in 0..theme {
       0 <= parts[at] < whole and percents[at] * whole + parts[at] == 100 * weights[at]
     }
 
     invariant spare == 100 - percents[..theme].sum()
+
+    // So in the end, what the themes lost adds up to the spare points.
     invariant (100 - spare) * whole + parts[..theme].sum() == 100 * weights[..theme].sum()
 
     percent = 100 * parts[theme] / whole
@@ -131,11 +131,6 @@ inline fn split_into(edit parts: [Int], edit percents: [u8]) {
   spec floors = percents
   proof spare_points_are_all_given(parts, whole, spare)
   for theme, lost in parts {
-    invariant every at in theme..parts.size { percents[at] == floors[at] }
-    invariant every at in 0..theme {
-      percents[at] == floors[at] or (percents[at] == floors[at] + 1 and parts[at] > 0)
-    }
-
     invariant percents.sum() == floors.sum() + ranked_within(parts, theme, 0, spare)
 
     if lost == 0 { continue }

@@ -81,13 +81,7 @@ pub fn starts_of(sizes: [Size]) -> List<Size> {
   claim result[sizes.size] == sizes.sum()
 
   var starts = List<Size>.filled(sizes.size + 1, 0)
-  for row, size in sizes {
-    invariant starts.size == sizes.size + 1 and starts[0] == 0 and never_fall(starts[..row + 1])
-    invariant every done in 0..row { starts[done + 1] == starts[done] + sizes[done] }
-    invariant starts[row] == sizes[..row].sum()
-
-    starts[row + 1] = starts[row] + size
-  }
+  for row, size in sizes { starts[row + 1] = starts[row] + size }
 
   starts
 }
@@ -104,11 +98,7 @@ pub fn Sparse.column_sizes(self) -> List<Size> {
   claim result.size == @column_count and result.sum() == @cells.size
 
   var sizes = List<Size>.filled(@column_count, 0)
-  for at, cell in @cells {
-    invariant sizes.size == @column_count and sizes.sum() == at
-
-    sizes[cell.column] += 1
-  }
+  for cell in @cells { sizes[cell.column] += 1 }
 
   sizes
 }

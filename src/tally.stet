@@ -1,6 +1,6 @@
 // Collects the tags that members give to books, and counts them.
 
-import ./counting { Totals, goes_in, is_narrowed, is_tidy_row, members_in, rise_within, votes_for }
+import ./counting { Totals, goes_in, is_tidy_row, members_in, rise_within }
 import ./keys { Name }
 import ./names { Names, are_distinct, next_id }
 import ./sparse { Sparse }
@@ -32,6 +32,7 @@ pub type Tally {
       if (old self).has_vote(member, book, tag) { @has_vote(member, book, tag) }
     }
   }
+  claim every pub method except [add] { @votes.given == old @votes.given }
   claim every pub method { @marked_spoilers.has_all(old @marked_spoilers) }
   claim every pub method {
     every tag: Text {
@@ -204,7 +205,6 @@ fn totals_of(tally: Tally, tags: [Text]) -> Totals {
 
   var columns = List<u32?>.filled(tally.tags.size, none)
   for column, tag in tags {
-    invariant columns.size == tally.tags.size
     invariant every done in 0..column { goes_in(tally.tags[tags[done]], columns, done) }
     invariant every id, found in columns {
       if found is some(done) { done < column and tally.tags[tags[done]] == id }
@@ -213,20 +213,7 @@ fn totals_of(tally: Tally, tags: [Text]) -> Totals {
     columns[tally.tags[tag]] = u32(column)
   }
 
-  totals = Totals(tally.votes, columns, tags.size)
-  prove every title in totals.titles {
-    every column, tag in tags {
-      votes_for(tally.votes.given, title, columns, column) == voters(tally, title, tag)
-    }
-  } by {
-    count_same(
-      tally.votes.given,
-      vote => vote.book == title and goes_in(vote.tag, columns, column),
-      vote => vote.book == title and tally.tags.get(tag) == vote.tag,
-    )
-  }
-
-  totals
+  Totals(tally.votes, columns, tags.size)
 }
 
 // Lists the columns that at least `min_books` books have.

@@ -112,7 +112,6 @@ pub fn Tree.new(percents: [u8], book_count: Size, theme_count: Size) -> Tree {
   // Only this level is shared among cores, since the prover can't follow a recursion in a closure.
   parts = divide(places, percents, theme_count)
   groups = parallel.map(parts, part => group(part, percents, theme_count, table))
-  prove every k, each in groups { each.is_of(parts[k], table) }
   branch_of(groups, theme_count, proof_only(parts), proof_only(places), table).tree
 }
 
@@ -156,9 +155,6 @@ fn divide(places: [u32], percents: [u8], theme_count: Size) -> List<List<u32>> {
 
   var parts: List<List<u32>> = [copy places]
   while parts.size < fan_out {
-    invariant parts.size <= fan_out
-    invariant if places.all_distinct(place => place) { are_parts_of(parts, places) }
-
     largest = parts.find_max_by(part => part.size) else panic("there's at least one part")
     if parts[largest].size <= leaf_size { break }
     spec before = parts
@@ -185,18 +181,6 @@ proof fn splitting_keeps_parts(
     0 <= at < parts.size,
     is_permutation(below + above, parts[at])
   claim are_parts_of(parts.with_item_at(at, below) + [above], places)
-
-  both = below + above
-  permutation_distinct(both, parts[at], place => place)
-  permutation_has_same_items(both, parts[at])
-  prove every k, place in below { both[k] == place }
-  prove every k, place in above { both[below.size + k] == place }
-  after = parts.with_item_at(at, below) + [above]
-  prove after[at] == below and after[parts.size] == above
-  prove every k, part in parts { k == at or after[k] == part }
-  prove every place in places {
-    any part in after { part.has(place) }
-  }
 }
 
 fn branch_of(
@@ -263,14 +247,12 @@ fn leaf_of(places: [u32], percents: [u8], theme_count: Size, table: ProofOnly<Ta
   var columns = List.filled(places.size.ceil_div(fan_out) * theme_count, [u8(0); fan_out])
   var lows = List.filled(theme_count, u8(100)), highs = List.filled(theme_count, u8(0))
   for at, place in places {
-    invariant lows.size == theme_count == highs.size
     invariant every done in 0..at {
       is_in_lane(columns, done, table.rows[places[done]])
         and is_between(table.rows[places[done]], lows, highs)
     }
 
     book = percents.chunk(place, theme_count)
-    prove book == table.rows[place]
     put_in_lane(edit columns, at, book)
     widen(edit lows, edit highs, book)
   }
@@ -289,26 +271,8 @@ inline fn put_in_lane(edit columns: [Column], at: Size, percents: [u8]) {
     }
   }
 
-  spec (before, start) = (columns, at / fan_out * percents.size)
   edit block = columns.chunk(at / fan_out, percents.size)
-  for theme, percent in percents {
-    invariant every number, column in block {
-      every k in 0..fan_out {
-        column[k]
-          == if number < theme and k == at % fan_out {
-            percents[number]
-          } else {
-            before[start + number][k]
-          }
-      }
-    }
-
-    block[theme][at % fan_out] = percent
-  }
-
-  prove every earlier in 0..at {
-    earlier % fan_out != at % fan_out or earlier / fan_out * percents.size + percents.size <= start
-  }
+  for theme, percent in percents { block[theme][at % fan_out] = percent }
 }
 
 inline fn widen(edit lows: [u8], edit highs: [u8], percents: [u8]) {

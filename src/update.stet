@@ -94,9 +94,6 @@ proof fn run_has_rows(run: Int, row_count: Int, width: Int) {
   spec (start, size) = (run * (run_size * width), row_count * width)
   claim start + width <= size
   claim min(run_size * width, size - start) == min(run_size, row_count - run * run_size) * width
-
-  scaling_keeps_order(run * run_size, row_count, width)
-  scaling_keeps_order(run_size, row_count - run * run_size, width)
 }
 
 // Within a row each theme waits for the one before, but rows are independent. So a band of rows is
@@ -129,12 +126,9 @@ fn Updater.update_run(
   var turned_products = List.filled(lanes * width, [[F32(0); wide]; vectors])
   var turned_weights = List.filled(lanes * width, [[F32(0); wide]; vectors])
   for band in 0..(rows.size / width).ceil_div(band_size) {
-    invariant products.size == band_size * width
-    invariant turned_products.size == lanes * width and turned_weights.size == lanes * width
     invariant if were_weights { are_weights(rows) and are_turned_weights(turned_weights) }
 
     prove rows.size / width == row_count
-    proof scaling_keeps_order(band * band_size, row_count, width)
     edit weights = rows.chunk_up_to(band, products.size)
     prefetch_all(weights)
     table.band_products(run * bands_per_run + band, fixed, @long_products, edit products)
@@ -171,12 +165,8 @@ simd fn turn(rows: [Lanes], width: Size, edit turned: [Strip]) {
   claim if were_weights { are_turned_weights(turned) }
 
   for vector in 0..vectors {
-    invariant if were_weights { are_turned_weights(turned) }
-
     some_rows = rows.chunk(vector, wide * width)
     for block in 0..width {
-      invariant if were_weights { are_turned_weights(turned) }
-
       var pairs = [[F32(0); wide]; lanes]
       for i in 0..lanes {
         invariant if were_weights { are_wide_weights(pairs) }
@@ -206,15 +196,11 @@ simd fn turn_back(turned: [Strip], width: Size, edit rows: [Lanes]) {
 
     edit some_rows = rows.chunk(vector, wide * width)
     for block in 0..width {
-      invariant if were_weights { are_weights(some_rows) }
-
       var pairs = [[F32(0); wide]; lanes]
       strips = turned.chunk(block, lanes)
       for i in 0..lanes { pairs[i] = strips[i][vector] }
       transpose_halves(edit pairs)
       for i in 0..lanes {
-        invariant if were_weights { are_weights(some_rows) }
-
         var low = [F32(0); lanes], high = [F32(0); lanes]
         for k in 0..lanes { low[k] = pairs[i][k] }
         for k in 0..lanes { high[k] = pairs[i][lanes + k] }
@@ -240,8 +226,6 @@ inline fn shuffled(rows: [[F32; wide]; lanes]) -> [[F32; wide]; lanes] {
 
     (a, b) = (rows[i], rows[i + 4])
     for k in 0..wide {
-      invariant if are_wide_weights(rows) { are_wide_weights(mixed) }
-
       from = (k / 8) * 8 + (k % 8) / 2
       mixed[2 * i][k] = if k % 2 == 0 { a[from] } else { b[from] }
       mixed[2 * i + 1][k] = if k % 2 == 0 { a[from + 4] } else { b[from + 4] }
@@ -276,13 +260,9 @@ simd fn sweep(edit weights: [Strip], products: [Strip], gram: [F32]) -> Strip {
     }
 
     for i in 0..vectors {
-      invariant if were_weights { are_turned_weights(weights) }
-
       (before, product) = (old_weights[i], products[theme][i])
       var after = [F32(0); wide]
       for k in 0..wide {
-        invariant every each in 0..wide { is_weight(after[each]) }
-
         best = (product[k] - others[i][k]) / square
         capped = if best > greatest_weight { greatest_weight } else { best }
         after[k] = if capped >= least_weight { capped } else { 0.0 }

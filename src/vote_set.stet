@@ -1,6 +1,8 @@
 // A hash set of votes, which are added in batches on every core. It has a Bloom filter, which can
 // tell from a hash alone that most new votes are new.
 
+part proofs/vote_set
+
 import masks
 import parallel
 import ./section { Section, Vote, all_differ, may_have, section_bits, set_bits }
@@ -90,7 +92,6 @@ pub fn VoteSet.has(self, vote: Vote, hash: u64) -> Bool {
   }
 
   section = @sections[section_of(hash)]
-  prove if section.hashes.get(vote) is some(its_hash) { @added.has((vote, its_hash)) }
   section.has(vote, hash)
 }
 
@@ -104,11 +105,7 @@ pub fn VoteSet.add_all(edit self, votes: [(Vote, u64)], hash_of: pure fn(Vote) -
   size = @size + votes.size
   if size > fullest * @filter.size {
     @grow(size, hash_of)
-    for at, (_, hash) in votes {
-      invariant @added == old @added and every (_, done) in votes[..at] { @has_noted(done) }
-
-      _ = @note(hash)
-    }
+    for (_, hash) in votes { _ = @note(hash) }
   }
 
   add_by_section(edit @sections, votes, @added)
@@ -206,17 +203,6 @@ fn add_to_section(
   }
 }
 
-proof fn differing_parts(first: [(Vote, u64)], second: [(Vote, u64)]) {
-  require all_differ(first + second)
-  claim all_differ(second)
-  claim every (vote, _) in first {
-    every (other, _) in second { vote != other }
-  }
-
-  prove every at in 0..second.size { (first + second)[first.size + at] == second[at] }
-  prove every at in 0..first.size { (first + second)[at] == first[at] }
-}
-
 // This many words are 8 MB, and more wouldn't stay in the cache.
 const largest_cached_filter = 1 << 20
 
@@ -253,8 +239,6 @@ simd fn positions_of(wanted: u8, bytes: [u8]) -> List<Int> {
   }
 
   for last in at..bytes.size {
-    invariant lists_positions(positions, wanted, bytes, last)
-
     if bytes[last] == wanted { positions.push(last) }
   }
 
@@ -295,22 +279,4 @@ pub proof fn sections_hold_each_vote_once(set: VoteSet) {
       only_section_counts(set, vote, section_count, section_count)
     }
   }
-}
-
-proof fn differing_votes_count_once(votes: [(Vote, u64)], vote: Vote) {
-  require all_differ(votes)
-  claim votes.map(each => each.0).count_of(vote) == Int(votes.any(each => each.0 == vote))
-
-  if votes.size > 0 { differing_votes_count_once(votes[..votes.size - 1], vote) }
-}
-
-proof fn only_section_counts(set: VoteSet, vote: Vote, only: Int, count: Int) {
-  require 0 <= count <= section_count, only >= 0
-  require every number in 0..section_count {
-    set.sections[number].hashes.has(vote) == (number == only)
-  }
-
-  claim set.votes_before(count).count_of(vote) == Int(only < count)
-
-  if count > 0 { only_section_counts(set, vote, only, count - 1) }
 }

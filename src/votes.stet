@@ -131,7 +131,6 @@ pub fn Votes.has(self, member: Str, book: Str, tag: u32) -> Bool {
   @members.ids.prefetch(member_name.key)
   @books.ids.prefetch(book_name.key)
 
-  prove hash == hash_of_vote(vote)
   @has_queued(member_name, book_name, tag, hash) or @has_filed(member_name, book_name, tag, hash)
 }
 
@@ -147,7 +146,6 @@ inline fn Votes.has_queued(self, member: Name, book: Name, tag: u32, hash: u64) 
       queued.given() != vote or is_on_chain(@queue, chain, at)
     }
 
-    invariant chain.size == 0 or chain.latest < @queue.size
     decreases if chain.size == 0 { 0 } else { Int(chain.latest) + 1 }
 
     queued = @queue[chain.latest]
@@ -160,10 +158,6 @@ inline fn Votes.has_queued(self, member: Name, book: Name, tag: u32, hash: u64) 
     chain = queued.earlier
   }
 
-  prove every at in @filed.added.size..@given.size {
-    @queue[at - @filed.added.size].given() == @given[at]
-  }
-
   false
 }
 
@@ -173,14 +167,9 @@ inline fn Votes.has_filed(self, member: Name, book: Name, tag: u32, hash: u64) -
   proved require hash == hash_of_vote(vote)
   claim result == any at in 0..@filed.added.size { @given[at] == vote }
 
-  prove every at in 0..@filed.added.size {
-    is_filed_as(@given[at], @filed.added[at].0, @members.texts, @books.texts)
-  }
-
   member_id = @members.ids.get(member) else return false
   book_id = @books.ids.get(book) else return false
   filed = Vote { member: member_id, book: book_id, tag }
-  prove every at in 0..@filed.added.size { @given[at] != vote or @filed.added[at] == (filed, hash) }
   @filed.has(filed, hash)
 }
 

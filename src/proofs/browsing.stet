@@ -33,19 +33,12 @@ proof fn conditions_say_the_wish(wish: Wish, conditions: [Condition], percents: 
 
   prove every at, tag in wish.more {
     weighted(percents, conditions[at].weights, percents.size) == amount(book, tag)
-  } by {
-    weighing_gives_amount(percents, tag, percents.size)
   }
 
   prove every at, tag in wish.less {
     weighted(percents, conditions[wish.more.size + at].weights, percents.size) == -amount(book, tag)
   } by {
     weighing_gives_amount(percents, tag, percents.size)
-  }
-
-  prove every at in wish.more.size..conditions.size {
-    weighted(percents, conditions[at].weights, percents.size)
-      == -amount(book, wish.less[at - wish.more.size])
   }
 }
 
@@ -87,21 +80,5 @@ proof fn leaving_one_out(
   require every place, fits in fitting { fits == (meeting[place] and place != unwanted) }
   claim found.are_nearest(others, target, fitting, count)
 
-  table = found.tree.table()
-  prove every place in places { not is_nearer(table, target, place, place) }
-  prove places.all_distinct(place => place)
   pigeonhole_in_range(places, place => place, 0, meeting.size)
-  rest = if places.find_where(place => place == unwanted) is some(at) {
-    places.without(at)
-  } else {
-    places
-  }
-
-  prove every place in rest { place != unwanted and places.has(place) }
-  prove every place in places { place == unwanted or rest.has(place) }
-  prove every at, place in rest {
-    every earlier in 0..at { is_nearer(table, target, rest[earlier], place) }
-  }
-
-  prove every at, place in others { place == rest[at] }
 }

@@ -43,14 +43,3 @@ proof fn filling_adds_one(before: [Bucket], at: Int, k: Int, number: u64, after:
   prove numbers_in(after) == left + now + right
   prove is_permutation(now, was + [number])
 }
-
-proof fn filling_hides_nothing(before: [Bucket], at: Int, k: Int, number: u64, after: [Bucket]) {
-  require is_filling(before, at, k, number, after)
-  claim every hash: u64, steps: Int {
-    if is_blocked(before, hash, steps) { is_blocked(after, hash, steps) }
-  }
-
-  claim every place in 0..before.size {
-    every other in before[place] { other == 0 or after[place].has(other) }
-  }
-}

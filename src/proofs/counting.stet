@@ -47,10 +47,7 @@ proof fn runs_only_grow(ballots: Ballots, part: Int, row: Int, count: Int, later
   claim run_of(read_by(ballots, part, count), row).size
     <= run_of(read_by(ballots, part, later), row).size
 
-  if later > count {
-    reading_on(ballots, part, later - 1)
-    runs_only_grow(ballots, part, row, count, later - 1)
-  }
+  if later > count { runs_only_grow(ballots, part, row, count, later - 1) }
 }
 
 proof fn one_more_vote(earlier: [(u32, u32)], batch: [(u32, u32)], at: Int) {
@@ -61,8 +58,6 @@ proof fn one_more_vote(earlier: [(u32, u32)], batch: [(u32, u32)], at: Int) {
   claim run_of(next, its_row) == run_of(done, its_row) + [batch[at].1]
   claim every row: Int { row == its_row or run_of(next, row) == run_of(done, row) }
   claim run_of(next, its_row).size <= run_of(earlier + batch, its_row).size
-
-  prove next == done + [batch[at]] and earlier + batch == next + batch[at + 1..]
 }
 
 // Whether each row's tags so far are at its start, and `next` is where they end.
@@ -85,7 +80,6 @@ proof fn run_has_the_books_votes(ballots: Ballots, book: Int, columns: [u32?], c
   all = ballots.batches_before(batch_count)
   batches_hold_each_vote_once(ballots)
   run_counts_one_book(all, book, columns, column)
-  prove pairs_for(all, book, columns, column) == pairs_for(ballots.pairs(), book, columns, column)
   ids_count_as_titles(ballots.pairs(), ballots.given(), ballots.books(), book, columns, column)
 }
 
@@ -136,9 +130,6 @@ proof fn sorting_keeps_used(used: [u32], sorted: [u32], members: [u32]) {
   require lists_used(used, members), is_permutation(sorted, used)
   require every at in 1..sorted.size { sorted[at - 1] <= sorted[at] }
   claim lists_used(sorted, members) and rise_within(sorted, members.size)
-
-  permutation_distinct(sorted, used, column => column)
-  permutation_has_same_items(sorted, used)
 }
 
 spec fn are_places_of(places: [u32?], kept: [u32]) -> Bool {

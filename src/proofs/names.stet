@@ -1,4 +1,4 @@
-// Where a search of the table looks, and why adding a name hides no other.
+// Where a search of the table looks.
 
 part of names
 
@@ -22,17 +22,5 @@ spec fn is_blocked(slots: [Slot], text: Text, steps: Int) -> Bool {
 spec fn is_reached(slots: [Slot], text: Text, at: Int) -> Bool {
   any steps in 0..most_probes {
     is_blocked(slots, text, steps) and probed(text, slots.size, steps) == at
-  }
-}
-
-proof fn filling_hides_nothing(before: [Slot], after: [Slot]) {
-  require before.size == after.size
-  require every at, slot in before { slot.size == vacant or after[at].size != vacant }
-  claim every text: Text {
-    if is_blocked(before, text, most_probes) { is_blocked(after, text, most_probes) }
-  }
-
-  claim every text: Text, at: Int {
-    if is_reached(before, text, at) { is_reached(after, text, at) }
   }
 }

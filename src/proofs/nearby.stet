@@ -31,8 +31,6 @@ proof fn reach_grows(aims: [Aim], square_weight: Int, at: Int) {
   spec (before, after) = (reach(aims[..at], square_weight), reach(aims[..at + 1], square_weight))
   claim after == before + 255 * (Int(aims[at].doubled) + 255 * square_weight)
   claim 0 <= before and after <= reach(aims, square_weight)
-
-  prove aims == aims[..at + 1] + aims[at + 1..]
 }
 
 proof fn rough_term_is_enough(
@@ -46,23 +44,6 @@ proof fn rough_term_is_enough(
   require percent >= 0, scale * doubled >= 2 * aim, scale * square_weight <= 100
   claim scale * (sum + percent * (doubled - square_weight * percent))
     >= scale * sum + term(percent, aim)
-
-  scaling_keeps_order(scale * square_weight, 100, percent)
-  scaling_keeps_order(
-    2 * aim - 100 * percent,
-    scale * doubled - scale * square_weight * percent,
-    percent,
-  )
-}
-
-proof fn closest_scores_best(percent: Int, closest: Int, ideal: Int, aim: Int) {
-  require aim >= 0, ideal == min((aim + 50) / 100, 255), percent <= 255
-  claim if percent <= closest <= ideal or ideal <= closest <= percent {
-    term(percent, aim) <= term(closest, aim)
-  }
-
-  prove term(closest, aim) - term(percent, aim)
-    == (closest - percent) * (2 * aim - 100 * (closest + percent))
 }
 
 proof fn scores_are_bounded(percents: [u8], target: [Int], count: Int) {
@@ -72,13 +53,6 @@ proof fn scores_are_bounded(percents: [u8], target: [Int], count: Int) {
     <= 2 * farthest_aim * percents[..count].sum()
 
   if count > 0 { scores_are_bounded(percents, target, count - 1) }
-}
-
-proof fn score_is_distance(percents: [u8], target: [Int], count: Int) {
-  claim distance(percents, target, count)
-    == distance([], target, count) - 100 * score(percents, target, count)
-
-  if count > 0 { score_is_distance(percents, target, count - 1) }
 }
 
 proof fn scores_go_by_distance(table: Table, target: [Int]) {
@@ -95,8 +69,6 @@ proof fn scores_go_by_distance(table: Table, target: [Int]) {
   prove every row in table.rows {
     distance(row, target, target.size)
       == distance([], target, target.size) - 100 * score(row, target, target.size)
-  } by {
-    score_is_distance(row, target, target.size)
   }
 
   prove every row in table.rows {
@@ -195,7 +167,4 @@ proof fn visit_leaves_others(
       search.has_weighed_all(child.places(), table, after)
     }
   }
-
-  parts = branch.children.map(child => child.places())
-  prove every k, child in branch.children { parts[k] == child.places() }
 }

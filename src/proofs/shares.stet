@@ -26,12 +26,6 @@ spec fn ranked_within(lost: [Int], count: Int, low: Int, high: Int) -> Int {
     + Int(low <= ahead_of(lost, count - 1, lost.size) < high)
 }
 
-proof fn ranks_keep_order(lost: [Int], first: Int, second: Int, count: Int) {
-  require 0 <= first < lost.size, 0 <= second < lost.size, 0 <= count <= lost.size
-  require is_ahead(lost, first, second)
-  claim ahead_of(lost, first, count) + Int(first < count) <= ahead_of(lost, second, count)
-}
-
 // No two themes have the same rank, so a range of ranks has at most its size in themes.
 proof fn ranks_are_not_shared(lost: [Int], count: Int, low: Int, high: Int) {
   require 0 <= count <= lost.size, low <= high
@@ -43,14 +37,6 @@ proof fn ranks_are_not_shared(lost: [Int], count: Int, low: Int, high: Int) {
   rank = ahead_of(lost, last, lost.size)
   ranks_are_not_shared(lost, last, low, high)
   if low <= rank < high {
-    prove every other in 0..last { ahead_of(lost, other, lost.size) != rank } by {
-      if is_ahead(lost, other, last) {
-        ranks_keep_order(lost, other, last, lost.size)
-      } else {
-        ranks_keep_order(lost, last, other, lost.size)
-      }
-    }
-
     ranks_split(lost, last, low, rank, high)
     ranks_are_not_shared(lost, last, low, rank)
     ranks_are_not_shared(lost, last, rank + 1, high)
@@ -85,9 +71,7 @@ proof fn spare_points_are_all_given(lost: [Int], whole: Int, spare: Int) {
   claim every theme in 0..lost.size { lost[theme] > 0 or ahead_of(lost, theme, lost.size) >= spare }
 
   prove 0 <= lost.sum() <= lost.size * whole
-  prove 0 <= spare <= lost.size
 
-  ranks_are_not_shared(lost, lost.size, 0, spare)
   ranks_are_not_shared(lost, lost.size, spare, lost.size)
   every_theme_is_ranked(lost, lost.size, spare)
   prove every theme in 0..lost.size {
