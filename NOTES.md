@@ -3,6 +3,7 @@
 ## Open questions
 - **Is "the dog dies™" a spoiler when "the dog dies" is marked?** A few emoji (™, ℹ️, Ⓜ️, keycaps, and Japanese signs such as ㊙️) tidy into letters or digits, so the letters of the tidy spelling say no, and rule 3 says yes. Here it's hidden: a tag is also left out if a member typed it in a way that's a spoiler without those emoji. In a mark, they only count as letters and digits.
 - **Is "(1) fun)" a repeat of "1) fun"?** Rule 2 says so, but a bracket whose partner is in the body stays. Both can't always hold, since "(a) (b)" is also "a) (b" in brackets. Here a closing bracket's partner is the nearest open one of its kind, so that's "(1) fun", another tag. This only affects a tag with an unmatched bracket that's put in the same kind of brackets.
+- **Can two harmless tags make a spoiler?** If "the dog dies" is marked, a theme led by "the dog" and "dies" is still named "the dog & dies". Here rule 3 is about each tag by itself, so that name is shown.
 - **How close is "within tolerance"?** Here, each number of an update is within 1/10,000 of the plain version's, measured against the largest number in its row before or after the update.
 
 ## Rules that must always hold

@@ -63,7 +63,7 @@ demo/ finds five themes in 30 well-known books, with made-up readers.
 
 ## How it works, and how fast
 
-Counts are weighted so that bestsellers and tags like "to read" don't take over (src/weighting.stet). The table stays sparse, and is factored by hierarchical alternating least squares (src/update.stet). The matrix products and updates run 8 or 16 floats at a time, on every core. `add` files its votes in batches, also on every core, so the odd call takes milliseconds (src/votes.stet). Requests search a tree of the books (src/nearby.stet).
+Counts are weighted so that bestsellers and tags like "to read" don't take over (src/weighting.stet). The table stays sparse, and is factored by hierarchical alternating least squares (src/update.stet). The matrix products and updates run 8 or 16 floats at a time, on every core. `add` files its votes in batches, also on every core, so the odd call takes milliseconds (src/votes.stet). Requests search a tree of the books (src/tree.stet, src/nearby.stet).
 
 bench/day.stet times a large community's day: 10 million taggings by 300,000 members, on 200,000 books with 50,000 tags.
 
@@ -90,21 +90,37 @@ The search finds a good fit, and not always the best. With dozens of themes, two
 
 ## What's proved
 
-These hold for every call that returns.
-- Shares are never negative and total exactly 100, for every profiled book. That total is checked on every call that reads a book's shares or describes it. `Shares.of` totals 100 with no check, and rounds each by less than one point. That books are rounded the same way is only tested.
-- `add` only calls a tag blank if its tidy spelling is empty.
-- A tag that was marked when the themes were found, or has a marked tag's letters and digits, or has "spoiler" in its own, is never among `found.tags`, a theme's leading tags or the suggestions. Picking out the letters and digits, the rule for emoji such as ™, and that theme names and `describe` have no spoilers, are only tested.
-- No answer from `browse` is the starting book. Going by the shares, each has more of every tag in `more`. It has less of every tag in `less`, or the same if the starting book had hardly any. More and less are checked on every call. Looking up the starting book, which themes a tag belongs to, and that the answers are the nearest ones with none missed, are only tested.
+These hold for every call that returns. The rules that span several calls are in proved.stet.
+
+**Counting**
+- A member's tag on a book is counted the first time and never again, whatever was added in between, going by its tidy spelling. No new tag is refused, unless its tidy spelling is empty, and no vote is lost or made up. Which spellings tidy alike is only tested.
+- Each number in the table that's factored is how many members gave that tag to that book, and every book with one of its tags is in it. That it has all the tags that `min_books` allows is only tested.
+
+**Shares**
+- Shares are never negative and total exactly 100, for every profiled book. `shares` and `profiles` never panic, and `shares`, `describe` and `suggest_tags` answer for just the books that `profiles` lists.
+- Rounding moves each share by less than one point, going by nine digits of the book's weights. `Shares.of` does the same, exactly. Which themes get the spare points, which books get a profile, and that each title gets its own row of weights, are only tested.
+
+**Spoilers and suggestions**
+- A tag that was marked when the themes were found, or has a marked tag's letters and digits, or has "spoiler" in its own, is never among `found.tags`, a theme's leading tags or the suggestions. Picking out the letters and digits, and the rule for emoji such as ™, are only tested.
+- A theme's name has nothing but up to two of `found.tags`. A description has nothing but each of the book's shares, once, with its theme's name. The proof is about each tag, and not what two of them might spell side by side.
+- A book is never offered a tag that any member had given it when the themes were found. That it's offered the likeliest of the rest is only tested.
+
+**Browsing**
+- No answer from `browse` is the starting book. Going by the shares, each has more of every tag in `more`. It has less of every tag in `less`, or the same if the starting book had hardly any.
+- The answers are the nearest books that go the right way by the margin in NOTES.md, in order, and there are fewer than `count` only if no other book does. `nearest` misses none either.
+- A request is only refused for a book with no profile, or a tag with no weight in any theme. Working out a tag's weights in the themes is only tested.
+
+**Updates**
+- An update never panics, so every index in it and in its matrix products is in range. That rests on the plan of the products, whose layout is checked at run time, once, when it's made.
+- If the weighted table's numbers are from 0 to 1, the factors stay finite and not negative through the whole search. They're finite because an update caps them at 10^15, a million times what a search should reach. That the table's numbers are in that range is only tested.
 
 ## What's only tested
 
-- Once a member has given a book a tag, adding any tag with the same tidy spelling records nothing more, whatever was added in between. The records add up to the right table.
-- Each update matches a plain F64 version (src/plain.tests) within 1/10,000 of the row's largest weight, on random tables and through the rounds of real searches.
-- Searches and suggestions agree with plain versions that try every book or tag, and the day's answers are the same as before the package was tuned (test/day.sh).
+- Each update matches a plain F64 version (src/plain.tests) within 1/10,000 of the row's largest weight, on random tables and through the rounds of real searches. The products match a plain version exactly.
+- Suggestions agree with a plain version that tries every tag. The day's answers are the same as before the package was tuned (test/day.sh), and `browse` and `nearest` agree with plain versions on a whole day's books (test/plain_day.sh).
 - The themes that a made-up community was built from are found again.
 - Repeats, spoilers, the order of the tags and the number of cores don't change the fit.
 - A spoiler stays hidden with any of Unicode's spaces, punctuation or emoji in or around it, and a mark hides no other words.
-- A tag counts once inside any of Unicode's punctuation, and a tag that's shown is the same tag when it's typed back.
-- A book is never offered a tag that it has.
+- A tag counts once inside any of Unicode's punctuation. A tag that's shown is the same tag when it's typed back, with any one of Unicode's characters in it (test/typed_back.stet).
 
-Indexes and sums are checked at run time, as is that a mixture given to `nearest` has a share for each theme. The package isn't proved free of panics.
+Other indexes and sums are checked at run time, as is that a mixture given to `nearest` has a share for each theme. Apart from the calls named above, the package isn't proved free of panics, so that `add`, `find`, `describe` and `browse` return at all is only tested.
