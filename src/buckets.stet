@@ -121,6 +121,7 @@ pub inline fn Buckets.filter(self, is_wanted: pure fn(u64) -> Bool) -> List<u64>
   claim result == @numbers().filter(is_wanted)
 
   var wanted = List<u64>(), run = [u64(0); buckets_per_run * bucket_size], count = 0
+  wanted.reserve(@buckets.size * bucket_size)
   for at, bucket in @buckets {
     invariant 0 <= count <= at % buckets_per_run * bucket_size
     invariant wanted + run[..count] == numbers_in(@buckets[..at]).filter(is_wanted)
