@@ -70,7 +70,7 @@ bench/day.stet times a large community's day: 10 million taggings by 300,000 mem
     stet build bench/make_day.stet -o tmp/make_day && tmp/make_day 1 30 > tmp/day.tsv
     stet build bench/day.stet -o tmp/day && tmp/day 1 < tmp/day.tsv
 
-On four shared cores of an AMD EPYC, it takes about 3 s and 300 MB, half of which is the tally.
+On four shared cores of an AMD EPYC, it takes about 3 s and 320 MB, half of which is the tally. These times are from before the tuned code was proved, which added about 5% to the whole.
 
 | Part | Time |
 |-|-|
