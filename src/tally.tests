@@ -87,6 +87,12 @@ test "a tag in brackets or quotes is a repeat, and punctuation alone is blank" {
   for tag in ["()", "/", ":)"] { expect tally.add("ann", "Emma", tag) == :blank }
 }
 
+test "a tag with a Turkish capital İ is a repeat" {
+  var tally = Tally()
+  tally.add("ann", "Emma", "ilginç")
+  expect tally.add("ann", "Emma", "İlginç") == :repeated
+}
+
 test "punctuation that carries meaning is kept" {
   var tally = Tally()
   tags: List<Text> = [

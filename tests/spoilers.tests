@@ -36,6 +36,11 @@ test "a tag whose letters have \"spoiler\" in them needs no mark" {
   expect_hidden(five_books("s.p.o.i.l.e.r: twins"))
 }
 
+test "a spoiler is hidden in Turkish capitals" {
+  tag = each("SPOİLER: köpek ölüyor", "KEDİ ÖLÜYOR", "KADIN ÖLÜYOR")
+  expect_hidden(five_books(tag, marked_after: ["kedi ölüyor", "kadın ölüyor"]))
+}
+
 test "other words need their own mark" {
   tag = each("the dog lives", "dog dies", "the dog dies twice")
   expect five_books(tag, marked_after: ["the dog dies"]).tags
