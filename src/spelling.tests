@@ -34,6 +34,16 @@ test "capitals, a hash sign and exclamation marks make no difference" (tag: Text
   expect tidy(" #{tag.upper_ascii()} !!") == tidy(" {tag} ")
 }
 
+test "any of Unicode's letters is the same tag in lower case" {
+  for code in 0..0x2_0000 {
+    letter = Char.of(u32(code)) else continue
+    lower = unicode.lower_char(letter)
+    if lower == letter { continue }
+    expect tidy("a{letter}") == tidy("a{lower}")
+    expect tidy("a{letter}") == tidy(unicode.lower("a{letter}"))
+  }
+}
+
 test letters_and_digits {
   "book #2 (the end) 😭" => "book2theend"
   "tué"                  => "tué"

@@ -116,6 +116,29 @@ test "no space, punctuation or emoji in Unicode uncovers a spoiler" {
   expect count(tally, 1).tags == []
 }
 
+fn cased_letters() -> List<Char> {
+  ranges = unicode.property_ranges("Cased") else panic("it's a property")
+  var all = List<Char>()
+  for range in ranges.chunks(2) {
+    for code in range[0]..=range[1] { all.push(Char.of(u32(code)) else panic("it's a character")) }
+  }
+
+  all
+}
+
+test "a mark hides its tag in the other case, with any of Unicode's letters" {
+  var tally = Tally()
+  for number, letter in cased_letters() {
+    mark = "twist {number} {letter}"
+    tally.mark_spoiler(mark)
+    for tag in [unicode.upper(mark), unicode.lower(mark), unicode.lower_simple(mark)] {
+      tally.add("ann", "Sounder", tag)
+    }
+  }
+
+  expect count(tally, 1).tags == []
+}
+
 test "an emoji that tidies into letters is read both with them and without" {
   expect_hidden(five_books("the dog dies™", marked_after: ["the dog dies"]))
   expect_hidden(five_books("Ⓜ️om dies", marked_after: ["mom dies"]))
