@@ -3,6 +3,7 @@
 ## Open questions
 - **Is "the dog dies™" a spoiler when "the dog dies" is marked?** A few emoji (™, ℹ️, Ⓜ️, keycaps, and Japanese signs such as ㊙️) tidy into letters or digits, so the letters of the tidy spelling say no, and rule 3 says yes. Here it's hidden: a tag is also left out if a member typed it in a way that's a spoiler without those emoji. In a mark, they only count as letters and digits.
 - **Is "(1) fun)" a repeat of "1) fun"?** Rule 2 says so, but a bracket whose partner is in the body stays. Both can't always hold, since "(a) (b)" is also "a) (b" in brackets. Here a closing bracket's partner is the nearest open one of its kind, so that's "(1) fun", another tag. This only affects a tag with an unmatched bracket that's put in the same kind of brackets.
+- **Is "KADIN" a repeat of "kadın"?** Rule 2 says so, but a capital I is i in every language except Turkish and its kin, and "sık" and "sik" are different words. Here they're two tags, though a spoiler mark on one hides both. "İ" is always i.
 - **Can two harmless tags make a spoiler?** If "the dog dies" is marked, a theme led by "the dog" and "dies" is still named "the dog & dies". Here rule 3 is about each tag by itself, so that name is shown.
 - **How close is "within tolerance"?** Here, each number of an update is within 1/10,000 of the plain version's, measured against the largest number in its row before or after the update.
 
@@ -21,7 +22,7 @@
 - Symbols aren't punctuation, and stay. They include +, ~, <, > and `, as well as emoji, so "~cozy~" and "\<cozy>" aren't "cozy".
 - "Spoiler free" and "wasp oiler" are hidden too, since their letters have "spoiler" in them.
 - A member's "spoiler: the dog dies" doesn't hide a plain "the dog dies", or anyone could hide "cozy" from everybody.
-- In matching spoilers, a digit is anything that Unicode calls a number, such as 〇. An accent or other mark counts only on a letter or digit.
+- In matching spoilers, a digit is anything that Unicode calls a number, such as 〇. An accent or other mark counts only on a letter or digit. The Turkish ı counts as i, since both have the capital I.
 - Spoilers are removed before factoring, so they don't shape the themes. Asking for one fails just as asking for an unknown tag does.
 - Themes are numbered largest first, and named by their two leading tags. There may be fewer than were asked for, and their numbers can change when they're found again.
 - In rounding, spare points go to the themes that lost the most, and then to the larger theme.

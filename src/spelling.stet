@@ -103,7 +103,11 @@ fn unicode_letters_and_digits(tidied: Str) -> Text {
     // A combining mark (M) goes with what it's on, which may be an emoji.
     kind = unicode.category(c).label[0]
     if kind != 'M' { is_kept = kind is 'L' | 'N' }
-    if is_kept { kept.push_char(c) }
+
+    // The capital of the Turkish ı is I, which is tidied into i.
+    if is_kept {
+      kept.push_char(if c == 'ı' { 'i' } else { c })
+    }
   }
 
   // Korean letters that were typed apart may now make a syllable.
@@ -131,7 +135,17 @@ fn fold(tag: Str) -> Text {
   }
 
   (before, body, after) = split_at_body(visible)
-  fold_end(before) + unicode.nfkc(unicode.fold_full(unicode.nfkc(body))) + fold_end(after)
+  fold_end(before) + unicode.nfkc(fold_case(unicode.nfkc(body))) + fold_end(after)
+}
+
+// Unicode folds the Turkish İ to an i with a second dot, but it's the capital of a plain i.
+fn fold_case(body: Str) -> Text {
+  var folded = ""
+  for c in unicode.fold_full(body).chars {
+    if not (c == '\u{307}' and folded.ends_with("i")) { folded.push_char(c) }
+  }
+
+  folded
 }
 
 // Some punctuation, such as ‾, folds to a combining mark, which mustn't become part of the body.
