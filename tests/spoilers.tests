@@ -145,3 +145,7 @@ test "an emoji that tidies into letters is read both with them and without" {
   expect five_books("Angst™", marked_after: ["the dog dies"]).tags.has("angsttm")
   expect five_books("💀™", marked_after: ["💀", ""]).tags.has("💀tm")
 }
+
+test "a spoiler is hidden when its number is typed as a keycap" {
+  expect_hidden(five_books("dies in book 2\u{fe0f}\u{20e3}", marked_after: ["dies in book 2"]))
+}
