@@ -1,5 +1,6 @@
 import moods { Moods, Options, Tally }
 import unicode
+import /src/spelling { tidy }
 import /src/tally { count }
 import ./shelf { shelve }
 
@@ -98,26 +99,8 @@ test "\"spoiler\" is hidden, whatever is typed in or around it" (insertions: Lis
   expect_hidden(five_books(cluttered("big SPOILERS", insertions)))
 }
 
-test "no space, punctuation or emoji in Unicode uncovers a spoiler" {
-  var tally = Tally()
-  tally.mark_spoiler("the dog dies")
-  ranges = unicode.property_ranges(each("White_Space", "P", "Emoji")) else panic("it's a property")
-  for range in ranges.chunks(2) {
-    for code in range[0]..=range[1] {
-      c = Char.of(u32(code)) else panic("it's a character")
-
-      // Digits are listed as emoji for the sake of their keycaps.
-      filler = if c.is_digit() { "{c}\u{fe0f}\u{20e3}" } else { "{c}" }
-      tally.add("ann", "Sounder", "{filler}the dog{filler}dies {filler}")
-      tally.add("ann", "Sounder", "spoi{filler}ler")
-    }
-  }
-
-  expect count(tally, 1).tags == []
-}
-
-fn cased_letters() -> List<Char> {
-  ranges = unicode.property_ranges("Cased") else panic("it's a property")
+fn chars_with(property: Str) -> List<Char> {
+  ranges = unicode.property_ranges(property) else panic("it's a property")
   var all = List<Char>()
   for range in ranges.chunks(2) {
     for code in range[0]..=range[1] { all.push(Char.of(u32(code)) else panic("it's a character")) }
@@ -126,9 +109,26 @@ fn cased_letters() -> List<Char> {
   all
 }
 
+// Digits are listed as emoji for the sake of their keycaps.
+fn as_emoji(c: Char) -> Text {
+  if c.is_digit() { "{c}\u{fe0f}\u{20e3}" } else { "{c}" }
+}
+
+test "no space, punctuation or emoji in Unicode uncovers a spoiler" {
+  var tally = Tally()
+  tally.mark_spoiler("the dog dies")
+  for c in chars_with(each("White_Space", "P", "Emoji")) {
+    filler = as_emoji(c)
+    tally.add("ann", "Sounder", "{filler}the dog{filler}dies {filler}")
+    tally.add("ann", "Sounder", "spoi{filler}ler")
+  }
+
+  expect count(tally, 1).tags == []
+}
+
 test "a mark hides its tag in the other case, with any of Unicode's letters" {
   var tally = Tally()
-  for number, letter in cased_letters() {
+  for number, letter in chars_with("Cased") {
     mark = "twist {number} {letter}"
     tally.mark_spoiler(mark)
     for tag in [unicode.upper(mark), unicode.lower(mark), unicode.lower_simple(mark)] {
@@ -148,4 +148,15 @@ test "an emoji that tidies into letters is read both with them and without" {
 
 test "a spoiler is hidden when its number is typed as a keycap" {
   expect_hidden(five_books("dies in book 2\u{fe0f}\u{20e3}", marked_after: ["dies in book 2"]))
+}
+
+test "any emoji that tidies into letters or digits can stand for them, in a tag or in a mark" {
+  for c in chars_with("Emoji") {
+    emoji = as_emoji(c)
+    read_as = tidy(emoji).char_list().filter(each => unicode.is_letter(each) or each.is_digit())
+    if read_as.is_empty() { continue }
+    (typed, plain) = ("twist {emoji}", "twist {read_as.map(each => "{each}").join("")}")
+    expect_hidden(five_books(typed, marked_after: [plain]))
+    expect_hidden(five_books(plain, marked_after: [typed]))
+  }
 }
