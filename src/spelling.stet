@@ -88,6 +88,9 @@ fn partners(tag: Str, opening: u8, closing: u8) -> List<(Int, Int)> {
   pairs
 }
 
+// It makes an emoji of the digit before it. Unicode calls it a mark, but it isn't an accent.
+const keycap: Char = '\u{20e3}'
+
 // Returns just the letters and digits of a tidy spelling, with their accents and other marks.
 pub fn letters_and_digits(tidied: Str) -> Text {
   if not tidied.is_ascii() { return unicode_letters_and_digits(tidied) }
@@ -98,7 +101,7 @@ pub fn letters_and_digits(tidied: Str) -> Text {
 fn unicode_letters_and_digits(tidied: Str) -> Text {
   var kept = "", is_kept = false
   for c in tidied.chars {
-    if is_joiner(c) { continue }
+    if is_joiner(c) or c == keycap { continue }
 
     // A combining mark (M) goes with what it's on, which may be an emoji.
     kind = unicode.category(c).label[0]
@@ -121,10 +124,9 @@ pub fn without_lettered_emoji(typed: Str) -> Text? {
   unicode.graphemes(typed).filter(seen => not seen.char_list().any(is_in_lettered_emoji)).join("")
 }
 
-// U+20E3 makes a keycap of the digit before it.
 fn is_in_lettered_emoji(c: Char) -> Bool {
-  c is '\u{20e3}' | '™' | 'ℹ' | 'Ⓜ' | '㊗' | '㊙' | '🈁' | '🈂' | '🈚' | '🈯' | '🈲'..='🈺' | '🉐'
-    | '🉑'
+  c == keycap
+    or c is '™' | 'ℹ' | 'Ⓜ' | '㊗' | '㊙' | '🈁' | '🈂' | '🈚' | '🈯' | '🈲'..='🈺' | '🉐' | '🉑'
 }
 
 // Drops differences of case and appearance, and characters that can't be seen.
