@@ -93,6 +93,16 @@ test "a tag with a Turkish capital İ is a repeat" {
   expect tally.add("ann", "Emma", "İlginç") == :repeated
 }
 
+test "a stray joiner, which can't be seen, doesn't make a new tag" {
+  var tally = Tally()
+  for tag in ["cozy", "عاشقانه"] {
+    tally.add("ann", "Emma", tag)
+    expect tally.add("ann", "Emma", "{tag}\u{200c}") == :repeated
+  }
+
+  expect tally.add("ann", "Emma", "\u{200d}") == :blank
+}
+
 test "punctuation that carries meaning is kept" {
   var tally = Tally()
   tags: List<Text> = [
