@@ -44,6 +44,35 @@ test "any of Unicode's letters is the same tag in lower case" {
   }
 }
 
+fn invisible_chars() -> List<Char> {
+  List.filled_by(0xe_1000, code => Char.of(u32(code)) else ' ').filter(unicode.is_default_ignorable)
+}
+
+test "no invisible character changes a tag at the edge of a word, or inside one that has case" {
+  for c in invisible_chars() {
+    for word in ["cozy", "café", "уют", "عاشقانه", "واقعاً", "कहानी", "猫", "💀"] {
+      expect tidy("{c}{word}{c} {c}{word}{c}{c}") == "{word} {word}"
+      expect tidy("{c}({c}{word}{c}){c}") == word
+    }
+
+    expect tidy("co{c}zy у{c}ют e{c}\u{301}{c}é") == "cozy уют éé"
+    expect tidy("{c} {c}") == ""
+  }
+}
+
+// In turn: Persian, a Hindi half letter, a Malayalam final letter, and two emoji.
+test "a joiner that changes how a tag looks is kept" {
+  tag = each("می\u{200c}خوانم", "क्\u{200d}ष", "അവന്\u{200d}", "👩🏽\u{200d}🚀", "🙂\u{200d}↔")
+  expect tidy("({tag})") == tag
+}
+
+test "a tidy tag is left alone, wherever its joiners and marks were" (drawn: List<u8>) {
+  alphabet =
+    "\u{200c}\u{200d}\u{301}\u{307}\u{94d}\u{338} #()‾eİａ<←क\u{1100}\u{1161}👩".char_list()
+  shown = tidy(drawn.map(choice => "{alphabet[Int(choice) % alphabet.size]}").join(""))
+  expect tidy(shown) == shown
+}
+
 test letters_and_digits {
   "book #2 (the end) 😭" => "book2theend"
   "tué"                  => "tué"
