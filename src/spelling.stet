@@ -137,17 +137,20 @@ fn fold(tag: Str) -> Text {
   }
 
   (before, body, after) = split_at_body(visible)
-  fold_end(before) + unicode.nfkc(fold_case(unicode.nfkc(body))) + fold_end(after)
+  folded = unicode.nfkc(unicode.fold_full(unicode.nfkc(body)))
+  fold_end(before) + without_second_dots(without_stray_joiners(folded)) + fold_end(after)
 }
 
 // Unicode folds the Turkish İ to an i with a second dot, but it's the capital of a plain i.
-fn fold_case(body: Str) -> Text {
-  var folded = ""
-  for c in unicode.fold_full(body).chars {
-    if not (c == '\u{307}' and folded.ends_with("i")) { folded.push_char(c) }
+fn without_second_dots(folded: Str) -> Text {
+  if not folded.contains("i\u{307}") { return folded }
+
+  var kept = ""
+  for c in folded.chars {
+    if not (c == '\u{307}' and kept.ends_with("i")) { kept.push_char(c) }
   }
 
-  folded
+  unicode.nfc(kept)
 }
 
 // Some punctuation, such as ‾, folds to a combining mark, which mustn't become part of the body.
@@ -162,6 +165,38 @@ fn fold_end(outside: Str) -> Text {
 
 // Joiners are invisible, but Persian words and many emoji are misspelled without them.
 fn is_joiner(c: Char) -> Bool { c is '\u{200c}' | '\u{200d}' }
+
+// Keeps a joiner only where it could change how its neighbors look.
+fn without_stray_joiners(folded: Str) -> Text {
+  if not folded.chars.any(is_joiner) { return folded }
+
+  // A combining mark goes with what it's on, which is its base.
+  var kept = "", has_joinable_base = false, previous = ' ', waiting: Char? = none
+  for c in folded.chars {
+    if not is_joiner(c) {
+      if waiting.take() is some(joiner) and is_joinable(c) { kept.push_char(joiner) }
+      if unicode.category(c).label[0] != 'M' { has_joinable_base = is_joinable(c) }
+      kept.push_char(c)
+    } else if has_joinable_base and not is_joiner(previous) {
+      if makes_final_form(previous, c) { kept.push_char(c) } else { waiting = c }
+    }
+
+    previous = c
+  }
+
+  // A letter may now be next to its accent.
+  unicode.nfc(kept)
+}
+
+// Joiners shape emoji and scripts such as Arabic, whose letters have no case.
+fn is_joinable(c: Char) -> Bool {
+  Int(c) >= 128 and not (is_gap_or_punctuation(c) or unicode.is_lower(c) or unicode.is_upper(c))
+}
+
+// After the virama of Devanagari, Bengali or Malayalam, U+200D changes even a word's last letter.
+fn makes_final_form(previous: Char, joiner: Char) -> Bool {
+  previous is '\u{94d}' | '\u{9cd}' | '\u{d4d}' and joiner == '\u{200d}'
+}
 
 fn is_gap(c: Char) -> Bool {
   c.is_space() or unicode.category(c) is :dash_punctuation | :connector_punctuation | :control

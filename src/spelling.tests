@@ -8,6 +8,7 @@ test tidy {
   "ＣＯＺＹ"           => "cozy"
   "co\u{200b}zy"       => "cozy"
   "CAFE\u{301}"        => "café"
+  "İ\u{200d}\u{307}"   => "i"
   "C#"                 => "c#"
   "c++"                => "c++"
   "4.5 stars"          => "4.5 stars"
