@@ -1,4 +1,4 @@
-import moods { Moods, Options }
+import moods { Moods, Options, Tally }
 import ./shelf { Tagging, shelve, small_shelf, tally_of }
 
 fn small_moods() -> Moods { Moods.find(small_shelf(), Options { themes: 3 }) }
@@ -57,4 +57,16 @@ test "a spoiler is never shown, even if it's the most popular tag" {
   }
 
   expect shown.contains("gloom") and not shown.contains("dog") and not shown.contains("twins")
+}
+
+test "a theme isn't named after a tag that only rounding left in it" {
+  var tally = Tally()
+  shelve(edit tally, "Bittersweet", "gloom cozy tea")
+  shelve(edit tally, "Teapot", "cozy tea")
+  shelve(edit tally, "Winter", "gloom")
+  found = Moods.find(tally)
+  expect found.describe("Winter") == "100% gloom"
+  expect found.themes().map(theme => theme.tags.map(each => each.tag))
+    == [["cozy", "tea"], ["gloom"]]
+  expect found.suggest_tags("Winter").is_empty()
 }
