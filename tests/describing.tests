@@ -70,3 +70,47 @@ test "a theme isn't named after a tag that only rounding left in it" {
     == [["cozy", "tea"], ["gloom"]]
   expect found.suggest_tags("Winter").is_empty()
 }
+
+type Themes = Int where 1 <= it <= 6
+
+test "no tag is shown for a trace of weight" (taggings: List<Tagging>, themes: Themes, seed: u8) {
+  if taggings.is_empty() { return }
+  found = Moods.find(tally_of(taggings), Options { themes, min_books: 1, seed })
+  listed = found.themes(tag_count: 6)
+  all = listed.flat_map(theme => theme.tags)
+
+  // A tag in a name matters to its theme. So does a listed tag, or else the theme matters to it.
+  for theme in listed {
+    main_tags = theme.tags.filter(each => each.weight >= 0.01 * theme.tags[0].weight)
+    expect theme.name == main_tags.first_items(2).map(each => each.tag).join(" & ")
+    for each in theme.tags {
+      expect each.weight >= 0.0099 * theme.tags[0].weight
+        or all.all(other => other.tag != each.tag or each.weight >= 0.0099 * other.weight)
+    }
+  }
+
+  // A book is offered just the tags that its themes list and it lacks.
+  for profile in found.profiles() {
+    var expected = Set<Text>()
+    for theme, percent in profile.shares.percents {
+      if percent > 0 { expected.extend(listed[theme].tags.map(each => each.tag)) }
+    }
+
+    for given in taggings.filter(each => "book {each.book}" == profile.book) {
+      _ = expected.swap_remove("tag {given.tag}")
+    }
+
+    expect Set.of(found.suggest_tags(profile.book, 6).map(each => each.tag)) == expected
+  }
+}
+
+test "a rare tag is suggested for its own theme's books, but doesn't name the theme" {
+  var tally = Tally()
+  for book in 0..2000 { shelve(edit tally, "cozy {book}", "cozy") }
+  for book in 0..2000 { shelve(edit tally, "bleak {book}", "gloom") }
+  for book in 0..2 { shelve(edit tally, "cozy {book}", "knitting") }
+  found = Moods.find(tally, Options { themes: 2 })
+  [rare] = found.suggest_tags("cozy 7") else panic("there's one other cozy tag")
+  expect rare.tag == "knitting" and rare.weight < 0.01
+  expect found.describe("cozy 7") == "100% cozy"
+}
