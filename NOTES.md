@@ -25,7 +25,8 @@
 - A member's "spoiler: the dog dies" doesn't hide a plain "the dog dies", or anyone could hide "cozy" from everybody.
 - In matching spoilers, a digit is anything that Unicode calls a number, such as 〇. An accent or other mark counts only on a letter or digit. The Turkish ı counts as i, since both have the capital I.
 - Spoilers are removed before factoring, so they don't shape the themes. Asking for one fails just as asking for an unknown tag does.
-- Themes are numbered largest first, and named by their two leading tags. There may be fewer than were asked for, and their numbers can change when they're found again.
+- Themes are numbered largest first, and named by their two leading tags, or by the first alone if the second has under 1% of its weight. There may be fewer than were asked for, and their numbers can change when they're found again.
+- A theme doesn't list a tag, or suggest it for its books, if it has only a trace of it. That's under 1% of the weight of the theme's leading tag, and also under 1% of what the tag has in another theme.
 - In rounding, spare points go to the themes that lost the most, and then to the larger theme.
 - "More" and "less" go by a book's themes, so an answer needn't carry the tag itself. The change has to be at least 3% of the most that a book could have. A book with 3% or less of an unwanted tag also passes, if that's no more than the starting book has.
 - A request that no book meets, or that contradicts itself, has no answers.

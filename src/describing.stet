@@ -6,7 +6,7 @@ part of model
 pub data WeightedTag { tag: Text, weight: F64 }
 
 pub data Theme {
-  // Its two leading tags, as in "cozy & tea".
+  // Its two leading tags, as in "cozy & tea", or just the first if it has hardly any of the second.
   name: Text,
   tags: List<WeightedTag>,
   books: List<Profile>,
@@ -175,8 +175,12 @@ pub fn Moods.suggest_tags(self, book: Str, count: Size = 5) -> List<WeightedTag>
 fn theme_name(tags: [Text], mixtures: Mixtures, theme: Int) -> Text {
   claim is_name_from(result, tags)
 
-  leading = leading_tags(tags, mixtures, theme, 2).map(weighted => weighted.tag)
-  leading.join(" & ")
+  var leading = leading_tags(tags, mixtures, theme, 2)
+  if leading.size == 2 and leading[1].weight < trace_fraction * leading[0].weight {
+    leading.truncate(1)
+  }
+
+  leading.map(weighted => weighted.tag).join(" & ")
 }
 
 // Whether a name has nothing but one or two of the tags.

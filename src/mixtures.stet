@@ -14,9 +14,11 @@ pub type Mixtures {
   pub readonly theme_count: Size,
   ranked_tags: List<u32>,
   ranks: List<u32>,
-  // For each 16 ranks, the highest peak, and a block of weights for each theme.
-  peaks: List<F64>,
+  ranked_peaks: List<F64>,
+  // For each 16 ranks, a block of weights for each theme.
   blocks: List<Block>,
+  // Each theme's greatest weight.
+  leading: List<F64>,
 }
 
 // `weight` takes a tag and a theme, and mustn't be negative.
@@ -39,8 +41,8 @@ pub fn Mixtures.new(
   ranked_tags.sort_by_int(tag => -Int(tag_peaks[tag].bits()))
   for rank, tag in ranked_tags { ranks[tag] = u32(rank) }
 
-  peaks = ranked_tags.chunks(block_size).map(tags => tag_peaks[tags[0]])
-  blocks = parallel.filled_by(peaks.size * theme_count, at => {
+  ranked_peaks = ranked_tags.map(tag => tag_peaks[tag])
+  blocks = parallel.filled_by(tag_count.ceil_div(block_size) * theme_count, at => {
     var block = [0.0; block_size]
     for k, tag in ranked_tags.chunk_up_to(at / theme_count, block_size) {
       block[k] = weight(tag, at % theme_count)
@@ -49,7 +51,14 @@ pub fn Mixtures.new(
     block
   })
 
-  Mixtures { theme_count, ranked_tags, ranks, peaks, blocks }
+  var leading = List.filled(theme_count, 0.0)
+  for at, block in blocks {
+    for each in block {
+      leading[at % theme_count] = max(leading[at % theme_count], each)
+    }
+  }
+
+  Mixtures { theme_count, ranked_tags, ranks, ranked_peaks, blocks, leading }
 }
 
 // Returns a tag's weight in each theme.
@@ -69,11 +78,21 @@ pub spec fn Mixtures.has_weight(self, tag: Int) -> Bool {
   }
 }
 
+// A weight under this fraction of another is only a trace beside it.
+pub const trace_fraction = 0.01
+
+// A search leaves traces of one theme's tags in another. A rare tag's weight is small too, but it
+// isn't small beside that tag's own peak.
+inline fn Mixtures.belongs(self, rank: Int, theme: Int) -> Bool {
+  weight = @blocks[rank / block_size * @theme_count + theme][rank % block_size]
+  weight > 0.0 and weight >= trace_fraction * min(@ranked_peaks[rank], @leading[theme])
+}
+
 // Rounding can take a sum of 100 shares of a weight past that weight, but by far less than this.
 const rounding_margin = 1.000001
 
-// Mixes the themes by `percents`, which total 100. Returns up to `count` tags that then have some
-// weight, the heaviest and then the earliest first. `excluded` must be in order.
+// Mixes the themes by `percents`, which total 100. Returns up to `count` tags that belong to one of
+// those themes, the heaviest and then the earliest first. `excluded` must be in order.
 pub simd fn Mixtures.heaviest(
   self,
   percents: [u8],
@@ -92,10 +111,10 @@ pub simd fn Mixtures.heaviest(
   }
 
   var best = Shortlist(count, 0.0)
-  for number, peak in @peaks {
+  for number in 0..@ranked_tags.size.ceil_div(block_size) {
     invariant best.capacity == count and best.kept().all(each => is_allowed(each, excluded))
 
-    if peak * rounding_margin < best.bar.score { break }
+    if @ranked_peaks[number * block_size] * rounding_margin < best.bar.score { break }
     blocks = @blocks.chunk(number, @theme_count)
     var sums = [0.0; block_size]
     for (theme, share) in shares {
@@ -108,9 +127,14 @@ pub simd fn Mixtures.heaviest(
     while likely != 0 {
       k = masks.first_set_bit(likely)
       likely = masks.clear_first_set_bit(likely)
-      tag = @ranked_tags[number * block_size + k]
+      rank = number * block_size + k
+      tag = @ranked_tags[rank]
       entry = Entry { score: sums[k], place: tag }
-      if best.admits(entry) and not is_among(tag, excluded) { best.offer(entry) }
+      if best.admits(entry)
+          and not is_among(tag, excluded)
+          and shares.any(((theme, _)) => @belongs(rank, theme)) {
+        best.offer(entry)
+      }
     }
   }
 

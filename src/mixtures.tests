@@ -12,8 +12,20 @@ fn plain_heaviest(
     for tag, weight in themes[theme] { entries[tag].score += F64(percent) / 100.0 * weight }
   }
 
+  var belonging = Set<Int>()
+  for theme, weights in themes {
+    if percents[theme] == 0 { continue }
+    for tag, weight in weights {
+      is_main_tag = weights.all(other => weight >= 0.01 * other)
+      is_main_theme = themes.all(other => weight >= 0.01 * other[tag])
+      if weight > 0.0 and (is_main_tag or is_main_theme) { belonging.add(tag) }
+    }
+  }
+
   for tag in excluded { entries[tag].score = 0.0 }
-  sorted = entries.filter(entry => entry.score > 0.0).sorted_by(entry => -entry.score)
+  sorted = entries
+    .filter(entry => entry.score > 0.0 and belonging.has(entry.place))
+    .sorted_by(entry => -entry.score)
   copy sorted.first_items(count)
 }
 

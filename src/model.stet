@@ -8,7 +8,7 @@ import ./counting { is_tidy_row, members_in }
 import ./factor { Factor, Lanes, lanes, prefetch_all }
 import ./factoring { Factoring, Fit, Options }
 import ./keys { Name }
-import ./mixtures { Mixtures }
+import ./mixtures { Mixtures, trace_fraction }
 import ./names { Names, are_distinct }
 import ./nearby { is_nearer }
 import ./shares {
