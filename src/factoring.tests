@@ -11,23 +11,41 @@ fn made_up_counts(seed: Int) -> Sparse<u32> {
   tally.count(tags, 2).members
 }
 
-test "each update of a search matches the plain version" (seed: u32) {
-  by_book = weigh(made_up_counts(seed))
+fn expect_plain_search(members: Sparse<u32>, themes: Size, seed: Int) {
+  by_book = weigh(members)
   by_tag = by_book.transposed()
-  (dense_by_book, dense_by_tag) = (plain.of_sparse(by_book), plain.of_sparse(by_tag))
   var rng = random.new(seed)
-  var tags = guessed_tags(first_guess(by_book, by_tag, 6, edit rng), 6)
-  var books = Factor.zeros(shape.books, 6)
+  var tags = guessed_tags(first_guess(by_book, by_tag, themes, edit rng), themes)
+  var books = Factor.zeros(by_book.row_count(), themes)
   var updater = Updater(tags)
   for _ in 0..8 {
-    (old_books, old_tags) = (plain.of_factor(books), plain.of_factor(tags))
-    _ = updater.update(edit books, Plan(by_tag), tags)
-    new_books = plain.of_factor(books)
-    plain.expect_close(new_books, plain.updated(old_books, dense_by_book, old_tags), old_books)
-    _ = updater.update(edit tags, Plan(by_book), books)
-    new_tags = plain.of_factor(tags)
-    plain.expect_close(new_tags, plain.updated(old_tags, dense_by_tag, new_books), old_tags)
+    expect_plain_update(edit updater, edit books, by_book, tags)
+    expect_plain_update(edit updater, edit tags, by_tag, books)
   }
+}
+
+fn expect_plain_update(
+  edit updater: Updater,
+  edit target: Factor,
+  table: Sparse<F32>,
+  fixed: Factor,
+) {
+  before = plain.of_factor(target)
+  _ = updater.update(edit target, Plan(table.transposed()), fixed)
+  expected = plain.updated(before, plain.of_sparse(table), plain.of_factor(fixed))
+  plain.expect_close(plain.of_factor(target), expected, before)
+}
+
+test "each update of a search matches the plain version" (seed: u32) {
+  expect_plain_search(made_up_counts(seed), 6, seed)
+}
+
+test "each update matches when two themes leave nothing for a third" {
+  var tags = Tally()
+  for tag in ["gloom", "cozy", "tea"] { tags.add("ann", "Bittersweet", tag) }
+  for tag in ["cozy", "tea"] { tags.add("ann", "Teapot", tag) }
+  tags.add("ann", "Winter", "gloom")
+  expect_plain_search(tally.count(tags, 2).members, 3, each(0..8))
 }
 
 test "the fit that's reported is the real one" (seed: u32) {
