@@ -48,6 +48,23 @@ test "each update matches when two themes leave nothing for a third" {
   expect_plain_search(tally.count(tags, 2).members, 3, each(0..8))
 }
 
+// Few such shelves leave a theme with nothing to do, so each run tries many.
+test "each update matches on small shelves, with up to a theme for each tag" (seed: u32) {
+  var rng = random.new(seed)
+  for _ in 0..20 {
+    var tags = Tally()
+    tag_count = rng.between(2, 5)
+    for book in 0..rng.between(3, 8) {
+      for _ in 0..rng.between(1, 4) {
+        tags.add("member {rng.below(3)}", "book {book}", "tag {rng.below(tag_count)}")
+      }
+    }
+
+    members = tally.count(tags, 1).members
+    expect_plain_search(members, rng.between(1, tag_count), seed)
+  }
+}
+
 test "the fit that's reported is the real one" (seed: u32) {
   table = weigh(made_up_counts(seed))
   found = factorize(table, Options { themes: 4, seed })
