@@ -5,7 +5,7 @@
 - **Is "(1) fun)" a repeat of "1) fun"?** Rule 2 says so, but a bracket whose partner is in the body stays. Both can't always hold, since "(a) (b)" is also "a) (b" in brackets. Here a closing bracket's partner is the nearest open one of its kind, so that's "(1) fun", another tag. This only affects a tag with an unmatched bracket that's put in the same kind of brackets.
 - **Is "KADIN" a repeat of "kadın"?** Rule 2 says so, but a capital I is i in every language except Turkish and its kin, and "sık" and "sik" are different words. Here they're two tags, though a spoiler mark on one hides both. "İ" is always i.
 - **Can two harmless tags make a spoiler?** If "the dog dies" is marked, a theme led by "the dog" and "dies" is still named "the dog & dies". Here rule 3 is about each tag by itself, so that name is shown.
-- **How close is "within tolerance"?** Here, each number of an update is within 1/10,000 of the plain version's, measured against the largest number in its row before or after the update.
+- **How close is "within tolerance"?** Here, each number of an update is within 1/10,000 of the plain version's, measured against the largest number in its row before or after the update. Another 0.000000002 is allowed, since a weight under a billionth becomes zero.
 
 ## Rules that must always hold
 1. A book's theme shares are never negative, and total exactly 100.

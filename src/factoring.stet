@@ -124,7 +124,10 @@ fn search(by_book: Plan, by_tag: Plan, take tags: Factor, options: Options) -> F
   // The books start at zero and explain nothing, so the gains add up to all that's explained.
   var explained = 0.0, rounds = 0, has_settled = false
   while rounds < options.max_rounds and not has_settled {
-    gain = updater.update(edit books, by_book, tags) + updater.update(edit tags, by_tag, books)
+    updater.balance(edit books, edit tags)
+    var gain = updater.update(edit books, by_book, tags)
+    updater.balance(edit tags, edit books)
+    gain += updater.update(edit tags, by_tag, books)
     explained += gain
     has_settled = gain <= options.min_gain * explained
     rounds += 1

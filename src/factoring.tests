@@ -19,8 +19,8 @@ fn expect_plain_search(members: Sparse<u32>, themes: Size, seed: Int) {
   var books = Factor.zeros(by_book.row_count(), themes)
   var updater = Updater(tags)
   for _ in 0..8 {
-    expect_plain_update(edit updater, edit books, by_book, tags)
-    expect_plain_update(edit updater, edit tags, by_tag, books)
+    expect_plain_update(edit updater, edit books, by_book, edit tags)
+    expect_plain_update(edit updater, edit tags, by_tag, edit books)
   }
 }
 
@@ -28,8 +28,9 @@ fn expect_plain_update(
   edit updater: Updater,
   edit target: Factor,
   table: Sparse<F32>,
-  fixed: Factor,
+  edit fixed: Factor,
 ) {
+  updater.balance(edit target, edit fixed)
   before = plain.of_factor(target)
   _ = updater.update(edit target, Plan(table.transposed()), fixed)
   expected = plain.updated(before, plain.of_sparse(table), plain.of_factor(fixed))
@@ -40,12 +41,16 @@ test "each update of a search matches the plain version" (seed: u32) {
   expect_plain_search(made_up_counts(seed), 6, seed)
 }
 
-test "each update matches when two themes leave nothing for a third" {
+fn two_theme_counts() -> Sparse<u32> {
   var tags = Tally()
   for tag in ["gloom", "cozy", "tea"] { tags.add("ann", "Bittersweet", tag) }
   for tag in ["cozy", "tea"] { tags.add("ann", "Teapot", tag) }
   tags.add("ann", "Winter", "gloom")
-  expect_plain_search(tally.count(tags, 2).members, 3, each(0..8))
+  tally.count(tags, 2).members
+}
+
+test "each update matches when two themes leave nothing for a third" {
+  expect_plain_search(two_theme_counts(), 3, each(0..8))
 }
 
 // Few such shelves leave a theme with nothing to do, so each run tries many.
@@ -63,6 +68,19 @@ test "each update matches on small shelves, with up to a theme for each tag" (se
     members = tally.count(tags, 1).members
     expect_plain_search(members, rng.between(1, tag_count), seed)
   }
+}
+
+test "a search ends with its themes on one scale, even a theme that had nothing to do" {
+  found = factorize(weigh(two_theme_counts()), Options {
+    seed: each(0..8),
+    tries: 1,
+    max_rounds: each(1..4),
+  })
+
+  books = plain.of_factor(found.books)
+  squares =
+    [0, 1, 2].map(theme => books.sum(row => row[theme] * row[theme])).filter(sum => sum > 0.0)
+  expect squares.all(square => squares.all(other => square <= 1025.0 * other))
 }
 
 test "the fit that's reported is the real one" (seed: u32) {

@@ -27,6 +27,14 @@ pub spec fn are_weights(blocks: [Lanes]) -> Bool {
   }
 }
 
+inline fn as_weight(number: F32) -> F32 {
+  claim never panics
+  claim is_weight(result)
+
+  capped = if number > greatest_weight { greatest_weight } else { number }
+  if capped >= least_weight { capped } else { 0.0 }
+}
+
 spec fn are_wide_weights(rows: [[F32; wide]]) -> Bool {
   every row in rows {
     every k in 0..wide { is_weight(row[k]) }
@@ -52,6 +60,43 @@ pub fn Updater.new(fixed: Factor) -> Updater {
   claim result.theme_count == fixed.theme_count
 
   Updater { theme_count: fixed.theme_count, gram: fixed.gram() }
+}
+
+// An update divides by each theme's sum of squares in `fixed`, so one that's far below the others
+// would magnify their rounding errors. They may differ by up to this ratio.
+const widest_spread: F32 = 1024.0
+
+// Comes before each update. If the themes' scales in `fixed` have drifted apart, it brings them all
+// near 1, and scales `target` the other way, which leaves their product as it was.
+pub fn Updater.balance(edit self, edit target: Factor, edit fixed: Factor) {
+  require target.theme_count == @theme_count, fixed.theme_count == @theme_count
+  claim if are_weights(old target.blocks) { are_weights(target.blocks) }
+  claim if are_weights(old fixed.blocks) { are_weights(fixed.blocks) }
+
+  squares = List.filled_by(@theme_count, theme => @gram[theme * @theme_count + theme])
+  largest = squares.max() else panic("there's a theme")
+  if squares.all(square => square == 0.0 or square * widest_spread >= largest) { return }
+
+  // Scaling by a power of two loses no digits.
+  lengths = squares.map(square => F32(1).ldexp(square.frexp().1 / 2))
+  scale_themes(edit fixed.blocks, fixed.width, lengths.map(length => 1.0 / length))
+  scale_themes(edit target.blocks, target.width, lengths)
+  @gram = fixed.gram()
+}
+
+simd fn scale_themes(edit blocks: [Lanes], width: Size, scales: [F32]) {
+  claim are_weights(blocks)
+
+  var padded = List.filled(width, [F32(0); lanes])
+  for theme, scale in scales { padded[theme / lanes][theme % lanes] = scale }
+  for at in 0..blocks.size {
+    invariant are_weights(blocks[..at])
+
+    var block = blocks[at]
+    factors = padded[at % width]
+    for k in 0..lanes { block[k] = as_weight(block[k] * factors[k]) }
+    blocks[at] = block
+  }
 }
 
 // Updates every row of `target`, and returns how much the squared error fell.
@@ -264,8 +309,7 @@ simd fn sweep(edit weights: [Strip], products: [Strip], gram: [F32]) -> Strip {
       var after = [F32(0); wide]
       for k in 0..wide {
         best = (product[k] - others[i][k]) / square
-        capped = if best > greatest_weight { greatest_weight } else { best }
-        after[k] = if capped >= least_weight { capped } else { 0.0 }
+        after[k] = as_weight(best)
         gains[i][k] += square * (before[k] - after[k]) * (before[k] + after[k] - 2.0 * best)
       }
 

@@ -110,3 +110,24 @@ test "the faintest theme makes the largest weight, which is far below the cap" {
   _ = updater.update(edit target, Plan(table.transposed()), fixed)
   expect F64(target.at(0, 0)).is_near(1e9, 1e3) and 1000.0 * target.at(0, 0) < greatest_weight
 }
+
+test "an update matches, however far apart its themes' scales were" (seed: u32, themes: Themes) {
+  var rng = random.new(seed)
+  table = random_table(edit rng, 20, 40, 0.5)
+  var target = random_factor(edit rng, 20, themes), fixed = random_factor(edit rng, 40, themes)
+  dense = plain.of_sparse(table)
+  error = plain.squared_error(plain.of_factor(target), dense, plain.of_factor(fixed))
+  for theme in 0..themes {
+    scale = F32(10).powi(rng.between(-7, 7))
+    for row in 0..20 { target.at(row, theme) /= scale }
+    for row in 0..40 { fixed.at(row, theme) *= scale }
+  }
+
+  var updater = Updater(fixed)
+  updater.balance(edit target, edit fixed)
+  (before, dense_fixed) = (plain.of_factor(target), plain.of_factor(fixed))
+  expect plain.squared_error(before, dense, dense_fixed).is_near(error, 1e-5 * error)
+
+  _ = updater.update(edit target, Plan(table.transposed()), fixed)
+  plain.expect_close(plain.of_factor(target), plain.updated(before, dense, dense_fixed), before)
+}
