@@ -72,6 +72,25 @@ test "an update matches for a tag that's on 100,000 books" {
   expect_plain_result(Factor.zeros(1, 1), table, fixed)
 }
 
+// There are too many books for the plain version's lists, but with one theme it's just a ratio.
+fn expect_ratio(books: Size, value: F32, weight: F32) {
+  var by_book = Sparse<F32>(1), fixed = Factor.zeros(books, 1), target = Factor.zeros(1, 1)
+  for book in 0..books {
+    by_book.push_row([Cell { column: 0, value }])
+    fixed.at(book, 0) = weight
+  }
+
+  var updater = Updater(fixed)
+  _ = updater.update(edit target, Plan(by_book), fixed)
+  expected = F64(value) / F64(weight)
+  expect F64(target.at(0, 0)).is_near(expected, 1e-4 * expected)
+}
+
+test "an update matches for a tag that's on three million books" {
+  set_time_limit(120s)
+  expect_ratio(3_000_000, 0.93, 0.7)
+}
+
 test "transposing swaps rows and columns" (seed: u32, rows: Side, columns: Side) {
   var rng = random.new(seed)
   table = random_table(edit rng, rows, columns, 0.3)
