@@ -276,6 +276,9 @@ inline fn Plan.long_rows_in(self, band: Int) -> [LongRow] {
   @long_rows[@long_starts[band]..@long_starts[band + 1]]
 }
 
+// An F32 sum of many more runs than this would drift, so these sums are added up in F64.
+const runs_per_sum = 1024
+
 // Fills `products` with one band of the table's rows times `fixed`.
 pub simd fn Plan.band_products(
   self,
@@ -300,13 +303,18 @@ pub simd fn Plan.band_products(
   for each in @long_rows_in(band) {
     runs = each.runs(long_products, width)
     for block, edit product in products.chunk(each.row % band_size, width) {
-      var total = [F32(0); lanes]
-      for run in 0..each.run_count {
-        term = runs[run * width + block]
-        for k in 0..lanes { total[k] += term[k] }
+      var total = [0.0; lanes]
+      for first in 0..each.run_count by runs_per_sum {
+        var sum = [F32(0); lanes]
+        for run in first..min(first + runs_per_sum, each.run_count) {
+          term = runs[run * width + block]
+          for k in 0..lanes { sum[k] += term[k] }
+        }
+
+        for k in 0..lanes { total[k] += F64(sum[k]) }
       }
 
-      product = total
+      for k in 0..lanes { product[k] = F32(total[k]) }
     }
   }
 }

@@ -3,6 +3,12 @@ import ./sparse { Cell }
 
 // Works out one number at a time, and adds its terms in the order that every plan has to keep.
 fn plain_product(cells: [Cell<F32>], fixed: Factor, theme: Size) -> F32 {
+  var total = 0.0
+  for part in cells.chunks(1024 * 256) { total += F64(plain_sum(part, fixed, theme)) }
+  F32(total)
+}
+
+fn plain_sum(cells: [Cell<F32>], fixed: Factor, theme: Size) -> F32 {
   var total = F32(0)
   for run in cells.chunks(256) {
     var sums = [F32(0); 4]
@@ -52,6 +58,10 @@ test "products are exact for rows of any sizes" (sizes: List<u8>) {
 
 test "products are exact across gaps that are too wide for a step" {
   expect_plain_products([1, 1, 1, 2, 3, 70], 300_000, 2)
+}
+
+test "products are exact for a row with more runs than one sum takes" {
+  expect_plain_products([runs_per_sum * run_size + 300], 300_000, 2)
 }
 
 test "products are exact with more long rows than a group holds" {
