@@ -1,7 +1,12 @@
 # Notes
 
 ## Open questions
-- **Is "the dog dies™" a spoiler when "the dog dies" is marked?** A few emoji (™, ℹ️, Ⓜ️, keycaps, and Japanese signs such as ㊙️) tidy into letters or digits, so the letters of the tidy spelling say no, and rule 3 says yes. Here it's hidden: a tag is also left out if a member typed it in a way that's a spoiler without those emoji. In a mark, they only count as letters and digits.
+- **Should a book have a profile if the themes hardly account for it?** A tax guide that shares only the tag "library" with some cozy books is "100% cozy & tea", and can be the first answer to a request for books like them. Here a book goes without a profile only if the themes give it almost nothing. A higher bar would stop that, but would leave more niche books with no profile.
+- **Should "to read" be able to become a theme?** If many books have no other tag, it does. With 15 such books beside the demo's 30, it's the largest theme, and takes the place of the sea stories. Here it's a tag like any other, and the caller has to leave it out. The alternative is a list of tags to ignore.
+- **May two themes have the same name?** With more themes than a shelf needs, a book can be "62% adventure & maps, 34% ships & adventure, 4% adventure & maps". Here both keep the name. They could be numbered, merged or named by a third tag.
+- **Should a tag that's spread over several themes need a smaller change?** The margin for "more" and "less" is the same for every tag, which keeps rounding from deciding an answer. But for the demo's "classic", whose largest share is 28%, it's over a tenth of the most that a book could have. Books with a smaller gain aren't offered.
+- **How far should a spoiler mark reach?** Here it doesn't hide the same words with other accents, as in "spóiler", Greek capitals or struck-through letters. Nor does it hide "heʼs dead" with the letter ʼ for an apostrophe, or "🐕 💀" when "🐕💀" is marked. Ignoring accents would hide more spoilers, but in Hindi or Vietnamese it would also hide unrelated words.
+- **Is "the dog dies™" a spoiler when "the dog dies" is marked?** A few emoji (™, ℹ️, Ⓜ️, keycaps, and Japanese signs such as ㊙️) tidy into letters or digits, so the letters of the tidy spelling say no, and rule 3 says yes. Here it's hidden: a tag is also left out if a member typed it in a way that's a spoiler without those emoji. They're read either all as letters or all as nothing, so "Ⓜ️om dies™" gets past a mark on "mom dies". In a mark, they only count as letters and digits, so marking "the dog dies™" doesn't hide "the dog dies".
 - **Is "(1) fun)" a repeat of "1) fun"?** Rule 2 says so, but a bracket whose partner is in the body stays. Both can't always hold, since "(a) (b)" is also "a) (b" in brackets. Here a closing bracket's partner is the nearest open one of its kind, so that's "(1) fun", another tag. This only affects a tag with an unmatched bracket that's put in the same kind of brackets.
 - **Is "KADIN" a repeat of "kadın"?** Rule 2 says so, but a capital I is i in every language except Turkish and its kin, and "sık" and "sik" are different words. Here they're two tags, though a spoiler mark on one hides both. "İ" is always i.
 - **Can two harmless tags make a spoiler?** If "the dog dies" is marked, a theme led by "the dog" and "dies" is still named "the dog & dies". Here rule 3 is about each tag by itself, so that name is shown.
@@ -28,6 +33,6 @@
 - Themes are numbered largest first, and named by their two leading tags, or by the first alone if the second has under 1% of its weight. There may be fewer than were asked for, and their numbers can change when they're found again.
 - A theme doesn't list a tag, or suggest it for its books, if it has only a trace of it. That's under 1% of the weight of the theme's leading tag, and also under 1% of what the tag has in another theme.
 - In rounding, spare points go to the themes that lost the most, and then to the larger theme.
-- "More" and "less" go by a book's themes, so an answer needn't carry the tag itself. The change has to be at least 3% of the most that a book could have. A book with 3% or less of an unwanted tag also passes, if that's no more than the starting book has.
+- "More" and "less" go by a book's themes, so an answer needn't carry the tag itself. How much of a tag a book has is the sum, over the themes, of the book's share times the tag's. That's 100% only if both are wholly in the same theme. The change has to be at least 3 points. A book with 3% or less of an unwanted tag also passes, if that's no more than the starting book has.
 - A request that no book meets, or that contradicts itself, has no answers.
 - Of two books that are equally near, the more tagged comes first, and then the earlier by name.

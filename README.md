@@ -43,9 +43,9 @@ That prints:
 | `found.describe(book)` | Puts those shares into words. |
 | `found.suggest_tags(book, count)` | Lists likely tags that the book lacks. |
 | `found.browse(request)` | Finds books like one book, with more or less of some tags. |
-| `found.nearest(mixture, count)` | Finds books near a mixture of tags, `found.blend([("cozy", 2), ("mystery", 1)])`, or of themes, `Shares.of([60, 40])`. |
+| `found.nearest(mixture, count)` | Finds books near a mixture of tags, `found.blend([("cozy", 2), ("mystery", 1)])`, or of themes, `Shares.of([60, 40])`. That needs a number for each of `found.theme_count()` themes, or the call panics. |
 
-A book has no profile if none of its tags belongs to a theme. By default, a tag has to be on two books to be used. The options are in src/factoring.stet.
+A book has no profile if none of its tags belongs to a theme. One such tag is usually enough, so the shares don't say how well the themes fit the book. By default, a tag has to be on two books to be used. The options are in src/factoring.stet.
 
 ## Spoilers
 
@@ -63,7 +63,7 @@ demo/ finds five themes in 30 well-known books, with made-up readers.
 
 ## How it works, and how fast
 
-Counts are weighted so that bestsellers and tags like "to read" don't take over (src/weighting.stet). The table stays sparse, and is factored by hierarchical alternating least squares (src/update.stet). The matrix products and updates run 8 or 16 floats at a time, on every core. `add` files its votes in batches, also on every core, so the odd call takes milliseconds (src/votes.stet). Requests search a tree of the books (src/tree.stet, src/nearby.stet).
+Counts are weighted so that bestsellers and tags like "to read" don't take over (src/weighting.stet), though a tag that's the only one on many books can still become a theme. The table stays sparse, and is factored by hierarchical alternating least squares (src/update.stet). The matrix products and updates run 8 or 16 floats at a time, on every core. `add` files its votes in batches, also on every core, so the odd call takes milliseconds (src/votes.stet). Requests search a tree of the books (src/tree.stet, src/nearby.stet).
 
 bench/day.stet times a large community's day: 10 million taggings by 300,000 members, on 200,000 books with 50,000 tags.
 
@@ -94,7 +94,7 @@ These hold for every call that returns. The rules that span several calls are in
 
 **Counting**
 - A member's tag on a book is counted the first time and never again, whatever was added in between, going by its tidy spelling. No new tag is refused, unless its tidy spelling is empty, and no vote is lost or made up. Which spellings tidy alike is only tested.
-- Each number in the table that's factored is how many members gave that tag to that book, and every book with one of its tags is in it. That it has all the tags that `min_books` allows is only tested.
+- Each number in the table that's weighted and factored is how many members gave that tag to that book, and every book with one of its tags is in it. That it has all the tags that `min_books` allows is only tested.
 
 **Shares**
 - Shares are never negative and total exactly 100, for every profiled book. `shares` and `profiles` never panic, and `shares`, `describe` and `suggest_tags` answer for just the books that `profiles` lists.
@@ -102,7 +102,7 @@ These hold for every call that returns. The rules that span several calls are in
 
 **Spoilers and suggestions**
 - A tag that was marked when the themes were found, or has a marked tag's letters and digits, or has "spoiler" in its own, is never among `found.tags`, a theme's leading tags or the suggestions. Picking out the letters and digits, and the rule for emoji such as ™, are only tested.
-- A theme's name has nothing but up to two of `found.tags`. A description has nothing but each of the book's shares, once, with its theme's name. The proof is about each tag, and not what two of them might spell side by side.
+- A theme's name has nothing but up to two of `found.tags`. A description has nothing but each of the book's shares, once, with its theme's name. The proof is about each tag, and not what two of them might spell side by side. That they're the theme's leading tags is only tested.
 - A book is never offered a tag that any member had given it when the themes were found. That it's offered the likeliest of the rest is only tested.
 
 **Browsing**
@@ -116,11 +116,12 @@ These hold for every call that returns. The rules that span several calls are in
 
 ## What's only tested
 
-- Each update matches a plain F64 version (src/plain.tests) within 1/10,000 of the row's largest weight, on random tables and through the rounds of real searches. The products match a plain version exactly.
+- Each update matches a plain F64 version (src/plain.tests) within 1/10,000 of the row's largest weight, on random tables and through the rounds of real searches, including ones with themes to spare. That needs the themes to be on one scale, so a search rescales them when they drift apart. A tag on up to five million books is tested too. The products match a plain version exactly.
 - Suggestions agree with a plain version that tries every tag. The day's answers are the same as before the package was tuned (test/day.sh), and `browse` and `nearest` agree with plain versions on a whole day's books (test/plain_day.sh).
+- No tag is named, listed or suggested for a mere trace of weight.
 - The themes that a made-up community was built from are found again.
 - Repeats, spoilers, the order of the tags and the number of cores don't change the fit.
-- A spoiler stays hidden with any of Unicode's spaces, punctuation or emoji in or around it, and a mark hides no other words.
-- A tag counts once inside any of Unicode's punctuation. A tag that's shown is the same tag when it's typed back, with any one of Unicode's characters in it (test/typed_back.stet).
+- A spoiler stays hidden with any of Unicode's spaces, punctuation or emoji in or around it, and in capitals. A mark hides no other words.
+- A tag counts once inside any of Unicode's punctuation or invisible characters. A tag that's shown is the same tag when it's typed back, with any one of Unicode's characters in it (test/typed_back.stet).
 
 Other indexes and sums are checked at run time, as is that a mixture given to `nearest` has a share for each theme. Apart from the calls named above, the package isn't proved free of panics, so that `add`, `find`, `describe` and `browse` return at all is only tested.

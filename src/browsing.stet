@@ -260,7 +260,7 @@ spec fn amount(book: [Int], tag: Shares) -> Int {
   range_list(0, book.size).sum(theme => book[theme] * (tag.percents.get(theme) else 0))
 }
 
-// A book that had at most 3% of the greatest amount may stay as it was.
+// A book that had at most 3% of that 10,000 may stay as it was.
 spec fn is_less(found: Int, start: Int) -> Bool { found < start or found == start <= 300 }
 
 // The least change in a level that counts. Most tags have a trace in several themes, so without it,

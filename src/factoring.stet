@@ -27,7 +27,8 @@ pub data Fit {
   rounds: Int,
   // It's false if the search was still improving when it reached `max_rounds`.
   has_settled: Bool,
-  // The fraction of the weighted table's sum of squares that the themes account for, from 0 to 1.
+  // The fraction of the weighted table's sum of squares that the themes account for, from 0 to 1,
+  // give or take rounding.
   explained: F64,
 }
 
