@@ -73,6 +73,7 @@ pub simd fn gram_tiles(rows: [Lanes], width: Size) -> List<Tile> {
   tiles.reserve_exact(tiles_before(width, width))
   for first in 0..width {
     for second in first..width {
+      // This is where `total_gram` looks for the tile.
       invariant tiles.size == tiles_before(first, width) + second - first
 
       tiles.push(tile_of(rows[first..rows.size - (second - first)], rows[second..], width))

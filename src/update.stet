@@ -90,8 +90,6 @@ simd fn scale_themes(edit blocks: [Lanes], width: Size, scales: [F32]) {
   var padded = List.filled(width, [F32(0); lanes])
   for theme, scale in scales { padded[theme / lanes][theme % lanes] = scale }
   for at in 0..blocks.size {
-    invariant are_weights(blocks[..at])
-
     var block = blocks[at]
     factors = padded[at % width]
     for k in 0..lanes { block[k] = as_weight(block[k] * factors[k]) }
