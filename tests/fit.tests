@@ -1,0 +1,45 @@
+import moods { Moods, Options, Problem, Profile, Request, Shares, Tally }
+import ./shelf { shelve }
+
+// One of the two tax books shares the tag "library" with two cozy books.
+fn shelf_with_tax_books() -> Tally {
+  var tally = Tally()
+  for book in 1..=20 {
+    shelve(edit tally, "Cozy {book}", if book <= 2 { "cozy tea library" } else { "cozy tea" })
+  }
+
+  for book in 1..=15 { shelve(edit tally, "Gloom {book}", "gloom grief") }
+  shelve(edit tally, "Wills", "tax law ".repeat(9))
+  shelve(edit tally, "Tax Guide", "tax law ".repeat(9) + "library")
+  tally
+}
+
+fn titles(profiles: [Profile]) -> List<Text> { profiles.map(profile => profile.book) }
+
+test "a book that the themes don't fit has no profile" {
+  found = Moods.find(shelf_with_tax_books(), Options { themes: 2 })
+  book = each("Wills", "Tax Guide")
+  expect found.shares(book) is none
+  expect found.profiles().size == 35 and not titles(found.profiles()).has(book)
+  expect found.themes(book_count: 99).all(theme => not titles(theme.books).has(book))
+
+  cozy = Shares.of([100, 0]) else panic("a weight is positive")
+  expect not titles(found.nearest(cozy, 99)).has(book)
+  expect titles(found.browse(Request { like: "Cozy 9", count: 3 }))
+    == ["Cozy 1", "Cozy 2", "Cozy 10"]
+
+  expect found.describe(book) fails :no_profile(book)
+  expect found.suggest_tags(book) fails :no_profile(book)
+  expect found.browse(Request { like: book }) fails :no_profile(book)
+}
+
+// "Tax Guide" does have a tag that belongs to a theme.
+test "the refusal is true of a book that the themes fit only a little" {
+  expect "{Problem.no_profile("Tax Guide")}"
+    == "the themes account for too little of the book \"Tax Guide\" to give it a profile"
+}
+
+test "the same books have profiles once a theme fits them" {
+  found = Moods.find(shelf_with_tax_books(), Options { themes: 3 })
+  expect found.profiles().size == 37 and found.describe("Wills") == "100% law & tax"
+}
