@@ -1,4 +1,9 @@
 import moods { Moods, Options, Problem, Profile, Request, Shares, Tally }
+import random
+import /src/factoring { factorize }
+import /src/plain
+import /src/tally { count }
+import /src/weighting { weigh }
 import ./shelf { shelve }
 
 // One of the two tax books shares the tag "library" with two cozy books.
@@ -42,4 +47,46 @@ test "the refusal is true of a book that the themes fit only a little" {
 test "the same books have profiles once a theme fits them" {
   found = Moods.find(shelf_with_tax_books(), Options { themes: 3 })
   expect found.profiles().size == 37 and found.describe("Wills") == "100% law & tax"
+}
+
+// Each book has one subject's tags, and perhaps a stray one. Later subjects have fewer books.
+fn drawn_shelf(edit rng: random.Rng) -> Tally {
+  var tally = Tally()
+  for subject in 0..4 {
+    for book in 0..rng.between(2, 2 + 12 / (1 + subject)) {
+      title = "book {subject} {book}"
+      for tag in 0..2 {
+        shelve(edit tally, title, "{subject}.{tag} ".repeat(rng.between(1, 9)))
+      }
+
+      if rng.chance(0.3) { tally.add("ann", title, "{rng.below(5)}.{rng.below(3)}") }
+    }
+  }
+
+  tally
+}
+
+// Works out each book's fit from the definition, by multiplying out the factors.
+fn plain_fits(tally: Tally, options: Options) -> Map<Text, F64> {
+  counts = count(tally, options.min_books)
+  table = weigh(counts.members)
+  found = factorize(table, options)
+  (books, tags) = (plain.of_factor(found.books), plain.of_factor(found.tags))
+  var fits = Map<Text, F64>()
+  for row, values in plain.of_sparse(table) {
+    left = plain.squared_error([books[row]], [values], tags)
+    fits[counts.books[row]] = 1.0 - left / values.sum(value => value * value)
+  }
+
+  fits
+}
+
+test "a book has a profile just if its fit reaches the bar" (seed: u32) {
+  var rng = random.new(seed)
+  tally = drawn_shelf(edit rng)
+  options = Options { themes: rng.between(1, 4), seed }
+  found = Moods.find(tally, options)
+  for book, fit in plain_fits(tally, options) {
+    expect (found.shares(book) is not none) == (fit >= 0.005)
+  }
 }
