@@ -1,7 +1,6 @@
 # Notes
 
 ## Open questions
-- **Should a book have a profile if the themes hardly account for it?** A tax guide that shares only the tag "library" with some cozy books is "100% cozy & tea", and can be the first answer to a request for books like them. Here a book goes without a profile only if the themes give it almost nothing. A higher bar would stop that, but would leave more niche books with no profile.
 - **Should "to read" be able to become a theme?** If many books have no other tag, it does. With 15 such books beside the demo's 30, it's the largest theme, and takes the place of the sea stories. Here it's a tag like any other, and the caller has to leave it out. The alternative is a list of tags to ignore.
 - **May two themes have the same name?** With more themes than a shelf needs, a book can be "62% adventure & maps, 34% ships & adventure, 4% adventure & maps". Here both keep the name. They could be numbered, merged or named by a third tag.
 - **Should a tag that's spread over several themes need a smaller change?** The margin for "more" and "less" is the same for every tag, which keeps rounding from deciding an answer. But for the demo's "classic", whose largest share is 28%, it's over a tenth of the most that a book could have. Books with a smaller gain aren't offered.
@@ -20,6 +19,7 @@
 5. When I ask for a book with less gloom and more adventure, every answer is another book that has more adventure, and less gloom unless mine had hardly any. It never has more gloom.
 6. I'm never told to add a tag that the book already has.
 7. Any tag that I'm shown, typed back just as it's shown, is that same tag.
+8. I'm never shown a profile for a book whose fit is under the bar.
 
 ## Other rules that a user would notice
 - Tags are compared and shown in a tidy spelling: lower case, with hyphens and underscores as spaces, and without punctuation at the ends. Synonyms and plurals aren't merged. Members and books are compared exactly.
@@ -31,6 +31,8 @@
 - In matching spoilers, a digit is anything that Unicode calls a number, such as 〇. An accent or other mark counts only on a letter or digit. The Turkish ı counts as i, since both have the capital I.
 - Spoilers are removed before factoring, so they don't shape the themes. Asking for one fails just as asking for an unknown tag does.
 - Themes are numbered largest first, and named by their two leading tags, or by the first alone if the second has under 1% of its weight. There may be fewer than were asked for, and their numbers can change when they're found again.
+- A book's fit is taken to nine digits, so one that the themes fit exactly passes a bar of 1. It's never under 0. Even with a bar of 0, a book has no profile if the themes give it almost no weight.
+- If no book reaches the bar, the themes are still found, and have no books.
 - A theme doesn't list a tag, or suggest it for its books, if it has only a trace of it. That's under 1% of the weight of the theme's leading tag, and also under 1% of what the tag has in another theme.
 - In rounding, spare points go to the themes that lost the most, and then to the larger theme.
 - "More" and "less" go by a book's themes, so an answer needn't carry the tag itself. How much of a tag a book has is the sum, over the themes, of the book's share times the tag's. That's 100% only if both are wholly in the same theme. The change has to be at least 3 points. A book with 3% or less of an unwanted tag also passes, if that's no more than the starting book has.

@@ -45,7 +45,15 @@ That prints:
 | `found.browse(request)` | Finds books like one book, with more or less of some tags. |
 | `found.nearest(mixture, count)` | Finds books near a mixture of tags, `found.blend([("cozy", 2), ("mystery", 1)])`, or of themes, `Shares.of([60, 40])`. That needs a number for each of `found.theme_count()` themes, or the call panics. |
 
-A book has no profile if none of its tags belongs to a theme. One such tag is usually enough, so the shares don't say how well the themes fit the book. By default, a tag has to be on two books to be used. The options are in src/factoring.stet.
+By default, a tag has to be on two books to be used (`min_books`). The options are in src/factoring.stet.
+
+## Books with no profile
+
+A book's *fit* is the fraction of its own weighted row of tags that the themes account for, measured as `found.fit.explained` measures the whole table. A book whose fit is under `Options.min_fit` has no profile. It's never described, listed or given as an answer, and asking about it fails with `:no_profile`. The bar is from 0 to 1, and 0.005 by default. It changes no theme, and no other book's shares.
+
+The rule has two limits:
+- A thinly tagged book can fall under the bar, even if its few tags belong to a theme.
+- Tags that `min_books` leaves out don't count against a book, and nor do spoilers. So a tax guide can still be cozy, if no other book has its tags about tax.
 
 ## Spoilers
 

@@ -1,6 +1,6 @@
 // Times a large community's day, using the package as any caller would. It reads the taggings that
 // bench/make_day.stet prints. It logs the times and prints a hash of each kind of answer, so two
-// builds that agree print the same.
+// builds that agree print the same. A second argument sets `min_fit`.
 
 import fnv
 import io
@@ -9,8 +9,8 @@ import streams
 import ./crowd { Crowd, title, typed }
 
 fn main() -> u8 {
-  [some(divisor)] = Env.args().map(arg => arg.to_int()) else {
-    Log.line("usage: day DIVISOR < TAGGINGS")
+  (divisor, options) = read_arguments(Env.args().map(arg => "{arg}")) else {
+    Log.line("usage: day DIVISOR [MIN_FIT] < TAGGINGS")
     return 2
   }
 
@@ -19,7 +19,7 @@ fn main() -> u8 {
   timed("read and add", () => add_taggings(edit tally))
   found = timed("mark and find", () => {
     for mark in 0..500 / divisor { tally.mark_spoiler(typed(100 * mark + 99, mark % 4)) }
-    Moods.find(tally, Options { themes: 24 })
+    Moods.find(tally, options)
   })
 
   Console.print("{tally.size()} counted, {found.tags.size} tags, {found.fit}")
@@ -36,6 +36,16 @@ fn main() -> u8 {
   ask("nearest", requests, at => hash_of(found.nearest(found.shares(books[at]) else return 0)))
   ask("suggest", requests, at => fnv.hash_64("{found.suggest_tags(books[at])}"))
   0
+}
+
+fn read_arguments(words: [Text]) -> (Int, Options)? {
+  options = Options { themes: 24 }
+  match words {
+    [divisor] => (try divisor.to_int(), options)
+    [divisor, min_fit] =>
+      (try divisor.to_int(), Options { ..options, min_fit: try min_fit.to_float() })
+    else => none
+  }
 }
 
 fn add_taggings(edit tally: Tally) {

@@ -20,6 +20,9 @@ pub data Options {
   min_gain: F64 where it >= 0.0 = 1e-5,
   // The same seed and tags always give the same themes.
   seed: Int = 0,
+  // A book has no profile if the themes account for less than this fraction of its own row's sum of
+  // squares. It has no effect on the themes.
+  min_fit: F64 where 0.0 <= it <= 1.0 = 0.005,
 }
 
 // How the best search went.
@@ -44,11 +47,11 @@ spec fn has_weights(table: Sparse<F32>) -> Bool {
 }
 
 // The table's rows must have a length of 1.
-pub fn factorize(take table: Sparse<F32>, options: Options) -> Factoring {
+pub fn factorize(table: Sparse<F32>, options: Options) -> Factoring {
   require table.row_count() >= 1, table.column_count >= 1
 
   // If the table's numbers are finite and not negative, so are those of both factors.
-  claim if has_weights(old table) { result.has_weights() }
+  claim if has_weights(table) { result.has_weights() }
 
   theme_count = min(options.themes, min(table.row_count(), table.column_count))
   (by_book, by_tag, guesses) = prepare(table, theme_count, options)
@@ -61,14 +64,13 @@ pub fn factorize(take table: Sparse<F32>, options: Options) -> Factoring {
   best
 }
 
-// Returns the plans to multiply by book and by tag, and each try's first guess. The table is freed
-// before the searches start.
+// Returns the plans to multiply by book and by tag, and each try's first guess.
 fn prepare(
-  take table: Sparse<F32>,
+  table: Sparse<F32>,
   theme_count: Size,
   options: Options,
 ) -> (Plan, Plan, List<Sparse<F32>>) {
-  claim if has_weights(old table) {
+  claim if has_weights(table) {
     every guess in result.2 { has_weights(guess) }
   }
 

@@ -7,6 +7,7 @@ import ./conditions { Condition, meets_all, weighted }
 import ./counting { is_tidy_row, members_in }
 import ./factor { Factor, Lanes, lanes, prefetch_all }
 import ./factoring { Factoring, Fit, Options }
+import ./fitting { book_fits }
 import ./keys { Name }
 import ./mixtures { Mixtures, trace_fraction }
 import ./names { Names, are_distinct }
@@ -27,7 +28,8 @@ pub Problem is Shown {
   fn text(self) -> Text {
     match self {
       :too_few_tags => "apart from spoilers, no tag is on as many books as min_books asks"
-      :no_profile(book) => "the book \"{book}\" has no tags that belong to a theme"
+      :no_profile(book) =>
+        "the themes account for too little of the book \"{book}\" to give it a profile"
       :unknown_tag(tag) => "no theme has the tag \"{tag}\""
       :empty_blend => "a blend needs at least one part of some tag"
     }
@@ -134,7 +136,7 @@ pub fn Moods.find(tally: Tally, options: Options = Options {}) -> Moods fails Pr
   given = members.cells.map(cell => cell.column)
   given_starts = copy members.starts
   spec table = members
-  found = factoring.factorize(weigh(members), options)
+  (found, fits) = factor_counts(members, options)
   totals = column_totals(found.tags)
   (themes, strengths) = themes_in_use(found.books, totals)
   mixtures = Mixtures(tags.size, themes.size, (tag, theme) => {
@@ -142,7 +144,8 @@ pub fn Moods.find(tally: Tally, options: Options = Options {}) -> Moods fails Pr
   })
 
   theme_names = List.filled_by(themes.size, theme => theme_name(tags, mixtures, theme))
-  rows = by_taggings.filter(row => strengths[row] >= least_strength)
+  rows =
+    by_taggings.filter(row => strengths[row] >= least_strength and fits[row] >= options.min_fit)
   ((percents, tree), shelf) = parallel.both_complete(
     () => {
       rounded = round_books(found.books, rows, totals, themes)
@@ -163,6 +166,14 @@ pub fn Moods.find(tally: Tally, options: Options = Options {}) -> Moods fails Pr
   Moods { tags, fit: found.fit, mixtures, theme_names, shelf, percents, tree }
 }
 
+// Returns the factors and each book's fit. The weighted table is freed before the shelf is made.
+fn factor_counts(take members: Sparse<u32>, options: Options) -> (Factoring, List<F64>) {
+  weights = weigh(members)
+  found = factoring.factorize(weights, options)
+  fits = book_fits(weights, found.books, found.tags)
+  (found, fits)
+}
+
 proof fn counted_tag_is_listed(members: Sparse<u32>, row: Int, column: Int) {
   require 0 <= row < members.row_count()
   claim members_in(members.row(row), column) == 0
@@ -177,7 +188,7 @@ pub spec fn Moods.has_tag(self, book: Text, tag: Text) -> Bool {
 
 pub fn Moods.theme_count(self) -> Size { @mixtures.theme_count }
 
-// Returns none for a book that wasn't tagged, or whose tags belong to no theme.
+// Returns none for a book that wasn't tagged, or that the themes don't fit.
 pub fn Moods.shares(self, book: Str) -> Shares? {
   claim never panics
   claim (result is not none) == @shelf.titles.has(book)

@@ -49,6 +49,32 @@ test "the same books have profiles once a theme fits them" {
   expect found.profiles().size == 37 and found.describe("Wills") == "100% law & tax"
 }
 
+test "the bar can be lowered or raised, and the themes stay the same" {
+  tally = shelf_with_tax_books()
+  themes = Moods.find(tally, Options { themes: 2 }).themes(99, 0)
+  expect themes.map(theme => theme.name) == ["cozy & tea", "gloom & grief"]
+
+  low = Moods.find(tally, Options { themes: 2, min_fit: 0.0 })
+  expect low.describe("Tax Guide") == "100% cozy & tea" and low.themes(99, 0) == themes
+
+  high = Moods.find(tally, Options { themes: 2, min_fit: 0.2 })
+  expect high.shares("Cozy 1") is none and high.shares("Cozy 2") is none
+  expect high.profiles().size == 33 and high.themes(99, 0) == themes
+}
+
+test "a bar of 1 keeps the books that fit exactly" {
+  found = Moods.find(shelf_with_tax_books(), Options { themes: 2, min_fit: 1.0, seed: each(0..4) })
+  expect found.profiles().size == 15 and found.describe("Gloom 1") == "100% gloom & grief"
+}
+
+test "the themes are still there if no book reaches the bar" {
+  found = Moods.find(shelf_with_tax_books(), Options { themes: 1, min_fit: 1.0 })
+  expect found.profiles().is_empty()
+  expect found.themes().map(theme => (theme.name, theme.books.size)) == [("cozy & tea", 0)]
+  expect found.nearest(found.blend([("cozy", 1)])).is_empty()
+  expect found.browse(Request { like: "Cozy 9" }) fails :no_profile("Cozy 9")
+}
+
 // Each book has one subject's tags, and perhaps a stray one. Later subjects have fewer books.
 fn drawn_shelf(edit rng: random.Rng) -> Tally {
   var tally = Tally()
@@ -84,9 +110,21 @@ fn plain_fits(tally: Tally, options: Options) -> Map<Text, F64> {
 test "a book has a profile just if its fit reaches the bar" (seed: u32) {
   var rng = random.new(seed)
   tally = drawn_shelf(edit rng)
-  options = Options { themes: rng.between(1, 4), seed }
-  found = Moods.find(tally, options)
-  for book, fit in plain_fits(tally, options) {
-    expect (found.shares(book) is not none) == (fit >= 0.005)
+  options = Options { themes: rng.between(1, 4), seed, max_rounds: each(1, 200) }
+  fits = plain_fits(tally, options)
+  for min_fit in [0.005, 0.005 + 0.99 * rng.float()] {
+    found = Moods.find(tally, Options { ..options, min_fit })
+    for book, fit in fits { expect (found.shares(book) is not none) == (fit >= min_fit) }
   }
+}
+
+test "the bar changes no theme, and no other book's shares" (seed: u32) {
+  var rng = random.new(seed)
+  tally = drawn_shelf(edit rng)
+  options = Options { themes: rng.between(1, 4), seed, min_fit: 0.0 }
+  without_bar = Moods.find(tally, options)
+  found = Moods.find(tally, Options { ..options, min_fit: rng.float() })
+  expect found.themes(99, 0) == without_bar.themes(99, 0) and found.fit == without_bar.fit
+  expect found.profiles()
+    == without_bar.profiles().filter(profile => found.shares(profile.book) is not none)
 }
