@@ -2,13 +2,11 @@
 
 ## Open questions
 - **Should "to read" be able to become a theme?** If many books have no other tag, it does. With 15 such books beside the demo's 30, it's the largest theme, and takes the place of the sea stories. Here it's a tag like any other, and the caller has to leave it out. The alternative is a list of tags to ignore.
-- **May two themes have the same name?** With more themes than a shelf needs, a book can be "62% adventure & maps, 34% ships & adventure, 4% adventure & maps". Here both keep the name. They could be numbered, merged or named by a third tag.
 - **Should a tag that's spread over several themes need a smaller change?** The margin for "more" and "less" is the same for every tag, which keeps rounding from deciding an answer. But for the demo's "classic", whose largest share is 28%, it's over a tenth of the most that a book could have. Books with a smaller gain aren't offered.
 - **How far should a spoiler mark reach?** Here it doesn't hide the same words with other accents, as in "spóiler", Greek capitals or struck-through letters. Nor does it hide "heʼs dead" with the letter ʼ for an apostrophe, or "🐕 💀" when "🐕💀" is marked. Ignoring accents would hide more spoilers, but in Hindi or Vietnamese it would also hide unrelated words.
 - **Is "the dog dies™" a spoiler when "the dog dies" is marked?** A few emoji (™, ℹ️, Ⓜ️, keycaps, and Japanese signs such as ㊙️) tidy into letters or digits, so the letters of the tidy spelling say no, and rule 3 says yes. Here it's hidden: a tag is also left out if a member typed it in a way that's a spoiler without those emoji. They're read either all as letters or all as nothing, so "Ⓜ️om dies™" gets past a mark on "mom dies". In a mark, they only count as letters and digits, so marking "the dog dies™" doesn't hide "the dog dies".
 - **Is "(1) fun)" a repeat of "1) fun"?** Rule 2 says so, but a bracket whose partner is in the body stays. Both can't always hold, since "(a) (b)" is also "a) (b" in brackets. Here a closing bracket's partner is the nearest open one of its kind, so that's "(1) fun", another tag. This only affects a tag with an unmatched bracket that's put in the same kind of brackets.
 - **Is "KADIN" a repeat of "kadın"?** Rule 2 says so, but a capital I is i in every language except Turkish and its kin, and "sık" and "sik" are different words. Here they're two tags, though a spoiler mark on one hides both. "İ" is always i.
-- **Can two harmless tags make a spoiler?** If "the dog dies" is marked, a theme led by "the dog" and "dies" is still named "the dog & dies". Here rule 3 is about each tag by itself, so that name is shown.
 - **How close is "within tolerance"?** Here, each number of an update is within 1/10,000 of the plain version's, measured against the largest number in its row before or after the update. Another 0.000000002 is allowed, since a weight under a billionth becomes zero.
 
 ## Rules that must always hold
@@ -20,6 +18,7 @@
 6. I'm never told to add a tag that the book already has.
 7. Any tag that I'm shown, typed back just as it's shown, is that same tag.
 8. I'm never shown a profile for a book whose fit is under the bar.
+9. No theme's name spells a spoiler, in a list of themes or in a description.
 
 ## Other rules that a user would notice
 - Tags are compared and shown in a tidy spelling: lower case, with hyphens and underscores as spaces, and without punctuation at the ends. Synonyms and plurals aren't merged. Members and books are compared exactly.
@@ -30,7 +29,8 @@
 - A member's "spoiler: the dog dies" doesn't hide a plain "the dog dies", or anyone could hide "cozy" from everybody.
 - In matching spoilers, a digit is anything that Unicode calls a number, such as 〇. An accent or other mark counts only on a letter or digit. The Turkish ı counts as i, since both have the capital I.
 - Spoilers are removed before factoring, so they don't shape the themes. Asking for one fails just as asking for an unknown tag does.
-- Themes are numbered largest first, and named by their two leading tags, or by the first alone if the second has under 1% of its weight. There may be fewer than were asked for, and their numbers can change when they're found again.
+- Themes are numbered largest first. There may be fewer than were asked for, and their numbers can change when they're found again.
+- A name of two tags also mustn't read the same as an earlier name, as "sword" and "sorcery" would after a theme that's named by the one tag "sword & sorcery". Of two tags with the same weight, the earlier by spelling comes first.
 - A book's fit is taken to nine digits, so one that the themes fit exactly passes a bar of 1. It's never under 0. Even with a bar of 0, a book has no profile if the themes give it almost no weight.
 - If no book reaches the bar, the themes are still found, and have no books.
 - A theme doesn't list a tag, or suggest it for its books, if it has only a trace of it. That's under 1% of the weight of the theme's leading tag, and also under 1% of what the tag has in another theme.

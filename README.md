@@ -55,6 +55,12 @@ The rule has two limits:
 - A thinly tagged book can fall under the bar, even if its few tags belong to a theme.
 - Tags that `min_books` leaves out don't count against a book, and nor do spoilers. So a tax guide can still be cozy, if no other book has its tags about tax.
 
+## Themes' names
+
+The themes are named in order, largest first. A name is the leading tag, " & ", and the heaviest other tag that has at least 1% of the leader's weight and makes an allowed name. A name isn't allowed if it would be a spoiler when typed as a tag, or has the same two tags as an earlier name, in either order.
+
+If no tag will do, the name is the leading tag alone. **Only such names may repeat,** so tell themes apart by their numbers. A tag that's passed over for the name stays in the theme's list of tags.
+
 ## Spoilers
 
 A tag is a spoiler if the letters and digits of its tidy spelling, in any script and with their accents, are the same as a marked tag's, or have "spoiler" in them. So marking "the dog dies" also hides "#TheDogDies" and "the dog dies 😭". A marked tag with no letters or digits, such as "💀", hides only that tidy spelling. A tag typed with emoji that tidy into letters or digits, such as ™, is also hidden if it would be a spoiler without them. The rule merges no tags: "slow burn" and "slowburn" are still two.

@@ -6,7 +6,8 @@ part of model
 pub data WeightedTag { tag: Text, weight: F64 }
 
 pub data Theme {
-  // Its two leading tags, as in "cozy & tea", or just the first if it has hardly any of the second.
+  // Its leading tag and the next that makes neither a spoiler nor a repeat, as in "cozy & tea". If
+  // none of its main tags will do, it's the leading tag alone, which other themes may share.
   name: Text,
   tags: List<WeightedTag>,
   books: List<Profile>,
@@ -172,20 +173,36 @@ pub fn Moods.suggest_tags(self, book: Str, count: Size = 5) -> List<WeightedTag>
   spelled_out(@tags, likeliest)
 }
 
-fn theme_name(tags: [Text], mixtures: Mixtures, theme: Int) -> Text {
-  claim is_name_from(result, tags)
+// Names the themes in order, so that the larger of two gets a name that both could have.
+fn name_themes(tally: Tally, tags: [Text], mixtures: Mixtures) -> List<Text> {
+  claim result.size == mixtures.theme_count
+  claim every name in result { is_name_from(name, tags) }
 
-  var leading = leading_tags(tags, mixtures, theme, 2)
-  if leading.size == 2 and leading[1].weight < trace_fraction * leading[0].weight {
-    leading.truncate(1)
+  var names = List<Text>(), pairs = Set<(u32, u32)>()
+  for theme in 0..mixtures.theme_count {
+    main_tags = mixtures.main_tags(theme)
+    leader = main_tags.first() else panic("a theme in use has a tag")
+    var name = tags[leader]
+    for other in main_tags[1..] {
+      both = "{tags[leader]} & {tags[other]}"
+      pair = (min(leader, other), max(leader, other))
+
+      // A tag can have " & " in it, so different pairs can read the same.
+      if pairs.has(pair) or names.has(both) or is_spoiler_as_typed(tally, both) { continue }
+      pairs.add(pair)
+      name = both
+      break
+    }
+
+    names.push(name)
   }
 
-  leading.map(weighted => weighted.tag).join(" & ")
+  names
 }
 
 // Whether a name has nothing but one or two of the tags.
 pub spec fn is_name_from(name: Text, tags: [Text]) -> Bool {
-  name.is_empty() or tags.has(name) or any first in tags {
+  tags.has(name) or any first in tags {
     any second in tags { name.bytes == first.bytes + " & " + second.bytes }
   }
 }

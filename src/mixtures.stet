@@ -78,14 +78,32 @@ pub spec fn Mixtures.has_weight(self, tag: Int) -> Bool {
   }
 }
 
+inline fn Mixtures.weight_at(self, rank: Int, theme: Int) -> F64 {
+  @blocks[rank / block_size * @theme_count + theme][rank % block_size]
+}
+
 // A weight under this fraction of another is only a trace beside it.
-pub const trace_fraction = 0.01
+const trace_fraction = 0.01
 
 // A search leaves traces of one theme's tags in another. A rare tag's weight is small too, but it
 // isn't small beside that tag's own peak.
 inline fn Mixtures.belongs(self, rank: Int, theme: Int) -> Bool {
-  weight = @blocks[rank / block_size * @theme_count + theme][rank % block_size]
+  weight = @weight_at(rank, theme)
   weight > 0.0 and weight >= trace_fraction * min(@ranked_peaks[rank], @leading[theme])
+}
+
+// Lists a theme's leading tag, and those that are more than a trace beside it, the heaviest and
+// then the earliest first.
+pub fn Mixtures.main_tags(self, theme: Int) -> List<u32> {
+  least = trace_fraction * @leading[theme]
+  var main = List<(F64, u32)>()
+  for rank, tag in @ranked_tags {
+    if @ranked_peaks[rank] < least { break }
+    weight = @weight_at(rank, theme)
+    if weight >= least { main.push((weight, tag)) }
+  }
+
+  main.sorted_by(((weight, tag)) => (-weight, tag)).map(((_, tag)) => tag)
 }
 
 // Rounding can take a sum of 100 shares of a weight past that weight, but by far less than this.

@@ -9,7 +9,7 @@ import ./factor { Factor, Lanes, lanes, prefetch_all }
 import ./factoring { Factoring, Fit, Options }
 import ./fitting { book_fits }
 import ./keys { Name }
-import ./mixtures { Mixtures, trace_fraction }
+import ./mixtures { Mixtures }
 import ./names { Names, are_distinct }
 import ./nearby { is_nearer }
 import ./shares {
@@ -18,7 +18,7 @@ import ./shares {
 import ./shortlist { Entry, Shortlist }
 import ./sparse { Sparse }
 import ./spelling { tidy }
-import ./tally { Counts, Tally, are_in_order, count, is_spoiler, voters }
+import ./tally { Counts, Tally, are_in_order, count, is_spoiler, is_spoiler_as_typed, voters }
 import ./tree { Tree, is_table_of }
 import ./weighting { weigh }
 
@@ -143,7 +143,7 @@ pub fn Moods.find(tally: Tally, options: Options = Options {}) -> Moods fails Pr
     F64(found.tags.at(tag, themes[theme])) / totals[themes[theme]]
   })
 
-  theme_names = List.filled_by(themes.size, theme => theme_name(tags, mixtures, theme))
+  theme_names = name_themes(tally, tags, mixtures)
   rows =
     by_taggings.filter(row => strengths[row] >= least_strength and fits[row] >= options.min_fit)
   ((percents, tree), shelf) = parallel.both_complete(

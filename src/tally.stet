@@ -85,11 +85,15 @@ fn Tally.learn_spelling(edit self, typed: Str) -> u32? {
   if tag.is_empty() { return none }
   id = @tags.get_or_insert(tag, next_id(@tags.size))
   @typed_tags.add(Name(typed), id)
-  if without_lettered_emoji(typed) is some(bare) {
-    @disguises.push((id, letters_and_digits(tidy(bare))))
-  }
-
+  if undisguised(typed) is some(letters) { @disguises.push((id, letters)) }
   id
+}
+
+// Returns a tag's letters and digits without the emoji that tidy into some, or none if it has no
+// such emoji or nothing else.
+fn undisguised(typed: Str) -> Text? {
+  letters = letters_and_digits(tidy(try without_lettered_emoji(typed)))
+  if letters.is_empty() { none } else { letters }
 }
 
 spec fn Tally.has_vote(self, member: Text, book: Text, tidied: Text) -> Bool {
@@ -125,6 +129,17 @@ pub fn is_spoiler(tally: Tally, tag: Str) -> Bool {
 
   key = spoiler_key(tag)
   tally.marked_spoilers.has(key) or key.contains("spoiler") or tag.contains("spoiler")
+}
+
+// Whether a tag would be hidden if a member typed it this way.
+pub fn is_spoiler_as_typed(tally: Tally, typed: Str) -> Bool {
+  claim if is_spoiler(tally, tidy(typed)) { result }
+
+  tag = tidy(typed)
+  if is_spoiler(tally, tag) { return true }
+  if undisguised(typed) is some(letters) and is_spoiler(tally, letters) { return true }
+  tag_id = tally.tags.get(tag) else return false
+  tally.disguises.any(((id, letters)) => id == tag_id and is_spoiler(tally, letters))
 }
 
 // What a mark and a tag are compared by. One with no letters or digits stands for itself, or else
@@ -181,7 +196,7 @@ fn visible_tags(tally: Tally) -> List<Text> {
 
   var disguised = Set<u32>()
   for (id, letters) in tally.disguises {
-    if not letters.is_empty() and is_spoiler(tally, letters) { disguised.add(id) }
+    if is_spoiler(tally, letters) { disguised.add(id) }
   }
 
   sorted = tally.tags.keys().sorted()

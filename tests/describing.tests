@@ -80,9 +80,15 @@ test "no tag is shown for a trace of weight" (taggings: List<Tagging>, themes: T
   all = listed.flat_map(theme => theme.tags)
 
   // A tag in a name matters to its theme. So does a listed tag, or else the theme matters to it.
-  for theme in listed {
-    main_tags = theme.tags.filter(each => each.weight >= 0.01 * theme.tags[0].weight)
-    expect theme.name == main_tags.first_items(2).map(each => each.tag).join(" & ")
+  for number, theme in listed {
+    leader = theme.tags[0]
+    seconds = theme.tags[1..].filter(each => {
+      spellings = ["{leader.tag} & {each.tag}", "{each.tag} & {leader.tag}"]
+      each.weight >= 0.01 * leader.weight
+        and listed[..number].all(earlier => not spellings.has(earlier.name))
+    })
+
+    expect theme.name == ([leader] + seconds.first_items(1)).map(each => each.tag).join(" & ")
     for each in theme.tags {
       expect each.weight >= 0.0099 * theme.tags[0].weight
         or all.all(other => other.tag != each.tag or each.weight >= 0.0099 * other.weight)

@@ -26,6 +26,25 @@ test "a theme's name doesn't spell a spoiler" {
   expect four_books(tags[..2], ["the dog dies"]).describe("Old Yeller") == "100% the dog"
 }
 
+test "a name is a spoiler in each way that a typed tag is" {
+  expect names(four_books([("wasp", 2), ("oiler", 1)])).has("wasp")
+  expect names(four_books([("💀", 2), ("😭", 1)], ["💀 & 😭"])).has("💀")
+  expect names(four_books([("the dog", 2), ("dies 2\u{20e3}", 1)], ["the dog dies"])).has("the dog")
+
+  tags: List<(Str, Int)> = [("the dog", 3), ("diestm", 2), ("the dog & dies™", 1)]
+  expect names(four_books(tags, ["the dog dies"])).has("the dog")
+}
+
+test "two tags that read as an earlier name aren't used" {
+  var tally = Tally()
+  for book in 0..3 { tally.add("ann", "old {book}", "sword & sorcery") }
+  for book in 0..2 {
+    shelve(edit tally, "new {book}", "sword sword sword sorcery sorcery quest")
+  }
+
+  expect names(Moods.find(tally, Options { themes: 2 })) == ["sword & sorcery", "sword & quest"]
+}
+
 test "a theme's name doesn't repeat another's, and its tags stay as they are" {
   var tally = Tally()
   for book in 0..40 { shelve(edit tally, "cozy {book}", "cozy") }
