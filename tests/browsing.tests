@@ -1,4 +1,4 @@
-import moods { Moods, Options, Profile, Request, Shares }
+import moods { Moods, Options, Problem, Profile, Request, Shares, Tally }
 import /bench/community { Shape }
 import ./shelf { Few, made_up, shelve, small_shelf }
 
@@ -53,6 +53,21 @@ test "books can be browsed by a mixture of tags or of themes" {
 
   sliders = Shares.of([0, 1, 2]) else panic("the weights are positive")
   expect titles(found.nearest(sliders, 1)) == ["Voyage"]
+}
+
+test "a mixture with more shares than there are themes is refused" {
+  var tally = Tally()
+  for book in ["Emma", "Cranford"] { shelve(edit tally, book, "cozy") }
+  found = Moods.find(tally, Options { themes: 2 })
+  expect found.theme_count() == 1
+
+  expect nearest_to(found, [60, 40]) fails _
+  expect nearest_to(found, [100]) == ["Cranford", "Emma"]
+}
+
+fn nearest_to(found: Moods, weights: [Int], count: Size = 5) -> List<Text> fails Problem {
+  mixture = Shares.of(weights) else fail :empty_blend
+  titles(found.nearest(mixture, count))
 }
 
 fn amount(book: Shares, tag: Shares) -> Int {
