@@ -1,6 +1,6 @@
 import moods { Moods, Options, Problem, Profile, Request, Shares, Tally }
 import /bench/community { Shape }
-import ./shelf { Few, made_up, shelve, small_shelf }
+import ./shelf { Few, Tagging, made_up, shelve, small_shelf, tally_of }
 
 fn small_moods() -> Moods { Moods.find(small_shelf(), Options { themes: 3 }) }
 
@@ -68,6 +68,24 @@ test "a mixture with more shares than there are themes is refused" {
 fn nearest_to(found: Moods, weights: [Int], count: Size = 5) -> List<Text> fails Problem {
   mixture = Shares.of(weights) else fail :empty_blend
   titles(found.nearest(mixture, count))
+}
+
+test "nearest answers any mixture that has a share for each theme, and refuses the rest" (
+  taggings: List<Tagging>,
+  themes: Few,
+  weight: u32,
+  count: Size,
+) {
+  if taggings.is_empty() { return }
+  found = Moods.find(tally_of(taggings), Options { themes: 1 + themes, min_books: 1 })
+  for size in 1..=7 {
+    weights = List.filled_by(size, at => 1 + at * weight)
+    if size == found.theme_count() {
+      expect nearest_to(found, weights, count).size == min(count, found.profiles().size)
+    } else {
+      expect nearest_to(found, weights, count) fails _
+    }
+  }
 }
 
 fn amount(book: Shares, tag: Shares) -> Int {
