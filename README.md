@@ -43,7 +43,7 @@ That prints:
 | `found.describe(book)` | Puts those shares into words. |
 | `found.suggest_tags(book, count)` | Lists likely tags that the book lacks. |
 | `found.browse(request)` | Finds books like one book, with more or less of some tags. |
-| `found.nearest(mixture, count)` | Finds books near a mixture of tags, `found.blend([("cozy", 2), ("mystery", 1)])`, or of themes, `Shares.of([60, 40])`. That needs a number for each of `found.theme_count()` themes, or the call panics. |
+| `found.nearest(mixture, count)` | Finds books near a mixture of tags, `found.blend([("cozy", 2), ("mystery", 1)])`, or of themes, `Shares.of([60, 40])`. That needs a number for each of `found.theme_count()` themes, which may be fewer than you asked for. Otherwise it fails with `:wrong_share_count`, which has both numbers. |
 
 By default, a tag has to be on two books to be used (`min_books`). The options are in src/factoring.stet.
 
@@ -122,7 +122,7 @@ These hold for every call that returns. The rules that span several calls are in
 **Browsing**
 - No answer from `browse` is the starting book. Going by the shares, each has more of every tag in `more`. It has less of every tag in `less`, or the same if the starting book had hardly any.
 - The answers are the nearest books that go the right way by the margin in NOTES.md, in order, and there are fewer than `count` only if no other book does. `nearest` misses none either.
-- A request is only refused for a book with no profile, or a tag with no weight in any theme. Working out a tag's weights in the themes is only tested.
+- A request is only refused for a book with no profile, or a tag with no weight in any theme. `nearest` refuses just the mixtures that don't have a share for each theme. Working out a tag's weights in the themes is only tested.
 
 **Updates**
 - An update never panics, so every index in it and in its matrix products is in range. That rests on the plan of the products, whose layout is checked at run time, once, when it's made.
@@ -138,4 +138,4 @@ These hold for every call that returns. The rules that span several calls are in
 - A spoiler stays hidden with any of Unicode's spaces, punctuation or emoji in or around it, and in capitals. A mark hides no other words.
 - A tag counts once inside any of Unicode's punctuation or invisible characters. A tag that's shown is the same tag when it's typed back, with any one of Unicode's characters in it (test/typed_back.stet).
 
-Other indexes and sums are checked at run time, as is that a mixture given to `nearest` has a share for each theme. Apart from the calls named above, the package isn't proved free of panics, so that `add`, `find`, `describe` and `browse` return at all is only tested.
+Other indexes and sums are checked at run time. Apart from the calls named above, the package isn't proved free of panics, so that `add`, `find`, `describe` and `browse` return at all is only tested.

@@ -316,14 +316,20 @@ pub fn Moods.blend(self, parts: [(Str, u32)]) -> Shares fails Problem {
   Shares.of(weights) else fail :empty_blend
 }
 
-// Returns up to `count` books, the nearest to a mixture first. It must have a share for each theme.
-pub fn Moods.nearest(self, mixture: Shares, count: Size = 5) -> List<Profile> {
-  require mixture.percents.size == @theme_count()
-
+// Returns up to `count` books, the nearest to a mixture first. It's refused unless it has a share
+// for each theme.
+pub fn Moods.nearest(self, mixture: Shares, count: Size = 5) -> List<Profile> fails Problem {
   spec target = mixture.percents.map(percent => 100 * percent)
 
-  claim any places: List<Int> {
-    @are_at(result, places) and @are_nearest(places, target, @meeting([]), count)
+  claim if @has_each_theme(mixture) { succeeds } else { fails :wrong_share_count(_, _) }
+  claim if succeeds {
+    any places: List<Int> {
+      @are_at(result, places) and @are_nearest(places, target, @meeting([]), count)
+    }
+  }
+
+  if mixture.percents.size != @theme_count() {
+    fail :wrong_share_count(mixture.percents.size, @theme_count())
   }
 
   @profiles_at(@nearest_places(mixture.percents.map(percent => 100 * percent), [], count))

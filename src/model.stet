@@ -22,7 +22,12 @@ import ./tally { Counts, Tally, are_in_order, count, is_spoiler, is_spoiler_as_t
 import ./tree { Tree, is_table_of }
 import ./weighting { weigh }
 
-pub type Problem = too_few_tags | no_profile(Text) | unknown_tag(Text) | empty_blend
+pub type Problem =
+  | too_few_tags
+  | no_profile(Text)
+  | unknown_tag(Text)
+  | empty_blend
+  | wrong_share_count(shares: Size, themes: Size)
 
 pub Problem is Shown {
   fn text(self) -> Text {
@@ -32,6 +37,10 @@ pub Problem is Shown {
         "the themes account for too little of the book \"{book}\" to give it a profile"
       :unknown_tag(tag) => "no theme has the tag \"{tag}\""
       :empty_blend => "a blend needs at least one part of some tag"
+      :wrong_share_count(shares, themes) => {
+        counts = "{shares.with_noun("share")} and {themes.with_noun("theme")}"
+        "there are {counts}, but a mixture needs a share for each theme"
+      }
     }
   }
 }

@@ -61,7 +61,9 @@ test "a mixture with more shares than there are themes is refused" {
   found = Moods.find(tally, Options { themes: 2 })
   expect found.theme_count() == 1
 
-  expect nearest_to(found, [60, 40]) fails _
+  expect nearest_to(found, [60, 40]) fails :wrong_share_count(2, 1)
+  expect "{Problem.wrong_share_count(2, 1)}"
+    == "there are 2 shares and 1 theme, but a mixture needs a share for each theme"
   expect nearest_to(found, [100]) == ["Cranford", "Emma"]
 }
 
@@ -83,7 +85,7 @@ test "nearest answers any mixture that has a share for each theme, and refuses t
     if size == found.theme_count() {
       expect nearest_to(found, weights, count).size == min(count, found.profiles().size)
     } else {
-      expect nearest_to(found, weights, count) fails _
+      expect nearest_to(found, weights, count) fails :wrong_share_count(size, found.theme_count())
     }
   }
 }
