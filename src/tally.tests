@@ -87,6 +87,15 @@ test "a tag in brackets or quotes is a repeat, and punctuation alone is blank" {
   for tag in ["()", "/", ":)"] { expect tally.add("ann", "Emma", tag) == :blank }
 }
 
+test "a tag in tildes is a repeat, and other symbols stay" {
+  var tally = Tally()
+  tally.add("ann", "Emma", "cozy")
+  for tag in ["~cozy~", "cozy~", "(~Cozy~)!"] { expect tally.add("ann", "Emma", tag) == :repeated }
+  expect tally.add("ann", "Emma", "~~~") == :blank
+  for tag in ["1~2", "c++", "<3"] { expect tally.add("ann", "Emma", tag) == :counted }
+  expect count(tally, 1).tags == ["1~2", "<3", "c++", "cozy"]
+}
+
 test "a tag with a Turkish capital İ is a repeat" {
   var tally = Tally()
   tally.add("ann", "Emma", "ilginç")
