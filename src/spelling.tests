@@ -99,3 +99,19 @@ test "the quick paths agree with Unicode's on any ASCII tag" (drawn: List<u8>) {
   expect_same_as_unicode(Text.from_latin1(drawn.map(byte => byte % 128)))
   expect_same_as_unicode(Text.from_latin1(drawn.map(byte => "aZ1 -_\t#%!+'([])"[byte % 16])))
 }
+
+// Each character is tried at the ends, inside, and beside punctuation that's kept or that folds.
+test "every tilde is tidied as punctuation is, and every other symbol stays" {
+  for code in 0..0x2_0000 {
+    c = Char.of(u32(code)) else continue
+    if unicode.category(c).label[0] != 'S' { continue }
+    folded = unicode.nfkc("{c}")
+    if folded == "~" {
+      for tag in ["!", "!cozy!", "!‾café‾!", "1!2", "c#!", "c!#", "(!(re)read!)", "! 💀\u{200d}!"] {
+        expect tidy(tag.replace("!", "{c}")) == tidy(tag).replace("!", "~")
+      }
+    } else if folded == "{c}" {
+      expect tidy("{c}cozy{c}") == "{c}cozy{c}"
+    }
+  }
+}
