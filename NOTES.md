@@ -22,9 +22,9 @@
 
 ## Other rules that a user would notice
 - Tags are compared and shown in a tidy spelling: lower case, with hyphens and underscores as spaces, and without punctuation at the ends. Synonyms and plurals aren't merged. Members and books are compared exactly.
-- A tag's body runs from its first to its last character that's neither a space nor what Unicode calls punctuation. All that's outside it goes, except for one # or % straight after it ("c#"), and a round or square bracket whose partner is inside it ("(re)read"). A tag with no body is blank.
+- A tag's body runs from its first to its last character that's neither a space, a ~ nor what Unicode calls punctuation. All that's outside it goes, except for one # or % straight after it ("c#"), and a round or square bracket whose partner is inside it ("(re)read"). A tag with no body is blank.
 - Invisible characters are dropped. The exception is a joiner that may change a tag's looks: one between two emoji or two letters that have no case, as in Persian, or one that makes an Indic letter's final form.
-- Symbols aren't punctuation, and stay. They include +, ~, <, > and `, as well as emoji, so "~cozy~" and "\<cozy>" aren't "cozy".
+- ~ and its wide form ～ count as punctuation, so "~cozy~" is "cozy", and "~5 stars" is "5 stars". Other symbols stay. They include +, <, > and `, as well as emoji, so "\<cozy>" isn't "cozy".
 - "Spoiler free" and "wasp oiler" are hidden too, since their letters have "spoiler" in them.
 - A member's "spoiler: the dog dies" doesn't hide a plain "the dog dies", or anyone could hide "cozy" from everybody.
 - In matching spoilers, a digit is anything that Unicode calls a number, such as 〇. An accent or other mark counts only on a letter or digit. The Turkish ı counts as i, since both have the capital I.

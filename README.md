@@ -136,6 +136,6 @@ These hold for every call that returns. The rules that span several calls are in
 - The themes that a made-up community was built from are found again.
 - Repeats, spoilers, the order of the tags and the number of cores don't change the fit.
 - A spoiler stays hidden with any of Unicode's spaces, punctuation or emoji in or around it, and in capitals. A mark hides no other words.
-- A tag counts once inside any of Unicode's punctuation or invisible characters. A tag that's shown is the same tag when it's typed back, with any one of Unicode's characters in it (test/typed_back.stet).
+- A tag counts once inside tildes, or any of Unicode's punctuation or invisible characters. A tag that's shown is the same tag when it's typed back, with any one of Unicode's characters in it (test/typed_back.stet).
 
 Other indexes and sums are checked at run time. Apart from the calls named above, the package isn't proved free of panics, so that `add`, `find`, `describe` and `browse` return at all is only tested.

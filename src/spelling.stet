@@ -202,4 +202,7 @@ fn is_gap(c: Char) -> Bool {
   c.is_space() or unicode.category(c) is :dash_punctuation | :connector_punctuation | :control
 }
 
-fn is_gap_or_punctuation(c: Char) -> Bool { is_gap(c) or unicode.category(c).label[0] == 'P' }
+// Unicode calls a tilde a symbol, but members decorate tags with it, in either width.
+fn is_gap_or_punctuation(c: Char) -> Bool {
+  is_gap(c) or c is '~' | '～' or unicode.category(c).label[0] == 'P'
+}

@@ -14,7 +14,7 @@ test tidy {
   "4.5 stars"          => "4.5 stars"
   "😭"                 => "😭"
   "👩\u{200d}🚀"       => "👩\u{200d}🚀"
-  "~cozy~"             => "~cozy~"
+  "~cozy~"             => "cozy"
   "c##"                => "c#"
   "100 %"              => "100"
   "（ｒｅ）ｒｅａｄ％" => "(re)read%"

@@ -132,7 +132,7 @@ test "punctuation that carries meaning is kept" {
 
 // Each is a tidy spelling, and most have something at an end that has to stay.
 const shown_tags: List<Text> = [
-  "cozy", "c#", "c++", "100%", "(re)read", "[re]read (twice)", "books ([c#])", "~5 stars", "😭",
+  "cozy", "c#", "c++", "100%", "(re)read", "[re]read (twice)", "books ([c#])", "<5 stars", "😭",
   "猫",
 ]
 
@@ -167,7 +167,7 @@ fn spelled(alphabet: Str, choices: [u8]) -> Text {
 }
 
 test "a tag counts once inside any run of brackets and quotes" (before: List<u8>, after: List<u8>) {
-  alphabet = "()[]（）「」«»\"' .!-"
+  alphabet = "()[]（）「」«»\"' .!-~～"
   var tally = Tally()
   for tag in shown_tags {
     tally.add("ann", "Emma", "{spelled(alphabet, before)}{tag}{spelled(alphabet, after)}")
