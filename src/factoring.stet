@@ -46,8 +46,17 @@ spec fn has_weights(table: Sparse<F32>) -> Bool {
   every cell in table.cells { is_weight(cell.value) }
 }
 
-// The table's rows must have a length of 1.
-pub fn factorize(table: Sparse<F32>, options: Options) -> Factoring {
+pub type Stage = before_update | after_update
+
+pub fn unwatched(_stage: Stage, _target: Factor, _fixed: Factor) {}
+
+// The table's rows must have a length of 1. `watch` is shown each update's target and fixed factor,
+// so that tests can check the real searches.
+pub fn factorize(
+  table: Sparse<F32>,
+  options: Options,
+  watch: fn(Stage, Factor, Factor) = unwatched,
+) -> Factoring {
   require table.row_count() >= 1, table.column_count >= 1
 
   // If the table's numbers are finite and not negative, so are those of both factors.
@@ -55,9 +64,9 @@ pub fn factorize(table: Sparse<F32>, options: Options) -> Factoring {
 
   theme_count = min(options.themes, min(table.row_count(), table.column_count))
   (by_book, by_tag, guesses) = prepare(table, theme_count, options)
-  var best = search(by_book, by_tag, guessed_tags(guesses[0], theme_count), options)
+  var best = search(by_book, by_tag, guessed_tags(guesses[0], theme_count), options, watch)
   for guess in guesses[1..] {
-    found = search(by_book, by_tag, guessed_tags(guess, theme_count), options)
+    found = search(by_book, by_tag, guessed_tags(guess, theme_count), options, watch)
     if found.fit.explained > best.fit.explained { best = found }
   }
 
@@ -119,7 +128,13 @@ fn guessed_tags(guess: Sparse<F32>, theme_count: Size) -> Factor {
   tags
 }
 
-fn search(by_book: Plan, by_tag: Plan, take tags: Factor, options: Options) -> Factoring {
+fn search(
+  by_book: Plan,
+  by_tag: Plan,
+  take tags: Factor,
+  options: Options,
+  watch: fn(Stage, Factor, Factor),
+) -> Factoring {
   claim if are_weights(old tags.blocks) { result.has_weights() }
 
   var books = Factor.zeros(by_book.row_count, tags.theme_count), updater = Updater(tags)
@@ -128,9 +143,15 @@ fn search(by_book: Plan, by_tag: Plan, take tags: Factor, options: Options) -> F
   var explained = 0.0, rounds = 0, has_settled = false
   while rounds < options.max_rounds and not has_settled {
     updater.balance(edit books, edit tags)
+    watch(:before_update, books, tags)
     var gain = updater.update(edit books, by_book, tags)
+    watch(:after_update, books, tags)
+
     updater.balance(edit tags, edit books)
+    watch(:before_update, tags, books)
     gain += updater.update(edit tags, by_tag, books)
+    watch(:after_update, tags, books)
+
     explained += gain
     has_settled = gain <= options.min_gain * explained
     rounds += 1

@@ -1,4 +1,5 @@
 import /bench/community { Shape }
+import ./model { Moods }
 import ./plain
 import ./tally { Tally }
 import ./weighting { weigh }
@@ -11,46 +12,60 @@ fn made_up_counts(seed: Int) -> Sparse<u32> {
   tally.count(tags, 2).members
 }
 
-fn expect_plain_search(members: Sparse<u32>, themes: Size, seed: Int) {
-  by_book = weigh(members)
-  by_tag = by_book.transposed()
-  var rng = random.new(seed)
-  var tags = guessed_tags(first_guess(by_book, by_tag, themes, edit rng), themes)
-  var books = Factor.zeros(by_book.row_count(), themes)
-  var updater = Updater(tags)
-  for _ in 0..8 {
-    expect_plain_update(edit updater, edit books, by_book, edit tags)
-    expect_plain_update(edit updater, edit tags, by_tag, edit books)
-  }
+fn expect_one_scale(factor: plain.Matrix) {
+  squares = List.filled_by(factor[0].size, theme => factor.sum(row => row[theme] * row[theme]))
+  expect squares.all(square => square == 0.0 or squares.all(other => other <= 1025.0 * square))
 }
 
-fn expect_plain_update(
-  edit updater: Updater,
-  edit target: Factor,
-  table: Sparse<F32>,
-  edit fixed: Factor,
-) {
-  updater.balance(edit target, edit fixed)
-  before = plain.of_factor(target)
-  _ = updater.update(edit target, Plan(table.transposed()), fixed)
-  expected = plain.updated(before, plain.of_sparse(table), plain.of_factor(fixed))
-  plain.expect_close(plain.of_factor(target), expected, before)
+// Checks each update of the real searches, which take the books and the tags in turn.
+fn expect_plain_search(members: Sparse<u32>, options: Options) -> ignorable Fit {
+  table = weigh(members)
+  tables = [plain.of_sparse(table), plain.of_sparse(table.transposed())]
+  var before = plain.Matrix(), updates = 0
+  found = factorize(table, options, (stage, target, fixed) => match stage {
+    :before_update => {
+      expect_one_scale(plain.of_factor(fixed))
+      before = plain.of_factor(target)
+    }
+    :after_update => {
+      expected = plain.updated(before, tables[updates % 2], plain.of_factor(fixed))
+      plain.expect_close(plain.of_factor(target), expected, before)
+      updates += 1
+    }
+  })
+
+  expect updates >= 2 * (found.fit.rounds + options.tries - 1)
+  found.fit
 }
 
 test "each update of a search matches the plain version" (seed: u32) {
-  expect_plain_search(made_up_counts(seed), 6, seed)
+  expect_plain_search(made_up_counts(seed), Options { themes: 6, seed, tries: 1, max_rounds: 8 })
 }
 
-fn two_theme_counts() -> Sparse<u32> {
+fn two_theme_tally() -> Tally {
   var tags = Tally()
   for tag in ["gloom", "cozy", "tea"] { tags.add("ann", "Bittersweet", tag) }
   for tag in ["cozy", "tea"] { tags.add("ann", "Teapot", tag) }
   tags.add("ann", "Winter", "gloom")
-  tally.count(tags, 2).members
+  tags
 }
 
-test "each update matches when two themes leave nothing for a third" {
-  expect_plain_search(two_theme_counts(), 3, each(0..8))
+fn two_theme_counts() -> Sparse<u32> { tally.count(two_theme_tally(), 2).members }
+
+test "each update of Moods.find matches when two themes leave nothing for a third" {
+  options = Options { themes: 3, seed: each(0..8) }
+  fit = expect_plain_search(two_theme_counts(), options)
+  expect Moods.find(two_theme_tally(), options).fit == fit
+}
+
+// On the shelf above it's the books' weights that drift apart, and here it's the tags'.
+test "each update matches when a spare theme's tags dwindle" {
+  var tags = Tally()
+  tags.add("ann", "Cranford", "cozy")
+  for tag in ["cozy", "gloom", "sea", "tea"] { tags.add("ann", "Everything", tag) }
+  tags.add("ann", "Kidnapped", "sea")
+  for tag in ["gloom", "sea", "tea"] { tags.add("ann", "Wreck", tag) }
+  expect_plain_search(tally.count(tags, 2).members, Options {})
 }
 
 // Few such shelves leave a theme with nothing to do, so each run tries many.
@@ -66,7 +81,8 @@ test "each update matches on small shelves, with up to a theme for each tag" (se
     }
 
     members = tally.count(tags, 1).members
-    expect_plain_search(members, rng.between(1, tag_count), seed)
+    themes = rng.between(1, tag_count)
+    expect_plain_search(members, Options { themes, seed, tries: 1, max_rounds: 8, min_gain: 0.0 })
   }
 }
 
@@ -77,10 +93,7 @@ test "a search ends with its themes on one scale, even a theme that had nothing 
     max_rounds: each(1..4),
   })
 
-  books = plain.of_factor(found.books)
-  squares =
-    [0, 1, 2].map(theme => books.sum(row => row[theme] * row[theme])).filter(sum => sum > 0.0)
-  expect squares.all(square => squares.all(other => square <= 1025.0 * other))
+  expect_one_scale(plain.of_factor(found.books))
 }
 
 test "the fit that's reported is the real one" (seed: u32) {
