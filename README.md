@@ -126,11 +126,12 @@ These hold for every call that returns. The rules that span several calls are in
 
 **Updates**
 - An update never panics, so every index in it and in its matrix products is in range. That rests on the plan of the products, whose layout is checked at run time, once, when it's made.
+- Before each update, the step that rescales the themes has just run on the same two factors. That it brings them to one scale is only tested.
 - If the weighted table's numbers are from 0 to 1, the factors stay finite and not negative through the whole search. They're finite because an update caps them at 10^15, a million times what a search should reach. That the table's numbers are in that range is only tested.
 
 ## What's only tested
 
-- Each update matches a plain F64 version (src/plain.tests) within 1/10,000 of the row's largest weight, on random tables and through the rounds of real searches, including ones with themes to spare. That needs the themes to be on one scale, so a search rescales them when they drift apart. A tag on up to five million books is tested too. The products match a plain version exactly.
+- Each update matches a plain F64 version (src/plain.tests) within 1/10,000 of the row's largest weight, on random tables and through the rounds of the searches that `Moods.find` runs, including ones with themes to spare. That needs the themes to be on one scale, so a search rescales them when they drift apart. A tag on up to five million books is tested too. The products match a plain version exactly.
 - Suggestions agree with a plain version that tries every tag. The day's answers are the same as before the package was tuned (test/day.sh), and `browse` and `nearest` agree with plain versions on a whole day's books (test/plain_day.sh).
 - No tag is named, listed or suggested for a mere trace of weight.
 - The themes that a made-up community was built from are found again.

@@ -53,7 +53,9 @@ fn time_updates(tags: Tally, themes: Int) {
   var updater = Updater(found.tags)
   timed("100 updates of the books and of the tags", () => {
     for _ in 0..100 {
+      updater.balance(edit found.books, edit found.tags)
       _ = updater.update(edit found.books, by_book, found.tags)
+      updater.balance(edit found.tags, edit found.books)
       _ = updater.update(edit found.tags, by_tag, found.books)
     }
   })

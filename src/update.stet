@@ -52,8 +52,14 @@ pub type Updater {
   pub readonly theme_count: Size,
   gram: List<F32>,
   long_products: List<Lanes> = [],
+  // The target and the fixed factor, as `balance` last left them.
+  balanced: ProofOnly<(Factor, Factor)?> = proof_only(none),
 }
   claim @gram.size == @theme_count * @theme_count
+
+pub spec fn Updater.has_balanced(self, target: Factor, fixed: Factor) -> Bool {
+  @balanced is some(left) and identical(left.0, target) and identical(left.1, fixed)
+}
 
 // Takes the first update's `fixed`.
 pub fn Updater.new(fixed: Factor) -> Updater {
@@ -72,16 +78,19 @@ pub fn Updater.balance(edit self, edit target: Factor, edit fixed: Factor) {
   require target.theme_count == @theme_count, fixed.theme_count == @theme_count
   claim if are_weights(old target.blocks) { are_weights(target.blocks) }
   claim if are_weights(old fixed.blocks) { are_weights(fixed.blocks) }
+  claim @has_balanced(target, fixed)
 
   squares = List.filled_by(@theme_count, theme => @gram[theme * @theme_count + theme])
   largest = squares.max() else panic("there's a theme")
-  if squares.all(square => square == 0.0 or square * widest_spread >= largest) { return }
+  if not squares.all(square => square == 0.0 or square * widest_spread >= largest) {
+    // Scaling by a power of two loses no digits.
+    lengths = squares.map(square => F32(1).ldexp(square.frexp().1 / 2))
+    scale_themes(edit fixed.blocks, fixed.width, lengths.map(length => 1.0 / length))
+    scale_themes(edit target.blocks, target.width, lengths)
+    @gram = fixed.gram()
+  }
 
-  // Scaling by a power of two loses no digits.
-  lengths = squares.map(square => F32(1).ldexp(square.frexp().1 / 2))
-  scale_themes(edit fixed.blocks, fixed.width, lengths.map(length => 1.0 / length))
-  scale_themes(edit target.blocks, target.width, lengths)
-  @gram = fixed.gram()
+  @balanced = proof_only((target, fixed))
 }
 
 simd fn scale_themes(edit blocks: [Lanes], width: Size, scales: [F32]) {
@@ -101,6 +110,9 @@ simd fn scale_themes(edit blocks: [Lanes], width: Size, scales: [F32]) {
 pub fn Updater.update(edit self, edit target: Factor, table: Plan, fixed: Factor) -> F64 {
   require target.row_count == table.row_count, fixed.row_count == table.column_count
   require target.theme_count == @theme_count, fixed.theme_count == @theme_count
+
+  // Otherwise the result could be far from the plain version's.
+  proved require @has_balanced(target, fixed)
 
   // Every index is in range, and the weights stay finite and not negative.
   claim never panics
