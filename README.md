@@ -112,11 +112,13 @@ These hold for every call that returns. The rules that span several calls are in
 
 **Shares**
 - Shares are never negative and total exactly 100, for every profiled book. `shares` and `profiles` never panic, and `shares`, `describe` and `suggest_tags` answer for just the books that `profiles` lists.
-- Rounding moves each share by less than one point, going by nine digits of the book's weights. `Shares.of` does the same, exactly. Which themes get the spare points, which books get a profile, and that each title gets its own row of weights, are only tested.
+- Rounding moves each share by less than one point, going by nine digits of the book's weights. `Shares.of` does the same, exactly. Which themes get the spare points, and that each title gets its own row of weights, are only tested.
+- No book has a profile if the fit that was measured for it is under the bar. Measuring the fit, that the books over the bar do get profiles, and that the bar changes nothing else, are only tested.
 
 **Spoilers and suggestions**
 - A tag that was marked when the themes were found, or has a marked tag's letters and digits, or has "spoiler" in its own, is never among `found.tags`, a theme's leading tags or the suggestions. Picking out the letters and digits, and the rule for emoji such as ™, are only tested.
-- A theme's name has nothing but up to two of `found.tags`. A description has nothing but each of the book's shares, once, with its theme's name. The proof is about each tag, and not what two of them might spell side by side. That they're the theme's leading tags is only tested.
+- A theme's name is one or two of `found.tags`. Unless it's one of those tags, its tidy spelling isn't a spoiler in any of those ways, and no earlier theme has the same name. That it has the theme's leading tag and the heaviest that's allowed, and isn't an earlier name's two tags the other way round, are only tested.
+- A description has nothing but each of the book's shares, once, with its theme's name.
 - A book is never offered a tag that any member had given it when the themes were found. That it's offered the likeliest of the rest is only tested.
 
 **Browsing**

@@ -1,7 +1,8 @@
 // Rules that take more than one call: what a reader can be shown, given what members have tagged.
 
 import ./src/factoring { Options }
-import ./src/model { Moods, Theme, WeightedTag, is_name_from }
+import ./src/model { Moods, Theme, WeightedTag, is_name_from, repeats_only }
+import ./src/spelling { tidy }
 import ./src/tally { Tally, is_spoiler, voters }
 
 // I'm never told to add a spoiler, or a tag that some member had already given the book.
@@ -15,13 +16,18 @@ pub fn suggested(tally: Tally, options: Options, book: Str, count: Size) -> List
   Moods.find(tally, options).suggest_tags(book, count)
 }
 
-// A theme's name and its leading tags are made only of tags that aren't spoilers.
+// A theme's name and its leading tags are made only of tags that aren't spoilers. Two tags never
+// make a spoiler or an earlier name.
 pub fn listed(tally: Tally, options: Options, tags: Size, books: Size) -> (Moods, List<Theme>) {
   claim if succeeds {
     every theme in result.1 {
-      is_name_from(theme.name, harmless(tally, result.0.tags))
+      is_harmless_name(tally, theme.name, result.0.tags)
         and every each in theme.tags { not is_spoiler(tally, each.tag) }
     }
+  }
+
+  claim if succeeds {
+    repeats_only(result.1.map(theme => theme.name), result.0.tags)
   }
 
   found = Moods.find(tally, options)
@@ -33,7 +39,7 @@ pub fn listed(tally: Tally, options: Options, tags: Size, books: Size) -> (Moods
 pub fn described(tally: Tally, options: Options, book: Str) -> (Moods, Text) {
   claim if succeeds {
     result.0.is_description(result.1, book)
-      and every name in result.0.names() { is_name_from(name, harmless(tally, result.0.tags)) }
+      and every name in result.0.names() { is_harmless_name(tally, name, result.0.tags) }
   }
 
   found = Moods.find(tally, options)
@@ -41,6 +47,7 @@ pub fn described(tally: Tally, options: Options, book: Str) -> (Moods, Text) {
   (found, words)
 }
 
-spec fn harmless(tally: Tally, tags: [Text]) -> [Text] {
-  tags.filter(tag => not is_spoiler(tally, tag))
+spec fn is_harmless_name(tally: Tally, name: Text, tags: [Text]) -> Bool {
+  harmless = tags.filter(tag => not is_spoiler(tally, tag))
+  is_name_from(name, harmless) and (harmless.has(name) or not is_spoiler(tally, tidy(name)))
 }

@@ -20,6 +20,7 @@ pub fn Moods.themes(self, tag_count: Size = 5, book_count: Size = 5) -> List<The
   }
 
   claim every theme in result { is_name_from(theme.name, @tags) }
+  claim result.map(theme => theme.name) == @theme_names
   claim every theme in result {
     every profile in theme.books { @is_profile(profile) }
   }
@@ -177,6 +178,8 @@ pub fn Moods.suggest_tags(self, book: Str, count: Size = 5) -> List<WeightedTag>
 fn name_themes(tally: Tally, tags: [Text], mixtures: Mixtures) -> List<Text> {
   claim result.size == mixtures.theme_count
   claim every name in result { is_name_from(name, tags) }
+  claim every name in result { tags.has(name) or not is_spoiler(tally, tidy(name)) }
+  claim repeats_only(result, tags)
 
   var names = List<Text>(), pairs = Set<(u32, u32)>()
   for theme in 0..mixtures.theme_count {
@@ -198,6 +201,11 @@ fn name_themes(tally: Tally, tags: [Text], mixtures: Mixtures) -> List<Text> {
   }
 
   names
+}
+
+// Whether each name that repeats an earlier one is just one of the tags.
+pub spec fn repeats_only(names: [Text], tags: [Text]) -> Bool {
+  every at, name in names { tags.has(name) or not names[..at].has(name) }
 }
 
 // Whether a name has nothing but one or two of the tags.

@@ -118,6 +118,7 @@ pub type Moods {
   claim are_in_order(@tags)
   claim @theme_names.size == @mixtures.theme_count
   claim every name in @theme_names { is_name_from(name, @tags) }
+  claim repeats_only(@theme_names, @tags)
   // Every profiled book's shares total exactly 100.
   claim rows_total_100(@percents, @shelf.titles.size, @mixtures.theme_count)
   claim is_table_of(@tree.table(), @percents, @mixtures.theme_count)
@@ -129,6 +130,22 @@ pub type Moods {
 pub fn Moods.find(tally: Tally, options: Options = Options {}) -> Moods fails Problem {
   claim if succeeds {
     every tag in result.tags { not is_spoiler(tally, tag) }
+  }
+
+  // A name is one of those tags, or else it isn't a spoiler when it's read as one tag.
+  claim if succeeds {
+    every name in result.theme_names { result.tags.has(name) or not is_spoiler(tally, tidy(name)) }
+  }
+
+  // No book has a profile if its fit is under the bar.
+  claim if succeeds {
+    counts = count(tally, options.min_books)
+    (_, measured) = factor_counts(counts.members, options)
+    every book in result.shelf.titles {
+      any row, title in counts.books {
+        title == book and measured.get(row) is some(fit) and fit >= options.min_fit
+      }
+    }
   }
 
   // It knows each tag that a member has given to a profiled book.
