@@ -1,19 +1,13 @@
 # Notes
 
 ## Open questions
-- **Should "to read" be able to become a theme?** If many books have no other tag, it does. With 15 such books beside the demo's 30, it's the largest theme, and takes the place of the sea stories. Here it's a tag like any other, and the caller has to leave it out. The alternative is a list of tags to ignore.
-- **Should a tag that's spread over several themes need a smaller change?** The margin for "more" and "less" is the same for every tag, which keeps rounding from deciding an answer. But for the demo's "classic", whose largest share is 28%, it's over a tenth of the most that a book could have. Books with a smaller gain aren't offered.
-- **How far should a spoiler mark reach?** Here it doesn't hide the same words with other accents, as in "spóiler", Greek capitals or struck-through letters. Nor does it hide "heʼs dead" with the letter ʼ for an apostrophe, or "🐕 💀" when "🐕💀" is marked. Ignoring accents would hide more spoilers, but in Hindi or Vietnamese it would also hide unrelated words.
-- **Is "the dog dies™" a spoiler when "the dog dies" is marked?** A few emoji (™, ℹ️, Ⓜ️, keycaps, and Japanese signs such as ㊙️) tidy into letters or digits, so the letters of the tidy spelling say no, and rule 3 says yes. Here it's hidden: a tag is also left out if a member typed it in a way that's a spoiler without those emoji. They're read either all as letters or all as nothing, so "Ⓜ️om dies™" gets past a mark on "mom dies". In a mark, they only count as letters and digits, so marking "the dog dies™" doesn't hide "the dog dies".
-- **Is "(1) fun)" a repeat of "1) fun"?** Rule 2 says so, but a bracket whose partner is in the body stays. Both can't always hold, since "(a) (b)" is also "a) (b" in brackets. Here a closing bracket's partner is the nearest open one of its kind, so that's "(1) fun", another tag. This only affects a tag with an unmatched bracket that's put in the same kind of brackets.
-- **Is "KADIN" a repeat of "kadın"?** Rule 2 says so, but a capital I is i in every language except Turkish and its kin, and "sık" and "sik" are different words. Here they're two tags, though a spoiler mark on one hides both. "İ" is always i.
-- **How close is "within tolerance"?** Here, each number of an update is within 1/10,000 of the plain version's, measured against the largest number in its row before or after the update. Another 0.000000002 is allowed, since a weight under a billionth becomes zero.
+- **May two themes' names make a spoiler between them?** If "the dog dies" is marked, a book could still be "60% the dog, 40% dies", and a theme's list of tags can have "the dog" and then "dies". Here rule 9 is about each name by itself.
 
 ## Rules that must always hold
 1. A book's theme shares are never negative, and total exactly 100.
 2. If I give a book the same tag again, however I spell it, and even in brackets or quotes, it still counts once.
 3. I'm never shown a spoiler tag, whatever spaces, punctuation or emoji were typed in or around it: not in a theme's name or tags, a book's description or a suggestion.
-4. Each fast update gives what the plain version gives, within tolerance.
+4. Each update that a real search makes gives what the plain version gives, within tolerance.
 5. When I ask for a book with less gloom and more adventure, every answer is another book that has more adventure, and less gloom unless mine had hardly any. It never has more gloom.
 6. I'm never told to add a tag that the book already has.
 7. Any tag that I'm shown, typed back just as it's shown, is that same tag.
@@ -23,18 +17,23 @@
 ## Other rules that a user would notice
 - Tags are compared and shown in a tidy spelling: lower case, with hyphens and underscores as spaces, and without punctuation at the ends. Synonyms and plurals aren't merged. Members and books are compared exactly.
 - A tag's body runs from its first to its last character that's neither a space, a ~ nor what Unicode calls punctuation. All that's outside it goes, except for one # or % straight after it ("c#"), and a round or square bracket whose partner is inside it ("(re)read"). A tag with no body is blank.
+- A closing bracket's partner is the nearest open one of its kind, so "(1) fun)" and "1) fun" are two tags.
+- A capital I is always i, and so is İ. So "KADIN" and "kadın" are two tags, though a spoiler mark on one hides both.
 - Invisible characters are dropped. The exception is a joiner that may change a tag's looks: one between two emoji or two letters that have no case, as in Persian, or one that makes an Indic letter's final form.
 - ~ and its wide form ～ count as punctuation, so "~cozy~" is "cozy", and "~5 stars" is "5 stars". Other symbols stay. They include +, <, > and `, as well as emoji, so "\<cozy>" isn't "cozy".
 - "Spoiler free" and "wasp oiler" are hidden too, since their letters have "spoiler" in them.
 - A member's "spoiler: the dog dies" doesn't hide a plain "the dog dies", or anyone could hide "cozy" from everybody.
 - In matching spoilers, a digit is anything that Unicode calls a number, such as 〇. An accent or other mark counts only on a letter or digit. The Turkish ı counts as i, since both have the capital I.
+- A few emoji (™, ℹ️, Ⓜ️, keycaps, and Japanese signs such as ㊙️) tidy into letters or digits. In a tag they're read either all as letters or all as nothing, so a mark on "the dog dies" hides "the dog dies™", but one on "mom dies" misses "Ⓜ️om dies™". In a mark they only count as letters and digits, so marking "the dog dies™" doesn't hide "the dog dies".
 - Spoilers are removed before factoring, so they don't shape the themes. Asking for one fails just as asking for an unknown tag does.
+- "To read" is a tag like any other, and becomes a theme if many books have no other.
 - Themes are numbered largest first. There may be fewer than were asked for, and their numbers can change when they're found again.
 - A name of two tags also mustn't read the same as an earlier name, as "sword" and "sorcery" would after a theme that's named by the one tag "sword & sorcery". Of two tags with the same weight, the earlier by spelling comes first.
+- The tolerance in rule 4 is 1/10,000 of the largest number in the row, before or after the update. Another 0.000000002 is allowed, since a weight under a billionth becomes zero.
 - A book's fit is taken to nine digits, so one that the themes fit exactly passes a bar of 1. It's never under 0. Even with a bar of 0, a book has no profile if the themes give it almost no weight.
 - If no book reaches the bar, the themes are still found, and have no books.
 - A theme doesn't list a tag, or suggest it for its books, if it has only a trace of it. That's under 1% of the weight of the theme's leading tag, and also under 1% of what the tag has in another theme.
 - In rounding, spare points go to the themes that lost the most, and then to the larger theme.
-- "More" and "less" go by a book's themes, so an answer needn't carry the tag itself. How much of a tag a book has is the sum, over the themes, of the book's share times the tag's. That's 100% only if both are wholly in the same theme. The change has to be at least 3 points. A book with 3% or less of an unwanted tag also passes, if that's no more than the starting book has.
+- "More" and "less" go by a book's themes, so an answer needn't carry the tag itself. How much of a tag a book has is the sum, over the themes, of the book's share times the tag's. That's 100% only if both are wholly in the same theme. The change has to be at least 3 points, however many themes the tag is spread over. A book with 3% or less of an unwanted tag also passes, if that's no more than the starting book has.
 - A request that no book meets, or that contradicts itself, has no answers.
 - Of two books that are equally near, the more tagged comes first, and then the earlier by name.

@@ -65,7 +65,7 @@ If no tag will do, the name is the leading tag alone. **Only such names may repe
 
 A tag is a spoiler if the letters and digits of its tidy spelling, in any script and with their accents, are the same as a marked tag's, or have "spoiler" in them. So marking "the dog dies" also hides "#TheDogDies" and "the dog dies 😭". A marked tag with no letters or digits, such as "💀", hides only that tidy spelling. A tag typed with emoji that tidy into letters or digits, such as ™, is also hidden if it would be a spoiler without them. The rule merges no tags: "slow burn" and "slowburn" are still two.
 
-**Other words for the same thing, such as "dog dies", need their own mark.**
+**Other words for the same thing, such as "dog dies", need their own mark. So does a spoiler that's typed with other accents or other letters,** such as "the dóg dies", "spóiler", Greek capitals without their accents, or "heʼs dead" with the letter ʼ for an apostrophe.
 
 ## The demo
 
@@ -84,7 +84,7 @@ bench/day.stet times a large community's day: 10 million taggings by 300,000 mem
     stet build bench/make_day.stet -o tmp/make_day && tmp/make_day 1 30 > tmp/day.tsv
     stet build bench/day.stet -o tmp/day && tmp/day 1 < tmp/day.tsv
 
-On four shared cores of an AMD EPYC, it takes about 3 s and 320 MB, half of which is the tally. These times are from before the tuned code was proved, which added about 5% to the whole.
+On four shared cores of an AMD EPYC, it takes about 3 s and 340 MB, half of which is the tally. These times are from before the tuned code was proved and each book's fit was measured, which added about 6% to the whole.
 
 | Part | Time |
 |-|-|
@@ -134,7 +134,7 @@ These hold for every call that returns. The rules that span several calls are in
 ## What's only tested
 
 - Each update matches a plain F64 version (src/plain.tests) within 1/10,000 of the row's largest weight, on random tables and through the rounds of the searches that `Moods.find` runs, including ones with themes to spare. That needs the themes to be on one scale, so a search rescales them when they drift apart. A tag on up to five million books is tested too. The products match a plain version exactly.
-- Suggestions agree with a plain version that tries every tag. The day's answers are the same as before the package was tuned (test/day.sh), and `browse` and `nearest` agree with plain versions on a whole day's books (test/plain_day.sh).
+- Suggestions agree with a plain version that tries every tag. With a bar of 0, the day's answers are the same as before the package was tuned (test/day.sh), and `browse` and `nearest` agree with plain versions on a whole day's books (test/plain_day.sh).
 - No tag is named, listed or suggested for a mere trace of weight.
 - The themes that a made-up community was built from are found again.
 - Repeats, spoilers, the order of the tags and the number of cores don't change the fit.
