@@ -1,7 +1,7 @@
 # Notes
 
 ## Open questions
-- **May two themes' names make a spoiler between them?** If "the dog dies" is marked, a book could still be "60% the dog, 40% dies", and a theme's list of tags can have "the dog" and then "dies". Here rule 9 is about each name by itself.
+None.
 
 ## Rules that must always hold
 1. A book's theme shares are never negative, and total exactly 100.
@@ -9,13 +9,16 @@
 3. I'm never shown a spoiler tag, whatever spaces, punctuation or emoji were typed in or around it: not in a theme's name or tags, a book's description or a suggestion.
 4. Each update that a real search makes gives what the plain version gives, within tolerance.
 5. When I ask for a book with less gloom and more adventure, every answer is another book that has more adventure, and less gloom unless mine had hardly any. It never has more gloom.
-6. I'm never told to add a tag that the book already has.
+6. I'm never told to add a tag that the book already has, or a group that it has any tag of.
 7. Any tag that I'm shown, typed back just as it's shown, is that same tag.
 8. I'm never shown a profile for a book whose fit is under the bar.
-9. No theme's name spells a spoiler, in a list of themes or in a description.
+9. No theme's name spells a spoiler, in a list of themes or in a description. Each name is judged by itself.
+10. A member counts once for a book and a group, however many of its tags they gave, and whenever I merged them.
+11. Spoilers aside, the themes and shares are exactly what I'd get if members had typed each group's name, and had never given a tag of an ignored group. Undoing a merge or an ignore loses no vote.
+12. Merging never shows a spoiler, under its own name or another.
 
 ## Other rules that a user would notice
-- Tags are compared and shown in a tidy spelling: lower case, with hyphens and underscores as spaces, and without punctuation at the ends. Synonyms and plurals aren't merged. Members and books are compared exactly.
+- Tags are compared and shown in a tidy spelling: lower case, with hyphens and underscores as spaces, and without punctuation at the ends. Synonyms and plurals are only merged if I merge them. Members and books are compared exactly.
 - A tag's body runs from its first to its last character that's neither a space, a ~ nor what Unicode calls punctuation. All that's outside it goes, except for one # or % straight after it ("c#"), and a round or square bracket whose partner is inside it ("(re)read"). A tag with no body is blank.
 - A closing bracket's partner is the nearest open one of its kind, so "(1) fun)" and "1) fun" are two tags.
 - A capital I is always i, and so is İ. So "KADIN" and "kadın" are two tags, though a spoiler mark on one hides both.
@@ -25,8 +28,11 @@
 - A member's "spoiler: the dog dies" doesn't hide a plain "the dog dies", or anyone could hide "cozy" from everybody.
 - In matching spoilers, a digit is anything that Unicode calls a number, such as 〇. An accent or other mark counts only on a letter or digit. The Turkish ı counts as i, since both have the capital I.
 - A few emoji (™, ℹ️, Ⓜ️, keycaps, and Japanese signs such as ㊙️) tidy into letters or digits. In a tag they're read either all as letters or all as nothing, so a mark on "the dog dies" hides "the dog dies™", but one on "mom dies" misses "Ⓜ️om dies™". In a mark they only count as letters and digits, so marking "the dog dies™" doesn't hide "the dog dies".
+- A tag that I type in a merge is read both ways too, so merging "the dog dies™" into "grief" hides "grief" if "the dog dies" is marked. That reading is forgotten once the tag is alone again. A merge that changes nothing, and the other three calls, go by the tidy spelling alone.
+- Only a group of two or more tags counts as marked. A lone tag that's a spoiler hides no other, so a member's "the dog dies™" doesn't hide "#TheDogDiesTM" unless it's been merged.
 - Spoilers are removed before factoring, so they don't shape the themes. Asking for one fails just as asking for an unknown tag does.
-- "To read" is a tag like any other, and becomes a theme if many books have no other.
+- Unless I ignore it, "to read" is a tag like any other, and becomes a theme if many books have no other.
+- If both tags of a merge are blank, the refusal names the first.
 - Themes are numbered largest first. There may be fewer than were asked for, and their numbers can change when they're found again.
 - A name of two tags also mustn't read the same as an earlier name, as "sword" and "sorcery" would after a theme that's named by the one tag "sword & sorcery". Of two tags with the same weight, the earlier by spelling comes first.
 - The tolerance in rule 4 is 1/10,000 of the largest number in the row, before or after the update. Another 0.000000002 is allowed, since a weight under a billionth becomes zero.
