@@ -5,6 +5,7 @@ part proofs/counting
 import parallel
 import sorted/numbers
 import ./names { are_distinct }
+import ./section { Vote }
 import ./sparse { Cell, Sparse, never_fall, starts_of }
 import ./votes { Ballots, Given, Votes, batch_count, batches_hold_each_vote_once, in_part }
 
@@ -133,23 +134,23 @@ fn tags_by_book(ballots: Ballots, part: Int) -> (List<u32>, List<Size>) {
   (tags, starts)
 }
 
-fn add_sizes(edit sizes: [Size], batch: [(u32, u32)], earlier: ProofOnly<List<(u32, u32)>>) {
+fn add_sizes(edit sizes: [Size], batch: [Vote], earlier: ProofOnly<List<Vote>>) {
   proved require every row, size in sizes { size == run_of(earlier, row).size }
   claim every row, size in sizes { size == run_of(earlier + batch, row).size }
 
-  for at, (book, _) in batch {
+  for at, vote in batch {
     invariant every row, size in sizes { size == run_of(earlier + batch[..at], row).size }
 
-    sizes[book / part_count] += 1
+    sizes[vote.book / part_count] += 1
   }
 }
 
 fn place_tags(
   edit tags: [u32],
   edit next: [Size],
-  batch: [(u32, u32)],
+  batch: [Vote],
   starts: ProofOnly<List<Size>>,
-  earlier: ProofOnly<List<(u32, u32)>>,
+  earlier: ProofOnly<List<Vote>>,
 ) {
   proved require are_placed(earlier, tags, starts, next)
   proved require every row in 0..next.size {
@@ -158,12 +159,12 @@ fn place_tags(
 
   claim are_placed(earlier + batch, tags, starts, next)
 
-  for at, (book, tag) in batch {
+  for at, vote in batch {
     invariant are_placed(earlier + batch[..at], tags, starts, next)
 
     proof one_more_vote(earlier, batch, at)
-    row = book / part_count
-    tags[next[row]] = tag
+    row = vote.book / part_count
+    tags[next[row]] = vote.tag
     next[row] += 1
   }
 }

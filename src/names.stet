@@ -300,6 +300,40 @@ pub inline fn Numbering.ids_or_add(
   ids
 }
 
+// Returns the ids that `ids_or_add` would, and the names that it would add.
+pub inline fn Numbering.ids_if_added(
+  self,
+  count: Size,
+  long_names: LongNames,
+  key_at: pure fn(Int) -> Key,
+) -> (List<u32>, List<Text>) {
+  proved require every at in 0..count { long_names.has(key_at(at)) }
+  claim result.0.size == count and are_distinct(@texts + result.1)
+  claim every at in 0..count { (@texts + result.1).get(result.0[at]) == key_at(at).text }
+
+  var unknown = Map<Text, u32>(), ids = List<u32>()
+  for at in 0..count {
+    invariant every k, entry in unknown.entry_list() {
+      entry.value == @texts.size + k and not @texts.has(entry.key)
+    }
+
+    invariant ids.size == at
+    invariant every k, id in ids {
+      @texts.get(id) == key_at(k).text or unknown.get(key_at(k).text) == id
+    }
+
+    name = long_names.name_of(key_at(at))
+    id = @ids.get(name)
+      else unknown.get_or_insert(name.spelled(), next_id(@hashes.size + unknown.size))
+    ids.push(id)
+  }
+
+  added = unknown.keys()
+  prove are_distinct(added) and every text in added { not @texts.has(text) }
+  prove every text, id in unknown { (@texts + added).get(id) == text }
+  (ids, added)
+}
+
 // Lists the names by id.
 pub fn Numbering.spelled(self) -> List<Text> {
   claim result == @texts

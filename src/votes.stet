@@ -9,7 +9,7 @@ part proofs/votes
 import parallel
 import ./hashing { golden, joined, mix }
 import ./keys { Key, LongNames, Name, hash_of_name }
-import ./names { Numbering, are_distinct, next_id }
+import ./names { Numbering, are_distinct }
 import ./section { Vote, all_differ }
 import ./vote_set { VoteSet, section_count, sections_hold_each_vote_once }
 
@@ -208,45 +208,36 @@ fn Votes.file(edit self) {
   @queued_names.clear()
 }
 
-// Every vote's book and tag, whether it's filed or queued.
-pub type Ballots { votes: read Votes, unfiled_titles: List<Text>, queued: List<(u32, u32)> }
-  claim are_distinct(@votes.books.texts + @unfiled_titles)
+// Every vote, whether it's filed or queued.
+pub type Ballots {
+  votes: read Votes,
+  unfiled_members: ProofOnly<List<Text>>,
+  unfiled_titles: List<Text>,
+  queued: List<Vote>,
+}
+  claim are_distinct(@members()) and are_distinct(@books())
   claim @queued.size == @votes.queue.size
-  claim every at, (book, tag) in @queued {
-    (@votes.books.texts + @unfiled_titles).get(book) == @votes.queue[at].book.text
-      and tag == @votes.queue[at].tag
+  claim every at, vote in @queued {
+    is_filed_as(@votes.queue[at].given(), vote, @members(), @books())
   }
 
 pub spec fn Ballots.given(self) -> [Given] { @votes.given }
+
+pub spec fn Ballots.members(self) -> [Text] { @votes.members.texts + @unfiled_members }
 
 pub spec fn Ballots.books(self) -> [Text] { @votes.books.texts + @unfiled_titles }
 
 pub fn Votes.ballots(self) -> Ballots {
   claim result.given() == @given
 
-  spec known = @books.texts
-  var unfiled = Map<Text, u32>(), queued = List<(u32, u32)>()
-  for at, vote in @queue {
-    invariant every k, entry in unfiled.entry_list() {
-      entry.value == known.size + k and not known.has(entry.key)
-    }
+  (members, unfiled_members) =
+    @members.ids_if_added(@queue.size, @queued_names, at => @queue[at].member)
+  (books, unfiled_titles) = @books.ids_if_added(@queue.size, @queued_names, at => @queue[at].book)
+  queued = List.filled_by(@queue.size, at => {
+    Vote { member: members[at], book: books[at], tag: @queue[at].tag }
+  })
 
-    invariant queued.size == at
-    invariant every k, (book, tag) in queued {
-      tag == @queue[k].tag
-        and (known.get(book) == @queue[k].book.text or unfiled.get(@queue[k].book.text) == book)
-    }
-
-    name = @queued_names.name_of(vote.book)
-    book = @books.ids.get(name)
-      else unfiled.get_or_insert(name.spelled(), next_id(@books.hashes.size + unfiled.size))
-    queued.push((book, vote.tag))
-  }
-
-  unfiled_titles = unfiled.keys()
-  prove are_distinct(unfiled_titles) and every title in unfiled_titles { not known.has(title) }
-  prove every title, book in unfiled { (known + unfiled_titles).get(book) == title }
-  Ballots { votes: self, unfiled_titles, queued }
+  Ballots { votes: self, unfiled_members: proof_only(unfiled_members), unfiled_titles, queued }
 }
 
 pub fn Ballots.book_count(self) -> Size {
@@ -265,59 +256,51 @@ pub fn Ballots.titles(self) -> List<Text> {
 // The votes are read a batch at a time: each section of those that are filed, and then the queue.
 pub const batch_count = section_count + 1
 
-// Returns the book and tag of each vote in a batch for which `book % part_count` is `part`.
-pub fn Ballots.batch(self, number: Int, part: Int, part_count: u32) -> List<(u32, u32)> {
+// Returns the votes in a batch for which `book % part_count` is `part`.
+pub fn Ballots.batch(self, number: Int, part: Int, part_count: u32) -> List<Vote> {
   require 0 <= number < batch_count, part_count >= 1
   claim result == in_part(@whole_batch(number), part, part_count)
 
-  if number == section_count { return @queued.filter(each => each.0 % part_count == part) }
+  if number == section_count {
+    return @queued.filter(vote => vote.book % part_count == part)
+  }
 
-  section = @votes.filed.sections[number]
-  proof pairing_keeps_parts(section.votes(), part, part_count)
-  section.votes_for(book => book % part_count == part).map(vote => (vote.book, vote.tag))
+  @votes.filed.sections[number].votes_for(book => book % part_count == part)
 }
 
-pub spec fn in_part(pairs: [(u32, u32)], part: Int, part_count: Int) -> [(u32, u32)] {
+pub spec fn in_part(votes: [Vote], part: Int, part_count: Int) -> [Vote] {
   require part_count >= 1
 
-  pairs.filter(each => each.0 % part_count == part)
+  votes.filter(vote => vote.book % part_count == part)
 }
 
-pub spec fn Ballots.whole_batch(self, number: Int) -> [(u32, u32)] {
+pub spec fn Ballots.whole_batch(self, number: Int) -> [Vote] {
   opaque
 
   require 0 <= number < batch_count
 
-  if number == section_count { @queued } else { paired(@votes.filed.sections[number].votes()) }
+  if number == section_count { @queued } else { @votes.filed.sections[number].votes() }
 }
 
-pub spec fn Ballots.batches_before(self, count: Int) -> [(u32, u32)] {
+pub spec fn Ballots.batches_before(self, count: Int) -> [Vote] {
   require 0 <= count <= batch_count
 
   if count == 0 { [] } else { @batches_before(count - 1) + @whole_batch(count - 1) }
 }
 
-// The book and tag of each vote, in the order that they were given.
-pub spec fn Ballots.pairs(self) -> [(u32, u32)] {
+// The ids of each vote, in the order that they were given.
+pub spec fn Ballots.numbered(self) -> [Vote] {
   opaque
 
   claim result.size == @given().size
-  claim every at, (book, tag) in result {
-    @books().get(book) == @given()[at].book and tag == @given()[at].tag
-  }
+  claim every at, vote in result { is_filed_as(@given()[at], vote, @members(), @books()) }
 
-  paired(@votes.filed.added.map(each => each.0)) + @queued
+  @votes.filed.added.map(each => each.0) + @queued
 }
 
 pub proof fn batches_hold_each_vote_once(ballots: Ballots) {
-  claim is_permutation(ballots.batches_before(batch_count), ballots.pairs())
+  claim is_permutation(ballots.batches_before(batch_count), ballots.numbered())
 
-  filed = ballots.votes.filed
-  sections_hold_each_vote_once(filed)
+  sections_hold_each_vote_once(ballots.votes.filed)
   batches_are_sections(ballots, section_count)
-  permutation_map(
-    filed.votes_before(section_count),
-    filed.added.map(each => each.0),
-    vote => (vote.book, vote.tag),
-  )
 }

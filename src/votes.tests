@@ -19,13 +19,15 @@ test "repeats are told as by a Set, whether the first is queued or filed" (seed:
   for (member, book, tag) in plain { expect not votes.add(member, book, tag) }
   ballots = votes.ballots()
   titles = ballots.titles()
-  var pairs = List<(u32, u32)>()
+  var listed = List<Vote>()
   for part in 0..3 {
-    for batch in 0..batch_count { pairs.extend(ballots.batch(batch, part, 3)) }
+    for batch in 0..batch_count { listed.extend(ballots.batch(batch, part, 3)) }
   }
 
-  expect pairs.map(((book, tag)) => (titles[book], tag)).sorted()
-    == plain.map(((_, book, tag)) => (book, tag)).sorted()
+  // Members are numbered in the order of their first votes.
+  names = Set.of(plain.map(((member, _, _)) => member)).keys()
+  expect listed.map(vote => (names[vote.member], titles[vote.book], vote.tag)).sorted()
+    == plain.keys().sorted()
 }
 
 test "votes that were chosen to share a chain are filed early" {

@@ -21,7 +21,7 @@ spec fn is_count_of(row: [Cell<u32>], run: [u32], columns: [u32?], column_count:
 }
 
 // The votes that a part has read after `count` batches.
-spec fn read_by(ballots: Ballots, part: Int, count: Int) -> [(u32, u32)] {
+spec fn read_by(ballots: Ballots, part: Int, count: Int) -> [Vote] {
   opaque
 
   require 0 <= count <= batch_count
@@ -31,8 +31,8 @@ spec fn read_by(ballots: Ballots, part: Int, count: Int) -> [(u32, u32)] {
 }
 
 // The tags of the votes for one of a part's rows.
-spec fn run_of(votes: [(u32, u32)], row: Int) -> [u32] {
-  votes.filter(vote => vote.0 / part_count == row).map(vote => vote.1)
+spec fn run_of(votes: [Vote], row: Int) -> [u32] {
+  votes.filter(vote => vote.book / part_count == row).map(vote => vote.tag)
 }
 
 proof fn reading_on(ballots: Ballots, part: Int, count: Int) {
@@ -50,18 +50,18 @@ proof fn runs_only_grow(ballots: Ballots, part: Int, row: Int, count: Int, later
   if later > count { runs_only_grow(ballots, part, row, count, later - 1) }
 }
 
-proof fn one_more_vote(earlier: [(u32, u32)], batch: [(u32, u32)], at: Int) {
+proof fn one_more_vote(earlier: [Vote], batch: [Vote], at: Int) {
   require 0 <= at < batch.size
 
   spec (done, next) = (earlier + batch[..at], earlier + batch[..at + 1])
-  spec its_row = batch[at].0 / part_count
-  claim run_of(next, its_row) == run_of(done, its_row) + [batch[at].1]
+  spec its_row = batch[at].book / part_count
+  claim run_of(next, its_row) == run_of(done, its_row) + [batch[at].tag]
   claim every row: Int { row == its_row or run_of(next, row) == run_of(done, row) }
   claim run_of(next, its_row).size <= run_of(earlier + batch, its_row).size
 }
 
 // Whether each row's tags so far are at its start, and `next` is where they end.
-spec fn are_placed(votes: [(u32, u32)], tags: [u32], starts: [Size], next: [Size]) -> Bool {
+spec fn are_placed(votes: [Vote], tags: [u32], starts: [Size], next: [Size]) -> Bool {
   starts.size == next.size + 1
     and never_fall(starts)
     and starts[next.size] == tags.size
@@ -80,42 +80,44 @@ proof fn run_has_the_books_votes(ballots: Ballots, book: Int, columns: [u32?], c
   all = ballots.batches_before(batch_count)
   batches_hold_each_vote_once(ballots)
   run_counts_one_book(all, book, columns, column)
-  ids_count_as_titles(ballots.pairs(), ballots.given(), ballots.books(), book, columns, column)
+  ids_count_as_titles(ballots.numbered(), ballots.given(), ballots.books(), book, columns, column)
 }
 
-spec fn pairs_for(pairs: [(u32, u32)], book: Int, columns: [u32?], column: Int) -> Int {
-  pairs.count(pair => pair.0 == book and goes_in(pair.1, columns, column))
+spec fn numbered_for(votes: [Vote], book: Int, columns: [u32?], column: Int) -> Int {
+  votes.count(vote => vote.book == book and goes_in(vote.tag, columns, column))
 }
 
-proof fn run_counts_one_book(pairs: [(u32, u32)], book: Int, columns: [u32?], column: Int) {
+proof fn run_counts_one_book(votes: [Vote], book: Int, columns: [u32?], column: Int) {
   require book >= 0
 
-  spec run = run_of(in_part(pairs, book % part_count, part_count), book / part_count)
-  claim run.count(tag => goes_in(tag, columns, column)) == pairs_for(pairs, book, columns, column)
+  spec run = run_of(in_part(votes, book % part_count, part_count), book / part_count)
+  claim run.count(tag => goes_in(tag, columns, column))
+    == numbered_for(votes, book, columns, column)
 
-  if pairs.size > 0 {
-    run_counts_one_book(pairs[..pairs.size - 1], book, columns, column)
+  if votes.size > 0 {
+    run_counts_one_book(votes[..votes.size - 1], book, columns, column)
   }
 }
 
 proof fn ids_count_as_titles(
-  pairs: [(u32, u32)],
+  votes: [Vote],
   given: [Given],
   titles: [Text],
   book: Int,
   columns: [u32?],
   column: Int,
 ) {
-  require are_distinct(titles), 0 <= book < titles.size, pairs.size == given.size
-  require every at, pair in pairs {
-    titles.get(pair.0) == given[at].book and pair.1 == given[at].tag
+  require are_distinct(titles), 0 <= book < titles.size, votes.size == given.size
+  require every at, vote in votes {
+    titles.get(vote.book) == given[at].book and vote.tag == given[at].tag
   }
 
-  claim pairs_for(pairs, book, columns, column) == votes_for(given, titles[book], columns, column)
+  claim numbered_for(votes, book, columns, column)
+    == votes_for(given, titles[book], columns, column)
 
-  if pairs.size > 0 {
-    last = pairs.size - 1
-    ids_count_as_titles(pairs[..last], given[..last], titles, book, columns, column)
+  if votes.size > 0 {
+    last = votes.size - 1
+    ids_count_as_titles(votes[..last], given[..last], titles, book, columns, column)
   }
 }
 

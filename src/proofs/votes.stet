@@ -14,7 +14,7 @@ spec fn hash_of_vote(vote: Given) -> u64 {
   vote_hash(hash_of_name(vote.member), hash_of_name(vote.book), vote.tag)
 }
 
-spec fn is_filed_as(given: Given, vote: Vote, members: [Text], books: [Text]) -> Bool {
+pub spec fn is_filed_as(given: Given, vote: Vote, members: [Text], books: [Text]) -> Bool {
   members.get(vote.member) == given.member
     and books.get(vote.book) == given.book
     and vote.tag == given.tag
@@ -70,21 +70,9 @@ proof fn queueing_keeps_chains(queue: [Queued], chains: [Chain], longer: [Queued
   }
 }
 
-spec fn paired(votes: [Vote]) -> [(u32, u32)] { votes.map(vote => (vote.book, vote.tag)) }
-
-proof fn pairing_keeps_parts(votes: [Vote], part: Int, part_count: Int) {
-  require part_count >= 1
-  claim paired(votes.filter(vote => vote.book % part_count == part))
-    == in_part(paired(votes), part, part_count)
-
-  if votes.size > 0 {
-    pairing_keeps_parts(votes[..votes.size - 1], part, part_count)
-  }
-}
-
 proof fn batches_are_sections(ballots: Ballots, count: Int) {
   require 0 <= count <= section_count
-  claim ballots.batches_before(count) == paired(ballots.votes.filed.votes_before(count))
+  claim ballots.batches_before(count) == ballots.votes.filed.votes_before(count)
 
   if count > 0 { batches_are_sections(ballots, count - 1) }
 }
