@@ -31,6 +31,26 @@ pub spec fn votes_for(given: [Given], book: Text, columns: [u32?], column: Int) 
   given.count(vote => vote.book == book and goes_in(vote.tag, columns, column))
 }
 
+// How many different members cast those votes.
+pub spec fn members_for(given: [Given], book: Text, columns: [u32?], column: Int) -> Int {
+  different_count(
+    given
+      .filter(vote => vote.book == book and goes_in(vote.tag, columns, column))
+      .map(vote => vote.member)
+  )
+}
+
+pub spec fn different_count<T: Exact>(items: [T]) -> Int { without_repeats(items).size }
+
+spec fn without_repeats<T: Exact>(items: [T]) -> [T] {
+  claim result.all_distinct(item => item)
+  claim (every item in items { result.has(item) }) and every item in result { items.has(item) }
+
+  last = items.last() else return []
+  earlier = without_repeats(items[..items.size - 1])
+  if earlier.has(last) { earlier } else { earlier + [last] }
+}
+
 pub spec fn goes_in(tag: u32, columns: [u32?], column: Int) -> Bool {
   columns.get(tag) is some(some(found)) and found == column
 }
@@ -47,27 +67,48 @@ pub type Totals {
       and every row in 0..part.row_count() { is_tidy_row(part.row(row), @column_count) }
   }
 
-// `columns` has the column for each tag's id, or none to leave the tag out.
+// `columns` has the column for each tag's id, or none to leave the tag out. If several tags go in
+// one column, a member who gave a book more than one of them counts once.
 pub fn Totals.new(votes: Votes, columns: [u32?], column_count: Size) -> Totals {
   claim result.column_count == column_count
   claim every vote in votes.given { result.titles.has(vote.book) }
   claim every book, title in result.titles {
     every column in 0..column_count {
-      members_in(result.row(book), column) == votes_for(votes.given, title, columns, column)
+      members_in(result.row(book), column) == members_for(votes.given, title, columns, column)
     }
   }
 
   ballots = votes.ballots()
+  is_shared = has_shared_column(columns, column_count)
   (titles, parts) = parallel.both_complete(
     () => ballots.titles(),
-    () => parallel.filled_by(part_count, part => count_part(ballots, part, columns, column_count)),
+    () => parallel.filled_by(part_count, part => {
+      // Unless a column is shared, each vote is a different member's, and votes are quicker to
+      // count.
+      if is_shared {
+        count_members(ballots, part, columns, column_count)
+      } else {
+        count_votes(ballots, part, columns, column_count)
+      }
+    }),
   )
 
   Totals { titles, column_count, parts }
 }
 
+fn has_shared_column(columns: [u32?], column_count: Size) -> Bool {
+  var is_taken = List.filled(column_count, false)
+  for found in columns {
+    column = found else continue
+    if is_taken[column] { return true }
+    is_taken[column] = true
+  }
+
+  false
+}
+
 // Returns a row for each book whose id leaves `part` when it's divided by `part_count`.
-fn count_part(ballots: Ballots, part: Int, columns: [u32?], column_count: Size) -> Sparse<u32> {
+fn count_votes(ballots: Ballots, part: Int, columns: [u32?], column_count: Size) -> Sparse<u32> {
   require 0 <= part < part_count
   claim result.row_count() == ballots.books().size.ceil_div(part_count)
   claim every row in 0..result.row_count() { is_tidy_row(result.row(row), column_count) }
@@ -76,7 +117,7 @@ fn count_part(ballots: Ballots, part: Int, columns: [u32?], column_count: Size) 
       or is_counted(result.row(book / part_count), ballots.given(), title, columns, column_count)
   }
 
-  (tags, starts) = tags_by_book(ballots, part)
+  (tags, starts) = by_book(ballots, part, u32(0), vote => vote.tag)
   rows = count_rows(tags, starts, columns, column_count)
   prove every book, title in ballots.books() {
     every column in 0..column_count {
@@ -91,14 +132,58 @@ fn count_part(ballots: Ballots, part: Int, columns: [u32?], column_count: Size) 
   rows
 }
 
-// Returns a run of tags for each of a part's books, with one for each vote, and where each starts.
-fn tags_by_book(ballots: Ballots, part: Int) -> (List<u32>, List<Size>) {
+// Returns the same rows, but counts the different members in each column.
+fn count_members(ballots: Ballots, part: Int, columns: [u32?], column_count: Size) -> Sparse<u32> {
+  require 0 <= part < part_count
+
+  (votes, starts) = by_book(ballots, part, (u32(0), u32(0)), vote => (vote.member, vote.tag))
+  var rows = Sparse<u32>(column_count), keys = List<u64>(), row = List<Cell<u32>>()
+  for book in 0..starts.size - 1 {
+    list_keys(votes[starts[book]..starts[book + 1]], columns, edit keys)
+    count_keys(keys, edit row)
+    rows.push_row(row)
+  }
+
+  rows
+}
+
+// A key has a member in the bits below this, and a column in those above.
+const member_limit = 1 << 32
+
+// Takes the member and tag of each of a book's votes, and lists their keys in order, once each.
+inline fn list_keys(run: [(u32, u32)], columns: [u32?], edit keys: List<u64>) {
+  keys.clear()
+  for (member, tag) in run {
+    column = columns[tag] else continue
+    keys.push(u64(column) * member_limit + member)
+  }
+
+  numbers.sort_u64s(edit keys)
+  keys.dedup()
+}
+
+inline fn count_keys(keys: [u64], edit row: List<Cell<u32>>) {
+  row.clear()
+  for key in keys {
+    column = u32(key / member_limit)
+    if row.last()?.column != column { row.push(Cell { column, value: 0 }) }
+    row[row.size - 1].value += 1
+  }
+}
+
+// Returns a run for each of a part's books, with an entry for each vote, and where each run starts.
+fn by_book<T: Plain>(
+  ballots: Ballots,
+  part: Int,
+  zero: T,
+  entry_of: pure fn(Vote) -> T,
+) -> (List<T>, List<Size>) {
   spec all = read_by(ballots, part, batch_count)
 
   claim result.1.size == ballots.books().size.ceil_div(part_count) + 1
   claim never_fall(result.1) and result.1[result.1.size - 1] == result.0.size
   claim every row in 0..result.1.size - 1 {
-    result.0[result.1[row]..result.1[row + 1]] == run_of(all, row)
+    identical(result.0[result.1[row]..result.1[row + 1]], run_of(all, row).map(entry_of))
   }
 
   var sizes = List<Size>.filled(ballots.book_count().ceil_div(part_count), 0)
@@ -111,9 +196,9 @@ fn tags_by_book(ballots: Ballots, part: Int) -> (List<u32>, List<Size>) {
   }
 
   starts = starts_of(sizes)
-  var next = copy starts[..sizes.size], tags = List.filled(starts[sizes.size], u32(0))
+  var next = copy starts[..sizes.size], entries = List.filled(starts[sizes.size], zero)
   for number in 0..batch_count {
-    invariant are_placed(read_by(ballots, part, number), tags, starts, next)
+    invariant are_placed(read_by(ballots, part, number), entry_of, entries, starts, next)
 
     batch = ballots.batch(number, part, part_count)
     prove every row in 0..sizes.size {
@@ -122,16 +207,17 @@ fn tags_by_book(ballots: Ballots, part: Int) -> (List<u32>, List<Size>) {
       runs_only_grow(ballots, part, row, number + 1, batch_count)
     }
 
-    place_tags(
-      edit tags,
+    place_entries(
+      edit entries,
       edit next,
       batch,
+      entry_of,
       proof_only(starts),
       proof_only(read_by(ballots, part, number)),
     )
   }
 
-  (tags, starts)
+  (entries, starts)
 }
 
 fn add_sizes(edit sizes: [Size], batch: [Vote], earlier: ProofOnly<List<Vote>>) {
@@ -145,26 +231,27 @@ fn add_sizes(edit sizes: [Size], batch: [Vote], earlier: ProofOnly<List<Vote>>) 
   }
 }
 
-fn place_tags(
-  edit tags: [u32],
+fn place_entries<T: Plain>(
+  edit entries: [T],
   edit next: [Size],
   batch: [Vote],
+  entry_of: pure fn(Vote) -> T,
   starts: ProofOnly<List<Size>>,
   earlier: ProofOnly<List<Vote>>,
 ) {
-  proved require are_placed(earlier, tags, starts, next)
+  proved require are_placed(earlier, entry_of, entries, starts, next)
   proved require every row in 0..next.size {
     run_of(earlier + batch, row).size <= starts[row + 1] - starts[row]
   }
 
-  claim are_placed(earlier + batch, tags, starts, next)
+  claim are_placed(earlier + batch, entry_of, entries, starts, next)
 
   for at, vote in batch {
-    invariant are_placed(earlier + batch[..at], tags, starts, next)
+    invariant are_placed(earlier + batch[..at], entry_of, entries, starts, next)
 
     proof one_more_vote(earlier, batch, at)
     row = vote.book / part_count
-    tags[next[row]] = vote.tag
+    entries[next[row]] = entry_of(vote)
     next[row] += 1
   }
 }

@@ -30,9 +30,9 @@ spec fn read_by(ballots: Ballots, part: Int, count: Int) -> [Vote] {
   in_part(ballots.batches_before(count), part, part_count)
 }
 
-// The tags of the votes for one of a part's rows.
-spec fn run_of(votes: [Vote], row: Int) -> [u32] {
-  votes.filter(vote => vote.book / part_count == row).map(vote => vote.tag)
+// The votes for one of a part's rows.
+spec fn run_of(votes: [Vote], row: Int) -> [Vote] {
+  votes.filter(vote => vote.book / part_count == row)
 }
 
 proof fn reading_on(ballots: Ballots, part: Int, count: Int) {
@@ -55,18 +55,25 @@ proof fn one_more_vote(earlier: [Vote], batch: [Vote], at: Int) {
 
   spec (done, next) = (earlier + batch[..at], earlier + batch[..at + 1])
   spec its_row = batch[at].book / part_count
-  claim run_of(next, its_row) == run_of(done, its_row) + [batch[at].tag]
+  claim run_of(next, its_row) == run_of(done, its_row) + [batch[at]]
   claim every row: Int { row == its_row or run_of(next, row) == run_of(done, row) }
   claim run_of(next, its_row).size <= run_of(earlier + batch, its_row).size
 }
 
-// Whether each row's tags so far are at its start, and `next` is where they end.
-spec fn are_placed(votes: [Vote], tags: [u32], starts: [Size], next: [Size]) -> Bool {
+// Whether each row's entries so far are at its start, and `next` is where they end.
+spec fn are_placed<T: Exact>(
+  votes: [Vote],
+  entry_of: fn(Vote) -> T,
+  entries: [T],
+  starts: [Size],
+  next: [Size],
+) -> Bool {
   starts.size == next.size + 1
     and never_fall(starts)
-    and starts[next.size] == tags.size
+    and starts[next.size] == entries.size
     and every row, end in next {
-      starts[row] <= end <= starts[row + 1] and tags[starts[row]..end] == run_of(votes, row)
+      starts[row] <= end <= starts[row + 1]
+        and identical(entries[starts[row]..end], run_of(votes, row).map(entry_of))
     }
 }
 
@@ -74,7 +81,7 @@ proof fn run_has_the_books_votes(ballots: Ballots, book: Int, columns: [u32?], c
   require 0 <= book < ballots.books().size, are_distinct(ballots.books())
 
   spec run = run_of(read_by(ballots, book % part_count, batch_count), book / part_count)
-  claim run.count(tag => goes_in(tag, columns, column))
+  claim run.count(vote => goes_in(vote.tag, columns, column))
     == votes_for(ballots.given(), ballots.books()[book], columns, column)
 
   all = ballots.batches_before(batch_count)
@@ -91,7 +98,7 @@ proof fn run_counts_one_book(votes: [Vote], book: Int, columns: [u32?], column: 
   require book >= 0
 
   spec run = run_of(in_part(votes, book % part_count, part_count), book / part_count)
-  claim run.count(tag => goes_in(tag, columns, column))
+  claim run.count(vote => goes_in(vote.tag, columns, column))
     == numbered_for(votes, book, columns, column)
 
   if votes.size > 0 {
