@@ -181,6 +181,7 @@ fn name_themes(tally: Tally, tags: [Text], mixtures: Mixtures) -> List<Text> {
   claim every name in result { tags.has(name) or not is_spoiler(tally, tidy(name)) }
   claim repeats_only(result, tags)
 
+  spoilers = spoilers_of(tally)
   var names = List<Text>(), pairs = Set<(u32, u32)>()
   for theme in 0..mixtures.theme_count {
     main_tags = mixtures.main_tags(theme)
@@ -191,7 +192,7 @@ fn name_themes(tally: Tally, tags: [Text], mixtures: Mixtures) -> List<Text> {
       pair = (min(leader, other), max(leader, other))
 
       // A tag can have " & " in it, so different pairs can read the same.
-      if pairs.has(pair) or names.has(both) or is_spoiler_as_typed(tally, both) { continue }
+      if pairs.has(pair) or names.has(both) or spoilers.hides_as_typed(both) { continue }
       pairs.add(pair)
       name = both
       break

@@ -27,6 +27,8 @@ pub fn Groups.tags_with(self, tag: Str) -> List<Text> {
 // Whether a tag's group has any other.
 pub fn Groups.is_merged(self, tag: Str) -> Bool { @numbers.has(tag) }
 
+pub fn Groups.merged_tags(self) -> List<Text> { @numbers.keys() }
+
 // Joins two tags' groups, under the second's name. Returns false if they were one group already.
 pub fn Groups.merge(edit self, tag: Str, into: Str) -> ignorable Bool {
   name = copy @name_of(into)

@@ -18,7 +18,7 @@ import ./shares {
 import ./shortlist { Entry, Shortlist }
 import ./sparse { Sparse }
 import ./spelling { tidy }
-import ./tally { Counts, Tally, are_in_order, count, is_spoiler, is_spoiler_as_typed, voters }
+import ./tally { Counts, Tally, are_in_order, count, is_spoiler, spoilers_of, voters }
 import ./tree { Tree, is_table_of }
 import ./weighting { weigh }
 

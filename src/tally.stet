@@ -1,10 +1,12 @@
 // Collects the tags that members give to books, and counts them.
 
 import ./counting { Totals, goes_in, is_tidy_row, members_in, rise_within }
+import ./groups { Groups }
 import ./keys { Name }
 import ./names { Names, are_distinct, next_id }
 import ./sparse { Sparse }
-import ./spelling { letters_and_digits, tidy, without_lettered_emoji }
+import ./spelling { letters_and_digits, tidy }
+import ./spoilers { Reading, Spoilers, is_covered, spoiler_key, undisguised }
 import ./votes { Given, Votes }
 
 // Who gave which tag to which book. Members and books are ids of your own, which are compared
@@ -14,9 +16,8 @@ pub type Tally {
   tags: Map<Text, u32> = Map(),
   // The id of each tag as it was typed, which saves tidying it again.
   typed_tags: Names = Names(),
-  // For each tag that was typed with emoji that tidy into letters, as "the dog dies™" is, its id
-  // and its letters and digits without them.
-  disguises: List<(u32, Text)> = [],
+  // How each tag that members typed with emoji that tidy into letters reads without them.
+  disguises: List<Reading> = [],
   votes: Votes = Votes(),
   // The `spoiler_key` of each marked tag.
   marked_spoilers: Set<Text> = Set(),
@@ -85,15 +86,8 @@ fn Tally.learn_spelling(edit self, typed: Str) -> u32? {
   if tag.is_empty() { return none }
   id = @tags.get_or_insert(tag, next_id(@tags.size))
   @typed_tags.add(Name(typed), id)
-  if undisguised(typed) is some(letters) { @disguises.push((id, letters)) }
+  if undisguised(typed) is some(reading) { @disguises.push(reading) }
   id
-}
-
-// Returns a tag's letters and digits without the emoji that tidy into some, or none if it has no
-// such emoji or nothing else.
-fn undisguised(typed: Str) -> Text? {
-  letters = letters_and_digits(tidy(try without_lettered_emoji(typed)))
-  if letters.is_empty() { none } else { letters }
 }
 
 spec fn Tally.has_vote(self, member: Text, book: Text, tidied: Text) -> Bool {
@@ -121,32 +115,11 @@ pub fn Tally.mark_spoiler(edit self, tag: Str) {
   @marked_spoilers.add(spoiler_key(tidy(tag)))
 }
 
-// Takes a tidy spelling. "Spoiler free" counts too, since hiding too much does little harm.
-pub fn is_spoiler(tally: Tally, tag: Str) -> Bool {
-  claim if tally.marked_spoilers.has(spoiler_key(tag)) { result }
-  claim if tag.contains("spoiler") { result }
-  claim if letters_and_digits(tag).contains("spoiler") { result }
+// Whether a tidy spelling is a spoiler by itself, whatever it's been merged with.
+pub spec fn is_spoiler(tally: Tally, tag: Str) -> Bool { is_covered(tally.marked_spoilers, tag) }
 
-  key = spoiler_key(tag)
-  tally.marked_spoilers.has(key) or key.contains("spoiler") or tag.contains("spoiler")
-}
-
-// Whether a tag would be hidden if a member typed it this way.
-pub fn is_spoiler_as_typed(tally: Tally, typed: Str) -> Bool {
-  claim if is_spoiler(tally, tidy(typed)) { result }
-
-  tag = tidy(typed)
-  if is_spoiler(tally, tag) { return true }
-  if undisguised(typed) is some(letters) and is_spoiler(tally, letters) { return true }
-  tag_id = tally.tags.get(tag) else return false
-  tally.disguises.any(((id, letters)) => id == tag_id and is_spoiler(tally, letters))
-}
-
-// What a mark and a tag are compared by. One with no letters or digits stands for itself, or else
-// marking one emoji would hide them all.
-fn spoiler_key(tidied: Str) -> Text {
-  letters = letters_and_digits(tidied)
-  if letters.is_empty() { tidied } else { letters }
+pub fn spoilers_of(tally: Tally) -> Spoilers {
+  Spoilers(tally.marked_spoilers, Groups(), tally.disguises)
 }
 
 // How many members gave each tag to each book, with a row for each book. Both lists are sorted, so
@@ -194,14 +167,10 @@ fn visible_tags(tally: Tally) -> List<Text> {
   claim every tag in result { tally.tags.has(tag) and not is_spoiler(tally, tag) }
   claim are_in_order(result)
 
-  var disguised = Set<u32>()
-  for (id, letters) in tally.disguises {
-    if is_spoiler(tally, letters) { disguised.add(id) }
-  }
-
+  spoilers = spoilers_of(tally)
   sorted = tally.tags.keys().sorted()
   prove are_in_order(sorted)
-  sorted.filter(tag => not disguised.has(tally.tags[tag]) and not is_spoiler(tally, tag))
+  sorted.filter(tag => not spoilers.hides(tag))
 }
 
 // Adds up the votes, with a column for each of `tags`.
