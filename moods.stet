@@ -10,6 +10,7 @@ import ./src/tally
 
 pub type Tally = tally.Tally
 pub type Outcome = tally.Outcome
+pub type BlankTag = tally.BlankTag
 
 pub type Moods = model.Moods
 pub type Options = factoring.Options

@@ -289,21 +289,24 @@ fn level(book: Shares, tag: Shares) -> Int {
   total
 }
 
-// Returns how a tag is divided among the themes. A spoiler fails just as a tag that nobody used
-// does.
+// Returns how a tag's group is divided among the themes. A spoiler fails just as a tag that nobody
+// used does.
 pub fn Moods.tag_shares(self, tag: Str) -> Shares fails Problem {
   claim succeeds == @knows(tidy(tag))
   claim if succeeds { @has_each_theme(result) }
 
   tidied = tidy(tag)
-  place = @tags.partition_point(known => known < tidied)
-  if @tags.get(place) != tidied { fail :unknown_tag(tag) }
+  name = @groups.name_of(tidied)
+  place = @tags.partition_point(known => known < name)
+  if @tags.get(place) != name { fail :unknown_tag(tag) }
   from_floats(@mixtures.weights_of(place)) else fail :unknown_tag(tag)
 }
 
-// Whether a tidy spelling was factored, and has some weight in a theme.
+// Whether a tidy spelling's group was factored, and has some weight in a theme.
 spec fn Moods.knows(self, tidied: Text) -> Bool {
-  any place, tag in @tags { tag == tidied and @mixtures.has_weight(place) }
+  any place, tag in @tags {
+    tag == @groups.name_of(tidied) and @mixtures.has_weight(place)
+  }
 }
 
 // Mixes tags by their parts, such as two of "cozy" to one of "mystery", for `nearest` to search by.

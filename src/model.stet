@@ -8,6 +8,7 @@ import ./counting { is_tidy_row, members_in }
 import ./factor { Factor, Lanes, lanes, prefetch_all }
 import ./factoring { Factoring, Fit, Options }
 import ./fitting { book_fits }
+import ./groups { Groups }
 import ./keys { Name }
 import ./mixtures { Mixtures }
 import ./names { Names, are_distinct }
@@ -18,7 +19,7 @@ import ./shares {
 import ./shortlist { Entry, Shortlist }
 import ./sparse { Sparse }
 import ./spelling { tidy }
-import ./tally { Counts, Tally, are_in_order, count, is_spoiler, spoilers_of, voters }
+import ./tally { Counts, Tally, are_in_order, count, groups_of, is_spoiler, spoilers_of, voters }
 import ./tree { Tree, is_table_of }
 import ./weighting { weigh }
 
@@ -104,9 +105,11 @@ fn Shelf.new(
 
 // It never changes, and holds nothing about members.
 pub type Moods {
-  // Every tag that was factored, in order. All tags that are shown come from here.
+  // The name of every group that was factored, in order. All tags that are shown come from here.
   pub readonly tags: List<Text>,
   pub readonly fit: Fit,
+  // The groups as they were when the themes were found.
+  groups: Groups,
   // A theme's weights total 1.
   mixtures: Mixtures,
   theme_names: List<Text>,
@@ -189,7 +192,8 @@ pub fn Moods.find(tally: Tally, options: Options = Options {}) -> Moods fails Pr
     counted_tag_is_listed(table, rows[place], column)
   }
 
-  Moods { tags, fit: found.fit, mixtures, theme_names, shelf, percents, tree }
+  groups = groups_of(tally)
+  Moods { tags, fit: found.fit, groups, mixtures, theme_names, shelf, percents, tree }
 }
 
 // Returns the factors and each book's fit. The weighted table is freed before the shelf is made.

@@ -1,6 +1,6 @@
 // Collects the tags that members give to books, and counts them.
 
-import ./counting { Totals, goes_in, is_tidy_row, members_in, rise_within }
+import ./counting { Totals, different_count, goes_in, is_tidy_row, members_in, rise_within }
 import ./groups { Groups }
 import ./keys { Name }
 import ./names { Names, are_distinct, next_id }
@@ -21,6 +21,10 @@ pub type Tally {
   votes: Votes = Votes(),
   // The `spoiler_key` of each marked tag.
   marked_spoilers: Set<Text> = Set(),
+  // Votes are kept by their own tags, and only put together by group when they're counted.
+  groups: Groups = Groups(),
+  // Like `disguises`, for tags as they were typed in merges. These last while the tag is merged.
+  merged_disguises: List<Reading> = [],
 }
   claim every id, entry in @tags.entry_list() { entry.value == id and not entry.key.is_empty() }
   claim every vote in @votes.given { vote.tag < @tags.size }
@@ -115,20 +119,62 @@ pub fn Tally.mark_spoiler(edit self, tag: Str) {
   @marked_spoilers.add(spoiler_key(tidy(tag)))
 }
 
+// A call was given a tag with nothing but spaces and punctuation, and changed nothing.
+pub data BlankTag { typed: Text }
+
+pub BlankTag is Shown {
+  fn text(self) -> Text {
+    "the tag \"{@typed}\" has nothing but spaces and punctuation"
+  }
+}
+
+fn read_tag(typed: Str) -> Text fails BlankTag {
+  tag = tidy(typed)
+  if tag.is_empty() { fail BlankTag { typed } }
+  tag
+}
+
+// Joins two tags' whole groups, under the name of the second's, whether or not they've been used
+// yet. If either group has a spoiler, all of its tags are hidden. It takes effect at the next find.
+pub fn Tally.merge(edit self, tag: Str, into: Str) fails BlankTag {
+  (first, second) = (read_tag(tag), read_tag(into))
+  if not @groups.merge(first, second) { return }
+  for typed in [tag, into] {
+    if undisguised(typed) is some(reading) { @merged_disguises.push_unique(reading) }
+  }
+}
+
+// Takes a tag out of its group, with its own votes. If it names the group, every tag is left alone.
+pub fn Tally.separate(edit self, tag: Str) fails BlankTag {
+  @groups.separate(read_tag(tag))
+  @merged_disguises.retain(reading => @groups.is_merged(reading.tag))
+}
+
+pub fn groups_of(tally: Tally) -> read Groups { tally.groups }
+
 // Whether a tidy spelling is a spoiler by itself, whatever it's been merged with.
 pub spec fn is_spoiler(tally: Tally, tag: Str) -> Bool { is_covered(tally.marked_spoilers, tag) }
 
 pub fn spoilers_of(tally: Tally) -> Spoilers {
-  Spoilers(tally.marked_spoilers, Groups(), tally.disguises)
+  Spoilers(tally.marked_spoilers, tally.groups, tally.disguises + tally.merged_disguises)
 }
 
-// How many members gave each tag to each book, with a row for each book. Both lists are sorted, so
-// nothing that's worked out from this depends on the order in which the tags were added.
+// How many members gave each group of tags to each book, with a row for each book. A group goes by
+// its name. Both lists are sorted, so nothing that's worked out from this depends on the order in
+// which the tags were added.
 pub data Counts { books: List<Text>, tags: List<Text>, members: Sparse<u32> }
 
-// How many members gave a book a tag. None is in `given` twice.
-pub spec fn voters(tally: Tally, book: Text, tidied: Text) -> Int {
-  tally.votes.given.count(vote => vote.book == book and tally.tags.get(tidied) == vote.tag)
+// How many different members gave a book any tag of the group that has this name.
+pub spec fn voters(tally: Tally, book: Text, name: Text) -> Int {
+  different_count(
+    tally.votes.given
+      .filter(vote => vote.book == book and tally.is_in_group(vote.tag, name))
+      .map(vote => vote.member)
+  )
+}
+
+spec fn Tally.is_in_group(self, id: u32, name: Text) -> Bool {
+  @tags.keys().get(id) is some(tag) and @groups.name_of(tag) == name
 }
 
 // Leaves out spoilers, tags that are on fewer than `min_books` books, and books with no other tags.
@@ -163,19 +209,22 @@ pub spec fn are_in_order(tags: [Text]) -> Bool {
   }
 }
 
+// Lists the name of each group that has been used, and that may be shown.
 fn visible_tags(tally: Tally) -> List<Text> {
-  claim every tag in result { tally.tags.has(tag) and not is_spoiler(tally, tag) }
+  claim every tag in result { not is_spoiler(tally, tag) }
   claim are_in_order(result)
 
   spoilers = spoilers_of(tally)
-  sorted = tally.tags.keys().sorted()
-  prove are_in_order(sorted)
-  sorted.filter(tag => not spoilers.hides(tag))
+  var names = tally.tags.map((tag, _) => copy tally.groups.name_of(tag))
+  names.sort()
+  names.dedup()
+  prove are_in_order(names)
+  names.filter(name => not spoilers.hides(name))
 }
 
-// Adds up the votes, with a column for each of `tags`.
+// Adds up the votes, with a column for the group that each of `tags` names.
 fn totals_of(tally: Tally, tags: [Text]) -> Totals {
-  proved require are_in_order(tags) and every tag in tags { tally.tags.has(tag) }
+  proved require are_in_order(tags)
   claim result.column_count == tags.size
   claim every book: Text {
     result.titles.has(book) or every tag in tags { voters(tally, book, tag) == 0 }
@@ -187,16 +236,8 @@ fn totals_of(tally: Tally, tags: [Text]) -> Totals {
     }
   }
 
-  var columns = List<u32?>.filled(tally.tags.size, none)
-  for column, tag in tags {
-    invariant every done in 0..column { goes_in(tally.tags[tags[done]], columns, done) }
-    invariant every id, found in columns {
-      if found is some(done) { done < column and tally.tags[tags[done]] == id }
-    }
-
-    columns[tally.tags[tag]] = u32(column)
-  }
-
+  places = Names.of(tags)
+  columns = tally.tags.map((tag, _) => places.get(Name(tally.groups.name_of(tag))))
   Totals(tally.votes, columns, tags.size)
 }
 

@@ -1,9 +1,7 @@
 import moods { Moods, Options, Tally }
 import random
 import /src/tally { count }
-import ./shelf { shelve }
-
-fn names(found: Moods) -> List<Text> { found.themes().map(theme => theme.name) }
+import ./shelf { names, shelve }
 
 // Two books have the `tags`, each from that many members, and two others are cozy.
 fn four_books(tags: [(Str, Int)], marks: [Str] = []) -> Moods {

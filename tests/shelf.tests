@@ -1,11 +1,29 @@
 // Communities for the tests to share.
 
-import moods { Tally }
+import moods { Moods, Tally }
 import /bench/community { Shape }
 
 // Has a different member give the book each tag, so a tag that's listed twice counts twice.
 pub fn shelve(edit tally: Tally, book: Str, tags: Str) {
   for member, tag in tags.words().list() { tally.add("member {member}", book, tag) }
+}
+
+// Has one member give each of the books each of the tags.
+pub fn tag_all(edit tally: Tally, books: [Str], tags: [Str], member: Str = "ann") {
+  for book in books {
+    for tag in tags { tally.add(member, book, tag) }
+  }
+}
+
+pub fn names(found: Moods) -> List<Text> { found.themes().map(theme => theme.name) }
+
+// Two books are "cozy", two are "cosy", and two are gloomy.
+pub fn two_spellings() -> Tally {
+  var tally = Tally()
+  tag_all(edit tally, ["Emma", "Cranford"], ["cozy", "tea"])
+  tag_all(edit tally, ["Heidi", "Matilda"], ["cosy", "tea"])
+  tag_all(edit tally, ["Beloved", "The Road"], ["gloom", "grief"])
+  tally
 }
 
 // Three plain themes, and some books that mix them.
