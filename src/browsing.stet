@@ -289,8 +289,8 @@ fn level(book: Shares, tag: Shares) -> Int {
   total
 }
 
-// Returns how a tag's group is divided among the themes. A spoiler fails just as a tag that nobody
-// used does.
+// Returns how a tag's group is divided among the themes. A spoiler or an ignored tag fails just as
+// a tag that nobody used does.
 pub fn Moods.tag_shares(self, tag: Str) -> Shares fails Problem {
   claim succeeds == @knows(tidy(tag))
   claim if succeeds { @has_each_theme(result) }

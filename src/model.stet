@@ -33,7 +33,8 @@ pub type Problem =
 pub Problem is Shown {
   fn text(self) -> Text {
     match self {
-      :too_few_tags => "apart from spoilers, no tag is on as many books as min_books asks"
+      :too_few_tags =>
+        "apart from spoilers and ignored tags, no tag is on as many books as min_books asks"
       :no_profile(book) =>
         "the themes account for too little of the book \"{book}\" to give it a profile"
       :unknown_tag(tag) => "no theme has the tag \"{tag}\""

@@ -25,6 +25,8 @@ pub type Tally {
   groups: Groups = Groups(),
   // Like `disguises`, for tags as they were typed in merges. These last while the tag is merged.
   merged_disguises: List<Reading> = [],
+  // The group that each of these is in is left out.
+  ignored: Set<Text> = Set(),
 }
   claim every id, entry in @tags.entry_list() { entry.value == id and not entry.key.is_empty() }
   claim every vote in @votes.given { vote.tag < @tags.size }
@@ -150,6 +152,15 @@ pub fn Tally.separate(edit self, tag: Str) fails BlankTag {
   @merged_disguises.retain(reading => @groups.is_merged(reading.tag))
 }
 
+// Leaves out a tag's group for as long as the tag is in it, as if nobody had given those tags. It
+// goes by the tidy spelling alone, makes nothing a spoiler, and takes effect at the next find.
+pub fn Tally.ignore(edit self, tag: Str) fails BlankTag { @ignored.add(read_tag(tag)) }
+
+// Stops ignoring every tag of this one's present group.
+pub fn Tally.stop_ignoring(edit self, tag: Str) fails BlankTag {
+  for each in @groups.tags_with(read_tag(tag)) { @ignored.swap_remove(each) }
+}
+
 pub fn groups_of(tally: Tally) -> read Groups { tally.groups }
 
 // Whether a tidy spelling is a spoiler by itself, whatever it's been merged with.
@@ -177,7 +188,8 @@ spec fn Tally.is_in_group(self, id: u32, name: Text) -> Bool {
   @tags.keys().get(id) is some(tag) and @groups.name_of(tag) == name
 }
 
-// Leaves out spoilers, tags that are on fewer than `min_books` books, and books with no other tags.
+// Leaves out spoilers, ignored groups, groups that are on fewer than `min_books` books, and books
+// with no other tags.
 pub fn count(tally: Tally, min_books: Int) -> Counts {
   claim every tag in result.tags { not is_spoiler(tally, tag) }
   claim are_distinct(result.books) and are_in_order(result.tags)
@@ -215,11 +227,12 @@ fn visible_tags(tally: Tally) -> List<Text> {
   claim are_in_order(result)
 
   spoilers = spoilers_of(tally)
+  ignored = Set.of(tally.ignored.map(tag => copy tally.groups.name_of(tag)))
   var names = tally.tags.map((tag, _) => copy tally.groups.name_of(tag))
   names.sort()
   names.dedup()
   prove are_in_order(names)
-  names.filter(name => not spoilers.hides(name))
+  names.filter(name => not spoilers.hides(name) and not ignored.has(name))
 }
 
 // Adds up the votes, with a column for the group that each of `tags` names.
