@@ -1,0 +1,95 @@
+import moods { Moods, Tally }
+import ./shelf { names, tag_all }
+
+const books: List<Str> = ["Old Yeller", "Sounder"]
+
+// Both books have the tags, and "the dog dies" is marked.
+fn marked_tally(tags: [Str]) -> Tally {
+  var tally = Tally()
+  tag_all(edit tally, books, tags)
+  tally.mark_spoiler("the dog dies")
+  tally
+}
+
+fn expect_only_grief(tally: Tally) {
+  found = Moods.find(tally)
+  expect found.tags == ["grief"]
+  for tag in ["the dog dies", "dog dies", "#DogDies", "pet death"] {
+    expect found.tag_shares(tag) fails :unknown_tag(_)
+  }
+}
+
+test "a spoiler spreads through groups and letters, for as long as they're grouped" {
+  var tally = marked_tally(["dog dies", "#DogDies", "pet death", "grief"])
+  expect Moods.find(tally).tags == ["dog dies", "dogdies", "grief", "pet death"]
+
+  tally.merge("the dog dies", "dog dies")
+  tally.merge("dogdies", "pet death")
+  expect_only_grief(tally)
+  tally.ignore("dog dies")
+  expect_only_grief(tally)
+
+  tally.stop_ignoring("dog dies")
+  tally.separate("the dog dies")
+  expect Moods.find(tally).tags == ["dog dies", "grief", "pet death"]
+
+  // The real mark has stayed.
+  tag_all(edit tally, books, ["the dog dies"])
+  expect Moods.find(tally).tags == ["dog dies", "grief", "pet death"]
+}
+
+test "no theme's name spells a tag that's merged with a spoiler" {
+  var tally = marked_tally(["dog", "dies", "grief"])
+  tag_all(edit tally, books, ["dog", "dies"], "bo")
+  tag_all(edit tally, books, ["dog"], "cy")
+  expect names(Moods.find(tally)) == ["dog & dies"]
+  tally.ignore("dog dies")
+  expect names(Moods.find(tally)) == ["dog & dies"]
+  tally.merge("dog dies", "the dog dies")
+  expect names(Moods.find(tally)) == ["dog & grief"]
+}
+
+test "any kind of spoiler hides its group, whichever way it's merged and whether or not it's used" {
+  spoiler = each("#TheDogDies", "big SPOILER", "the dog dies™")
+  var tally = marked_tally(["pet death", "grief"])
+  if each(true, false) { tag_all(edit tally, books, [spoiler]) }
+  if each(true, false) {
+    tally.merge(spoiler, "pet death")
+  } else {
+    tally.merge("pet death", spoiler)
+  }
+
+  expect_only_grief(tally)
+}
+
+test "a member's emoji hide a group that was merged without them" {
+  var tally = marked_tally(["pet death", "grief"])
+  tally.merge("the dog diestm", "pet death")
+  expect Moods.find(tally).tags == ["grief", "pet death"]
+  tally.add("bo", "Sounder", "the dog dies™")
+  expect_only_grief(tally)
+}
+
+test "emoji in a call hide nothing, unless they're in a merge that still holds" {
+  var tally = marked_tally(["the dog diestm", "grief"])
+  tally.ignore("the dog dies™")
+  tally.stop_ignoring("the dog dies™")
+  tally.merge("the dog dies™", "the dog diestm")
+  expect tally.merge("the dog dies™", "?!") fails _
+  expect Moods.find(tally).tags == ["grief", "the dog diestm"]
+
+  tally.merge("the dog dies™", "pet death")
+  expect_only_grief(tally)
+  tally.separate(each("the dog diestm", "pet death"))
+  expect Moods.find(tally).tags == ["grief", "the dog diestm"]
+  tally.merge("the dog diestm", "pet death")
+  expect Moods.find(tally).tags == ["grief", "pet death"]
+}
+
+test "a lone spoiler doesn't count as marked" {
+  var tally = marked_tally(["the dog dies™", "#TheDogDiesTM", "grief"])
+  tally.merge("sadness", "grief")
+  expect Moods.find(tally).tags == ["grief", "thedogdiestm"]
+  tally.merge("the dog diestm", "pet death")
+  expect_only_grief(tally)
+}
