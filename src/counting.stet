@@ -1,13 +1,15 @@
 // Adds up votes into a table of books and tags.
 
-part proofs/counting
+part proofs/counting, proofs/members
 
 import parallel
 import sorted/numbers
 import ./names { are_distinct }
 import ./section { Vote }
 import ./sparse { Cell, Sparse, never_fall, starts_of }
-import ./votes { Ballots, Given, Votes, batch_count, batches_hold_each_vote_once, in_part }
+import ./votes {
+  Ballots, Given, Votes, batch_count, batches_hold_each_vote_once, in_part, is_filed_as,
+}
 
 // The books are dealt out to this many parts, each of which reads all of the votes.
 const part_count = 4
@@ -26,12 +28,7 @@ pub spec fn is_tidy_row(row: [Cell<u32>], column_count: Int) -> Bool {
   }
 }
 
-// How many of the votes are for a book, and have a tag that goes in `column`.
-pub spec fn votes_for(given: [Given], book: Text, columns: [u32?], column: Int) -> Int {
-  given.count(vote => vote.book == book and goes_in(vote.tag, columns, column))
-}
-
-// How many different members cast those votes.
+// How many different members gave a book any tag that goes in `column`.
 pub spec fn members_for(given: [Given], book: Text, columns: [u32?], column: Int) -> Int {
   different_count(
     given
@@ -79,12 +76,12 @@ pub fn Totals.new(votes: Votes, columns: [u32?], column_count: Size) -> Totals {
   }
 
   ballots = votes.ballots()
+
+  // Unless tags share a column, each vote in a cell is another member's, and votes count quicker.
   is_shared = has_shared_column(columns, column_count)
   (titles, parts) = parallel.both_complete(
     () => ballots.titles(),
     () => parallel.filled_by(part_count, part => {
-      // Unless a column is shared, each vote is a different member's, and votes are quicker to
-      // count.
       if is_shared {
         count_members(ballots, part, columns, column_count)
       } else {
@@ -97,8 +94,15 @@ pub fn Totals.new(votes: Votes, columns: [u32?], column_count: Size) -> Totals {
 }
 
 fn has_shared_column(columns: [u32?], column_count: Size) -> Bool {
+  claim result or are_unshared(columns)
+
   var is_taken = List.filled(column_count, false)
-  for found in columns {
+  for at, found in columns {
+    invariant are_unshared(columns[..at])
+    invariant every done in columns[..at] {
+      if done is some(taken) { is_taken.get(taken) == true }
+    }
+
     column = found else continue
     if is_taken[column] { return true }
     is_taken[column] = true
@@ -110,6 +114,7 @@ fn has_shared_column(columns: [u32?], column_count: Size) -> Bool {
 // Returns a row for each book whose id leaves `part` when it's divided by `part_count`.
 fn count_votes(ballots: Ballots, part: Int, columns: [u32?], column_count: Size) -> Sparse<u32> {
   require 0 <= part < part_count
+  proved require are_unshared(columns)
   claim result.row_count() == ballots.books().size.ceil_div(part_count)
   claim every row in 0..result.row_count() { is_tidy_row(result.row(row), column_count) }
   claim every book, title in ballots.books() {
@@ -123,10 +128,10 @@ fn count_votes(ballots: Ballots, part: Int, columns: [u32?], column_count: Size)
     every column in 0..column_count {
       book % part_count != part
         or members_in(rows.row(book / part_count), column)
-          == votes_for(ballots.given(), title, columns, column)
+          == members_for(ballots.given(), title, columns, column)
     }
   } by {
-    run_has_the_books_votes(ballots, book, columns, column)
+    tags_count_members(ballots, book, columns, column)
   }
 
   rows
@@ -135,12 +140,58 @@ fn count_votes(ballots: Ballots, part: Int, columns: [u32?], column_count: Size)
 // Returns the same rows, but counts the different members in each column.
 fn count_members(ballots: Ballots, part: Int, columns: [u32?], column_count: Size) -> Sparse<u32> {
   require 0 <= part < part_count
+  claim result.row_count() == ballots.books().size.ceil_div(part_count)
+  claim every row in 0..result.row_count() { is_tidy_row(result.row(row), column_count) }
+  claim every book, title in ballots.books() {
+    book % part_count != part
+      or is_counted(result.row(book / part_count), ballots.given(), title, columns, column_count)
+  }
 
   (votes, starts) = by_book(ballots, part, (u32(0), u32(0)), vote => (vote.member, vote.tag))
+  rows = count_member_rows(votes, starts, columns, column_count)
+  prove every book, title in ballots.books() {
+    every column in 0..column_count {
+      book % part_count != part
+        or members_in(rows.row(book / part_count), column)
+          == members_for(ballots.given(), title, columns, column)
+    }
+  } by {
+    pairs_count_members(ballots, book, columns, column)
+  }
+
+  rows
+}
+
+// Each book has a run of `votes`, with the member and the tag of each.
+fn count_member_rows(
+  votes: [(u32, u32)],
+  starts: [Size],
+  columns: [u32?],
+  column_count: Size,
+) -> Sparse<u32> {
+  proved require starts.size >= 1 and never_fall(starts) and starts[starts.size - 1] == votes.size
+  claim result.row_count() == starts.size - 1
+  claim every book in 0..starts.size - 1 {
+    has_members_of(result.row(book), votes[starts[book]..starts[book + 1]], columns, column_count)
+  }
+
   var rows = Sparse<u32>(column_count), keys = List<u64>(), row = List<Cell<u32>>()
   for book in 0..starts.size - 1 {
-    list_keys(votes[starts[book]..starts[book + 1]], columns, edit keys)
+    invariant rows.column_count == column_count
+    invariant rows.row_count() == book and every done in 0..book {
+      has_members_of(rows.row(done), votes[starts[done]..starts[done + 1]], columns, column_count)
+    }
+
+    run = votes[starts[book]..starts[book + 1]]
+    list_keys(run, columns, edit keys)
     count_keys(keys, edit row)
+    prove every column in 0..column_count {
+      members_in(row, column) == different_count(members_of(run, columns, column))
+    } by {
+      keys_count_members(keys, run, columns, column)
+    }
+
+    // allow(slow-guard): it looks at each cell once, beside a sort of the cells' votes
     rows.push_row(row)
   }
 
@@ -150,10 +201,14 @@ fn count_members(ballots: Ballots, part: Int, columns: [u32?], column_count: Siz
 // A key has a member in the bits below this, and a column in those above.
 const member_limit = 1 << 32
 
-// Takes the member and tag of each of a book's votes, and lists their keys in order, once each.
+// Lists the keys of a run's votes in order, once each.
 inline fn list_keys(run: [(u32, u32)], columns: [u32?], edit keys: List<u64>) {
+  claim are_rising(keys) and are_keys_of(keys, run, columns)
+
   keys.clear()
-  for (member, tag) in run {
+  for at, (member, tag) in run {
+    invariant are_keys_of(keys, run[..at], columns)
+
     column = columns[tag] else continue
     keys.push(u64(column) * member_limit + member)
   }
@@ -163,11 +218,26 @@ inline fn list_keys(run: [(u32, u32)], columns: [u32?], edit keys: List<u64>) {
 }
 
 inline fn count_keys(keys: [u64], edit row: List<Cell<u32>>) {
+  proved require are_rising(keys)
+  claim is_tidy_row(row, member_limit)
+  claim every column: Int {
+    members_in(row, column) == keys.count(key => key / member_limit == column)
+  }
+
   row.clear()
-  for key in keys {
+  for at, key in keys {
+    invariant is_tidy_row(row, member_limit)
+    invariant every cell in row { at > 0 and cell.column <= keys[at - 1] / member_limit }
+    invariant every each: Int {
+      members_in(row, each) == keys[..at].count(done => done / member_limit == each)
+    }
+
     column = u32(key / member_limit)
-    if row.last()?.column != column { row.push(Cell { column, value: 0 }) }
-    row[row.size - 1].value += 1
+    if row.last()?.column == column {
+      row[row.size - 1].value += 1
+    } else {
+      row.push(Cell { column, value: 1 })
+    }
   }
 }
 

@@ -10,8 +10,13 @@ spec fn is_counted(
   column_count: Int,
 ) -> Bool {
   every column in 0..column_count {
-    members_in(row, column) == votes_for(given, book, columns, column)
+    members_in(row, column) == members_for(given, book, columns, column)
   }
+}
+
+// How many of the votes are for a book, and have a tag that goes in `column`.
+spec fn votes_for(given: [Given], book: Text, columns: [u32?], column: Int) -> Int {
+  given.count(vote => vote.book == book and goes_in(vote.tag, columns, column))
 }
 
 spec fn is_count_of(row: [Cell<u32>], run: [u32], columns: [u32?], column_count: Int) -> Bool {
