@@ -3,13 +3,22 @@
 import ./src/factoring { Options }
 import ./src/model { Moods, Theme, WeightedTag, is_name_from, repeats_only }
 import ./src/spelling { tidy }
-import ./src/tally { Tally, is_spoiler, voters }
+import ./src/tally { Tally, are_grouped, is_ignored, is_spoiler, spells_merged_spoiler, voters }
 
 // I'm never told to add a spoiler, or a tag that some member had already given the book.
 pub fn suggested(tally: Tally, options: Options, book: Str, count: Size) -> List<WeightedTag> {
   claim if succeeds {
     every each in result {
       voters(tally, book, each.tag) == 0 and not is_spoiler(tally, each.tag)
+    }
+  }
+
+  // Nor a group that the book has any tag of.
+  claim if succeeds {
+    every each in result {
+      every member: Text, tag: Text {
+        if are_grouped(tally, tag, each.tag) { not tally.has_vote(member, book, tag) }
+      }
     }
   }
 
@@ -45,6 +54,24 @@ pub fn described(tally: Tally, options: Options, book: Str) -> (Moods, Text) {
   found = Moods.find(tally, options)
   words = found.describe(book)
   (found, words)
+}
+
+// Merging never shows a spoiler, under its own name or another, and no ignored group is shown. The
+// rules above say that all I'm shown is made from these tags and names.
+pub fn grouped(tally: Tally, options: Options) -> Moods {
+  claim if succeeds {
+    every tag in result.tags {
+      not spells_merged_spoiler(tally, tag) and not is_ignored(tally, tag)
+    }
+  }
+
+  claim if succeeds {
+    every name in result.names() {
+      result.tags.has(name) or not spells_merged_spoiler(tally, tidy(name))
+    }
+  }
+
+  Moods.find(tally, options)
 }
 
 spec fn is_harmless_name(tally: Tally, name: Text, tags: [Text]) -> Bool {

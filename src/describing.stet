@@ -179,6 +179,7 @@ fn name_themes(tally: Tally, tags: [Text], mixtures: Mixtures) -> List<Text> {
   claim result.size == mixtures.theme_count
   claim every name in result { is_name_from(name, tags) }
   claim every name in result { tags.has(name) or not is_spoiler(tally, tidy(name)) }
+  claim every name in result { tags.has(name) or not spoilers_of(tally).hides(tidy(name)) }
   claim repeats_only(result, tags)
 
   spoilers = spoilers_of(tally)

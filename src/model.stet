@@ -19,7 +19,9 @@ import ./shares {
 import ./shortlist { Entry, Shortlist }
 import ./sparse { Sparse }
 import ./spelling { tidy }
-import ./tally { Counts, Tally, are_in_order, count, groups_of, is_spoiler, spoilers_of, voters }
+import ./tally {
+  Counts, Tally, are_in_order, count, groups_of, is_shown_name, is_spoiler, spoilers_of, voters,
+}
 import ./tree { Tree, is_table_of }
 import ./weighting { weigh }
 
@@ -136,9 +138,21 @@ pub fn Moods.find(tally: Tally, options: Options = Options {}) -> Moods fails Pr
     every tag in result.tags { not is_spoiler(tally, tag) }
   }
 
+  // Those tags are the names of groups that may be shown, and requests go by the same groups.
+  claim if succeeds {
+    identical(result.groups, groups_of(tally))
+      and every tag in result.tags { is_shown_name(tally, spoilers_of(tally), tag) }
+  }
+
   // A name is one of those tags, or else it isn't a spoiler when it's read as one tag.
   claim if succeeds {
     every name in result.theme_names { result.tags.has(name) or not is_spoiler(tally, tidy(name)) }
+  }
+
+  claim if succeeds {
+    every name in result.theme_names {
+      result.tags.has(name) or not spoilers_of(tally).hides(tidy(name))
+    }
   }
 
   // No book has a profile if its fit is under the bar.

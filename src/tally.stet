@@ -1,7 +1,7 @@
 // Collects the tags that members give to books, and counts them.
 
 import ./counting { Totals, different_count, goes_in, is_tidy_row, members_in, rise_within }
-import ./groups { Groups }
+import ./groups { Groups, names_are_tags }
 import ./keys { Name }
 import ./names { Names, are_distinct, next_id }
 import ./sparse { Sparse }
@@ -46,6 +46,9 @@ pub type Tally {
       if is_spoiler(old self, tag) { is_spoiler(self, tag) }
     }
   }
+  claim every pub method except [mark_spoiler] { identical(@marked_spoilers, old @marked_spoilers) }
+  claim every pub method except [merge, separate] { identical(@groups, old @groups) }
+  claim every pub method except [ignore, stop_ignoring] { identical(@ignored, old @ignored) }
 
 pub fn Tally.new() -> Tally {
   claim result.votes.given.is_empty()
@@ -84,6 +87,7 @@ pub fn Tally.add(edit self, member: Str, book: Str, tag: Str) -> ignorable Outco
 fn Tally.learn_spelling(edit self, typed: Str) -> u32? {
   claim result == @tags.get(tidy(typed)) and (result is none) == tidy(typed).is_empty()
   claim @votes.given == old @votes.given and identical(@marked_spoilers, old @marked_spoilers)
+  claim identical(@groups, old @groups) and identical(@ignored, old @ignored)
   claim every member: Text, book: Text, other: Text {
     @has_vote(member, book, other) == (old self).has_vote(member, book, other)
   }
@@ -96,7 +100,7 @@ fn Tally.learn_spelling(edit self, typed: Str) -> u32? {
   id
 }
 
-spec fn Tally.has_vote(self, member: Text, book: Text, tidied: Text) -> Bool {
+pub spec fn Tally.has_vote(self, member: Text, book: Text, tidied: Text) -> Bool {
   tag_id = @tags.get(tidied) else return false
   @votes.given.has(Given { member, book, tag: tag_id })
 }
@@ -139,6 +143,13 @@ fn read_tag(typed: Str) -> Text fails BlankTag {
 // Joins two tags' whole groups, under the name of the second's, whether or not they've been used
 // yet. If either group has a spoiler, all of its tags are hidden. It takes effect at the next find.
 pub fn Tally.merge(edit self, tag: Str, into: Str) fails BlankTag {
+  claim fails == (tidy(tag).is_empty() or tidy(into).is_empty())
+  claim if succeeds {
+    @groups.is_after_merging(old @groups, tidy(tag), tidy(into))
+  } else {
+    identical(self, old self)
+  }
+
   (first, second) = (read_tag(tag), read_tag(into))
   if not @groups.merge(first, second) { return }
   for typed in [tag, into] {
@@ -148,25 +159,81 @@ pub fn Tally.merge(edit self, tag: Str, into: Str) fails BlankTag {
 
 // Takes a tag out of its group, with its own votes. If it names the group, every tag is left alone.
 pub fn Tally.separate(edit self, tag: Str) fails BlankTag {
+  claim fails == tidy(tag).is_empty()
+  claim if succeeds {
+    @groups.is_after_separating(old @groups, tidy(tag))
+  } else {
+    identical(self, old self)
+  }
+
   @groups.separate(read_tag(tag))
   @merged_disguises.retain(reading => @groups.is_merged(reading.tag))
 }
 
 // Leaves out a tag's group for as long as the tag is in it, as if nobody had given those tags. It
 // goes by the tidy spelling alone, makes nothing a spoiler, and takes effect at the next find.
-pub fn Tally.ignore(edit self, tag: Str) fails BlankTag { @ignored.add(read_tag(tag)) }
+pub fn Tally.ignore(edit self, tag: Str) fails BlankTag {
+  claim fails == tidy(tag).is_empty()
+  claim if fails { identical(self, old self) }
+  claim identical(self, Tally { ..old self, ignored: @ignored })
+  claim if succeeds {
+    every other: Text {
+      @ignored.has(other) == ((old @ignored).has(other) or other == tidy(tag))
+    }
+  }
+
+  @ignored.add(read_tag(tag))
+}
 
 // Stops ignoring every tag of this one's present group.
 pub fn Tally.stop_ignoring(edit self, tag: Str) fails BlankTag {
+  claim fails == tidy(tag).is_empty()
+  claim if fails { identical(self, old self) }
+  claim identical(self, Tally { ..old self, ignored: @ignored })
+  claim if succeeds {
+    every other: Text {
+      @ignored.has(other) == ((old @ignored).has(other) and not are_grouped(self, other, tidy(tag)))
+    }
+  }
+
   for each in @groups.tags_with(read_tag(tag)) { @ignored.swap_remove(each) }
 }
 
 pub fn groups_of(tally: Tally) -> read Groups { tally.groups }
 
+pub spec fn are_grouped(tally: Tally, tag: Text, other: Text) -> Bool {
+  tally.groups.name_of(tag) == tally.groups.name_of(other)
+}
+
+pub spec fn is_ignored(tally: Tally, tag: Text) -> Bool {
+  any other in tally.ignored { are_grouped(tally, tag, other) }
+}
+
 // Whether a tidy spelling is a spoiler by itself, whatever it's been merged with.
 pub spec fn is_spoiler(tally: Tally, tag: Str) -> Bool { is_covered(tally.marked_spoilers, tag) }
 
+// Whether some words have the letters and digits of a tag that's been merged with a spoiler.
+pub spec fn spells_merged_spoiler(tally: Tally, words: Text) -> Bool {
+  any spoiler: Text, tag: Text {
+    is_spoiler(tally, spoiler)
+      and tag != spoiler
+      and are_grouped(tally, tag, spoiler)
+      and spoiler_key(tag) == spoiler_key(words)
+  }
+}
+
 pub fn spoilers_of(tally: Tally) -> Spoilers {
+  claim every tag: Text {
+    if is_spoiler(tally, tag) { result.hides(tag) }
+  }
+
+  claim every words: Text {
+    if spells_merged_spoiler(tally, words) { result.hides(words) }
+  }
+
+  claim result.has_spread_through(tally.groups)
+
+  proof names_are_tags(tally.groups)
   Spoilers(tally.marked_spoilers, tally.groups, tally.disguises + tally.merged_disguises)
 }
 
@@ -192,6 +259,7 @@ spec fn Tally.is_in_group(self, id: u32, name: Text) -> Bool {
 // with no other tags.
 pub fn count(tally: Tally, min_books: Int) -> Counts {
   claim every tag in result.tags { not is_spoiler(tally, tag) }
+  claim every tag in result.tags { is_shown_name(tally, spoilers_of(tally), tag) }
   claim are_distinct(result.books) and are_in_order(result.tags)
   claim result.members.row_count() == result.books.size
   claim result.members.column_count == result.tags.size
@@ -215,6 +283,11 @@ pub fn count(tally: Tally, min_books: Int) -> Counts {
   Counts { books, tags, members }
 }
 
+// Whether a tag names its group, and that's neither hidden nor ignored.
+pub spec fn is_shown_name(tally: Tally, spoilers: Spoilers, tag: Text) -> Bool {
+  tally.groups.name_of(tag) == tag and not spoilers.hides(tag) and not is_ignored(tally, tag)
+}
+
 pub spec fn are_in_order(tags: [Text]) -> Bool {
   every later in 0..tags.size {
     every earlier in 0..later { tags[earlier] < tags[later] }
@@ -224,11 +297,16 @@ pub spec fn are_in_order(tags: [Text]) -> Bool {
 // Lists the name of each group that has been used, and that may be shown.
 fn visible_tags(tally: Tally) -> List<Text> {
   claim every tag in result { not is_spoiler(tally, tag) }
+  claim every tag in result { is_shown_name(tally, spoilers_of(tally), tag) }
   claim are_in_order(result)
 
   spoilers = spoilers_of(tally)
   ignored = Set.of(tally.ignored.map(tag => copy tally.groups.name_of(tag)))
   var names = tally.tags.map((tag, _) => copy tally.groups.name_of(tag))
+  prove every name in names { tally.groups.name_of(name) == name } by {
+    names_are_tags(tally.groups)
+  }
+
   names.sort()
   names.dedup()
   prove are_in_order(names)
@@ -251,6 +329,12 @@ fn totals_of(tally: Tally, tags: [Text]) -> Totals {
 
   places = Names.of(tags)
   columns = tally.tags.map((tag, _) => places.get(Name(tally.groups.name_of(tag))))
+  prove every column, tag in tags {
+    every vote in tally.votes.given {
+      goes_in(vote.tag, columns, column) == tally.is_in_group(vote.tag, tag)
+    }
+  }
+
   Totals(tally.votes, columns, tags.size)
 }
 
