@@ -46,6 +46,11 @@ fn read_shelves() -> Tally {
 
   tally.mark_spoiler("the dog dies")
   tally.mark_spoiler("unreliable narrator")
+
+  // Without these, "cosy" would be a tag of its own, and the unread books would take a theme.
+  tally.merge("cosy", "cozy")
+  tally.merge("tbr", "to read")
+  tally.ignore("to read")
   tally
 }
 

@@ -1,8 +1,8 @@
 Legends & Lattes | cozy, found family, magic | Cozy!, comfort read, found-family | #cozy, magic, to read | wholesome, comfort-read
 The House in the Cerulean Sea | wholesome, found family, made me cry | cozy, magic, Found Family | comfort read, wholesome | cozy, to-read
-Anne of Green Gables | cozy, wholesome, classic | comfort read, small town | COZY, found family | wholesome, to read
-Cranford | small town, cozy, classic | cozy, witty | comfort read, to read
-The Wind in the Willows | cozy, wholesome | classic, comfort read, adventure | cozy, to read
+Anne of Green Gables | cozy, wholesome, classic | comfort read, small town | COSY, found family | wholesome, to read
+Cranford | small town, cosy, classic | cosy, witty | comfort read, to read
+The Wind in the Willows | cosy, cozy, wholesome | classic, comfort read, adventure | cozy, to read
 The Thursday Murder Club | mystery, cozy, witty | whodunit, small town | cozy, found family, mystery | whodunit, to read
 The Murder at the Vicarage | whodunit, mystery, small town | detective, cozy | mystery, twisty, classic | whodunit, detective
 The Murder of Roger Ackroyd | mystery, twisty, unreliable narrator | whodunit, detective | Unreliable-Narrator, twisty | mystery, whodunit, to read
@@ -28,3 +28,18 @@ Emma | romance, witty, small town | banter, funny | slow burn, classic | romance
 Book Lovers | romance, banter, funny | small town, romance | banter, witty | slow burn, to read
 Persuasion | romance, slow burn | Slow Burn, classic, made me cry | romance, witty, to read
 Wuthering Heights | gloom, romance, haunting | dark, classic, bleak | gloom, grief | romance, to read
+Middlemarch | to read
+War and Peace | To-Read | to read
+Ulysses | #TBR
+Infinite Jest | to read
+Don Quixote | To-Read | to read
+Bleak House | #TBR
+Anna Karenina | to read
+Vanity Fair | To-Read | to read
+The Brothers Karamazov | #TBR
+Tristram Shandy | to read
+Clarissa | To-Read | to read
+The Magic Mountain | #TBR
+Swann's Way | to read
+Buddenbrooks | To-Read | to read
+The Tale of Genji | #TBR

@@ -15,3 +15,10 @@ answers=$(tmp/test-demo "Gone Girl" less dark more cozy | tail -n 3 | cut -d: -f
 test "$answers" = "  The Murder at the Vicarage
   The Thursday Murder Club
   Cranford"
+
+# "Cosy" is merged into "cozy", and "tbr" is in a group that's ignored.
+test "$(tmp/test-demo "Gone Girl" less dark more cosy | tail -n 3 | cut -d: -f1)" = "$answers"
+status=0
+message=$(tmp/test-demo Emma more tbr 2>&1) || status=$?
+test "$status" = 1
+test "$message" = 'error: no theme has the tag "tbr"'
