@@ -13,14 +13,17 @@ fn main() {
     ("ann", "The Road", "gloom"), ("bo", "The Road", "Made me cry!"),
     ("ann", "Old Yeller", "made-me-cry"), ("bo", "Old Yeller", "#gloom"),
     ("bo", "Old Yeller", "the dog dies"),
-    ("ann", "The Terror", "gloom"), ("bo", "The Terror", "adventure"),
+    ("ann", "The Terror", "gloomy"), ("bo", "The Terror", "adventure"),
     ("ann", "Kidnapped", "adventure"), ("bo", "Kidnapped", "sea"),
     ("ann", "Treasure Island", "Adventure"), ("bo", "Treasure Island", "sea"),
+    ("cy", "Kidnapped", "to read"), ("cy", "The Road", "To-Read"),
   ] {
     tally.add(member, book, tag)
   }
 
   tally.mark_spoiler("the dog dies")
+  tally.merge("gloomy", "gloom")
+  tally.ignore("to read")
   found = Moods.find(tally, Options { themes: 2 })
   request = Request { like: "The Road", less: ["gloom"], more: ["adventure"], count: 1 }
   for answer in found.browse(request) {
@@ -37,7 +40,9 @@ That prints:
 |-|-|
 | `tally.add(member, book, tag)` | Records a tag, and says whether it was `:counted`, `:repeated` or `:blank`. |
 | `tally.mark_spoiler(tag)` | Hides a tag on every book, as Spoilers below says. |
-| `Moods.find(tally, options)` | Finds the themes, 8 by default. The result is a snapshot, so **find them again after you mark a spoiler** or add tags. |
+| `tally.merge(tag, into)`, `tally.separate(tag)` | Makes two tags count as one, or undoes that. |
+| `tally.ignore(tag)`, `tally.stop_ignoring(tag)` | Leaves out a tag that isn't a mood, or brings it back. |
+| `Moods.find(tally, options)` | Finds the themes, 8 by default. The result is a snapshot, so **find them again after you mark a spoiler**, or add, merge or ignore tags. |
 | `found.themes(tag_count, book_count)` | Lists each theme's leading tags and books. |
 | `found.shares(book)`, `found.profiles()` | Gives one book's or every book's whole percent of each theme. |
 | `found.describe(book)` | Puts those shares into words. |
@@ -47,13 +52,28 @@ That prints:
 
 By default, a tag has to be on two books to be used (`min_books`). The options are in src/factoring.stet.
 
+## Merging and ignoring
+
+Each tag starts as a *group* of its own, named by itself.
+
+| Call | What it does |
+|-|-|
+| `tally.merge("cosy", "cozy")` | Joins the two tags' whole groups, under the name of the second's group. If they're one group already, nothing changes. |
+| `tally.separate("cosy")` | Takes the tag out of its group, with its own votes. Separating the tag that names a group breaks it all into lone tags. |
+| `tally.ignore("to read")` | Leaves out the tag's group for as long as the tag is in it, as if nobody had given those tags. Asking for one fails with `:unknown_tag`. It doesn't cover "toread", and makes nothing a spoiler. |
+| `tally.stop_ignoring("to read")` | Stops ignoring every tag of its present group. |
+
+These read tags as `add` does, and work whether or not anybody has used them yet. A blank tag fails with `BlankTag`, and nothing changes. They take effect at the next find, on votes given before or after the call, and earlier results keep the groups that they were found with. What `add` reports, and `tally.size()`, go by tidy spelling alone.
+
+When themes are found, a group is one tag, shown only by its name. A member who gave a book several of its tags counts once, and a book counts once toward `min_books`. In a request, any of its tags stands for the group, and a book that has any of them is never offered it.
+
 ## Books with no profile
 
 A book's *fit* is the fraction of its own weighted row of tags that the themes account for, measured as `found.fit.explained` measures the whole table. A book whose fit is under `Options.min_fit` has no profile. It's never described, listed or given as an answer, and asking about it fails with `:no_profile`. The bar is from 0 to 1, and 0.005 by default. It changes no theme, and no other book's shares.
 
 The rule has two limits:
 - A thinly tagged book can fall under the bar, even if its few tags belong to a theme.
-- Tags that `min_books` leaves out don't count against a book, and nor do spoilers. So a tax guide can still be cozy, if no other book has its tags about tax.
+- Tags that `min_books` leaves out don't count against a book, and nor do spoilers or ignored tags. So a tax guide can still be cozy, if no other book has its tags about tax.
 
 ## Themes' names
 
@@ -61,19 +81,23 @@ The themes are named in order, largest first. A name is the leading tag, " & ", 
 
 If no tag will do, the name is the leading tag alone. **Only such names may repeat,** so tell themes apart by their numbers. A tag that's passed over for the name stays in the theme's list of tags.
 
+**Each name is judged by itself.** With "the dog dies" marked, a book could still be "60% the dog, 40% dies", and a theme's list of tags can have "the dog" and then "dies".
+
 ## Spoilers
 
 A tag is a spoiler if the letters and digits of its tidy spelling, in any script and with their accents, are the same as a marked tag's, or have "spoiler" in them. So marking "the dog dies" also hides "#TheDogDies" and "the dog dies 😭". A marked tag with no letters or digits, such as "💀", hides only that tidy spelling. A tag typed with emoji that tidy into letters or digits, such as ™, is also hidden if it would be a spoiler without them. The rule merges no tags: "slow burn" and "slowburn" are still two.
 
-**Other words for the same thing, such as "dog dies", need their own mark. So does a spoiler that's typed with other accents or other letters,** such as "the dóg dies", "spóiler", Greek capitals without their accents, or "heʼs dead" with the letter ʼ for an apostrophe.
+If a tag that's been merged is a spoiler, every tag in its group counts as marked, even if the group is ignored. So tags with the same letters and digits are hidden, and in turn their groups, and no theme's name spells one. That lasts only while they're grouped, and real marks stay. **Merging a spoiler with "cozy" hides "cozy"** until you separate them.
+
+**Other words for the same thing, such as "dog dies", need their own mark or a merge. So does a spoiler that's typed with other accents or other letters,** such as "the dóg dies", "spóiler", Greek capitals without their accents, or "heʼs dead" with the letter ʼ for an apostrophe.
 
 ## The demo
 
-demo/ finds five themes in 30 well-known books, with made-up readers.
+demo/ finds five themes in 45 well-known books, with made-up readers. It merges "cosy" into "cozy" and "tbr" into "to read", and ignores "to read", which is all that fifteen of the books have.
 
     stet build demo/main.stet -o tmp/demo
     tmp/demo
-    tmp/demo "Gone Girl" less dark more cozy
+    tmp/demo "Gone Girl" less dark more cosy
 
 ## How it works, and how fast
 
@@ -98,6 +122,8 @@ On four shared cores of an AMD EPYC, it takes about 3 s and 340 MB, half of whic
 
 Adding takes nearly twice as long if the names and tags are all over 24 bytes. It also slows down past 8 million members, 2 million books or a million tags.
 
+bench/merged_day.stet merges 10,000 of that day's most used tags. Once two tags that are in use are merged, a find has to sort each book's votes by member, which adds about 0.1 s. Even beside a search of one round, that's under half as long again. The search itself may take more or fewer rounds, as it would if members had typed the groups' names.
+
 bench/main.stet times 5 million taggings that are spread evenly, and checks that their true themes are found.
 
 The search finds a good fit, and not always the best. With dozens of themes, two may merge, and `Options.tries` makes that less likely.
@@ -108,7 +134,12 @@ These hold for every call that returns. The rules that span several calls are in
 
 **Counting**
 - A member's tag on a book is counted the first time and never again, whatever was added in between, going by its tidy spelling. No new tag is refused, unless its tidy spelling is empty, and no vote is lost or made up. Which spellings tidy alike is only tested.
-- Each number in the table that's weighted and factored is how many members gave that tag to that book, and every book with one of its tags is in it. That it has all the tags that `min_books` allows is only tested.
+- Each number in the table that's weighted and factored is how many different members gave that book any tag of that group, and every book with one of its groups is in it. That it has all the groups that `min_books` allows is only tested.
+
+**Merging and ignoring**
+- `merge` and `separate` change the groups and their names just as the table above says, and no other call changes them. `ignore` adds just its own tag to those that are ignored, and `stop_ignoring` removes just its group's.
+- Those four fail only for a blank tag, and then change nothing. None of them adds or loses a vote or a real mark.
+- Each of `found.tags` is a group's name, and no tag of that group is ignored. A result has the groups that the tally had at the find.
 
 **Shares**
 - Shares are never negative and total exactly 100, for every profiled book. `shares` and `profiles` never panic, and `shares`, `describe` and `suggest_tags` answer for just the books that `profiles` lists.
@@ -117,14 +148,15 @@ These hold for every call that returns. The rules that span several calls are in
 
 **Spoilers and suggestions**
 - A tag that was marked when the themes were found, or has a marked tag's letters and digits, or has "spoiler" in its own, is never among `found.tags`, a theme's leading tags or the suggestions. Picking out the letters and digits, and the rule for emoji such as ™, are only tested.
+- Nor is a tag that's merged with such a spoiler, or that has the letters and digits of one that is. Any group with a hidden tag counts as marked, however many groups the spoiler passed through. That no more is hidden than this calls for is only tested.
 - A theme's name is one or two of `found.tags`. Unless it's one of those tags, its tidy spelling isn't a spoiler in any of those ways, and no earlier theme has the same name. That it has the theme's leading tag and the heaviest that's allowed, and isn't an earlier name's two tags the other way round, are only tested.
 - A description has nothing but each of the book's shares, once, with its theme's name.
-- A book is never offered a tag that any member had given it when the themes were found. That it's offered the likeliest of the rest is only tested.
+- A book is never offered a group if any member had given it one of the group's tags when the themes were found. That it's offered the likeliest of the rest is only tested.
 
 **Browsing**
 - No answer from `browse` is the starting book. Going by the shares, each has more of every tag in `more`. It has less of every tag in `less`, or the same if the starting book had hardly any.
 - The answers are the nearest books that go the right way by the margin in NOTES.md, in order, and there are fewer than `count` only if no other book does. `nearest` misses none either.
-- A request is only refused for a book with no profile, or a tag with no weight in any theme. `nearest` refuses just the mixtures that don't have a share for each theme. Working out a tag's weights in the themes is only tested.
+- A request is only refused for a book with no profile, or a tag whose group has no weight in any theme. `nearest` refuses just the mixtures that don't have a share for each theme. Working out a tag's weights in the themes is only tested.
 
 **Updates**
 - An update never panics, so every index in it and in its matrix products is in range. That rests on the plan of the products, whose layout is checked at run time, once, when it's made.
@@ -135,10 +167,11 @@ These hold for every call that returns. The rules that span several calls are in
 
 - Each update matches a plain F64 version (src/plain.tests) within 1/10,000 of the row's largest weight, on random tables and through the rounds of the searches that `Moods.find` runs, including ones with themes to spare. That needs the themes to be on one scale, so a search rescales them when they drift apart. A tag on up to five million books is tested too. The products match a plain version exactly.
 - Suggestions agree with a plain version that tries every tag. With a bar of 0, the day's answers are the same as before the package was tuned (test/day.sh), and `browse` and `nearest` agree with plain versions on a whole day's books (test/plain_day.sh).
+- After any drawn run of merges, ignores, their undoing and marks, the themes, shares and suggestions are exactly those for members who typed each group's name, and never gave an ignored or hidden tag (tests/retyping.tests). The themes and shares are compared on a whole day with 10,000 merges too (test/merged_day.sh).
 - No tag is named, listed or suggested for a mere trace of weight.
 - The themes that a made-up community was built from are found again.
 - Repeats, spoilers, the order of the tags and the number of cores don't change the fit.
 - A spoiler stays hidden with any of Unicode's spaces, punctuation or emoji in or around it, and in capitals. A mark hides no other words.
 - A tag counts once inside tildes, or any of Unicode's punctuation or invisible characters. A tag that's shown is the same tag when it's typed back, with any one of Unicode's characters in it (test/typed_back.stet).
 
-Other indexes and sums are checked at run time. Apart from the calls named above, the package isn't proved free of panics, so that `add`, `find`, `describe` and `browse` return at all is only tested.
+Other indexes and sums are checked at run time. Apart from the calls named above, the package isn't proved free of panics, so that `add`, `merge`, `find`, `describe` and `browse` return at all is only tested.
