@@ -148,7 +148,7 @@ These hold for every call that returns. The rules that span several calls are in
 
 **Spoilers and suggestions**
 - A tag that was marked when the themes were found, or has a marked tag's letters and digits, or has "spoiler" in its own, is never among `found.tags`, a theme's leading tags or the suggestions. Picking out the letters and digits, and the rule for emoji such as ™, are only tested.
-- Nor is a tag that's merged with such a spoiler, or that has the letters and digits of one that is. Any group with a hidden tag counts as marked, however many groups the spoiler passed through. That no more is hidden than this calls for is only tested.
+- Nor is a tag that's merged with such a spoiler, or that has the letters and digits of one that is. If any merged tag is hidden, its whole group counts as marked, however many groups the spoiler passed through. That no more is hidden than this calls for is only tested.
 - A theme's name is one or two of `found.tags`. Unless it's one of those tags, its tidy spelling isn't a spoiler in any of those ways, and no earlier theme has the same name. That it has the theme's leading tag and the heaviest that's allowed, and isn't an earlier name's two tags the other way round, are only tested.
 - A description has nothing but each of the book's shares, once, with its theme's name.
 - A book is never offered a group if any member had given it one of the group's tags when the themes were found. That it's offered the likeliest of the rest is only tested.

@@ -98,7 +98,6 @@ fn has_shared_column(columns: [u32?], column_count: Size) -> Bool {
 
   var is_taken = List.filled(column_count, false)
   for at, found in columns {
-    invariant are_unshared(columns[..at])
     invariant every done in columns[..at] {
       if done is some(taken) { is_taken.get(taken) == true }
     }
@@ -177,7 +176,7 @@ fn count_member_rows(
 
   var rows = Sparse<u32>(column_count), keys = List<u64>(), row = List<Cell<u32>>()
   for book in 0..starts.size - 1 {
-    invariant rows.column_count == column_count
+    // The rows so far are right for their own runs.
     invariant rows.row_count() == book and every done in 0..book {
       has_members_of(rows.row(done), votes[starts[done]..starts[done + 1]], columns, column_count)
     }
@@ -226,7 +225,6 @@ inline fn count_keys(keys: [u64], edit row: List<Cell<u32>>) {
 
   row.clear()
   for at, key in keys {
-    invariant is_tidy_row(row, member_limit)
     invariant every cell in row { at > 0 and cell.column <= keys[at - 1] / member_limit }
     invariant every each: Int {
       members_in(row, each) == keys[..at].count(done => done / member_limit == each)

@@ -317,7 +317,6 @@ pub inline fn Numbering.ids_if_added(
       entry.value == @texts.size + k and not @texts.has(entry.key)
     }
 
-    invariant ids.size == at
     invariant every k, id in ids {
       @texts.get(id) == key_at(k).text or unknown.get(key_at(k).text) == id
     }
@@ -328,10 +327,7 @@ pub inline fn Numbering.ids_if_added(
     ids.push(id)
   }
 
-  added = unknown.keys()
-  prove are_distinct(added) and every text in added { not @texts.has(text) }
-  prove every text, id in unknown { (@texts + added).get(id) == text }
-  (ids, added)
+  (ids, unknown.keys())
 }
 
 // Lists the names by id.

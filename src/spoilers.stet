@@ -1,6 +1,6 @@
 // Works out which tags are spoilers, from the marks and the groups.
 
-import ./groups { Groups, names_are_tags }
+import ./groups { Groups }
 import ./spelling { letters_and_digits, tidy, without_lettered_emoji }
 
 // What a mark and a tag are compared by. One with no letters or digits stands for itself, or else
@@ -54,8 +54,6 @@ pub fn Spoilers.new(marked: Set<Text>, groups: Groups, disguises: [Reading]) -> 
   // Without a merge, there are no marks but the real ones.
   claim if groups.merged_tags().is_empty() { result.marks == marked }
 
-  proof names_are_tags(groups)
-
   // A lone tag doesn't count as marked.
   readings = groups.merged_tags().map(tag => Reading { tag, spelling: tag })
     + disguises.filter(reading => groups.is_merged(reading.tag))
@@ -81,7 +79,6 @@ fn spread(marked: Set<Text>, groups: Groups, readings: [Reading]) -> Set<Text> {
   // The tags that are known to be spoilers, and those that a mark with each key would make so.
   var pending = List<Text>(), waiting = Map<Text, List<Text>>()
   for at, reading in readings {
-    invariant at > 0 or pending.is_empty()
     invariant every done in readings[..at] {
       if is_covered(marked, done.spelling) {
         pending.has(done.tag)

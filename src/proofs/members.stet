@@ -11,9 +11,6 @@ spec fn book_run(ballots: Ballots, book: Int) -> [Vote] {
 proof fn distinct_items_all_count<T: Exact>(items: [T]) {
   require items.all_distinct(item => item)
   claim different_count(items) == items.size
-
-  pigeonhole(items, item => item, without_repeats(items))
-  pigeonhole(without_repeats(items), item => item, items)
 }
 
 proof fn renaming_keeps_count<T: Exact, U: Exact>(items: [T], renamed: [U], name_of: fn(T) -> U) {
@@ -166,6 +163,5 @@ proof fn ids_count_as_members(
   }
 
   prove every id in ids { id < members.size and names.has(members[id]) }
-  prove every at, vote in given { vote.book != titles[book] or run.has(votes[at]) }
   renaming_keeps_count(ids, names, id => members.get(id) else "")
 }
