@@ -256,8 +256,9 @@ pub fn Ballots.titles(self) -> List<Text> {
 // The votes are read a batch at a time: each section of those that are filed, and then the queue.
 pub const batch_count = section_count + 1
 
-// Returns the votes in a batch for which `book % part_count` is `part`.
-pub fn Ballots.batch(self, number: Int, part: Int, part_count: u32) -> List<Vote> {
+// Returns the votes in a batch for which `book % part_count` is `part`. It's inline so that the
+// divisor is a constant.
+pub inline fn Ballots.batch(self, number: Int, part: Int, part_count: u32) -> List<Vote> {
   require 0 <= number < batch_count, part_count >= 1
   claim result == in_part(@whole_batch(number), part, part_count)
 
