@@ -1,7 +1,7 @@
 # Notes
 
 ## Open questions
-None.
+- **Should a label be shown if it spells a spoiler?** The ticket for labels makes no exception, but it doesn't lift rules 3, 9 and 12 either. So for now such a label isn't used, and the theme keeps its usual name. That goes for "Spoiler-Free Reads" too.
 
 ## Rules that must always hold
 1. A book's theme shares are never negative, and total exactly 100.
@@ -12,10 +12,12 @@ None.
 6. I'm never told to add a tag that the book already has, or a group that it has any tag of.
 7. Any tag that I'm shown, typed back just as it's shown, is that same tag.
 8. I'm never shown a profile for a book whose fit is under the bar.
-9. No theme's name spells a spoiler, in a list of themes or in a description. Each name is judged by itself.
+9. No theme's name spells a spoiler, in a list of themes or in a description, even if it's my own label. Each name is judged by itself.
 10. A member counts once for a book and a group, however many of its tags they gave, and whenever I merged them.
 11. Spoilers aside, the themes and shares are exactly what I'd get if members had typed each group's name, and had never given a tag of an ignored group. Undoing a merge or an ignore loses no vote.
 12. Merging never shows a spoiler, under its own name or another.
+13. A label changes nothing but a theme's name. The themes' order, tags and books, the shares, the suggestions and the answers to requests are all as they'd be without it.
+14. A label isn't a tag. It's never among the tags or the suggestions, and requests don't take it.
 
 ## Other rules that a user would notice
 - Tags are compared and shown in a tidy spelling: lower case, with hyphens and underscores as spaces, and without punctuation at the ends. Synonyms and plurals are only merged if I merge them. Members and books are compared exactly.
@@ -35,6 +37,8 @@ None.
 - If both tags of a merge are blank, the refusal names the first.
 - Themes are numbered largest first. There may be fewer than were asked for, and their numbers can change when they're found again.
 - A name of two tags also mustn't read the same as an earlier name, as "sword" and "sorcery" would after a theme that's named by the one tag "sword & sorcery". Of two tags with the same weight, the earlier by spelling comes first.
+- A label is white space if it has only Unicode's spaces, line breaks and tabs, and the zero-width characters U+200B to U+200D, U+2060 and U+FEFF. One that's all punctuation, such as "???", is a label like any other, since marking a blank tag as a spoiler does nothing.
+- Labels and names are compared character by character, so two that only look alike can both be used. A theme may take a name that a larger theme has just given up for its label.
 - The tolerance in rule 4 is 1/10,000 of the largest number in the row, before or after the update. Another 0.000000002 is allowed, since a weight under a billionth becomes zero.
 - A book's fit is taken to nine digits, so one that the themes fit exactly passes a bar of 1. It's never under 0. Even with a bar of 0, a book has no profile if the themes give it almost no weight.
 - If no book reaches the bar, the themes are still found, and have no books.
