@@ -7,7 +7,8 @@ pub data WeightedTag { tag: Text, weight: F64 }
 
 pub data Theme {
   // Its leading tag and the next that makes neither a spoiler nor a repeat, as in "cozy & tea". If
-  // none of its main tags will do, it's the leading tag alone, which other themes may share.
+  // none of its main tags will do, it's the leading tag alone, which other themes may share. If
+  // the leading tag has a label that's allowed, it's that instead.
   name: Text,
   tags: List<WeightedTag>,
   books: List<Profile>,
@@ -183,7 +184,7 @@ fn name_themes(tally: Tally, tags: [Text], mixtures: Mixtures) -> List<Text> {
   claim repeats_only(result, tags)
 
   spoilers = spoilers_of(tally)
-  var names = List<Text>(), pairs = Set<(u32, u32)>()
+  var names = List<Text>(), labels = List<Text?>(), pairs = Set<(u32, u32)>()
   for theme in 0..mixtures.theme_count {
     main_tags = mixtures.main_tags(theme)
     leader = main_tags.first() else panic("a theme in use has a tag")
@@ -200,6 +201,17 @@ fn name_themes(tally: Tally, tags: [Text], mixtures: Mixtures) -> List<Text> {
     }
 
     names.push(name)
+    labels.push(label_of(tally, tags[leader]))
+  }
+
+  with_labels(names, labels)
+}
+
+// Gives each theme in turn its leading tag's label, unless that's some theme's name by then.
+fn with_labels(usual: [Text], labels: [Text?]) -> List<Text> {
+  var names = copy usual
+  for theme, wanted in labels {
+    if wanted is some(label) and not names.has(label) { names[theme] = label }
   }
 
   names

@@ -20,7 +20,8 @@ import ./shortlist { Entry, Shortlist }
 import ./sparse { Sparse }
 import ./spelling { tidy }
 import ./tally {
-  Counts, Tally, are_in_order, count, groups_of, is_shown_name, is_spoiler, spoilers_of, voters,
+  Counts, Tally, are_in_order, count, groups_of, is_shown_name, is_spoiler, label_of, spoilers_of,
+  voters,
 }
 import ./tree { Tree, is_table_of }
 import ./weighting { weigh }

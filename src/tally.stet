@@ -27,6 +27,8 @@ pub type Tally {
   merged_disguises: List<Reading> = [],
   // The group that each of these is in is left out.
   ignored: Set<Text> = Set(),
+  // Each label as it was typed, by its own tag, whatever group that's in.
+  labels: Map<Text, Text> = Map(),
 }
   claim every id, entry in @tags.entry_list() { entry.value == id and not entry.key.is_empty() }
   claim every vote in @votes.given { vote.tag < @tags.size }
@@ -198,6 +200,15 @@ pub fn Tally.stop_ignoring(edit self, tag: Str) fails BlankTag {
 
   for each in @groups.tags_with(read_tag(tag)) { @ignored.swap_remove(each) }
 }
+
+// Gives a tag a label, to be the name of a theme that it leads, whether or not it's been used yet.
+// A label that's empty or all white space removes the tag's. It takes effect at the next find.
+pub fn Tally.label(edit self, tag: Str, label: Str) fails BlankTag {
+  tidied = read_tag(tag)
+  if label.is_blank() { @labels.swap_remove(tidied) } else { @labels[tidied] = label }
+}
+
+pub fn label_of(tally: Tally, tag: Str) -> Text? { tally.labels.get(tag) }
 
 pub fn groups_of(tally: Tally) -> read Groups { tally.groups }
 

@@ -26,6 +26,13 @@ pub fn two_spellings() -> Tally {
   tally
 }
 
+// Its two themes are "cozy & tea" and "gloom & grief".
+pub fn cozy_and_gloomy(take tally: Tally = Tally()) -> Tally {
+  tag_all(edit tally, ["Emma", "Cranford", "Heidi"], ["cozy", "tea"])
+  tag_all(edit tally, ["Beloved", "The Road"], ["gloom", "grief"])
+  tally
+}
+
 // Three plain themes, and some books that mix them.
 pub fn small_shelf() -> Tally {
   var tally = Tally()

@@ -1,0 +1,103 @@
+import moods { BlankTag, Moods, Options, Request, Tally }
+import ./shelf { cozy_and_gloomy, names, tag_all }
+
+fn find_two(tally: Tally) -> Moods { Moods.find(tally, Options { themes: 2 }) }
+
+test "a label is a theme's whole name, and isn't a tag" {
+  label = "Tear-Jerkers! 😭"
+  var labeled = Tally()
+  labeled.label("#GLOOM", label)
+  var tally = cozy_and_gloomy(labeled)
+  found = find_two(tally)
+  expect names(found) == ["cozy & tea", label]
+  expect found.themes()[1].tags.map(each => each.tag) == ["gloom", "grief"]
+  expect found.tags == ["cozy", "gloom", "grief", "tea"]
+  expect found.describe("The Road") == "100% Tear-Jerkers! 😭"
+  expect found.browse(Request { like: "Emma", more: [label] }) fails :unknown_tag(_)
+  expect found.blend([(label, 1)]) fails :unknown_tag(_)
+
+  tag_all(edit tally, ["Little Women"], ["cozy", "tea", "gloom", "grief"])
+  expect find_two(tally).describe("Little Women") == "61% Tear-Jerkers! 😭, 39% cozy & tea"
+}
+
+test "a label is replaced or removed at the next find" {
+  var tally = cozy_and_gloomy()
+  tally.label("cozy", "Snug")
+  tally.label("cozy", "Comfort Reads")
+  earlier = find_two(tally)
+  expect earlier.describe("Emma") == "100% Comfort Reads"
+
+  tally.label("Cozy!", "   ")
+  expect earlier.describe("Emma") == "100% Comfort Reads"
+  expect find_two(tally).describe("Emma") == "100% cozy & tea"
+  expect tally.label("?!", each("Puzzles", "")) fails BlankTag { typed: "?!" }
+  expect names(find_two(tally)) == ["cozy & tea", "gloom & grief"]
+}
+
+test "any white space removes a label" {
+  var tally = cozy_and_gloomy()
+  tally.label("cozy", "Snug")
+  tally.label("cozy", each("", "\t\r\n", "\u{b}\u{c}\u{85}", "\u{a0}\u{2028}\u{3000}", "\u{200b}"))
+  expect names(find_two(tally)) == ["cozy & tea", "gloom & grief"]
+}
+
+test "a label is kept just as it was typed" {
+  label = each("  Snug,\tWARM  ", "???", "Cafe\u{301}™ ＆ ☕\u{fe0f}", "cozy", "gloom")
+  var tally = cozy_and_gloomy()
+  tally.label("cozy", label)
+  expect names(find_two(tally)) == [label, "gloom & grief"]
+}
+
+test "only the leading tag's label is used" {
+  var tally = cozy_and_gloomy()
+  tally.label("grief", "Mourning")
+  tally.label("pirates", "Ahoy")
+  expect names(find_two(tally)) == ["cozy & tea", "gloom & grief"]
+  tally.ignore("gloom")
+  expect names(find_two(tally)) == ["cozy & tea", "Mourning"]
+}
+
+test "a group uses only the label of the tag that names it" {
+  var tally = cozy_and_gloomy()
+  tally.label("cozy", "Comfort Reads")
+  tally.merge("cozy", "snug")
+  expect names(find_two(tally))[0] == "snug & tea"
+  tally.label("snug", "Fireside")
+  expect names(find_two(tally))[0] == "Fireside"
+  tally.separate("cozy")
+  expect names(find_two(tally))[0] == "Comfort Reads"
+}
+
+test "a label isn't used if another theme has that name by then" {
+  var tally = cozy_and_gloomy()
+  tally.label("gloom", "Favorites")
+  tally.label("cozy", "Favorites")
+  expect names(find_two(tally)) == ["Favorites", "gloom & grief"]
+  tally.label("gloom", "favorites")
+  expect names(find_two(tally)) == ["Favorites", "favorites"]
+  tally.label("cozy", "gloom & grief")
+  expect names(find_two(tally)) == ["cozy & tea", "favorites"]
+}
+
+test "a theme can take the name that a larger one has given up" {
+  var tally = cozy_and_gloomy()
+  tally.label("gloom", "cozy & tea")
+  expect names(find_two(tally)) == ["cozy & tea", "gloom & grief"]
+  tally.label("cozy", "Snug")
+  expect names(find_two(tally)) == ["Snug", "cozy & tea"]
+}
+
+test "a tag that leads two themes labels the larger" {
+  var tally = Tally()
+  cozy_books = ["Emma", "Cranford", "Heidi", "Hobbit", "Redwall"]
+  for member in 0..7 { tag_all(edit tally, cozy_books, ["cozy"], "member {member}") }
+  tag_all(edit tally, cozy_books[..3], ["tea"])
+  tag_all(edit tally, cozy_books[3..], ["quest"])
+  for book in 1..=6 { tally.add("ann", "Sad {book}", "gloom") }
+  expect names(Moods.find(tally, Options { themes: 3 })) == ["gloom", "cozy & tea", "cozy & quest"]
+
+  tally.label("cozy", "Comfort Reads")
+  found = Moods.find(tally, Options { themes: 3 })
+  expect names(found) == ["gloom", "Comfort Reads", "cozy & quest"]
+  expect found.describe("Emma") == "99% Comfort Reads, 1% cozy & quest"
+}
