@@ -204,14 +204,17 @@ fn name_themes(tally: Tally, tags: [Text], mixtures: Mixtures) -> List<Text> {
     labels.push(label_of(tally, tags[leader]))
   }
 
-  with_labels(names, labels)
+  with_labels(names, labels, spoilers)
 }
 
-// Gives each theme in turn its leading tag's label, unless that's some theme's name by then.
-fn with_labels(usual: [Text], labels: [Text?]) -> List<Text> {
+// Gives each theme in turn its leading tag's label, unless that's a spoiler or is some theme's name
+// by then.
+fn with_labels(usual: [Text], labels: [Text?], spoilers: Spoilers) -> List<Text> {
   var names = copy usual
   for theme, wanted in labels {
-    if wanted is some(label) and not names.has(label) { names[theme] = label }
+    if wanted is some(label) and not names.has(label) and not spoilers.hides_as_typed(label) {
+      names[theme] = label
+    }
   }
 
   names

@@ -19,6 +19,7 @@ import ./shares {
 import ./shortlist { Entry, Shortlist }
 import ./sparse { Sparse }
 import ./spelling { tidy }
+import ./spoilers { Spoilers }
 import ./tally {
   Counts, Tally, are_in_order, count, groups_of, is_shown_name, is_spoiler, label_of, spoilers_of,
   voters,

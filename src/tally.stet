@@ -117,14 +117,16 @@ pub fn Tally.size(self) -> Size {
 // Makes a spoiler of a tag, and of any with the same letters and digits, on every book, whether or
 // not it's been used yet. Themes that were found earlier don't change, so find them again.
 pub fn Tally.mark_spoiler(edit self, tag: Str) {
-  claim is_spoiler(self, tidy(tag))
+  claim if tidy(tag).is_empty() { identical(self, old self) } else { is_spoiler(self, tidy(tag)) }
   claim every other: Text {
     if letters_and_digits(other) == letters_and_digits(tidy(tag)) {
       letters_and_digits(other).is_empty() or is_spoiler(self, other)
     }
   }
 
-  @marked_spoilers.add(spoiler_key(tidy(tag)))
+  // A blank mark would hide no tag, but every label that's all punctuation.
+  tidied = tidy(tag)
+  if not tidied.is_empty() { @marked_spoilers.add(spoiler_key(tidied)) }
 }
 
 // A call was given a tag with nothing but spaces and punctuation, and changed nothing.
@@ -202,7 +204,8 @@ pub fn Tally.stop_ignoring(edit self, tag: Str) fails BlankTag {
 }
 
 // Gives a tag a label, to be the name of a theme that it leads, whether or not it's been used yet.
-// A label that's empty or all white space removes the tag's. It takes effect at the next find.
+// A label that's empty or all white space removes the tag's. It takes effect at the next find,
+// unless it then spells a spoiler, or another theme has that name.
 pub fn Tally.label(edit self, tag: Str, label: Str) fails BlankTag {
   tidied = read_tag(tag)
   if label.is_blank() { @labels.swap_remove(tidied) } else { @labels[tidied] = label }

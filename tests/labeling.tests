@@ -101,3 +101,41 @@ test "a tag that leads two themes labels the larger" {
   expect names(found) == ["gloom", "Comfort Reads", "cozy & quest"]
   expect found.describe("Emma") == "99% Comfort Reads, 1% cozy & quest"
 }
+
+test "a label that spells a spoiler isn't used while it does" {
+  label = each("The Dog Dies", "#TheDogDies 😭", "the dog & dies", "The Dog Dies™")
+  var tally = cozy_and_gloomy()
+  tally.label("gloom", label)
+  expect names(find_two(tally)) == ["cozy & tea", label]
+
+  tally.mark_spoiler("the dog dies")
+  found = find_two(tally)
+  expect names(found) == ["cozy & tea", "gloom & grief"]
+  expect found.describe("The Road") == "100% gloom & grief"
+}
+
+test "a label is a spoiler in each way that a typed tag is" {
+  var tally = cozy_and_gloomy()
+  tally.mark_spoiler("💀")
+  tally.label("gloom", each("Spoiler-Free Reads", "(💀)"))
+  expect names(find_two(tally)) == ["cozy & tea", "gloom & grief"]
+}
+
+test "a label that's hidden by a merge comes back when the tags are separated" {
+  var tally = cozy_and_gloomy()
+  tally.mark_spoiler("the dog dies")
+  tally.label("gloom", "Pet Death!")
+  tally.merge("petdeath", "the dog dies")
+  expect names(find_two(tally)) == ["cozy & tea", "gloom & grief"]
+  tally.separate("petdeath")
+  expect names(find_two(tally)) == ["cozy & tea", "Pet Death!"]
+}
+
+test "a label that's no spoiler is used, whatever is marked or ignored" {
+  label = each("???", "Dog Stories™", "💀 😭", "To Read")
+  var tally = cozy_and_gloomy()
+  for mark in ["the dog dies", "💀", "", "?!"] { tally.mark_spoiler(mark) }
+  tally.ignore("to read")
+  tally.label("gloom", label)
+  expect names(find_two(tally)) == ["cozy & tea", label]
+}
