@@ -13,8 +13,10 @@ test "a label is a theme's whole name, and isn't a tag" {
   expect found.themes()[1].tags.map(each => each.tag) == ["gloom", "grief"]
   expect found.tags == ["cozy", "gloom", "grief", "tea"]
   expect found.describe("The Road") == "100% Tear-Jerkers! 😭"
-  expect found.browse(Request { like: "Emma", more: [label] }) fails :unknown_tag(_)
-  expect found.blend([(label, 1)]) fails :unknown_tag(_)
+  expect found.browse(Request { like: "Emma", more: [label] }) fails :unknown_tag(
+    "Tear-Jerkers! 😭"
+  )
+  expect found.blend([(label, 1)]) fails :unknown_tag("Tear-Jerkers! 😭")
 
   tag_all(edit tally, ["Little Women"], ["cozy", "tea", "gloom", "grief"])
   expect find_two(tally).describe("Little Women") == "61% Tear-Jerkers! 😭, 39% cozy & tea"

@@ -1,6 +1,7 @@
-// Compares a tally that has merges and ignores with one whose members typed each group's name.
+// Compares a tally that has merges, ignores and labels with one that has none, and whose members
+// typed each group's name.
 
-import moods { Moods, Options, Tally }
+import moods { Moods, Options, Request, Tally, Theme }
 import random
 
 // Each is a tidy spelling. Some have the same letters, so that a mark can pass between groups.
@@ -16,6 +17,8 @@ type PlainTally {
   names: List<Int> = List.filled_by(tags.size, tag => tag),
   ignored: List<Int> = [],
   marked: List<Int> = [],
+  // Each tag's label, which is empty if it has none.
+  labels: List<Text> = List.filled(tags.size, ""),
 }
 
 fn PlainTally.group(self, tag: Int) -> List<Int> {
@@ -24,7 +27,7 @@ fn PlainTally.group(self, tag: Int) -> List<Int> {
 
 fn letters(tag: Int) -> Text { tags[tag].replace(" ", "") }
 
-fn PlainTally.is_left_out(self, tag: Int) -> Bool {
+fn PlainTally.hidden(self) -> Set<Int> {
   var hidden = Set.of(@marked)
   for _ in tags {
     for spoiler in hidden.keys() {
@@ -35,7 +38,24 @@ fn PlainTally.is_left_out(self, tag: Int) -> Bool {
     }
   }
 
-  hidden.has(tag) or @group(tag).any(other => @ignored.has(other))
+  hidden
+}
+
+fn PlainTally.is_left_out(self, tag: Int) -> Bool {
+  @hidden().has(tag) or @group(tag).any(other => @ignored.has(other))
+}
+
+// Takes themes that have their usual names.
+fn PlainTally.labeled(self, take themes: List<Theme>) -> List<Theme> {
+  spoilers = @hidden().map(tag => letters(tag))
+  for number in 0..themes.size {
+    label = @labels[tags.find(themes[number].tags[0].tag) else panic("it's one of the tags")]
+    is_taken = (themes[..number] + themes[number + 1..]).any(other => other.name == label)
+    is_spoiler = spoilers.has(label.lower_ascii().words().list().join("").trim_chars(decoration))
+    if label != "" and not is_taken and not is_spoiler { themes[number].name = label }
+  }
+
+  themes
 }
 
 fn PlainTally.retyped(self) -> Tally {
@@ -52,10 +72,25 @@ fn typed(edit rng: random.Rng, tag: Int) -> Text {
   if rng.chance(0.5) { tags[tag] } else { "#{tags[tag].upper_ascii().replace(" ", "-")}!" }
 }
 
+const decoration = ascii_set("#!")
+
+// These often repeat each other, a usual name, a tag or a spoiler.
+fn drawn_label(edit rng: random.Rng) -> Text {
+  (tag, other) = (rng.below(tags.size), rng.below(tags.size))
+  match rng.below(6) {
+    0 => ""
+    1 => "Favorites"
+    2 => " Shelf {tag} "
+    3 => tags[tag]
+    4 => "#{tags[tag].upper_ascii()}!"
+    else => "{tags[tag]} & {tags[other]}"
+  }
+}
+
 fn take_step(edit rng: random.Rng, edit tally: Tally, edit plain: PlainTally) {
   tag = rng.below(tags.size)
   spelling = typed(edit rng, tag)
-  match rng.below(100) {
+  match rng.below(120) {
     0..=7 => {
       into = rng.below(tags.size)
       tally.merge(spelling, typed(edit rng, into))
@@ -81,6 +116,11 @@ fn take_step(edit rng: random.Rng, edit tally: Tally, edit plain: PlainTally) {
       tally.mark_spoiler(spelling)
       plain.marked.push(tag)
     }
+    23..=42 => {
+      label = drawn_label(edit rng)
+      tally.label(spelling, label)
+      plain.labels[tag] = label
+    }
     else => {
       (member, book) = ("member {rng.below(3)}", "book {rng.below(6)}")
       is_new = not plain.votes.has((member, book, tag))
@@ -90,9 +130,9 @@ fn take_step(edit rng: random.Rng, edit tally: Tally, edit plain: PlainTally) {
   }
 }
 
-test "the answers are those for members who typed each group's name" (seed: u32) {
+test "the answers are those for members who typed each group's name, but for labels" (seed: u32) {
   var rng = random.new(seed), tally = Tally(), plain = PlainTally {}
-  for _ in 0..rng.below(200) { take_step(edit rng, edit tally, edit plain) }
+  for _ in 0..rng.below(240) { take_step(edit rng, edit tally, edit plain) }
   expect tally.size() == plain.votes.size
 
   options = Options { themes: rng.between(1, 4), min_books: rng.below(4), tries: 1, seed }
@@ -104,9 +144,19 @@ test "the answers are those for members who typed each group's name" (seed: u32)
   found = Moods.find(tally, options)
   expect found.tags == expected.tags and found.fit == expected.fit
   expect found.profiles() == expected.profiles()
-  expect found.themes(99, 99) == expected.themes(99, 99)
+  expect found.themes(99, 99) == plain.labeled(expected.themes(99, 99))
   for profile in found.profiles() {
     expect found.suggest_tags(profile.book, 99) == expected.suggest_tags(profile.book, 99)
+    expect found.nearest(profile.shares) == expected.nearest(profile.shares)
+    for tag in found.tags {
+      request = Request { like: profile.book, more: [tag] }
+      answers = expected.browse(request) catch _ {
+        expect found.browse(request) fails :unknown_tag(_)
+        continue
+      }
+
+      expect found.browse(request) == answers
+    }
   }
 
   for tag, name in plain.names {
