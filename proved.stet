@@ -1,7 +1,7 @@
 // Rules that take more than one call: what a reader can be shown, given what members have tagged.
 
 import ./src/factoring { Options }
-import ./src/model { Moods, Theme, WeightedTag, is_name_from, repeats_only }
+import ./src/model { Moods, Theme, WeightedTag, is_label_from, is_name_from, repeats_only }
 import ./src/spelling { tidy }
 import ./src/tally { Tally, are_grouped, is_ignored, is_spoiler, spells_merged_spoiler, voters }
 
@@ -25,8 +25,8 @@ pub fn suggested(tally: Tally, options: Options, book: Str, count: Size) -> List
   Moods.find(tally, options).suggest_tags(book, count)
 }
 
-// A theme's name and its leading tags are made only of tags that aren't spoilers. Two tags never
-// make a spoiler or an earlier name.
+// A theme's name and its leading tags are made only of tags that aren't spoilers, or of such a
+// tag's label. Neither two tags nor a label ever make a spoiler or an earlier name.
 pub fn listed(tally: Tally, options: Options, tags: Size, books: Size) -> (Moods, List<Theme>) {
   claim if succeeds {
     every theme in result.1 {
@@ -76,5 +76,6 @@ pub fn grouped(tally: Tally, options: Options) -> Moods {
 
 spec fn is_harmless_name(tally: Tally, name: Text, tags: [Text]) -> Bool {
   harmless = tags.filter(tag => not is_spoiler(tally, tag))
-  is_name_from(name, harmless) and (harmless.has(name) or not is_spoiler(tally, tidy(name)))
+  (is_name_from(name, harmless) or is_label_from(tally, name, harmless))
+    and (harmless.has(name) or not is_spoiler(tally, tidy(name)))
 }

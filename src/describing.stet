@@ -20,7 +20,6 @@ pub fn Moods.themes(self, tag_count: Size = 5, book_count: Size = 5) -> List<The
     every weighted in theme.tags { @tags.has(weighted.tag) }
   }
 
-  claim every theme in result { is_name_from(theme.name, @tags) }
   claim result.map(theme => theme.name) == @theme_names
   claim every theme in result {
     every profile in theme.books { @is_profile(profile) }
@@ -178,7 +177,7 @@ pub fn Moods.suggest_tags(self, book: Str, count: Size = 5) -> List<WeightedTag>
 // Names the themes in order, so that the larger of two gets a name that both could have.
 fn name_themes(tally: Tally, tags: [Text], mixtures: Mixtures) -> List<Text> {
   claim result.size == mixtures.theme_count
-  claim every name in result { is_name_from(name, tags) }
+  claim every name in result { is_name_from(name, tags) or is_label_from(tally, name, tags) }
   claim every name in result { tags.has(name) or not is_spoiler(tally, tidy(name)) }
   claim every name in result { tags.has(name) or not spoilers_of(tally).hides(tidy(name)) }
   claim repeats_only(result, tags)
@@ -210,14 +209,42 @@ fn name_themes(tally: Tally, tags: [Text], mixtures: Mixtures) -> List<Text> {
 // Gives each theme in turn its leading tag's label, unless that's a spoiler or is some theme's name
 // by then.
 fn with_labels(usual: [Text], labels: [Text?], spoilers: Spoilers) -> List<Text> {
+  proved require labels.size == usual.size
+  claim result.size == usual.size
+  claim every theme, name in result {
+    name == name_in_turn(result[..theme], usual[theme], usual[theme + 1..], labels[theme], spoilers)
+  }
+
   var names = copy usual
   for theme, wanted in labels {
+    invariant names.size == usual.size and names[theme..] == usual[theme..]
+    invariant every done in 0..theme {
+      names[done]
+        == name_in_turn(names[..done], usual[done], usual[done + 1..], labels[done], spoilers)
+    }
+
     if wanted is some(label) and not names.has(label) and not spoilers.hides_as_typed(label) {
       names[theme] = label
     }
   }
 
   names
+}
+
+// A theme's name, given the final names of the larger themes and the usual ones of the smaller.
+spec fn name_in_turn(
+  larger: [Text],
+  usual: Text,
+  smaller: [Text],
+  wanted: Text?,
+  spoilers: Spoilers,
+) -> Text {
+  label = wanted else return usual
+  if larger.has(label) or smaller.has(label) or spoilers.hides_as_typed(label) {
+    usual
+  } else {
+    label
+  }
 }
 
 // Whether each name that repeats an earlier one is just one of the tags.
@@ -230,6 +257,10 @@ pub spec fn is_name_from(name: Text, tags: [Text]) -> Bool {
   tags.has(name) or any first in tags {
     any second in tags { name.bytes == first.bytes + " & " + second.bytes }
   }
+}
+
+pub spec fn is_label_from(tally: Tally, name: Text, tags: [Text]) -> Bool {
+  any tag in tags { label_of(tally, tag) == name }
 }
 
 fn leading_tags(tags: [Text], mixtures: Mixtures, theme: Int, count: Size) -> List<WeightedTag> {

@@ -125,7 +125,6 @@ pub type Moods {
 }
   claim are_in_order(@tags)
   claim @theme_names.size == @mixtures.theme_count
-  claim every name in @theme_names { is_name_from(name, @tags) }
   claim repeats_only(@theme_names, @tags)
   // Every profiled book's shares total exactly 100.
   claim rows_total_100(@percents, @shelf.titles.size, @mixtures.theme_count)
@@ -144,6 +143,13 @@ pub fn Moods.find(tally: Tally, options: Options = Options {}) -> Moods fails Pr
   claim if succeeds {
     identical(result.groups, groups_of(tally))
       and every tag in result.tags { is_shown_name(tally, spoilers_of(tally), tag) }
+  }
+
+  // A name is made of those tags, or is the label of one.
+  claim if succeeds {
+    every name in result.theme_names {
+      is_name_from(name, result.tags) or is_label_from(tally, name, result.tags)
+    }
   }
 
   // A name is one of those tags, or else it isn't a spoiler when it's read as one tag.

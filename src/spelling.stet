@@ -93,6 +93,8 @@ const keycap: Char = '\u{20e3}'
 
 // Returns just the letters and digits of a tidy spelling, with their accents and other marks.
 pub fn letters_and_digits(tidied: Str) -> Text {
+  claim if tidied.is_empty() { result.is_empty() }
+
   if not tidied.is_ascii() { return unicode_letters_and_digits(tidied) }
   tidied.bytes.filter(byte => byte.is_letter() or byte.is_digit()).into_text()
     else panic("it's ASCII")

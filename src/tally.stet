@@ -51,6 +51,7 @@ pub type Tally {
   claim every pub method except [mark_spoiler] { identical(@marked_spoilers, old @marked_spoilers) }
   claim every pub method except [merge, separate] { identical(@groups, old @groups) }
   claim every pub method except [ignore, stop_ignoring] { identical(@ignored, old @ignored) }
+  claim every pub method except [label] { identical(@labels, old @labels) }
 
 pub fn Tally.new() -> Tally {
   claim result.votes.given.is_empty()
@@ -90,6 +91,7 @@ fn Tally.learn_spelling(edit self, typed: Str) -> u32? {
   claim result == @tags.get(tidy(typed)) and (result is none) == tidy(typed).is_empty()
   claim @votes.given == old @votes.given and identical(@marked_spoilers, old @marked_spoilers)
   claim identical(@groups, old @groups) and identical(@ignored, old @ignored)
+  claim identical(@labels, old @labels)
   claim every member: Text, book: Text, other: Text {
     @has_vote(member, book, other) == (old self).has_vote(member, book, other)
   }
@@ -207,6 +209,21 @@ pub fn Tally.stop_ignoring(edit self, tag: Str) fails BlankTag {
 // A label that's empty or all white space removes the tag's. It takes effect at the next find,
 // unless it then spells a spoiler, or another theme has that name.
 pub fn Tally.label(edit self, tag: Str, label: Str) fails BlankTag {
+  claim fails == tidy(tag).is_empty()
+  claim if fails { identical(self, old self) }
+  claim identical(self, Tally { ..old self, labels: @labels })
+  claim if succeeds {
+    if label.is_blank() {
+      label_of(self, tidy(tag)) is none
+    } else {
+      label_of(self, tidy(tag)) == label
+    }
+  }
+
+  claim every other: Text {
+    other == tidy(tag) or label_of(self, other) == label_of(old self, other)
+  }
+
   tidied = read_tag(tag)
   if label.is_blank() { @labels.swap_remove(tidied) } else { @labels[tidied] = label }
 }
