@@ -21,8 +21,8 @@ import ./sparse { Sparse }
 import ./spelling { tidy }
 import ./spoilers { Spoilers }
 import ./tally {
-  Counts, Tally, are_in_order, count, groups_of, is_shown_name, is_spoiler, label_of, spoilers_of,
-  voters,
+  Counts, Tally, are_in_order, count, differ_only_in_labels, groups_of, is_shown_name, is_spoiler,
+  label_of, labels_are_not_counted, spoilers_of, voters,
 }
 import ./tree { Tree, is_table_of }
 import ./weighting { weigh }
@@ -217,6 +217,18 @@ pub fn Moods.find(tally: Tally, options: Options = Options {}) -> Moods fails Pr
 
   groups = groups_of(tally)
   Moods { tags, fit: found.fit, groups, mixtures, theme_names, shelf, percents, tree }
+}
+
+// Labels change nothing in a result but the themes' names.
+pub proof fn labels_change_only_names(tally: Tally, relabeled: Tally, options: Options) {
+  require differ_only_in_labels(tally, relabeled)
+  claim if Moods.find(tally, options) returns found {
+    if Moods.find(relabeled, options) returns other {
+      identical(found, Moods { ..other, theme_names: found.theme_names })
+    }
+  }
+
+  labels_are_not_counted(tally, relabeled, options.min_books)
 }
 
 // Returns the factors and each book's fit. The weighted table is freed before the shelf is made.

@@ -230,6 +230,10 @@ pub fn Tally.label(edit self, tag: Str, label: Str) fails BlankTag {
 
 pub fn label_of(tally: Tally, tag: Str) -> Text? { tally.labels.get(tag) }
 
+pub spec fn differ_only_in_labels(tally: Tally, other: Tally) -> Bool {
+  identical(tally, Tally { ..other, labels: tally.labels })
+}
+
 pub fn groups_of(tally: Tally) -> read Groups { tally.groups }
 
 pub spec fn are_grouped(tally: Tally, tag: Text, other: Text) -> Bool {
@@ -377,4 +381,9 @@ fn widespread(totals: Totals, min_books: Int) -> List<u32> {
   List
     .filled_by(totals.column_count, column => u32(column))
     .filter(column => books[column] >= min_books)
+}
+
+pub proof fn labels_are_not_counted(tally: Tally, relabeled: Tally, min_books: Int) {
+  require differ_only_in_labels(tally, relabeled)
+  claim identical(count(tally, min_books), count(relabeled, min_books))
 }
