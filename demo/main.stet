@@ -51,6 +51,8 @@ fn read_shelves() -> Tally {
   tally.merge("cosy", "cozy")
   tally.merge("tbr", "to read")
   tally.ignore("to read")
+
+  tally.label("gloom", "Tearjerkers")
   tally
 }
 

@@ -9,10 +9,10 @@ mystery, detective, whodunit, twisty, dark
 romance, slow burn, banter, funny, witty
   Emma; Book Lovers; Pride and Prejudice
 
-The Road: 93% gloom & bleak, 7% sea & adventure
+The Road: 93% Tearjerkers, 7% sea & adventure
   Is it also: classic, romance, sea?
 
 Like The Road, less gloom, more adventure:
-  The Call of the Wild: 53% gloom & bleak, 45% sea & adventure, 2% cozy & wholesome
-  The Terror: 50% gloom & bleak, 49% sea & adventure, 1% mystery & detective
-  Where the Red Fern Grows: 59% gloom & bleak, 33% cozy & wholesome, 8% sea & adventure
+  The Call of the Wild: 53% Tearjerkers, 45% sea & adventure, 2% cozy & wholesome
+  The Terror: 50% Tearjerkers, 49% sea & adventure, 1% mystery & detective
+  Where the Red Fern Grows: 59% Tearjerkers, 33% cozy & wholesome, 8% sea & adventure
