@@ -42,7 +42,8 @@ That prints:
 | `tally.mark_spoiler(tag)` | Hides a tag on every book, as Spoilers below says. |
 | `tally.merge(tag, into)`, `tally.separate(tag)` | Makes two tags count as one, or undoes that. |
 | `tally.ignore(tag)`, `tally.stop_ignoring(tag)` | Leaves out a tag that isn't a mood, or brings it back. |
-| `Moods.find(tally, options)` | Finds the themes, 8 by default. The result is a snapshot, so **find them again after you mark a spoiler**, or add, merge or ignore tags. |
+| `tally.label(tag, label)` | Names the theme that a tag leads in your own words, as Labels below says. |
+| `Moods.find(tally, options)` | Finds the themes, 8 by default. The result is a snapshot, so **find them again after you mark a spoiler**, or add, merge, ignore or label tags. |
 | `found.themes(tag_count, book_count)` | Lists each theme's leading tags and books. |
 | `found.shares(book)`, `found.profiles()` | Gives one book's or every book's whole percent of each theme. |
 | `found.describe(book)` | Puts those shares into words. |
@@ -77,11 +78,23 @@ The rule has two limits:
 
 ## Themes' names
 
-The themes are named in order, largest first. A name is the leading tag, " & ", and the heaviest other tag that has at least 1% of the leader's weight and makes an allowed name. A name isn't allowed if it would be a spoiler when typed as a tag, or has the same two tags as an earlier name, in either order.
+The themes get their usual names in order, largest first. A name is the leading tag, " & ", and the heaviest other tag that has at least 1% of the leader's weight and makes an allowed name. A name isn't allowed if it would be a spoiler when typed as a tag, or has the same two tags as an earlier name, in either order.
 
 If no tag will do, the name is the leading tag alone. **Only such names may repeat,** so tell themes apart by their numbers. A tag that's passed over for the name stays in the theme's list of tags.
 
 **Each name is judged by itself.** With "the dog dies" marked, a book could still be "60% the dog, 40% dies", and a theme's list of tags can have "the dog" and then "dies".
+
+## Labels
+
+After `tally.label("gloom", "Tearjerkers")`, a book that was "93% gloom & bleak" is "93% Tearjerkers", and `found.themes()` has that name too. A label changes nothing else. It isn't a tag, so it's never listed or suggested as one, and requests don't take it.
+
+The tag is read as `add` reads it, and needn't have been used yet. A blank tag fails with `BlankTag`, and nothing changes. The label is kept just as you typed it, and replaces the tag's old one. One that's empty or all white space removes it. Labels take effect at the next find, and earlier results keep their names.
+
+The themes first get their usual names. Then, largest first, a theme whose leading tag has a label takes it as its whole name. It keeps its usual name instead if:
+- another theme has exactly that name by then. So of two themes that one tag leads, only one gets its label.
+- **the label would be a spoiler if it were typed as a tag,** as "The Dog Dies!" is once "the dog dies" is marked, and "Spoiler-Free Reads" always is. The label is kept, and is used again if it stops being one. Like a tag, it's judged as a whole, so that mark doesn't hide "Books Where the Dog Dies".
+
+A label stays with its own tag. A group uses only the label of the tag that names it, and the others' come back when they're separated. A label on a tag that leads no theme does nothing.
 
 ## Spoilers
 
@@ -93,7 +106,7 @@ If a tag that's been merged is a spoiler, every tag in its group counts as marke
 
 ## The demo
 
-demo/ finds five themes in 45 well-known books, with made-up readers. It merges "cosy" into "cozy" and "tbr" into "to read", and ignores "to read", which is all that fifteen of the books have.
+demo/ finds five themes in 45 well-known books, with made-up readers. It merges "cosy" into "cozy" and "tbr" into "to read", and ignores "to read", which is all that fifteen of the books have. It labels "gloom" as "Tearjerkers".
 
     stet build demo/main.stet -o tmp/demo
     tmp/demo
@@ -130,7 +143,7 @@ The search finds a good fit, and not always the best. With dozens of themes, two
 
 ## What's proved
 
-These hold for every call that returns. The rules that span several calls are in proved.stet.
+These hold for every call that returns. The rules that span several calls are in proved.stet, apart from the one that compares two finds, which is in src/model.stet.
 
 **Counting**
 - A member's tag on a book is counted the first time and never again, whatever was added in between, going by its tidy spelling. No new tag is refused, unless its tidy spelling is empty, and no vote is lost or made up. Which spellings tidy alike is only tested.
@@ -141,6 +154,11 @@ These hold for every call that returns. The rules that span several calls are in
 - Those four fail only for a blank tag, and then change nothing. None of them adds or loses a vote or a real mark.
 - Each of `found.tags` is a group's name, and no tag of that group is ignored. A result has the groups that the tally had at the find.
 
+**Labels**
+- `label` stores the text exactly as it's given, or removes the tag's label if the text is blank. It fails only for a blank tag, and then changes nothing. It changes nothing else in the tally, and no other call changes a label.
+- If two tallies differ only in their labels, the results that are found from them differ only in the themes' names. That labels don't make a find fail, and that suggestions and requests take no notice of the names, are only tested.
+- Each theme in turn takes the label that was picked for it, unless that's a spoiler or a theme's name by then. That it's the leading tag's label that's picked is only tested.
+
 **Shares**
 - Shares are never negative and total exactly 100, for every profiled book. `shares` and `profiles` never panic, and `shares`, `describe` and `suggest_tags` answer for just the books that `profiles` lists.
 - Rounding moves each share by less than one point, going by nine digits of the book's weights. `Shares.of` does the same, exactly. Which themes get the spare points, and that each title gets its own row of weights, are only tested.
@@ -149,7 +167,7 @@ These hold for every call that returns. The rules that span several calls are in
 **Spoilers and suggestions**
 - A tag that was marked when the themes were found, or has a marked tag's letters and digits, or has "spoiler" in its own, is never among `found.tags`, a theme's leading tags or the suggestions. Picking out the letters and digits, and the rule for emoji such as ™, are only tested.
 - Nor is a tag that's merged with such a spoiler, or that has the letters and digits of one that is. If any merged tag is hidden, its whole group counts as marked, however many groups the spoiler passed through. That no more is hidden than this calls for is only tested.
-- A theme's name is one or two of `found.tags`. Unless it's one of those tags, its tidy spelling isn't a spoiler in any of those ways, and no earlier theme has the same name. That it has the theme's leading tag and the heaviest that's allowed, and isn't an earlier name's two tags the other way round, are only tested.
+- A theme's name is one or two of `found.tags`, or the label of one. Unless it's one of those tags, its tidy spelling isn't a spoiler in any of those ways, and no earlier theme has the same name. That a usual name has the theme's leading tag and the heaviest that's allowed, and isn't an earlier name's two tags the other way round, are only tested.
 - A description has nothing but each of the book's shares, once, with its theme's name.
 - A book is never offered a group if any member had given it one of the group's tags when the themes were found. That it's offered the likeliest of the rest is only tested.
 
@@ -168,10 +186,11 @@ These hold for every call that returns. The rules that span several calls are in
 - Each update matches a plain F64 version (src/plain.tests) within 1/10,000 of the row's largest weight, on random tables and through the rounds of the searches that `Moods.find` runs, including ones with themes to spare. That needs the themes to be on one scale, so a search rescales them when they drift apart. A tag on up to five million books is tested too. The products match a plain version exactly.
 - Suggestions agree with a plain version that tries every tag. With a bar of 0, the day's answers are the same as before the package was tuned (test/day.sh), and `browse` and `nearest` agree with plain versions on a whole day's books (test/plain_day.sh).
 - After any drawn run of merges, ignores, their undoing and marks, the themes, shares and suggestions are exactly those for members who typed each group's name, and never gave an ignored or hidden tag (tests/retyping.tests). The themes and shares are compared on a whole day with 10,000 merges too (test/merged_day.sh).
+- With drawn labels among those steps, the names are those that a plain version of the rule gives, and the answers to requests are as they'd be without labels.
 - No tag is named, listed or suggested for a mere trace of weight.
 - The themes that a made-up community was built from are found again.
 - Repeats, spoilers, the order of the tags and the number of cores don't change the fit.
 - A spoiler stays hidden with any of Unicode's spaces, punctuation or emoji in or around it, and in capitals. A mark hides no other words.
 - A tag counts once inside tildes, or any of Unicode's punctuation or invisible characters. A tag that's shown is the same tag when it's typed back, with any one of Unicode's characters in it (test/typed_back.stet).
 
-Other indexes and sums are checked at run time. Apart from the calls named above, the package isn't proved free of panics, so that `add`, `merge`, `find`, `describe` and `browse` return at all is only tested.
+Other indexes and sums are checked at run time. Apart from the calls named above, the package isn't proved free of panics, so that `add`, `merge`, `label`, `find`, `describe` and `browse` return at all is only tested.

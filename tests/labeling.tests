@@ -134,7 +134,7 @@ test "a label that's hidden by a merge comes back when the tags are separated" {
 }
 
 test "a label that's no spoiler is used, whatever is marked or ignored" {
-  label = each("???", "Dog Stories™", "💀 😭", "To Read")
+  label = each("???", "Dog Stories™", "Books Where the Dog Dies", "💀 😭", "To Read")
   var tally = cozy_and_gloomy()
   for mark in ["the dog dies", "💀", "", "?!"] { tally.mark_spoiler(mark) }
   tally.ignore("to read")
