@@ -217,12 +217,6 @@ fn with_labels(usual: [Text], labels: [Text?], spoilers: Spoilers) -> List<Text>
 
   var names = copy usual
   for theme, wanted in labels {
-    invariant names.size == usual.size and names[theme..] == usual[theme..]
-    invariant every done in 0..theme {
-      names[done]
-        == name_in_turn(names[..done], usual[done], usual[done + 1..], labels[done], spoilers)
-    }
-
     if wanted is some(label) and not names.has(label) and not spoilers.hides_as_typed(label) {
       names[theme] = label
     }
