@@ -143,41 +143,48 @@ The search finds a good fit, and not always the best. With dozens of themes, two
 
 ## What's proved
 
-These hold for every call that returns. The rules that span several calls are in proved.stet, apart from the one that compares two finds, which is in src/model.stet.
+These hold for every call that returns. Two gaps are shared by many of them:
+- They go by a tag's tidy spelling, and spoilers by its letters and digits. Working those out, and the rule for emoji such as ™, are only tested.
+- None says that the themes are good ones, or that any book gets a profile. That's only tested, and REVIEWS.md has cases where a whole genre gets no theme.
+
+The rules that span several calls are in proved.stet, apart from the one that compares two finds, which is in src/model.stet.
 
 **Counting**
-- A member's tag on a book is counted the first time and never again, whatever was added in between, going by its tidy spelling. No new tag is refused, unless its tidy spelling is empty, and no vote is lost or made up. Which spellings tidy alike is only tested.
-- Each number in the table that's weighted and factored is how many different members gave that book any tag of that group, and every book with one of its groups is in it. That it has all the groups that `min_books` allows is only tested.
+- A member's tag on a book is counted the first time and never again, whatever was added in between. No new tag is refused unless it's blank, and no vote is lost or made up.
+- The themes are found from a table of books and groups. Each number in it is how many different members gave that book any tag of that group, and it has every book with one of those groups. That it has just the groups that `min_books` allows, and how the numbers are then weighted, are only tested.
 
 **Merging and ignoring**
-- `merge` and `separate` change the groups and their names just as the table above says, and no other call changes them. `ignore` adds just its own tag to those that are ignored, and `stop_ignoring` removes just its group's.
-- Those four fail only for a blank tag, and then change nothing. None of them adds or loses a vote or a real mark.
+- `merge` and `separate` change the groups and their names just as their table above says, and no other call changes them. `ignore` adds just its own tag to those that are ignored, and `stop_ignoring` removes just its group's.
+- Those four fail only for a blank tag, and then change nothing. None of them adds or loses a vote, or a mark that `mark_spoiler` made.
 - Each of `found.tags` is a group's name, and no tag of that group is ignored. A result has the groups that the tally had at the find.
 
 **Labels**
 - `label` stores the text exactly as it's given, or removes the tag's label if the text is blank. It fails only for a blank tag, and then changes nothing. It changes nothing else in the tally, and no other call changes a label.
 - If two tallies differ only in their labels, the results that are found from them differ only in the themes' names. That labels don't make a find fail, and that suggestions and requests take no notice of the names, are only tested.
-- Each theme in turn takes the label that was picked for it, unless that's a spoiler or a theme's name by then. That it's the leading tag's label that's picked is only tested.
+- Each theme in turn takes its leading tag's label, unless that's a spoiler or a theme's name by then. Of this, it's proved that a find shows no label that's a spoiler or a repeat, as the rule for names below says. That an allowed label does appear, and on the right theme, is only tested.
 
 **Shares**
 - Shares are never negative and total exactly 100, for every profiled book. `shares` and `profiles` never panic, and `shares`, `describe` and `suggest_tags` answer for just the books that `profiles` lists.
 - Rounding moves each share by less than one point, going by nine digits of the book's weights. `Shares.of` does the same, exactly. Which themes get the spare points, and that each title gets its own row of weights, are only tested.
-- No book has a profile if the fit that was measured for it is under the bar. Measuring the fit, that the books over the bar do get profiles, and that the bar changes nothing else, are only tested.
+- No book has a profile if the fit that was measured for it is under the bar. Measuring the fit, and that the bar changes nothing else, are only tested.
 
 **Spoilers and suggestions**
-- A tag that was marked when the themes were found, or has a marked tag's letters and digits, or has "spoiler" in its own, is never among `found.tags`, a theme's leading tags or the suggestions. Picking out the letters and digits, and the rule for emoji such as ™, are only tested.
+- A tag that was marked when the themes were found, or has a marked tag's letters and digits, or has "spoiler" in its own, is never among `found.tags`, a theme's leading tags or the suggestions.
 - Nor is a tag that's merged with such a spoiler, or that has the letters and digits of one that is. If any merged tag is hidden, its whole group counts as marked, however many groups the spoiler passed through. That no more is hidden than this calls for is only tested.
-- A theme's name is one or two of `found.tags`, or the label of one. Unless it's one of those tags, its tidy spelling isn't a spoiler in any of those ways, and no earlier theme has the same name. That a usual name has the theme's leading tag and the heaviest that's allowed, and isn't an earlier name's two tags the other way round, are only tested.
+- A theme's name is one or two of `found.tags`, or the label of one. No name is a spoiler in any of those ways, and two themes share a name only if it's a single tag. Which tags are picked for a name, and that it isn't an earlier name's two tags the other way round, are only tested.
 - A description has nothing but each of the book's shares, once, with its theme's name.
 - A book is never offered a group if any member had given it one of the group's tags when the themes were found. That it's offered the likeliest of the rest is only tested.
 
 **Browsing**
 - No answer from `browse` is the starting book. Going by the shares, each has more of every tag in `more`. It has less of every tag in `less`, or the same if the starting book had hardly any.
-- The answers are the nearest books that go the right way by the margin in NOTES.md, in order, and there are fewer than `count` only if no other book does. `nearest` misses none either.
-- A request is only refused for a book with no profile, or a tag whose group has no weight in any theme. `nearest` refuses just the mixtures that don't have a share for each theme. Working out a tag's weights in the themes is only tested.
+- Of the books that go the right way by the margin in NOTES.md, `browse` gives the nearest to what was asked for, in order. It gives fewer than `count` only if there are no more. `nearest` likewise gives the books nearest to its mixture. That the more tagged book wins a tie is only tested.
+- A request is only refused for a book with no profile, or a tag whose group has no weight in any theme. `nearest` refuses just the mixtures that don't have a share for each theme.
+- These rules go by how each tag is divided among the themes. Working that out, and mixing tags by `blend`, are only tested.
 
 **Updates**
-- An update never panics, so every index in it and in its matrix products is in range. That rests on the plan of the products, whose layout is checked at run time, once, when it's made.
+
+The search updates two *factors* in turn: the books' weights in the themes, and the tags'.
+- An update never panics, so every index in it and in its matrix products is in range. That rests on the layout of the products, which is checked at run time, once for each find.
 - Before each update, the step that rescales the themes has just run on the same two factors. That it brings them to one scale is only tested.
 - If the weighted table's numbers are from 0 to 1, the factors stay finite and not negative through the whole search. They're finite because an update caps them at 10^15, a million times what a search should reach. That the table's numbers are in that range is only tested.
 
@@ -187,7 +194,7 @@ These hold for every call that returns. The rules that span several calls are in
 - Suggestions agree with a plain version that tries every tag. With a bar of 0, the day's answers are the same as before the package was tuned (test/day.sh), and `browse` and `nearest` agree with plain versions on a whole day's books (test/plain_day.sh).
 - After any drawn run of merges, ignores, their undoing and marks, the themes, shares and suggestions are exactly those for members who typed each group's name, and never gave an ignored or hidden tag (tests/retyping.tests). The themes and shares are compared on a whole day with 10,000 merges too (test/merged_day.sh).
 - With drawn labels among those steps, the names are those that a plain version of the rule gives, and the answers to requests are as they'd be without labels.
-- No tag is named, listed or suggested for a mere trace of weight.
+- No tag is named, listed or suggested for a mere trace of weight, as NOTES.md defines that. A faint tag can still be listed or suggested, if no other theme has much more of it.
 - The themes that a made-up community was built from are found again.
 - Repeats, spoilers, the order of the tags and the number of cores don't change the fit.
 - A spoiler stays hidden with any of Unicode's spaces, punctuation or emoji in or around it, and in capitals. A mark hides no other words.
