@@ -43,3 +43,71 @@ All of it went through a caller that isn't committed.
 - The demo, with an ignored book, a label and a spoiler as requests, and a missing argument.
 
 I read the tests that compare each update with the plain version, and didn't compare any more myself.
+
+## 2027-01-08, at e9f5633
+
+Three more bugs were found, and the one above is still open. Options are the defaults unless given. One member gives each tag, unless there's a count.
+
+### Bug 1: stray tags outweigh thousands of members, so the most popular books are described wrongly
+
+**Input A.** For N from 0 to 99, "Cozy N" has "cozy", and "Gloom N" has "gloom" and the twenty tags "sad 1" to "sad 20". 10,000 members give "Hit" the tag "cozy". Then one member gives it those twenty tags. Ask for two themes.
+- **Right:** "Hit" is all or nearly all cozy, as it was before that member came. 99.8% of its votes say so.
+- **Seen:** "60% gloom & sad 1, 40% cozy", on each of seeds 0 to 99. The five books most like it are all gloomy, and it's offered "gloom".
+
+**Input B.** For N from 0 to 999, "Cozy N" has "cozy" and "Gloom N" has "gloom". 10,000 members give "Hit" "cozy", and 10,000 give "Sob" "gloom". For each N, one member puts "shelf N" on both of those books.
+- **Right:** "Hit" is mostly cozy and "Sob" mostly gloomy. That's 91% of each one's votes, and no other tag has more than one.
+- **Seen:** with two themes, both fail with `:no_profile`. With the default eight, both are "100% shelf 0 & shelf 1".
+
+**Input C** is the benchmark day (`make_day 1 30`), with 24 themes and no marks. Its most tagged book, "toba", has 419,820 votes: 42% for one genre's tags, 20% for a second's, and at most 1% for any other's.
+- **Right:** its main genre, "laba toba & gaba toba", leads by far.
+- **Seen:** that theme gets 7%, and genres that the book has nothing to do with get 3% or 4% each. With 32 themes, no theme gets over 6%.
+
+The more a book is tagged, the worse it gets, though all the day's books are drawn alike. These are medians, for books whose main genre has a theme of its own:
+
+| Rank by votes | Main genre's part of the votes | Its share |
+|-|-|-|
+| 1 to 100 | 46% | 12% |
+| 301 to 1,000 | 48% | 25% |
+| 3,001 to 10,000 | 50% | 44% |
+| 10,001 to 30,000 | 51% | 53% |
+
+**Why it's wrong.** SPEC.md has untidy tags describe each book by a few themes, and these are the books that members will look up most. README.md says that weighting keeps bestsellers from taking over the themes, and warns that a *thinly* tagged book may have no profile. Nothing says that a well tagged one loses its own mood, or that one member can overrule 10,000.
+
+### Bug 2: "less gloom" can return the gloomiest books
+
+**Input.** For N from 0 to 99, "Sad N" has "gloom" from 50 members and each of "sad 1" to "sad 20" from one, and "Quest N" has "adventure" from five and "gloom" from two. "Cozy 0" to "Cozy 299" have "cozy" from five. The three true themes are found, and fit exactly: "Sad 0" is "100% gloom & sad 1", and "Quest 0" is "100% adventure & gloom".
+
+| Request | Right | Seen, on each of seeds 0 to 99 |
+|-|-|-|
+| "Quest 0" with less gloom | Cozy books | Five Sad books |
+| "Sad 0" with less gloom and more adventure | Quest books | No answers |
+| "Sad 0" with more gloom | No answers | Five Quest books |
+| `nearest` to a blend of just "gloom" | Sad books | Five Quest books |
+
+**Why it's wrong.** The second row is SPEC.md's own example, and rule 5 says that an answer "never has more gloom". A Sad book has more by count (50 to 2), by its part of the votes (71% to 29%) and by its description. The answers do follow NOTES.md's formula, since `tag_shares("gloom")` gives the adventure theme 65% and the gloom theme 35%. I count it anyway, since a reader who avoids gloom is sent to books described as 100% gloom. The claims on `browse` go by those same shares, so they can't see it.
+
+### Bug 3: an update of a real search can miss its tolerance
+
+**Input.** "A 1" to "A 100" have "horror", "B 1" and "B 2" have "romance", "C 1" to "C 3" have "space", "D 1" to "D 100" have "cozy" and "space", and "E 1" and "E 2" have "cozy". Every book also has "to read". Ask for three themes.
+- **Right:** each update is within NOTES.md's tolerance of the plain version, as SPEC.md and rule 4 say.
+- **Seen:** in the 92nd update, a weight of "romance" is 1.5675e-7 where the plain version has 1.5264e-7. That's 4.1e-9 out, and 2.0e-9 is allowed. `expect_plain_search` in src/factoring.tests fails on this input, and 41 of seeds 0 to 99 miss the tolerance.
+
+It also happened in 175 of 5,000 drawn communities with genres of very uneven sizes, by up to 3.5 times the tolerance. Rows with a weight over 0.001 always passed, and I saw no wrong answer come of it, so it's the least of the three.
+
+### For the owner to decide
+
+The documents allow each of these, but they could hurt a user. I saw each one.
+
+1. **One member's private tag can become a theme,** since `min_books` counts books and not members. With 100 cozy and 100 gloomy books, each tagged so by 50 members, one member puts "lent to my mother" on three cozy ones. Everyone then sees "51% lent to my mother, 49% cozy".
+2. **"Less" can give a book that more members gave the tag.** In the demo, "A Little Life" with less gloom is answered first by "The Road", which two members call gloomy to its one. NOTES.md says that requests go by themes, but README.md hardly warns of it.
+3. **"Largest first" counts books that have no profile.** A cozy theme with 20 profiled books came before a gloomy one with 30, thanks to 40 books under the bar. So it also won a label that both wanted.
+
+### What else I tried, with nothing wrong
+
+All of it went through callers that aren't committed.
+- Every update of whole searches against a plain version, on 11,200 other drawn tables, on a tenth of a day with up to 40 themes, and on a hundredth with up to 150.
+- A tenth of a day on one to four cores, and added in reverse. The themes and shares were the same.
+- Tags of 160,000 stacked accents, flags, joined emoji, open brackets or ligatures. The time grew in proportion, to half a second at most.
+- README.md's example, in a new project that gets the package by `stet add`.
+
+I left spoilers, merges and the spelling of tags to the review above.
