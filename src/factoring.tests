@@ -86,6 +86,25 @@ test "each update matches on small shelves, with up to a theme for each tag" (se
   }
 }
 
+// Each genre has a number of books and their tags. Every book also has "to read".
+fn genre_counts(genres: [(Int, Text)]) -> Sparse<u32> {
+  var tags = Tally()
+  for genre, (books, words) in genres {
+    for book in 1..=books {
+      for tag in "{words} to-read".words() { tags.add("ann", "genre {genre} book {book}", tag) }
+    }
+  }
+
+  tally.count(tags, 2).members
+}
+
+test "each update matches for two genres of a hundred books beside three tiny ones" {
+  set_time_limit(120s)
+  members =
+    genre_counts([(100, "horror"), (2, "romance"), (3, "space"), (100, "cozy space"), (2, "cozy")])
+  for seed in 0..100 { expect_plain_search(members, Options { themes: 3, seed }) }
+}
+
 test "a search ends with its themes on one scale, even a theme that had nothing to do" {
   found = factorize(weigh(two_theme_counts()), Options {
     seed: each(0..8),
