@@ -105,6 +105,20 @@ test "each update matches for two genres of a hundred books beside three tiny on
   for seed in 0..100 { expect_plain_search(members, Options { themes: 3, seed }) }
 }
 
+// A few large genres have one tag or two, and each tag also has a tiny genre of its own.
+test "each update matches for any genres of very uneven sizes" (seed: u32) {
+  var rng = random.new(seed)
+  for _ in 0..5 {
+    large = List.filled_by(rng.between(1, 3), _ => {
+      (rng.between(50, 300), "{rng.below(4)} {rng.below(4)}")
+    })
+
+    tiny = List.filled_by(5, tag => (rng.between(2, 3), "{tag}"))
+    options = Options { themes: large.size + rng.below(3), seed }
+    expect_plain_search(genre_counts(large + tiny), options)
+  }
+}
+
 test "a search ends with its themes on one scale, even a theme that had nothing to do" {
   found = factorize(weigh(two_theme_counts()), Options {
     seed: each(0..8),

@@ -156,3 +156,24 @@ test "an update matches, however far apart its themes' scales were" (seed: u32, 
   _ = updater.update(edit target, Plan(table.transposed()), fixed)
   plain.expect_close(plain.of_factor(target), plain.updated(before, dense, dense_fixed), before)
 }
+
+// The themes' scales may be as far apart as `balance` allows.
+test "an update matches, however faint a row is" (seed: u32, themes: Themes) {
+  var rng = random.new(seed), table = Sparse<F32>(40)
+  var target = random_factor(edit rng, 40, themes), fixed = random_factor(edit rng, 40, themes)
+  for theme in 0..themes {
+    scale = F32(2).powi(-rng.below(5))
+    for row in 0..40 { fixed.at(row, theme) *= scale }
+  }
+
+  for row in 0..40 {
+    faintness = F32(2).powi(-row)
+    cells = random_table(edit rng, 1, 40, 0.5).cells
+    table.push_row(cells.map(cell => Cell { ..cell, value: cell.value * faintness }))
+    for theme in 0..themes { target.at(row, theme) *= faintness }
+  }
+
+  var updater = Updater(fixed)
+  updater.balance(edit target, edit fixed)
+  expect_plain_result(target, table, fixed)
+}
