@@ -105,6 +105,20 @@ test "each update matches for two genres of a hundred books beside three tiny on
   for seed in 0..100 { expect_plain_search(members, Options { themes: 3, seed }) }
 }
 
+test "each update matches when themes on different scales have nearly the same books" {
+  var tags = Tally()
+  for genre, members in [9, 9, 6] {
+    for book in 0..100 {
+      title = "genre {genre} book {book}"
+      for member in 0..members { tags.add("member {member}", title, "tea") }
+      if genre == 1 { tags.add("ann", title, "cozy") }
+      tags.add("ann", title, "to read")
+    }
+  }
+
+  expect_plain_search(tally.count(tags, 2).members, Options { themes: 3, seed: 4921 })
+}
+
 // A few large genres have one tag or two, and each tag also has a tiny genre of its own.
 test "each update matches for any genres of very uneven sizes" (seed: u32) {
   var rng = random.new(seed)
