@@ -14,7 +14,7 @@ fn made_up_counts(seed: Int) -> Sparse<u32> {
 
 fn expect_one_scale(factor: plain.Matrix) {
   squares = List.filled_by(factor[0].size, theme => factor.sum(row => row[theme] * row[theme]))
-  expect squares.all(square => square == 0.0 or squares.all(other => other <= 1025.0 * square))
+  expect squares.all(square => square == 0.0 or squares.all(other => other <= 16.1 * square))
 }
 
 // Checks each update of the real searches, which take the books and the tags in turn.

@@ -70,7 +70,7 @@ pub fn Updater.new(fixed: Factor) -> Updater {
 
 // An update divides by each theme's sum of squares in `fixed`, so one that's far below the others
 // would magnify their rounding errors. They may differ by up to this ratio.
-const widest_spread: F32 = 1024.0
+const widest_spread: F32 = 16.0
 
 // Comes before each update. If the themes' scales in `fixed` have drifted apart, it brings them all
 // near 1, and scales `target` the other way, which leaves their product as it was.
@@ -292,16 +292,12 @@ inline fn shuffled(rows: [[F32; wide]; lanes]) -> [[F32; wide]; lanes] {
 
 // Sets each theme's weight in turn, and returns how much each lane's squared error fell.
 simd fn sweep(edit weights: [Strip], products: [Strip], gram: [F32]) -> Strip {
-  spec were_weights = are_turned_weights(old weights)
-
   require products.size >= weights.size, gram.size == weights.size * weights.size
   claim never panics
-  claim if were_weights { are_turned_weights(weights) }
+  claim are_turned_weights(weights)
 
   var gains = [[F32(0); wide]; vectors]
   for theme in 0..weights.size {
-    invariant if were_weights { are_turned_weights(weights) }
-
     overlaps = gram.chunk(theme, weights.size)
     square = overlaps[theme]
 
@@ -319,12 +315,25 @@ simd fn sweep(edit weights: [Strip], products: [Strip], gram: [F32]) -> Strip {
       var after = [F32(0); wide]
       for k in 0..wide {
         best = (product[k] - others[i][k]) / square
-        after[k] = as_weight(best)
+        after[k] = if best > 0.0 { best } else { 0.0 }
         gains[i][k] += square * (before[k] - after[k]) * (before[k] + after[k] - 2.0 * best)
       }
 
       weights[theme][i] = after
     }
+  }
+
+  // Tiny weights only become zero now. Any sooner, and a later theme would make up for them, by
+  // many times as much if it's on a smaller scale.
+  for theme in 0..weights.size {
+    invariant are_turned_weights(weights[..theme])
+
+    var strip = weights[theme]
+    for i in 0..vectors {
+      for k in 0..wide { strip[i][k] = as_weight(strip[i][k]) }
+    }
+
+    weights[theme] = strip
   }
 
   gains

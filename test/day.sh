@@ -1,6 +1,6 @@
 #!/bin/sh
-# Runs made-up days through the built package. The hashes of their answers were recorded before the
-# package was tuned, when it had no bar for a book's fit. The last day has the default bar.
+# Runs made-up days through the built package. The hashes of their answers are recorded, so that
+# no change to them goes unnoticed. Only the last day has a bar for a book's fit.
 set -e
 stet build bench/make_day.stet -o tmp/test-make-day >/dev/null
 stet build bench/day.stet -o tmp/test-day >/dev/null
