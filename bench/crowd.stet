@@ -48,6 +48,22 @@ fn Crowd.any_tag(self, edit rng: random.Rng, genres: [Int; 2]) -> Int {
   general + genre + @genres * skewed(edit rng, @tags / @genres, 1.6)
 }
 
+// The genre that a tag was dealt to, or none for one of the first few.
+pub fn Crowd.genre_of(self, tag: Int) -> Int? {
+  general = @tags % @genres
+  if tag < general { none } else { (tag - general) % @genres }
+}
+
+// Gives each way that a tag is typed the tag's number. The first way is its tidy spelling.
+pub fn Crowd.tag_numbers(self) -> Map<Text, Int> {
+  var numbers = Map<Text, Int>()
+  for tag in 0..@tags {
+    for way in 0..4 { numbers[typed(tag, way)] = tag }
+  }
+
+  numbers
+}
+
 // Draws a number under `count`, where the chance of the nth falls as n to the power `-steepness`.
 fn skewed(edit rng: random.Rng, count: Int, steepness: F64) -> Int {
   power = 1.0 - steepness

@@ -17,11 +17,7 @@ fn main() -> u8 {
   pattern = Pattern.from_name("{word}") else return usage()
 
   day = Crowd.of(1)
-  var numbers = Map<Text, Int>()
-  for tag in 0..day.tags {
-    for way in 0..4 { numbers[typed(tag, way)] = tag }
-  }
-
+  numbers = day.tag_numbers()
   var tally = Tally(), retyped = Tally()
   day.tag_books(1, (member, book, tag) => {
     tally.add(member, book, tag)

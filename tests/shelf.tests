@@ -68,3 +68,24 @@ pub fn tally_of(taggings: [Tagging]) -> Tally {
 
   tally
 }
+
+// Has `members` members give the book a tag.
+pub fn vote(edit tally: Tally, book: Str, tag: Str, members: Int = 1) {
+  for member in 0..members { tally.add("member {member}", book, tag) }
+}
+
+// Has one member give the book the twenty tags "sad 1" to "sad 20".
+pub fn add_sad_tags(edit tally: Tally, book: Str) {
+  for tag in 1..=20 { tally.add("ann", book, "sad {tag}") }
+}
+
+// A book's share of the themes that a tag leads.
+pub fn share_led_by(found: Moods, book: Str, tag: Str) -> Int {
+  shares = found.shares(book) else return 0
+  var total = 0
+  for number, theme in found.themes(1, 0) {
+    if theme.tags[0].tag == tag { total += shares.percents[number] }
+  }
+
+  total
+}
