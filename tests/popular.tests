@@ -1,16 +1,22 @@
 // How the books that many members have tagged are described.
 
 import moods { Moods, Options, Tally }
+import random
 import ./shelf { add_sad_tags, share_led_by, vote }
 
-test "one member's twenty sad tags don't overrule ten thousand who say cozy" {
+fn cozy_and_sad(cozy_books: Int, sad_books: Int) -> Tally {
   var tally = Tally()
-  for book in 0..100 {
-    vote(edit tally, "Cozy {book}", "cozy")
+  for book in 0..cozy_books { vote(edit tally, "Cozy {book}", "cozy") }
+  for book in 0..sad_books {
     vote(edit tally, "Gloom {book}", "gloom")
     add_sad_tags(edit tally, "Gloom {book}")
   }
 
+  tally
+}
+
+test "one member's twenty sad tags don't overrule ten thousand who say cozy" {
+  var tally = cozy_and_sad(100, 100)
   vote(edit tally, "Hit", "cozy", 10_000)
   add_sad_tags(edit tally, "Hit")
   for seed in 0..100 {
@@ -51,4 +57,48 @@ test "ten thousand who mean to read a book don't drown its mood" {
   for seed in 0..100 {
     expect share_led_by(Moods.find(tally, Options { themes: 2, seed }), "New", "cozy") >= least
   }
+}
+
+// The mood may be on few of the books or on nearly all, and there may be themes to spare.
+test "one member never outweighs thousands, however many tags they give" (seed: u32) {
+  var rng = random.new(seed)
+  var tally = cozy_and_sad(rng.between(2, 200), 1 << rng.between(1, 5))
+  vote(edit tally, "Hit", "cozy", rng.between(2000, 4000))
+  if rng.chance(0.5) { add_sad_tags(edit tally, "Hit") }
+  for shelf in 0..(1 << rng.below(13)) {
+    for book in ["Hit", "Other"] { tally.add("ann", book, "shelf {shelf}") }
+  }
+
+  found = Moods.find(tally, Options { themes: rng.between(3, 8), seed })
+  expect share_led_by(found, "Hit", "cozy") >= 90
+}
+
+test "tags that a few in a thousand gave count for very little" (seed: u32) {
+  var rng = random.new(seed)
+  var tally = cozy_and_sad(rng.between(10, 40), 40)
+  members = rng.between(300, 5000)
+  vote(edit tally, "Hit", "cozy", members)
+  for tag in 1..=20 {
+    vote(edit tally, "Hit", "sad {tag}", rng.between(1, members / 300))
+  }
+
+  expect share_led_by(Moods.find(tally, Options { themes: 2, seed }), "Hit", "cozy") >= 90
+}
+
+test "a tag that's on nine books in ten leads no theme, though it has most of the votes" (
+  seed: u32,
+) {
+  var rng = random.new(seed), tally = Tally()
+  for mood in ["cozy", "gloom"] {
+    for book in 0..20 {
+      members = rng.between(1, 3)
+      vote(edit tally, "{mood} {book}", mood, members)
+      if book >= 2 {
+        vote(edit tally, "{mood} {book}", "to read", members * rng.between(1, 40))
+      }
+    }
+  }
+
+  themes = Moods.find(tally, Options { themes: 2, seed }).themes()
+  expect themes.map(theme => theme.tags[0].tag).sorted() == ["cozy", "gloom"]
 }
