@@ -18,6 +18,7 @@
 12. Merging never shows a spoiler, under its own name or another.
 13. A label changes nothing but a theme's name. The themes' order, tags and books, the shares, the suggestions and the answers to requests are all as they'd be without it.
 14. A label isn't a tag. It's never among the tags or the suggestions, and requests don't take it.
+15. One member's tags never outweigh a mood that thousands of members gave the same book.
 
 ## Other rules that a user would notice
 - Tags are compared and shown in a tidy spelling: lower case, with hyphens and underscores as spaces, and without punctuation at the ends. Synonyms and plurals are only merged if I merge them. Members and books are compared exactly.
@@ -34,6 +35,7 @@
 - Only a group of two or more tags counts as marked. A lone tag that's a spoiler hides no other, so a member's "the dog dies™" doesn't hide "#TheDogDiesTM" unless it's been merged.
 - Spoilers are removed before factoring, so they don't shape the themes. Asking for one fails just as asking for an unknown tag does.
 - Unless I ignore it, "to read" is a tag like any other, and becomes a theme if many books have no other.
+- A tag that counts for nothing on a book is still one of its tags, so it isn't suggested, and the book counts toward its `min_books`. Since "to read" might be a mood, one member's tags count for nothing beside a thousand votes for it too, unless I ignore it.
 - If both tags of a merge are blank, the refusal names the first.
 - Themes are numbered largest first. There may be fewer than were asked for, and their numbers can change when they're found again.
 - A name of two tags also mustn't read the same as an earlier name, as "sword" and "sorcery" would after a theme that's named by the one tag "sword & sorcery". Of two tags with the same weight, the earlier by spelling comes first.

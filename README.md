@@ -68,6 +68,14 @@ These read tags as `add` does, and work whether or not anybody has used them yet
 
 When themes are found, a group is one tag, shown only by its name. A member who gave a book several of its tags counts once, and a book counts once toward `min_books`. In a request, any of its tags stands for the group, and a book that has any of them is never offered it.
 
+## How much a tag counts
+
+A tag counts for more on a book the more members gave it, by the logarithm of their number, and the fewer books have it. Every book's weights are then scaled to the same length, so each has the same say in the themes.
+
+**A tag only counts in full if it has the book's quorum.** That's a tenth of the book's most votes for one tag, once each tag's votes are multiplied by the fraction of books that lack it. Below the quorum a tag fades by the square, so with a tenth of it, it keeps a hundredth of its weight. And once 1,000 members have given a book any one tag, a tag that only one member gave it counts for nothing.
+
+So "to read" raises a quorum very little if nearly every book has it. If many books lack it, it can't be told from a mood, and is best ignored.
+
 ## Books with no profile
 
 A book's *fit* is the fraction of its own weighted row of tags that the themes account for, measured as `found.fit.explained` measures the whole table. A book whose fit is under `Options.min_fit` has no profile. It's never described, listed or given as an answer, and asking about it fails with `:no_profile`. The bar is from 0 to 1, and 0.005 by default. It changes no theme, and no other book's shares.
@@ -195,6 +203,7 @@ The search updates two *factors* in turn: the books' weights in the themes, and 
 - After any drawn run of merges, ignores, their undoing and marks, the themes, shares and suggestions are exactly those for members who typed each group's name, and never gave an ignored or hidden tag (tests/retyping.tests). The themes and shares are compared on a whole day with 10,000 merges too (test/merged_day.sh).
 - With drawn labels among those steps, the names are those that a plain version of the rule gives, and the answers to requests are as they'd be without labels.
 - No tag is named, listed or suggested for a mere trace of weight, as NOTES.md defines that. A faint tag can still be listed or suggested, if no other theme has much more of it.
+- One member's tags, up to 4,000 of them, don't outweigh a mood that thousands gave the same book, and "to read" doesn't drown one (tests/popular.tests). The day's hundred most tagged books get a median of at least 30% of their main genre (test/popular_day.sh).
 - The themes that a made-up community was built from are found again.
 - Repeats, spoilers, the order of the tags and the number of cores don't change the fit.
 - A spoiler stays hidden with any of Unicode's spaces, punctuation or emoji in or around it, and in capitals. A mark hides no other words.
