@@ -1,6 +1,6 @@
 import moods { Moods, Options, Problem, Profile, Request, Shares, Tally }
 import /bench/community { Shape }
-import ./shelf { Few, Tagging, made_up, shelve, small_shelf, tally_of }
+import ./shelf { Few, Tagging, made_up, shelve, small_shelf, tally_of, vote }
 
 fn small_moods() -> Moods { Moods.find(small_shelf(), Options { themes: 3 }) }
 
@@ -126,4 +126,36 @@ test "a request may name a tag thousands of times, and ask for any number of boo
 
   expect titles(found.browse(request)) == ["Pirates", "Summit", "Voyage", "Wreck"]
   expect found.browse(Request { ..request, count: 0 }).is_empty()
+}
+
+// "Gloom" leads the Sad books' theme, among many tags, and comes last in the Quest books'.
+fn sad_quest_and_cozy(sad_votes: Int) -> Tally {
+  var tally = Tally()
+  for book in 0..100 {
+    vote(edit tally, "Sad {book}", "gloom", 50)
+    for tag in 1..=20 { vote(edit tally, "Sad {book}", "sad {tag}", sad_votes) }
+    vote(edit tally, "Quest {book}", "adventure", 5)
+    vote(edit tally, "Quest {book}", "gloom", 2)
+  }
+
+  for book in 0..300 { vote(edit tally, "Cozy {book}", "cozy", 5) }
+  tally
+}
+
+fn kinds(profiles: [Profile]) -> Text { profiles.map(each => each.book.cut(' ').0).join(" ") }
+
+test "less gloom leads away from the books whose theme gloom leads" {
+  tally = sad_quest_and_cozy(each(1, 5))
+  for seed in 0..100 {
+    found = Moods.find(tally, Options { seed })
+    expect kinds(found.browse(Request { like: "Quest 0", less: ["gloom"] }))
+      == "Cozy Cozy Cozy Cozy Cozy"
+    expect kinds(found.browse(Request { like: "Sad 0", less: ["gloom"], more: ["adventure"] }))
+      == "Quest Quest Quest Quest Quest"
+    expect kinds(found.browse(Request { like: "Sad 0", more: ["gloom"] })) == ""
+    expect kinds(found.browse(Request { like: "Quest 0", more: ["gloom"] }))
+      == "Sad Sad Sad Sad Sad"
+    expect found.blend([("gloom", 1)]).percents.find_max_by(percent => percent)
+      == found.shares("Sad 0")?.percents.find(100)
+  }
 }
