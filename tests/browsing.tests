@@ -1,4 +1,5 @@
 import moods { Moods, Options, Problem, Profile, Request, Shares, Tally }
+import random
 import /bench/community { Shape }
 import ./shelf { Few, Tagging, made_up, shelve, small_shelf, tally_of, vote }
 
@@ -157,5 +158,32 @@ test "less gloom leads away from the books whose theme gloom leads" {
       == "Sad Sad Sad Sad Sad"
     expect found.blend([("gloom", 1)]).percents.find_max_by(percent => percent)
       == found.shares("Sad 0")?.percents.find(100)
+  }
+}
+
+// Each genre's books have a run of tags, which may be short or long, and overlap the others'.
+fn overlapping_genres(edit rng: random.Rng) -> Tally {
+  var tally = Tally()
+  for genre in 0..rng.between(2, 5) {
+    first = rng.below(4)
+    for tag in first..=first + rng.below(1 << rng.below(6)) {
+      members = rng.between(1, 9)
+      for book in 0..4 {
+        vote(edit tally, "genre {genre} book {book}", "tag {tag}", members)
+      }
+    }
+  }
+
+  tally
+}
+
+test "no theme has more of a tag than one that it leads, but for a point of rounding" (seed: u32) {
+  var rng = random.new(seed)
+  found = Moods.find(overlapping_genres(edit rng), Options { themes: rng.between(2, 5), seed })
+  for number, theme in found.themes() {
+    leader = theme.tags[0].tag
+    for shares in [found.tag_shares(leader), found.blend([(leader, 3)])] {
+      expect shares.percents.all(percent => percent <= shares.percents[number] + 1)
+    }
   }
 }
