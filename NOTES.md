@@ -19,6 +19,7 @@
 13. A label changes nothing but a theme's name. The themes' order, tags and books, the shares, the suggestions and the answers to requests are all as they'd be without it.
 14. A label isn't a tag. It's never among the tags or the suggestions, and requests don't take it.
 15. One member's tags never outweigh a mood that thousands of members gave the same book.
+16. Rounding aside, a theme that "gloom" doesn't lead never counts as gloomier than one that it does, and likewise for every tag.
 
 ## Other rules that a user would notice
 - Tags are compared and shown in a tidy spelling: lower case, with hyphens and underscores as spaces, and without punctuation at the ends. Synonyms and plurals are only merged if I merge them. Members and books are compared exactly.
@@ -46,6 +47,6 @@
 - If no book reaches the bar, the themes are still found, and have no books.
 - A theme doesn't list a tag, or suggest it for its books, if it has only a trace of it. That's under 1% of the weight of the theme's leading tag, and also under 1% of what the tag has in another theme.
 - In rounding, spare points go to the themes that lost the most, and then to the larger theme.
-- "More" and "less" go by a book's themes, so an answer needn't carry the tag itself. How much of a tag a book has is the sum, over the themes, of the book's share times the tag's. That's 100% only if both are wholly in the same theme. The change has to be at least 3 points, however many themes the tag is spread over. A book with 3% or less of an unwanted tag also passes, if that's no more than the starting book has.
+- In a request, how much of a tag a book has is the sum, over the themes, of the book's share times the tag's. That's 100% only if both are wholly in the same theme. The change has to be at least 3 points, however many themes the tag is spread over. A book with 3% or less of an unwanted tag also passes, if that's no more than the starting book has.
 - A request that no book meets, or that contradicts itself, has no answers.
 - Of two books that are equally near, the more tagged comes first, and then the earlier by name.

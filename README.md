@@ -76,6 +76,12 @@ A tag counts for more on a book the more members gave it, by the logarithm of th
 
 So "to read" raises a quorum very little if nearly every book has it. If many books lack it, it can't be told from a mood, and is best ignored.
 
+## More and less of a tag
+
+**A tag is divided among the themes by its weight in each, as a fraction of that theme's leading tag's.** So, rounding aside, a theme that "gloom" leads is at least as gloomy as any other, however many more tags it has. `found.tag_shares("gloom")` gives that division, and `browse` and `blend` go by it.
+
+**Requests go by themes, and not by votes.** An answer to "less gloom" has less of the gloomy themes, but more members may still have tagged it "gloom". An answer to "more" needn't have the tag at all.
+
 ## Books with no profile
 
 A book's *fit* is the fraction of its own weighted row of tags that the themes account for, measured as `found.fit.explained` measures the whole table. A book whose fit is under `Options.min_fit` has no profile. It's never described, listed or given as an answer, and asking about it fails with `:no_profile`. The bar is from 0 to 1, and 0.005 by default. It changes no theme, and no other book's shares.
@@ -187,7 +193,7 @@ The rules that span several calls are in proved.stet, apart from the one that co
 - No answer from `browse` is the starting book. Going by the shares, each has more of every tag in `more`. It has less of every tag in `less`, or the same if the starting book had hardly any.
 - Of the books that go the right way by the margin in NOTES.md, `browse` gives the nearest to what was asked for, in order. It gives fewer than `count` only if there are no more. `nearest` likewise gives the books nearest to its mixture. That the more tagged book wins a tie is only tested.
 - A request is only refused for a book with no profile, or a tag whose group has no weight in any theme. `nearest` refuses just the mixtures that don't have a share for each theme.
-- These rules go by how each tag is divided among the themes. Working that out, and mixing tags by `blend`, are only tested.
+- These rules go by how each tag is divided among the themes. No theme's share of a tag is more than a point over that of a theme where it has the leading weight. Finding each theme's leading weight, the rest of the division, and mixing tags by `blend` are only tested.
 
 **Updates**
 

@@ -289,23 +289,36 @@ fn level(book: Shares, tag: Shares) -> Int {
   total
 }
 
-// Returns how a tag's group is divided among the themes. A spoiler or an ignored tag fails just as
-// a tag that nobody used does.
+// Returns how a tag's group is divided among the themes, by its weight beside each one's leading
+// tag. A spoiler or an ignored tag fails just as a tag that nobody used does.
 pub fn Moods.tag_shares(self, tag: Str) -> Shares fails Problem {
   claim succeeds == @knows(tidy(tag))
   claim if succeeds { @has_each_theme(result) }
+
+  // But for a point of rounding, no theme has more of a tag than one that it leads.
+  claim if succeeds {
+    every theme, own in result.percents {
+      if @leads(tidy(tag), theme) { result.percents.all(percent => percent <= own + 1) }
+    }
+  }
 
   tidied = tidy(tag)
   name = @groups.name_of(tidied)
   place = @tags.partition_point(known => known < name)
   if @tags.get(place) != name { fail :unknown_tag(tag) }
-  from_floats(@mixtures.weights_of(place)) else fail :unknown_tag(tag)
+  from_floats(@mixtures.prominences_of(place)) else fail :unknown_tag(tag)
 }
 
 // Whether a tidy spelling's group was factored, and has some weight in a theme.
 spec fn Moods.knows(self, tidied: Text) -> Bool {
   any place, tag in @tags {
     tag == @groups.name_of(tidied) and @mixtures.has_weight(place)
+  }
+}
+
+spec fn Moods.leads(self, tidied: Text, theme: Int) -> Bool {
+  any place, tag in @tags {
+    tag == @groups.name_of(tidied) and @mixtures.leads(place, theme)
   }
 }
 

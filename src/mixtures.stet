@@ -8,6 +8,7 @@ import ./shortlist { Entry, Shortlist }
 const block_size = 16
 
 type Block = [F64; block_size]
+type Weight = F64 where 0.0 <= it <= 1.0
 
 // A tag's peak is its greatest weight in any theme, and the tags are ranked by it, highest first.
 pub type Mixtures {
@@ -18,10 +19,10 @@ pub type Mixtures {
   // For each 16 ranks, a block of weights for each theme.
   blocks: List<Block>,
   // Each theme's greatest weight.
-  leading: List<F64>,
+  leading: List<Weight>,
 }
 
-// `weight` takes a tag and a theme, and mustn't be negative.
+// `weight` takes a tag and a theme, and must be from 0 to 1.
 pub fn Mixtures.new(
   tag_count: Size,
   theme_count: Size,
@@ -51,7 +52,7 @@ pub fn Mixtures.new(
     block
   })
 
-  var leading = List.filled(theme_count, 0.0)
+  var leading = List<Weight>.filled(theme_count, 0.0)
   for at, block in blocks {
     for each in block {
       leading[at % theme_count] = max(leading[at % theme_count], each)
@@ -61,21 +62,40 @@ pub fn Mixtures.new(
   Mixtures { theme_count, ranked_tags, ranks, ranked_peaks, blocks, leading }
 }
 
-// Returns a tag's weight in each theme.
-pub fn Mixtures.weights_of(self, tag: Int) -> List<F64> {
+// Returns a tag's weight in each theme, as a fraction of the leading tag's. The weights themselves
+// can't be compared, since they're all smaller in a theme that has more tags.
+pub fn Mixtures.prominences_of(self, tag: Int) -> List<F64> {
   claim result.size == @theme_count
-  claim result.any(weight => weight > 0.0) == @has_weight(tag)
+  claim result.any(prominence => prominence > 0.0) == @has_weight(tag)
+  claim every theme, prominence in result {
+    prominence <= 1.0 and (prominence == 1.0 or not @leads(tag, theme))
+  }
 
   rank = Int(@ranks[tag])
-  @blocks.chunk(rank / block_size, @theme_count).map(block => block[rank % block_size])
+  List.filled_by(@theme_count, theme => fraction(@weight_at(rank, theme), @leading[theme]))
+}
+
+fn fraction(weight: F64, leading: Weight) -> F64 {
+  require not (weight > leading)
+  claim (result > 0.0) == (weight > 0.0) and result <= 1.0
+  claim if weight > 0.0 and weight == leading { result == 1.0 }
+
+  if weight > 0.0 { weight / leading } else { 0.0 }
 }
 
 pub spec fn Mixtures.has_weight(self, tag: Int) -> Bool {
-  rank = @ranks.get(tag) else return false
-  any theme in 0..@theme_count {
-    @blocks.get(rank / block_size * @theme_count + theme) is some(block)
-      and block[rank % block_size] > 0.0
-  }
+  any theme in 0..@theme_count { @weight(tag, theme) > 0.0 }
+}
+
+// Whether a tag has a theme's greatest weight.
+pub spec fn Mixtures.leads(self, tag: Int, theme: Int) -> Bool {
+  @weight(tag, theme) > 0.0 and @leading.get(theme) is some(most) and @weight(tag, theme) == most
+}
+
+spec fn Mixtures.weight(self, tag: Int, theme: Int) -> F64 {
+  rank = @ranks.get(tag) else return 0.0
+  block = @blocks.get(rank / block_size * @theme_count + theme) else return 0.0
+  block[rank % block_size]
 }
 
 inline fn Mixtures.weight_at(self, rank: Int, theme: Int) -> F64 {

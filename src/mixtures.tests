@@ -47,6 +47,12 @@ test "the heaviest tags are the plain version's, ties and all" (seed: u32, tags:
   }
 
   for tag in 0..tags {
-    expect mixtures.weights_of(tag) == themes.map(weights => weights[tag])
+    expect mixtures.prominences_of(tag) == themes.map(weights => {
+      if weights[tag] == 0.0 {
+        0.0
+      } else {
+        weights[tag] / (weights.max() else panic("it has this"))
+      }
+    })
   }
 }

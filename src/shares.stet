@@ -42,6 +42,15 @@ pub fn from_floats(weights: [F64]) -> Shares? {
   claim if result is some(shares) { shares.percents.size == weights.size }
   claim (result is not none) == weights.any(weight => weight > 0.0)
 
+  // No share is more than a point over that of a largest weight.
+  claim if result is some(shares) {
+    every at, weight in weights {
+      if weights.all(other => other <= weight) {
+        shares.percents.all(percent => percent <= shares.percents[at] + 1)
+      }
+    }
+  }
+
   largest = try weights.max()
   if largest == 0.0 { return none }
   parts = weights.map(weight => scaled(weight, largest) else panic("it's at most full_scale"))
