@@ -1,0 +1,47 @@
+// Plainly separate genres each get a theme before anything else does.
+
+import moods { Moods, Options, Tally }
+import ./shelf { tag_all }
+
+const genres: List<Text> = [
+  "cozy", "gloom", "adventure", "mystery", "romance", "horror", "space", "history",
+]
+
+// Each book has its genre's tag and, if there are any, one of its subgenres'.
+fn add_genre(edit tally: Tally, genre: Str, books: Int, subgenres: Int = 0, others: [Str] = []) {
+  for book in 0..books {
+    title = "{genre} book {book}"
+    tally.add("ann", title, genre)
+    if subgenres > 0 { tally.add("ann", title, "{genre} {book % subgenres}") }
+    tag_all(edit tally, [title], others)
+  }
+}
+
+fn add_series(edit tally: Tally, count: Int, others: [Str] = []) {
+  for series in 0..count { add_genre(edit tally, "series {series}", 2, others: others) }
+}
+
+// Expects one theme to be led by each genre's tags, and `books` books to have profiles.
+fn expect_each_genre(tally: Tally, expected: [Text], books: Int, seed: Int) {
+  found = Moods.find(tally, Options { themes: expected.size, seed })
+  expect found.themes(1, 0).map(theme => copy theme.tags[0].tag).sorted() == expected.sorted()
+  expect found.profiles().count(profile => not profile.book.starts_with("series")) == books
+}
+
+test "no two-book series takes a genre's theme" {
+  set_time_limit(120s)
+  (genre_count, series) = each((2, 100), (8, 200))
+  var tally = Tally()
+  for genre in genres[..genre_count] { add_genre(edit tally, genre, 100) }
+  add_series(edit tally, series)
+  for seed in 0..100 {
+    expect_each_genre(tally, genres[..genre_count], 100 * genre_count, seed)
+  }
+}
+
+test "no genre has two themes while another has none" {
+  set_time_limit(120s)
+  var tally = Tally()
+  for genre in genres { add_genre(edit tally, genre, 100, subgenres: 5) }
+  for seed in 0..100 { expect_each_genre(tally, genres, 800, seed) }
+}
