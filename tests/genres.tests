@@ -1,6 +1,7 @@
 // Plainly separate genres each get a theme before anything else does.
 
 import moods { Moods, Options, Tally }
+import random
 import ./shelf { tag_all }
 
 const genres: List<Text> = [
@@ -24,7 +25,8 @@ fn add_series(edit tally: Tally, count: Int, others: [Str] = []) {
 // Expects one theme to be led by each genre's tags, and `books` books to have profiles.
 fn expect_each_genre(tally: Tally, expected: [Text], books: Int, seed: Int) {
   found = Moods.find(tally, Options { themes: expected.size, seed })
-  expect found.themes(1, 0).map(theme => copy theme.tags[0].tag).sorted() == expected.sorted()
+  expect found.themes(1, 0).map(theme => copy theme.tags[0].tag.cut(' ').0).sorted()
+    == expected.sorted()
   expect found.profiles().count(profile => not profile.book.starts_with("series")) == books
 }
 
@@ -44,4 +46,18 @@ test "no genre has two themes while another has none" {
   var tally = Tally()
   for genre in genres { add_genre(edit tally, genre, 100, subgenres: 5) }
   for seed in 0..100 { expect_each_genre(tally, genres, 800, seed) }
+}
+
+test "separate genres each get a theme, whatever small things there are beside them" (seed: u32) {
+  var rng = random.new(seed), tally = Tally(), books = 0
+  others: List<Str> = if rng.chance(0.5) { ["to read"] } else { [] }
+  drawn = genres[..rng.between(4, 8)]
+  for genre in drawn {
+    size = rng.between(20, 40)
+    add_genre(edit tally, genre, size, rng.below(6), others)
+    books += size
+  }
+
+  add_series(edit tally, rng.below(1 << rng.below(10)), others)
+  expect_each_genre(tally, drawn, books, seed)
 }
