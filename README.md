@@ -76,6 +76,12 @@ A tag counts for more on a book the more members gave it, by the logarithm of th
 
 So "to read" raises a quorum very little if nearly every book has it. If many books lack it, it can't be told from a mood, and is best ignored.
 
+## Which genres get themes
+
+**Each theme starts from the tag that has the most weight on books that are unlike the earlier themes' starts.** It takes the tags of one such book, drawn by `Options.seed`, and the search goes on from there. So plainly separate genres each get a theme before a small series does, or any genre gets a second.
+
+The search finds a good fit, and not always the best. If there are more genres than themes, some share a theme or have none. A genre can also miss out if no tag is on many of its books, if its main tags are mostly another's, or if it's several times smaller than a genre that has subgenres. Asking for more themes helps, and `Options.tries` may.
+
 ## More and less of a tag
 
 **A tag is divided among the themes by its weight in each, as a fraction of that theme's leading tag's.** So, rounding aside, a theme that "gloom" leads is at least as gloomy as any other, however many more tags it has. `found.tag_shares("gloom")` gives that division, and `browse` and `blend` go by it.
@@ -153,13 +159,11 @@ bench/merged_day.stet merges 10,000 of that day's most used tags. Once two tags 
 
 bench/main.stet times 5 million taggings that are spread evenly, and checks that their true themes are found.
 
-The search finds a good fit, and not always the best. With dozens of themes, two may merge, and `Options.tries` makes that less likely.
-
 ## What's proved
 
 These hold for every call that returns. Two gaps are shared by many of them:
 - They go by a tag's tidy spelling, and spoilers by its letters and digits. Working those out, and the rule for emoji such as ™, are only tested.
-- None says that the themes are good ones, or that any book gets a profile. That's only tested, and REVIEWS.md has cases where a whole genre gets no theme.
+- None says that the themes are good ones, or that any book gets a profile. That's only tested.
 
 The rules that span several calls are in proved.stet, apart from the one that compares two finds, which is in src/model.stet.
 
@@ -210,7 +214,7 @@ The search updates two *factors* in turn: the books' weights in the themes, and 
 - With drawn labels among those steps, the names are those that a plain version of the rule gives, and the answers to requests are as they'd be without labels.
 - No tag is named, listed or suggested for a mere trace of weight, as NOTES.md defines that. A faint tag can still be listed or suggested, if no other theme has much more of it.
 - One member's tags, up to 4,000 of them, don't outweigh a mood that thousands gave the same book, and "to read" doesn't drown one (tests/popular.tests). The day's hundred most tagged books get a median of at least 30% of their main genre (test/popular_day.sh).
-- The themes that a made-up community was built from are found again.
+- The themes that a made-up community was built from are found again, and separate genres each get a theme (tests/genres.tests).
 - Repeats, spoilers, the order of the tags and the number of cores don't change the fit.
 - A spoiler stays hidden with any of Unicode's spaces, punctuation or emoji in or around it, and in capitals. A mark hides no other words.
 - A tag counts once inside tildes, or any of Unicode's punctuation or invisible characters. A tag that's shown is the same tag when it's typed back, with any one of Unicode's characters in it (test/typed_back.stet).

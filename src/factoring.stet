@@ -164,8 +164,12 @@ fn search(
 // Books this alike differ only by rounding, and mustn't start two themes.
 const same_book: F32 = 0.9999
 
-// Starts each theme as the tags of one book. As in k-means++, a book is likelier to be picked the
-// less it's like those picked so far.
+// Books of one genre may be only a little alike, so this much likeness halves a book's need.
+const halving_likeness = 0.05
+
+// Starts each theme as the tags of one book, drawn by need from those with the neediest tag. A book
+// needs a theme less the more it's like one that's been picked. A theme can't move to a genre that
+// shares no tag with it, so this is what gives each genre one.
 fn first_guess(
   by_book: Sparse<F32>,
   by_tag: Sparse<F32>,
@@ -175,28 +179,45 @@ fn first_guess(
   claim if has_weights(by_book) { has_weights(result) }
 
   var guess = Sparse<F32>(by_book.column_count)
-  var distances = List.filled(by_book.row_count(), 1.0)
+  var needs = List.filled(by_book.row_count(), 1.0)
+  var tag_needs = List.filled(by_tag.row_count(), F64.infinity())
   var likenesses = List.filled(by_book.row_count(), F32(0))
   for _ in 0..theme_count {
-    picked = by_book.row(rng.weighted(distances) else break)
+    books = by_tag.row(neediest_tag(by_tag, needs, edit tag_needs) else break)
+    drawn = rng.weighted(books.map(book => needs[book.column])) else panic("the tag has a need")
+    picked = by_book.row(books[drawn].column)
     guess.push_row(picked)  // allow(slow-guard): it's one row for each theme
     likenesses.fill(0.0)
     for tag in picked {
       for book in by_tag.row(tag.column) { likenesses[book.column] += book.value * tag.value }
     }
 
-    bring_nearer(edit distances, likenesses)
+    lower_needs(edit needs, likenesses)
   }
 
   guess
 }
 
-simd fn bring_nearer(edit distances: [F64], likenesses: [F32]) {
-  require distances.size == likenesses.size
+// A tag's need is the sum of its weight on each book times that book's need. Needs only fall, so
+// `known` keeps each tag's last one, and most needn't be added up again.
+fn neediest_tag(by_tag: Sparse<F32>, needs: [F64], edit known: [F64]) -> Int? {
+  var neediest: Int? = none, most = 0.0
+  for tag, edit need in known {
+    if need <= most { continue }
+    need = by_tag.row(tag).sum(book => F64(book.value) * needs[book.column])
+    if need > most { (neediest, most) = (tag, need) }
+  }
 
-  for book in 0..distances.size {
+  neediest
+}
+
+simd fn lower_needs(edit needs: [F64], likenesses: [F32]) {
+  require needs.size == likenesses.size
+
+  for book in 0..needs.size {
     likeness = F64(likenesses[book])
     distance = if likeness > F64(same_book) { 0.0 } else { 1.0 - likeness }
-    distances[book] = if distance < distances[book] { distance } else { distances[book] }
+    need = distance / (1.0 + likeness / halving_likeness)
+    needs[book] = if need < needs[book] { need } else { needs[book] }
   }
 }

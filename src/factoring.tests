@@ -165,16 +165,23 @@ test "the first guess picks the books that comparing them all would" (seed: u32)
   table = weigh(made_up_counts(seed))
   var rng = random.new(seed)
   var plain_rng = random.new(seed)
-  var distances = List.filled(shape.books, 1.0)
+  var needs = List.filled(shape.books, 1.0)
   guess = first_guess(table, table.transposed(), 6, edit rng)
   dense = plain.of_sparse(table)
   for theme in 0..6 {
-    picked = plain_rng.weighted(distances) else panic("the books differ")
+    tag_needs = List.filled_by(table.column_count, tag => {
+      List.filled_by(shape.books, book => dense[book][tag] * needs[book]).sum()
+    })
+
+    neediest = tag_needs.find_max_by(need => need) else panic("there are tags")
+    books = List.filled_by(shape.books, book => book).filter(book => dense[book][neediest] > 0.0)
+    picked = books[plain_rng.weighted(books.map(book => needs[book])) else panic("they differ")]
     expect guess.row(theme) == table.row(picked)
-    for book, edit distance in distances {
+    for book, edit need in needs {
       var likeness = F32(0)
       for tag, value in dense[book] { likeness += F32(value) * F32(dense[picked][tag]) }
-      distance = if likeness > 0.9999 { 0.0 } else { min(distance, 1.0 - F64(likeness)) }
+      need = min(need, (1.0 - F64(likeness)) / (1.0 + F64(likeness) / 0.05))
+      if likeness > 0.9999 { need = 0.0 }
     }
   }
 }

@@ -70,7 +70,7 @@ test "any tag of a group stands for it in a request, as the groups were at the f
   before = Moods.find(tally, Options { themes: 2 })
   tally.merge("cosy", "cozy")
   tally.merge("snug", "cozy")
-  expect before.describe("Heidi") == "100% cozy & cosy"
+  expect before.describe("Heidi") == "100% cosy & cozy"
   expect before.suggest_tags("Heidi").map(each => each.tag) == ["cozy"]
   expect before.blend([("snug", 1)]) fails :unknown_tag("snug")
 

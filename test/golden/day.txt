@@ -1,6 +1,6 @@
-9500000 counted, 47577 tags, Fit { rounds: 27, has_settled: true, explained: 0.1890231907173801 }
-themes: 783200d19658efe8, 0 refused
-describe: c89b425a7494f429, 997 refused
-browse: 603ea528a71651a5, 35 refused
-nearest: b5057256cfdf4bb3, 0 refused
-suggest: ac2202fccb3e891f, 35 refused
+9500000 counted, 47577 tags, Fit { rounds: 94, has_settled: true, explained: 0.18932153358876141 }
+themes: b7619a04fb57e8a3, 0 refused
+describe: a2baa7f3845b8f99, 1003 refused
+browse: 70693d8d422a93d9, 35 refused
+nearest: 5b8705f0ed41dc19, 0 refused
+suggest: fbcf8a683718c41a, 35 refused

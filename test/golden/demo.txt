@@ -13,6 +13,6 @@ The Road: 93% Tearjerkers, 7% sea & adventure
   Is it also: classic, romance, sea?
 
 Like The Road, less gloom, more adventure:
-  The Call of the Wild: 53% Tearjerkers, 45% sea & adventure, 2% cozy & wholesome
+  The Call of the Wild: 52% Tearjerkers, 45% sea & adventure, 3% cozy & wholesome
   The Terror: 50% Tearjerkers, 49% sea & adventure, 1% mystery & detective
   Where the Red Fern Grows: 59% Tearjerkers, 33% cozy & wholesome, 8% sea & adventure
