@@ -84,7 +84,7 @@ The search finds a good fit, and not always the best. If there are more genres t
 
 ## More and less of a tag
 
-**A tag is divided among the themes by its weight in each, as a fraction of that theme's leading tag's.** So, rounding aside, a theme that "gloom" leads is at least as gloomy as any other, however many more tags it has. `found.tag_shares("gloom")` gives that division, and `browse` and `blend` go by it.
+**A tag that leads a theme, or has half its leader's weight, is divided among the themes by how its weight in each compares with that theme's leader's.** So, rounding aside, a theme that "gloom" leads is at least as gloomy as any other, however many more tags it has. A fainter tag is divided by its weights alone. `found.tag_shares("gloom")` gives that division, and `browse` and `blend` go by it.
 
 **Requests go by themes, and not by votes.** An answer to "less gloom" has less of the gloomy themes, but more members may still have tagged it "gloom". An answer to "more" needn't have the tag at all.
 

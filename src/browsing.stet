@@ -289,8 +289,8 @@ fn level(book: Shares, tag: Shares) -> Int {
   total
 }
 
-// Returns how a tag's group is divided among the themes, by its weight beside each one's leading
-// tag. A spoiler or an ignored tag fails just as a tag that nobody used does.
+// Returns how a tag's group is divided among the themes. A spoiler or an ignored tag fails just as
+// a tag that nobody used does.
 pub fn Moods.tag_shares(self, tag: Str) -> Shares fails Problem {
   claim succeeds == @knows(tidy(tag))
   claim if succeeds { @has_each_theme(result) }
@@ -306,7 +306,7 @@ pub fn Moods.tag_shares(self, tag: Str) -> Shares fails Problem {
   name = @groups.name_of(tidied)
   place = @tags.partition_point(known => known < name)
   if @tags.get(place) != name { fail :unknown_tag(tag) }
-  from_floats(@mixtures.prominences_of(place)) else fail :unknown_tag(tag)
+  from_floats(@mixtures.amounts_of(place)) else fail :unknown_tag(tag)
 }
 
 // Whether a tidy spelling's group was factored, and has some weight in a theme.

@@ -62,17 +62,23 @@ pub fn Mixtures.new(
   Mixtures { theme_count, ranked_tags, ranks, ranked_peaks, blocks, leading }
 }
 
-// Returns a tag's weight in each theme, as a fraction of the leading tag's. The weights themselves
-// can't be compared, since they're all smaller in a theme that has more tags.
-pub fn Mixtures.prominences_of(self, tag: Int) -> List<F64> {
+// A tag is prominent in a theme if it has this fraction of the leading tag's weight.
+const prominent = 0.5
+
+// Returns how much of a tag each theme has. All weights are smaller in a theme with more tags, so a
+// tag that's prominent anywhere is measured against each theme's leader. That would crowd a faint
+// tag that's on all kinds of books into the broadest themes, so any other goes by its weights.
+pub fn Mixtures.amounts_of(self, tag: Int) -> List<F64> {
   claim result.size == @theme_count
-  claim result.any(prominence => prominence > 0.0) == @has_weight(tag)
-  claim every theme, prominence in result {
-    prominence <= 1.0 and (prominence == 1.0 or not @leads(tag, theme))
+  claim result.any(amount => amount > 0.0) == @has_weight(tag)
+  claim every theme, own in result {
+    if @leads(tag, theme) { result.all(amount => amount <= own) }
   }
 
   rank = Int(@ranks[tag])
-  List.filled_by(@theme_count, theme => fraction(@weight_at(rank, theme), @leading[theme]))
+  weights = List.filled_by(@theme_count, theme => @weight_at(rank, theme))
+  fractions = List.filled_by(@theme_count, theme => fraction(weights[theme], @leading[theme]))
+  if fractions.any(each => each >= prominent) { fractions } else { weights }
 }
 
 fn fraction(weight: F64, leading: Weight) -> F64 {

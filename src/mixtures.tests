@@ -46,13 +46,14 @@ test "the heaviest tags are the plain version's, ties and all" (seed: u32, tags:
       == plain_heaviest(themes, percents, excluded, most)
   }
 
+  leaders = themes.map(weights => weights.max() else 0.0)
   for tag in 0..tags {
-    expect mixtures.prominences_of(tag) == themes.map(weights => {
-      if weights[tag] == 0.0 {
-        0.0
-      } else {
-        weights[tag] / (weights.max() else panic("it has this"))
-      }
+    weights = themes.map(theme => theme[tag])
+    fractions = List.filled_by(themes.size, theme => {
+      if weights[theme] == 0.0 { 0.0 } else { weights[theme] / leaders[theme] }
     })
+
+    expect mixtures.amounts_of(tag)
+      == if fractions.all(each => each < 0.5) { weights } else { fractions }
   }
 }

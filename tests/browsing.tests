@@ -187,3 +187,23 @@ test "no theme has more of a tag than one that it leads, but for a point of roun
     }
   }
 }
+
+test "a tag that's nearly a leader is divided as one is, and a faint one by its weights" {
+  var tally = sad_quest_and_cozy(5)
+  for book in 0..100 {
+    vote(edit tally, "Sad {book}", "grief", 40)
+    vote(edit tally, "Quest {book}", "grief", 2)
+    for kind in ["Sad", "Quest", "Cozy"] { vote(edit tally, "{kind} {book}", "owned") }
+  }
+
+  found = Moods.find(tally, Options { themes: 3 })
+  expect kinds(found.browse(Request { like: "Quest 0", more: ["grief"], count: 1 })) == "Sad"
+
+  weights = found.themes(99, 0).map(theme => {
+    theme.tags.first_where(each => each.tag == "owned")?.weight else 0.0
+  })
+
+  for theme, percent in found.tag_shares("owned").percents {
+    expect F64(percent).is_near(100.0 * weights[theme] / weights.sum(), 1.0)
+  }
+}
