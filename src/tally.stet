@@ -82,6 +82,11 @@ pub fn Tally.add(edit self, member: Str, book: Str, tag: Str) -> ignorable Outco
     }
   }
 
+  // What a member types hides no tag.
+  claim every other: Text {
+    spoilers_of(self).hides(other) == spoilers_of(old self).hides(other)
+  }
+
   tag_id = @typed_tags.get(Name(tag)) else @learn_spelling(tag) else return :blank
   if @votes.add(member, book, tag_id) { :counted } else { :repeated }
 }

@@ -1,6 +1,9 @@
 // Spoilers with the few emoji that stand for letters or digits, such as ™.
 
 import moods { Moods, Options, Tally }
+import random
+import unicode
+import /src/tally { count }
 import ./shelf { tag_all }
 
 const cozy_books: List<Str> = ["Emma", "Cranford", "Heidi"]
@@ -39,4 +42,73 @@ test "one member's emoji doesn't hide everybody's harmless tag" {
   tag_all(edit tally, cozy_books, ["mother"])
   tally.add("bo", "Sounder", "Ⓜ️other")
   expect find_two(tally).tags == ["cozy", "gloom", "mother"]
+}
+
+// Each emoji and the letters that it stands for.
+const emoji: List<(Text, Text)> = [("Ⓜ️", "m"), ("ℹ️", "i"), ("™", "tm"), ("2️⃣", "2"), ("㊙️", "秘")]
+
+// The last two make one Korean syllable when they meet.
+const letters: List<Text> = ["m", "i", "tm", "2", "秘", "t", "é", "ㅋ", "ㅠ"]
+
+// Types some letters as emoji, and adds others for decoration.
+fn with_emoji(edit rng: random.Rng, phrase: [Text]) -> List<Text> {
+  var typed = List<Text>()
+  chance = rng.float() / 2.0
+  for piece in phrase {
+    stand_in = emoji.first_where(each => each.1 == piece)
+    typed.push(if stand_in is some(each) and rng.chance(chance) { each.0 } else { piece })
+    if rng.chance(chance) { typed.push(emoji[rng.below(emoji.size)].0) }
+  }
+
+  typed
+}
+
+// Lists every way to read the pieces, with each emoji as its letters or as nothing.
+fn readings(pieces: [Text]) -> List<Text> {
+  var all: List<Text> = [""]
+  for piece in pieces {
+    all = match emoji.first_where(each => each.0 == piece) {
+      some(each) => all + all.map(start => start + each.1)
+      none => all.map(start => start + piece)
+    }
+  }
+
+  all.map(reading => unicode.nfkc(reading)).filter(reading => reading != "")
+}
+
+fn drawn_phrase(edit rng: random.Rng) -> List<Text> {
+  List.filled_by(rng.between(1, 5), _ => letters[rng.below(letters.size)])
+}
+
+test "a marked spoiler is hidden, whichever emoji are in the tag and the mark" (seed: u32) {
+  var rng = random.new(seed)
+  phrase = drawn_phrase(edit rng)
+  var tally = marked_shelf(with_emoji(edit rng, phrase).join(""))
+  typed = with_emoji(edit rng, phrase).join("")
+  tag_all(edit tally, gloomy_books[..2], [typed])
+  tally.label("cozy", typed)
+  found = find_two(tally)
+  expect found.tags == ["cozy", "gloom"] and found.describe("Emma") == "100% cozy"
+}
+
+// Each tag is on a book of its own, which is left out with it.
+test "a tag is only hidden for its own readings, whatever other members type" (seed: u32) {
+  var rng = random.new(seed), tally = Tally(), harmless = Set<Text>()
+  mark = with_emoji(edit rng, drawn_phrase(edit rng))
+  tally.mark_spoiler(mark.join(""))
+  for _ in 0..20 {
+    spoiler = (rng.choice(readings(mark)) else panic("it has letters")).char_list().map(c => "{c}")
+    var phrase = copy spoiler
+    if rng.chance(0.5) { phrase.push(letters[rng.below(letters.size)]) }
+    if rng.chance(0.5) { phrase.remove(0) }
+    for pieces in [copy phrase, with_emoji(edit rng, phrase)] {
+      typed = pieces.join("")
+      tally.add(typed, typed, typed)
+      has_several = pieces.count(piece => emoji.any(each => each.0 == piece)) >= 2
+      is_marked = Set.of(readings(pieces)).has_any(Set.of(readings(mark)))
+      if typed != "" and not has_several and not is_marked { harmless.add(typed) }
+    }
+  }
+
+  expect count(tally, 1).books == harmless.keys().sorted()
 }
