@@ -5,8 +5,8 @@
 
 ## Rules that must always hold
 1. A book's theme shares are never negative, and total exactly 100.
-2. If I give a book the same tag again, however I spell it, and even in brackets or quotes, it still counts once.
-3. I'm never shown a spoiler tag, whatever spaces, punctuation or emoji were typed in or around it: not in a theme's name or tags, a book's description or a suggestion.
+2. If I give a book the same tag again, however I spell it, and even in brackets or quotes, it still counts once. A spelling with an emoji for letters, such as "Ⓜ️other", is a tag of its own.
+3. I'm never shown a spoiler tag, whatever spaces, punctuation or emoji were typed in or around it or its mark: not in a theme's name or tags, a book's description or a suggestion.
 4. Each update that a real search makes gives what the plain version gives, within tolerance.
 5. When I ask for a book with less gloom and more adventure, every answer is another book that has more adventure, and less gloom unless mine had hardly any. It never has more gloom.
 6. I'm never told to add a tag that the book already has, or a group that it has any tag of.
@@ -20,6 +20,7 @@
 14. A label isn't a tag. It's never among the tags or the suggestions, and requests don't take it.
 15. One member's tags never outweigh a mood that thousands of members gave the same book.
 16. Rounding aside, a theme that "gloom" doesn't lead never counts as gloomier than one that it does, and likewise for every tag.
+17. Merges aside, one member's typing never hides other members' harmless tag.
 
 ## Other rules that a user would notice
 - Tags are compared and shown in a tidy spelling: lower case, with hyphens and underscores as spaces, and without punctuation at the ends. Synonyms and plurals are only merged if I merge them. Members and books are compared exactly.
@@ -31,8 +32,9 @@
 - "Spoiler free" and "wasp oiler" are hidden too, since their letters have "spoiler" in them.
 - A member's "spoiler: the dog dies" doesn't hide a plain "the dog dies", or anyone could hide "cozy" from everybody.
 - In matching spoilers, a digit is anything that Unicode calls a number, such as 〇. An accent or other mark counts only on a letter or digit. The Turkish ı counts as i, since both have the capital I.
-- A few emoji (™, ℹ️, Ⓜ️, keycaps, and Japanese signs such as ㊙️) tidy into letters or digits. In a tag they're read either all as letters or all as nothing, so a mark on "the dog dies" hides "the dog dies™", but one on "mom dies" misses "Ⓜ️om dies™". In a mark they only count as letters and digits, so marking "the dog dies™" doesn't hide "the dog dies".
-- A tag that I type in a merge is read both ways too, so merging "the dog dies™" into "grief" hides "grief" if "the dog dies" is marked. That reading is forgotten once the tag is alone again. A merge that changes nothing, and the other three calls, go by the tidy spelling alone.
+- The emoji that can stand for letters or digits are ™, ℹ️, Ⓜ️, keycaps, and Japanese signs such as ㊙️. A tidy spelling keeps them, so "Angst™" is "angst™". Ⓜ is one of them however it's drawn, and its lower case ⓜ is a plain m.
+- A reading with no letters or digits left matches nothing, so marks on "💀" and "💀™" don't hide each other's tags.
+- A tag with several such emoji is a spoiler even if nothing is marked, so merging it hides its group.
 - Only a group of two or more tags counts as marked. A lone tag that's a spoiler hides no other, so a member's "the dog dies™" doesn't hide "#TheDogDiesTM" unless it's been merged.
 - Spoilers are removed before factoring, so they don't shape the themes. Asking for one fails just as asking for an unknown tag does.
 - Unless I ignore it, "to read" is a tag like any other, and becomes a theme if many books have no other.

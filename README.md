@@ -118,7 +118,9 @@ A label stays with its own tag. A group uses only the label of the tag that name
 
 ## Spoilers
 
-A tag is a spoiler if the letters and digits of its tidy spelling, in any script and with their accents, are the same as a marked tag's, or have "spoiler" in them. So marking "the dog dies" also hides "#TheDogDies" and "the dog dies 😭". A marked tag with no letters or digits, such as "💀", hides only that tidy spelling. A tag typed with emoji that tidy into letters or digits, such as ™, is also hidden if it would be a spoiler without them. The rule merges no tags: "slow burn" and "slowburn" are still two.
+A tag is a spoiler if the letters and digits of its tidy spelling, in any script and with their accents, are the same as a marked tag's, or have "spoiler" in them. So marking "the dog dies" also hides "#TheDogDies" and "the dog dies 😭". A marked tag with no letters or digits, such as "💀", hides only that tidy spelling. The rule merges no tags: "slow burn" and "slowburn" are still two.
+
+A few emoji can stand for letters or digits, such as ™, Ⓜ️ and 2️⃣. In a tag or a mark, each is read both as those and as nothing, and any match hides the tag. So marking "the dog dies™" hides "the dog dies". **A tag, name or label with two or more of them is always hidden,** as "Ⓜ️om dies™" and "Top 1️⃣0️⃣" are. A tag keeps such emoji in its spelling, so marking "other" hides "Ⓜ️other", and leaves "mother" alone.
 
 If a tag that's been merged is a spoiler, every tag in its group counts as marked, even if the group is ignored. So tags with the same letters and digits are hidden, and in turn their groups, and no theme's name spells one. That lasts only while they're grouped, and real marks stay. **Merging a spoiler with "cozy" hides "cozy"** until you separate them.
 
@@ -162,7 +164,7 @@ bench/main.stet times 5 million taggings that are spread evenly, and checks that
 ## What's proved
 
 These hold for every call that returns. Two gaps are shared by many of them:
-- They go by a tag's tidy spelling, and spoilers by its letters and digits. Working those out, and the rule for emoji such as ™, are only tested.
+- They go by a tag's tidy spelling, and spoilers by its letters and digits. Working those out, and the other readings of emoji such as ™, are only tested.
 - None says that the themes are good ones, or that any book gets a profile. That's only tested.
 
 The rules that span several calls are in proved.stet, apart from the one that compares two finds, which is in src/model.stet.
@@ -189,6 +191,7 @@ The rules that span several calls are in proved.stet, apart from the one that co
 **Spoilers and suggestions**
 - A tag that was marked when the themes were found, or has a marked tag's letters and digits, or has "spoiler" in its own, is never among `found.tags`, a theme's leading tags or the suggestions.
 - Nor is a tag that's merged with such a spoiler, or that has the letters and digits of one that is. If any merged tag is hidden, its whole group counts as marked, however many groups the spoiler passed through. That no more is hidden than this calls for is only tested.
+- Adding a tag never changes which tags are hidden.
 - A theme's name is one or two of `found.tags`, or the label of one. No name is a spoiler in any of those ways, and two themes share a name only if it's a single tag. Which tags are picked for a name, and that it isn't an earlier name's two tags the other way round, are only tested.
 - A description has nothing but each of the book's shares, once, with its theme's name.
 - A book is never offered a group if any member had given it one of the group's tags when the themes were found. That it's offered the likeliest of the rest is only tested.
@@ -216,7 +219,7 @@ The search updates two *factors* in turn: the books' weights in the themes, and 
 - One member's tags, up to 4,000 of them, don't outweigh a mood that thousands gave the same book, and "to read" doesn't drown one (tests/popular.tests). The day's hundred most tagged books get a median of at least 30% of their main genre (test/popular_day.sh).
 - The themes that a made-up community was built from are found again, and separate genres each get a theme (tests/genres.tests).
 - Repeats, spoilers, the order of the tags and the number of cores don't change the fit.
-- A spoiler stays hidden with any of Unicode's spaces, punctuation or emoji in or around it, and in capitals. A mark hides no other words.
+- A spoiler stays hidden with any of Unicode's spaces, punctuation or emoji in or around it, and in capitals. A mark hides no other words. Tags and marks with emoji such as ™ are compared with a plain version that lists all of their readings (tests/emoji.tests).
 - A tag counts once inside tildes, or any of Unicode's punctuation or invisible characters. A tag that's shown is the same tag when it's typed back, with any one of Unicode's characters in it (test/typed_back.stet).
 
 Other indexes and sums are checked at run time. Apart from the calls named above, the package isn't proved free of panics, so that `add`, `merge`, `label`, `find`, `describe` and `browse` return at all is only tested.

@@ -193,7 +193,7 @@ fn name_themes(tally: Tally, tags: [Text], mixtures: Mixtures) -> List<Text> {
       pair = (min(leader, other), max(leader, other))
 
       // A tag can have " & " in it, so different pairs can read the same.
-      if pairs.has(pair) or names.has(both) or spoilers.hides_as_typed(both) { continue }
+      if pairs.has(pair) or names.has(both) or spoilers.hides(tidy(both)) { continue }
       pairs.add(pair)
       name = both
       break
@@ -217,7 +217,7 @@ fn with_labels(usual: [Text], labels: [Text?], spoilers: Spoilers) -> List<Text>
 
   var names = copy usual
   for theme, wanted in labels {
-    if wanted is some(label) and not names.has(label) and not spoilers.hides_as_typed(label) {
+    if wanted is some(label) and not names.has(label) and not spoilers.hides(tidy(label)) {
       names[theme] = label
     }
   }
@@ -234,11 +234,7 @@ spec fn name_in_turn(
   spoilers: Spoilers,
 ) -> Text {
   label = wanted else return usual
-  if larger.has(label) or smaller.has(label) or spoilers.hides_as_typed(label) {
-    usual
-  } else {
-    label
-  }
+  if larger.has(label) or smaller.has(label) or spoilers.hides(tidy(label)) { usual } else { label }
 }
 
 // Whether each name that repeats an earlier one is just one of the tags.

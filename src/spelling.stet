@@ -91,11 +91,16 @@ fn partners(tag: Str, opening: u8, closing: u8) -> List<(Int, Int)> {
 // It makes an emoji of the digit before it. Unicode calls it a mark, but it isn't an accent.
 const keycap: Char = '\u{20e3}'
 
-// Returns just the letters and digits of a tidy spelling, with their accents and other marks.
+// Returns just the letters and digits of a tidy spelling, with their accents and other marks. An
+// emoji such as ™ is read as its letters.
 pub fn letters_and_digits(tidied: Str) -> Text {
   claim if tidied.is_empty() { result.is_empty() }
 
-  if not tidied.is_ascii() { return unicode_letters_and_digits(tidied) }
+  if not tidied.is_ascii() {
+    if not has_lettered_emoji(tidied) { return unicode_letters_and_digits(tidied) }
+    return unicode_letters_and_digits(without_second_dots(fold_all(tidied)))
+  }
+
   tidied.bytes.filter(byte => byte.is_letter() or byte.is_digit()).into_text()
     else panic("it's ASCII")
 }
@@ -119,17 +124,38 @@ fn unicode_letters_and_digits(tidied: Str) -> Text {
   unicode.nfc(kept)
 }
 
-// Drops the few emoji that would be letters or digits once they're tidied, as ™ would be "tm".
-// Returns none if there aren't any.
-pub fn without_lettered_emoji(typed: Str) -> Text? {
-  if typed.is_ascii() or not typed.char_list().any(is_in_lettered_emoji) { return none }
-  unicode.graphemes(typed).filter(seen => not seen.char_list().any(is_in_lettered_emoji)).join("")
+// One character of a tidy spelling, with its accents. Its letters and digits are decomposed, so
+// that they can be joined to any others.
+pub data Piece { letters: Text, is_emoji: Bool }
+
+// Splits a tidy spelling into the pieces that have letters or digits. Returns none unless it has an
+// emoji that could stand for some, as ™ could for "tm".
+pub fn emoji_pieces(tidied: Str) -> List<Piece>? {
+  if tidied.is_ascii() or not has_lettered_emoji(tidied) { return none }
+
+  var characters: List<Text> = [""]
+  for c in tidied.chars {
+    if not (is_mark(c) or is_joiner(c)) { characters.push("") }
+    characters[characters.size - 1].push_char(c)
+  }
+
+  characters
+    .map(each => Piece {
+      letters: unicode.nfd(letters_and_digits(each)),
+      is_emoji: has_lettered_emoji(each),
+    })
+    .filter(piece => not piece.letters.is_empty())
 }
 
-fn is_in_lettered_emoji(c: Char) -> Bool {
-  c == keycap
-    or c is '™' | 'ℹ' | 'Ⓜ' | '㊗' | '㊙' | '🈁' | '🈂' | '🈚' | '🈯' | '🈲'..='🈺' | '🉐' | '🉑'
+fn has_lettered_emoji(text: Str) -> Bool { text.chars.any(c => c == keycap or folds_to_letters(c)) }
+
+// These emoji are kept as they are. If they were folded, one member's spoiler could be the same tag
+// as other members' harmless one.
+fn folds_to_letters(c: Char) -> Bool {
+  c is '™' | 'ℹ' | 'Ⓜ' | '㊗' | '㊙' | '🈁' | '🈂' | '🈚' | '🈯' | '🈲'..='🈺' | '🉐' | '🉑'
 }
+
+fn is_mark(c: Char) -> Bool { unicode.category(c).label[0] == 'M' }
 
 // Drops differences of case and appearance, and characters that can't be seen.
 fn fold(tag: Str) -> Text {
@@ -139,9 +165,23 @@ fn fold(tag: Str) -> Text {
   }
 
   (before, body, after) = split_at_body(visible)
-  folded = unicode.nfkc(unicode.fold_full(unicode.nfkc(body)))
+  folded = fold_around_emoji(body)
   fold_end(before) + without_second_dots(without_stray_joiners(folded)) + fold_end(after)
 }
+
+fn fold_around_emoji(body: Str) -> Text {
+  var folded = "", start = 0
+  for (at, c) in unicode.char_indices(body) {
+    if not folds_to_letters(c) { continue }
+    folded.add(fold_all(body[start..at]))
+    folded.push_char(c)
+    start = at + c.utf8_size()
+  }
+
+  folded + fold_all(body[start..])
+}
+
+fn fold_all(text: Str) -> Text { unicode.nfkc(unicode.fold_full(unicode.nfkc(text))) }
 
 // Unicode folds the Turkish İ to an i with a second dot, but it's the capital of a plain i.
 fn without_second_dots(folded: Str) -> Text {
@@ -177,7 +217,7 @@ fn without_stray_joiners(folded: Str) -> Text {
   for c in folded.chars {
     if not is_joiner(c) {
       if waiting.take() is some(joiner) and is_joinable(c) { kept.push_char(joiner) }
-      if unicode.category(c).label[0] != 'M' { has_joinable_base = is_joinable(c) }
+      if not is_mark(c) { has_joinable_base = is_joinable(c) }
       kept.push_char(c)
     } else if has_joinable_base and not is_joiner(previous) {
       if makes_final_form(previous, c) { kept.push_char(c) } else { waiting = c }

@@ -14,6 +14,7 @@ test tidy {
   "4.5 stars"          => "4.5 stars"
   "😭"                 => "😭"
   "👩\u{200d}🚀"       => "👩\u{200d}🚀"
+  "Ⓜ️OTHER ⓜ™!"        => "Ⓜother m™"
   "~cozy~"             => "cozy"
   "c##"                => "c#"
   "100 %"              => "100"
@@ -35,11 +36,11 @@ test "capitals, a hash sign and exclamation marks make no difference" (tag: Text
   expect tidy(" #{tag.upper_ascii()} !!") == tidy(" {tag} ")
 }
 
-test "any of Unicode's letters is the same tag in lower case" {
+test "any of Unicode's letters is the same tag in lower case, except the emoji Ⓜ" {
   for code in 0..0x2_0000 {
     letter = Char.of(u32(code)) else continue
     lower = unicode.lower_char(letter)
-    if lower == letter { continue }
+    if lower == letter or letter == 'Ⓜ' { continue }
     expect tidy("a{letter}") == tidy("a{lower}")
     expect tidy("a{letter}") == tidy(unicode.lower("a{letter}"))
   }
@@ -69,13 +70,14 @@ test "a joiner that changes how a tag looks is kept" {
 
 test "a tidy tag is left alone, wherever its joiners and marks were" (drawn: List<u8>) {
   alphabet =
-    "\u{200c}\u{200d}\u{301}\u{307}\u{94d}\u{338} #()‾eİａ<←क\u{1100}\u{1161}👩".char_list()
+    "\u{200c}\u{200d}\u{301}\u{307}\u{94d}\u{338} #()‾eİａ<←क\u{1100}\u{1161}👩ℹ🈁".char_list()
   shown = tidy(drawn.map(choice => "{alphabet[Int(choice) % alphabet.size]}").join(""))
   expect tidy(shown) == shown
 }
 
 test letters_and_digits {
   "book #2 (the end) 😭" => "book2theend"
+  "Ⓜom dies™"            => "momdiestm"
   "tué"                  => "tué"
   "नहीं"                  => "नहीं"
   "र\u{200d}\u{94d}य"    => "र\u{94d}य"

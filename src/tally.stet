@@ -6,7 +6,7 @@ import ./keys { Name }
 import ./names { Names, are_distinct, next_id }
 import ./sparse { Sparse }
 import ./spelling { letters_and_digits, tidy }
-import ./spoilers { Reading, Spoilers, is_covered, spoiler_key, undisguised }
+import ./spoilers { Spoilers, spoiler_key }
 import ./votes { Given, Votes }
 
 // Who gave which tag to which book. Members and books are ids of your own, which are compared
@@ -16,15 +16,11 @@ pub type Tally {
   tags: Map<Text, u32> = Map(),
   // The id of each tag as it was typed, which saves tidying it again.
   typed_tags: Names = Names(),
-  // How each tag that members typed with emoji that tidy into letters reads without them.
-  disguises: List<Reading> = [],
   votes: Votes = Votes(),
-  // The `spoiler_key` of each marked tag.
-  marked_spoilers: Set<Text> = Set(),
+  // The real marks, which spread through the groups at each find.
+  marked_spoilers: Spoilers = Spoilers(),
   // Votes are kept by their own tags, and only put together by group when they're counted.
   groups: Groups = Groups(),
-  // Like `disguises`, for tags as they were typed in merges. These last while the tag is merged.
-  merged_disguises: List<Reading> = [],
   // The group that each of these is in is left out.
   ignored: Set<Text> = Set(),
   // Each label as it was typed, by its own tag, whatever group that's in.
@@ -105,7 +101,6 @@ fn Tally.learn_spelling(edit self, typed: Str) -> u32? {
   if tag.is_empty() { return none }
   id = @tags.get_or_insert(tag, next_id(@tags.size))
   @typed_tags.add(Name(typed), id)
-  if undisguised(typed) is some(reading) { @disguises.push(reading) }
   id
 }
 
@@ -133,7 +128,7 @@ pub fn Tally.mark_spoiler(edit self, tag: Str) {
 
   // A blank mark would hide no tag, but every label that's all punctuation.
   tidied = tidy(tag)
-  if not tidied.is_empty() { @marked_spoilers.add(spoiler_key(tidied)) }
+  if not tidied.is_empty() { @marked_spoilers.mark(tidied) }
 }
 
 // A call was given a tag with nothing but spaces and punctuation, and changed nothing.
@@ -162,10 +157,7 @@ pub fn Tally.merge(edit self, tag: Str, into: Str) fails BlankTag {
   }
 
   (first, second) = (read_tag(tag), read_tag(into))
-  if not @groups.merge(first, second) { return }
-  for typed in [tag, into] {
-    if undisguised(typed) is some(reading) { @merged_disguises.push_unique(reading) }
-  }
+  @groups.merge(first, second)
 }
 
 // Takes a tag out of its group, with its own votes. If it names the group, every tag is left alone.
@@ -178,7 +170,6 @@ pub fn Tally.separate(edit self, tag: Str) fails BlankTag {
   }
 
   @groups.separate(read_tag(tag))
-  @merged_disguises.retain(reading => @groups.is_merged(reading.tag))
 }
 
 // Leaves out a tag's group for as long as the tag is in it, as if nobody had given those tags. It
@@ -250,7 +241,7 @@ pub spec fn is_ignored(tally: Tally, tag: Text) -> Bool {
 }
 
 // Whether a tidy spelling is a spoiler by itself, whatever it's been merged with.
-pub spec fn is_spoiler(tally: Tally, tag: Str) -> Bool { is_covered(tally.marked_spoilers, tag) }
+pub spec fn is_spoiler(tally: Tally, tag: Str) -> Bool { tally.marked_spoilers.hides(tag) }
 
 // Whether some words have the letters and digits of a tag that's been merged with a spoiler.
 pub spec fn spells_merged_spoiler(tally: Tally, words: Text) -> Bool {
@@ -258,6 +249,7 @@ pub spec fn spells_merged_spoiler(tally: Tally, words: Text) -> Bool {
     is_spoiler(tally, spoiler)
       and tag != spoiler
       and are_grouped(tally, tag, spoiler)
+      and spoiler_key(words) returns _
       and spoiler_key(tag) == spoiler_key(words)
   }
 }
@@ -274,7 +266,7 @@ pub fn spoilers_of(tally: Tally) -> Spoilers {
   claim result.has_spread_through(tally.groups)
 
   proof names_are_tags(tally.groups)
-  Spoilers(tally.marked_spoilers, tally.groups, tally.disguises + tally.merged_disguises)
+  tally.marked_spoilers.spread_through(tally.groups)
 }
 
 // How many members gave each group of tags to each book, with a row for each book. A group goes by

@@ -62,25 +62,25 @@ test "any kind of spoiler hides its group, whichever way it's merged and whether
   expect_only_grief(tally)
 }
 
-test "a member's emoji hide a group that was merged without them" {
+test "a member's emoji hide no group that was merged without them" {
   var tally = marked_tally(["pet death", "grief"])
   tally.merge("the dog diestm", "pet death")
   expect Moods.find(tally).tags == ["grief", "pet death"]
-  tally.add("bo", "Sounder", "the dog dies™")
-  expect_only_grief(tally)
+  tag_all(edit tally, books, ["the dog dies™"], "bo")
+  expect Moods.find(tally).tags == ["grief", "pet death"]
 }
 
 test "emoji in a call hide nothing, unless they're in a merge that still holds" {
   var tally = marked_tally(["the dog diestm", "grief"])
   tally.ignore("the dog dies™")
   tally.stop_ignoring("the dog dies™")
-  tally.merge("the dog dies™", "the dog diestm")
+  tally.merge("the dog dies™", "The Dog Dies™!")
   expect tally.merge("the dog dies™", "?!") fails _
   expect Moods.find(tally).tags == ["grief", "the dog diestm"]
 
   tally.merge("the dog dies™", "pet death")
   expect_only_grief(tally)
-  tally.separate(each("the dog diestm", "pet death"))
+  tally.separate(each("the dog dies™", "pet death"))
   expect Moods.find(tally).tags == ["grief", "the dog diestm"]
   tally.merge("the dog diestm", "pet death")
   expect Moods.find(tally).tags == ["grief", "pet death"]
@@ -90,6 +90,6 @@ test "a lone spoiler doesn't count as marked" {
   var tally = marked_tally(["the dog dies™", "#TheDogDiesTM", "grief"])
   tally.merge("sadness", "grief")
   expect Moods.find(tally).tags == ["grief", "thedogdiestm"]
-  tally.merge("the dog diestm", "pet death")
+  tally.merge("the dog dies™", "pet death")
   expect_only_grief(tally)
 }

@@ -29,8 +29,8 @@ test "a name is a spoiler in each way that a typed tag is" {
   expect names(four_books([("💀", 2), ("😭", 1)], ["💀 & 😭"])).has("💀")
   expect names(four_books([("the dog", 2), ("dies 2\u{20e3}", 1)], ["the dog dies"])).has("the dog")
 
-  tags: List<(Str, Int)> = [("the dog", 3), ("diestm", 2), ("the dog & dies™", 1)]
-  expect names(four_books(tags, ["the dog dies"])).has("the dog")
+  expect names(four_books([("the dog", 2), ("dies™", 1)], ["the dog dies"])).has("the dog")
+  expect names(four_books([("Ⓜ️om", 2), ("dies™", 1)], ["mom dies"])).has("Ⓜom")
 }
 
 test "two tags that read as an earlier name aren't used" {

@@ -1,6 +1,5 @@
 import moods { Moods, Options, Tally }
 import unicode
-import /src/spelling { tidy }
 import /src/tally { count }
 import ./shelf { shelve }
 
@@ -139,24 +138,26 @@ test "a mark hides its tag in the other case, with any of Unicode's letters" {
   expect count(tally, 1).tags == []
 }
 
-test "an emoji that tidies into letters is read both with them and without" {
+test "an emoji that stands for letters is read both with them and without" {
   expect_hidden(five_books("the dog dies™", marked_after: ["the dog dies"]))
   expect_hidden(five_books("Ⓜ️om dies", marked_after: ["mom dies"]))
-  expect five_books("Angst™", marked_after: ["the dog dies"]).tags.has("angsttm")
-  expect five_books("💀™", marked_after: ["💀", ""]).tags.has("💀tm")
+  expect five_books("Angst™", marked_after: ["the dog dies"]).tags.has("angst™")
+  expect five_books("💀™", marked_after: ["💀", ""]).tags.has("💀™")
 }
 
 test "a spoiler is hidden when its number is typed as a keycap" {
   expect_hidden(five_books("dies in book 2\u{fe0f}\u{20e3}", marked_after: ["dies in book 2"]))
 }
 
-test "any emoji that tidies into letters or digits can stand for them, in a tag or in a mark" {
+test "any emoji that folds into letters or digits can stand for them, in a tag or in a mark" {
   for c in chars_with("Emoji") {
     emoji = as_emoji(c)
-    read_as = tidy(emoji).char_list().filter(each => unicode.is_letter(each) or each.is_digit())
+    read_as =
+      unicode.nfkc(emoji).char_list().filter(each => unicode.is_letter(each) or each.is_digit())
     if read_as.is_empty() { continue }
     (typed, plain) = ("twist {emoji}", "twist {read_as.map(each => "{each}").join("")}")
     expect_hidden(five_books(typed, marked_after: [plain]))
     expect_hidden(five_books(plain, marked_after: [typed]))
+    expect_hidden(five_books("twist", marked_after: [typed]))
   }
 }
