@@ -43,6 +43,13 @@ test "any white space removes a label" {
   expect names(find_two(tally)) == ["cozy & tea", "gloom & grief"]
 }
 
+test "a label that can't be seen removes the old one" {
+  var tally = cozy_and_gloomy()
+  tally.label("cozy", "Snug")
+  tally.label("cozy", each("\u{200e}", "\u{ad}", "\u{fe0f}"))
+  expect find_two(tally).describe("Emma") == "100% cozy & tea"
+}
+
 test "a label is kept just as it was typed" {
   label = each("  Snug,\tWARM  ", "???", "Cafe\u{301}™ ＆ ☕\u{fe0f}", "cozy", "gloom")
   var tally = cozy_and_gloomy()
