@@ -1,5 +1,6 @@
 import moods { BlankTag, Moods, Options, Request, Tally }
-import ./shelf { cozy_and_gloomy, names, tag_all }
+import /src/tally { label_of }
+import ./shelf { chars_with, cozy_and_gloomy, names, tag_all }
 
 fn find_two(tally: Tally) -> Moods { Moods.find(tally, Options { themes: 2 }) }
 
@@ -48,6 +49,18 @@ test "a label that can't be seen removes the old one" {
   tally.label("cozy", "Snug")
   tally.label("cozy", each("\u{200e}", "\u{ad}", "\u{fe0f}"))
   expect find_two(tally).describe("Emma") == "100% cozy & tea"
+}
+
+// U+2800 is the Braille pattern with no dots.
+test "any of Unicode's invisible characters removes a label, unless it's beside one that's seen" {
+  var tally = Tally()
+  property = each("White_Space", "Default_Ignorable_Code_Point", "Cc")
+  for c in chars_with(property) + ['\u{2800}'] {
+    tally.label("cozy", "{c}☕{c}")
+    expect label_of(tally, "cozy") == "{c}☕{c}"
+    tally.label("cozy", "{c} \u{200e}{c}")
+    expect label_of(tally, "cozy") is none
+  }
 }
 
 test "a label is kept just as it was typed" {

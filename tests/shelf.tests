@@ -1,6 +1,7 @@
 // Communities for the tests to share.
 
 import moods { Moods, Tally }
+import unicode
 import /bench/community { Shape }
 
 // Has a different member give the book each tag, so a tag that's listed twice counts twice.
@@ -88,4 +89,14 @@ pub fn share_led_by(found: Moods, book: Str, tag: Str) -> Int {
   }
 
   total
+}
+
+pub fn chars_with(property: Str) -> List<Char> {
+  ranges = unicode.property_ranges(property) else panic("it's a property")
+  var all = List<Char>()
+  for range in ranges.chunks(2) {
+    for code in range[0]..=range[1] { all.push(Char.of(u32(code)) else panic("it's a character")) }
+  }
+
+  all
 }

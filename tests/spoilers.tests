@@ -1,7 +1,7 @@
 import moods { Moods, Options, Tally }
 import unicode
 import /src/tally { count }
-import ./shelf { shelve }
+import ./shelf { chars_with, shelve }
 
 // Two of the three gloomy books also have `tag`, so it's shown everywhere unless it's hidden.
 fn five_books(tag: Str, marked_before: [Str] = [], marked_after: [Str] = []) -> Moods {
@@ -96,16 +96,6 @@ test "a mark hides its own phrase and no other, whatever is typed in or around e
 
 test "\"spoiler\" is hidden, whatever is typed in or around it" (insertions: List<Insertion>) {
   expect_hidden(five_books(cluttered("big SPOILERS", insertions)))
-}
-
-fn chars_with(property: Str) -> List<Char> {
-  ranges = unicode.property_ranges(property) else panic("it's a property")
-  var all = List<Char>()
-  for range in ranges.chunks(2) {
-    for code in range[0]..=range[1] { all.push(Char.of(u32(code)) else panic("it's a character")) }
-  }
-
-  all
 }
 
 // Digits are listed as emoji for the sake of their keycaps.
