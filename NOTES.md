@@ -42,7 +42,7 @@
 - If both tags of a merge are blank, the refusal names the first.
 - Themes are numbered largest first. There may be fewer than were asked for, and their numbers can change when they're found again.
 - A name of two tags also mustn't read the same as an earlier name, as "sword" and "sorcery" would after a theme that's named by the one tag "sword & sorcery". Of two tags with the same weight, the earlier by spelling comes first.
-- A label is white space if it has only Unicode's spaces, line breaks and tabs, and the zero-width characters U+200B to U+200D, U+2060 and U+FEFF. One that's all punctuation, such as "???", is a label like any other, since marking a blank tag as a spoiler does nothing.
+- A label can't be seen if it has only white space, control characters, the blank Braille pattern, and what Unicode calls default ignorable. One that's all punctuation, such as "???", is a label like any other, since marking a blank tag as a spoiler does nothing.
 - Labels and names are compared character by character, so two that only look alike can both be used. A theme may take a name that a larger theme has just given up for its label.
 - The tolerance in rule 4 is 1/10,000 of the largest number in the row, before or after the update. Another 0.000000002 is allowed, since a weight under a billionth becomes zero.
 - A book's fit is taken to nine digits, so one that the themes fit exactly passes a bar of 1. It's never under 0. Even with a bar of 0, a book has no profile if the themes give it almost no weight.

@@ -108,7 +108,7 @@ If no tag will do, the name is the leading tag alone. **Only such names may repe
 
 After `tally.label("gloom", "Tearjerkers")`, a book that was "93% gloom & bleak" is "93% Tearjerkers", and `found.themes()` has that name too. A label changes nothing else. It isn't a tag, so it's never listed or suggested as one, and requests don't take it.
 
-The tag is read as `add` reads it, and needn't have been used yet. A blank tag fails with `BlankTag`, and nothing changes. The label is kept just as you typed it, and replaces the tag's old one. One that's empty or all white space removes it. Labels take effect at the next find, and earlier results keep their names.
+The tag is read as `add` reads it, and needn't have been used yet. A blank tag fails with `BlankTag`, and nothing changes. The label is kept just as you typed it, and replaces the tag's old one. One that's empty, or has only white space and invisible characters, removes it. Labels take effect at the next find, and earlier results keep their names.
 
 The themes first get their usual names. Then, largest first, a theme whose leading tag has a label takes it as its whole name. It keeps its usual name instead if:
 - another theme has exactly that name by then. So of two themes that one tag leads, only one gets its label.
@@ -179,7 +179,7 @@ The rules that span several calls are in proved.stet, apart from the one that co
 - Each of `found.tags` is a group's name, and no tag of that group is ignored. A result has the groups that the tally had at the find.
 
 **Labels**
-- `label` stores the text exactly as it's given, or removes the tag's label if the text is blank. It fails only for a blank tag, and then changes nothing. It changes nothing else in the tally, and no other call changes a label.
+- `label` stores the text exactly as it's given, or removes the tag's label if the text is invisible, though which characters count as that is only tested. It fails only for a blank tag, and then changes nothing. It changes nothing else in the tally, and no other call changes a label.
 - If two tallies differ only in their labels, the results that are found from them differ only in the themes' names. That labels don't make a find fail, and that suggestions and requests take no notice of the names, are only tested.
 - Each theme in turn takes its leading tag's label, unless that's a spoiler or a theme's name by then. Of this, it's proved that a find shows no label that's a spoiler or a repeat, as the rule for names below says. That an allowed label does appear, and on the right theme, is only tested.
 

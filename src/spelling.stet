@@ -157,6 +157,18 @@ fn folds_to_letters(c: Char) -> Bool {
 
 fn is_mark(c: Char) -> Bool { unicode.category(c).label[0] == 'M' }
 
+const braille_blank: Char = '\u{2800}'
+
+// Whether a text has nothing but white space and characters that can't be seen.
+pub fn is_invisible(text: Str) -> Bool {
+  text.chars.all(c => {
+    c.is_space()
+      or c == braille_blank
+      or unicode.is_default_ignorable(c)
+      or unicode.category(c) is :control
+  })
+}
+
 // Drops differences of case and appearance, and characters that can't be seen.
 fn fold(tag: Str) -> Text {
   var visible = ""

@@ -5,7 +5,7 @@ import ./groups { Groups, names_are_tags }
 import ./keys { Name }
 import ./names { Names, are_distinct, next_id }
 import ./sparse { Sparse }
-import ./spelling { letters_and_digits, tidy }
+import ./spelling { is_invisible, letters_and_digits, tidy }
 import ./spoilers { Spoilers, spoiler_key }
 import ./votes { Given, Votes }
 
@@ -202,14 +202,14 @@ pub fn Tally.stop_ignoring(edit self, tag: Str) fails BlankTag {
 }
 
 // Gives a tag a label, to be the name of a theme that it leads, whether or not it's been used yet.
-// A label that's empty or all white space removes the tag's. It takes effect at the next find,
+// A label with nothing that can be seen removes the tag's. It takes effect at the next find,
 // unless it then spells a spoiler, or another theme has that name.
 pub fn Tally.label(edit self, tag: Str, label: Str) fails BlankTag {
   claim fails == tidy(tag).is_empty()
   claim if fails { identical(self, old self) }
   claim identical(self, Tally { ..old self, labels: @labels })
   claim if succeeds {
-    if label.is_blank() {
+    if is_invisible(label) {
       label_of(self, tidy(tag)) is none
     } else {
       label_of(self, tidy(tag)) == label
@@ -221,7 +221,7 @@ pub fn Tally.label(edit self, tag: Str, label: Str) fails BlankTag {
   }
 
   tidied = read_tag(tag)
-  if label.is_blank() { @labels.swap_remove(tidied) } else { @labels[tidied] = label }
+  if is_invisible(label) { @labels.swap_remove(tidied) } else { @labels[tidied] = label }
 }
 
 pub fn label_of(tally: Tally, tag: Str) -> Text? { tally.labels.get(tag) }
