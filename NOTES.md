@@ -1,18 +1,18 @@
 # Notes
 
 ## Open questions
-- **Should a label be shown if it spells a spoiler?** The ticket for labels makes no exception, but it doesn't lift rules 3, 9 and 12 either. So for now such a label isn't used, and the theme keeps its usual name. That goes for "Spoiler-Free Reads" too.
+- **Should one member's mood count beside a thousand votes for "to read"?** Rule 15 says that one member never outweighs thousands, but "to read" shouldn't drown a book's moods either, and the package can't tell it from a mood that nearly every book has. Rule 15 wins, so such a mood counts for nothing until a second member gives it, or I ignore "to read".
 
 ## Rules that must always hold
 1. A book's theme shares are never negative, and total exactly 100.
 2. If I give a book the same tag again, however I spell it, and even in brackets or quotes, it still counts once. A spelling with an emoji for letters, such as "Ⓜ️other", is a tag of its own.
-3. I'm never shown a spoiler tag, whatever spaces, punctuation or emoji were typed in or around it or its mark: not in a theme's name or tags, a book's description or a suggestion.
+3. I'm never shown a spoiler tag, whatever spaces, punctuation or emoji were typed in or around it or its mark: not in a theme's name or tags, a book's description or a suggestion. A spoiler with extra letters or digits needs its own mark, and a mark such as "💀" hides only that spelling.
 4. Each update that a real search makes gives what the plain version gives, within tolerance.
 5. When I ask for a book with less gloom and more adventure, every answer is another book that has more adventure, and less gloom unless mine had hardly any. It never has more gloom.
 6. I'm never told to add a tag that the book already has, or a group that it has any tag of.
 7. Any tag that I'm shown, typed back just as it's shown, is that same tag.
 8. I'm never shown a profile for a book whose fit is under the bar.
-9. No theme's name spells a spoiler, in a list of themes or in a description, even if it's my own label. Each name is judged by itself.
+9. No theme's name spells a spoiler, in a list of themes or in a description, even if it's my own label. Such a label isn't used, and that includes "Spoiler-Free Reads". Each name is judged by itself.
 10. A member counts once for a book and a group, however many of its tags they gave, and whenever I merged them.
 11. Spoilers aside, the themes and shares are exactly what I'd get if members had typed each group's name, and had never given a tag of an ignored group. Undoing a merge or an ignore loses no vote.
 12. Merging never shows a spoiler, under its own name or another.
@@ -38,7 +38,7 @@
 - Only a group of two or more tags counts as marked. A lone tag that's a spoiler hides no other, so a member's "the dog dies™" doesn't hide "#TheDogDiesTM" unless it's been merged.
 - Spoilers are removed before factoring, so they don't shape the themes. Asking for one fails just as asking for an unknown tag does.
 - Unless I ignore it, "to read" is a tag like any other, and becomes a theme if many books have no other.
-- A tag that counts for nothing on a book is still one of its tags, so it isn't suggested, and the book counts toward its `min_books`. Since "to read" might be a mood, one member's tags count for nothing beside a thousand votes for it too, unless I ignore it.
+- A tag that counts for nothing on a book is still one of its tags, so it isn't suggested, and the book counts toward its `min_books`.
 - If both tags of a merge are blank, the refusal names the first.
 - Themes are numbered largest first. There may be fewer than were asked for, and their numbers can change when they're found again.
 - A name of two tags also mustn't read the same as an earlier name, as "sword" and "sorcery" would after a theme that's named by the one tag "sword & sorcery". Of two tags with the same weight, the earlier by spelling comes first.

@@ -124,7 +124,7 @@ A few emoji can stand for letters or digits, such as ™, Ⓜ️ and 2️⃣. In
 
 If a tag that's been merged is a spoiler, every tag in its group counts as marked, even if the group is ignored. So tags with the same letters and digits are hidden, and in turn their groups, and no theme's name spells one. That lasts only while they're grouped, and real marks stay. **Merging a spoiler with "cozy" hides "cozy"** until you separate them.
 
-**Other words for the same thing, such as "dog dies", need their own mark or a merge. So does a spoiler that's typed with other accents or other letters,** such as "the dóg dies", "spóiler", Greek capitals without their accents, or "heʼs dead" with the letter ʼ for an apostrophe.
+**Other words for the same thing, such as "dog dies", need their own mark or a merge. So does a spoiler that's typed with extra letters or digits, other accents or other letters,** such as "omg the dog dies", "the dog dies <3", "the dóg dies", "spóiler", Greek capitals without their accents, or "heʼs dead" with the letter ʼ for an apostrophe.
 
 ## The demo
 
