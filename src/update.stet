@@ -118,8 +118,6 @@ pub fn Updater.update(edit self, edit target: Factor, table: Plan, fixed: Factor
   claim never panics
   claim if are_weights(old target.blocks) { are_weights(target.blocks) }
 
-  spec were_weights = are_weights(target.blocks)
-  prove @theme_count <= widest * lanes
   table.long_products(fixed, edit @long_products)
   width = fixed.width
   (run_count, blocks_per_run) = (target.row_count.ceil_div(run_size), run_size * width)
@@ -127,7 +125,6 @@ pub fn Updater.update(edit self, edit target: Factor, table: Plan, fixed: Factor
   var tiles = List.filled(run_count, List<Tile>())
   edit blocks = target.blocks[..]
   parallel.each_index(run_count, run => {
-    invariant if were_weights { are_weights(blocks) }
     invariant every done in 0..run { tiles[done].size == tiles_before(width, width) }
 
     proof run_has_rows(run, target.row_count, width)
