@@ -203,7 +203,11 @@ fn name_themes(tally: Tally, tags: [Text], mixtures: Mixtures) -> List<Text> {
     labels.push(label_of(tally, tags[leader]))
   }
 
-  with_labels(names, labels, spoilers)
+  labeled = with_labels(names, labels, spoilers)
+
+  // The spoilers include all that the real marks hide.
+  prove every name in labeled { tags.has(name) or not spoilers.hides(tidy(name)) }
+  labeled
 }
 
 // Gives each theme in turn its leading tag's label, unless that's a spoiler or is some theme's name
