@@ -143,19 +143,19 @@ bench/day.stet times a large community's day: 10 million taggings by 300,000 mem
     stet build bench/make_day.stet -o tmp/make_day && tmp/make_day 1 30 > tmp/day.tsv
     stet build bench/day.stet -o tmp/day && tmp/day 1 < tmp/day.tsv
 
-On four shared cores of an AMD EPYC, it takes about 3 s and 340 MB, half of which is the tally. These times are from before the tuned code was proved and each book's fit was measured, which added about 6% to the whole.
+On four shared cores of an AMD EPYC, it takes about 3.5 s and 340 MB, half of which is the tally. These times are from before the tuned code was proved and each book's fit was measured, which added about 6% to the whole. The find's is scaled from a busier machine, and varies by half with the seed.
 
 | Part | Time |
 |-|-|
 | Reading and adding the taggings | 1.3 to 2 s |
-| Finding 24 themes | 1.1 s |
+| Finding 24 themes | about 1.7 s |
 | Listing the themes | 1.5 ms |
 | Describing a book | 0.6 µs |
 | A `browse` request | 17 µs |
 | A `nearest` request | 5 µs |
 | Suggesting tags | 2 µs |
 
-Adding takes nearly twice as long if the names and tags are all over 24 bytes. It also slows down past 8 million members, 2 million books or a million tags.
+Adding takes nearly twice as long if the names and tags are all over 24 bytes. It also slows down past 8 million members, 2 million books or a million tags. Each mark or merged tag with several emoji such as ™ is compared with every tag, which adds about 5 ms to a find with 50,000 tags.
 
 bench/merged_day.stet merges 10,000 of that day's most used tags. Once two tags that are in use are merged, a find has to sort each book's votes by member, which adds about 0.1 s. Even beside a search of one round, that's under half as long again. The search itself may take more or fewer rounds, as it would if members had typed the groups' names.
 

@@ -1,5 +1,7 @@
 # Reviews
 
+The four bugs below have been fixed, and their inputs are now tests.
+
 ## 2027-01-08, at 61c1790
 
 One bug was found. Options are the defaults unless given, and one member gives each tag.
