@@ -203,6 +203,11 @@ fn name_themes(tally: Tally, tags: [Text], mixtures: Mixtures) -> List<Text> {
     labels.push(label_of(tally, tags[leader]))
   }
 
+  // Every label here is that of one of the tags.
+  prove every wanted in labels {
+    if wanted is some(label) { is_label_from(tally, label, tags) }
+  }
+
   labeled = with_labels(names, labels, spoilers)
 
   // The spoilers include all that the real marks hide.
