@@ -96,6 +96,13 @@ test "a tag in tildes is a repeat, and other symbols stay" {
   expect count(tally, 1).tags == ["1~2", "<3", "c++", "cozy"]
 }
 
+test "a point, a minus or a tilde before a number is dropped, but a plus isn't" {
+  var tally = Tally()
+  typed = ["5 stars", ".5 stars", "-5 stars", "~5 stars", "0.5 stars", "+5 stars"]
+  expect typed.map(tag => tally.add("ann", "Emma", tag))
+    == [:counted, :repeated, :repeated, :repeated, :counted, :counted]
+}
+
 test "a tag with a Turkish capital İ is a repeat" {
   var tally = Tally()
   tally.add("ann", "Emma", "ilginç")

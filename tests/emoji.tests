@@ -112,3 +112,34 @@ test "a tag is only hidden for its own readings, whatever other members type" (s
 
   expect count(tally, 1).books == harmless.keys().sorted()
 }
+
+test "a tag with several such emoji needs no mark, and hides the group that it's merged into" {
+  var tally = marked_shelf("")
+  tag_all(edit tally, cozy_books[..2], ["Top 1️⃣0️⃣", "top 10", "best"])
+  expect find_two(tally).tags == ["best", "cozy", "gloom", "top 10"]
+  tally.merge("Top 1️⃣0️⃣", "best")
+  expect find_two(tally).tags == ["cozy", "gloom"]
+  tally.separate("best")
+  expect find_two(tally).tags == ["best", "cozy", "gloom", "top 10"]
+}
+
+test "a reading with no letters or digits left matches nothing" {
+  var tally = marked_shelf("💀™")
+  tag_all(edit tally, gloomy_books[..2], ["💀", "💀™", "💀💀"])
+  expect find_two(tally).tags == ["cozy", "gloom", "💀", "💀💀"]
+}
+
+test "a spoiler with other letters, digits or accents needs its own mark" {
+  var tally = marked_shelf("the dog dies")
+  typed = ["the dog dies", "the dog dies <3", "the dóg dies", "omg the dog dies"]
+  tag_all(edit tally, gloomy_books[..2], typed)
+  expect find_two(tally).tags
+    == ["cozy", "gloom", "omg the dog dies", "the dog dies <3", "the dóg dies"]
+}
+
+// In turn, it's only there with the emoji as a letter, with it as nothing, and as it's spelled.
+test "\"spoiler\" is found in either reading of a tag, or in its spelling" {
+  var tally = marked_shelf("")
+  tag_all(edit tally, gloomy_books[..2], [each("spoℹ️ler", "spoi™ler", "spoiler\u{20e3}\u{301}")])
+  expect find_two(tally).tags == ["cozy", "gloom"]
+}

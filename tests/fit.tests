@@ -4,7 +4,7 @@ import /src/factoring { factorize }
 import /src/plain
 import /src/tally { count }
 import /src/weighting { weigh }
-import ./shelf { shelve }
+import ./shelf { shelve, vote }
 
 // One of the two tax books shares the tag "library" with two cozy books.
 fn shelf_with_tax_books() -> Tally {
@@ -73,6 +73,21 @@ test "the themes are still there if no book reaches the bar" {
   expect found.themes().map(theme => (theme.name, theme.books.size)) == [("cozy & tea", 0)]
   expect found.nearest(found.blend([("cozy", 1)])).is_empty()
   expect found.browse(Request { like: "Cozy 9" }) fails :no_profile("Cozy 9")
+}
+
+test "books that are under the bar still count toward a theme's place" {
+  var tally = Tally()
+  for book in 0..20 { vote(edit tally, "Cozy {book}", "cozy") }
+  for book in 0..30 { vote(edit tally, "Gloom {book}", "gloom") }
+  for book in 0..40 {
+    for tag in ["cozy", "series {book / 2}"] { vote(edit tally, "Sequel {book}", tag) }
+  }
+
+  (options, cozy_books) =
+    each((Options { themes: 2 }, 60), (Options { themes: 2, min_fit: 0.5 }, 20))
+  themes = Moods.find(tally, options).themes(1, 99)
+  expect themes.map(theme => (theme.tags[0].tag, theme.books.size))
+    == [("cozy", cozy_books), ("gloom", 30)]
 }
 
 // Each book has one subject's tags, and perhaps a stray one. Later subjects have fewer books.

@@ -102,3 +102,46 @@ test "a tag that's on nine books in ten leads no theme, though it has most of th
   themes = Moods.find(tally, Options { themes: 2, seed }).themes()
   expect themes.map(theme => theme.tags[0].tag).sorted() == ["cozy", "gloom"]
 }
+
+fn new_book_beside_to_read(to_read: Int, cozy: Int) -> Tally {
+  var tally = Tally()
+  for mood in ["cozy", "gloom"] {
+    for book in 0..100 {
+      for tag in [mood, "to read"] { vote(edit tally, "{mood} {book}", tag) }
+    }
+  }
+
+  vote(edit tally, "New", "to read", to_read)
+  vote(edit tally, "New", "cozy", cozy)
+  tally
+}
+
+test "one member's mood counts for nothing beside a thousand who mean to read the book" {
+  options = Options { themes: 2 }
+  expect Moods.find(new_book_beside_to_read(999, 1), options).describe("New") == "100% cozy"
+  expect Moods.find(new_book_beside_to_read(1000, 2), options).describe("New") == "100% cozy"
+
+  var tally = new_book_beside_to_read(1000, 1)
+  expect Moods.find(tally, options).describe("New") fails :no_profile("New")
+  tally.ignore("to read")
+  expect Moods.find(tally, options).describe("New") == "100% cozy"
+}
+
+test "a vote with no weight is still one of the book's tags" {
+  options = Options { themes: 2 }
+  var tally = Tally()
+  for book in 0..3 {
+    for tag in ["cozy", "tea"] { vote(edit tally, "Cozy {book}", tag) }
+    vote(edit tally, "Gloom {book}", "gloom")
+  }
+
+  vote(edit tally, "Hit", "cozy", 1000)
+  expect Moods.find(tally, options).suggest_tags("Hit").map(each => each.tag) == ["tea"]
+  vote(edit tally, "Hit", "tea")
+  expect Moods.find(tally, options).suggest_tags("Hit").is_empty()
+
+  vote(edit tally, "Cozy 0", "cats")
+  expect not Moods.find(tally, options).tags.has("cats")
+  vote(edit tally, "Hit", "cats")
+  expect Moods.find(tally, options).tags.has("cats")
+}

@@ -1,6 +1,6 @@
 import moods { Moods, Options, Tally }
 import /bench/community { Shape }
-import ./shelf { Tagging, made_up, shelve, small_shelf, tally_of }
+import ./shelf { Tagging, made_up, shelve, small_shelf, tally_of, vote }
 
 test "books are mixtures of the themes, which are numbered largest first" {
   found = Moods.find(small_shelf(), Options { themes: 3 })
@@ -57,6 +57,21 @@ test "books that are all alike have one theme" {
   for book in 0..20 { shelve(edit tally, "book {book}", "cozy cozy tea cats") }
   found = Moods.find(tally)
   expect found.theme_count() == 1 and found.shares("book 7")?.percents == [100]
+}
+
+test "one member's tag on a few books can become a theme, unless min_books is higher" {
+  var tally = Tally()
+  for book in 0..100 {
+    vote(edit tally, "Cozy {book}", "cozy", 50)
+    vote(edit tally, "Gloom {book}", "gloom", 50)
+  }
+
+  for book in 0..3 { vote(edit tally, "Cozy {book}", "lent to my mother") }
+  found = Moods.find(tally, Options { themes: 8 })
+  expect found.theme_count() == 3
+  expect found.describe("Cozy 0") == "86% cozy, 14% lent to my mother"
+  expect found.describe("Cozy 3") == "100% cozy"
+  expect Moods.find(tally, Options { themes: 8, min_books: 4 }).theme_count() == 2
 }
 
 test "there have to be tags to factor" {
