@@ -88,86 +88,12 @@ fn partners(tag: Str, opening: u8, closing: u8) -> List<(Int, Int)> {
   pairs
 }
 
-// It makes an emoji of the digit before it. Unicode calls it a mark, but it isn't an accent.
-const keycap: Char = '\u{20e3}'
-
-// Returns just the letters and digits of a tidy spelling, with their accents and other marks. An
-// emoji such as ™ is read as its letters.
-pub fn letters_and_digits(tidied: Str) -> Text {
-  claim if tidied.is_empty() { result.is_empty() }
-
-  if not tidied.is_ascii() {
-    if not has_lettered_emoji(tidied) { return unicode_letters_and_digits(tidied) }
-    return unicode_letters_and_digits(without_second_dots(fold_all(tidied)))
-  }
-
-  tidied.bytes.filter(byte => byte.is_letter() or byte.is_digit()).into_text()
-    else panic("it's ASCII")
-}
-
-fn unicode_letters_and_digits(tidied: Str) -> Text {
-  var kept = "", is_kept = false
-  for c in tidied.chars {
-    if is_joiner(c) or c == keycap { continue }
-
-    // A combining mark (M) goes with what it's on, which may be an emoji.
-    kind = unicode.category(c).label[0]
-    if kind != 'M' { is_kept = kind is 'L' | 'N' }
-
-    // The capital of the Turkish ı is I, which is tidied into i.
-    if is_kept {
-      kept.push_char(if c == 'ı' { 'i' } else { c })
-    }
-  }
-
-  // Korean letters that were typed apart may now make a syllable.
-  unicode.nfc(kept)
-}
-
-// One character of a tidy spelling, with its accents. Its letters and digits are decomposed, so
-// that they can be joined to any others.
-pub data Piece { letters: Text, is_emoji: Bool }
-
-// Splits a tidy spelling into the pieces that have letters or digits. Returns none unless it has an
-// emoji that could stand for some, as ™ could for "tm".
-pub fn emoji_pieces(tidied: Str) -> List<Piece>? {
-  if tidied.is_ascii() or not has_lettered_emoji(tidied) { return none }
-
-  var characters: List<Text> = [""]
-  for c in tidied.chars {
-    if not (is_mark(c) or is_joiner(c)) { characters.push("") }
-    characters[characters.size - 1].push_char(c)
-  }
-
-  characters
-    .map(each => Piece {
-      letters: unicode.nfd(letters_and_digits(each)),
-      is_emoji: has_lettered_emoji(each),
-    })
-    .filter(piece => not piece.letters.is_empty())
-}
-
-fn has_lettered_emoji(text: Str) -> Bool { text.chars.any(c => c == keycap or folds_to_letters(c)) }
-
-// These emoji are kept as they are. If they were folded, one member's spoiler could be the same tag
-// as other members' harmless one.
-fn folds_to_letters(c: Char) -> Bool {
+// These emoji are kept as they are, or one member's "Ⓜ️other" would be everybody's "mother".
+pub fn folds_to_letters(c: Char) -> Bool {
   c is '™' | 'ℹ' | 'Ⓜ' | '㊗' | '㊙' | '🈁' | '🈂' | '🈚' | '🈯' | '🈲'..='🈺' | '🉐' | '🉑'
 }
 
-fn is_mark(c: Char) -> Bool { unicode.category(c).label[0] == 'M' }
-
-const braille_blank: Char = '\u{2800}'
-
-// Whether a text has nothing but white space and characters that can't be seen.
-pub fn is_invisible(text: Str) -> Bool {
-  text.chars.all(c => {
-    c.is_space()
-      or c == braille_blank
-      or unicode.is_default_ignorable(c)
-      or unicode.category(c) is :control
-  })
-}
+pub fn is_mark(c: Char) -> Bool { unicode.category(c).label[0] == 'M' }
 
 // Drops differences of case and appearance, and characters that can't be seen.
 fn fold(tag: Str) -> Text {
@@ -193,10 +119,10 @@ fn fold_around_emoji(body: Str) -> Text {
   folded + fold_all(body[start..])
 }
 
-fn fold_all(text: Str) -> Text { unicode.nfkc(unicode.fold_full(unicode.nfkc(text))) }
+pub fn fold_all(text: Str) -> Text { unicode.nfkc(unicode.fold_full(unicode.nfkc(text))) }
 
 // Unicode folds the Turkish İ to an i with a second dot, but it's the capital of a plain i.
-fn without_second_dots(folded: Str) -> Text {
+pub fn without_second_dots(folded: Str) -> Text {
   if not folded.contains("i\u{307}") { return folded }
 
   var kept = ""
@@ -218,7 +144,7 @@ fn fold_end(outside: Str) -> Text {
 }
 
 // Joiners are invisible, but Persian words and many emoji are misspelled without them.
-fn is_joiner(c: Char) -> Bool { c is '\u{200c}' | '\u{200d}' }
+pub fn is_joiner(c: Char) -> Bool { c is '\u{200c}' | '\u{200d}' }
 
 // Keeps a joiner only where it could change how its neighbors look.
 fn without_stray_joiners(folded: Str) -> Text {

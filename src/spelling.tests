@@ -75,29 +75,16 @@ test "a tidy tag is left alone, wherever its joiners and marks were" (drawn: Lis
   expect tidy(shown) == shown
 }
 
-test letters_and_digits {
-  "book #2 (the end) 😭" => "book2theend"
-  "Ⓜom dies™"            => "momdiestm"
-  "tué"                  => "tué"
-  "नहीं"                  => "नहीं"
-  "र\u{200d}\u{94d}य"    => "र\u{94d}य"
-  "end *\u{20e3}"        => "end"
-  "👩\u{200d}🚀"         => ""
-}
+fn expect_same_as_unicode(tag: Str) { expect tidy(tag) == tidy_folded(tag.lower_ascii()) }
 
-fn expect_same_as_unicode(tag: Str) {
-  expect tidy(tag) == tidy_folded(tag.lower_ascii())
-  expect letters_and_digits(tag) == unicode_letters_and_digits(tag)
-}
-
-test "the quick paths agree with Unicode's on every ASCII character" {
+test "the quick path agrees with Unicode's on every ASCII character" {
   for code in 0..128 {
     c = Char(u8(code))
     for tag in ["{c}", "{c}A{c}{c}b{c}{c}", "a {c}", "(a{c}b)"] { expect_same_as_unicode(tag) }
   }
 }
 
-test "the quick paths agree with Unicode's on any ASCII tag" (drawn: List<u8>) {
+test "the quick path agrees with Unicode's on any ASCII tag" (drawn: List<u8>) {
   expect_same_as_unicode(Text.from_latin1(drawn.map(byte => byte % 128)))
   expect_same_as_unicode(Text.from_latin1(drawn.map(byte => "aZ1 -_\t#%!+'([])"[byte % 16])))
 }

@@ -1,53 +1,13 @@
-// Works out which tags are spoilers, from the marks and the groups. All tags here are tidy
-// spellings.
+// The rule on spoilers. A tag is hidden if:
+// - it has "spoiler" in it.
+// - it has several emoji such as ™, which could be read in too many ways to check.
+// - one of its readings is also one of a marked tag's.
+//
+// If a merged tag is hidden, every tag of its group counts as marked, and may hide others in turn.
+// A theme's name or label is judged as a tag would be. All tags here are tidy spellings.
 
-import unicode
-import ./groups { Groups }
-import ./spelling { Piece, emoji_pieces, letters_and_digits }
-
-// What a mark and a tag are compared by. One with no letters or digits stands for itself, or else
-// marking one emoji would hide them all.
-pub fn spoiler_key(tag: Str) -> Text {
-  letters = letters_and_digits(tag)
-  if letters.is_empty() { tag } else { letters }
-}
-
-// They're also compared with emoji such as ™ read as nothing, unless that leaves nothing.
-fn bare_key(tag: Str) -> Text {
-  pieces = emoji_pieces(tag) else return spoiler_key(tag)
-  letters = pieces.filter(piece => not piece.is_emoji).map(piece => piece.letters).join("")
-  if letters.is_empty() { spoiler_key(tag) } else { unicode.nfc(letters) }
-}
-
-// With several such emoji, a tag has more readings than its two keys, and too many to list.
-type Pattern = List<Piece>
-
-fn pattern_of(tag: Str) -> Pattern? {
-  pieces = try emoji_pieces(tag)
-  if pieces.count(piece => piece.is_emoji) >= 2 { pieces } else { none }
-}
-
-// Whether some of a pattern's emoji can be left out so that the rest spells these letters.
-fn can_spell(pattern: Pattern, letters: [u8]) -> Bool {
-  claim never panics
-  claim terminates
-
-  // Whether the pieces so far can spell nothing, and the letters as far as each byte.
-  var can_be_empty = true, can_end = List.filled(letters.size, false)
-  for piece in pattern {
-    for last in reverse 0..can_end.size {
-      start = last + 1 - piece.letters.size
-      can_start = if start == 0 { can_be_empty } else { can_end.get(start - 1) == true }
-      can_end[last] = (can_start and letters[start..last + 1] == piece.letters.bytes)
-        or (piece.is_emoji and can_end[last])
-    }
-
-    can_be_empty = can_be_empty and piece.is_emoji
-    if not (can_be_empty or can_end.has(true)) { return false }
-  }
-
-  can_end.last() == true
-}
+import ./groups { Groups, names_are_tags }
+import ./readings { Pattern, Readings, letters_and_digits, readings_of }
 
 // Every reading of some marked tags.
 pub type Spoilers { keys: Set<Text> = Set(), patterns: List<Pattern> = [] }
@@ -57,52 +17,65 @@ pub fn Spoilers.new() -> Spoilers { Spoilers {} }
 pub fn Spoilers.mark(edit self, tag: Str) {
   claim has_keys(@keys, tag) and @has_all(old self) and @hides_all(old self)
 
-  @keys.add(spoiler_key(tag))
-  @keys.add(bare_key(tag))
-  if pattern_of(tag) is some(pattern) { @patterns.push_unique(pattern) }
+  readings = readings_of(tag)
+  @keys.extend(readings.keys)
+  if readings.pattern is some(pattern) { @patterns.push_unique(pattern) }
+}
+
+pub fn Spoilers.hides(self, tag: Str) -> Bool {
+  claim if readings_of(tag).keys.any(key => @keys.has(key)) { result }
+  claim if tag.contains("spoiler") { result }
+  claim if letters_and_digits(tag).contains("spoiler") { result }
+
+  readings = readings_of(tag)
+  says_spoiler(tag, readings) or readings.pattern is not none or @marks_any(readings)
+}
+
+// "Spoiler free" counts too, since hiding too much does little harm. The readings find "spoℹler"
+// and "spoi™ler". The spelling can have the word though they don't, since a reading drops a keycap
+// after the r, and may then put the next accent on that letter.
+fn says_spoiler(tag: Str, readings: Readings) -> Bool {
+  readings.keys.any(key => key.contains("spoiler")) or tag.contains("spoiler")
+}
+
+fn Spoilers.marks_any(self, readings: Readings) -> Bool {
+  readings.keys.any(key => @keys.has(key)) or readings.match_any(@patterns)
 }
 
 pub spec fn Spoilers.has_all(self, other: Spoilers) -> Bool {
   @keys.has_all(other.keys) and other.patterns.is_prefix_of(@patterns)
 }
 
-// "Spoiler free" counts too, as does any tag with several emoji such as ™, since hiding too much
-// does little harm.
-pub fn Spoilers.hides(self, tag: Str) -> Bool {
-  claim if @keys.has(spoiler_key(tag)) or @keys.has(bare_key(tag)) { result }
-  claim if tag.contains("spoiler") { result }
-  claim if letters_and_digits(tag).contains("spoiler") { result }
-
-  @covers(spoiler_key(tag))
-    or @covers(bare_key(tag))
-    or tag.contains("spoiler")
-    or pattern_of(tag) is not none
-    or fits_any(@patterns, tag)
-}
-
-fn Spoilers.covers(self, key: Str) -> Bool { @keys.has(key) or key.contains("spoiler") }
-
-fn fits_any(patterns: [Pattern], tag: Str) -> Bool {
-  if patterns.is_empty() { return false }
-  (key, bare) = (unicode.nfd(spoiler_key(tag)), unicode.nfd(bare_key(tag)))
-  patterns.any(pattern => can_spell(pattern, key) or (bare != key and can_spell(pattern, bare)))
-}
-
 spec fn Spoilers.hides_all(self, other: Spoilers) -> Bool {
   every tag: Text { @hides(tag) or not other.hides(tag) }
+}
+
+// Whether some words have the letters and digits of a tag that's been merged with a hidden one.
+pub spec fn Spoilers.spells_merged(self, groups: Groups, words: Text) -> Bool {
+  any spoiler: Text, tag: Text {
+    @hides(spoiler)
+      and tag != spoiler
+      and groups.name_of(tag) == groups.name_of(spoiler)
+      and readings_of(tag).keys.first() == readings_of(words).keys.first()
+  }
 }
 
 // Marks the whole group of each merged tag that's hidden, until those marks hide no more.
 pub fn Spoilers.spread_through(self, groups: Groups) -> Spoilers {
   claim result.hides_all(self) and result.has_spread_through(groups)
+  claim every words: Text {
+    if @spells_merged(groups, words) { result.hides(words) }
+  }
 
   // Without a merge, there are no marks but the real ones.
   claim if groups.merged_tags().is_empty() { result == self }
 
+  proof names_are_tags(groups)
+
   // A tag with a pattern is always hidden, so only keys have to spread.
   merged = groups.merged_tags()
   var spread = copy self
-  spread.patterns.append(merged.filter_map(tag => pattern_of(tag)))
+  spread.patterns.append(merged.filter_map(tag => readings_of(tag).pattern))
 
   // The tags that are known to be spoilers, and those that a mark with each key would make so.
   var pending = List<Text>(), waiting = Map<Text, List<Text>>()
@@ -111,12 +84,7 @@ pub fn Spoilers.spread_through(self, groups: Groups) -> Spoilers {
       if spread.hides(done) { pending.has(done) } else { is_waiting(waiting, done) }
     }
 
-    if spread.hides(tag) {
-      pending.push(tag)
-    } else {
-      waiting.get_or_insert(spoiler_key(tag), []).push(tag)
-      waiting.get_or_insert(bare_key(tag), []).push(tag)
-    }
+    if spread.hides(tag) { pending.push(tag) } else { add_waiting(edit waiting, tag) }
   }
 
   var marked_groups = Set<Text>()
@@ -140,6 +108,15 @@ pub fn Spoilers.spread_through(self, groups: Groups) -> Spoilers {
   spread
 }
 
+fn add_waiting(edit waiting: Map<Text, List<Text>>, tag: Str) {
+  claim is_waiting(waiting, tag)
+  claim every key, tags in old waiting {
+    waiting.get(key) is some(now) and every each in tags { now.has(each) }
+  }
+
+  for key in readings_of(tag).keys { waiting.get_or_insert(key, []).push(tag) }
+}
+
 // Marks some tags, and adds to `pending` those that were waiting for the new keys.
 fn mark_all(
   tags: [Text],
@@ -153,18 +130,17 @@ fn mark_all(
     (old keys).has(key) or not keys.has(key) or every tag in covered { pending.has(tag) }
   }
 
-  for key in tags.map(tag => spoiler_key(tag)) + tags.map(tag => bare_key(tag)) {
+  for key in tags.flat_map(tag => readings_of(tag).keys) {
     if keys.add(key) and waiting.get(key) is some(covered) { pending.extend(covered) }
   }
 }
 
 spec fn has_keys(keys: Set<Text>, tag: Text) -> Bool {
-  keys.has(spoiler_key(tag)) and keys.has(bare_key(tag))
+  every key in readings_of(tag).keys { keys.has(key) }
 }
 
 spec fn is_waiting(waiting: Map<Text, List<Text>>, tag: Text) -> Bool {
-  (waiting.get(spoiler_key(tag)) is some(tags) and tags.has(tag))
-    and (waiting.get(bare_key(tag)) is some(others) and others.has(tag))
+  every key in readings_of(tag).keys { waiting.get(key) is some(tags) and tags.has(tag) }
 }
 
 // Whether every tag of the group with this name has a mark.

@@ -5,7 +5,7 @@ const tags: List<Text> = [
 
 type Tag = Int where 0 <= it < tags.size
 
-fn readings(tag: Str) -> List<Text> {
+fn plain_readings(tag: Str) -> List<Text> {
   match tag {
     "ab™" => ["ab", "abtm"]
     "™cdⓂ" => ["cd", "cdm", "tmcd", "tmcdm"]
@@ -21,17 +21,19 @@ test "the spoilers agree with marking whole groups until nothing changes" (
   for (tag, into) in merges { groups.merge(tags[tag], tags[into]) }
   if mark is some(at) {
     marked.mark(tags[at])
-    letters = readings(tags[at])
+    letters = plain_readings(tags[at])
   }
 
   for _ in tags {
     hidden = tags.filter(tag => {
-      tag is "a spoiler" | "™cdⓂ" or readings(tag).any(reading => letters.has(reading))
+      tag is "a spoiler" | "™cdⓂ" or plain_readings(tag).any(reading => letters.has(reading))
     })
 
     for tag in tags {
       group = tags.filter(other => groups.name_of(other) == groups.name_of(tag))
-      if group.size > 1 and group.any(other => hidden.has(other)) { letters.extend(readings(tag)) }
+      if group.size > 1 and group.any(other => hidden.has(other)) {
+        letters.extend(plain_readings(tag))
+      }
     }
   }
 
@@ -48,7 +50,7 @@ test "a mark passes quickly along a long chain of groups" {
   expect not spoilers.hides("twist 10001")
 }
 
-test "a mark with hundreds of emoji is matched without trying each of its readings" {
+test "a mark with hundreds of emoji is matched without trying each of its plain_readings" {
   var marked = Spoilers()
   marked.mark("Ⓜ".repeat(300) + "om")
   expect marked.hides("m".repeat(150) + "om") and not marked.hides("m".repeat(301) + "om")

@@ -3,10 +3,12 @@
 import ./counting { Totals, different_count, goes_in, is_tidy_row, members_in, rise_within }
 import ./groups { Groups, names_are_tags }
 import ./keys { Name }
+import ./labels { is_invisible }
 import ./names { Names, are_distinct, next_id }
+import ./readings { letters_and_digits }
 import ./sparse { Sparse }
-import ./spelling { is_invisible, letters_and_digits, tidy }
-import ./spoilers { Spoilers, spoiler_key }
+import ./spelling { tidy }
+import ./spoilers { Spoilers }
 import ./votes { Given, Votes }
 
 // Who gave which tag to which book. Members and books are ids of your own, which are compared
@@ -120,9 +122,12 @@ pub fn Tally.size(self) -> Size {
 // not it's been used yet. Themes that were found earlier don't change, so find them again.
 pub fn Tally.mark_spoiler(edit self, tag: Str) {
   claim if tidy(tag).is_empty() { identical(self, old self) } else { is_spoiler(self, tidy(tag)) }
+
+  // Reading `other` isn't proved free of panics, so this is about the calls of `hides` that return.
   claim every other: Text {
-    if letters_and_digits(other) == letters_and_digits(tidy(tag)) {
-      letters_and_digits(other).is_empty() or is_spoiler(self, other)
+    if letters_and_digits(other) == letters_and_digits(tidy(tag))
+        and @marked_spoilers.hides(other) returns is_hidden {
+      letters_and_digits(other).is_empty() or is_hidden
     }
   }
 
@@ -243,17 +248,11 @@ pub spec fn is_ignored(tally: Tally, tag: Text) -> Bool {
 // Whether a tidy spelling is a spoiler by itself, whatever it's been merged with.
 pub spec fn is_spoiler(tally: Tally, tag: Str) -> Bool { tally.marked_spoilers.hides(tag) }
 
-// Whether some words have the letters and digits of a tag that's been merged with a spoiler.
 pub spec fn spells_merged_spoiler(tally: Tally, words: Text) -> Bool {
-  any spoiler: Text, tag: Text {
-    is_spoiler(tally, spoiler)
-      and tag != spoiler
-      and are_grouped(tally, tag, spoiler)
-      and spoiler_key(words) returns _
-      and spoiler_key(tag) == spoiler_key(words)
-  }
+  tally.marked_spoilers.spells_merged(tally.groups, words)
 }
 
+// Returns all that a find has to hide.
 pub fn spoilers_of(tally: Tally) -> Spoilers {
   claim every tag: Text {
     if is_spoiler(tally, tag) { result.hides(tag) }
@@ -265,7 +264,6 @@ pub fn spoilers_of(tally: Tally) -> Spoilers {
 
   claim result.has_spread_through(tally.groups)
 
-  proof names_are_tags(tally.groups)
   tally.marked_spoilers.spread_through(tally.groups)
 }
 
