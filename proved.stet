@@ -52,6 +52,9 @@ pub fn described(tally: Tally, options: Options, book: Str) -> (Moods, Text) {
   }
 
   found = Moods.find(tally, options)
+
+  // What a find hides includes all that the real marks do.
+  prove every tag in found.tags { not is_spoiler(tally, tag) }
   words = found.describe(book)
   (found, words)
 }

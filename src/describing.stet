@@ -178,7 +178,6 @@ pub fn Moods.suggest_tags(self, book: Str, count: Size = 5) -> List<WeightedTag>
 fn name_themes(tally: Tally, tags: [Text], mixtures: Mixtures) -> List<Text> {
   claim result.size == mixtures.theme_count
   claim every name in result { is_name_from(name, tags) or is_label_from(tally, name, tags) }
-  claim every name in result { tags.has(name) or not is_spoiler(tally, tidy(name)) }
   claim every name in result { tags.has(name) or not spoilers_of(tally).hides(tidy(name)) }
   claim repeats_only(result, tags)
 
@@ -208,11 +207,7 @@ fn name_themes(tally: Tally, tags: [Text], mixtures: Mixtures) -> List<Text> {
     if wanted is some(label) { is_label_from(tally, label, tags) }
   }
 
-  labeled = with_labels(names, labels, spoilers)
-
-  // The spoilers include all that the real marks hide.
-  prove every name in labeled { tags.has(name) or not spoilers.hides(tidy(name)) }
-  labeled
+  with_labels(names, labels, spoilers)
 }
 
 // Gives each theme in turn its leading tag's label, unless that's a spoiler or is some theme's name

@@ -21,8 +21,8 @@ import ./sparse { Sparse }
 import ./spelling { tidy }
 import ./spoilers { Spoilers }
 import ./tally {
-  Counts, Tally, are_in_order, count, differ_only_in_labels, groups_of, is_shown_name, is_spoiler,
-  label_of, labels_are_not_counted, spoilers_of, voters,
+  Counts, Tally, are_in_order, count, differ_only_in_labels, groups_of, is_shown_name, label_of,
+  labels_are_not_counted, spoilers_of, voters,
 }
 import ./tree { Tree, is_table_of }
 import ./weighting { weigh }
@@ -135,11 +135,7 @@ pub type Moods {
 // Finds the themes, which are numbered from 0, largest first. Spoilers are taken out beforehand, so
 // they can't even be guessed from which books are grouped together.
 pub fn Moods.find(tally: Tally, options: Options = Options {}) -> Moods fails Problem {
-  claim if succeeds {
-    every tag in result.tags { not is_spoiler(tally, tag) }
-  }
-
-  // Those tags are the names of groups that may be shown, and requests go by the same groups.
+  // Its tags are the names of groups that may be shown, and requests go by the same groups.
   claim if succeeds {
     identical(result.groups, groups_of(tally))
       and every tag in result.tags { is_shown_name(tally, spoilers_of(tally), tag) }
@@ -153,10 +149,6 @@ pub fn Moods.find(tally: Tally, options: Options = Options {}) -> Moods fails Pr
   }
 
   // A name is one of those tags, or else it isn't a spoiler when it's read as one tag.
-  claim if succeeds {
-    every name in result.theme_names { result.tags.has(name) or not is_spoiler(tally, tidy(name)) }
-  }
-
   claim if succeeds {
     every name in result.theme_names {
       result.tags.has(name) or not spoilers_of(tally).hides(tidy(name))

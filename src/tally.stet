@@ -288,7 +288,6 @@ spec fn Tally.is_in_group(self, id: u32, name: Text) -> Bool {
 // Leaves out spoilers, ignored groups, groups that are on fewer than `min_books` books, and books
 // with no other tags.
 pub fn count(tally: Tally, min_books: Int) -> Counts {
-  claim every tag in result.tags { not is_spoiler(tally, tag) }
   claim every tag in result.tags { is_shown_name(tally, spoilers_of(tally), tag) }
   claim are_distinct(result.books) and are_in_order(result.tags)
   claim result.members.row_count() == result.books.size
@@ -326,7 +325,6 @@ pub spec fn are_in_order(tags: [Text]) -> Bool {
 
 // Lists the name of each group that has been used, and that may be shown.
 fn visible_tags(tally: Tally) -> List<Text> {
-  claim every tag in result { not is_spoiler(tally, tag) }
   claim every tag in result { is_shown_name(tally, spoilers_of(tally), tag) }
   claim are_in_order(result)
 
