@@ -5,6 +5,7 @@ pub module
 
 import ./src/factoring
 import ./src/model
+import ./src/problem
 import ./src/shares
 import ./src/tally
 
@@ -15,7 +16,7 @@ pub type BlankTag = tally.BlankTag
 pub type Moods = model.Moods
 pub type Options = factoring.Options
 pub type Fit = factoring.Fit
-pub type Problem = model.Problem
+pub type Problem = problem.Problem
 
 pub type Shares = shares.Shares
 pub type Profile = model.Profile

@@ -3,19 +3,19 @@
 part browsing, describing, proofs/browsing
 
 import parallel
+import ./choosing { column_totals, least_strength, themes_in_use }
 import ./conditions { Condition, meets_all, weighted }
-import ./counting { is_tidy_row, members_in }
-import ./factor { Factor, Lanes, lanes, prefetch_all }
+import ./counting { members_in }
 import ./factoring { Factoring, Fit, Options }
 import ./fitting { book_fits }
 import ./groups { Groups }
 import ./keys { Name }
 import ./mixtures { Mixtures }
-import ./names { Names, are_distinct }
 import ./nearby { is_nearer }
-import ./shares {
-  Shares, from_floats, from_percents, is_rounding_of, round_into, row_of, rows_total_100,
-}
+import ./problem { Problem }
+import ./rounding { round_books }
+import ./shares { Shares, from_floats, from_percents, row_of, rows_total_100 }
+import ./shelf { Shelf }
 import ./shortlist { Entry, Shortlist }
 import ./sparse { Sparse }
 import ./spelling { tidy }
@@ -27,86 +27,7 @@ import ./tally {
 import ./tree { Tree, is_table_of }
 import ./weighting { weigh }
 
-pub type Problem =
-  | too_few_tags
-  | no_profile(Text)
-  | unknown_tag(Text)
-  | empty_blend
-  | wrong_share_count(shares: Size, themes: Size)
-
-pub Problem is Shown {
-  fn text(self) -> Text {
-    match self {
-      :too_few_tags =>
-        "apart from spoilers and ignored tags, no tag is on as many books as min_books asks"
-      :no_profile(book) =>
-        "the themes account for too little of the book \"{book}\" to give it a profile"
-      :unknown_tag(tag) => "no theme has the tag \"{tag}\""
-      :empty_blend => "a blend needs at least one part of some tag"
-      :wrong_share_count(shares, themes) => {
-        counts = "{shares.with_noun("share")} and {themes.with_noun("theme")}"
-        "there are {counts}, but a mixture needs a share for each theme"
-      }
-    }
-  }
-}
-
 pub data Profile { book: Text, shares: Shares }
-
-// The books that have profiles. The most tagged come first, so that they win ties.
-type Shelf {
-  titles: List<Text>,
-  places: Names,
-  // How much tag weight the themes give each book. It's low if they hardly account for its tags.
-  strengths: List<F64>,
-  // The positions in `Moods.tags` of the tags that each book has, in order.
-  given: List<u32>,
-  // Where each book's tags are in `given`.
-  tag_ranges: List<(Size, Size)>,
-}
-  claim are_distinct(@titles) and @tag_ranges.size == @titles.size
-  claim every (start, end) in @tag_ranges {
-    start <= end <= @given.size and @given[start..end].is_sorted()
-  }
-  claim every title in @titles { @places.has(title) }
-  claim every title: Text, place: u32 {
-    if @places.gives(title, place) { @titles.get(place) == title }
-  }
-
-spec fn Shelf.has_tag(self, place: Int, tag: Int) -> Bool {
-  (start, end) = @tag_ranges.get(place) else return false
-  any at in start..end { @given[at] == tag }
-}
-
-// Shelves some rows of the table of books.
-fn Shelf.new(
-  rows: [u32],
-  titles: [Text],
-  strengths: [F64],
-  take given: List<u32>,
-  starts: [Size],
-) -> Shelf {
-  proved require are_distinct(titles) and rows.all_distinct(row => row)
-  proved require starts.size == titles.size + 1 and every row in 0..titles.size {
-    starts[row] <= starts[row + 1] <= given.size and given[starts[row]..starts[row + 1]].is_sorted()
-  }
-
-  claim result.titles.size == rows.size and result.given == old given
-  claim every place, row in rows {
-    titles.get(row) == result.titles[place]
-      and result.tag_ranges[place] == (starts[row], starts[row + 1])
-  }
-
-  shelved = rows.map(row => titles[row])
-  places = Names.of(shelved)
-  Shelf {
-    titles: shelved,
-    places,
-    strengths: rows.map(row => strengths[row]),
-    given,
-    tag_ranges: rows.map(row => (starts[row], starts[row + 1])),
-  }
-}
 
 // It never changes, and holds nothing about members.
 pub type Moods {
@@ -312,129 +233,4 @@ fn most_tagged_first(members: Sparse<u32>) -> List<u32> {
 
   rows.sort_by_int(((_, taggings)) => -taggings)
   rows.map(((row, _)) => row)
-}
-
-fn column_totals(factor: Factor) -> List<F64> {
-  var totals = List.filled(factor.theme_count, 0.0)
-  for row in 0..factor.row_count {
-    for theme, edit total in totals { total += F64(factor.at(row, theme)) }
-  }
-
-  totals
-}
-
-// A book's own tag weights total at least 1. Below this much, what the themes give it is just what
-// the search hadn't yet rounded away, and scaling that up to 100 would invent a profile.
-const least_strength = 1e-3
-
-// Returns the tag weight that a theme gives a book. `totals` has the weight of each theme.
-inline fn theme_weight(book: [Lanes], theme: Size, totals: [F64]) -> F64 {
-  F64(book[theme / lanes][theme % lanes]) * totals[theme]
-}
-
-// Lists the themes, largest first, without any that are a negligible part of every book. It also
-// returns each book's strength.
-fn themes_in_use(books: Factor, totals: [F64]) -> (List<Size>, List<F64>) {
-  extents = parallel.filled_by(books.row_count, row => {
-    book = books.row(row)
-    var strength = 0.0, largest = 0.0
-    for theme in 0..totals.size {
-      weight = theme_weight(book, theme, totals)
-      strength += weight
-      largest = max(largest, weight)
-    }
-
-    (strength, largest)
-  })
-
-  sizes = theme_sizes(books, totals, extents)
-  themes = List.filled_by(totals.size, theme => Size(theme))
-  in_use = themes.filter(theme => sizes[theme] > 0.0).sorted_by(theme => -sizes[theme])
-  (in_use, extents.map(((strength, _)) => strength))
-}
-
-// Adds up each theme's part of the books. `extents` has each book's strength and largest weight.
-simd fn theme_sizes(books: Factor, totals: [F64], extents: [(F64, F64)]) -> List<F64> {
-  var padded_totals = List.filled(books.width, [0.0; lanes])
-  var sizes = List.filled(books.width, [0.0; lanes])
-  for theme, total in totals { padded_totals[theme / lanes][theme % lanes] = total }
-  for row, (strength, largest) in extents {
-    if strength < least_strength { continue }
-    least = largest / 100.0
-    for at, block in books.row(row) {
-      scales = padded_totals[at]
-      var sums = sizes[at]
-      for k in 0..lanes {
-        weight = F64(block[k]) * scales[k]
-        sums[k] += if weight >= least { weight / strength } else { 0.0 }
-      }
-
-      sizes[at] = sums
-    }
-  }
-
-  List.filled_by(totals.size, theme => sizes[theme / lanes][theme % lanes])
-}
-
-const books_per_part = 1024
-
-// Returns the percents of `themes`, for each of `rows`. A book's largest theme is always in use.
-fn round_books(books: Factor, rows: [u32], totals: [F64], themes: [Size]) -> List<u8> {
-  claim rows_total_100(result, rows.size, themes.size)
-  claim every at, row in rows {
-    is_rounded(row_of(result, at, themes.size), books, row, totals, themes)
-  }
-
-  var percents = List.filled(rows.size * themes.size, u8(0))
-  part_size = books_per_part * themes.size
-  parallel.each_index(rows.size.ceil_div(books_per_part), part => {
-    invariant every at in 0..min(part * books_per_part, rows.size) {
-      is_rounded(row_of(percents, at, themes.size), books, rows[at], totals, themes)
-    }
-
-    some_rows = rows.chunk_up_to(part, books_per_part)
-    round_part(books, some_rows, totals, themes, edit percents.chunk_up_to(part, part_size))
-  })
-
-  percents
-}
-
-fn round_part(books: Factor, rows: [u32], totals: [F64], themes: [Size], edit percents: [u8]) {
-  claim every at, row in rows {
-    is_rounded(row_of(percents, at, themes.size), books, row, totals, themes)
-  }
-
-  var weights = List.filled(themes.size, 0.0), scratch = List.filled(themes.size, 0)
-  for at, row in rows {
-    invariant weights.size == themes.size
-    invariant every done in 0..at {
-      is_rounded(row_of(percents, done, themes.size), books, rows[done], totals, themes)
-    }
-
-    if rows.get(at + 4) is some(later) { prefetch_all(books.row(later)) }
-    book = books.row(row)
-    for rank, theme in themes { weights[rank] = theme_weight(book, theme, totals) }
-    prove identical(weights, weights_of(books, row, totals, themes))
-    round_into(weights, edit scratch, edit percents.chunk(at, themes.size))
-  }
-}
-
-spec fn weights_of(books: Factor, row: u32, totals: [F64], themes: [Size]) -> [F64] {
-  themes.map(theme => stored_weight(books, row, theme) * (totals.get(theme) else 0.0))
-}
-
-spec fn stored_weight(books: Factor, row: u32, theme: Size) -> F64 {
-  block = books.blocks.get(row * books.width + theme / lanes) else return 0.0
-  F64(block[theme % lanes])
-}
-
-// Whether the percents total 100, and each is within a point of the book's weight for its theme.
-spec fn is_rounded(percents: [u8], books: Factor, row: u32, totals: [F64], themes: [Size]) -> Bool {
-  opaque
-
-  claim if result { percents.sum() == 100 }
-
-  themes.size <= Size.max_items()
-    and percents.sum() == 100
-    and is_rounding_of(percents, weights_of(books, row, totals, themes))
 }
