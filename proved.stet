@@ -1,9 +1,10 @@
 // Rules that take more than one call: what a reader can be shown, given what members have tagged.
 
 import ./src/factoring { Options }
-import ./src/model { Moods, Theme, WeightedTag, is_label_from, is_name_from, repeats_only }
+import ./src/model { Moods, Theme, WeightedTag }
 import ./src/spelling { tidy }
 import ./src/tally { Tally, are_grouped, is_ignored, is_spoiler, spells_merged_spoiler, voters }
+import ./src/theme_names { is_label_from, is_name_from, repeats_only }
 
 // I'm never told to add a spoiler, or a tag that some member had already given the book.
 pub fn suggested(tally: Tally, options: Options, book: Str, count: Size) -> List<WeightedTag> {

@@ -1,4 +1,4 @@
-// Puts themes and books into words.
+// Answers questions about a result: what its themes are, and what a book is like or lacks.
 
 part of model
 
@@ -172,89 +172,6 @@ pub fn Moods.suggest_tags(self, book: Str, count: Size = 5) -> List<WeightedTag>
   (start, end) = @shelf.tag_ranges[place]
   likeliest = @mixtures.heaviest(@percents_at(place), @shelf.given[start..end], count)
   spelled_out(@tags, likeliest)
-}
-
-// Names the themes in order, so that the larger of two gets a name that both could have.
-fn name_themes(tally: Tally, tags: [Text], mixtures: Mixtures) -> List<Text> {
-  claim result.size == mixtures.theme_count
-  claim every name in result { is_name_from(name, tags) or is_label_from(tally, name, tags) }
-  claim every name in result { tags.has(name) or not spoilers_of(tally).hides(tidy(name)) }
-  claim repeats_only(result, tags)
-
-  spoilers = spoilers_of(tally)
-  var names = List<Text>(), labels = List<Text?>(), pairs = Set<(u32, u32)>()
-  for theme in 0..mixtures.theme_count {
-    main_tags = mixtures.main_tags(theme)
-    leader = main_tags.first() else panic("a theme in use has a tag")
-    var name = tags[leader]
-    for other in main_tags[1..] {
-      both = "{tags[leader]} & {tags[other]}"
-      pair = (min(leader, other), max(leader, other))
-
-      // A tag can have " & " in it, so different pairs can read the same.
-      if pairs.has(pair) or names.has(both) or spoilers.hides(tidy(both)) { continue }
-      pairs.add(pair)
-      name = both
-      break
-    }
-
-    names.push(name)
-    labels.push(label_of(tally, tags[leader]))
-  }
-
-  // Every label here is that of one of the tags.
-  prove every wanted in labels {
-    if wanted is some(label) { is_label_from(tally, label, tags) }
-  }
-
-  with_labels(names, labels, spoilers)
-}
-
-// Gives each theme in turn its leading tag's label, unless that's a spoiler or is some theme's name
-// by then.
-fn with_labels(usual: [Text], labels: [Text?], spoilers: Spoilers) -> List<Text> {
-  proved require labels.size == usual.size
-  claim result.size == usual.size
-  claim every theme, name in result {
-    name == name_in_turn(result[..theme], usual[theme], usual[theme + 1..], labels[theme], spoilers)
-  }
-
-  var names = copy usual
-  for theme, wanted in labels {
-    if wanted is some(label) and not names.has(label) and not spoilers.hides(tidy(label)) {
-      names[theme] = label
-    }
-  }
-
-  names
-}
-
-// A theme's name, given the final names of the larger themes and the usual ones of the smaller.
-spec fn name_in_turn(
-  larger: [Text],
-  usual: Text,
-  smaller: [Text],
-  wanted: Text?,
-  spoilers: Spoilers,
-) -> Text {
-  label = wanted else return usual
-  if larger.has(label) or smaller.has(label) or spoilers.hides(tidy(label)) { usual } else { label }
-}
-
-// Whether each name that repeats an earlier one is just one of the tags.
-pub spec fn repeats_only(names: [Text], tags: [Text]) -> Bool {
-  every at, name in names { tags.has(name) or not names[..at].has(name) }
-}
-
-// Whether a name has nothing but one or two of the tags.
-pub spec fn is_name_from(name: Text, tags: [Text]) -> Bool {
-  tags.has(name) or any first in tags {
-    any second in tags { name.bytes == first.bytes + " & " + second.bytes }
-  }
-}
-
-pub spec fn is_label_from(tally: Tally, name: Text, tags: [Text]) -> Bool {
-  any tag in tags { label_of(tally, tag) == name }
 }
 
 fn leading_tags(tags: [Text], mixtures: Mixtures, theme: Int, count: Size) -> List<WeightedTag> {

@@ -19,11 +19,11 @@ import ./shelf { Shelf }
 import ./shortlist { Entry, Shortlist }
 import ./sparse { Sparse }
 import ./spelling { tidy }
-import ./spoilers { Spoilers }
 import ./tally {
-  Counts, Tally, are_in_order, count, differ_only_in_labels, groups_of, is_shown_name, label_of,
+  Counts, Tally, are_in_order, count, differ_only_in_labels, groups_of, is_shown_name,
   labels_are_not_counted, spoilers_of, voters,
 }
+import ./theme_names { is_label_from, is_name_from, name_themes, repeats_only }
 import ./tree { Tree, is_table_of }
 import ./weighting { weigh }
 
