@@ -5,7 +5,6 @@ part browsing, describing, proofs/browsing
 import parallel
 import ./choosing { column_totals, least_strength, themes_in_use }
 import ./conditions { Condition, meets_all, weighted }
-import ./counting { members_in }
 import ./factoring { Factoring, Fit, Options }
 import ./fitting { book_fits }
 import ./groups { Groups }
@@ -24,6 +23,7 @@ import ./tally {
   labels_are_not_counted, spoilers_of, voters,
 }
 import ./theme_names { is_label_from, is_name_from, name_themes, repeats_only }
+import ./totals { members_in }
 import ./tree { Tree, is_table_of }
 import ./weighting { weigh }
 

@@ -1,6 +1,5 @@
 // Collects the tags that members give to books, and counts them.
 
-import ./counting { Totals, different_count, goes_in, is_tidy_row, members_in, rise_within }
 import ./groups { Groups, names_are_tags }
 import ./keys { Name }
 import ./labels { is_invisible }
@@ -9,6 +8,7 @@ import ./readings { letters_and_digits }
 import ./sparse { Sparse }
 import ./spelling { tidy }
 import ./spoilers { Spoilers }
+import ./totals { Totals, different_count, goes_in, is_tidy_row, members_in, rise_within }
 import ./votes { Given, Votes }
 
 // Who gave which tag to which book. Members and books are ids of your own, which are compared

@@ -1,6 +1,6 @@
 // Why each way of counting a run gives the number of different members.
 
-part of counting
+part of totals
 
 spec fn book_run(ballots: Ballots, book: Int) -> [Vote] {
   require book >= 0

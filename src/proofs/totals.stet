@@ -1,6 +1,6 @@
 // Why sorting a part's votes into runs, and counting each run, loses and adds none.
 
-part of counting
+part of totals
 
 spec fn is_counted(
   row: [Cell<u32>],

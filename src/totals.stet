@@ -1,6 +1,6 @@
 // Adds up votes into a table of books and tags.
 
-part proofs/counting, proofs/members
+part proofs/totals, proofs/members
 
 import parallel
 import sorted/numbers
