@@ -1,6 +1,9 @@
 // The books that have profiles, and the tags that members gave each.
 
+import parallel
 import ./names { Names, are_distinct }
+import ./sparse { Sparse }
+import ./totals { is_tidy_row, members_in }
 
 // The most tagged come first, so that they win ties.
 pub type Shelf {
@@ -28,31 +31,83 @@ pub spec fn Shelf.has_tag(self, place: Int, tag: Int) -> Bool {
 }
 
 // Shelves some rows of the table of books.
-pub fn Shelf.new(
-  rows: [u32],
-  titles: [Text],
-  strengths: [F64],
-  take given: List<u32>,
-  starts: [Size],
-) -> Shelf {
-  proved require are_distinct(titles) and rows.all_distinct(row => row)
-  proved require starts.size == titles.size + 1 and every row in 0..titles.size {
-    starts[row] <= starts[row + 1] <= given.size and given[starts[row]..starts[row + 1]].is_sorted()
-  }
-
-  claim result.titles.size == rows.size and result.given == old given
+pub fn Shelf.new(catalog: Catalog, rows: [u32], strengths: [F64]) -> Shelf {
+  proved require rows.all_distinct(row => row)
+  claim result.titles.size == rows.size and result.given == catalog.given
   claim every place, row in rows {
-    titles.get(row) == result.titles[place]
-      and result.tag_ranges[place] == (starts[row], starts[row + 1])
+    catalog.titles.get(row) == result.titles[place]
+      and result.tag_ranges[place] == (catalog.starts[row], catalog.starts[row + 1])
   }
 
-  shelved = rows.map(row => titles[row])
-  places = Names.of(shelved)
+  titles = rows.map(row => catalog.titles[row])
+  places = Names.of(titles)
   Shelf {
-    titles: shelved,
+    titles,
     places,
     strengths: rows.map(row => strengths[row]),
-    given,
-    tag_ranges: rows.map(row => (starts[row], starts[row + 1])),
+    given: catalog.given,
+    tag_ranges: rows.map(row => (catalog.starts[row], catalog.starts[row + 1])),
   }
+}
+
+// What a shelf needs from the table of counts, which is freed before the search.
+pub type Catalog {
+  pub readonly titles: List<Text>,
+  pub readonly most_tagged_first: List<u32>,
+  // The column of each of the table's cells, and where each row's start.
+  pub readonly given: List<u32>,
+  pub readonly starts: List<Size>,
+}
+  claim are_distinct(@titles) and @most_tagged_first.all_distinct(row => row)
+  claim @starts.size == @titles.size + 1 and every row in 0..@titles.size {
+    @starts[row] <= @starts[row + 1] <= @given.size
+      and @given[@starts[row]..@starts[row + 1]].is_sorted()
+  }
+
+pub fn Catalog.new(take titles: List<Text>, members: Sparse<u32>) -> Catalog {
+  proved require are_distinct(titles) and members.row_count() == titles.size
+  proved require every row in 0..titles.size { is_tidy_row(members.row(row), members.column_count) }
+  claim result.titles == old titles
+  claim every row in 0..result.titles.size {
+    every column in 0..members.column_count {
+      members_in(members.row(row), column) == 0
+        or any at in result.starts[row]..result.starts[row + 1] { result.given[at] == column }
+    }
+  }
+
+  prove every row in 0..titles.size {
+    every column in 0..members.column_count { is_listed(members, row, column) }
+  } by {
+    counted_tag_is_listed(members, row, column)
+  }
+
+  Catalog {
+    titles,
+    most_tagged_first: by_taggings(members),
+    given: members.cells.map(cell => cell.column),
+    starts: members.starts,
+  }
+}
+
+fn by_taggings(members: Sparse<u32>) -> List<u32> {
+  claim result.all_distinct(row => row)
+
+  var rows = parallel.filled_by(members.row_count(), row => {
+    (u32(row), members.row(row).sum(cell => Int(cell.value)))
+  })
+
+  rows.sort_by_int(((_, taggings)) => -taggings)
+  rows.map(((row, _)) => row)
+}
+
+spec fn is_listed(members: Sparse<u32>, row: Int, column: Int) -> Bool {
+  require 0 <= row < members.row_count()
+
+  members_in(members.row(row), column) == 0
+    or any at in members.starts[row]..members.starts[row + 1] { members.cells[at].column == column }
+}
+
+proof fn counted_tag_is_listed(members: Sparse<u32>, row: Int, column: Int) {
+  require 0 <= row < members.row_count()
+  claim is_listed(members, row, column)
 }
