@@ -1,6 +1,7 @@
-// Adds up votes into a table of books and tags.
+// Adds up votes into a table of books and tags. They're sorted into a run for each book, and then
+// each run is counted in one of two ways, which `count_part` chooses between.
 
-part proofs/totals, proofs/members
+part totals/by_members, totals/by_votes, proofs/members, proofs/totals
 
 import parallel
 import sorted/numbers
@@ -76,18 +77,13 @@ pub fn Totals.new(votes: Votes, columns: [u32?], column_count: Size) -> Totals {
   }
 
   ballots = votes.ballots()
-
-  // Unless tags share a column, each vote in a cell is another member's, and votes count quicker.
   is_shared = has_shared_column(columns, column_count)
   (titles, parts) = parallel.both_complete(
     () => ballots.titles(),
-    () => parallel.filled_by(part_count, part => {
-      if is_shared {
-        count_members(ballots, part, columns, column_count)
-      } else {
-        count_votes(ballots, part, columns, column_count)
-      }
-    }),
+    () => parallel.filled_by(
+      part_count,
+      part => count_part(ballots, part, columns, column_count, is_shared),
+    ),
   )
 
   Totals { titles, column_count, parts }
@@ -111,136 +107,47 @@ fn has_shared_column(columns: [u32?], column_count: Size) -> Bool {
 }
 
 // Returns a row for each book whose id leaves `part` when it's divided by `part_count`.
-fn count_votes(ballots: Ballots, part: Int, columns: [u32?], column_count: Size) -> Sparse<u32> {
-  require 0 <= part < part_count
-  proved require are_unshared(columns)
-  claim result.row_count() == ballots.books().size.ceil_div(part_count)
-  claim every row in 0..result.row_count() { is_tidy_row(result.row(row), column_count) }
-  claim every book, title in ballots.books() {
-    book % part_count != part
-      or is_counted(result.row(book / part_count), ballots.given(), title, columns, column_count)
-  }
-
-  (tags, starts) = by_book(ballots, part, u32(0), vote => vote.tag)
-  rows = count_rows(tags, starts, columns, column_count)
-  prove every book, title in ballots.books() {
-    every column in 0..column_count {
-      book % part_count != part
-        or members_in(rows.row(book / part_count), column)
-          == members_for(ballots.given(), title, columns, column)
-    }
-  } by {
-    tags_count_members(ballots, book, columns, column)
-  }
-
-  rows
-}
-
-// Returns the same rows, but counts the different members in each column.
-fn count_members(ballots: Ballots, part: Int, columns: [u32?], column_count: Size) -> Sparse<u32> {
-  require 0 <= part < part_count
-  claim result.row_count() == ballots.books().size.ceil_div(part_count)
-  claim every row in 0..result.row_count() { is_tidy_row(result.row(row), column_count) }
-  claim every book, title in ballots.books() {
-    book % part_count != part
-      or is_counted(result.row(book / part_count), ballots.given(), title, columns, column_count)
-  }
-
-  (votes, starts) = by_book(ballots, part, (u32(0), u32(0)), vote => (vote.member, vote.tag))
-  rows = count_member_rows(votes, starts, columns, column_count)
-  prove every book, title in ballots.books() {
-    every column in 0..column_count {
-      book % part_count != part
-        or members_in(rows.row(book / part_count), column)
-          == members_for(ballots.given(), title, columns, column)
-    }
-  } by {
-    pairs_count_members(ballots, book, columns, column)
-  }
-
-  rows
-}
-
-// Each book has a run of `votes`, with the member and the tag of each.
-fn count_member_rows(
-  votes: [(u32, u32)],
-  starts: [Size],
+fn count_part(
+  ballots: Ballots,
+  part: Int,
   columns: [u32?],
   column_count: Size,
+  is_shared: Bool,
 ) -> Sparse<u32> {
-  proved require starts.size >= 1 and never_fall(starts) and starts[starts.size - 1] == votes.size
-  claim result.row_count() == starts.size - 1
-  claim every book in 0..starts.size - 1 {
-    has_members_of(result.row(book), votes[starts[book]..starts[book + 1]], columns, column_count)
+  require 0 <= part < part_count
+  proved require is_shared or are_unshared(columns)
+  claim result.row_count() == ballots.books().size.ceil_div(part_count)
+  claim every row in 0..result.row_count() { is_tidy_row(result.row(row), column_count) }
+  claim every book, title in ballots.books() {
+    book % part_count != part
+      or is_counted(result.row(book / part_count), ballots.given(), title, columns, column_count)
   }
 
-  var rows = Sparse<u32>(column_count), keys = List<u64>(), row = List<Cell<u32>>()
-  for book in 0..starts.size - 1 {
-    // The rows so far are right for their own runs.
-    invariant rows.row_count() == book and every done in 0..book {
-      has_members_of(rows.row(done), votes[starts[done]..starts[done + 1]], columns, column_count)
-    }
+  // Unless tags share a column, each vote in a cell is another member's, and votes count quicker.
+  rows = if is_shared {
+    (votes, starts) = runs_by_book(ballots, part, (u32(0), u32(0)), vote => (vote.member, vote.tag))
+    rows_by_members(votes, starts, columns, column_count)
+  } else {
+    (tags, starts) = runs_by_book(ballots, part, u32(0), vote => vote.tag)
+    rows_by_votes(tags, starts, columns, column_count)
+  }
 
-    run = votes[starts[book]..starts[book + 1]]
-    list_keys(run, columns, edit keys)
-    count_keys(keys, edit row)
-    prove every column in 0..column_count {
-      members_in(row, column) == different_count(members_of(run, columns, column))
-    } by {
-      keys_count_members(keys, run, columns, column)
+  prove every book, title in ballots.books() {
+    every column in 0..column_count {
+      book % part_count != part
+        or members_in(rows.row(book / part_count), column)
+          == members_for(ballots.given(), title, columns, column)
     }
-
-    // allow(slow-guard): it looks at each cell once, beside a sort of the cells' votes
-    rows.push_row(row)
+  } by {
+    counting_by_members_is_right(ballots, book, columns, column)
+    if not is_shared { counting_by_votes_is_right(ballots, book, columns, column) }
   }
 
   rows
-}
-
-// A key has a member in the bits below this, and a column in those above.
-const member_limit = 1 << 32
-
-// Lists the keys of a run's votes in order, once each.
-inline fn list_keys(run: [(u32, u32)], columns: [u32?], edit keys: List<u64>) {
-  claim are_rising(keys) and are_keys_of(keys, run, columns)
-
-  keys.clear()
-  for at, (member, tag) in run {
-    invariant are_keys_of(keys, run[..at], columns)
-
-    column = columns[tag] else continue
-    keys.push(u64(column) * member_limit + member)
-  }
-
-  numbers.sort_u64s(edit keys)
-  keys.dedup()
-}
-
-inline fn count_keys(keys: [u64], edit row: List<Cell<u32>>) {
-  proved require are_rising(keys)
-  claim is_tidy_row(row, member_limit)
-  claim every column: Int {
-    members_in(row, column) == keys.count(key => key / member_limit == column)
-  }
-
-  row.clear()
-  for at, key in keys {
-    invariant every cell in row { at > 0 and cell.column <= keys[at - 1] / member_limit }
-    invariant every each: Int {
-      members_in(row, each) == keys[..at].count(done => done / member_limit == each)
-    }
-
-    column = u32(key / member_limit)
-    if row.last()?.column == column {
-      row[row.size - 1].value += 1
-    } else {
-      row.push(Cell { column, value: 1 })
-    }
-  }
 }
 
 // Returns a run for each of a part's books, with an entry for each vote, and where each run starts.
-fn by_book<T: Plain>(
+fn runs_by_book<T: Plain>(
   ballots: Ballots,
   part: Int,
   zero: T,
@@ -321,69 +228,6 @@ fn place_entries<T: Plain>(
     row = vote.book / part_count
     entries[next[row]] = entry_of(vote)
     next[row] += 1
-  }
-}
-
-// Each book has a run of `tags`, with one for each of its votes.
-fn count_rows(tags: [u32], starts: [Size], columns: [u32?], column_count: Size) -> Sparse<u32> {
-  proved require starts.size >= 1 and never_fall(starts) and starts[starts.size - 1] == tags.size
-  claim result.row_count() == starts.size - 1
-  claim every book in 0..starts.size - 1 {
-    is_count_of(result.row(book), tags[starts[book]..starts[book + 1]], columns, column_count)
-  }
-
-  var rows = Sparse<u32>(column_count), members = List.filled(column_count, u32(0))
-  var used = List.filled(column_count + 1, u32(0)), row = List<Cell<u32>>()
-  for book in 0..starts.size - 1 {
-    invariant rows.row_count() == book and every done in 0..book {
-      is_count_of(rows.row(done), tags[starts[done]..starts[done + 1]], columns, column_count)
-    }
-
-    run = tags[starts[book]..starts[book + 1]]
-    used_count = count_run(run, columns, edit members, edit used)
-    take_row(edit members, edit used[..used_count], edit row)
-    rows.push_row(row)
-  }
-
-  rows
-}
-
-// Counts a run's tags by column. Lists in `used` the columns that have any, and returns how many.
-inline fn count_run(run: [u32], columns: [u32?], edit members: [u32], edit used: [u32]) -> Int {
-  proved require members.all(count => count == 0)
-  claim every column, count in members { count == run.count(tag => goes_in(tag, columns, column)) }
-  claim 0 <= result <= used.size and lists_used(used[..result], members)
-
-  var used_count = 0
-  for tag in run {
-    column = columns[tag] else continue
-    used[used_count] = column
-    used_count += Int(members[column] == 0)
-    members[column] += 1
-  }
-
-  used_count
-}
-
-// Moves the counts of the columns in `used` to `row`.
-inline fn take_row(edit members: [u32], edit used: [u32], edit row: List<Cell<u32>>) {
-  proved require lists_used(used, members)
-  claim members.all(count => count == 0) and is_tidy_row(row, members.size)
-  claim every column, count in old members { members_in(row, column) == count }
-
-  spec (counts, unsorted) = (members, used)
-  numbers.sort_u32s(edit used)
-  proof sorting_keeps_used(unsorted, used, counts)
-  row.clear()
-  for at, column in used {
-    invariant row.size == at
-      and every k, cell in row { cell.column == used[k] and cell.value == counts[used[k]] }
-    invariant every each, count in members {
-      count == (if at > 0 and each <= used[at - 1] { 0 } else { counts[each] })
-        and count + members_in(row, each) == counts[each]
-    }
-
-    row.push(Cell { column, value: replace(edit members[column], 0) })
   }
 }
 

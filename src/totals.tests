@@ -32,11 +32,11 @@ test "a member counts once in a column, whether their votes are filed or queued"
 test "the largest ids of members and columns are kept apart" {
   largest = u32.max_value()
   var keys = List<u64>(), row = List<Cell<u32>>()
-  list_keys(
+  list_member_keys(
     [(largest, 0), (0, 1), (largest, 2), (largest, 1)],
     [largest - 1, largest, largest],
     edit keys,
   )
-  count_keys(keys, edit row)
+  count_member_keys(keys, edit row)
   expect row == [Cell { column: largest - 1, value: 1 }, Cell { column: largest, value: 2 }]
 }

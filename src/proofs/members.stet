@@ -45,7 +45,7 @@ proof fn votes_count_members(given: [Given], book: Text, columns: [u32?], column
   renaming_keeps_count(votes, votes.map(vote => vote.member), vote => vote.member)
 }
 
-proof fn tags_count_members(ballots: Ballots, book: Int, columns: [u32?], column: Int) {
+proof fn counting_by_votes_is_right(ballots: Ballots, book: Int, columns: [u32?], column: Int) {
   require 0 <= book < ballots.books().size, are_unshared(columns)
   claim book_run(ballots, book).map(vote => vote.tag).count(tag => goes_in(tag, columns, column))
     == members_for(ballots.given(), ballots.books()[book], columns, column)
@@ -110,7 +110,7 @@ proof fn run_is_the_books_votes(ballots: Ballots, book: Int) {
     == in_part(ballots.batches_before(batch_count), book % part_count, part_count)
 }
 
-proof fn pairs_count_members(ballots: Ballots, book: Int, columns: [u32?], column: Int) {
+proof fn counting_by_members_is_right(ballots: Ballots, book: Int, columns: [u32?], column: Int) {
   require 0 <= book < ballots.books().size
 
   spec run = book_run(ballots, book).map(vote => (vote.member, vote.tag))
