@@ -1,4 +1,4 @@
-// What a request asks of a book's percents, and quick tests that rule books and groups out.
+// What a request asks of a book's percents, and quick tests that rule books and subtrees out.
 
 import masks
 import ./tree { Column, fan_out, is_in_ranges }
@@ -49,7 +49,7 @@ pub spec fn follow_from(tests: [Test], conditions: [Condition], theme_count: Int
 }
 
 // Percents total 100, so taking `shift` from every weight leaves the same books passing. It does
-// change which groups are ruled out, since their ranges don't total 100. It adds no test if the
+// change which subtrees are ruled out, since their ranges don't total 100. It adds no test if the
 // totals could be too large.
 fn add_test(edit tests: List<Test>, condition: Condition, shift: Int) {
   claim (old tests).is_prefix_of(tests) and tests.size <= old tests.size + 1
@@ -154,8 +154,8 @@ proof fn weights_add_up(percents: [u8], a: [Int], b: [Int], both: [Int], count: 
   if count > 0 { weights_add_up(percents, a, b, both, count - 1) }
 }
 
-// Returns a bit for each of the first `count` groups that could have a book that passes every test.
-pub inline fn passing_groups(tests: [Test], count: Int, ranges: [(Column, Column)]) -> u64 {
+// Returns a bit for each of the first `count` subtrees that could have a book that passes.
+pub inline fn passing_subtrees(tests: [Test], count: Int, ranges: [(Column, Column)]) -> u64 {
   require 0 <= count <= fan_out
   claim every k in 0..64 {
     if has_bit(result, k) { k < count }

@@ -1,8 +1,8 @@
 // Multiplies a sparse table by a Factor.
 //
 // Going row by row would read the factor at random, and mispredict where each row ends. So rows are
-// put in groups whose sums fit in the cache, and each group's cells are laid out in order of
-// column. The order of the terms within each sum doesn't depend on the groups.
+// put in bundles whose sums fit in the cache, and each bundle's cells are laid out in order of
+// column. The order of the terms within each sum doesn't depend on the bundles.
 
 import parallel
 import ./factor { Factor, Lanes, add_scaled, lanes, prefetch_all, run_size, widest }
@@ -16,51 +16,53 @@ const chains = 4
 type Step { stride: u16, sum: u16, value: F32 }
 
 // Its steps are `start..end` of the plan's.
-type Group { start: Size = 0, end: Size = 0, run_count: Int = 0 }
+type Bundle { start: Size = 0, end: Size = 0, run_count: Int = 0 }
 
-// A row with this many cells is long. Long rows are grouped by size, and the rest by position.
+// A row with this many cells is long. Long rows are bundled by size, and the rest by position.
 const shortest_long = 64
 
-// A short row's group is the band of this many rows that it's in.
+// A short row's bundle is the band of this many rows that it's in.
 pub const band_size = 64
 
-// A group of long rows has at most this many rows, so that the sums in use stay in the cache. It
-// also has at most this fraction of their cells, so that there's a group for each core.
+// A bundle of long rows has at most this many rows, so that the sums in use stay in the cache. It
+// also has at most this fraction of their cells, so that there's a bundle for each core.
 const most_long_rows = 256
-const fewest_long_groups = 16
+const fewest_long_bundles = 16
 
 // A Step's `sum` can't number the chains of any more.
 const most_runs = (1 << 16) / chains
 
-// A long row's runs are consecutive, counting through all of the long groups.
+// A long row's runs are consecutive, counting through all of the long bundles.
 type LongRow { row: Int, first_run: Int, run_count: Int }
 
 pub type Plan {
   pub readonly row_count: Size,
   pub readonly column_count: Size,
   steps: List<Step>,
-  bands: List<Group>,
-  long_groups: List<Group>,
+  bands: List<Bundle>,
+  long_bundles: List<Bundle>,
   // They're in order, and each band's start at its entry of `long_starts`.
   long_rows: List<LongRow>,
   long_starts: List<Size>,
-  // Where each long group's runs start, and then where the last one's end.
+  // Where each long bundle's runs start, and then where the last one's end.
   run_starts: List<Size>,
 }
   claim @bands.size == @row_count.ceil_div(band_size) and @long_starts.size == @bands.size + 1
   claim never_fall(@long_starts) and @long_starts[@bands.size] == @long_rows.size
   claim every band in @bands { band.run_count == band_size }
-  claim @run_starts.size == @long_groups.size + 1
+  claim @run_starts.size == @long_bundles.size + 1
     and @run_starts[0] == 0
     and never_fall(@run_starts)
-  claim every at, group in @long_groups { @run_starts[at + 1] == @run_starts[at] + group.run_count }
-  claim @run_starts[@long_groups.size] <= u32.max_value()
-  claim every each in @long_rows { each.is_within(@run_starts[@long_groups.size]) }
-  claim every group in @bands + @long_groups { stays_in_range(group, @steps, @column_count) }
+  claim every at, bundle in @long_bundles {
+    @run_starts[at + 1] == @run_starts[at] + bundle.run_count
+  }
+  claim @run_starts[@long_bundles.size] <= u32.max_value()
+  claim every each in @long_rows { each.is_within(@run_starts[@long_bundles.size]) }
+  claim every bundle in @bands + @long_bundles { stays_in_range(bundle, @steps, @column_count) }
 
-spec fn stays_in_range(group: Group, steps: [Step], column_count: Int) -> Bool {
-  group.start <= group.end <= steps.size
-    and are_in_range(steps[group.start..group.end], column_count, group.run_count)
+spec fn stays_in_range(bundle: Bundle, steps: [Step], column_count: Int) -> Bool {
+  bundle.start <= bundle.end <= steps.size
+    and are_in_range(steps[bundle.start..bundle.end], column_count, bundle.run_count)
 }
 
 // Whether each step reads a row that the factor has, and adds it to a sum that there is.
@@ -82,23 +84,23 @@ fn LongRow.is_within(self, run_count: Size) -> Bool {
   @row >= 0 and 0 <= @first_run <= run_count and 0 <= @run_count <= run_count - @first_run
 }
 
-pub spec fn Plan.long_run_count(self) -> Int { @run_starts[@long_groups.size] }
+pub spec fn Plan.long_run_count(self) -> Int { @run_starts[@long_bundles.size] }
 
 // A plan is made once and used in every round, so its layout is checked when it's made.
-fn check_range(group: Group, steps: [Step], column_count: Size) -> Bool {
-  claim if result { stays_in_range(group, steps, column_count) }
+fn check_range(bundle: Bundle, steps: [Step], column_count: Size) -> Bool {
+  claim if result { stays_in_range(bundle, steps, column_count) }
 
-  own = steps[group.start..group.end]
+  own = steps[bundle.start..bundle.end]
   var column = 0
   for step in own {
     column += step.stride
-    if column >= column_count or step.sum >= chains * group.run_count { return false }
+    if column >= column_count or step.sum >= chains * bundle.run_count { return false }
   }
 
   true
 }
 
-// A group that's being filled.
+// A bundle that's being filled.
 type Draft { cell_count: Size = 0, run_count: Int = 0, end: Size = 0, column: Int = 0 }
 
 // Where a row's next cell goes.
@@ -118,21 +120,21 @@ pub fn Plan.new(by_column: Sparse<F32>) -> Plan {
     if size < shortest_long { drafts[band].cell_count += size } else { long_counts[band] += 1 }
   }
 
-  long_rows = group_long_rows(edit drafts, edit cursors)
+  long_rows = bundle_long_rows(edit drafts, edit cursors)
   most_bridges = by_column.row_count() / longest_stride
   starts = starts_of(drafts.map(draft => Size(draft.cell_count + most_bridges)))
   steps = lay_out(by_column, starts, edit drafts, edit cursors)
-  groups = List.filled_by(drafts.size, at => Group {
+  bundles = List.filled_by(drafts.size, at => Bundle {
     start: starts[at],
     end: drafts[at].end,
     run_count: drafts[at].run_count,
   })
 
-  (bands, long_groups) = (groups[..band_count], groups[band_count..])
-  run_starts = starts_of(long_groups.map(group => Size(group.run_count)))
+  (bands, long_bundles) = (bundles[..band_count], bundles[band_count..])
+  run_starts = starts_of(long_bundles.map(bundle => Size(bundle.run_count)))
   long_starts = starts_of(long_counts)
-  run_count = run_starts[long_groups.size]
-  if not (groups.all(group => check_range(group, steps, by_column.row_count()))
+  run_count = run_starts[long_bundles.size]
+  if not (bundles.all(bundle => check_range(bundle, steps, by_column.row_count()))
       and bands.all(band => band.run_count == band_size)
       and long_starts.size == band_count + 1
       and long_starts[band_count] == long_rows.size
@@ -146,32 +148,32 @@ pub fn Plan.new(by_column: Sparse<F32>) -> Plan {
     column_count: by_column.row_count(),
     steps,
     bands,
-    long_groups,
+    long_bundles,
     long_rows,
     long_starts,
     run_starts,
   }
 }
 
-// Adds groups for the long rows, longest first, and moves their cursors there.
-fn group_long_rows(edit drafts: List<Draft>, edit cursors: [Cursor]) -> List<LongRow> {
+// Adds bundles for the long rows, longest first, and moves their cursors there.
+fn bundle_long_rows(edit drafts: List<Draft>, edit cursors: [Cursor]) -> List<LongRow> {
   var by_size = List<(Int, Int)>(), placed = List<LongRow>()
   for row, cursor in cursors {
     if cursor.cells_left >= shortest_long { by_size.push((row, cursor.cells_left)) }
   }
 
   by_size.sort_by_int(((_, size)) => -size)
-  most_cells = by_size.sum(((_, size)) => size) / fewest_long_groups
-  var first_run = 0, rows_in_group = most_long_rows
+  most_cells = by_size.sum(((_, size)) => size) / fewest_long_bundles
+  var first_run = 0, rows_in_bundle = most_long_rows
   for (row, size) in by_size {
     run_count = size.ceil_div(run_size)
     for run in 0..run_count {
       full = drafts[drafts.size - 1]
-      if rows_in_group == most_long_rows
+      if rows_in_bundle == most_long_rows
           or full.cell_count > most_cells
           or full.run_count == most_runs {
         drafts.push(Draft {})
-        rows_in_group = 0
+        rows_in_bundle = 0
       }
 
       last = drafts.size - 1
@@ -189,7 +191,7 @@ fn group_long_rows(edit drafts: List<Draft>, edit cursors: [Cursor]) -> List<Lon
 
     placed.push(LongRow { row, first_run, run_count })
     first_run += run_count
-    rows_in_group += 1
+    rows_in_bundle += 1
   }
 
   placed.sort_by_int(each => each.row)
@@ -254,12 +256,12 @@ pub fn Plan.long_products(self, fixed: Factor, edit products: List<Lanes>) {
   claim products.size >= @long_run_count() * fixed.width
 
   bounds = @run_starts.map(start => Int(start) * fixed.width)
-  products.grow_to(bounds[@long_groups.size], [F32(0); lanes])
+  products.grow_to(bounds[@long_bundles.size], [F32(0); lanes])
 
   parallel.parts(
     edit products,
     bounds,
-    (at, edit part) => @multiply(@long_groups[at], fixed, edit part),
+    (at, edit part) => @multiply(@long_bundles[at], fixed, edit part),
   )
 }
 
@@ -319,13 +321,13 @@ pub simd fn Plan.band_products(
   }
 }
 
-// Fills `products` with a row for each of a group's runs.
-simd fn Plan.multiply(self, group: Group, fixed: Factor, edit products: [Lanes]) {
-  proved require stays_in_range(group, @steps, fixed.row_count)
-  proved require products.size == group.run_count * fixed.width
+// Fills `products` with a row for each of a bundle's runs.
+simd fn Plan.multiply(self, bundle: Bundle, fixed: Factor, edit products: [Lanes]) {
+  proved require stays_in_range(bundle, @steps, fixed.row_count)
+  proved require products.size == bundle.run_count * fixed.width
   claim never panics
 
-  steps = @steps[group.start..group.end]
+  steps = @steps[bundle.start..bundle.end]
 
   // A literal width unrolls the inner loops, for up to 32 themes.
   match fixed.width {

@@ -64,15 +64,19 @@ test "products are exact for a row with more runs than one sum takes" {
   expect_plain_products([runs_per_sum * run_size + 300], 300_000, 2)
 }
 
-test "products are exact with more long rows than a group holds" {
+test "products are exact with more long rows than a bundle holds" {
   set_time_limit(120s)
-  expect_plain_products(List.filled(fewest_long_groups * most_long_rows + 99, shortest_long), 99, 1)
+  expect_plain_products(
+    List.filled(fewest_long_bundles * most_long_rows + 99, shortest_long),
+    99,
+    1,
+  )
 }
 
 test "a plan's check refuses a step past the last column, or past the last sum" {
-  group = Group { start: 0, end: 2, run_count: 1 }
+  bundle = Bundle { start: 0, end: 2, run_count: 1 }
   first = Step { stride: 2, sum: 0, value: 1.0 }
-  expect check_range(group, [first, Step { ..first, sum: chains - 1 }], 5)
-  expect not check_range(group, [first, Step { ..first, stride: 3 }], 5)
-  expect not check_range(group, [first, Step { ..first, sum: chains }], 5)
+  expect check_range(bundle, [first, Step { ..first, sum: chains - 1 }], 5)
+  expect not check_range(bundle, [first, Step { ..first, stride: 3 }], 5)
+  expect not check_range(bundle, [first, Step { ..first, sum: chains }], 5)
 }

@@ -1,12 +1,12 @@
-// Finds the books nearest to a mixture of themes, without looking at most of them. A group of books
-// is skipped if its range of percents rules it out.
+// Finds the books nearest to a mixture of themes, without looking at most of them. A subtree is
+// skipped if its range of percents rules it out.
 
 part proofs/nearby
 
 import masks
 import ./conditions {
   Condition, Test, at_least, book_tests, both, follow_from, is_within, lane, lane_meets_all,
-  meets_all, passes, passing_books, passing_groups, with_implied,
+  meets_all, passes, passing_books, passing_subtrees, with_implied,
 }
 import ./shortlist { Entry, Shortlist, is_worse, places_differ }
 import ./tree { Branch, Column, Leaf, Table, Tree, fan_out, is_in_ranges }
@@ -57,8 +57,8 @@ pub fn nearest(tree: Tree, target: [Int], conditions: [Condition], count: Size) 
 
   if count == 0 { return [] }
   tests = book_tests(conditions, target.size)
-  group_tests = with_implied(tests, conditions, target.size)
-  search = Search { aims: Aims(target), conditions, tests, group_tests }
+  subtree_tests = with_implied(tests, conditions, target.size)
+  search = Search { aims: Aims(target), conditions, tests, subtree_tests }
   var best = Shortlist(count, Int.min_value())
   search.visit(tree, edit best)
 
@@ -177,8 +177,8 @@ inline fn Aims.of_books(self, columns: [Column]) -> [i32; fan_out] {
   sums
 }
 
-// Returns the best rough score that a book in each of 16 groups could have.
-inline fn Aims.of_groups(self, ranges: [(Column, Column)]) -> [i32; fan_out] {
+// Returns the best rough score that a book in each of 16 subtrees could have.
+inline fn Aims.of_subtrees(self, ranges: [(Column, Column)]) -> [i32; fan_out] {
   require ranges.size == @rough.size
   claim every k in 0..fan_out {
     every percents: List<u8> {
@@ -226,9 +226,9 @@ inline fn Aims.exact(self, columns: [Column], k: Int) -> Int {
   total
 }
 
-type Search { aims: Aims, conditions: [Condition], tests: List<Test>, group_tests: List<Test> }
+type Search { aims: Aims, conditions: [Condition], tests: List<Test>, subtree_tests: List<Test> }
   claim follow_from(@tests, @conditions, @aims.target.size)
-  claim follow_from(@group_tests, @conditions, @aims.target.size)
+  claim follow_from(@subtree_tests, @conditions, @aims.target.size)
 
 fn Search.visit(self, tree: Tree, edit best: Shortlist<Int>) {
   proved require @can_visit(tree.places(), tree.table(), best)
@@ -340,9 +340,9 @@ simd fn Search.promising(
       }
   }
 
-  scores = @aims.of_groups(branch.ranges)
+  scores = @aims.of_subtrees(branch.ranges)
   reaching = at_least(scores, @aims.least_for(best.bar.score))
-  passing = passing_groups(@group_tests, branch.children.size, branch.ranges)
+  passing = passing_subtrees(@subtree_tests, branch.children.size, branch.ranges)
   prove every k, child in branch.children {
     every place in child.places() {
       entry_at(table, target, place).score <= @aims.scale * scores[k]

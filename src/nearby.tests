@@ -33,7 +33,7 @@ fn expect_plain_answers(seed: Int, themes: Size, size: Size, most_conditions: In
   var rng = random.new(seed)
   step = steps[rng.below(4)]
   books = List.filled_by(size, _ => any_percents(edit rng, themes, step))
-  grouped = Tree(books.flatten(), size, themes)
+  indexed = Tree(books.flatten(), size, themes)
 
   scale = [0, 50, 100, 100, 137, 1_000_000][rng.below(6)]
   target = any_percents(edit rng, themes, steps[rng.below(4)]).map(percent => scale * percent)
@@ -45,7 +45,7 @@ fn expect_plain_answers(seed: Int, themes: Size, size: Size, most_conditions: In
 
   all = plain_nearest(books, target, conditions, size)
   for count in [0, 1, 5, size + 1] {
-    expect nearest(grouped, target, conditions, count) == all.first_items(count)
+    expect nearest(indexed, target, conditions, count) == all.first_items(count)
   }
 }
 

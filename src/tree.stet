@@ -1,4 +1,4 @@
-// Groups books that are alike in a tree, which knows each group's range of percents.
+// Puts books that are alike together in a tree, which knows each subtree's range of percents.
 
 import parallel
 import ./shares { row_of }
@@ -6,7 +6,7 @@ import ./shares { row_of }
 pub const fan_out = 16
 const leaf_size = 64
 
-// One theme's percent, for each of 16 books or groups.
+// One theme's percent, for each of 16 books or subtrees.
 pub type Column = [u8; fan_out]
 
 // For proofs: each book's percents, by its place.
@@ -111,13 +111,14 @@ pub fn Tree.new(percents: [u8], book_count: Size, theme_count: Size) -> Tree {
 
   // Only this level is shared among cores, since the prover can't follow a recursion in a closure.
   parts = divide(places, percents, theme_count)
-  groups = parallel.map(parts, part => group(part, percents, theme_count, table))
-  branch_of(groups, theme_count, proof_only(parts), proof_only(places), table).tree
+  subtrees = parallel.map(parts, part => subtree_of(part, percents, theme_count, table))
+  branch_of(subtrees, theme_count, proof_only(parts), proof_only(places), table).tree
 }
 
-type Group { tree: Tree, lows: List<u8>, highs: List<u8>, earliest: u32 }
+// A tree, with what its parent keeps about it.
+type Subtree { tree: Tree, lows: List<u8>, highs: List<u8>, earliest: u32 }
 
-spec fn Group.is_of(self, places: [u32], table: Table) -> Bool {
+spec fn Subtree.is_of(self, places: [u32], table: Table) -> Bool {
   @tree.places() == places
     and @tree.table() == table
     and @lows.size == table.theme_count == @highs.size
@@ -131,21 +132,26 @@ spec fn is_between(percents: [u8], lows: [u8], highs: [u8]) -> Bool {
     and every theme, percent in percents { lows[theme] <= percent <= highs[theme] }
 }
 
-fn group(places: [u32], percents: [u8], theme_count: Size, table: ProofOnly<Table>) -> Group {
+fn subtree_of(
+  places: [u32],
+  percents: [u8],
+  theme_count: Size,
+  table: ProofOnly<Table>,
+) -> Subtree {
   proved require are_places_in(places, table) and is_table_of(table, percents, theme_count)
   claim result.is_of(places, table)
 
   if places.size <= leaf_size { return leaf_of(places, percents, theme_count, table) }
   parts = divide(places, percents, theme_count)
-  var groups = List<Group>()
+  var subtrees = List<Subtree>()
   for at, part in parts {
-    invariant groups.size == at and every k, each in groups { each.is_of(parts[k], table) }
+    invariant subtrees.size == at and every k, each in subtrees { each.is_of(parts[k], table) }
 
     // allow(may-not-terminate): `split` leaves books on both sides, so each part is smaller
-    groups.push(group(part, percents, theme_count, table))
+    subtrees.push(subtree_of(part, percents, theme_count, table))
   }
 
-  branch_of(groups, theme_count, proof_only(parts), proof_only(places), table)
+  branch_of(subtrees, theme_count, proof_only(parts), proof_only(places), table)
 }
 
 // Splits the largest part until there are 16, or each fits in a leaf.
@@ -184,23 +190,23 @@ proof fn splitting_keeps_parts(
 }
 
 fn branch_of(
-  take groups: List<Group>,
+  take subtrees: List<Subtree>,
   theme_count: Size,
   parts: ProofOnly<List<List<u32>>>,
   places: ProofOnly<List<u32>>,
   table: ProofOnly<Table>,
-) -> Group {
+) -> Subtree {
   proved require are_places_in(places, table) and table.theme_count == theme_count
-  proved require are_parts_of(parts, places) and groups.size == parts.size <= fan_out
-  proved require every k, each in groups { each.is_of(parts[k], table) }
+  proved require are_parts_of(parts, places) and subtrees.size == parts.size <= fan_out
+  proved require every k, each in subtrees { each.is_of(parts[k], table) }
   claim result.is_of(places, table)
 
-  ranges = List.filled_by(theme_count, theme => range_of(groups, theme))
-  lows = ranges.map(range => least(range.0[..groups.size]))
-  highs = ranges.map(range => greatest(range.1[..groups.size]))
+  ranges = List.filled_by(theme_count, theme => range_of(subtrees, theme))
+  lows = ranges.map(range => least(range.0[..subtrees.size]))
+  highs = ranges.map(range => greatest(range.1[..subtrees.size]))
   var earliest = [u32.max_value(); fan_out], first = u32.max_value(), children = List<Tree>()
-  spec all = groups
-  for k, each in take groups {
+  spec all = subtrees
+  for k, each in take subtrees {
     invariant children.size == k and every done in 0..k {
       identical(children[done], all[done].tree) and first <= earliest[done] == all[done].earliest
     }
@@ -217,7 +223,7 @@ fn branch_of(
     }
   }
 
-  Group {
+  Subtree {
     tree: :branch(Branch { ranges, earliest, children, places, table }),
     lows,
     highs,
@@ -225,14 +231,14 @@ fn branch_of(
   }
 }
 
-fn range_of(groups: [Group], theme: Int) -> (Column, Column) {
-  require groups.size <= fan_out
-  claim every k, each in groups {
+fn range_of(subtrees: [Subtree], theme: Int) -> (Column, Column) {
+  require subtrees.size <= fan_out
+  claim every k, each in subtrees {
     each.lows.get(theme) == result.0[k] and each.highs.get(theme) == result.1[k]
   }
 
   var lows = [u8(0); fan_out], highs = [u8(0); fan_out]
-  for k, each in groups { (lows[k], highs[k]) = (each.lows[theme], each.highs[theme]) }
+  for k, each in subtrees { (lows[k], highs[k]) = (each.lows[theme], each.highs[theme]) }
   (lows, highs)
 }
 
@@ -240,7 +246,7 @@ fn least(percents: [u8]) -> u8 { percents.min() else 100 }
 
 fn greatest(percents: [u8]) -> u8 { percents.max() else 0 }
 
-fn leaf_of(places: [u32], percents: [u8], theme_count: Size, table: ProofOnly<Table>) -> Group {
+fn leaf_of(places: [u32], percents: [u8], theme_count: Size, table: ProofOnly<Table>) -> Subtree {
   proved require are_places_in(places, table) and is_table_of(table, percents, theme_count)
   claim result.is_of(places, table)
 
@@ -258,7 +264,7 @@ fn leaf_of(places: [u32], percents: [u8], theme_count: Size, table: ProofOnly<Ta
   }
 
   earliest = places.min() else u32.max_value()
-  Group { tree: :leaf(Leaf { places, columns, table }), lows, highs, earliest }
+  Subtree { tree: :leaf(Leaf { places, columns, table }), lows, highs, earliest }
 }
 
 inline fn put_in_lane(edit columns: [Column], at: Size, percents: [u8]) {

@@ -91,7 +91,7 @@ test "an update matches for a tag that's on three million books" {
   expect_ratio(3_000_000, 0.93, 0.7)
 }
 
-// The last is too long for one group of a plan.
+// The last is too long for one bundle of a plan.
 test "an update matches however many books a tag is on" {
   set_time_limit(120s)
   expect_ratio(each(1 << 18, (1 << 18) + 1, 1 << 20, 5_000_000), each(0.1, 0.45), 0.7)
