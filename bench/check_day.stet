@@ -65,10 +65,10 @@ fn plain_browse(
 
   plain_nearest(profiles, target, request.count, other => {
     other.book != start.book
-      and more.all(tag => amount(other.shares, tag) - amount(start.shares, tag) >= 300)
+      and more.all(tag => plain_level(other.shares, tag) - plain_level(start.shares, tag) >= 300)
       and less.all(tag => {
-        fall = amount(start.shares, tag) - amount(other.shares, tag)
-        fall >= 300 or (fall >= 0 and amount(other.shares, tag) <= 300)
+        fall = plain_level(start.shares, tag) - plain_level(other.shares, tag)
+        fall >= 300 or (fall >= 0 and plain_level(other.shares, tag) <= 300)
       })
   })
 }
@@ -77,11 +77,11 @@ fn plain_nearest(
   profiles: [Profile],
   target: [Int],
   count: Size,
-  fits: fn(Profile) -> Bool,
+  is_eligible: fn(Profile) -> Bool,
 ) -> List<Profile> {
   var ranked = List<(Int, Int)>()
   for place, profile in profiles {
-    if not fits(profile) { continue }
+    if not is_eligible(profile) { continue }
     var distance = 0
     for theme, aim in target {
       distance += (100 * profile.shares.percents[theme] - aim).pow(2)
@@ -94,7 +94,7 @@ fn plain_nearest(
   ranked.first_items(count).map(((_, place)) => profiles[place])
 }
 
-fn amount(book: Shares, tag: Shares) -> Int {
+fn plain_level(book: Shares, tag: Shares) -> Int {
   var total = 0
   for theme, percent in book.percents { total += percent * tag.percents[theme] }
   total

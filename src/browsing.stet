@@ -1,4 +1,5 @@
-// Finds books by their mixtures of themes.
+// Finds books by their mixtures of themes. A spec function named `plain_f` is what `f` is proved to
+// give, and shares no code with it.
 
 part of model
 
@@ -24,8 +25,8 @@ pub fn Moods.browse(self, request: Request) -> List<Profile> fails Problem {
     every answer in result {
       every tag in request.more {
         if @tag_shares(tag) returns wanted {
-          amount(answer.shares.percents, wanted)
-            > amount(@profile(request.like).shares.percents, wanted)
+          plain_level(answer.shares.percents, wanted)
+            > plain_level(@profile(request.like).shares.percents, wanted)
         }
       }
     }
@@ -36,8 +37,8 @@ pub fn Moods.browse(self, request: Request) -> List<Profile> fails Problem {
       every tag in request.less {
         if @tag_shares(tag) returns unwanted {
           is_less(
-            amount(answer.shares.percents, unwanted),
-            amount(@profile(request.like).shares.percents, unwanted),
+            plain_level(answer.shares.percents, unwanted),
+            plain_level(@profile(request.like).shares.percents, unwanted),
           )
         }
       }
@@ -120,32 +121,25 @@ spec fn Moods.is_wish(self, wish: Wish) -> Bool {
 // Whether a book has noticeably more of each tag that's wanted, and of each that isn't, noticeably
 // less, or else hardly any and no more.
 spec fn Wish.is_met_by(self, book: [Int]) -> Bool {
-  (every tag in @more { amount(book, tag) >= amount(@start.percents, tag) + 300 })
+  (every tag in @more {
+    plain_level(book, tag) >= plain_level(@start.percents, tag) + 300
+  })
     and every tag in @less {
-      amount(book, tag) <= amount(@start.percents, tag) - 300
-        or amount(book, tag) <= min(amount(@start.percents, tag), 300)
+      plain_level(book, tag) <= plain_level(@start.percents, tag) - 300
+        or plain_level(book, tag) <= min(plain_level(@start.percents, tag), 300)
     }
 }
 
-// The starting book's shares, in hundredths of a point, once each tag has moved them a step.
-spec fn Wish.ideal(self) -> [Int] {
-  range_list(0, @start.percents.size).map(theme => {
-    max(100 * @start.percents[theme] + @step * (pull(@more, theme) - pull(@less, theme)), 0)
-  })
-}
-
-spec fn pull(tags: [Shares], theme: Int) -> Int { tags.sum(tag => tag.percents.get(theme) else 0) }
-
-// Whether these are the `count` other books that meet a wish and are nearest to its ideal, in
+// Whether these are the `count` other books that meet a wish and are nearest to its target, in
 // order, or all of them if there are fewer.
 spec fn Moods.are_answers(self, answers: [Profile], wish: Wish, count: Int) -> Bool {
   any places: List<Int> {
-    @are_at(answers, places) and @are_nearest(places, wish.ideal(), @fitting(wish), count)
+    @are_at(answers, places) and @are_nearest(places, wish.plain_target(), @eligible(wish), count)
   }
 }
 
 // Whether each book on the shelf would do.
-spec fn Moods.fitting(self, wish: Wish) -> [Bool] {
+spec fn Moods.eligible(self, wish: Wish) -> [Bool] {
   range_list(0, @shelf.titles.size)
     .map(place => place != wish.place and wish.is_met_by(@percents_of(place)))
 }
@@ -156,15 +150,21 @@ spec fn Moods.are_at(self, profiles: [Profile], places: [Int]) -> Bool {
   }
 }
 
-spec fn Moods.are_nearest(self, places: [Int], target: [Int], fitting: [Bool], count: Int) -> Bool {
+spec fn Moods.are_nearest(
+  self,
+  places: [Int],
+  target: [Int],
+  eligible: [Bool],
+  count: Int,
+) -> Bool {
   table = @tree.table()
   places.size <= count
     and (every at, place in places {
-      fitting.get(place) == true
+      eligible.get(place) == true
         and every earlier in 0..at { is_nearer(table, target, places[earlier], place) }
     })
-    and every other, fits in fitting {
-      not fits
+    and every other, is_eligible in eligible {
+      not is_eligible
         or places.has(other)
         or (places.size == count
           and every place in places { is_nearer(table, target, place, other) })
@@ -182,8 +182,8 @@ fn Moods.answer(self, wish: Wish, count: Size) -> List<Profile> {
   conditions = wish.conditions()
   target = wish.target()
   spec meeting = @meeting(conditions)
-  prove every place, fits in @fitting(wish) {
-    fits == (meeting[place] and place != wish.place)
+  prove every place, is_eligible in @eligible(wish) {
+    is_eligible == (meeting[place] and place != wish.place)
   } by {
     conditions_say_the_wish(wish, conditions, @tree.table().rows[place])
   }
@@ -200,7 +200,7 @@ fn Moods.answer(self, wish: Wish, count: Size) -> List<Profile> {
     most,
     wish.place,
     others,
-    @fitting(wish),
+    @eligible(wish),
     count,
   )
   @profiles_at(others)
@@ -228,8 +228,19 @@ fn Moods.profiles_at(self, places: [Int]) -> List<Profile> {
   places.map(place => @profile_at(place))
 }
 
+// The starting book's shares, in hundredths of a point, once each tag has moved them a step.
+spec fn Wish.plain_target(self) -> [Int] {
+  range_list(0, @start.percents.size).map(theme => {
+    max(
+      100 * @start.percents[theme]
+        + @step * (plain_total_share(@more, theme) - plain_total_share(@less, theme)),
+      0,
+    )
+  })
+}
+
 fn Wish.target(self) -> List<Int> {
-  claim result == @ideal()
+  claim result == @plain_target()
 
   List.filled_by(@start.percents.size, theme => {
     max(
@@ -240,8 +251,12 @@ fn Wish.target(self) -> List<Int> {
   })
 }
 
+spec fn plain_total_share(tags: [Shares], theme: Int) -> Int {
+  tags.sum(tag => tag.percents.get(theme) else 0)
+}
+
 fn total_share(tags: [Shares], theme: Int) -> Int {
-  claim result == pull(tags, theme)
+  claim result == plain_total_share(tags, theme)
 
   var total = 0
   for tag in tags { total += tag.percents[theme] }
@@ -253,11 +268,6 @@ fn Wish.conditions(self) -> List<Condition> {
   claim are_conditions_of(result, self)
 
   @more.map(tag => wanting(@start, tag)) + @less.map(tag => avoiding(@start, tag))
-}
-
-// How much of a tag a book has, going by their shares of the themes, from 0 to 10,000.
-spec fn amount(book: [Int], tag: Shares) -> Int {
-  range_list(0, book.size).sum(theme => book[theme] * (tag.percents.get(theme) else 0))
 }
 
 // A book that had at most 3% of that 10,000 may stay as it was.
@@ -281,8 +291,13 @@ fn avoiding(start: Shares, tag: Shares) -> Condition {
   Condition { weights: tag.percents.map(percent => -percent), least: -most }
 }
 
+// How much of a tag a book has, going by their shares of the themes, from 0 to 10,000.
+spec fn plain_level(book: [Int], tag: Shares) -> Int {
+  range_list(0, book.size).sum(theme => book[theme] * (tag.percents.get(theme) else 0))
+}
+
 fn level(book: Shares, tag: Shares) -> Int {
-  claim result == amount(book.percents, tag)
+  claim result == plain_level(book.percents, tag)
 
   var total = 0
   for theme, percent in book.percents { total += percent * tag.percents[theme] }
@@ -306,7 +321,7 @@ pub fn Moods.tag_shares(self, tag: Str) -> Shares fails Problem {
   name = @groups.name_of(tidied)
   place = @tags.partition_point(known => known < name)
   if @tags.get(place) != name { fail :unknown_tag(tag) }
-  from_floats(@mixtures.amounts_of(place)) else fail :unknown_tag(tag)
+  from_floats(@mixtures.proportions_of(place)) else fail :unknown_tag(tag)
 }
 
 // Whether a tidy spelling's group was factored, and has some weight in a theme.
@@ -325,8 +340,8 @@ spec fn Moods.leads(self, tidied: Text, theme: Int) -> Bool {
 // Mixes tags by their parts, such as two of "cozy" to one of "mystery", for `nearest` to search by.
 pub fn Moods.blend(self, parts: [(Str, u32)]) -> Shares fails Problem {
   var weights = List.filled(@theme_count(), 0)
-  for (tag, amount) in parts {
-    for theme, percent in @tag_shares(tag).percents { weights[theme] += percent * amount }
+  for (tag, part_count) in parts {
+    for theme, percent in @tag_shares(tag).percents { weights[theme] += percent * part_count }
   }
 
   Shares.of(weights) else fail :empty_blend

@@ -30,7 +30,7 @@ pub fn count(tally: Tally, min_books: Int) -> Counts {
 
   // Each number is how many members gave that tag to that book, and no book with one is left out.
   claim every row, book in result.books {
-    is_tidy_row(result.members.row(row), result.tags.size) and every column, tag in result.tags {
+    is_valid_row(result.members.row(row), result.tags.size) and every column, tag in result.tags {
       members_in(result.members.row(row), column) == voters(tally, book, tag)
     }
   }

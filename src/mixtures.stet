@@ -65,14 +65,15 @@ pub fn Mixtures.new(
 // A tag is prominent in a theme if it has this fraction of the leading tag's weight.
 const prominent = 0.5
 
-// Returns how much of a tag each theme has. All weights are smaller in a theme with more tags, so a
-// tag that's prominent anywhere is measured against each theme's leader. That would crowd a faint
-// tag that's on all kinds of books into the broadest themes, so any other goes by its weights.
-pub fn Mixtures.amounts_of(self, tag: Int) -> List<F64> {
+// Returns the proportions in which a tag is divided among the themes. All weights are smaller in a
+// theme with more tags, so a tag that's prominent anywhere is measured against each theme's leader.
+// That would crowd a faint tag that's on all kinds of books into the broadest themes, so any other
+// goes by its weights.
+pub fn Mixtures.proportions_of(self, tag: Int) -> List<F64> {
   claim result.size == @theme_count
-  claim result.any(amount => amount > 0.0) == @has_weight(tag)
+  claim result.any(part => part > 0.0) == @has_weight(tag)
   claim every theme, own in result {
-    if @leads(tag, theme) { result.all(amount => amount <= own) }
+    if @leads(tag, theme) { result.all(part => part <= own) }
   }
 
   rank = Int(@ranks[tag])

@@ -53,7 +53,7 @@ test "the heaviest tags are the plain version's, ties and all" (seed: u32, tags:
       if weights[theme] == 0.0 { 0.0 } else { weights[theme] / leaders[theme] }
     })
 
-    expect mixtures.amounts_of(tag)
+    expect mixtures.proportions_of(tag)
       == if fractions.all(each => each < 0.5) { weights } else { fractions }
   }
 }

@@ -22,7 +22,7 @@ test "floats of any size are shared out alike" {
   expect from_floats([0.0, 0.0]) is none
 }
 
-test "the quick rounding agrees with the proved one, ties and all" (
+test "round_into gives the percents that from_floats does, ties and all" (
   drawn: List<u16>,
   levels: u16,
   copies: u8,

@@ -3,7 +3,7 @@
 import parallel
 import ./names { Names, are_distinct }
 import ./sparse { Sparse }
-import ./totals { is_tidy_row, members_in }
+import ./totals { is_valid_row, members_in }
 
 // The most tagged come first, so that they win ties.
 pub type Shelf {
@@ -66,7 +66,10 @@ pub type Catalog {
 
 pub fn Catalog.new(take titles: List<Text>, members: Sparse<u32>) -> Catalog {
   proved require are_distinct(titles) and members.row_count() == titles.size
-  proved require every row in 0..titles.size { is_tidy_row(members.row(row), members.column_count) }
+  proved require every row in 0..titles.size {
+    is_valid_row(members.row(row), members.column_count)
+  }
+
   claim result.titles == old titles
   claim every row in 0..result.titles.size {
     every column in 0..members.column_count {

@@ -1,4 +1,5 @@
-// A matrix that stores only the cells that aren't zero, row by row.
+// A matrix that stores only some of its cells, row by row. The rest are zero, and a stored one may
+// be too.
 
 import parallel
 

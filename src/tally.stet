@@ -10,7 +10,7 @@ import ./readings { letters_and_digits }
 import ./sparse { Sparse }
 import ./spelling { tidy }
 import ./spoilers { Spoilers }
-import ./totals { Totals, different_count, goes_in, is_tidy_row, members_in, rise_within }
+import ./totals { Totals, different_count, goes_in, is_valid_row, members_in, rise_within }
 import ./votes { Given, Votes }
 
 // Who gave which tag to which book. Members and books are ids of your own, which are compared

@@ -21,7 +21,7 @@ pub spec fn members_in(row: [Cell<u32>], column: Int) -> Int {
 }
 
 // Whether a row's columns are in order, with none twice, and no cell is 0.
-pub spec fn is_tidy_row(row: [Cell<u32>], column_count: Int) -> Bool {
+pub spec fn is_valid_row(row: [Cell<u32>], column_count: Int) -> Bool {
   every at, cell in row {
     cell.value > 0
       and cell.column < column_count
@@ -62,7 +62,7 @@ pub type Totals {
   claim are_distinct(@titles) and @parts.size == part_count
   claim every part in @parts {
     part.row_count() == @titles.size.ceil_div(part_count)
-      and every row in 0..part.row_count() { is_tidy_row(part.row(row), @column_count) }
+      and every row in 0..part.row_count() { is_valid_row(part.row(row), @column_count) }
   }
 
 // `columns` has the column for each tag's id, or none to leave the tag out. If several tags go in
@@ -117,7 +117,7 @@ fn count_part(
   require 0 <= part < part_count
   proved require is_shared or are_unshared(columns)
   claim result.row_count() == ballots.books().size.ceil_div(part_count)
-  claim every row in 0..result.row_count() { is_tidy_row(result.row(row), column_count) }
+  claim every row in 0..result.row_count() { is_valid_row(result.row(row), column_count) }
   claim every book, title in ballots.books() {
     book % part_count != part
       or is_counted(result.row(book / part_count), ballots.given(), title, columns, column_count)
@@ -239,7 +239,7 @@ pub fn Totals.books_by_column(self) -> List<Int> {
 pub fn Totals.row(self, book: Int) -> [Cell<u32>] {
   require 0 <= book < @titles.size
   claim never panics
-  claim is_tidy_row(result, @column_count)
+  claim is_valid_row(result, @column_count)
 
   @parts[book % part_count].row(book / part_count)
 }
@@ -304,8 +304,9 @@ fn places_of(kept: [u32], column_count: Size) -> List<u32?> {
 
 // Moves each of a row's columns to its place, or leaves it out.
 fn narrowed(row: [Cell<u32>], places: [u32?], kept: ProofOnly<List<u32>>) -> List<Cell<u32>> {
-  spec is_in_order =
-    is_tidy_row(row, places.size) and rise_within(kept, places.size) and are_places_of(places, kept)
+  spec is_in_order = is_valid_row(row, places.size)
+    and rise_within(kept, places.size)
+    and are_places_of(places, kept)
 
   claim if is_in_order { is_narrowed(result, row, kept) }
 
@@ -326,6 +327,6 @@ fn narrowed(row: [Cell<u32>], places: [u32?], kept: ProofOnly<List<u32>>) -> Lis
 
 // Whether `cells` has just the columns of `row` that are in `kept`, each at its position there.
 pub spec fn is_narrowed(cells: [Cell<u32>], row: [Cell<u32>], kept: [u32]) -> Bool {
-  is_tidy_row(cells, kept.size)
+  is_valid_row(cells, kept.size)
     and every place, column in kept { members_in(cells, place) == members_in(row, column) }
 }

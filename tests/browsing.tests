@@ -91,7 +91,7 @@ test "nearest answers any mixture that has a share for each theme, and refuses t
   }
 }
 
-fn amount(book: Shares, tag: Shares) -> Int {
+fn plain_level(book: Shares, tag: Shares) -> Int {
   List.filled_by(book.percents.size, theme => book.percents[theme] * tag.percents[theme]).sum()
 }
 
@@ -104,9 +104,9 @@ test "the answers are all the books that go the right way, nearest first" (seed:
   start = found.shares(like) else panic("every book has tags from a theme")
 
   right_way = found.profiles().filter(each => {
-    fall = amount(start, less) - amount(each.shares, less)
-    has_less = fall >= 300 or (fall >= 0 and amount(each.shares, less) <= 300)
-    has_less and amount(each.shares, more) - amount(start, more) >= 300
+    fall = plain_level(start, less) - plain_level(each.shares, less)
+    has_less = fall >= 300 or (fall >= 0 and plain_level(each.shares, less) <= 300)
+    has_less and plain_level(each.shares, more) - plain_level(start, more) >= 300
   })
 
   expected = right_way.sorted_by(each => [0, 1, 2, 3].sum(theme => {

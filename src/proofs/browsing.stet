@@ -8,11 +8,11 @@ spec fn Moods.meeting(self, conditions: [Condition]) -> [Bool] {
 }
 
 spec fn is_wanting(condition: Condition, start: Shares, tag: Shares) -> Bool {
-  condition.weights == tag.percents and condition.least == amount(start.percents, tag) + 300
+  condition.weights == tag.percents and condition.least == plain_level(start.percents, tag) + 300
 }
 
 spec fn is_avoiding(condition: Condition, start: Shares, tag: Shares) -> Bool {
-  before = amount(start.percents, tag)
+  before = plain_level(start.percents, tag)
   condition.weights == tag.percents.map(percent => -percent)
     and -condition.least == max(before - 300, min(before, 300))
 }
@@ -32,17 +32,18 @@ proof fn conditions_say_the_wish(wish: Wish, conditions: [Condition], percents: 
   claim meets_all(percents, conditions) == wish.is_met_by(book)
 
   prove every at, tag in wish.more {
-    weighted(percents, conditions[at].weights, percents.size) == amount(book, tag)
+    weighted(percents, conditions[at].weights, percents.size) == plain_level(book, tag)
   }
 
   prove every at, tag in wish.less {
-    weighted(percents, conditions[wish.more.size + at].weights, percents.size) == -amount(book, tag)
+    weighted(percents, conditions[wish.more.size + at].weights, percents.size)
+      == -plain_level(book, tag)
   } by {
-    weighing_gives_amount(percents, tag, percents.size)
+    weighing_gives_level(percents, tag, percents.size)
   }
 }
 
-proof fn weighing_gives_amount(percents: [u8], tag: Shares, count: Int) {
+proof fn weighing_gives_level(percents: [u8], tag: Shares, count: Int) {
   require 0 <= count <= percents.size
 
   spec book = percents.map(percent => Int(percent))
@@ -50,7 +51,7 @@ proof fn weighing_gives_amount(percents: [u8], tag: Shares, count: Int) {
   claim weighted(percents, tag.percents, count) == total
   claim weighted(percents, tag.percents.map(percent => -percent), count) == -total
 
-  if count > 0 { weighing_gives_amount(percents, tag, count - 1) }
+  if count > 0 { weighing_gives_level(percents, tag, count - 1) }
 }
 
 spec fn first_others(places: [Int], unwanted: Int, count: Size) -> [Int] {
@@ -72,13 +73,16 @@ proof fn leaving_one_out(
   most: Int,
   unwanted: Int,
   others: [Int],
-  fitting: [Bool],
+  eligible: [Bool],
   count: Size,
 ) {
   require found.are_nearest(places, target, meeting, most), most == min(count, meeting.size) + 1
-  require others == first_others(places, unwanted, count), fitting.size == meeting.size
-  require every place, fits in fitting { fits == (meeting[place] and place != unwanted) }
-  claim found.are_nearest(others, target, fitting, count)
+  require others == first_others(places, unwanted, count), eligible.size == meeting.size
+  require every place, is_eligible in eligible {
+    is_eligible == (meeting[place] and place != unwanted)
+  }
+
+  claim found.are_nearest(others, target, eligible, count)
 
   pigeonhole_in_range(places, place => place, 0, meeting.size)
 }

@@ -65,7 +65,7 @@ spec fn has_members_of(
   columns: [u32?],
   column_count: Int,
 ) -> Bool {
-  is_tidy_row(row, column_count) and every column in 0..column_count {
+  is_valid_row(row, column_count) and every column in 0..column_count {
     members_in(row, column) == different_count(members_of(run, columns, column))
   }
 }

@@ -20,7 +20,7 @@ spec fn votes_for(given: [Given], book: Text, columns: [u32?], column: Int) -> I
 }
 
 spec fn is_count_of(row: [Cell<u32>], run: [u32], columns: [u32?], column_count: Int) -> Bool {
-  is_tidy_row(row, column_count) and every column in 0..column_count {
+  is_valid_row(row, column_count) and every column in 0..column_count {
     members_in(row, column) == run.count(tag => goes_in(tag, columns, column))
   }
 }

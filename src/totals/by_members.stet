@@ -60,7 +60,7 @@ inline fn list_member_keys(run: [(u32, u32)], columns: [u32?], edit keys: List<u
 
 inline fn count_member_keys(keys: [u64], edit row: List<Cell<u32>>) {
   proved require are_rising(keys)
-  claim is_tidy_row(row, member_limit)
+  claim is_valid_row(row, member_limit)
   claim every column: Int {
     members_in(row, column) == keys.count(key => key / member_limit == column)
   }

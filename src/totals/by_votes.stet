@@ -47,7 +47,7 @@ inline fn add_up_votes(run: [u32], columns: [u32?], edit members: [u32], edit us
 // Moves the counts of the columns in `used` to `row`.
 inline fn take_vote_counts(edit members: [u32], edit used: [u32], edit row: List<Cell<u32>>) {
   proved require lists_used(used, members)
-  claim members.all(count => count == 0) and is_tidy_row(row, members.size)
+  claim members.all(count => count == 0) and is_valid_row(row, members.size)
   claim every column, count in old members { members_in(row, column) == count }
 
   spec (counts, unsorted) = (members, used)
