@@ -70,13 +70,12 @@ pub spec fn Groups.is_after_separating(self, before: Groups, tag: Text) -> Bool 
   }
 }
 
-// Joins two tags' groups, under the second's name. Returns false if they were one group already.
-pub fn Groups.merge(edit self, tag: Str, into: Str) -> ignorable Bool {
+// Joins two tags' groups, under the second's name. If they're one already, nothing changes.
+pub fn Groups.merge(edit self, tag: Str, into: Str) {
   claim @is_after_merging(old self, tag, into)
-  claim result == ((old self).name_of(tag) != (old self).name_of(into))
 
   name = copy @name_of(into)
-  if @name_of(tag) == name { return false }
+  if @name_of(tag) == name { return }
 
   // The smaller group's tags move, or a long chain of merges would take quadratic time.
   first = @number_or_add(tag)
@@ -86,8 +85,6 @@ pub fn Groups.merge(edit self, tag: Str, into: Str) -> ignorable Bool {
   } else {
     @move_tags(second, first, name)
   }
-
-  true
 }
 
 // Moves all of one group's tags to another, and gives that the name of either.
