@@ -1,4 +1,5 @@
 import unicode
+import /tests/helpers { chars_with }
 
 // Lists the table as (book, tag, members).
 fn listed(counts: Counts) -> List<(Text, Text, Int)> {
@@ -143,21 +144,11 @@ const shown_tags: List<Text> = [
   "猫",
 ]
 
-fn all_punctuation() -> List<Char> {
-  var all = List<Char>()
-  ranges = unicode.category_ranges("P") else panic("it's a category")
-  for range in ranges.chunks(2) {
-    for code in range[0]..=range[1] { all.push(Char.of(u32(code)) else panic("it's a character")) }
-  }
-
-  all
-}
-
 test "a tag counts once, whichever of Unicode's punctuation marks is around it" {
   var tally = Tally()
   for tag in shown_tags {
     expect tally.add("ann", "Emma", tag) == :counted
-    for mark in all_punctuation() {
+    for mark in chars_with("P") {
       // Straight after the tag, these two would be part of it.
       gap = if unicode.nfkc("{mark}") is "#" | "%" { " " } else { "" }
       expect tally.add("ann", "Emma", "{mark}{tag}{gap}{mark}") == :repeated

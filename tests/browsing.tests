@@ -1,11 +1,7 @@
 import moods { Moods, Options, Problem, Profile, Request, Shares, Tally }
 import random
 import /bench/community { Shape }
-import ./shelf { Few, Tagging, made_up, shelve, small_shelf, tally_of, vote }
-
-fn small_moods() -> Moods { Moods.find(small_shelf(), Options { themes: 3 }) }
-
-fn titles(profiles: [Profile]) -> List<Text> { profiles.map(profile => profile.book) }
+import ./helpers { Few, Tagging, made_up, shelve, small_moods, small_shelf, tally_of, titles, vote }
 
 test "this book, with less gloom and more adventure" {
   found = small_moods()

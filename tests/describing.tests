@@ -1,7 +1,5 @@
 import moods { Moods, Options, Tally }
-import ./shelf { Tagging, shelve, small_shelf, tally_of }
-
-fn small_moods() -> Moods { Moods.find(small_shelf(), Options { themes: 3 }) }
+import ./helpers { Tagging, shelve, small_moods, small_shelf, tally_of }
 
 test "a theme has its leading tags and books" {
   themes = small_moods().themes(tag_count: 3, book_count: 2)

@@ -4,7 +4,7 @@ import moods { Moods, Options, Tally }
 import random
 import unicode
 import /src/tally { count }
-import ./shelf { tag_all }
+import ./helpers { find_two, tag_all }
 
 const cozy_books: List<Str> = ["Emma", "Cranford", "Heidi"]
 const gloomy_books: List<Str> = ["Old Yeller", "Sounder", "The Road"]
@@ -16,8 +16,6 @@ fn marked_shelf(mark: Str) -> Tally {
   tally.mark_spoiler(mark)
   tally
 }
-
-fn find_two(tally: Tally) -> Moods { Moods.find(tally, Options { themes: 2 }) }
 
 test "a spoiler is hidden when one of its emoji is a letter and another isn't" {
   var tally = marked_shelf("mom dies")

@@ -4,7 +4,7 @@ import /src/factoring { factorize }
 import /src/plain
 import /src/tally { count }
 import /src/weighting { weigh }
-import ./shelf { shelve, vote }
+import ./helpers { shelve, titles, vote }
 
 // One of the two tax books shares the tag "library" with two cozy books.
 fn shelf_with_tax_books() -> Tally {
@@ -18,8 +18,6 @@ fn shelf_with_tax_books() -> Tally {
   shelve(edit tally, "Tax Guide", "tax law ".repeat(9) + "library")
   tally
 }
-
-fn titles(profiles: [Profile]) -> List<Text> { profiles.map(profile => profile.book) }
 
 test "a book that the themes don't fit has no profile" {
   found = Moods.find(shelf_with_tax_books(), Options { themes: 2 })

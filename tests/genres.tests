@@ -2,7 +2,7 @@
 
 import moods { Moods, Options, Tally }
 import random
-import ./shelf { tag_all }
+import ./helpers { tag_all }
 
 const genres: List<Text> = [
   "cozy", "gloom", "adventure", "mystery", "romance", "horror", "space", "history",

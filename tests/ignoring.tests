@@ -1,5 +1,5 @@
 import moods { BlankTag, Moods, Options, Problem, Request, Tally }
-import ./shelf { names, tag_all, two_spellings }
+import ./helpers { names, tag_all, two_spellings }
 
 const two_themes = Options { themes: 2 }
 

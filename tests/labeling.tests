@@ -1,8 +1,6 @@
 import moods { BlankTag, Moods, Options, Request, Tally }
 import /src/tally { label_of }
-import ./shelf { chars_with, cozy_and_gloomy, names, tag_all }
-
-fn find_two(tally: Tally) -> Moods { Moods.find(tally, Options { themes: 2 }) }
+import ./helpers { chars_with, cozy_and_gloomy, find_two, names, tag_all }
 
 test "a label is a theme's whole name, and isn't a tag" {
   label = "Tear-Jerkers! 😭"

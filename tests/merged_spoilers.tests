@@ -1,5 +1,5 @@
 import moods { Moods, Tally }
-import ./shelf { names, tag_all }
+import ./helpers { names, tag_all }
 
 const books: List<Str> = ["Old Yeller", "Sounder"]
 

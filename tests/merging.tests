@@ -1,5 +1,5 @@
 import moods { BlankTag, Moods, Options, Request, Tally }
-import ./shelf { names, tag_all, two_spellings }
+import ./helpers { names, tag_all, two_spellings }
 
 // Lists the tags of a tally's one theme, with their weights to three places.
 fn weights(tally: Tally) -> List<Text> {

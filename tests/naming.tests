@@ -1,7 +1,7 @@
 import moods { Moods, Options, Tally }
 import random
 import /src/tally { count }
-import ./shelf { names, shelve }
+import ./helpers { names, shelve }
 
 // Two books have the `tags`, each from that many members, and two others are cozy.
 fn four_books(tags: [(Str, Int)], marks: [Str] = []) -> Moods {

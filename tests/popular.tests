@@ -2,7 +2,7 @@
 
 import moods { Moods, Options, Tally }
 import random
-import ./shelf { add_sad_tags, share_led_by, vote }
+import ./helpers { add_sad_tags, share_led_by, vote }
 
 fn cozy_and_sad(cozy_books: Int, sad_books: Int) -> Tally {
   var tally = Tally()

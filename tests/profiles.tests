@@ -1,6 +1,6 @@
 import moods { Moods, Options, Tally }
 import /bench/community { Shape }
-import ./shelf { Tagging, made_up, shelve, small_shelf, tally_of, vote }
+import ./helpers { Tagging, made_up, shelve, small_shelf, tally_of, vote }
 
 test "books are mixtures of the themes, which are numbered largest first" {
   found = Moods.find(small_shelf(), Options { themes: 3 })

@@ -1,7 +1,7 @@
 import moods { Moods, Options, Tally }
 import unicode
 import /src/tally { count }
-import ./shelf { chars_with, shelve }
+import ./helpers { chars_with, shelve }
 
 // Two of the three gloomy books also have `tag`, so it's shown everywhere unless it's hidden.
 fn five_books(tag: Str, marked_before: [Str] = [], marked_after: [Str] = []) -> Moods {

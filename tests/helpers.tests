@@ -1,6 +1,6 @@
-// Communities for the tests to share.
+// Tallies and helpers for the tests to share.
 
-import moods { Moods, Tally }
+import moods { Moods, Options, Profile, Tally }
 import unicode
 import /bench/community { Shape }
 
@@ -15,6 +15,10 @@ pub fn tag_all(edit tally: Tally, books: [Str], tags: [Str], member: Str = "ann"
     for tag in tags { tally.add(member, book, tag) }
   }
 }
+
+pub fn find_two(tally: Tally) -> Moods { Moods.find(tally, Options { themes: 2 }) }
+
+pub fn titles(profiles: [Profile]) -> List<Text> { profiles.map(profile => profile.book) }
 
 pub fn names(found: Moods) -> List<Text> { found.themes().map(theme => theme.name) }
 
@@ -51,6 +55,8 @@ pub fn small_shelf() -> Tally {
   shelve(edit tally, "Voyage", "gloom grief adventure adventure ships maps")
   tally
 }
+
+pub fn small_moods() -> Moods { Moods.find(small_shelf(), Options { themes: 3 }) }
 
 pub fn made_up(shape: Shape, seed: Int) -> Tally {
   var tally = Tally()
