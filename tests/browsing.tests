@@ -1,7 +1,9 @@
 import moods { Moods, Options, Problem, Profile, Request, Shares, Tally }
 import random
 import /bench/community { Shape }
-import ./helpers { Few, Tagging, made_up, shelve, small_moods, small_shelf, tally_of, titles, vote }
+import ./helpers {
+  Few, Tagging, made_up, numbered, sad_tags, small_moods, small_shelf, tally_of, titles, vote,
+}
 
 test "this book, with less gloom and more adventure" {
   found = small_moods()
@@ -30,7 +32,7 @@ test "a request that no book meets has no answers" {
 
 test "unknown books and tags are refused, and a spoiler looks like any unknown tag" {
   var tally = small_shelf()
-  for book in ["Ashes", "Winter"] { shelve(edit tally, book, "twist") }
+  vote(edit tally, ["Ashes", "Winter"], ["twist"])
   tally.mark_spoiler("twist")
   found = Moods.find(tally, Options { themes: 3 })
   expect found.browse(Request { like: "Unread" }) fails :no_profile("Unread")
@@ -54,7 +56,7 @@ test "books can be browsed by a mixture of tags or of themes" {
 
 test "a mixture with more shares than there are themes is refused" {
   var tally = Tally()
-  for book in ["Emma", "Cranford"] { shelve(edit tally, book, "cozy") }
+  vote(edit tally, ["Emma", "Cranford"], ["cozy"])
   found = Moods.find(tally, Options { themes: 2 })
   expect found.theme_count() == 1
 
@@ -128,14 +130,11 @@ test "a request may name a tag thousands of times, and ask for any number of boo
 // "Gloom" leads the Sad books' theme, among many tags, and comes last in the Quest books'.
 fn sad_quest_and_cozy(sad_votes: Int) -> Tally {
   var tally = Tally()
-  for book in 0..100 {
-    vote(edit tally, "Sad {book}", "gloom", 50)
-    for tag in 1..=20 { vote(edit tally, "Sad {book}", "sad {tag}", sad_votes) }
-    vote(edit tally, "Quest {book}", "adventure", 5)
-    vote(edit tally, "Quest {book}", "gloom", 2)
-  }
-
-  for book in 0..300 { vote(edit tally, "Cozy {book}", "cozy", 5) }
+  vote(edit tally, numbered("Sad", 100), ["gloom"], 50)
+  vote(edit tally, numbered("Sad", 100), sad_tags, sad_votes)
+  vote(edit tally, numbered("Quest", 100), ["adventure"], 5)
+  vote(edit tally, numbered("Quest", 100), ["gloom"], 2)
+  vote(edit tally, numbered("Cozy", 300), ["cozy"], 5)
   tally
 }
 
@@ -163,10 +162,7 @@ fn overlapping_genres(edit rng: random.Rng) -> Tally {
   for genre in 0..rng.between(2, 5) {
     first = rng.below(4)
     for tag in first..=first + rng.below(1 << rng.below(6)) {
-      members = rng.between(1, 9)
-      for book in 0..4 {
-        vote(edit tally, "genre {genre} book {book}", "tag {tag}", members)
-      }
+      vote(edit tally, numbered("genre {genre} book", 4), ["tag {tag}"], rng.between(1, 9))
     }
   }
 
@@ -186,11 +182,9 @@ test "no theme has more of a tag than one that it leads, but for a point of roun
 
 test "a tag that's nearly a leader is divided as one is, and a faint one by its weights" {
   var tally = sad_quest_and_cozy(5)
-  for book in 0..100 {
-    vote(edit tally, "Sad {book}", "grief", 40)
-    vote(edit tally, "Quest {book}", "grief", 2)
-    for kind in ["Sad", "Quest", "Cozy"] { vote(edit tally, "{kind} {book}", "owned") }
-  }
+  vote(edit tally, numbered("Sad", 100), ["grief"], 40)
+  vote(edit tally, numbered("Quest", 100), ["grief"], 2)
+  for kind in ["Sad", "Quest", "Cozy"] { vote(edit tally, numbered(kind, 100), ["owned"]) }
 
   found = Moods.find(tally, Options { themes: 3 })
   expect kinds(found.browse(Request { like: "Quest 0", more: ["grief"], count: 1 })) == "Sad"

@@ -1,5 +1,5 @@
 import moods { Moods, Options, Tally }
-import ./helpers { Tagging, shelve, small_moods, small_shelf, tally_of }
+import ./helpers { Tagging, numbered, small_moods, small_shelf, tally_of, vote }
 
 test "a theme has its leading tags and books" {
   themes = small_moods().themes(tag_count: 3, book_count: 2)
@@ -40,9 +40,9 @@ test "suggestions are new to the book, and likeliest first" (taggings: List<Tagg
 
 test "a spoiler is never shown, even if it's the most popular tag" {
   var tally = small_shelf()
-  for book in ["Ashes", "Winter", "Wreck"] {
-    shelve(edit tally, book, "dog-dies Dog_Dies DOG-DIES! #dog-dies spoiler:twins ".repeat(9))
-  }
+  books: List<Text> = ["Ashes", "Winter", "Wreck"]
+  vote(edit tally, books, ["dog-dies", "Dog_Dies", "DOG-DIES!", "#dog-dies"], 36)
+  vote(edit tally, books, ["spoiler:twins"], 9)
 
   // Until it's marked, it does show, so this test would see it.
   expect Moods.find(tally, Options { themes: 3 }).describe("Ashes").contains("dog dies")
@@ -59,9 +59,9 @@ test "a spoiler is never shown, even if it's the most popular tag" {
 
 test "a theme isn't named after a tag that only rounding left in it" {
   var tally = Tally()
-  shelve(edit tally, "Bittersweet", "gloom cozy tea")
-  shelve(edit tally, "Teapot", "cozy tea")
-  shelve(edit tally, "Winter", "gloom")
+  vote(edit tally, ["Bittersweet"], ["gloom", "cozy", "tea"])
+  vote(edit tally, ["Teapot"], ["cozy", "tea"])
+  vote(edit tally, ["Winter"], ["gloom"])
   found = Moods.find(tally)
   expect found.describe("Winter") == "100% gloom"
   expect found.themes().map(theme => theme.tags.map(each => each.tag))
@@ -110,9 +110,9 @@ test "no tag is shown for a trace of weight" (taggings: List<Tagging>, themes: T
 
 test "a rare tag is suggested for its own theme's books, but doesn't name the theme" {
   var tally = Tally()
-  for book in 0..2000 { shelve(edit tally, "cozy {book}", "cozy") }
-  for book in 0..2000 { shelve(edit tally, "bleak {book}", "gloom") }
-  for book in 0..2 { shelve(edit tally, "cozy {book}", "knitting") }
+  vote(edit tally, numbered("cozy", 2000), ["cozy"])
+  vote(edit tally, numbered("bleak", 2000), ["gloom"])
+  vote(edit tally, numbered("cozy", 2), ["knitting"])
   found = Moods.find(tally, Options { themes: 2 })
   [rare] = found.suggest_tags("cozy 7") else panic("there's one other cozy tag")
   expect rare.tag == "knitting" and rare.weight < 0.01

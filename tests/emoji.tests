@@ -4,22 +4,22 @@ import moods { Moods, Options, Tally }
 import random
 import unicode
 import /src/tally { count }
-import ./helpers { find_two, tag_all }
+import ./helpers { find_two, vote }
 
-const cozy_books: List<Str> = ["Emma", "Cranford", "Heidi"]
-const gloomy_books: List<Str> = ["Old Yeller", "Sounder", "The Road"]
+const cozy_books: List<Text> = ["Emma", "Cranford", "Heidi"]
+const gloomy_books: List<Text> = ["Old Yeller", "Sounder", "The Road"]
 
 fn marked_shelf(mark: Str) -> Tally {
   var tally = Tally()
-  tag_all(edit tally, cozy_books, ["cozy"])
-  tag_all(edit tally, gloomy_books, ["gloom"])
+  vote(edit tally, cozy_books, ["cozy"])
+  vote(edit tally, gloomy_books, ["gloom"])
   tally.mark_spoiler(mark)
   tally
 }
 
 test "a spoiler is hidden when one of its emoji is a letter and another isn't" {
   var tally = marked_shelf("mom dies")
-  tag_all(edit tally, gloomy_books[..2], ["Ⓜ️om dies™"])
+  vote(edit tally, gloomy_books[..2], ["Ⓜ️om dies™"])
   expect find_two(tally).tags == ["cozy", "gloom"]
 }
 
@@ -31,13 +31,13 @@ test "nor is such a spoiler used as a label" {
 
 test "a mark with an emoji hides the tag without it" {
   var tally = marked_shelf("the dog dies™")
-  tag_all(edit tally, gloomy_books[..2], ["the dog dies"])
+  vote(edit tally, gloomy_books[..2], ["the dog dies"])
   expect find_two(tally).tags == ["cozy", "gloom"]
 }
 
 test "one member's emoji doesn't hide everybody's harmless tag" {
   var tally = marked_shelf("other")
-  tag_all(edit tally, cozy_books, ["mother"])
+  vote(edit tally, cozy_books, ["mother"])
   tally.add("bo", "Sounder", "Ⓜ️other")
   expect find_two(tally).tags == ["cozy", "gloom", "mother"]
 }
@@ -83,7 +83,7 @@ test "a marked spoiler is hidden, whichever emoji are in the tag and the mark" (
   phrase = drawn_phrase(edit rng)
   var tally = marked_shelf(with_emoji(edit rng, phrase).join(""))
   typed = with_emoji(edit rng, phrase).join("")
-  tag_all(edit tally, gloomy_books[..2], [typed])
+  vote(edit tally, gloomy_books[..2], [typed])
   tally.label("cozy", typed)
   found = find_two(tally)
   expect found.tags == ["cozy", "gloom"] and found.describe("Emma") == "100% cozy"
@@ -113,7 +113,7 @@ test "a tag is only hidden for its own readings, whatever other members type" (s
 
 test "a tag with several such emoji needs no mark, and hides the group that it's merged into" {
   var tally = marked_shelf("")
-  tag_all(edit tally, cozy_books[..2], ["Top 1️⃣0️⃣", "top 10", "best"])
+  vote(edit tally, cozy_books[..2], ["Top 1️⃣0️⃣", "top 10", "best"])
   expect find_two(tally).tags == ["best", "cozy", "gloom", "top 10"]
   tally.merge("Top 1️⃣0️⃣", "best")
   expect find_two(tally).tags == ["cozy", "gloom"]
@@ -123,14 +123,14 @@ test "a tag with several such emoji needs no mark, and hides the group that it's
 
 test "a reading with no letters or digits left matches nothing" {
   var tally = marked_shelf("💀™")
-  tag_all(edit tally, gloomy_books[..2], ["💀", "💀™", "💀💀"])
+  vote(edit tally, gloomy_books[..2], ["💀", "💀™", "💀💀"])
   expect find_two(tally).tags == ["cozy", "gloom", "💀", "💀💀"]
 }
 
 test "a spoiler with other letters, digits or accents needs its own mark" {
   var tally = marked_shelf("the dog dies")
-  typed = ["the dog dies", "the dog dies <3", "the dóg dies", "omg the dog dies"]
-  tag_all(edit tally, gloomy_books[..2], typed)
+  typed: List<Text> = ["the dog dies", "the dog dies <3", "the dóg dies", "omg the dog dies"]
+  vote(edit tally, gloomy_books[..2], typed)
   expect find_two(tally).tags
     == ["cozy", "gloom", "omg the dog dies", "the dog dies <3", "the dóg dies"]
 }
@@ -138,6 +138,6 @@ test "a spoiler with other letters, digits or accents needs its own mark" {
 // In turn, it's only there with the emoji as a letter, with it as nothing, and as it's spelled.
 test "\"spoiler\" is found in either reading of a tag, or in its spelling" {
   var tally = marked_shelf("")
-  tag_all(edit tally, gloomy_books[..2], [each("spoℹ️ler", "spoi™ler", "spoiler\u{20e3}\u{301}")])
+  vote(edit tally, gloomy_books[..2], [each("spoℹ️ler", "spoi™ler", "spoiler\u{20e3}\u{301}")])
   expect find_two(tally).tags == ["cozy", "gloom"]
 }

@@ -4,18 +4,15 @@ import /src/factoring { factorize }
 import /src/plain
 import /src/tally { count }
 import /src/weighting { weigh }
-import ./helpers { shelve, titles, vote }
+import ./helpers { numbered, titles, vote }
 
 // One of the two tax books shares the tag "library" with two cozy books.
 fn shelf_with_tax_books() -> Tally {
   var tally = Tally()
-  for book in 1..=20 {
-    shelve(edit tally, "Cozy {book}", if book <= 2 { "cozy tea library" } else { "cozy tea" })
-  }
-
-  for book in 1..=15 { shelve(edit tally, "Gloom {book}", "gloom grief") }
-  shelve(edit tally, "Wills", "tax law ".repeat(9))
-  shelve(edit tally, "Tax Guide", "tax law ".repeat(9) + "library")
+  vote(edit tally, numbered("Cozy", 20, first: 1), ["cozy", "tea"])
+  vote(edit tally, numbered("Gloom", 15, first: 1), ["gloom", "grief"])
+  vote(edit tally, ["Wills", "Tax Guide"], ["tax", "law"], 9)
+  vote(edit tally, ["Cozy 1", "Cozy 2", "Tax Guide"], ["library"])
   tally
 }
 
@@ -75,11 +72,9 @@ test "the themes are still there if no book reaches the bar" {
 
 test "books that are under the bar still count toward a theme's place" {
   var tally = Tally()
-  for book in 0..20 { vote(edit tally, "Cozy {book}", "cozy") }
-  for book in 0..30 { vote(edit tally, "Gloom {book}", "gloom") }
-  for book in 0..40 {
-    for tag in ["cozy", "series {book / 2}"] { vote(edit tally, "Sequel {book}", tag) }
-  }
+  vote(edit tally, numbered("Cozy", 20), ["cozy"])
+  vote(edit tally, numbered("Gloom", 30), ["gloom"])
+  for series in numbered("series", 20) { vote(edit tally, numbered(series, 2), ["cozy", series]) }
 
   (options, cozy_books) =
     each((Options { themes: 2 }, 60), (Options { themes: 2, min_fit: 0.5 }, 20))
@@ -95,7 +90,7 @@ fn drawn_shelf(edit rng: random.Rng) -> Tally {
     for book in 0..rng.between(2, 2 + 12 / (1 + subject)) {
       title = "book {subject} {book}"
       for tag in 0..2 {
-        shelve(edit tally, title, "{subject}.{tag} ".repeat(rng.between(1, 9)))
+        vote(edit tally, [title], ["{subject}.{tag}"], rng.between(1, 9))
       }
 
       if rng.chance(0.3) { tally.add("ann", title, "{rng.below(5)}.{rng.below(3)}") }

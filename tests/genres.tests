@@ -2,23 +2,23 @@
 
 import moods { Moods, Options, Tally }
 import random
-import ./helpers { tag_all }
+import ./helpers { vote }
 
 const genres: List<Text> = [
   "cozy", "gloom", "adventure", "mystery", "romance", "horror", "space", "history",
 ]
 
 // Each book has its genre's tag and, if there are any, one of its subgenres'.
-fn add_genre(edit tally: Tally, genre: Str, books: Int, subgenres: Int = 0, others: [Str] = []) {
+fn add_genre(edit tally: Tally, genre: Str, books: Int, subgenres: Int = 0, others: [Text] = []) {
   for book in 0..books {
     title = "{genre} book {book}"
-    tally.add("ann", title, genre)
-    if subgenres > 0 { tally.add("ann", title, "{genre} {book % subgenres}") }
-    tag_all(edit tally, [title], others)
+    vote(edit tally, [title], [genre])
+    if subgenres > 0 { vote(edit tally, [title], ["{genre} {book % subgenres}"]) }
+    vote(edit tally, [title], others)
   }
 }
 
-fn add_series(edit tally: Tally, count: Int, others: [Str] = []) {
+fn add_series(edit tally: Tally, count: Int, others: [Text] = []) {
   for series in 0..count { add_genre(edit tally, "series {series}", 2, others: others) }
 }
 
@@ -50,7 +50,7 @@ test "no genre has two themes while another has none" {
 
 test "separate genres each get a theme, whatever small things there are beside them" (seed: u32) {
   var rng = random.new(seed), tally = Tally(), books = 0
-  others: List<Str> = if rng.chance(0.5) { ["to read"] } else { [] }
+  others: List<Text> = if rng.chance(0.5) { ["to read"] } else { [] }
   drawn = genres[..rng.between(4, 8)]
   for genre in drawn {
     size = rng.between(20, 40)

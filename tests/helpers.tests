@@ -4,17 +4,21 @@ import moods { Moods, Options, Profile, Tally }
 import unicode
 import /bench/community { Shape }
 
-// Has a different member give the book each tag, so a tag that's listed twice counts twice.
-pub fn shelve(edit tally: Tally, book: Str, tags: Str) {
-  for member, tag in tags.words().list() { tally.add("member {member}", book, tag) }
-}
-
-// Has one member give each of the books each of the tags.
-pub fn tag_all(edit tally: Tally, books: [Str], tags: [Str], member: Str = "ann") {
+// Has the same `members` members give each of the books each of the tags.
+pub fn vote(edit tally: Tally, books: [Text], tags: [Text], members: Int = 1) {
   for book in books {
-    for tag in tags { tally.add(member, book, tag) }
+    for tag in tags {
+      for member in 0..members { tally.add("member {member}", book, tag) }
+    }
   }
 }
+
+// Lists `count` titles or tags, such as "Cozy 0", "Cozy 1" and so on.
+pub fn numbered(name: Str, count: Int, first: Int = 0) -> List<Text> {
+  List.filled_by(count, at => "{name} {first + at}")
+}
+
+pub const sad_tags = numbered("sad", 20, first: 1)
 
 pub fn find_two(tally: Tally) -> Moods { Moods.find(tally, Options { themes: 2 }) }
 
@@ -25,34 +29,41 @@ pub fn names(found: Moods) -> List<Text> { found.themes().map(theme => theme.nam
 // Two books are "cozy", two are "cosy", and two are gloomy.
 pub fn two_spellings() -> Tally {
   var tally = Tally()
-  tag_all(edit tally, ["Emma", "Cranford"], ["cozy", "tea"])
-  tag_all(edit tally, ["Heidi", "Matilda"], ["cosy", "tea"])
-  tag_all(edit tally, ["Beloved", "The Road"], ["gloom", "grief"])
+  vote(edit tally, ["Emma", "Cranford"], ["cozy", "tea"])
+  vote(edit tally, ["Heidi", "Matilda"], ["cosy", "tea"])
+  vote(edit tally, ["Beloved", "The Road"], ["gloom", "grief"])
   tally
 }
 
 // Its two themes are "cozy & tea" and "gloom & grief".
 pub fn cozy_and_gloomy(take tally: Tally = Tally()) -> Tally {
-  tag_all(edit tally, ["Emma", "Cranford", "Heidi"], ["cozy", "tea"])
-  tag_all(edit tally, ["Beloved", "The Road"], ["gloom", "grief"])
+  vote(edit tally, ["Emma", "Cranford", "Heidi"], ["cozy", "tea"])
+  vote(edit tally, ["Beloved", "The Road"], ["gloom", "grief"])
   tally
 }
 
 // Three plain themes, and some books that mix them.
 pub fn small_shelf() -> Tally {
+  books: List<(Text, List<(Text, Int)>)> = [
+    ("Teapot", [("cozy", 3), ("tea", 2), ("cats", 1)]),
+    ("Scones", [("cozy", 2), ("tea", 1), ("cats", 1)]),
+    ("Kittens", [("cozy", 2), ("cats", 1)]),
+    ("Quilts", [("cozy", 2), ("tea", 1)]),
+    ("Parlor", [("cozy", 4), ("tea", 2), ("cats", 1)]),
+    ("Ashes", [("gloom", 3), ("grief", 2), ("rain", 1)]),
+    ("Winter", [("gloom", 2), ("grief", 1), ("rain", 1)]),
+    ("Elegy", [("gloom", 2), ("grief", 1)]),
+    ("Pirates", [("adventure", 3), ("ships", 2), ("maps", 1)]),
+    ("Summit", [("adventure", 2), ("maps", 1)]),
+    ("Wreck", [("gloom", 3), ("grief", 2), ("rain", 1), ("adventure", 1), ("ships", 1)]),
+    ("Voyage", [("gloom", 1), ("grief", 1), ("adventure", 2), ("ships", 1), ("maps", 1)]),
+  ]
+
   var tally = Tally()
-  shelve(edit tally, "Teapot", "cozy cozy cozy tea tea cats")
-  shelve(edit tally, "Scones", "cozy cozy tea cats")
-  shelve(edit tally, "Kittens", "cozy cozy cats")
-  shelve(edit tally, "Quilts", "cozy cozy tea")
-  shelve(edit tally, "Parlor", "cozy cozy cozy cozy tea tea cats")
-  shelve(edit tally, "Ashes", "gloom gloom gloom grief grief rain")
-  shelve(edit tally, "Winter", "gloom gloom grief rain")
-  shelve(edit tally, "Elegy", "gloom gloom grief")
-  shelve(edit tally, "Pirates", "adventure adventure adventure ships ships maps")
-  shelve(edit tally, "Summit", "adventure adventure maps")
-  shelve(edit tally, "Wreck", "gloom gloom gloom grief grief rain adventure ships")
-  shelve(edit tally, "Voyage", "gloom grief adventure adventure ships maps")
+  for (book, tags) in books {
+    for (tag, members) in tags { vote(edit tally, [book], [tag], members) }
+  }
+
   tally
 }
 
@@ -74,16 +85,6 @@ pub fn tally_of(taggings: [Tagging]) -> Tally {
   }
 
   tally
-}
-
-// Has `members` members give the book a tag.
-pub fn vote(edit tally: Tally, book: Str, tag: Str, members: Int = 1) {
-  for member in 0..members { tally.add("member {member}", book, tag) }
-}
-
-// Has one member give the book the twenty tags "sad 1" to "sad 20".
-pub fn add_sad_tags(edit tally: Tally, book: Str) {
-  for tag in 1..=20 { tally.add("ann", book, "sad {tag}") }
 }
 
 // A book's share of the themes that a tag leads.

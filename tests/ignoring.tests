@@ -1,5 +1,5 @@
 import moods { BlankTag, Moods, Options, Problem, Request, Tally }
-import ./helpers { names, tag_all, two_spellings }
+import ./helpers { names, two_spellings, vote }
 
 const two_themes = Options { themes: 2 }
 
@@ -27,7 +27,7 @@ test "an ignored group makes no theme, until it's no longer ignored" {
 
 test "ignoring goes with the tag, and by its tidy spelling" {
   var tally = Tally()
-  tag_all(edit tally, ["Emma", "Cranford"], ["to read", "tbr", "toread", "cozy"])
+  vote(edit tally, ["Emma", "Cranford"], ["to read", "tbr", "toread", "cozy"])
   tally.ignore("to read")
   tally.merge("to read", "tbr")
   expect Moods.find(tally).tags == ["cozy", "toread"]

@@ -1,6 +1,6 @@
 import moods { BlankTag, Moods, Options, Request, Tally }
 import /src/tally { label_of }
-import ./helpers { chars_with, cozy_and_gloomy, find_two, names, tag_all }
+import ./helpers { chars_with, cozy_and_gloomy, find_two, names, vote }
 
 test "a label is a theme's whole name, and isn't a tag" {
   label = "Tear-Jerkers! 😭"
@@ -17,7 +17,7 @@ test "a label is a theme's whole name, and isn't a tag" {
   )
   expect found.blend([(label, 1)]) fails :unknown_tag("Tear-Jerkers! 😭")
 
-  tag_all(edit tally, ["Little Women"], ["cozy", "tea", "gloom", "grief"])
+  vote(edit tally, ["Little Women"], ["cozy", "tea", "gloom", "grief"])
   expect find_two(tally).describe("Little Women") == "61% Tear-Jerkers! 😭, 39% cozy & tea"
 }
 
@@ -109,10 +109,10 @@ test "a theme can take the name that a larger one has given up" {
 
 test "a tag that leads two themes labels the larger" {
   var tally = Tally()
-  cozy_books = ["Emma", "Cranford", "Heidi", "Hobbit", "Redwall"]
-  for member in 0..7 { tag_all(edit tally, cozy_books, ["cozy"], "member {member}") }
-  tag_all(edit tally, cozy_books[..3], ["tea"])
-  tag_all(edit tally, cozy_books[3..], ["quest"])
+  cozy_books: List<Text> = ["Emma", "Cranford", "Heidi", "Hobbit", "Redwall"]
+  vote(edit tally, cozy_books, ["cozy"], 7)
+  vote(edit tally, cozy_books[..3], ["tea"])
+  vote(edit tally, cozy_books[3..], ["quest"])
   for book in 1..=6 { tally.add("ann", "Sad {book}", "gloom") }
   expect names(Moods.find(tally, Options { themes: 3 })) == ["gloom", "cozy & tea", "cozy & quest"]
 

@@ -1,12 +1,12 @@
 import moods { Moods, Tally }
-import ./helpers { names, tag_all }
+import ./helpers { names, vote }
 
-const books: List<Str> = ["Old Yeller", "Sounder"]
+const books: List<Text> = ["Old Yeller", "Sounder"]
 
 // Both books have the tags, and "the dog dies" is marked.
-fn marked_tally(tags: [Str]) -> Tally {
+fn marked_tally(tags: [Text]) -> Tally {
   var tally = Tally()
-  tag_all(edit tally, books, tags)
+  vote(edit tally, books, tags)
   tally.mark_spoiler("the dog dies")
   tally
 }
@@ -34,14 +34,14 @@ test "a spoiler spreads through groups and letters, for as long as they're group
   expect Moods.find(tally).tags == ["dog dies", "grief", "pet death"]
 
   // The real mark has stayed.
-  tag_all(edit tally, books, ["the dog dies"])
+  vote(edit tally, books, ["the dog dies"])
   expect Moods.find(tally).tags == ["dog dies", "grief", "pet death"]
 }
 
 test "no theme's name spells a tag that's merged with a spoiler" {
   var tally = marked_tally(["dog", "dies", "grief"])
-  tag_all(edit tally, books, ["dog", "dies"], "bo")
-  tag_all(edit tally, books, ["dog"], "cy")
+  vote(edit tally, books, ["dies"], 2)
+  vote(edit tally, books, ["dog"], 3)
   expect names(Moods.find(tally)) == ["dog & dies"]
   tally.ignore("dog dies")
   expect names(Moods.find(tally)) == ["dog & dies"]
@@ -52,7 +52,7 @@ test "no theme's name spells a tag that's merged with a spoiler" {
 test "any kind of spoiler hides its group, whichever way it's merged and whether or not it's used" {
   spoiler = each("#TheDogDies", "big SPOILER", "the dog dies™")
   var tally = marked_tally(["pet death", "grief"])
-  if each(true, false) { tag_all(edit tally, books, [spoiler]) }
+  if each(true, false) { vote(edit tally, books, [spoiler]) }
   if each(true, false) {
     tally.merge(spoiler, "pet death")
   } else {
@@ -66,7 +66,7 @@ test "a member's emoji hide no group that was merged without them" {
   var tally = marked_tally(["pet death", "grief"])
   tally.merge("the dog diestm", "pet death")
   expect Moods.find(tally).tags == ["grief", "pet death"]
-  tag_all(edit tally, books, ["the dog dies™"], "bo")
+  vote(edit tally, books, ["the dog dies™"])
   expect Moods.find(tally).tags == ["grief", "pet death"]
 }
 

@@ -1,5 +1,5 @@
 import moods { BlankTag, Moods, Options, Request, Tally }
-import ./helpers { names, tag_all, two_spellings }
+import ./helpers { names, two_spellings, vote }
 
 // Lists the tags of a tally's one theme, with their weights to three places.
 fn weights(tally: Tally) -> List<Text> {
@@ -9,8 +9,7 @@ fn weights(tally: Tally) -> List<Text> {
 
 test "a member counts once for a group, and separating loses no vote" {
   var tally = Tally()
-  tag_all(edit tally, ["Emma", "Cranford"], ["cozy", "Cosy!"], "ann")
-  tag_all(edit tally, ["Emma", "Cranford"], ["tea"], "bo")
+  vote(edit tally, ["Emma", "Cranford"], ["cozy", "Cosy!", "tea"])
   expect names(Moods.find(tally)) == ["cosy & cozy"]
   expect weights(tally) == ["cosy 0.333", "cozy 0.333", "tea 0.333"]
 

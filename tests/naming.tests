@@ -1,7 +1,7 @@
 import moods { Moods, Options, Tally }
 import random
 import /src/tally { count }
-import ./helpers { names, shelve }
+import ./helpers { names, numbered, vote }
 
 // Two books have the `tags`, each from that many members, and two others are cozy.
 fn four_books(tags: [(Str, Int)], marks: [Str] = []) -> Moods {
@@ -12,7 +12,7 @@ fn four_books(tags: [(Str, Int)], marks: [Str] = []) -> Moods {
     }
   }
 
-  for book in ["Emma", "Cranford"] { shelve(edit tally, book, "cozy") }
+  vote(edit tally, ["Emma", "Cranford"], ["cozy"])
   for mark in marks { tally.mark_spoiler(mark) }
   Moods.find(tally, Options { themes: 2 })
 }
@@ -35,9 +35,9 @@ test "a name is a spoiler in each way that a typed tag is" {
 
 test "two tags that read as an earlier name aren't used" {
   var tally = Tally()
-  for book in 0..3 { tally.add("ann", "old {book}", "sword & sorcery") }
-  for book in 0..2 {
-    shelve(edit tally, "new {book}", "sword sword sword sorcery sorcery quest")
+  vote(edit tally, numbered("old", 3), ["sword & sorcery"])
+  for (tag, members) in [("sword", 3), ("sorcery", 2), ("quest", 1)] {
+    vote(edit tally, numbered("new", 2), [tag], members)
   }
 
   expect names(Moods.find(tally, Options { themes: 2 })) == ["sword & sorcery", "sword & quest"]
@@ -45,10 +45,12 @@ test "two tags that read as an earlier name aren't used" {
 
 test "a theme's name doesn't repeat another's, and its tags stay as they are" {
   var tally = Tally()
-  for book in 0..40 { shelve(edit tally, "cozy {book}", "cozy") }
-  shared = "adventure ".repeat(9) + "maps ".repeat(7)
-  for book in 0..6 { shelve(edit tally, "sea {book}", shared + "sea") }
-  for book in 0..4 { shelve(edit tally, "desert {book}", shared + "desert") }
+  vote(edit tally, numbered("cozy", 40), ["cozy"])
+  (sea, desert) = (numbered("sea", 6), numbered("desert", 4))
+  vote(edit tally, sea + desert, ["adventure"], 9)
+  vote(edit tally, sea + desert, ["maps"], 7)
+  vote(edit tally, sea, ["sea"])
+  vote(edit tally, desert, ["desert"])
   found = Moods.find(tally, Options { themes: 3 })
   expect names(found) == ["cozy", "adventure & maps", "adventure & desert"]
   expect found.themes()[2].tags.map(each => each.tag) == ["adventure", "maps", "desert"]
@@ -79,9 +81,7 @@ fn drawn_tally(edit rng: random.Rng) -> Tally {
   for book in 0..rng.between(2, 10) {
     for rank in 0..5 {
       if rank > 0 and rng.chance(0.5) { continue }
-      for member in 0..rng.between(1, 20) {
-        tally.add("member {member}", "book {book}", words[(first + rank) % words.size])
-      }
+      vote(edit tally, ["book {book}"], [words[(first + rank) % words.size]], rng.between(1, 20))
     }
   }
 

@@ -2,23 +2,20 @@
 
 import moods { Moods, Options, Tally }
 import random
-import ./helpers { add_sad_tags, share_led_by, vote }
+import ./helpers { numbered, sad_tags, share_led_by, vote }
 
 fn cozy_and_sad(cozy_books: Int, sad_books: Int) -> Tally {
   var tally = Tally()
-  for book in 0..cozy_books { vote(edit tally, "Cozy {book}", "cozy") }
-  for book in 0..sad_books {
-    vote(edit tally, "Gloom {book}", "gloom")
-    add_sad_tags(edit tally, "Gloom {book}")
-  }
-
+  vote(edit tally, numbered("Cozy", cozy_books), ["cozy"])
+  vote(edit tally, numbered("Gloom", sad_books), ["gloom"])
+  vote(edit tally, numbered("Gloom", sad_books), sad_tags)
   tally
 }
 
 test "one member's twenty sad tags don't overrule ten thousand who say cozy" {
   var tally = cozy_and_sad(100, 100)
-  vote(edit tally, "Hit", "cozy", 10_000)
-  add_sad_tags(edit tally, "Hit")
+  vote(edit tally, ["Hit"], ["cozy"], 10_000)
+  vote(edit tally, ["Hit"], sad_tags)
   for seed in 0..100 {
     expect share_led_by(Moods.find(tally, Options { themes: 2, seed }), "Hit", "cozy") >= 90
   }
@@ -27,11 +24,11 @@ test "one member's twenty sad tags don't overrule ten thousand who say cozy" {
 test "a thousand private shelves don't hide two bestsellers' moods" {
   set_time_limit(120s)
   var tally = Tally()
-  vote(edit tally, "Hit", "cozy", 10_000)
-  vote(edit tally, "Sob", "gloom", 10_000)
+  vote(edit tally, ["Hit"], ["cozy"], 10_000)
+  vote(edit tally, ["Sob"], ["gloom"], 10_000)
   for number in 0..1000 {
-    vote(edit tally, "Cozy {number}", "cozy")
-    vote(edit tally, "Gloom {number}", "gloom")
+    vote(edit tally, ["Cozy {number}"], ["cozy"])
+    vote(edit tally, ["Gloom {number}"], ["gloom"])
     for book in ["Hit", "Sob"] { tally.add("member {number}", book, "shelf {number}") }
   }
 
@@ -46,14 +43,12 @@ test "ten thousand who mean to read a book don't drown its mood" {
   (without_to_read, least) = each((0, 90), (10, 51))
   var tally = Tally()
   for mood in ["cozy", "gloom"] {
-    for book in 0..100 {
-      vote(edit tally, "{mood} {book}", mood)
-      if book >= without_to_read { vote(edit tally, "{mood} {book}", "to read") }
-    }
+    vote(edit tally, numbered(mood, 100), [mood])
+    vote(edit tally, numbered(mood, 100)[without_to_read..], ["to read"])
   }
 
-  vote(edit tally, "New", "to read", 10_000)
-  vote(edit tally, "New", "cozy", 50)
+  vote(edit tally, ["New"], ["to read"], 10_000)
+  vote(edit tally, ["New"], ["cozy"], 50)
   for seed in 0..100 {
     expect share_led_by(Moods.find(tally, Options { themes: 2, seed }), "New", "cozy") >= least
   }
@@ -63,11 +58,9 @@ test "ten thousand who mean to read a book don't drown its mood" {
 test "one member never outweighs thousands, however many tags they give" (seed: u32) {
   var rng = random.new(seed)
   var tally = cozy_and_sad(rng.between(2, 200), 1 << rng.between(1, 5))
-  vote(edit tally, "Hit", "cozy", rng.between(2000, 4000))
-  if rng.chance(0.5) { add_sad_tags(edit tally, "Hit") }
-  for shelf in 0..(1 << rng.below(13)) {
-    for book in ["Hit", "Other"] { tally.add("ann", book, "shelf {shelf}") }
-  }
+  vote(edit tally, ["Hit"], ["cozy"], rng.between(2000, 4000))
+  if rng.chance(0.5) { vote(edit tally, ["Hit"], sad_tags) }
+  vote(edit tally, ["Hit", "Other"], numbered("shelf", 1 << rng.below(13)))
 
   found = Moods.find(tally, Options { themes: rng.between(3, 8), seed })
   expect share_led_by(found, "Hit", "cozy") >= 90
@@ -77,9 +70,9 @@ test "tags that a few in a thousand gave count for very little" (seed: u32) {
   var rng = random.new(seed)
   var tally = cozy_and_sad(rng.between(10, 40), 40)
   members = rng.between(300, 5000)
-  vote(edit tally, "Hit", "cozy", members)
-  for tag in 1..=20 {
-    vote(edit tally, "Hit", "sad {tag}", rng.between(1, members / 300))
+  vote(edit tally, ["Hit"], ["cozy"], members)
+  for tag in sad_tags {
+    vote(edit tally, ["Hit"], [tag], rng.between(1, members / 300))
   }
 
   expect share_led_by(Moods.find(tally, Options { themes: 2, seed }), "Hit", "cozy") >= 90
@@ -92,9 +85,9 @@ test "a tag that's on nine books in ten leads no theme, though it has most of th
   for mood in ["cozy", "gloom"] {
     for book in 0..20 {
       members = rng.between(1, 3)
-      vote(edit tally, "{mood} {book}", mood, members)
+      vote(edit tally, ["{mood} {book}"], [mood], members)
       if book >= 2 {
-        vote(edit tally, "{mood} {book}", "to read", members * rng.between(1, 40))
+        vote(edit tally, ["{mood} {book}"], ["to read"], members * rng.between(1, 40))
       }
     }
   }
@@ -105,14 +98,9 @@ test "a tag that's on nine books in ten leads no theme, though it has most of th
 
 fn new_book_beside_to_read(to_read: Int, cozy: Int) -> Tally {
   var tally = Tally()
-  for mood in ["cozy", "gloom"] {
-    for book in 0..100 {
-      for tag in [mood, "to read"] { vote(edit tally, "{mood} {book}", tag) }
-    }
-  }
-
-  vote(edit tally, "New", "to read", to_read)
-  vote(edit tally, "New", "cozy", cozy)
+  for mood in ["cozy", "gloom"] { vote(edit tally, numbered(mood, 100), [mood, "to read"]) }
+  vote(edit tally, ["New"], ["to read"], to_read)
+  vote(edit tally, ["New"], ["cozy"], cozy)
   tally
 }
 
@@ -130,18 +118,15 @@ test "one member's mood counts for nothing beside a thousand who mean to read th
 test "a vote with no weight is still one of the book's tags" {
   options = Options { themes: 2 }
   var tally = Tally()
-  for book in 0..3 {
-    for tag in ["cozy", "tea"] { vote(edit tally, "Cozy {book}", tag) }
-    vote(edit tally, "Gloom {book}", "gloom")
-  }
-
-  vote(edit tally, "Hit", "cozy", 1000)
+  vote(edit tally, numbered("Cozy", 3), ["cozy", "tea"])
+  vote(edit tally, numbered("Gloom", 3), ["gloom"])
+  vote(edit tally, ["Hit"], ["cozy"], 1000)
   expect Moods.find(tally, options).suggest_tags("Hit").map(each => each.tag) == ["tea"]
-  vote(edit tally, "Hit", "tea")
+  vote(edit tally, ["Hit"], ["tea"])
   expect Moods.find(tally, options).suggest_tags("Hit").is_empty()
 
-  vote(edit tally, "Cozy 0", "cats")
+  vote(edit tally, ["Cozy 0"], ["cats"])
   expect not Moods.find(tally, options).tags.has("cats")
-  vote(edit tally, "Hit", "cats")
+  vote(edit tally, ["Hit"], ["cats"])
   expect Moods.find(tally, options).tags.has("cats")
 }

@@ -1,6 +1,6 @@
 import moods { Moods, Options, Tally }
 import /bench/community { Shape }
-import ./helpers { Tagging, made_up, shelve, small_shelf, tally_of, vote }
+import ./helpers { Tagging, made_up, numbered, small_shelf, tally_of, vote }
 
 test "books are mixtures of the themes, which are numbered largest first" {
   found = Moods.find(small_shelf(), Options { themes: 3 })
@@ -45,8 +45,8 @@ test "the themes that a community was made from are found again" {
 
 test "a book whose tags belong to no theme has no profile" {
   var tally = small_shelf()
-  shelve(edit tally, "Taxes", "forms")
-  shelve(edit tally, "Secret", "spoiler")
+  vote(edit tally, ["Taxes"], ["forms"])
+  vote(edit tally, ["Secret"], ["spoiler"])
   found = Moods.find(tally, Options { themes: 3, min_books: each(1, 2), seed: each(0..4) })
   expect found.shares("Taxes") is none and found.shares("Secret") is none
   expect found.profiles().size == 12
@@ -54,19 +54,17 @@ test "a book whose tags belong to no theme has no profile" {
 
 test "books that are all alike have one theme" {
   var tally = Tally()
-  for book in 0..20 { shelve(edit tally, "book {book}", "cozy cozy tea cats") }
+  vote(edit tally, numbered("book", 20), ["cozy"], 2)
+  vote(edit tally, numbered("book", 20), ["tea", "cats"])
   found = Moods.find(tally)
   expect found.theme_count() == 1 and found.shares("book 7")?.percents == [100]
 }
 
 test "one member's tag on a few books can become a theme, unless min_books is higher" {
   var tally = Tally()
-  for book in 0..100 {
-    vote(edit tally, "Cozy {book}", "cozy", 50)
-    vote(edit tally, "Gloom {book}", "gloom", 50)
-  }
-
-  for book in 0..3 { vote(edit tally, "Cozy {book}", "lent to my mother") }
+  vote(edit tally, numbered("Cozy", 100), ["cozy"], 50)
+  vote(edit tally, numbered("Gloom", 100), ["gloom"], 50)
+  vote(edit tally, numbered("Cozy", 3), ["lent to my mother"])
   found = Moods.find(tally, Options { themes: 8 })
   expect found.theme_count() == 3
   expect found.describe("Cozy 0") == "86% cozy, 14% lent to my mother"
@@ -77,7 +75,7 @@ test "one member's tag on a few books can become a theme, unless min_books is hi
 test "there have to be tags to factor" {
   var tally = Tally()
   expect Moods.find(tally) fails :too_few_tags
-  shelve(edit tally, "Teapot", "cozy")
+  vote(edit tally, ["Teapot"], ["cozy"])
   expect Moods.find(tally) fails :too_few_tags
   expect Moods.find(tally, Options { min_books: 1 }).shares("Teapot")?.percents == [100]
 }

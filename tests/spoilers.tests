@@ -1,7 +1,7 @@
 import moods { Moods, Options, Tally }
 import unicode
 import /src/tally { count }
-import ./helpers { chars_with, shelve }
+import ./helpers { chars_with, vote }
 
 // Two of the three gloomy books also have `tag`, so it's shown everywhere unless it's hidden.
 fn five_books(tag: Str, marked_before: [Str] = [], marked_after: [Str] = []) -> Moods {
@@ -49,7 +49,7 @@ test "other words need their own mark" {
 
 test "a mark with no letters or digits hides only its own tidy spelling" {
   var tally = Tally()
-  for book in ["Old Yeller", "Sounder"] { shelve(edit tally, book, "💀 😭") }
+  vote(edit tally, ["Old Yeller", "Sounder"], ["💀", "😭"])
   tally.mark_spoiler("💀")
   expect Moods.find(tally).tags == ["😭"]
 
