@@ -76,11 +76,11 @@ test "books that are under the bar still count toward a theme's place" {
   vote(edit tally, numbered("Gloom", 30), ["gloom"])
   for series in numbered("series", 20) { vote(edit tally, numbered(series, 2), ["cozy", series]) }
 
-  (options, cozy_books) =
+  (options, cozy_count) =
     each((Options { themes: 2 }, 60), (Options { themes: 2, min_fit: 0.5 }, 20))
   themes = Moods.find(tally, options).themes(1, 99)
   expect themes.map(theme => (theme.tags[0].tag, theme.books.size))
-    == [("cozy", cozy_books), ("gloom", 30)]
+    == [("cozy", cozy_count), ("gloom", 30)]
 }
 
 // Each book has one subject's tags, and perhaps a stray one. Later subjects have fewer books.

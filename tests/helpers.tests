@@ -35,10 +35,17 @@ pub fn two_spellings() -> Tally {
   tally
 }
 
-// Its two themes are "cozy & tea" and "gloom & grief".
-pub fn cozy_and_gloomy(take tally: Tally = Tally()) -> Tally {
-  vote(edit tally, ["Emma", "Cranford", "Heidi"], ["cozy", "tea"])
-  vote(edit tally, ["Beloved", "The Road"], ["gloom", "grief"])
+pub const cozy_books: List<Text> = ["Emma", "Cranford", "Heidi"]
+pub const gloomy_books: List<Text> = ["The Road", "Old Yeller", "Sounder"]
+
+// These are the gloomy books that the tests give spoilers to.
+pub const dog_books: List<Text> = ["Old Yeller", "Sounder"]
+
+// The first `cozy` of the cozy books have "cozy", and the first `gloomy` of the others have
+// "gloom".
+pub fn cozy_and_gloomy(cozy: Size = 3, gloomy: Size = 3, take tally: Tally = Tally()) -> Tally {
+  vote(edit tally, cozy_books[..cozy], ["cozy"])
+  vote(edit tally, gloomy_books[..gloomy], ["gloom"])
   tally
 }
 

@@ -1,12 +1,20 @@
 import moods { BlankTag, Moods, Options, Request, Tally }
 import /src/tally { label_of }
-import ./helpers { chars_with, cozy_and_gloomy, find_two, names, vote }
+import ./helpers { chars_with, cozy_and_gloomy, cozy_books, find_two, gloomy_books, names, vote }
+
+// Its two themes are "cozy & tea" and "gloom & grief".
+fn tea_and_grief(take start: Tally = Tally()) -> Tally {
+  var tally = cozy_and_gloomy(gloomy: 2, tally: start)
+  vote(edit tally, cozy_books, ["tea"])
+  vote(edit tally, gloomy_books[..2], ["grief"])
+  tally
+}
 
 test "a label is a theme's whole name, and isn't a tag" {
   label = "Tear-Jerkers! 😭"
   var labeled = Tally()
   labeled.label("#GLOOM", label)
-  var tally = cozy_and_gloomy(labeled)
+  var tally = tea_and_grief(labeled)
   found = find_two(tally)
   expect names(found) == ["cozy & tea", label]
   expect found.themes()[1].tags.map(each => each.tag) == ["gloom", "grief"]
@@ -22,7 +30,7 @@ test "a label is a theme's whole name, and isn't a tag" {
 }
 
 test "a label is replaced or removed at the next find" {
-  var tally = cozy_and_gloomy()
+  var tally = tea_and_grief()
   tally.label("cozy", "Snug")
   tally.label("cozy", "Comfort Reads")
   earlier = find_two(tally)
@@ -36,14 +44,14 @@ test "a label is replaced or removed at the next find" {
 }
 
 test "any white space removes a label" {
-  var tally = cozy_and_gloomy()
+  var tally = tea_and_grief()
   tally.label("cozy", "Snug")
   tally.label("cozy", each("", "\t\r\n", "\u{b}\u{c}\u{85}", "\u{a0}\u{2028}\u{3000}", "\u{200b}"))
   expect names(find_two(tally)) == ["cozy & tea", "gloom & grief"]
 }
 
 test "a label that can't be seen removes the old one" {
-  var tally = cozy_and_gloomy()
+  var tally = tea_and_grief()
   tally.label("cozy", "Snug")
   tally.label("cozy", each("\u{200e}", "\u{ad}", "\u{fe0f}"))
   expect find_two(tally).describe("Emma") == "100% cozy & tea"
@@ -63,13 +71,13 @@ test "any of Unicode's invisible characters removes a label, unless it's beside 
 
 test "a label is kept just as it was typed" {
   label = each("  Snug,\tWARM  ", "???", "Cafe\u{301}™ ＆ ☕\u{fe0f}", "cozy", "gloom")
-  var tally = cozy_and_gloomy()
+  var tally = tea_and_grief()
   tally.label("cozy", label)
   expect names(find_two(tally)) == [label, "gloom & grief"]
 }
 
 test "only the leading tag's label is used" {
-  var tally = cozy_and_gloomy()
+  var tally = tea_and_grief()
   tally.label("grief", "Mourning")
   tally.label("pirates", "Ahoy")
   expect names(find_two(tally)) == ["cozy & tea", "gloom & grief"]
@@ -78,7 +86,7 @@ test "only the leading tag's label is used" {
 }
 
 test "a group uses only the label of the tag that names it" {
-  var tally = cozy_and_gloomy()
+  var tally = tea_and_grief()
   tally.label("cozy", "Comfort Reads")
   tally.merge("cozy", "snug")
   expect names(find_two(tally))[0] == "snug & tea"
@@ -89,7 +97,7 @@ test "a group uses only the label of the tag that names it" {
 }
 
 test "a label isn't used if another theme has that name by then" {
-  var tally = cozy_and_gloomy()
+  var tally = tea_and_grief()
   tally.label("gloom", "Favorites")
   tally.label("cozy", "Favorites")
   expect names(find_two(tally)) == ["Favorites", "gloom & grief"]
@@ -100,7 +108,7 @@ test "a label isn't used if another theme has that name by then" {
 }
 
 test "a theme can take the name that a larger one has given up" {
-  var tally = cozy_and_gloomy()
+  var tally = tea_and_grief()
   tally.label("gloom", "cozy & tea")
   expect names(find_two(tally)) == ["cozy & tea", "gloom & grief"]
   tally.label("cozy", "Snug")
@@ -109,10 +117,10 @@ test "a theme can take the name that a larger one has given up" {
 
 test "a tag that leads two themes labels the larger" {
   var tally = Tally()
-  cozy_books: List<Text> = ["Emma", "Cranford", "Heidi", "Hobbit", "Redwall"]
-  vote(edit tally, cozy_books, ["cozy"], 7)
-  vote(edit tally, cozy_books[..3], ["tea"])
-  vote(edit tally, cozy_books[3..], ["quest"])
+  books: List<Text> = ["Emma", "Cranford", "Heidi", "Hobbit", "Redwall"]
+  vote(edit tally, books, ["cozy"], 7)
+  vote(edit tally, books[..3], ["tea"])
+  vote(edit tally, books[3..], ["quest"])
   for book in 1..=6 { tally.add("ann", "Sad {book}", "gloom") }
   expect names(Moods.find(tally, Options { themes: 3 })) == ["gloom", "cozy & tea", "cozy & quest"]
 
@@ -124,7 +132,7 @@ test "a tag that leads two themes labels the larger" {
 
 test "a label that spells a spoiler isn't used while it does" {
   label = each("The Dog Dies", "#TheDogDies 😭", "the dog & dies", "The Dog Dies™")
-  var tally = cozy_and_gloomy()
+  var tally = tea_and_grief()
   tally.label("gloom", label)
   expect names(find_two(tally)) == ["cozy & tea", label]
 
@@ -135,14 +143,14 @@ test "a label that spells a spoiler isn't used while it does" {
 }
 
 test "a label is a spoiler in each way that a typed tag is" {
-  var tally = cozy_and_gloomy()
+  var tally = tea_and_grief()
   tally.mark_spoiler("💀")
   tally.label("gloom", each("Spoiler-Free Reads", "(💀)"))
   expect names(find_two(tally)) == ["cozy & tea", "gloom & grief"]
 }
 
 test "a label that's hidden by a merge comes back when the tags are separated" {
-  var tally = cozy_and_gloomy()
+  var tally = tea_and_grief()
   tally.mark_spoiler("the dog dies")
   tally.label("gloom", "Pet Death!")
   tally.merge("petdeath", "the dog dies")
@@ -153,7 +161,7 @@ test "a label that's hidden by a merge comes back when the tags are separated" {
 
 test "a label that's no spoiler is used, whatever is marked or ignored" {
   label = each("???", "Dog Stories™", "Books Where the Dog Dies", "💀 😭", "To Read")
-  var tally = cozy_and_gloomy()
+  var tally = tea_and_grief()
   for mark in ["the dog dies", "💀", "", "?!"] { tally.mark_spoiler(mark) }
   tally.ignore("to read")
   tally.label("gloom", label)

@@ -1,12 +1,10 @@
 import moods { Moods, Tally }
-import ./helpers { names, vote }
-
-const books: List<Text> = ["Old Yeller", "Sounder"]
+import ./helpers { dog_books, names, vote }
 
 // Both books have the tags, and "the dog dies" is marked.
 fn marked_tally(tags: [Text]) -> Tally {
   var tally = Tally()
-  vote(edit tally, books, tags)
+  vote(edit tally, dog_books, tags)
   tally.mark_spoiler("the dog dies")
   tally
 }
@@ -34,14 +32,14 @@ test "a spoiler spreads through groups and letters, for as long as they're group
   expect Moods.find(tally).tags == ["dog dies", "grief", "pet death"]
 
   // The real mark has stayed.
-  vote(edit tally, books, ["the dog dies"])
+  vote(edit tally, dog_books, ["the dog dies"])
   expect Moods.find(tally).tags == ["dog dies", "grief", "pet death"]
 }
 
 test "no theme's name spells a tag that's merged with a spoiler" {
   var tally = marked_tally(["dog", "dies", "grief"])
-  vote(edit tally, books, ["dies"], 2)
-  vote(edit tally, books, ["dog"], 3)
+  vote(edit tally, dog_books, ["dies"], 2)
+  vote(edit tally, dog_books, ["dog"], 3)
   expect names(Moods.find(tally)) == ["dog & dies"]
   tally.ignore("dog dies")
   expect names(Moods.find(tally)) == ["dog & dies"]
@@ -52,7 +50,7 @@ test "no theme's name spells a tag that's merged with a spoiler" {
 test "any kind of spoiler hides its group, whichever way it's merged and whether or not it's used" {
   spoiler = each("#TheDogDies", "big SPOILER", "the dog dies™")
   var tally = marked_tally(["pet death", "grief"])
-  if each(true, false) { vote(edit tally, books, [spoiler]) }
+  if each(true, false) { vote(edit tally, dog_books, [spoiler]) }
   if each(true, false) {
     tally.merge(spoiler, "pet death")
   } else {
@@ -66,7 +64,7 @@ test "a member's emoji hide no group that was merged without them" {
   var tally = marked_tally(["pet death", "grief"])
   tally.merge("the dog diestm", "pet death")
   expect Moods.find(tally).tags == ["grief", "pet death"]
-  vote(edit tally, books, ["the dog dies™"])
+  vote(edit tally, dog_books, ["the dog dies™"])
   expect Moods.find(tally).tags == ["grief", "pet death"]
 }
 

@@ -1,36 +1,30 @@
 import moods { Moods, Options, Tally }
 import random
 import /src/tally { count }
-import ./helpers { names, numbered, vote }
+import ./helpers { cozy_and_gloomy, dog_books, find_two, names, numbered, vote }
 
 // Two books have the `tags`, each from that many members, and two others are cozy.
-fn four_books(tags: [(Str, Int)], marks: [Str] = []) -> Moods {
-  var tally = Tally()
-  for book in ["Old Yeller", "Sounder"] {
-    for (tag, members) in tags {
-      for member in 0..members { tally.add("member {member}", book, tag) }
-    }
-  }
-
-  vote(edit tally, ["Emma", "Cranford"], ["cozy"])
+fn find_with(tags: [(Str, Int)], marks: [Str] = []) -> Moods {
+  var tally = cozy_and_gloomy(cozy: 2, gloomy: 0)
+  for (tag, members) in tags { vote(edit tally, dog_books, [tag], members) }
   for mark in marks { tally.mark_spoiler(mark) }
-  Moods.find(tally, Options { themes: 2 })
+  find_two(tally)
 }
 
 test "a theme's name doesn't spell a spoiler" {
   tags: List<(Str, Int)> = [("the dog", 3), ("dies", 2), ("grief", 1)]
-  expect four_books(tags).describe("Old Yeller") == "100% the dog & dies"
-  expect four_books(tags, ["the dog dies"]).describe("Old Yeller") == "100% the dog & grief"
-  expect four_books(tags[..2], ["the dog dies"]).describe("Old Yeller") == "100% the dog"
+  expect find_with(tags).describe("Old Yeller") == "100% the dog & dies"
+  expect find_with(tags, ["the dog dies"]).describe("Old Yeller") == "100% the dog & grief"
+  expect find_with(tags[..2], ["the dog dies"]).describe("Old Yeller") == "100% the dog"
 }
 
 test "a name is a spoiler in each way that a typed tag is" {
-  expect names(four_books([("wasp", 2), ("oiler", 1)])).has("wasp")
-  expect names(four_books([("💀", 2), ("😭", 1)], ["💀 & 😭"])).has("💀")
-  expect names(four_books([("the dog", 2), ("dies 2\u{20e3}", 1)], ["the dog dies"])).has("the dog")
+  expect names(find_with([("wasp", 2), ("oiler", 1)])).has("wasp")
+  expect names(find_with([("💀", 2), ("😭", 1)], ["💀 & 😭"])).has("💀")
+  expect names(find_with([("the dog", 2), ("dies 2\u{20e3}", 1)], ["the dog dies"])).has("the dog")
 
-  expect names(four_books([("the dog", 2), ("dies™", 1)], ["the dog dies"])).has("the dog")
-  expect names(four_books([("Ⓜ️om", 2), ("dies™", 1)], ["mom dies"])).has("Ⓜom")
+  expect names(find_with([("the dog", 2), ("dies™", 1)], ["the dog dies"])).has("the dog")
+  expect names(find_with([("Ⓜ️om", 2), ("dies™", 1)], ["mom dies"])).has("Ⓜom")
 }
 
 test "two tags that read as an earlier name aren't used" {
@@ -40,7 +34,7 @@ test "two tags that read as an earlier name aren't used" {
     vote(edit tally, numbered("new", 2), [tag], members)
   }
 
-  expect names(Moods.find(tally, Options { themes: 2 })) == ["sword & sorcery", "sword & quest"]
+  expect names(find_two(tally)) == ["sword & sorcery", "sword & quest"]
 }
 
 test "a theme's name doesn't repeat another's, and its tags stay as they are" {

@@ -4,11 +4,11 @@ import moods { Moods, Options, Tally }
 import random
 import ./helpers { numbered, sad_tags, share_led_by, vote }
 
-fn cozy_and_sad(cozy_books: Int, sad_books: Int) -> Tally {
+fn cozy_and_sad(cozy_count: Int, sad_count: Int) -> Tally {
   var tally = Tally()
-  vote(edit tally, numbered("Cozy", cozy_books), ["cozy"])
-  vote(edit tally, numbered("Gloom", sad_books), ["gloom"])
-  vote(edit tally, numbered("Gloom", sad_books), sad_tags)
+  vote(edit tally, numbered("Cozy", cozy_count), ["cozy"])
+  vote(edit tally, numbered("Gloom", sad_count), ["gloom"])
+  vote(edit tally, numbered("Gloom", sad_count), sad_tags)
   tally
 }
 
