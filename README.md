@@ -159,7 +159,7 @@ Adding takes nearly twice as long if the names and tags are all over 24 bytes. I
 
 bench/merged_day.stet merges 10,000 of that day's most used tags. Once two tags that are in use are merged, a find has to sort each book's votes by member, which adds about 0.1 s. Even beside a search of one round, that's under half as long again. The search itself may take more or fewer rounds, as it would if members had typed the groups' names.
 
-bench/main.stet times 5 million taggings that are spread evenly, and checks that their true themes are found.
+bench/large.stet times 5 million taggings that are spread evenly, and checks that their true themes are found.
 
 ## What's proved
 

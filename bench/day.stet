@@ -6,7 +6,7 @@ import fnv
 import io
 import moods { Moods, Options, Profile, Request, Tally }
 import streams
-import ./crowd { Crowd, title, typed }
+import /communities/crowd { Crowd, title, typed }
 
 fn main() -> u8 {
   (divisor, options) = read_arguments(Env.args().map(arg => "{arg}")) else {

@@ -1,7 +1,7 @@
 // Prints a made-up day's taggings for bench/day.stet, as lines of a member, a book and a tag with
 // tabs between. Its arguments are a number to divide the day's size by, and the number of genres.
 
-import ./crowd { Crowd }
+import /communities/crowd { Crowd }
 
 fn main() -> u8 {
   [some(divisor), some(genres)] = Env.args().map(arg => arg.to_int()) else {

@@ -2,7 +2,7 @@
 // merged answers are those for members who typed each group's name.
 
 import moods { Moods, Options, Tally }
-import ./crowd { Crowd, typed }
+import /communities/crowd { Crowd, typed }
 
 const merges = 10_000
 

@@ -1,4 +1,4 @@
-import /bench/community { Shape }
+import /communities/even { Shape }
 import ./model { Moods }
 import ./plain
 import ./tally { Tally }
@@ -8,7 +8,7 @@ const shape = Shape { books: 60, themes: 4, tags_per_theme: 8, taggings_per_book
 
 fn made_up_counts(seed: Int) -> Sparse<u32> {
   var tags = Tally()
-  community.tag_books(shape, seed, (member, book, tag) => { tags.add(member, book, tag) })
+  even.tag_books(shape, seed, (member, book, tag) => { tags.add(member, book, tag) })
   tally.count(tags, 2).members
 }
 

@@ -2,7 +2,7 @@
 # Runs five million taggings through the built package, on its real vector instructions. The
 # benchmark fails unless it finds the true themes, and the fit mustn't depend on the number of cores.
 set -e
-stet build bench/main.stet -o tmp/test-bench >/dev/null
+stet build bench/large.stet -o tmp/test-bench >/dev/null
 all_cores=$(tmp/test-bench)
 one_core=$(STET_CORES=1 tmp/test-bench)
 fit=$(echo "$all_cores" | grep 'has_settled: true')

@@ -1,6 +1,6 @@
 import moods { Moods, Options, Problem, Profile, Request, Shares, Tally }
 import random
-import /bench/community { Shape }
+import /communities/even { Shape }
 import ./helpers {
   Few, Tagging, made_up, numbered, sad_tags, small_moods, small_shelf, tally_of, titles, vote,
 }

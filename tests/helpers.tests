@@ -2,7 +2,7 @@
 
 import moods { Moods, Options, Profile, Tally }
 import unicode
-import /bench/community { Shape }
+import /communities/even { Shape }
 
 // Has the same `members` members give each of the books each of the tags.
 pub fn vote(edit tally: Tally, books: [Text], tags: [Text], members: Int = 1) {
@@ -78,7 +78,7 @@ pub fn small_moods() -> Moods { Moods.find(small_shelf(), Options { themes: 3 })
 
 pub fn made_up(shape: Shape, seed: Int) -> Tally {
   var tally = Tally()
-  community.tag_books(shape, seed, (member, book, tag) => { tally.add(member, book, tag) })
+  even.tag_books(shape, seed, (member, book, tag) => { tally.add(member, book, tag) })
   tally
 }
 

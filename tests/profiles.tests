@@ -1,5 +1,5 @@
 import moods { Moods, Options, Tally }
-import /bench/community { Shape }
+import /communities/even { Shape }
 import ./helpers { Tagging, made_up, numbered, small_shelf, tally_of, vote }
 
 test "books are mixtures of the themes, which are numbered largest first" {
@@ -17,7 +17,7 @@ test "the themes that a community was made from are found again" {
   found = Moods.find(made_up(shape, seed), Options { themes: 5 })
 
   var drawn = Map<Text, List<List<Text>>>()
-  community.tag_books(shape, seed, (_, book, tag) => {
+  even.tag_books(shape, seed, (_, book, tag) => {
     if tag.words().get(1)?.to_int() is some(theme) {
       drawn.get_or_insert(book, List.filled(5, List<Text>()))[theme].push(tag)
     }

@@ -1,4 +1,6 @@
-// Makes up a community whose true themes are known, for tests and for timing.
+// Makes up a community of any size whose books are about evenly tagged, and whose tags are named
+// after their true themes. It's for seeing whether those themes are found. For the skew and the
+// untidy spellings of a real community, see crowd.stet.
 
 import random
 

@@ -7,7 +7,7 @@ import /src/multiplying { Plan }
 import /src/tally { count }
 import /src/update { Updater }
 import /src/weighting { weigh }
-import ./community { Shape }
+import /communities/even { Shape }
 
 type WrongAnswer = themes_not_recovered | books_not_profiled
 
@@ -16,14 +16,14 @@ fn main() -> u8 {
     [] => shape_of(100_000, 16)
     [some(books), some(themes)] if books >= 1 and themes >= 2 => shape_of(books, themes)
     else => {
-      Log.line("usage: bench [BOOKS THEMES]")
+      Log.line("usage: large [BOOKS THEMES]")
       return 2
     }
   }
 
   var tally = Tally()
   timed("making up and adding the tags", () => {
-    community.tag_books(shape, 1, (member, book, tag) => { tally.add(member, book, tag) })
+    even.tag_books(shape, 1, (member, book, tag) => { tally.add(member, book, tag) })
   })
 
   options = Options { themes: shape.themes }

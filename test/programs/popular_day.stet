@@ -1,7 +1,7 @@
 // Checks that a large community's hundred most tagged books are described by their main genres.
 
 import moods { Moods, Options, Tally }
-import ./crowd { Crowd }
+import /communities/crowd { Crowd }
 
 type WrongAnswer = main_genres_are_faint | top_book_is_misdescribed
 

@@ -2,7 +2,7 @@
 // takes the number to divide the day's size by, and fails at the first answer that differs.
 
 import moods { Moods, Options, Profile, Request, Shares, Tally }
-import ./crowd { Crowd, typed }
+import /communities/crowd { Crowd, typed }
 
 data Mismatch { question: Text }
 
@@ -10,7 +10,7 @@ const requests = 150
 
 fn main() -> u8 {
   [some(divisor)] = Env.args().map(arg => arg.to_int()) else {
-    Log.line("usage: check_day DIVISOR")
+    Log.line("usage: plain_day DIVISOR")
     return 2
   }
 

@@ -1,5 +1,6 @@
 // Makes up a large community's day, in which a few books, tags and members have most of the
-// taggings, and most have only a handful.
+// taggings, and most have only a handful. Tags are typed untidily, so it's for realistic times and
+// for checks at full size. For a small community with plain themes, see even.stet.
 
 import random
 
