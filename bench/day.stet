@@ -1,12 +1,13 @@
 // Times a large community's day, using the package as any caller would. It reads the taggings that
 // bench/make_day.stet prints. It logs the times and prints a hash of each kind of answer, so two
-// builds that agree print the same. A second argument sets `min_fit`.
+// builds that agree print the same, which test/day.sh relies on. A second argument sets `min_fit`.
 
 import fnv
 import io
 import moods { Moods, Options, Profile, Request, Tally }
 import streams
 import /communities/crowd { Crowd, title, typed }
+import ./timing { timed }
 
 fn main() -> u8 {
   (divisor, options) = read_arguments(Env.args().map(arg => "{arg}")) else {
@@ -84,11 +85,4 @@ fn hash_of(profiles: [Profile]) -> u64 {
   }
 
   hash
-}
-
-fn timed<T: Owned, E>(label: Str, work: fn() -> T fails E) -> T fails E {
-  start = Clock.monotonic()
-  answer = work()
-  Log.line("{label}: {((Clock.monotonic() - start).float_seconds() * 1e3).to_fixed(1)} ms")
-  answer
 }

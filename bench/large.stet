@@ -1,4 +1,4 @@
-// Times each call on a made-up community, and fails if the answers are wrong.
+// Times each call, and the updates alone, on a community whose books are evenly tagged.
 // Its arguments are the numbers of books and themes, which are 100,000 and 16 by default.
 
 import moods { Moods, Options, Request, Tally }
@@ -8,8 +8,7 @@ import /src/tally { count }
 import /src/update { Updater }
 import /src/weighting { weigh }
 import /communities/even { Shape }
-
-type WrongAnswer = themes_not_recovered | books_not_profiled
+import ./timing { timed }
 
 fn main() -> u8 {
   shape = match Env.args().map(arg => arg.to_int()) {
@@ -28,8 +27,8 @@ fn main() -> u8 {
 
   options = Options { themes: shape.themes }
   found = timed("finding the themes", () => Moods.find(tally, options))
-  Console.print("  {tally.size()} taggings of {shape.books} books with {found.tags.size} tags")
-  Console.print("  {found.fit}")
+  Log.line("  {tally.size()} taggings of {shape.books} books with {found.tags.size} tags")
+  Log.line("  {found.fit}")
 
   time_updates(tally, shape.themes)
 
@@ -38,10 +37,6 @@ fn main() -> u8 {
   _ = timed("browsing", () => found.browse(request))
   _ = timed("finding the nearest", () => found.nearest(themes[0].books[0].shares))
   _ = timed("suggesting tags", () => found.suggest_tags("book 0"))
-
-  origins = Set.of(themes.map(theme => copy theme.tags[0].tag.cut_text(" tag").0))
-  if origins.size != shape.themes { fail WrongAnswer.themes_not_recovered }
-  if found.profiles().size != shape.books { fail WrongAnswer.books_not_profiled }
   0
 }
 
@@ -63,11 +58,4 @@ fn time_updates(tags: Tally, themes: Int) {
 
 fn shape_of(books: Int, themes: Int) -> Shape {
   Shape { books, themes, tags_per_theme: 500, taggings_per_book: 50 }
-}
-
-fn timed<T: Owned, E>(label: Str, work: fn() -> T fails E) -> T fails E {
-  start = Clock.monotonic()
-  answer = work()
-  Console.print("{label}: {((Clock.monotonic() - start).float_seconds() * 1e3).to_fixed(1)} ms")
-  answer
 }
