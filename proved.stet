@@ -41,6 +41,10 @@ pub fn listed(tally: Tally, options: Options, tags: Size, books: Size) -> (Moods
   }
 
   found = Moods.find(tally, options)
+
+  // What a find hides includes all that the real marks do.
+  prove every tag in found.tags { not is_spoiler(tally, tag) }
+  prove every name in found.names() { is_harmless_name(tally, name, found.tags) }
   themes = found.themes(tags, books)
   (found, themes)
 }

@@ -73,6 +73,12 @@ fn visible_tags(tally: Tally) -> List<Text> {
   names.sort()
   names.dedup()
   prove are_in_order(names)
+
+  // They're all still names, and `ignored` has the name of each ignored group.
+  prove every name in names {
+    tally.groups.name_of(name) == name and (ignored.has(name) or not is_ignored(tally, name))
+  }
+
   names.filter(name => not spoilers.hides(name) and not ignored.has(name))
 }
 
