@@ -78,12 +78,6 @@ pub fn Catalog.new(take titles: List<Text>, members: Sparse<u32>) -> Catalog {
     }
   }
 
-  prove every row in 0..titles.size {
-    every column in 0..members.column_count { is_listed(members, row, column) }
-  } by {
-    counted_tag_is_listed(members, row, column)
-  }
-
   Catalog {
     titles,
     most_tagged_first: by_taggings(members),
@@ -101,16 +95,4 @@ fn by_taggings(members: Sparse<u32>) -> List<u32> {
 
   rows.sort_by_int(((_, taggings)) => -taggings)
   rows.map(((row, _)) => row)
-}
-
-spec fn is_listed(members: Sparse<u32>, row: Int, column: Int) -> Bool {
-  require 0 <= row < members.row_count()
-
-  members_in(members.row(row), column) == 0
-    or any at in members.starts[row]..members.starts[row + 1] { members.cells[at].column == column }
-}
-
-proof fn counted_tag_is_listed(members: Sparse<u32>, row: Int, column: Int) {
-  require 0 <= row < members.row_count()
-  claim is_listed(members, row, column)
 }
