@@ -20,8 +20,8 @@ There are no open questions.
 ## Other rules that a user would notice
 
 ### Spelling
-- Tags are compared and shown in a tidy spelling: lower case, with hyphens and underscores as spaces, and without punctuation at the ends. Members and books are compared exactly.
-- A tag's body runs from its first to its last character that's neither a space nor punctuation. All that's outside it goes, except for one # or % straight after it ("c#"), and a round or square bracket whose partner is inside it ("(re)read"). A tag with no body is blank.
+- A tidy spelling is in lower case, with hyphens and underscores as spaces, and without punctuation at the ends. Members and books are compared exactly.
+- A tag's body runs from its first to its last character that's neither a space nor punctuation. All that's outside it goes, except for one # or % straight after it ("c#"), and a round or square bracket whose partner is inside it ("(re)read").
 - Punctuation is what Unicode calls so, along with ~ and its wide form ～. So "~cozy~" is "cozy", but "\<cozy>" isn't, since <, >, +, ` and emoji are symbols.
 - A closing bracket's partner is the nearest open one of its kind, so "(1) fun)" and "1) fun" are two tags.
 - A capital I is always i, and so is İ. So "KADIN" and "kadın" are two tags.
@@ -34,10 +34,10 @@ There are no open questions.
 - A digit is anything that Unicode calls a number, such as 〇. An accent or other mark counts only on a letter or digit. The Turkish ı counts as i, so a mark on "KADIN" also hides "kadın".
 - A reading with no letters or digits left matches nothing, so marks on "💀" and "💀™" don't hide each other's tags. Marking a blank tag does nothing.
 - A spoiler that's neither marked nor merged hides no other tag, or anyone could hide "cozy" from everybody. So a member's "spoiler: the dog dies" doesn't hide "the dog dies", and their "the dog dies™" doesn't hide "#TheDogDiesTM".
-- Spoilers are removed before factoring, so they don't shape the themes. Asking for one fails just as asking for an unknown tag does.
+- Spoilers are removed before factoring, so they don't shape the themes. Asking for one, or for an ignored tag, fails just as asking for an unknown tag does.
 
 ### Themes and their names
-- Themes are numbered largest first, and their numbers can change when they're found again.
+- The themes' numbers can change when they're found again.
 - A theme doesn't list a tag, or suggest it for its books, if it has only a trace of it. That's under 1% of the weight of the theme's leading tag, and also under 1% of what the tag has in another theme.
 - A tag that counts for nothing on a book is still one of its tags, so it isn't suggested, and the book counts toward its `min_books`.
 - A name of two tags mustn't read the same as an earlier name, as "sword" and "sorcery" would after a theme that's named by the one tag "sword & sorcery". Of two tags with the same weight, the earlier by spelling comes first.

@@ -1,8 +1,10 @@
 # moods
 
-A Stet package that finds a few themes in the untidy tags that readers give to books. By nonnegative matrix factoring, it describes each book as a mixture of themes, and each theme as a mixture of tags. It then suggests missing tags, and answers requests such as "this book, with less gloom and more adventure". It reads no files and uses no ports.
+This Stet package helps the members of a book community to browse by mood and subject. Members give books thousands of untidy tags, from "cozy" to "Made me cry!", and the package finds a few *themes* in them. It describes each book as a mixture of those themes, and each theme as a mixture of tags. It can then suggest the tags that a book lacks, and answer requests such as "this book, with less gloom and more adventure". It reads no files and uses no ports.
 
-Add it to your program with `stet add PATH/TO/THIS/FOLDER club/moods`.
+## Finding themes and browsing by them
+
+Add the package to your program with `stet add PATH/TO/THIS/FOLDER club/moods`. Put your members' tags in a `Tally`, pass that to `Moods.find`, and ask the result your questions.
 
 ```stet
 import club/moods { Moods, Options, Request, Tally }
@@ -36,130 +38,146 @@ That prints:
 
     The Terror: 50% sea & adventure, 50% made me cry & gloom
 
-| Call | What it does |
-|-|-|
-| `tally.add(member, book, tag)` | Records a tag, and says whether it was `:counted`, `:repeated` or `:blank`. |
-| `tally.mark_spoiler(tag)` | Hides a tag on every book, as Spoilers below says. |
-| `tally.merge(tag, into)`, `tally.separate(tag)` | Makes two tags count as one, or undoes that. |
-| `tally.ignore(tag)`, `tally.stop_ignoring(tag)` | Leaves out a tag that isn't a mood, or brings it back. |
-| `tally.label(tag, label)` | Names the theme that a tag leads in your own words, as Labels below says. |
-| `Moods.find(tally, options)` | Finds the themes, 8 by default. The result is a snapshot, so **find them again after you mark a spoiler**, or add, merge, ignore or label tags. |
-| `found.themes(tag_count, book_count)` | Lists each theme's leading tags and books. |
-| `found.shares(book)`, `found.profiles()` | Gives one book's or every book's whole percent of each theme. |
-| `found.describe(book)` | Puts those shares into words. |
-| `found.suggest_tags(book, count)` | Lists likely tags that the book lacks. |
-| `found.browse(request)` | Finds books like one book, with more or less of some tags. |
-| `found.nearest(mixture, count)` | Finds books near a mixture of tags, `found.blend([("cozy", 2), ("mystery", 1)])`, or of themes, `Shares.of([60, 40])`. That needs a number for each of `found.theme_count()` themes, which may be fewer than you asked for. Otherwise it fails with `:wrong_share_count`, which has both numbers. |
+The result is a snapshot, so **find the themes again after you mark a spoiler**, or after any other change to the tally.
 
-By default, a tag has to be on two books to be used (`min_books`). The options are in src/factoring.stet.
+### The demo
 
-## Merging and ignoring
-
-Each tag starts as a *group* of its own, named by itself.
-
-| Call | What it does |
-|-|-|
-| `tally.merge("cosy", "cozy")` | Joins the two tags' whole groups, under the name of the second's group. If they're one group already, nothing changes. |
-| `tally.separate("cosy")` | Takes the tag out of its group, with its own votes. Separating the tag that names a group breaks it all into lone tags. |
-| `tally.ignore("to read")` | Leaves out the tag's group for as long as the tag is in it, as if nobody had given those tags. Asking for one fails with `:unknown_tag`. It doesn't cover "toread", and makes nothing a spoiler. |
-| `tally.stop_ignoring("to read")` | Stops ignoring every tag of its present group. |
-
-These read tags as `add` does, and work whether or not anybody has used them yet. A blank tag fails with `BlankTag`, and nothing changes. They take effect at the next find, on votes given before or after the call, and earlier results keep the groups that they were found with. What `add` reports, and `tally.size()`, go by tidy spelling alone.
-
-When themes are found, a group is one tag, shown only by its name. A member who gave a book several of its tags counts once, and a book counts once toward `min_books`. In a request, any of its tags stands for the group, and a book that has any of them is never offered it.
-
-## How much a tag counts
-
-A tag counts for more on a book the more members gave it, by the logarithm of their number, and the fewer books have it. Every book's weights are then scaled to the same length, so each has the same say in the themes.
-
-**A tag only counts in full if it has the book's quorum.** That's a tenth of the book's most votes for one tag, once each tag's votes are multiplied by the fraction of books that lack it. Below the quorum a tag fades by the square, so with a tenth of it, it keeps a hundredth of its weight. And once 1,000 members have given a book any one tag, a tag that only one member gave it counts for nothing.
-
-So "to read" raises a quorum very little if nearly every book has it. If many books lack it, it can't be told from a mood, and is best ignored.
-
-## Which genres get themes
-
-**Each theme starts from the tag that has the most weight on books that are unlike the earlier themes' starts.** It takes the tags of one such book, drawn by `Options.seed`, and the search goes on from there. So plainly separate genres each get a theme before a small series does, or any genre gets a second.
-
-The search finds a good fit, and not always the best. If there are more genres than themes, some share a theme or have none. A genre can also miss out if no tag is on many of its books, if its main tags are mostly another's, or if it's several times smaller than a genre that has subgenres. Asking for more themes helps, and `Options.tries` may.
-
-## More and less of a tag
-
-**A tag that leads a theme, or has half its leader's weight, is divided among the themes by how its weight in each compares with that theme's leader's.** So, rounding aside, a theme that "gloom" leads is at least as gloomy as any other, however many more tags it has. A fainter tag is divided by its weights alone. `found.tag_shares("gloom")` gives that division, and `browse` and `blend` go by it.
-
-**Requests go by themes, and not by votes.** An answer to "less gloom" has less of the gloomy themes, but more members may still have tagged it "gloom". An answer to "more" needn't have the tag at all.
-
-## Books with no profile
-
-A book's *fit* is the fraction of its own weighted row of tags that the themes account for, measured as `found.fit.explained` measures the whole table. A book whose fit is under `Options.min_fit` has no profile. It's never described, listed or given as an answer, and asking about it fails with `:no_profile`. The bar is from 0 to 1, and 0.005 by default. It changes no theme, and no other book's shares.
-
-The rule has two limits:
-- A thinly tagged book can fall under the bar, even if its few tags belong to a theme.
-- Tags that `min_books` leaves out don't count against a book, and nor do spoilers or ignored tags. So a tax guide can still be cozy, if no other book has its tags about tax.
-
-## Themes' names
-
-The themes get their usual names in order, largest first. A name is the leading tag, " & ", and the heaviest other tag that has at least 1% of the leader's weight and makes an allowed name. A name isn't allowed if it would be a spoiler when typed as a tag, or has the same two tags as an earlier name, in either order.
-
-If no tag will do, the name is the leading tag alone. **Only such names may repeat,** so tell themes apart by their numbers. A tag that's passed over for the name stays in the theme's list of tags.
-
-**Each name is judged by itself.** With "the dog dies" marked, a book could still be "60% the dog, 40% dies", and a theme's list of tags can have "the dog" and then "dies".
-
-## Labels
-
-After `tally.label("gloom", "Tearjerkers")`, a book that was "93% gloom & bleak" is "93% Tearjerkers", and `found.themes()` has that name too. A label changes nothing else. It isn't a tag, so it's never listed or suggested as one, and requests don't take it.
-
-The tag is read as `add` reads it, and needn't have been used yet. A blank tag fails with `BlankTag`, and nothing changes. The label is kept just as you typed it, and replaces the tag's old one. One that's empty, or has only white space and invisible characters, removes it. Labels take effect at the next find, and earlier results keep their names.
-
-The themes first get their usual names. Then, largest first, a theme whose leading tag has a label takes it as its whole name. It keeps its usual name instead if:
-- another theme has exactly that name by then. So of two themes that one tag leads, only one gets its label.
-- **the label would be a spoiler if it were typed as a tag,** as "The Dog Dies!" is once "the dog dies" is marked, and "Spoiler-Free Reads" always is. The label is kept, and is used again if it stops being one. Like a tag, it's judged as a whole, so that mark doesn't hide "Books Where the Dog Dies".
-
-A label stays with its own tag. A group uses only the label of the tag that names it, and the others' come back when they're separated. A label on a tag that leads no theme does nothing.
-
-## Spoilers
-
-A tag is a spoiler if the letters and digits of its tidy spelling, in any script and with their accents, are the same as a marked tag's, or have "spoiler" in them. So marking "the dog dies" also hides "#TheDogDies" and "the dog dies 😭". A marked tag with no letters or digits, such as "💀", hides only that tidy spelling. The rule merges no tags: "slow burn" and "slowburn" are still two.
-
-A few emoji can stand for letters or digits, such as ™, Ⓜ️ and 2️⃣. In a tag or a mark, each is read both as those and as nothing, and any match hides the tag. So marking "the dog dies™" hides "the dog dies". **A tag, name or label with two or more of them is always hidden,** as "Ⓜ️om dies™" and "Top 1️⃣0️⃣" are. A tag keeps such emoji in its spelling, so marking "other" hides "Ⓜ️other", and leaves "mother" alone.
-
-If a tag that's been merged is a spoiler, every tag in its group counts as marked, even if the group is ignored. So tags with the same letters and digits are hidden, and in turn their groups, and no theme's name spells one. That lasts only while they're grouped, and real marks stay. **Merging a spoiler with "cozy" hides "cozy"** until you separate them.
-
-**Other words for the same thing, such as "dog dies", need their own mark or a merge. So does a spoiler that's typed with extra letters or digits, other accents or other letters,** such as "omg the dog dies", "the dog dies <3", "the dóg dies", "spóiler", Greek capitals without their accents, or "heʼs dead" with the letter ʼ for an apostrophe.
-
-## The demo
-
-demo/ finds five themes in 45 well-known books, with made-up readers. It merges "cosy" into "cozy" and "tbr" into "to read", and ignores "to read", which is all that fifteen of the books have. It labels "gloom" as "Tearjerkers".
+The demo finds five themes in 45 well-known books, with made-up readers. Run it from this folder, either by itself or with a title and some wishes.
 
     stet build demo/main.stet -o tmp/demo
     tmp/demo
     tmp/demo "Gone Girl" less dark more cosy
 
-## How it works, and how fast
+### Filling a tally
 
-Counts are weighted so that bestsellers and tags like "to read" don't take over (src/weighting.stet), though a tag that's the only one on many books can still become a theme. The table stays sparse, and is factored by hierarchical alternating least squares (src/update.stet). The matrix products and updates run 8 or 16 floats at a time, on every core. `add` files its votes in batches, also on every core, so the odd call takes milliseconds (src/votes.stet). Requests search a tree of the books (src/tree.stet, src/nearby.stet).
-
-bench/day.stet times a large community's day: 10 million taggings by 300,000 members, on 200,000 books with 50,000 tags.
-
-    stet build bench/make_day.stet -o tmp/make_day && tmp/make_day 1 30 > tmp/day.tsv
-    stet build bench/day.stet -o tmp/day && tmp/day 1 < tmp/day.tsv
-
-On four shared cores of an AMD EPYC, it takes about 3.5 s and 340 MB, half of which is the tally. These times are from before the tuned code was proved and each book's fit was measured, which added about 6% to the whole. The find's is scaled from a busier machine, and varies by half with the seed.
-
-| Part | Time |
+| Call | What it does |
 |-|-|
-| Reading and adding the taggings | 1.3 to 2 s |
-| Finding 24 themes | about 1.7 s |
-| Listing the themes | 1.5 ms |
-| Describing a book | 0.6 µs |
-| A `browse` request | 17 µs |
-| A `nearest` request | 5 µs |
-| Suggesting tags | 2 µs |
+| `tally.add(member, book, tag)` | Records a tag, and says whether it was `:counted`, `:repeated` or `:blank`. |
+| `tally.size()` | Says how many tags have been counted. |
+| `tally.mark_spoiler(tag)` | Hides a tag on every book. |
+| `tally.merge(tag, into)`, `tally.separate(tag)` | Makes two tags count as one, or undoes that. |
+| `tally.ignore(tag)`, `tally.stop_ignoring(tag)` | Leaves out a tag that isn't a mood, or brings it back. |
+| `tally.label(tag, label)` | Names the theme that a tag leads, in your own words. |
 
-Adding takes nearly twice as long if the names and tags are all over 24 bytes. It also slows down past 8 million members, 2 million books or a million tags. Each mark or merged tag with several emoji such as ™ is compared with every tag, which adds about 5 ms to a find with 50,000 tags.
+You can mark, merge, ignore or label a tag before anybody has used it. A tag is blank if it has only spaces and punctuation. Given one, the calls in the last three rows fail with `BlankTag` and change nothing.
 
-bench/merged_day.stet merges 10,000 of that day's most used tags. Once two tags that are in use are merged, a find has to sort each book's votes by member, which adds about 0.1 s. Even beside a search of one round, that's under half as long again. The search itself may take more or fewer rounds, as it would if members had typed the groups' names.
+### Options
 
-bench/large.stet times 5 million taggings that are spread evenly, and checks that their true themes are found.
+`Moods.find(tally, options)` takes these options, and you can leave out any or all of them. It fails with `:too_few_tags` if no tag is left to find themes in.
+
+| Option | Default | What it does |
+|-|-|-|
+| `themes` | 8 | Sets the most themes to find. You get fewer if the tags don't support so many. |
+| `min_books` | 2 | Leaves out any tag that's on fewer books than this. |
+| `min_fit` | 0.005 | Sets the bar, from 0 to 1, that a book's fit has to reach for it to have a profile. |
+| `tries` | 3 | Runs this many searches, and keeps the best. |
+| `max_rounds` | 200 | Ends a search after this many rounds. |
+| `min_gain` | 0.00001 | Ends a search once a round improves the fit by no more than this fraction. |
+| `seed` | 0 | Picks where the searches start. The same seed and tags always give the same themes. |
+
+`themes`, `tries` and `max_rounds` have to be at least 1, and `min_gain` can't be negative.
+
+### Asking questions
+
+| Call | What it does |
+|-|-|
+| `found.themes(tag_count, book_count)` | Lists each theme's name, and its leading tags and books. |
+| `found.shares(book)`, `found.profiles()` | Gives one book's or every book's *profile*, which is its whole percent of each theme. |
+| `found.describe(book)` | Puts those shares into words. |
+| `found.suggest_tags(book, count)` | Lists likely tags that the book lacks. |
+| `found.browse(request)` | Finds books like one book, with more or less of some tags. |
+| `found.nearest(mixture, count)` | Finds the books that are nearest to a mixture. |
+| `found.blend([("cozy", 2), ("mystery", 1)])` | Makes a mixture from so many parts of each tag. |
+| `found.tag_shares(tag)` | Says how a tag is divided among the themes. |
+| `found.tags`, `found.theme_count()` | Gives the tags that were used, and the number of themes. |
+| `found.fit` | Says how much of the tags the themes account for (`explained`), how many `rounds` the best search took, and whether it `has_settled`. |
+
+Every count is 5 by default. A `Request` has the book to start from (`like`), the lists of tags `more` and `less`, which are empty by default, and a `count`. Its `step` says how many points of the book's shares each tag moves, from 0 to 100, and is 30 by default.
+
+You can also make a mixture of themes, as in `Shares.of([60, 40])`. It needs a number for each theme that was found, or `nearest` fails with `:wrong_share_count`, which has both numbers. A question fails with `:no_profile` for a book that has none, or with `:unknown_tag` for a tag that no theme has. A blend with no parts fails with `:empty_blend`.
+
+## The rules
+
+NOTES.md has the finer points that these leave out.
+
+### Counting tags
+
+Tags are compared and shown in a *tidy spelling*, so "#Made-Me-CRY!!" is "made me cry". A member counts once for a book and a tag, however often they give it.
+
+A tag counts for more on a book the more members gave it, by the logarithm of their number, and the fewer books have it. Every book's weights are then scaled to the same length, so that a bestseller has no more say in the themes than any other book.
+
+A tag only counts in full if it has the book's *quorum*. That's a tenth of the book's most votes for one tag, once each tag's votes are multiplied by the fraction of books that lack it. So "to read" raises a quorum very little if nearly every book has it. Below the quorum a tag fades by the square, so with a tenth of it, it keeps a hundredth of its weight. Once 1,000 members have given a book any one tag, a tag that only one member gave it counts for nothing.
+
+### Merging and ignoring
+
+Each tag starts as a *group* of its own, named by itself.
+
+- `merge("cosy", "cozy")` joins the two tags' whole groups, under the name of the second's group. If they're one group already, nothing changes.
+- `separate("cosy")` takes the tag out of its group, with its own votes. Separating the tag that names a group breaks it all into lone tags.
+- `ignore("to read")` leaves out the tag's group for as long as the tag is in it, as if nobody had given those tags. It doesn't cover "toread", and makes nothing a spoiler.
+- `stop_ignoring("to read")` stops ignoring every tag of its present group.
+
+These apply to votes that were given before or after the call. What `add` and `size` report goes by tidy spelling alone.
+
+When themes are found, a group is one tag, shown only by its name. A member who gave a book several of its tags counts once, and a book counts once toward `min_books`. In a request, any of its tags stands for the group, and a book that has any of them is never offered it.
+
+### Spoilers
+
+A spoiler is never shown. A tag is one if the letters and digits of its tidy spelling, in any script and with their accents, are the same as a marked tag's, or have "spoiler" in them. So marking "the dog dies" also hides "#TheDogDies" and "the dog dies 😭". A marked tag with no letters or digits, such as "💀", hides only that tidy spelling.
+
+A few emoji can stand for letters or digits, such as ™, Ⓜ️ and 2️⃣. In a tag or a mark, each is read both as those and as nothing, and any match hides the tag. So marking "the dog dies™" hides "the dog dies", and marking "other" hides "Ⓜ️other" but leaves "mother" alone. A tag with two or more such emoji is always a spoiler.
+
+If a tag that's been merged is a spoiler, every tag in its group counts as marked, even if the group is ignored. So tags with the same letters and digits are hidden, and in turn their groups. That lasts only while they're grouped, and real marks stay.
+
+### Themes and profiles
+
+Each theme starts from the tag that has the most weight on books that are unlike the earlier themes' starts. It takes the tags of one such book, drawn by `seed`, and the search goes on from there. So plainly separate genres each get a theme before a small series does, or any genre gets a second. The themes are then numbered from 0, largest first.
+
+A book's shares are never negative, and total exactly 100. Its *fit* is the fraction of its own weighted tags that the themes account for. A book whose fit is under `min_fit` has no profile, and is never described, listed or given as an answer. That bar changes no theme, and no other book's shares.
+
+### Names and labels
+
+The themes get their usual names in order. A name is the leading tag, " & ", and the heaviest other tag that has at least 1% of the leader's weight and makes an allowed name. A name isn't allowed if it would be a spoiler when typed as a tag, or has the same two tags as an earlier name, in either order. A tag that's passed over stays in the theme's list of tags. If no tag will do, the name is the leading tag alone.
+
+Then, largest first, a theme whose leading tag has a label takes that as its whole name. After `tally.label("gloom", "Tearjerkers")`, a book that was "93% gloom & bleak" is "93% Tearjerkers", and nothing else changes. The theme keeps its usual name if another has exactly that name by then, or if the label would be a spoiler when typed as a tag. The label is kept, and is used once it's allowed.
+
+A label is stored just as you typed it, and replaces the tag's old one. One that's empty, or has only white space and invisible characters, removes it. A group uses only the label of the tag that names it, and the others' come back when they're separated. A label on a tag that leads no theme does nothing.
+
+### Requests
+
+An answer from `browse` is another book, which has noticeably more of each tag in `more`. It has noticeably less of each tag in `less`, unless the starting book had hardly any, and it never has more. The nearest to what was asked for comes first.
+
+How much of a tag a book has goes by its themes. A tag that leads a theme, or has half its leader's weight, is divided among the themes by how its weight in each compares with that theme's leader's. So, rounding aside, a theme that "gloom" leads is at least as gloomy as any other. A fainter tag is divided by its weights alone.
+
+## Limits
+
+**Tags**
+- Tidying joins some tags that differ. ".5 stars", "-5 stars" and "~5 stars" are all "5 stars", and the flags of Scotland and Wales are both "🏴". It also shows "4½ stars" as "41⁄2 stars".
+- Synonyms, plurals and spellings such as "slow burn" and "slowburn" are separate tags until you merge them.
+- The package can't tell "to read" from a mood. It becomes a theme if many books have no other tag, so it's best ignored.
+- One member's mood counts for nothing beside 1,000 votes for "to read", and the book may then have no profile. The mood counts once a second member gives it, or you ignore "to read".
+
+**Spoilers**
+- Other words for the same thing, such as "dog dies", need their own mark or a merge. So does a spoiler that's typed with extra letters or digits, other accents or other letters. That includes "omg the dog dies", "the dog dies <3", "the dóg dies", "spóiler", Greek capitals without their accents, and "heʼs dead" with the letter ʼ for an apostrophe.
+- A mark is matched as a whole. Marking "spoiler: the dog dies" doesn't hide "the dog dies", and marking that doesn't hide the label "Books Where the Dog Dies". Marking "💀" doesn't hide "💀💀".
+- Each name is judged by itself. With "the dog dies" marked, a book could still be "60% the dog, 40% dies", and a theme's list of tags can have "the dog" and then "dies".
+- Some harmless words are hidden with no warning, such as "Top 1️⃣0️⃣" and the label "Spoiler-Free Reads". Merging one of them, or any other spoiler, with "cozy" hides "cozy" until you separate them.
+
+**Themes**
+- The search finds a good fit, and not always the best. If there are more genres than themes, some share a theme or have none. A genre can also miss out if no tag is on many of its books, if its main tags are mostly another's, or if it's several times smaller than a genre that has subgenres. Asking for more `themes` helps, and more `tries` may.
+- One member's tag on a few books can become a theme, since `min_books` counts books and not members. With themes to spare, one member's "lent to my mother" on three books can make them "86% cozy, 14% lent to my mother". Raise `min_books`, or ignore the tag.
+- "Largest first" counts books that have no profile, so a theme that lists 20 books can come before one that lists 30.
+- Themes that are named by one tag alone may share that name, so tell them apart by their numbers.
+
+**Profiles and requests**
+- A thinly tagged book can fall under the bar, even if its few tags belong to a theme.
+- Spoilers, ignored tags and tags that `min_books` leaves out don't count against a book's fit. So a tax guide with one stray "tea" can be cozy, if no other book has its tags about tax. Nor do they count when the more tagged book wins a tie.
+- A tag that no theme is about still steers requests, by its traces in the themes. If "tax" is only on books with no profile, asking for more of it can give cozy books, and those books may be offered it.
+- Requests go by themes, and not by votes. An answer to "less gloom" has less of the gloomy themes, but more members may still have tagged it "gloom". An answer to "more" needn't have the tag at all.
+
+**Size**
+- `add` files its votes in batches, so the odd call takes milliseconds. It takes nearly twice as long if the names and tags are all over 24 bytes, and it also slows down past 8 million members, 2 million books or a million tags.
+- Each mark or merged tag with several emoji such as ™ is compared with every tag, which adds about 1.4 ms to a find with 50,000 tags.
 
 ## What's proved
 
@@ -167,14 +185,14 @@ These hold for every call that returns. Two gaps are shared by many of them:
 - They go by a tag's tidy spelling, and spoilers by its letters and digits. Working those out, and the other readings of emoji such as ™, are only tested.
 - None says that the themes are good ones, or that any book gets a profile. That's only tested.
 
-The rules that span several calls are in proved.stet, apart from the one that compares two finds, which is in src/model.stet.
+The rules that span several calls are in proved.stet, apart from the one that compares two finds, which is in src/finding.stet.
 
 **Counting**
 - A member's tag on a book is counted the first time and never again, whatever was added in between. No new tag is refused unless it's blank, and no vote is lost or made up.
 - The themes are found from a table of books and groups. Each number in it is how many different members gave that book any tag of that group, and it has every book with one of those groups. That it has just the groups that `min_books` allows, and how the numbers are then weighted, are only tested.
 
 **Merging and ignoring**
-- `merge` and `separate` change the groups and their names just as their table above says, and no other call changes them. `ignore` adds just its own tag to those that are ignored, and `stop_ignoring` removes just its group's.
+- `merge` and `separate` change the groups and their names just as the rules above say, and no other call changes them. `ignore` adds just its own tag to those that are ignored, and `stop_ignoring` removes just its group's.
 - Those four fail only for a blank tag, and then change nothing. None of them adds or loses a vote, or a mark that `mark_spoiler` made.
 - Each of `found.tags` is a group's name, and no tag of that group is ignored. A result has the groups that the tally had at the find.
 
@@ -219,7 +237,32 @@ The search updates two *factors* in turn: the books' weights in the themes, and 
 - One member's tags, up to 4,000 of them, don't outweigh a mood that thousands gave the same book, and "to read" doesn't drown one (tests/popular.tests). The day's hundred most tagged books get a median of at least 30% of their main genre (test/popular_day.sh).
 - The themes that a made-up community was built from are found again, and separate genres each get a theme (tests/genres.tests).
 - Repeats, spoilers, the order of the tags and the number of cores don't change the fit.
-- A spoiler stays hidden with any of Unicode's spaces, punctuation or emoji in or around it, and in capitals. A mark hides no other words. Tags and marks with emoji such as ™ are compared with a plain version that lists all of their readings (tests/emoji.tests).
+- A spoiler stays hidden with any of Unicode's spaces, punctuation or emoji in or around it, and in capitals. A mark hides no other words. Tags and marks with emoji such as ™ are compared with a plain version that lists all of their readings (tests/spoilers.tests).
 - A tag counts once inside tildes, or any of Unicode's punctuation or invisible characters. A tag that's shown is the same tag when it's typed back, with any one of Unicode's characters in it (test/typed_back.stet).
 
 Other indexes and sums are checked at run time. Apart from the calls named above, the package isn't proved free of panics, so that `add`, `merge`, `label`, `find`, `describe` and `browse` return at all is only tested.
+
+## How it works, and how fast
+
+src/finding.stet has the steps of a find. The table of books and tags stays sparse, and its nonnegative factors are found by hierarchical alternating least squares. The matrix products and updates run 8 or 16 floats at a time, on every core. Requests search a tree of the books.
+
+bench/day.stet times a large community's day, which has 10 million taggings by 300,000 members, on 200,000 books with 50,000 tags.
+
+    stet build bench/make_day.stet -o tmp/make_day && tmp/make_day 1 30 > tmp/day.tsv
+    stet build bench/day.stet -o tmp/day && tmp/day 1 < tmp/day.tsv
+
+On four shared cores of an AMD EPYC, it takes about 3.1 s and 330 MB. These are the medians of eleven runs.
+
+| Part | Time |
+|-|-|
+| Reading and adding the taggings | 1.4 s |
+| Finding 24 themes | 1.5 s |
+| Listing the themes | 1.4 ms |
+| Describing a book | 0.5 µs |
+| A `browse` request | 13 µs |
+| A `nearest` request | 4 µs |
+| Suggesting tags | 1.7 µs |
+
+The length of a search depends on its seed, and ten seeds gave finds of 1.2 to 2.4 s.
+
+bench/merged_day.stet merges 10,000 of that day's most used tags. A find then has to sort each book's votes by member, but it has fewer tags, and one with a single round takes about 0.2 s either way. bench/large.stet times 5 million taggings that are spread evenly, whose 16 themes are found in about 0.4 s.
